@@ -1,0 +1,51 @@
+// The species that the museum holds.
+
+import icons { Icon }
+import extra/data_table { DataTable }
+import ../../src/account
+import ../../src/species { ListedSpecies }
+import ./layout { Shell }
+import ./species_form { NewSpeciesDialog, RenameDialog }
+
+view SpeciesScreen() at "/" in Shell {
+  live me = await Server.account.me()
+  live all_species = await Server.species.list()
+  live may_edit = @me.duties.has(:curate)
+  live columns = [
+    data_table.column("names.scientific", "Species", also_shows: ["names.common"]),
+    data_table.actions_column("Actions"),
+  ]
+  live table = data_table.table(@all_species, listed => listed.id, @columns)
+  var is_adding = false
+  var renaming_id = ""
+
+  <title>"Species"</title>
+  <header>
+    <h1>"Species"</h1>
+    if @may_edit {
+      <button class="primary" on.click={@is_adding = true}>"Add a species"</button>
+    }
+  </header>
+  <DataTable table={@table} label="Species" empty="No species are listed yet.">
+    view cell(listed, field) {
+      match field {
+        "actions" => if @may_edit {
+          <button
+            class="ghost icon small"
+            aria-label="Rename {listed.names.scientific}"
+            on.click={@renaming_id = listed.id}
+          >
+            <Icon name={icons.pencil}/>
+          </button>
+        }
+        else => <span class="species">
+          "{listed.names.common} " <i>{listed.names.scientific}</i>
+        </span>
+      }
+    }
+  </DataTable>
+  if @is_adding { <NewSpeciesDialog on.close={@is_adding = false}/> }
+  if @all_species.first_where(listed => listed.id == @renaming_id) is some(listed) {
+    <RenameDialog listed={listed} on.close={@renaming_id = ""}/>
+  }
+}

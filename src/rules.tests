@@ -1,0 +1,34 @@
+// These tests break each rule on purpose. The mutations never do, so nothing else would notice if a
+// rule were weakened or removed.
+import server/saved_state
+import ./catalog { Species }
+
+// Cora and Cal are curators, and Chan is the chair.
+table role_of(user_id: Str) -> Role {
+  "cora" or "cal" => :curator
+  "chan"          => :chair
+  "admin"         => :admin
+  else            => :researcher
+}
+
+// Returns the name of the rule that `user_id` would break by this edit, if there is one.
+fn broken_rule(before: State, user_id: Str, make_edit: fn(edit State)) -> Text? {
+  var after = copy before
+  var tx = saved_state.fake_tx(user_id, Moment.epoch(), role_of(user_id).rank())
+  make_edit(edit after)
+  saved_state.run_rules(before, after, edit tx)
+  tx.broken_rule.map(rule => "{rule.text()}")
+}
+
+test "only an admin sets someone else's name" {
+  expect broken_rule(State {}, each("ann", "admin"), db => db.names.put("ann", "Ann")) is none
+  expect broken_rule(State {}, each("bo", "cora"), db => db.names.put("ann", "Ann"))
+    == "only an admin sets someone else's name"
+}
+
+test "only a curator lists a species" {
+  dodo = Species { scientific_name: "Raphus cucullatus", common_name: "Dodo" }
+  expect broken_rule(State {}, "cora", db => db.species.put("dodo", dodo)) is none
+  expect broken_rule(State {}, each("ann", "chan"), db => db.species.put("dodo", dodo))
+    == "only a curator changes the catalog"
+}

@@ -1,0 +1,35 @@
+import test_tabs { css }
+import server/scenarios
+import ./account { joined }
+import ./main { play }
+import ./people { invited }
+
+with scenarios
+
+test "a curator lists a species once, however it's typed, and renames it" with test_tabs {
+  play(() => {
+    tab = invited("cora", :curator).0.open_tab("/")
+    for name in ["Raphus cucullatus", " raphus  Cucullatus"] {
+      tab.click("Add a species")
+      tab.type("Scientific name", name)
+      tab.click("Save species")
+    }
+
+    expect tab.is_visible("That species is already listed.")
+    tab.click("Cancel")
+    tab.click("Rename Raphus cucullatus")
+    tab.type("Common name", "Dodo")
+    tab.click("Save species")
+    expect tab.texts(css("tbody .species")) == ["Dodo Raphus cucullatus"]
+  })
+}
+
+test "a researcher can read the species, but not add one" with test_tabs {
+  play(() => {
+    ann = joined("ann")
+    tab = ann.open_tab("/")
+    expect tab.is_visible("No species are listed yet.") and not tab.is_visible("Add a species")
+    dodo = Names { scientific: "Raphus cucullatus", common: "Dodo" }
+    expect ann.send(Server.species.add(dodo)) fails e and e.message == "Only a curator can do that."
+  })
+}
