@@ -13,6 +13,7 @@ test "each route keeps users apart" with scenarios {
     :shared("/_calls/account/join"),
     :shared("/_calls/reset/*"),
     :shared("/_calls/species/list"),
+    :shared("/_calls/specimens/one"),
   ])
 }
 
@@ -32,7 +33,9 @@ test "only an admin can tell what a member's email address is" with scenarios {
 }
 
 const only_for_admins = "/_calls/people/*"
-const only_for_curators = "/_calls/species/add /_calls/species/rename"
+const only_for_curators = """
+  /_calls/species/* /_calls/specimens/* except /_calls/species/list /_calls/specimens/one
+  """
 
 // This is called for each of two researchers, on one server.
 fn set_up_users(name: Str) -> Customer {
@@ -48,7 +51,8 @@ fn set_up_users(name: Str) -> Customer {
     refused: [
       (signed_out, "/_calls/account/me"),
       (curator, only_for_admins),
-      (chair, "{only_for_admins} {only_for_curators}"),
+      (copy chair, only_for_admins),
+      (chair, only_for_curators),
     ],
     leavers: [(leaver, admin.new_call(Server.people.set_disabled(leaver_id, true)))],
   }

@@ -8,5 +8,11 @@ pub fn names_are_own(before: State, after: State, user_id: Str, role: Role) -> B
 }
 
 pub fn curators_keep_catalog(before: State, after: State, role: Role) -> Bool {
-  role.has(:curate) or after.species.all_changes(before.species, (_, _, _) => false)
+  if role.has(:curate) { return true }
+  after.species.all_changes(before.species, (_, _, _) => false)
+    and after.specimens.all_changes(before.specimens, (_, _, _) => false)
+}
+
+pub fn history_only_grows(before: State, after: State) -> Bool {
+  after.specimen_log.all_old_rows(before.specimen_log, _ => false)
 }

@@ -1,7 +1,7 @@
 // These tests break each rule on purpose. The mutations never do, so nothing else would notice if a
 // rule were weakened or removed.
 import server/saved_state
-import ./catalog { Species }
+import ./catalog { Kind, LogEntry, Species, Specimen }
 
 // Cora and Cal are curators, and Chan is the chair.
 table role_of(user_id: Str) -> Role {
@@ -31,4 +31,47 @@ test "only a curator lists a species" {
   expect broken_rule(State {}, "cora", db => db.species.put("dodo", dodo)) is none
   expect broken_rule(State {}, each("ann", "chan"), db => db.species.put("dodo", dodo))
     == "only a curator changes the catalog"
+}
+
+const dodo_bone = Kind { species_id: "dodo", part: :bone }
+
+// There are two intact bones, "a" and "b". Each weighs 10 g, and has a reserve of 6 g.
+fn two_bones() -> State {
+  var db = State {}
+  for id in ["a", "b"] {
+    db.specimens.put(id, Specimen {
+      number: id,
+      kind: dodo_bone,
+      condition: :intact,
+      weight: 10,
+      reserve: 6,
+    })
+  }
+
+  db
+}
+
+fn lower_reserve(edit db: State) {
+  _ = db.specimens.update("a", bone => { bone.reserve = 1 })
+}
+
+test "only a curator changes or removes a specimen" {
+  outsider = each("ann", "chan")
+  expect broken_rule(two_bones(), "cora", db => lower_reserve(edit db)) is none
+  expect broken_rule(two_bones(), outsider, db => lower_reserve(edit db))
+    == "only a curator changes the catalog"
+  expect broken_rule(two_bones(), outsider, db => db.specimens.remove("a"))
+    == "only a curator changes the catalog"
+}
+
+test "a specimen's history is never rewritten" {
+  var before = two_bones()
+  before.specimen_log.put(("a", "1"), LogEntry {
+    at: Moment.epoch(),
+    author_id: "cora",
+    text: "Listed",
+  })
+
+  expect broken_rule(before, "cora", db => db.specimen_log.remove(("a", "1")))
+    == "history is never rewritten"
 }

@@ -3,7 +3,7 @@
 import server/members
 import server/saved_state
 import server/store
-import ./catalog { Species, SpeciesIndexes }
+import ./catalog { LogEntry, Species, SpeciesIndexes, Specimen, SpecimenIndexes }
 import ./roles { Role }
 import ./rules
 
@@ -14,6 +14,8 @@ pub type State {
   // By user id. These are shown to others, and email addresses aren't.
   pub names: store.Table<Text, UserName> = store.Table(),
   pub species: store.Table<Text, Species, store.InMemory, SpeciesIndexes> = store.Table(),
+  pub specimens: store.Table<Text, Specimen, store.InMemory, SpecimenIndexes> = store.Table(),
+  pub specimen_log: store.Table<(Text, Text), LogEntry> = store.Table(),  // by specimen, then entry
 }
 
 pub State is store.Tables
@@ -38,7 +40,7 @@ pub State is saved_state.Stored {
   // that no mutation can break one that's followed by `proved require`.
   fn rules(before: State, after: State, edit tx: saved_state.Tx) {
     // A new table won't compile until it's listed here, as a reminder to give it a rule.
-    State { names: _, species: _ } = after
+    State { names: _, species: _, specimens: _, specimen_log: _ } = after
     (user_id, role) = (tx.user_id, roles.with_rank(tx.role))
 
     tx.guard_rule(
@@ -51,5 +53,9 @@ pub State is saved_state.Stored {
       rules.curators_keep_catalog(before, after, role),
     )
     proved require kept_catalog
+
+    kept_history =
+      tx.keeps_rule("history is never rewritten", rules.history_only_grows(before, after))
+    proved require kept_history
   }
 }

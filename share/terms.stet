@@ -1,0 +1,29 @@
+// The words that describe a specimen, on the server and on the page.
+
+pub table Part | label: Str {
+  bone         | "Bone"
+  tooth        | "Tooth"
+  skin         | "Skin"
+  hair         | "Hair"
+  feather      | "Feather"
+  eggshell     | "Eggshell"
+  shell        | "Shell"
+  tissue       | "Tissue"
+}
+
+// What state a specimen is in on its shelf.
+pub table Condition | label: Str {
+  fragments         | "Fragments"
+  broken            | "Broken"
+  intact            | "Intact"
+}
+
+// How precious a specimen is, from least to most. One that's `to_be_cut` is intact on its shelf,
+// but an approved request counts as having cut it already.
+pub table Standing | label: Str {
+  fragments        | "Fragments"
+  broken           | "Broken"
+  to_be_cut        | "Due to be cut"
+  intact           | "Intact"
+  last_intact      | "Last intact"
+}

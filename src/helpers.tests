@@ -1,0 +1,49 @@
+// A small museum for the scenes to use.
+import calls { Edit }
+import server/scenarios { TestClient }
+import ../share/grams { Weight }
+import ../share/terms { Condition, Part, Standing }
+import ./account { joined }
+import ./cards { Card }
+import ./people { invited }
+import ./species { Names }
+import ./specimens { Details }
+
+// Cora is a curator, Chan is the chair, and Ann is a researcher. The only species is the dodo.
+pub data Museum { cora: TestClient, chan: TestClient, ann: TestClient, dodo: Text }
+
+pub fn open_museum() -> Museum {
+  (cora, chan) = (invited("cora", :curator).0, invited("chan", :chair).0)
+  dodo = cora.send(Server.species.add(Names { scientific: "Raphus cucullatus", common: "Dodo" }))
+  Museum { cora, chan, ann: joined("ann"), dodo }
+}
+
+// Lists a specimen and returns its id. Unless told otherwise, it's a dodo bone with 4 g to spare.
+pub fn Museum.add(
+  self,
+  number: Str,
+  condition: Condition,
+  weight: Weight = 10,
+  reserve: Weight = 6,
+  part: Part = :bone,
+  species_id: Text? = none,
+) -> Text {
+  @cora.send(Server.specimens.add(Details {
+    number,
+    species_id: species_id else @dodo,
+    part,
+    condition,
+    weight,
+    reserve,
+    shelf: "Drawer 9",
+  }))
+}
+
+pub fn Museum.card(self, id: Str) -> Card { copy @cora.send(Server.specimens.one(id)).card }
+
+pub fn Museum.correct(self, id: Str, change: fn(edit Details)) {
+  saved = copy @cora.send(Server.specimens.one(id)).details
+  var edited = copy saved
+  change(edit edited)
+  _ = @cora.send(Server.specimens.update(id, Edit.of(saved, edited)))
+}

@@ -1,0 +1,65 @@
+import server/scenarios
+import ./helpers { open_museum }
+import ./main { play }
+
+with scenarios
+
+test "the last intact example is counted within one species and part" {
+  play(() => {
+    museum = open_museum()
+    auk = museum.cora.send(Server.species.add(species.Names {
+      scientific: "Pinguinus impennis",
+      common: "",
+    }))
+
+    first = museum.add("B1", :intact)
+    _ = (museum.add("B2", :broken), museum.add("F1", :intact, part: :feather))
+    _ = museum.add("A1", :intact, species_id: auk)
+    expect museum.card(first).standing is :last_intact
+    _ = museum.add("B3", :intact)
+    expect museum.card(first).standing is :intact
+  })
+}
+
+test "a specimen needs a number of its own, a known species and a reserve within its weight" {
+  play(() => {
+    museum = open_museum()
+    _ = museum.add("B1", :intact, weight: 6, reserve: 6)
+    expect museum.add(" b1", :broken) fails e and e.message == "Another specimen has the number b1."
+    expect museum.add("B2", :broken, species_id: "moa") fails e and e.field == "species_id"
+    expect museum.add("B2", :broken, weight: 6, reserve: 6.001) fails e
+      and e.message == "The reserve can't be more than the weight."
+  })
+}
+
+test "a correction is logged, and only staff see the log and the shelf" {
+  play(() => {
+    museum = open_museum()
+    id = museum.add("B1", :intact)
+    museum.correct(id, details => { (details.condition, details.weight) = (:broken, 9.5) })
+    museum.correct(id, _ => {})
+    record = museum.chan.send(Server.specimens.one(id))
+    expect record.details.shelf == "Drawer 9" and record.card.spare == 3.5
+    expect record.log.map(line => "{line.author}: {line.text}") == [
+      "cora: Changed condition from intact to broken, weight from 10 g to 9.5 g",
+      "cora: Listed as intact, at 10 g",
+    ]
+
+    public = museum.ann.send(Server.specimens.one(id))
+    expect public.details.shelf == "" and public.log.is_empty()
+  })
+}
+
+test "an edit or a removal from a screen that's out of date is refused" {
+  play(() => {
+    museum = open_museum()
+    id = museum.add("B1", :intact)
+    stale = museum.cora.send(Server.specimens.one(id))
+    museum.correct(id, details => { details.weight = 8 })
+    change = Edit.of(stale.details, Details { ..stale.details, shelf: "Drawer 2" })
+    expect museum.cora.send(Server.specimens.update(id, change)) fails _
+    expect museum.cora.send(Server.specimens.remove(Seen.of(stale.card))) fails _
+    museum.cora.send(Server.specimens.remove(Seen.of(museum.card(id))))
+    expect museum.card(id) fails e and e.kind is :not_found
+  })
+}
