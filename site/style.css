@@ -34,3 +34,23 @@ fieldset[name=code] { display: contents }
   .porch > aside { gap: 0.75rem; padding: 1.5rem }
   .porch > aside .motto { font-size: 1.5rem }
 }
+
+/* Specimens */
+:root {
+  --spare: light-dark(#7fae9c, #4f8a76);
+  --asked: light-dark(#d18b1f, #e6ab48);
+  --promised: light-dark(#6c5b8f, #a493c9);
+  --reserve: light-dark(#a39b8c, #7d766a);
+}
+.species i { color: var(--muted-foreground) }
+.species i:only-child { font-family: var(--font-heading) }
+.gauge { display: flex; gap: 2px; height: 0.7rem }
+.gauge > .reserve { flex: 0 0 14%; border-radius: 3px 0 0 3px }
+.gauge > .track { display: flex; flex: 1; overflow: hidden; border-radius: 0 3px 3px 0; background: var(--muted) }
+.reserve { background: repeating-linear-gradient(135deg, var(--reserve) 0 2px, transparent 2px 4px) }
+.spare { background: var(--spare) }
+.asked { background: var(--asked) }
+.asked.too-much { background: var(--destructive) }
+.promised { background: var(--promised) }
+.with-gauge { display: inline-flex; align-items: center; gap: 0.6rem }
+.with-gauge > .gauge { width: 4.5rem; height: 0.5rem }

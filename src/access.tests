@@ -12,6 +12,7 @@ test "each route keeps users apart" with scenarios {
   access_test.run(play, set_up_users, [
     :shared("/_calls/account/join"),
     :shared("/_calls/reset/*"),
+    :shared("/_calls/collection/list"),
     :shared("/_calls/species/list"),
     :shared("/_calls/specimens/one"),
   ])
@@ -34,7 +35,8 @@ test "only an admin can tell what a member's email address is" with scenarios {
 
 const only_for_admins = "/_calls/people/*"
 const only_for_curators = """
-  /_calls/species/* /_calls/specimens/* except /_calls/species/list /_calls/specimens/one
+  /_calls/species/* /_calls/specimens/* /_calls/sample_collection/*
+  except /_calls/species/list /_calls/specimens/one
   """
 
 // This is called for each of two researchers, on one server.

@@ -32,12 +32,24 @@ export mutation add(edit db: State, edit tx: Tx, names: Names) -> Text {
 
 export mutation rename(edit db: State, edit tx: Tx, id: Text, change: Edit<Names>) -> Names {
   access.writer(tx).check_has(:curate)
+  if not db.species.has(id) { fail calls.not_found("That species isn't in the catalog.") }
   save(edit db, id, change.over(names_of(db, id)))
   names_of(db, id)
 }
 
+// Returns the id of the species that has this scientific name, which is added if it's new.
+pub fn find_or_add(edit db: State, edit tx: Tx, names: Names) -> Text {
+  if db.species.find(it => it.name, catalog.name_key(names.scientific)) is some((id, _)) {
+    return id
+  }
+
+  id = tx.new_id()
+  save(edit db, id, names)
+  id
+}
+
 pub fn names_of(db: State, id: Str) -> Names {
-  Names(db.species.get(id) else fail calls.not_found("That species isn't in the catalog."))
+  Names(db.species.get(id) else panic("a species is never removed"))
 }
 
 fn save(edit db: State, id: Str, names: Names) {

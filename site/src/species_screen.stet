@@ -5,6 +5,7 @@ import extra/data_table { DataTable }
 import ../../src/account
 import ../../src/species { ListedSpecies }
 import ./layout { Shell }
+import ./parts { SpeciesName }
 import ./species_form { NewSpeciesDialog, RenameDialog }
 
 view SpeciesScreen() at "/" in Shell {
@@ -38,9 +39,7 @@ view SpeciesScreen() at "/" in Shell {
             <Icon name={icons.pencil}/>
           </button>
         }
-        else => <span class="species">
-          "{listed.names.common} " <i>{listed.names.scientific}</i>
-        </span>
+        else => <SpeciesName names={listed.names}/>
       }
     }
   </DataTable>

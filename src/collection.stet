@@ -1,0 +1,39 @@
+// The whole collection, a page at a time.
+import text_search
+import extra/data_table { Query, ServerPage }
+import extra/text_order
+import server/backend { User }
+import ./cards { Card }
+import ./state { State }
+
+export query list(_: User, db: State, query: Query) -> ServerPage<Card> {
+  words = query.search_words()
+  (parts, standings) = (query.filter_values("part"), query.filter_values("standing"))
+  var found = db.specimens.all().map(row => Card(db, row.key(), row.value()))
+  found.retain(card => parts.is_empty() or parts.has(card.part.name))
+  found.retain(card => standings.is_empty() or standings.has(card.standing.name))
+  found.retain(card => words.all(word => text_search.contains(searched_text(card), word)))
+
+  order = query.order("species.scientific")
+  sort(edit found, order.field)
+  if order.is_descending { found.reverse() }
+  query.page_of(found)
+}
+
+fn searched_text(card: Card) -> Text {
+  "{card.number} {card.species.scientific} {card.species.common} {card.part.name} {card.note}"
+}
+
+// Sorts are stable, so ties stay in the order of their numbers.
+fn sort(edit found: List<Card>, field: Str) {
+  text_order.sort_by(edit found, card => card.number)
+  match field {
+    "number" => {}
+    "part" => found.sort_by(card => Int(card.part))
+    "standing" => found.sort_by(card => Int(card.standing))
+    "weight" => found.sort_by(card => card.weight)
+    "reserve" => found.sort_by(card => card.reserve)
+    "spare" => found.sort_by(card => card.spare)
+    else => text_order.sort_by(edit found, card => "{card.species.scientific} {card.part.name}")
+  }
+}
