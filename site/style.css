@@ -42,11 +42,8 @@ fieldset[name=code] { display: contents }
   --promised: light-dark(#6c5b8f, #a493c9);
   --reserve: light-dark(#a39b8c, #7d766a);
 }
-.species i { color: var(--muted-foreground) }
-.species i:only-child { font-family: var(--font-heading) }
-.gauge { display: flex; gap: 2px; height: 0.7rem }
-.gauge > .reserve { flex: 0 0 14%; border-radius: 3px 0 0 3px }
-.gauge > .track { display: flex; flex: 1; overflow: hidden; border-radius: 0 3px 3px 0; background: var(--muted) }
+.species i { font-family: var(--font-heading); color: var(--muted-foreground) }
+.gauge { display: flex; height: 0.6rem; overflow: hidden; border-radius: 3px; background: var(--muted) }
 .reserve { background: repeating-linear-gradient(135deg, var(--reserve) 0 2px, transparent 2px 4px) }
 .spare { background: var(--spare) }
 .asked { background: var(--asked) }
@@ -54,3 +51,20 @@ fieldset[name=code] { display: contents }
 .promised { background: var(--promised) }
 .with-gauge { display: inline-flex; align-items: center; gap: 0.6rem }
 .with-gauge > .gauge { width: 4.5rem; height: 0.5rem }
+.key { display: inline-block; width: 0.7rem; height: 0.7rem; margin-inline-end: 0.4rem; border-radius: 2px }
+.balance > .gauge { height: 1.1rem }
+h1 > .badge { vertical-align: middle; font-family: var(--font-sans); letter-spacing: normal }
+
+/* Forms */
+input[role=combobox] { width: 100% }
+dialog.roomy { width: 36rem }
+.pair { display: grid; grid-template-columns: repeat(auto-fit, minmax(11rem, 1fr)); gap: 1rem; align-items: start }
+.prose { white-space: pre-line; overflow-wrap: anywhere }
+
+/* Histories */
+.timeline { display: grid; margin: 0; padding: 0; list-style: none }
+.timeline > li { position: relative; margin: 0 0 0 0.3rem; padding: 0 0 1rem 1.1rem; border-inline-start: 1px solid var(--border) }
+.timeline > li:last-child { border-color: transparent }
+.timeline > li::before { content: ""; position: absolute; inset: 0.4rem auto auto -0.3rem; width: 0.55rem; height: 0.55rem; border-radius: 50%; background: var(--reserve) }
+.timeline p { margin: 0 }
+.timeline small { color: var(--muted-foreground) }

@@ -1,3 +1,4 @@
+import test_tabs { css }
 import server/scenarios
 import ./helpers { open_museum }
 import ./main { play }
@@ -61,5 +62,34 @@ test "an edit or a removal from a screen that's out of date is refused" {
     expect museum.cora.send(Server.specimens.remove(Seen.of(stale.card))) fails _
     museum.cora.send(Server.specimens.remove(Seen.of(museum.card(id))))
     expect museum.card(id) fails e and e.kind is :not_found
+  })
+}
+
+test "a curator lists a specimen, corrects it and removes it" with test_tabs {
+  play(() => {
+    tab = open_museum().cora.open_tab("/specimens")
+    tab.click("Add a specimen")
+    tab.type("Catalog number", "B1")
+    tab.type("Species", "dod")
+    tab.click("Dodo (Raphus cucullatus)")
+    tab.type("Weight in grams", "12.5")
+    tab.type("Reserve in grams", "13")
+    tab.click("Save specimen")
+    expect tab.is_visible("The reserve can't be more than the weight.")
+    tab.type("Reserve in grams", "10")
+    tab.click("Save specimen")
+    expect tab.texts(css("h1")) == ["B1 Last intact"]
+    expect tab.texts(css(".balance dd")) == ["12.5 g", "10 g", "2.5 g", "0 g"]
+
+    tab.click("Edit")
+    expect tab.value("Species") == "Dodo (Raphus cucullatus)"
+    tab.type("Condition", "broken")
+    tab.click("Save specimen")
+    expect tab.texts(css(".timeline p"))
+      == ["Changed condition from intact to broken", "Listed as intact, at 12.5 g"]
+
+    tab.click("Remove")
+    tab.click("Remove it")
+    expect tab.is_visible("No specimens are listed yet.")
   })
 }

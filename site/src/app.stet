@@ -8,6 +8,7 @@ import ./collection_screen
 import ./people_screen
 import ./reset_screens
 import ./species_screen
+import ./specimen_screen
 import ./sign_in { SignInForm }
 
 // The page's settings, which an ordinary app leaves as they are.

@@ -9,6 +9,7 @@ import ../../src/collection
 import ../../src/sample_collection
 import ./layout { Shell }
 import ./parts { Gauge, SpeciesName, StandingBadge }
+import ./specimen_form { NewSpecimenDialog }
 
 fn columns() -> List<data_table.Column> {
   part_options = Part.all.map(part => FilterOption { value: part.name, label: part.label })
@@ -59,6 +60,7 @@ view CollectionScreen(
     on.query: (@search, @filter, @sort, @page, @page_size) = value.parts(),
   )
   live may_edit = @me.duties.has(:curate)
+  var is_adding = false
 
   <title>"Collection"</title>
   <header>
@@ -66,7 +68,11 @@ view CollectionScreen(
       <h1>"Collection"</h1>
       <p>"What's to spare is the weight, less the reserve and the samples that are approved."</p>
     </hgroup>
+    if @may_edit {
+      <button class="primary" on.click={@is_adding = true}>"Add a specimen"</button>
+    }
   </header>
+  if @is_adding { <NewSpecimenDialog on.close={@is_adding = false}/> }
   if @found.total == 0 and not @found.query.is_filtered() {
     <div class="empty">
       <Icon name={icons.bone}/>

@@ -1,8 +1,10 @@
 // Small pieces that several screens draw.
+import text_search
+import widgets/combobox
 import ../../share/grams { Grams }
 import ../../share/terms { Standing }
 import ../../src/cards { Card }
-import ../../src/species { Names }
+import ../../src/species { ListedSpecies, Names }
 
 pub view SpeciesName(names: Names) {
   <span class="species">
@@ -13,6 +15,18 @@ pub view SpeciesName(names: Names) {
 
 pub fn short_name(names: Names) -> Text {
   if names.common.is_empty() { names.scientific } else { names.common }
+}
+
+pub fn species_option(listed: ListedSpecies) -> combobox.Option {
+  Names { scientific, common } = listed.names
+  label = if common.is_empty() { scientific } else { "{common} ({scientific})" }
+  combobox.Option { value: listed.id, label }
+}
+
+pub fn species_options(all: [ListedSpecies], search: Str) -> List<combobox.Option> {
+  all
+    .map(listed => species_option(listed))
+    .filter(option => text_search.contains(option.label, search))
 }
 
 pub view StandingBadge(standing: Standing) {
@@ -28,26 +42,22 @@ pub view StandingBadge(standing: Standing) {
 
 // A bar for the part of a specimen that's above its reserve, since most samples would be too thin
 // to see beside the whole weight. `asked` is a sample that's being considered.
-pub view Gauge(card: Card, asked: Grams = 0) {
-  live above_reserve = card.weight - card.reserve
+pub view Gauge(card: Card, asked: Grams = 0, with_reserve: Bool = false) {
+  live whole = if with_reserve { card.weight } else { card.weight - card.reserve }
   live fitting = min(asked, card.spare)
 
-  <div
-    class="gauge"
-    role="img"
-    aria-label="{grams.text(card.spare)} to spare, of {grams.text(@above_reserve)} above the reserve"
-  >
-    <span class="reserve"></span>
-    <span class="track">
-      <span class="spare" style.width="{percent(card.spare - @fitting, @above_reserve)}%"></span>
-      <span
-        class="asked"
-        class.too-much={asked > card.spare}
-        style.width="{percent(@fitting, @above_reserve)}%"
-      ></span>
-      <span class="promised" style.width="{percent(card.promised, @above_reserve)}%"></span>
-    </span>
-  </div>
+  <span class="gauge" aria-hidden="true">
+    if with_reserve {
+      <span class="reserve" style.width="{percent(card.reserve, @whole)}%"></span>
+    }
+    <span class="spare" style.width="{percent(card.spare - @fitting, @whole)}%"></span>
+    <span
+      class="asked"
+      class.too-much={asked > card.spare}
+      style.width="{percent(@fitting, @whole)}%"
+    ></span>
+    <span class="promised" style.width="{percent(card.promised, @whole)}%"></span>
+  </span>
 }
 
 // This rounds up, so that the smallest sample still shows.

@@ -1,0 +1,96 @@
+// One specimen: where its weight stands, and for staff, its shelf and its history.
+import calls
+import locale
+import router
+import widgets/dialog
+import ../../share/grams
+import ../../src/account
+import ../../src/cards { Card }
+import ../../src/specimens { LogLine, Record }
+import ./layout { Shell }
+import ./parts { Gauge, SpeciesName, StandingBadge }
+import ./specimen_form { EditSpecimenDialog }
+
+view SpecimenScreen(id: Text) at "/specimens/{id}" in Shell {
+  live me = await Server.account.me()
+  live record = await Server.specimens.one(id)
+  live card = @record.card
+
+  <title>{@card.number}</title>
+  <header>
+    <hgroup>
+      <h1>{@card.number} " " <StandingBadge standing={@card.standing}/></h1>
+      <p>"{@card.part.label} · " <SpeciesName names={@card.species}/></p>
+    </hgroup>
+    if @me.duties.has(:curate) { <CuratorButtons record={@record}/> }
+  </header>
+  <Balance card={@card}/>
+  <div class="columns">
+    <section>
+      <h2>"About it"</h2>
+      <p class="prose">
+        if @card.note.is_blank() { "It has no note." } else { {@card.note} }
+      </p>
+      if not @record.details.shelf.is_blank() {
+        <p class="muted">"Shelf: {@record.details.shelf}"</p>
+      }
+    </section>
+    if @me.duties.has(:oversee) { <History log={@record.log}/> }
+  </div>
+}
+
+view CuratorButtons(record: Record) {
+  live decision = calls.deciding_on(record.card)
+  var is_editing = false
+
+  <div class="row">
+    <button
+      class="ghost"
+      on.click={
+        question = "Remove {record.card.number} from the catalog?"
+        if await dialog.confirm(question, accept: "Remove it", is_destructive: true) {
+          await Server.specimens.remove(@decision.seen)
+          router.replace("/specimens")
+        }
+      }
+    >
+      "Remove"
+    </button>
+    <button on.click={@is_editing = true}>"Edit"</button>
+  </div>
+  if @is_editing {
+    <EditSpecimenDialog
+      id={record.card.id}
+      details={record.details}
+      on.close={@is_editing = false}
+    />
+  }
+}
+
+view Balance(card: Card) {
+  <div class="card stack balance">
+    <dl class="stats">
+      <div><dt>"Weight"</dt><dd>{grams.text(card.weight)}</dd></div>
+      <div>
+        <dt><span class="key reserve"></span>"Reserve"</dt><dd>{grams.text(card.reserve)}</dd>
+      </div>
+      <div><dt><span class="key spare"></span>"To spare"</dt><dd>{grams.text(card.spare)}</dd></div>
+      <div>
+        <dt><span class="key promised"></span>"Approved, not yet cut"</dt>
+        <dd>{grams.text(card.promised)}</dd>
+      </div>
+    </dl>
+    <Gauge card={card} with_reserve={true}/>
+  </div>
+}
+
+view History(log: List<LogLine>) {
+  <section>
+    <h2>"History"</h2>
+    <ol class="timeline">
+      for i, line in log key i {
+        <li><p>{line.text}</p> <small>"{line.author} · {locale.date_time(line.at)}"</small></li>
+      }
+    </ol>
+  </section>
+}
