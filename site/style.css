@@ -68,3 +68,29 @@ dialog.roomy { width: 36rem }
 .timeline > li::before { content: ""; position: absolute; inset: 0.4rem auto auto -0.3rem; width: 0.55rem; height: 0.55rem; border-radius: 50%; background: var(--reserve) }
 .timeline p { margin: 0 }
 .timeline small { color: var(--muted-foreground) }
+
+/* Ranked specimens */
+.candidates { display: grid; gap: 0.6rem; margin: 0; padding: 0; list-style: none }
+.candidates > li { display: grid; grid-template-columns: 1fr auto; gap: 0.45rem 1rem; margin: 0; padding: 0.8rem 1rem; border: 1px solid var(--border); border-radius: var(--radius); background: var(--card) }
+.candidates > .best { border-color: var(--primary) }
+.candidates .what { min-width: 0; overflow-wrap: anywhere }
+.candidates .what p { --gap: 0.6rem; margin: 0 }
+.candidates .what a { font-weight: 600; color: inherit; text-decoration: none }
+.candidates small { color: var(--muted-foreground) }
+.candidates .gauge, .candidates .outcome { grid-column: 1 / -1 }
+.too-small > li { background: none; border-style: dashed }
+.best-mark { font-size: 0.85em; font-weight: 600; color: var(--primary-text) }
+.legend { display: flex; flex-wrap: wrap; gap: 0.25rem 1.25rem; font-size: 0.85em; color: var(--muted-foreground) }
+.substitutes { padding: 0.8rem 1rem 0.2rem; border-radius: var(--radius); background: color-mix(in srgb, var(--spare) 16%, transparent) }
+.holdings { display: flex; flex-wrap: wrap; gap: 0.35rem }
+.holdings a { text-decoration: none }
+
+/* Asking */
+.asking { display: grid; grid-template-columns: minmax(0, 5fr) minmax(0, 6fr); grid-template-rows: auto 1fr; gap: 2rem 2.5rem; max-width: none }
+.asking > section { display: grid; gap: 1rem; align-content: start }
+.asking > .matches { grid-area: 1 / 2 / 3 }
+
+@media (max-width: 60rem) {
+  .asking { grid-template-columns: minmax(0, 1fr); grid-template-rows: none }
+  .asking > .matches { grid-area: auto }
+}

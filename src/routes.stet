@@ -5,6 +5,7 @@ import ./account
 import ./account_mail
 import ./collection
 import ./people
+import ./ranking
 import ./reset
 import ./sample_collection
 import ./species
@@ -23,6 +24,7 @@ pub fn add(edit router: backend.Router) {
   account.add_routes(edit router)
   collection.add_routes(edit router)
   people.add_routes(edit router)
+  ranking.add_routes(edit router)
   reset.add_routes(edit router)
   sample_collection.add_routes(edit router)
   species.add_routes(edit router)

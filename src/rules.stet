@@ -14,5 +14,5 @@ pub fn curators_keep_catalog(before: State, after: State, role: Role) -> Bool {
 }
 
 pub fn history_only_grows(before: State, after: State) -> Bool {
-  after.specimen_log.all_old_rows(before.specimen_log, _ => false)
+  after.specimen_log.all_changes(before.specimen_log, (_, old_entry, _) => old_entry is none)
 }

@@ -2,8 +2,9 @@
 import calls { Edit }
 import fields
 import server/backend { Tx, User }
+import ../share/terms { Part }
 import ./access
-import ./catalog { ScientificName, ShortText, Species }
+import ./catalog { Kind, ScientificName, ShortText, Species }
 import ./state { State }
 
 pub data Names { scientific: ScientificName, common: ShortText }
@@ -12,15 +13,33 @@ fn Names.new(saved: Species) -> Names {
   Names { scientific: saved.scientific_name, common: saved.common_name }
 }
 
-pub data ListedSpecies { key id: Text, names: Names }
+// How many specimens there are of one part, and how many of those no approved sample will cut.
+pub data Holding { key part: Part, count: Int, staying_intact: Int }
+
+pub data ListedSpecies { key id: Text, names: Names, holdings: List<Holding> }
 
 pub ListedSpecies is fields.Fields
 
 // These are in the order of their scientific names.
 export query list(_: User, db: State) -> List<ListedSpecies> {
-  db.species
-    .all_by(it => it.name)
-    .map(row => ListedSpecies { id: row.key(), names: Names(row.value()) })
+  db.species.all_by(it => it.name).map(row => ListedSpecies {
+    id: row.key(),
+    names: Names(row.value()),
+    holdings: holdings_of(db, row.key()),
+  })
+}
+
+fn holdings_of(db: State, species_id: Str) -> List<Holding> {
+  every_part = Part.all.map(part => {
+    kind = Kind { species_id, part }
+    Holding {
+      part,
+      count: db.specimens.count_by(it => it.kind, kind.key()),
+      staying_intact: db.specimens.count_by(it => it.staying_intact, kind.key()),
+    }
+  })
+
+  every_part.filter(holding => holding.count > 0)
 }
 
 export mutation add(edit db: State, edit tx: Tx, names: Names) -> Text {

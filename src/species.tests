@@ -1,6 +1,7 @@
 import test_tabs { css }
 import server/scenarios
 import ./account { joined }
+import ./helpers { open_museum }
 import ./main { play }
 import ./people { invited }
 
@@ -31,5 +32,15 @@ test "a researcher can read the species, but not add one" with test_tabs {
     expect tab.is_visible("No species are listed yet.") and not tab.is_visible("Add a species")
     dodo = Names { scientific: "Raphus cucullatus", common: "Dodo" }
     expect ann.send(Server.species.add(dodo)) fails e and e.message == "Only a curator can do that."
+  })
+}
+
+test "each species shows how many of each part there are, and how many are intact" with test_tabs {
+  play(() => {
+    museum = open_museum()
+    _ = (museum.add("B1", :intact), museum.add("B2", :broken), museum.add("B3", :intact))
+    _ = museum.add("F1", :fragments, part: :feather)
+    expect museum.ann.open_tab("/").texts(css(".holdings a"))
+      == ["Bone: 3, 2 intact", "Feather: 1, 0 intact"]
   })
 }

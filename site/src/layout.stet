@@ -45,6 +45,7 @@ pub view Shell(children: view()) in Layout {
     <header>
       <a class="brand" href="/"><Icon name={icons.feather}/>"Sampling Desk"</a>
       <nav>
+        <NavLink section="ask"><Icon name={icons.scale}/>"Ask"</NavLink>
         <NavLink section="specimens"><Icon name={icons.bone}/>"Collection"</NavLink>
         <NavLink section=""><Icon name={icons.bird}/>"Species"</NavLink>
         if @me.duties.has(:manage_people) {

@@ -14,6 +14,7 @@ view SpeciesScreen() at "/" in Shell {
   live may_edit = @me.duties.has(:curate)
   live columns = [
     data_table.column("names.scientific", "Species", also_shows: ["names.common"]),
+    data_table.column("parts", "Parts held", cell_class: "wrap", has_data: false),
     data_table.actions_column("Actions"),
   ]
   live table = data_table.table(@all_species, listed => listed.id, @columns)
@@ -39,6 +40,7 @@ view SpeciesScreen() at "/" in Shell {
             <Icon name={icons.pencil}/>
           </button>
         }
+        "parts" => <Holdings listed={listed}/>
         else => <SpeciesName names={listed.names}/>
       }
     }
@@ -47,4 +49,18 @@ view SpeciesScreen() at "/" in Shell {
   if @all_species.first_where(listed => listed.id == @renaming_id) is some(listed) {
     <RenameDialog listed={listed} on.close={@renaming_id = ""}/>
   }
+}
+
+view Holdings(listed: ListedSpecies) {
+  <span class="holdings">
+    for holding in listed.holdings {
+      <a
+        class="badge"
+        class.danger={holding.staying_intact == 1}
+        href="/ask?species_id={listed.id}&part={holding.part.name}"
+      >
+        "{holding.part.label}: {holding.count}, {holding.staying_intact} intact"
+      </a>
+    }
+  </span>
 }

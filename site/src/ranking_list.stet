@@ -1,0 +1,61 @@
+// The ranked specimens for an amount. The researcher sees them as they ask, and the curator as they
+// decide.
+import ../../share/grams { Grams }
+import ../../src/cards { Card }
+import ../../src/ranking { Ranking }
+import ./parts { Gauge, StandingBadge }
+
+// `choice` draws the control by which a specimen is chosen.
+pub view RankingList(ranking: Ranking, amount: Grams, choice: view(Card)) {
+  if ranking.able.is_empty() {
+    <p class="alert warning">
+      if ranking.too_small.first() is some(nearest) and nearest.spare > 0 {
+        "No specimen can spare {grams.text(amount)}. The most that one can give is {grams.text(nearest.spare)}."
+      } else {
+        "No specimen of this species and part has anything to spare."
+      }
+    </p>
+  } else {
+    <ol class="candidates able">
+      for i, card in ranking.able {
+        <Candidate card={card} amount={amount} is_best={i == 0}>choice(card)</Candidate>
+      }
+    </ol>
+  }
+  if not ranking.too_small.is_empty() {
+    <h3>"Too little to spare"</h3>
+    <ul class="candidates too-small">
+      for card in ranking.too_small { <Candidate card={card} amount={amount}>""</Candidate> }
+    </ul>
+  }
+  <p class="legend">
+    <span><span class="key spare"></span>"Left above the reserve"</span>
+    <span><span class="key asked"></span>"This sample"</span>
+    <span><span class="key promised"></span>"Already approved"</span>
+  </p>
+}
+
+pub view Candidate(card: Card, amount: Grams, is_best: Bool = false, children: view()) {
+  <li class.best={is_best}>
+    <div class="what">
+      <p class="row">
+        <a href="/specimens/{card.id}">{card.number}</a>
+        <StandingBadge standing={card.standing}/>
+        if is_best { <span class="best-mark">"Best choice"</span> }
+      </p>
+      if not card.note.is_blank() { <small>{card.note}</small> }
+    </div>
+    <div class="choice">children()</div>
+    <Gauge card={card} asked={amount}/>
+    <small class="outcome">{outcome(card, amount)}</small>
+  </li>
+}
+
+fn outcome(card: Card, amount: Grams) -> Text {
+  if amount > card.spare {
+    return "It has {grams.text(card.spare)} to spare, which is {grams.text(amount - card.spare)} short."
+  }
+
+  remaining = card.weight - card.promised - amount
+  "{grams.text(remaining)} would remain, against a reserve of {grams.text(card.reserve)}."
+}

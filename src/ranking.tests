@@ -1,0 +1,68 @@
+import test_tabs { css }
+import server/scenarios
+import ./helpers { open_museum }
+import ./main { play }
+import ./species { Names }
+
+with scenarios
+
+test "specimens are ranked as the researcher types, with broken ones before intact ones"
+    with test_tabs {
+  play(() => {
+    museum = open_museum()
+    _ = museum.add("Whole", :intact, weight: 100, reserve: 10)
+    _ = museum.add("Chipped", :broken, weight: 10, reserve: 8)
+    _ = museum.add("Snapped", :broken, weight: 9, reserve: 6)
+    _ = museum.add("Crumbs", :fragments, weight: 2, reserve: 1)
+    _ = museum.add("Plume", :broken, part: :feather)
+    tab = museum.ann.open_tab("/ask")
+    tab.type(css("input[role=combobox]"), "dodo")
+    tab.click("Dodo (Raphus cucullatus)")
+    tab.type("Amount in grams", "1")
+    expect tab.texts(css(".able a")) == ["Crumbs", "Snapped", "Chipped", "Whole"]
+
+    tab.type("Amount in grams", "2.5")
+    expect tab.texts(css(".able a")) == ["Snapped", "Whole"] and tab.count(css(".substitutes")) == 0
+    expect tab.texts(css(".outcome")) == [
+      "6.5 g would remain, against a reserve of 6 g.",
+      "97.5 g would remain, against a reserve of 10 g.",
+      "It has 2 g to spare, which is 0.5 g short.",
+      "It has 1 g to spare, which is 1.5 g short.",
+    ]
+
+    tab.type("Amount in grams", "90.001")
+    expect tab.is_visible("No specimen can spare 90.001 g. The most that one can give is 90 g.")
+  })
+}
+
+test "if only an intact specimen matches, broken parts and relatives are suggested" with test_tabs {
+  play(() => {
+    museum = open_museum()
+    [relative, stranger] = ["Raphus solitarius", "Raphusia alba"].map(scientific => {
+      museum.cora.send(Server.species.add(Names { scientific, common: "" }))
+    }) else never
+
+    _ = museum.add("Whole", :intact)
+    _ = (museum.add("Plume", :broken, part: :feather), museum.add("Hide", :intact, part: :skin))
+    _ = museum.add("Tiny", :broken, reserve: 9.5, part: :tooth)
+    _ = museum.add("Cousin", :fragments, species_id: relative)
+    _ = museum.add("Cousin's hide", :broken, part: :skin, species_id: relative)
+    _ = museum.add("Stranger", :broken, species_id: stranger)
+    tab = museum.ann.open_tab("/ask?species_id={museum.dodo}&amount=1")
+    expect tab.texts(css(".substitutes small"))
+      == ["Cousin · Fragments · 4 g to spare", "Plume · Broken · 4 g to spare"]
+
+    tab.click("Switch to Plume")
+    expect tab.value("Part") == "feather" and tab.texts(css(".able a")) == ["Plume"]
+  })
+}
+
+test "an amount that isn't a weight ranks the specimens for none" with test_tabs {
+  play(() => {
+    museum = open_museum()
+    _ = museum.add("Whole", :intact)
+    tab = museum.ann.open_tab("/ask?species_id={museum.dodo}")
+    tab.type("Amount in grams", each("-1", "lots", "99999999999", "0.0001"))
+    expect tab.texts(css(".outcome")) == ["10 g would remain, against a reserve of 6 g."]
+  })
+}
