@@ -1,4 +1,4 @@
-// The words that describe a specimen, on the server and on the page.
+// The words that describe specimens and requests, on the server and on the page.
 
 pub table Part | label: Str {
   bone         | "Bone"
@@ -27,3 +27,17 @@ pub table Standing | label: Str {
   intact           | "Intact"
   last_intact      | "Last intact"
 }
+
+// Where a request has got to. It only goes to the chair if it's for the last intact example.
+pub table Stage | label: Str {
+  submitted     | "With the curator"
+  with_chair    | "With the chair"
+  approved      | "Approved"
+  cut           | "Cut"
+  declined      | "Declined"
+  withdrawn     | "Withdrawn"
+}
+
+pub fn Stage.is_open(self) -> Bool { self is :submitted | :with_chair | :approved }
+
+pub fn reference(request_number: Int) -> Text { "SR-{request_number}" }

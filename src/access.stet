@@ -2,8 +2,11 @@
 // themselves.
 import calls
 import server/backend { Tx, User }
+import server/private_rows { Private }
+import ../share/terms { Stage }
 import ./catalog { LogEntry, Specimen }
 import ./roles { Duty, Role }
+import ./sampling { Event, Proposal, Request }
 import ./state { State }
 
 // Whoever is calling. Only this module can make one, so no code can ask as someone else.
@@ -41,4 +44,59 @@ pub fn specimen_log(db: State, viewer: Viewer, id: Str) -> List<LogEntry> {
   claim viewer.has(:oversee) or result.is_empty()
 
   if viewer.has(:oversee) { db.specimen_log.all().under(id).reversed().values() } else { [] }
+}
+
+// ## Requests
+// A request is seen by its researcher and by the museum's staff. Anyone else is told that there's
+// no such request.
+
+pub fn request(db: State, viewer: Viewer, id: Str) -> Request {
+  if db.requests.get(id) is some(saved) and may_see(viewer, saved.researcher_id) { return saved }
+  fail calls.not_found("There's no such request, or it isn't yours.")
+}
+
+pub fn proposal(db: State, viewer: Viewer, id: Str) -> Proposal {
+  stored = db.proposals.get(id) else fail calls.not_found()
+  unlock(viewer, stored) else fail calls.not_found()
+}
+
+// The oldest event comes first.
+pub fn events(db: State, viewer: Viewer, id: Str) -> List<Event> {
+  db.events.all().under(id).values().filter_map(stored => unlock(viewer, stored))
+}
+
+fn may_see(viewer: Viewer, researcher_id: Str) -> Bool {
+  viewer.id == researcher_id or viewer.has(:oversee)
+}
+
+// This is the only way into a private row, as main.stet claims.
+pub fn unlock<T: Copy + Owned>(viewer: Viewer, stored: Private<T>) -> T? {
+  claim if viewer.role is :researcher and viewer.id != stored.owner { result is none }
+
+  if not may_see(viewer, stored.owner) { return none }
+  copy try stored.read(private_rows.read_as(stored.owner))
+}
+
+// What someone can do to a request.
+pub type Step = amend
+
+// Returns the request, if `viewer` may take this step now. Otherwise it says why not.
+pub fn request_for(db: State, viewer: Viewer, id: Str, step: Step) -> Request {
+  saved = request(db, viewer, id)
+  if step_refusal(viewer, saved, step) is some(reason) { fail calls.forbidden(reason) }
+  saved
+}
+
+// A request's screen asks this too, so it offers only what the server would allow.
+pub fn step_refusal(viewer: Viewer, saved: Request, step: Step) -> Text? {
+  if not is_due(step, saved.stage) {
+    return "That can't be done, since the request is now {saved.stage.label.lower_ascii()}."
+  }
+
+  if saved.researcher_id == viewer.id { none } else { "Only the researcher who asked can do that." }
+}
+
+table is_due(step: Step, stage: Stage) -> Bool {
+  :amend | :submitted => true
+  _      | _          => false
 }

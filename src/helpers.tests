@@ -1,11 +1,13 @@
 // A small museum for the scenes to use.
 import calls { Edit }
 import server/scenarios { TestClient }
-import ../share/grams { Weight }
+import ../share/grams { Amount, Weight }
 import ../share/terms { Condition, Part, Standing }
 import ./account { joined }
+import ./asking { Plan }
 import ./cards { Card }
 import ./people { invited }
+import ./requests { Dossier }
 import ./species { Names }
 import ./specimens { Details }
 
@@ -47,3 +49,14 @@ pub fn Museum.correct(self, id: Str, change: fn(edit Details)) {
   change(edit edited)
   _ = @cora.send(Server.specimens.update(id, Edit.of(saved, edited)))
 }
+
+pub fn plan_for(amount: Amount) -> Plan {
+  Plan { amount, title: "What dodos ate", purpose: "Stable isotopes in collagen." }
+}
+
+// Asks for some dodo bone, and returns the request's id. Unless told otherwise, Ann asks.
+pub fn Museum.ask(self, amount: Amount, researcher: TestClient? = none) -> Text {
+  (researcher else @ann).send(Server.asking.ask(@dodo, :bone, none, plan_for(amount)))
+}
+
+pub fn Museum.dossier(self, id: Str) -> Dossier { @cora.send(Server.requests.one(id)) }

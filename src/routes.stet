@@ -3,9 +3,11 @@ import server/backend
 import server/http
 import ./account
 import ./account_mail
+import ./asking
 import ./collection
 import ./people
 import ./ranking
+import ./requests
 import ./reset
 import ./sample_collection
 import ./species
@@ -22,9 +24,11 @@ pub fn config() -> http.Config {
 // A file's add_routes serves its queries and mutations.
 pub fn add(edit router: backend.Router) {
   account.add_routes(edit router)
+  asking.add_routes(edit router)
   collection.add_routes(edit router)
   people.add_routes(edit router)
   ranking.add_routes(edit router)
+  requests.add_routes(edit router)
   reset.add_routes(edit router)
   sample_collection.add_routes(edit router)
   species.add_routes(edit router)

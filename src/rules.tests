@@ -1,7 +1,9 @@
 // These tests break each rule on purpose. The mutations never do, so nothing else would notice if a
 // rule were weakened or removed.
+import server/private_rows { Private }
 import server/saved_state
 import ./catalog { Kind, LogEntry, Species, Specimen }
+import ./sampling { Event, Proposal, Request }
 
 // Cora and Cal are curators, and Chan is the chair.
 table role_of(user_id: Str) -> Role {
@@ -73,5 +75,38 @@ test "a specimen's history is never rewritten" {
   })
 
   expect broken_rule(before, "cora", db => db.specimen_log.remove(("a", "1")))
+    == "history is never rewritten"
+}
+
+fn request_by(researcher_id: Str) -> Request {
+  Request { number: 1, researcher_id, asked_at: Moment.epoch(), kind: dodo_bone, amount: 3 }
+}
+
+// Ann has asked for 3 g, in request "r".
+fn with_request() -> State {
+  var db = two_bones()
+  db.requests.put("r", request_by("ann"))
+  db
+}
+
+test "only its researcher words a request" {
+  rule = "only its researcher words a request"
+  more = Request { ..request_by("ann"), amount: 4 }
+  proposal = Private("ann", Proposal { title: "Diet", purpose: "Isotopes" })
+  expect broken_rule(two_bones(), "ann", db => db.requests.put("r", more)) is none
+  expect broken_rule(with_request(), "ann", db => db.requests.put("r", more)) is none
+  expect broken_rule(with_request(), "ann", db => db.proposals.put("r", proposal)) is none
+  expect broken_rule(each(two_bones(), with_request()), "cora", db => db.requests.put("r", more))
+    == rule
+  expect broken_rule(with_request(), "bo", db => db.requests.put("r", request_by("bo"))) == rule
+  expect broken_rule(with_request(), "cora", db => db.proposals.put("r", proposal)) == rule
+  expect broken_rule(with_request(), "ann", db => db.requests.remove("r")) == rule
+}
+
+test "a request's history is never rewritten" {
+  var before = with_request()
+  event = Event { at: Moment.epoch(), author_id: "ann", summary: "Asked", message: "" }
+  before.events.put(("r", "1"), Private("ann", event))
+  expect broken_rule(before, "ann", db => db.events.remove(("r", "1")))
     == "history is never rewritten"
 }

@@ -1,11 +1,13 @@
 // What the server saves. Rows are held in memory, and each change is synced to a log on disk before
 // the reply is sent. rules.stet has what every change has to follow.
 import server/members
+import server/private_rows { Private }
 import server/saved_state
 import server/store
 import ./catalog { LogEntry, Species, SpeciesIndexes, Specimen, SpecimenIndexes }
 import ./roles { Role }
 import ./rules
+import ./sampling { Event, Proposal, Request, RequestIndexes }
 
 pub type UserName = Text
   where not it.is_blank() and it.char_count() <= 100, "Enter a name of up to 100 characters."
@@ -16,6 +18,11 @@ pub type State {
   pub species: store.Table<Text, Species, store.InMemory, SpeciesIndexes> = store.Table(),
   pub specimens: store.Table<Text, Specimen, store.InMemory, SpecimenIndexes> = store.Table(),
   pub specimen_log: store.Table<(Text, Text), LogEntry> = store.Table(),  // by specimen, then entry
+  pub requests: store.Table<Text, Request, store.InMemory, RequestIndexes> = store.Table(),
+
+  // These belong to the request's researcher, and only access.stet can look inside them.
+  pub proposals: store.Table<Text, Private<Proposal>> = store.Table(),    // by request
+  pub events: store.Table<(Text, Text), Private<Event>> = store.Table(),  // by request, then event
 }
 
 pub State is store.Tables
@@ -40,7 +47,16 @@ pub State is saved_state.Stored {
   // that no mutation can break one that's followed by `proved require`.
   fn rules(before: State, after: State, edit tx: saved_state.Tx) {
     // A new table won't compile until it's listed here, as a reminder to give it a rule.
-    State { names: _, species: _, specimens: _, specimen_log: _ } = after
+    State {
+      names: _,
+      species: _,
+      specimens: _,
+      specimen_log: _,
+      requests: _,
+      proposals: _,
+      events: _,
+    } = after
+
     (user_id, role) = (tx.user_id, roles.with_rank(tx.role))
 
     tx.guard_rule(
@@ -57,5 +73,11 @@ pub State is saved_state.Stored {
     kept_history =
       tx.keeps_rule("history is never rewritten", rules.history_only_grows(before, after))
     proved require kept_history
+
+    kept_asking = tx.keeps_rule(
+      "only its researcher words a request",
+      rules.researchers_word_requests(before, after, user_id),
+    )
+    proved require kept_asking
   }
 }

@@ -1,0 +1,78 @@
+// What a researcher does: asks for a sample, and amends the request while it waits.
+import calls { Edit }
+import server/backend { Tx }
+import server/private_rows { Private }
+import ../share/grams { Amount }
+import ../share/terms { Part }
+import ./access
+import ./catalog { Kind }
+import ./ledger
+import ./ranking
+import ./sampling { Message, Proposal, Request, Title }
+import ./state { State }
+
+// The part of a request that can be amended.
+pub data Plan { amount: Amount, title: Title, purpose: Message }
+
+pub fn Plan.new(request: Request, proposal: Proposal) -> Plan {
+  Plan { amount: request.amount, title: proposal.title, purpose: proposal.purpose }
+}
+
+// Returns the new request's id. A preferred specimen is only a wish, since the curator chooses.
+export mutation ask(
+  edit db: State,
+  edit tx: Tx,
+  species_id: Text,
+  part: Part,
+  preferred_id: Text?,
+  plan: Plan,
+) -> Text {
+  kind = Kind { species_id, part }
+  check_can_spare(db, kind, plan.amount)
+  if preferred_id is some(wanted) and db.specimens.get(wanted)?.kind != kind {
+    fail calls.invalid("The specimen that you preferred isn't of that species and part.")
+  }
+
+  id = tx.new_id()
+  db.requests.insert(id, Request {
+    number: db.requests.size() + 1,
+    researcher_id: tx.user_id,
+    asked_at: tx.now,
+    kind,
+    amount: plan.amount,
+    preferred_id,
+  })
+
+  save_proposal(edit db, tx, id, plan)
+  ledger.record(edit db, edit tx, id, "Asked for {grams.text(plan.amount)}")
+  id
+}
+
+export mutation amend(edit db: State, edit tx: Tx, id: Text, change: Edit<Plan>) -> Plan {
+  viewer = access.writer(tx)
+  request = access.request_for(db, viewer, id, :amend)
+  saved = Plan(request, access.proposal(db, viewer, id))
+  plan = change.over(saved)
+  if plan == saved { return plan }
+  if plan.amount > saved.amount { check_can_spare(db, request.kind, plan.amount) }
+
+  ledger.save(edit db, id, Request { ..request, amount: plan.amount })
+  save_proposal(edit db, tx, id, plan)
+  ledger.record(edit db, edit tx, id, describe_amendment(saved, plan))
+  plan
+}
+
+fn check_can_spare(db: State, kind: Kind, amount: Amount) {
+  if ranking.for_kind(db, kind, amount).able.is_empty() {
+    fail calls.invalid("No matching specimen can spare {grams.text(amount)}.", field: "amount")
+  }
+}
+
+fn save_proposal(edit db: State, tx: Tx, id: Str, plan: Plan) {
+  db.proposals.put(id, Private(tx.user_id, Proposal { title: plan.title, purpose: plan.purpose }))
+}
+
+fn describe_amendment(was: Plan, now: Plan) -> Text {
+  if was.amount == now.amount { return "Reworded the proposal" }
+  "Amended the request from {grams.text(was.amount)} to {grams.text(now.amount)}"
+}

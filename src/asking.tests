@@ -1,0 +1,53 @@
+import server/scenarios { anonymous, kill, start }
+import ./account { joined }
+import ./helpers { open_museum, plan_for }
+import ./main { play }
+import ./requests
+
+with scenarios
+
+test "a request needs a matching specimen that can spare its amount" {
+  play(() => {
+    museum = open_museum()
+    (_, feather) =
+      (museum.add("B1", :broken), museum.add("F1", :broken, weight: 50, part: :feather))
+    expect museum.dossier(museum.ask(4)).summary.number == 1
+    expect museum.ask(4.001) fails e and e.message == "No matching specimen can spare 4.001 g."
+    expect museum.ann.send(Server.asking.ask("moa", :bone, none, plan_for(1))) fails e
+      and e.kind is :invalid
+    expect museum.ann.send(Server.asking.ask(museum.dodo, :bone, feather, plan_for(1))) fails e
+      and e.message.contains("isn't of that species and part")
+  })
+}
+
+test "only its researcher can amend a request, and a stranger can't even find it" {
+  play(() => {
+    museum = open_museum()
+    _ = museum.add("B1", :broken)
+    (id, bo) = (museum.ask(3), joined("bo"))
+    amending = Server.asking.amend(id, Edit.of(plan_for(3), plan_for(2)))
+    expect bo.send(amending) fails e and e.kind is :not_found
+    expect bo.send(Server.requests.one(id)) fails e and e.kind is :not_found
+    expect anonymous().send(Server.requests.one(id)) fails e and e.kind is :signed_out
+    expect museum.cora.send(amending) fails e and e.kind is :forbidden
+
+    expect museum.ann.send(Server.asking.amend(id, Edit.of(plan_for(3), plan_for(5)))) fails e
+      and e.field == "amount"
+    _ = museum.ann.send(amending)
+    expect museum.dossier(id).history.map(line => line.summary)
+      == ["Asked for 3 g", "Amended the request from 3 g to 2 g"]
+  })
+}
+
+test "a request is made once, even if it's sent again after the server is killed" {
+  play(() => {
+    museum = open_museum()
+    _ = museum.add("B1", :broken)
+    same_call = museum.ann.with_header("idempotency-key", "k1")
+    first = museum.ask(1, researcher: same_call)
+    kill()
+    start([])
+    expect museum.ask(1, researcher: same_call) == first
+    expect museum.dossier(museum.ask(1)).summary.number == 2
+  })
+}

@@ -1,0 +1,81 @@
+// A request, as its researcher and the museum's staff see it.
+import fields
+import server/backend { User }
+import ../share/grams { Grams }
+import ../share/terms { Part, Stage }
+import ./access { Step, Viewer }
+import ./account
+import ./asking { Plan }
+import ./cards { Card }
+import ./ranking { Ranking }
+import ./sampling { Request }
+import ./species { Names }
+import ./state { State }
+
+// What a list shows of a request.
+pub data Summary {
+  key id: Text,
+  number: Int,
+  title: Text,
+  researcher: Text,
+  asked_at: Moment,
+  species: Names,
+  part: Part,
+  amount: Grams,
+  stage: Stage,
+}
+
+pub Summary is fields.Fields
+
+pub fn Summary.new(db: State, viewer: Viewer, id: Str, request: Request) -> Summary {
+  Summary {
+    id,
+    number: request.number,
+    title: access.proposal(db, viewer, id).title,
+    researcher: account.name_of(db, request.researcher_id),
+    asked_at: request.asked_at,
+    species: species.names_of(db, request.kind.species_id),
+    part: request.kind.part,
+    amount: request.amount,
+    stage: request.stage,
+  }
+}
+
+pub data HistoryLine { at: Moment, author: Text, summary: Text, message: Text }
+
+// `ranking` is empty once a curator has decided, and `steps` are what the viewer may do now.
+pub data Dossier {
+  summary: Summary,
+  plan: Plan,
+  preferred: Card?,
+  ranking: Ranking,
+  history: List<HistoryLine>,
+  steps: List<Step>,
+}
+
+export query one(user: User, db: State, id: Text) -> Dossier {
+  viewer = access.viewer(user)
+  request = access.request(db, viewer, id)
+  Dossier {
+    summary: Summary(db, viewer, id, request),
+    plan: Plan(request, access.proposal(db, viewer, id)),
+    preferred: card_for(db, request.preferred_id),
+    ranking: if request.stage is :submitted {
+      ranking.for_kind(db, request.kind, request.amount)
+    } else {
+      Ranking {}
+    },
+    history: access.events(db, viewer, id).map(event => HistoryLine {
+      at: event.at,
+      author: account.name_of(db, event.author_id),
+      summary: event.summary,
+      message: event.message,
+    }),
+    steps: Step.all.filter(step => access.step_refusal(viewer, request, step) is none),
+  }
+}
+
+fn card_for(db: State, specimen_id: Text?) -> Card? {
+  id = try specimen_id
+  Card(db, id, try db.specimens.get(id))
+}
