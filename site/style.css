@@ -94,3 +94,13 @@ dialog.roomy { width: 36rem }
   .asking { grid-template-columns: minmax(0, 1fr); grid-template-rows: none }
   .asking > .matches { grid-area: auto }
 }
+
+/* Requests */
+.dossier { display: grid; grid-template-columns: minmax(0, 5fr) minmax(0, 3fr); gap: 2rem 2.5rem; align-items: start }
+.dossier > div { gap: 2rem }
+.wanted { font: 1.3rem/1.3 var(--font-heading) }
+.timeline blockquote { margin: 0.3rem 0 0; padding: 0.5rem 0.75rem; border: 0; border-radius: var(--radius); background: var(--muted); color: inherit }
+
+@media (max-width: 60rem) {
+  .dossier { grid-template-columns: minmax(0, 1fr) }
+}

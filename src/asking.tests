@@ -1,3 +1,4 @@
+import test_tabs { css }
 import server/scenarios { anonymous, kill, start }
 import ./account { joined }
 import ./helpers { open_museum, plan_for }
@@ -49,5 +50,33 @@ test "a request is made once, even if it's sent again after the server is killed
     start([])
     expect museum.ask(1, researcher: same_call) == first
     expect museum.dossier(museum.ask(1)).summary.number == 2
+  })
+}
+
+test "a researcher prefers an intact bone, is told of a broken one, asks and amends"
+    with test_tabs {
+  play(() => {
+    museum = open_museum()
+    (whole, _) = (museum.add("Whole", :intact), museum.add("Snapped", :broken))
+    tab = museum.ann.open_tab("/specimens/{whole}")
+    tab.click("Ask for a sample")
+    tab.type("Amount in grams", "0.05")
+    expect tab.is_visible("That's 50 mg.")
+    expect tab.is_visible("Snapped can give the same amount as Whole, and is less precious.")
+    tab.type("Project title", "What dodos ate")
+    tab.type("Purpose and method", "Stable isotopes.")
+    tab.type("Amount in grams", "5")
+    tab.click("Send to the curator")
+    expect tab.is_visible("No matching specimen can spare 5 g.")
+
+    tab.type("Amount in grams", "0.05")
+    tab.click("Send to the curator")
+    expect tab.texts(css("h1")) == ["What dodos ate With the curator"]
+    expect tab.is_visible("The researcher would prefer Whole.")
+    tab.click("Amend")
+    tab.type("Amount in grams", "0.03")
+    tab.click("Save changes")
+    expect tab.texts(css(".wanted")) == ["0.03 g of bone from Dodo Raphus cucullatus"]
+    expect tab.texts(css(".outcome"))[0] == "9.97 g would remain, against a reserve of 6 g."
   })
 }

@@ -7,6 +7,7 @@ import ./account_screen
 import ./ask_screen
 import ./collection_screen
 import ./people_screen
+import ./request_screen
 import ./reset_screens
 import ./species_screen
 import ./specimen_screen

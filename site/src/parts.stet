@@ -2,7 +2,7 @@
 import text_search
 import widgets/combobox
 import ../../share/grams { Grams }
-import ../../share/terms { Standing }
+import ../../share/terms { Stage, Standing }
 import ../../src/cards { Card }
 import ../../src/species { ListedSpecies, Names }
 
@@ -37,6 +37,18 @@ pub view StandingBadge(standing: Standing) {
     class.danger={standing is :last_intact}
   >
     {standing.label}
+  </span>
+}
+
+pub view StageBadge(stage: Stage) {
+  <span
+    class="badge stage"
+    class.primary={stage is :submitted}
+    class.warning={stage is :with_chair}
+    class.success={stage is :approved}
+    class.danger={stage is :declined}
+  >
+    {stage.label}
   </span>
 }
 

@@ -35,6 +35,17 @@ pub view RankingList(ranking: Ranking, amount: Grams, choice: view(Card)) {
   </p>
 }
 
+// Points out a substitute, if the preferred specimen is more precious than the best choice.
+pub view PreferenceAdvice(ranking: Ranking, preferred: Card?) {
+  if preferred is some(wish)
+      and ranking.able.first() is some(best)
+      and Int(best.standing) < Int(wish.standing) {
+    <p class="alert advice">
+      "{best.number} can give the same amount as {wish.number}, and is less precious."
+    </p>
+  }
+}
+
 pub view Candidate(card: Card, amount: Grams, is_best: Bool = false, children: view()) {
   <li class.best={is_best}>
     <div class="what">

@@ -22,7 +22,17 @@ view SpecimenScreen(id: Text) at "/specimens/{id}" in Shell {
       <h1>{@card.number} " " <StandingBadge standing={@card.standing}/></h1>
       <p>"{@card.part.label} · " <SpeciesName names={@card.species}/></p>
     </hgroup>
-    if @me.duties.has(:curate) { <CuratorButtons record={@record}/> }
+    <div class="row">
+      if @me.duties.has(:curate) { <CuratorButtons record={@record}/> }
+      if @card.spare > 0 {
+        <a
+          class="button primary"
+          href="/ask?species_id={@card.species_id}&part={@card.part.name}&prefer={id}"
+        >
+          "Ask for a sample"
+        </a>
+      }
+    </div>
   </header>
   <Balance card={@card}/>
   <div class="columns">
@@ -43,21 +53,19 @@ view CuratorButtons(record: Record) {
   live decision = calls.deciding_on(record.card)
   var is_editing = false
 
-  <div class="row">
-    <button
-      class="ghost"
-      on.click={
-        question = "Remove {record.card.number} from the catalog?"
-        if await dialog.confirm(question, accept: "Remove it", is_destructive: true) {
-          await Server.specimens.remove(@decision.seen)
-          router.replace("/specimens")
-        }
+  <button
+    class="ghost"
+    on.click={
+      question = "Remove {record.card.number} from the catalog?"
+      if await dialog.confirm(question, accept: "Remove it", is_destructive: true) {
+        await Server.specimens.remove(@decision.seen)
+        router.replace("/specimens")
       }
-    >
-      "Remove"
-    </button>
-    <button on.click={@is_editing = true}>"Edit"</button>
-  </div>
+    }
+  >
+    "Remove"
+  </button>
+  <button on.click={@is_editing = true}>"Edit"</button>
   if @is_editing {
     <EditSpecimenDialog
       id={record.card.id}

@@ -1,0 +1,80 @@
+// The fields in which a researcher says what they need.
+import widgets/combobox
+import ../../share/grams { Grams, Weight }
+import ../../share/terms { Part }
+import ../../src/species { ListedSpecies }
+import ./parts { species_option, species_options }
+
+// Until there's an amount, the specimens are ranked for none.
+pub fn typed_weight(typed: Str) -> Weight { Weight.of(Grams.read(typed.trim()) else 0) else 0 }
+
+pub view NeedFields(
+  all_species: List<ListedSpecies>,
+  edit species_id: Text,
+  edit part: Part,
+  edit amount: Text,
+) {
+  live chosen = all_species.first_where(listed => listed.id == @species_id)
+  live offered = @chosen.map(listed => held_parts(listed)) else Part.all.map(it => it)
+
+  fn choose_species(listed: ListedSpecies) {
+    held = held_parts(listed)
+    @species_id = listed.id
+    if not held.has(@part) { @part = held.first() else :bone }
+  }
+
+  <SpeciesPicker all={all_species} chosen={@chosen} on.pick={choose_species(value)}/>
+  <div class="pair">
+    <label>
+      "Part"
+      <select value={edit @part}>
+        for option in Part.all if option == @part or @offered.has(option) {
+          <option value={option.name}>{option.label}</option>
+        }
+      </select>
+    </label>
+    <div>
+      <label>
+        "Amount in grams"
+        <input
+          name="amount"
+          inputmode="decimal"
+          placeholder="0.05"
+          autocomplete="off"
+          value={edit @amount}
+          required
+        />
+      </label>
+      if 0 < typed_weight(@amount) < 1 {
+        <small class="muted">"That's {typed_weight(@amount).units} mg."</small>
+      }
+    </div>
+  </div>
+}
+
+fn held_parts(listed: ListedSpecies) -> List<Part> { listed.holdings.map(holding => holding.part) }
+
+view SpeciesPicker(all: List<ListedSpecies>, chosen: ListedSpecies?, on.pick: ListedSpecies) {
+  live label = chosen.map(listed => species_option(listed).label) else ""
+  var search: Text? = none
+
+  <label>
+    "Species"
+    <combobox.Combobox
+      text={@search else @label}
+      options={species_options(all, @search else "")}
+      mode={:auto_highlight}
+      placeholder="Search by common or scientific name"
+      no_options="The museum lists no such species."
+      required
+      on.input={@search = value}
+      on.blur={@search = none}
+      on.pick={
+        @search = none
+        if all.first_where(listed => listed.id == value.value) is some(listed) { on.pick(listed) }
+      }
+    >
+      view row(option) { {option.label} }
+    </combobox.Combobox>
+  </label>
+}

@@ -1,0 +1,75 @@
+// One request: what was asked for and why, what can be done about it now, and its history.
+import locale
+import ../../share/grams
+import ../../share/terms { reference }
+import ../../src/requests { Dossier, HistoryLine }
+import ./amend_dialog { AmendDialog }
+import ./layout { Shell }
+import ./parts { SpeciesName, StageBadge }
+import ./ranking_list { RankingList }
+
+view RequestScreen(id: Text) at "/requests/{id}" in Shell {
+  live dossier = await Server.requests.one(id)
+  live summary = @dossier.summary
+  var is_amending = false
+
+  <title>"{reference(@summary.number)}: {@summary.title}"</title>
+  <header>
+    <hgroup>
+      <h1>{@summary.title} " " <StageBadge stage={@summary.stage}/></h1>
+      <p>"{reference(@summary.number)} · asked by {@summary.researcher}"</p>
+    </hgroup>
+    <div class="row">
+      if @dossier.steps.has(:amend) { <button on.click={@is_amending = true}>"Amend"</button> }
+    </div>
+  </header>
+  if @is_amending {
+    <AmendDialog id={id} plan={@dossier.plan} on.close={@is_amending = false}/>
+  }
+  <div class="dossier">
+    <div class="stack">
+      <Proposal dossier={@dossier}/>
+      if @summary.stage is :submitted {
+        <section class="stack">
+          <h2>"Matching specimens"</h2>
+          <RankingList ranking={@dossier.ranking} amount={@summary.amount}>
+            view choice(_card) { "" }
+          </RankingList>
+        </section>
+      }
+    </div>
+    <History lines={@dossier.history}/>
+  </div>
+}
+
+view Proposal(dossier: Dossier) {
+  live summary = dossier.summary
+
+  <section class="stack">
+    <h2 class="wanted">
+      "{grams.text(@summary.amount)} of {@summary.part.name} from "
+      <SpeciesName names={@summary.species}/>
+    </h2>
+    <p class="prose">{dossier.plan.purpose}</p>
+    if dossier.preferred is some(card) {
+      <p class="muted">
+        "The researcher would prefer " <a href="/specimens/{card.id}">{card.number}</a> "."
+      </p>
+    }
+  </section>
+}
+
+view History(lines: List<HistoryLine>) {
+  <section class="stack">
+    <h2>"History"</h2>
+    <ol class="timeline">
+      for i, line in lines key i {
+        <li>
+          if not line.summary.is_empty() { <p>{line.summary}</p> }
+          <small>"{line.author} · {locale.date_time(line.at)}"</small>
+          if not line.message.is_blank() { <blockquote class="prose">{line.message}</blockquote> }
+        </li>
+      }
+    </ol>
+  </section>
+}
