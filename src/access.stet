@@ -78,7 +78,7 @@ pub fn unlock<T: Copy + Owned>(viewer: Viewer, stored: Private<T>) -> T? {
 }
 
 // What someone can do to a request.
-pub type Step = amend
+pub type Step = amend | approve | sign
 
 // Returns the request, if `viewer` may take this step now. Otherwise it says why not.
 pub fn request_for(db: State, viewer: Viewer, id: Str, step: Step) -> Request {
@@ -89,14 +89,25 @@ pub fn request_for(db: State, viewer: Viewer, id: Str, step: Step) -> Request {
 
 // A request's screen asks this too, so it offers only what the server would allow.
 pub fn step_refusal(viewer: Viewer, saved: Request, step: Step) -> Text? {
-  if not is_due(step, saved.stage) {
-    return "That can't be done, since the request is now {saved.stage.label.lower_ascii()}."
+  is_own = saved.researcher_id == viewer.id
+  match taker(step, saved.stage) {
+    :nobody => "That can't be done, since the request is now {saved.stage.label.lower_ascii()}."
+    :researcher if not is_own => "Only the researcher who asked can do that."
+    :curator if not viewer.has(:curate) => refusal_for(:curate)
+    :chair if not viewer.has(:sign) => refusal_for(:sign)
+    :curator | :chair if is_own => "Someone else has to decide on your own request."
+    :chair if saved.approval?.curator_id == viewer.id =>
+      "You chose this specimen as a curator, so another chair has to decide."
+    else => none
   }
-
-  if saved.researcher_id == viewer.id { none } else { "Only the researcher who asked can do that." }
 }
 
-table is_due(step: Step, stage: Stage) -> Bool {
-  :amend | :submitted => true
-  _      | _          => false
+type Taker = nobody | researcher | curator | chair
+
+// Who may take each step at each stage.
+table taker(step: Step, stage: Stage) -> Taker {
+  :amend   | :submitted  => :researcher
+  :approve | :submitted  => :curator
+  :sign    | :with_chair => :chair
+  _        | _           => :nobody
 }

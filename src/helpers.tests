@@ -1,9 +1,10 @@
 // A small museum for the scenes to use.
-import calls { Edit }
+import calls { Edit, ExportCall, Seen }
 import server/scenarios { TestClient }
 import ../share/grams { Amount, Weight }
-import ../share/terms { Condition, Part, Standing }
+import ../share/terms { Condition, Part, Stage }
 import ./account { joined }
+import ./approving { Choice }
 import ./asking { Plan }
 import ./cards { Card }
 import ./people { invited }
@@ -60,3 +61,29 @@ pub fn Museum.ask(self, amount: Amount, researcher: TestClient? = none) -> Text 
 }
 
 pub fn Museum.dossier(self, id: Str) -> Dossier { @cora.send(Server.requests.one(id)) }
+
+pub fn Museum.stage(self, id: Str) -> Stage { @dossier(id).summary.stage }
+
+// What a screen that's up to date would show.
+pub fn Museum.choice(self, id: Str, specimen_id: Str) -> Seen<Choice> {
+  Seen.of(Choice {
+    request: @dossier(id).version,
+    specimen_id,
+    standing: @card(specimen_id).standing,
+  })
+}
+
+pub fn Museum.approving(self, id: Str, specimen_id: Str) -> ExportCall<()> {
+  Server.approving.approve(@choice(id, specimen_id), "")
+}
+
+pub fn Museum.signing(self, id: Str) -> ExportCall<()> {
+  Server.approving.sign(@choice(id, @dossier(id).chosen?.id else panic("none is chosen")), "")
+}
+
+// Ann asks for an amount, and Cora chooses this specimen for it. Returns the request's id.
+pub fn Museum.grant(self, amount: Amount, specimen_id: Str) -> Text {
+  id = @ask(amount)
+  @cora.send(@approving(id, specimen_id))
+  id
+}

@@ -1,11 +1,22 @@
-// Saves what happens to requests.
+// Saves what happens to requests, and keeps each specimen's `promised` in step with them.
 import server/backend { Tx }
 import server/private_rows { Private }
+import ../share/grams { Grams }
+import ./catalog { Specimen }
 import ./sampling { Event, Request }
 import ./state { State }
 
 pub fn save(edit db: State, id: Str, request: Request) {
-  db.requests.put(id, Request { ..request, revision: request.revision + 1 })
+  was = db.requests.get(id) else panic("a request is never removed")
+  add_to_promised(edit db, was.specimen_id(), -was.promised())
+  add_to_promised(edit db, request.specimen_id(), request.promised())
+  db.requests.put(id, Request { ..request, revision: was.revision + 1 })
+}
+
+fn add_to_promised(edit db: State, specimen_id: Str, change: Grams) {
+  if change == 0 { return }
+  specimen = db.specimens.get(specimen_id) else panic("a chosen specimen is never removed")
+  db.specimens.put(specimen_id, Specimen { ..specimen, promised: specimen.promised + change })
 }
 
 // Adds a line to a request's history, in the caller's name.

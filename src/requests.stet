@@ -43,11 +43,16 @@ pub fn Summary.new(db: State, viewer: Viewer, id: Str, request: Request) -> Summ
 
 pub data HistoryLine { at: Moment, author: Text, summary: Text, message: Text }
 
+// A request as it was when someone saw it.
+pub data Version { id: Text, revision: Int }
+
 // `ranking` is empty once a curator has decided, and `steps` are what the viewer may do now.
 pub data Dossier {
+  version: Version,
   summary: Summary,
   plan: Plan,
   preferred: Card?,
+  chosen: Card?,
   ranking: Ranking,
   history: List<HistoryLine>,
   steps: List<Step>,
@@ -57,9 +62,11 @@ export query one(user: User, db: State, id: Text) -> Dossier {
   viewer = access.viewer(user)
   request = access.request(db, viewer, id)
   Dossier {
+    version: Version { id, revision: request.revision },
     summary: Summary(db, viewer, id, request),
     plan: Plan(request, access.proposal(db, viewer, id)),
     preferred: card_for(db, request.preferred_id),
+    chosen: card_for(db, request.approval?.specimen_id),
     ranking: if request.stage is :submitted {
       ranking.for_kind(db, request.kind, request.amount)
     } else {

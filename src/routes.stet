@@ -3,6 +3,7 @@ import server/backend
 import server/http
 import ./account
 import ./account_mail
+import ./approving
 import ./asking
 import ./collection
 import ./people
@@ -24,6 +25,7 @@ pub fn config() -> http.Config {
 // A file's add_routes serves its queries and mutations.
 pub fn add(edit router: backend.Router) {
   account.add_routes(edit router)
+  approving.add_routes(edit router)
   asking.add_routes(edit router)
   collection.add_routes(edit router)
   people.add_routes(edit router)

@@ -1,16 +1,22 @@
 // The rules that every change has to follow, whichever mutation makes it. Each compares the State
 // before a change with the State after it, and state.stet applies them.
 import ./roles { Role }
+import ./standing
 import ./state { State }
 
 pub fn names_are_own(before: State, after: State, user_id: Str, role: Role) -> Bool {
   role.has(:manage_people) or after.names.all_changes(before.names, (id, _, _) => id == user_id)
 }
 
+// Others can only change how much of a specimen is promised, by what they do to a request.
 pub fn curators_keep_catalog(before: State, after: State, role: Role) -> Bool {
   if role.has(:curate) { return true }
   after.species.all_changes(before.species, (_, _, _) => false)
-    and after.specimens.all_changes(before.specimens, (_, _, _) => false)
+    and after.specimens.all_changes(before.specimens, (_, old_specimen, new_specimen) => {
+      (some(was), some(now)) = (old_specimen, new_specimen) else return false
+      (now.number, now.kind, now.condition, now.weight, now.reserve, now.shelf, now.note)
+        == (was.number, was.kind, was.condition, was.weight, was.reserve, was.shelf, was.note)
+    })
 }
 
 pub fn history_only_grows(before: State, after: State) -> Bool {
@@ -33,5 +39,66 @@ pub fn researchers_word_requests(before: State, after: State, user_id: Str) -> B
       proposal?.owner == user_id
         and request.researcher_id == user_id
         and request.stage is :submitted
+    })
+}
+
+// A Specimen's `where` keeps `promised` above the reserve, so with this, the reserve is safe.
+pub fn promises_add_up(before: State, after: State) -> Bool {
+  after.requests.totals_match(
+    before.requests,
+    key: request => request.specimen_id(),
+    amount: request => request.promised().units,
+    totals: after.specimens,
+    totals_before: before.specimens,
+    total: specimen => specimen.promised.units,
+  )
+}
+
+pub fn curators_approve(before: State, after: State, user_id: Str, role: Role) -> Bool {
+  after.requests.all_changes(before.requests, (_, old_request, new_request) => {
+    request = new_request else return true
+    now = request.approval else return true
+    if old_request?.approval is some(was)
+        and (was.specimen_id, was.curator_id) == (now.specimen_id, now.curator_id) {
+      return true
+    }
+
+    role.has(:curate) and now.curator_id == user_id and request.researcher_id != user_id
+  })
+}
+
+// A signature is for one choice, so it can't be carried over to another specimen.
+pub fn chairs_sign(before: State, after: State, user_id: Str, role: Role) -> Bool {
+  after.requests.all_changes(before.requests, (_, old_request, new_request) => {
+    request = new_request else return true
+    now = request.approval else return true
+    if now.chair_id is none or old_request?.approval == now { return true }
+
+    role.has(:sign)
+      and now.chair_id == user_id
+      and request.researcher_id != user_id
+      and now.curator_id != user_id
+  })
+}
+
+pub fn last_intact_is_signed_for(before: State, after: State) -> Bool {
+  after.requests.all_changes(before.requests, (_, old_request, new_request) => {
+    now = new_request else return true
+    was_approved = old_request?.stage == :approved and old_request?.approval == now.approval
+    now.stage != :approved
+      or was_approved
+      or now.is_signed()
+      or not standing.is_last_intact(before, now.specimen_id())
+  })
+}
+
+pub fn samples_match_requests(before: State, after: State) -> Bool {
+  after.requests.all_changes(before.requests, (_, _, new_request) => {
+    now = new_request else return true
+    now.stage != :approved or after.specimens.get(now.specimen_id())?.kind == now.kind
+  })
+    and after.specimens.all_changes(before.specimens, (_, old_specimen, new_specimen) => {
+      was = old_specimen else return true
+      was.promised == 0 or new_specimen?.kind == was.kind
     })
 }

@@ -2,8 +2,10 @@
 // rule were weakened or removed.
 import server/private_rows { Private }
 import server/saved_state
+import ../share/terms { Stage }
 import ./catalog { Kind, LogEntry, Species, Specimen }
-import ./sampling { Event, Proposal, Request }
+import ./sampling { Approval, Event, Proposal, Request }
+import ./ledger
 
 // Cora and Cal are curators, and Chan is the chair.
 table role_of(user_id: Str) -> Role {
@@ -109,4 +111,94 @@ test "a request's history is never rewritten" {
   before.events.put(("r", "1"), Private("ann", event))
   expect broken_rule(before, "ann", db => db.events.remove(("r", "1")))
     == "history is never rewritten"
+}
+
+// Moves request "r" on without any of the mutations' checks.
+fn force(
+  edit db: State,
+  stage: Stage,
+  specimen_id: Str,
+  curator_id: Str = "cora",
+  chair_id: Text? = none,
+) {
+  approval = Approval { specimen_id, curator_id, at: Moment.epoch(), chair_id }
+  request = db.requests.get("r") else never
+  ledger.save(edit db, "r", Request { ..request, stage, approval })
+}
+
+// Bone "b" is broken, so "a" is the last intact one.
+fn with_last_bone() -> State {
+  var db = with_request()
+  _ = db.specimens.update("b", bone => { bone.condition = :broken })
+  db
+}
+
+test "only a curator approves, and never their own request" {
+  rule = "only a curator approves, and never their own request"
+  expect broken_rule(with_request(), "cora", db => force(edit db, :approved, "a")) is none
+  expect broken_rule(with_request(), "cal", db => force(edit db, :approved, "a")) == rule
+  outsider = each("bo", "chan")
+  expect broken_rule(
+    with_request(),
+    outsider,
+    db => force(edit db, :approved, "a", curator_id: outsider),
+  ) == rule
+
+  var own = two_bones()
+  own.requests.put("r", request_by("cora"))
+  expect broken_rule(own, "cora", db => force(edit db, :approved, "a")) == rule
+}
+
+test "only the chair signs, and never for their own request or choice" {
+  rule = "only the chair signs, and never for their own request or choice"
+  (researcher_id, curator_id, signer) = each(
+    ("ann", "cora", "chan"),
+    ("ann", "cora", "admin"),
+    ("ann", "chan", "chan"),
+    ("chan", "cora", "chan"),
+  )
+  var before = with_last_bone()
+  before.requests.put("r", request_by(researcher_id))
+  force(edit before, :with_chair, "a", curator_id: curator_id)
+  broken = broken_rule(
+    before,
+    signer,
+    db => force(edit db, :approved, "a", curator_id: curator_id, chair_id: signer),
+  )
+  is_proper = (researcher_id, curator_id, signer) == ("ann", "cora", "chan")
+  expect if is_proper { broken is none } else { broken == rule }
+}
+
+test "a signature can't be moved to another specimen" {
+  var before = with_request()
+  force(edit before, :approved, "a", chair_id: "chan")
+  expect broken_rule(before, "cora", db => force(edit db, :approved, "b", chair_id: "chan"))
+    is not none
+}
+
+test "the last intact example needs the chair's signature" {
+  expect broken_rule(with_last_bone(), "cora", db => force(edit db, :with_chair, "a")) is none
+  expect broken_rule(with_last_bone(), "cora", db => force(edit db, :approved, "a"))
+    == "the last intact example needs the chair's signature"
+}
+
+test "a sample is of the species and part that were asked for" {
+  rule = "a sample is of the species and part that were asked for"
+  var before = with_last_bone()
+  _ = before.specimens.update("b", bone => { bone.kind.part = :tooth })
+  expect broken_rule(before, "cora", db => force(edit db, :approved, "b")) == rule
+
+  var approved = with_last_bone()
+  force(edit approved, :approved, "b")
+  expect broken_rule(approved, "cora", db => {
+    _ = db.specimens.update("b", bone => { bone.kind.part = :tooth })
+  }) == rule
+}
+
+test "what's promised is the sum of the approved samples" {
+  var before = with_request()
+  force(edit before, :approved, "a")
+  expect broken_rule(before, "cora", db => {
+    _ = db.specimens.update("a", bone => { bone.promised = 0 })
+  }) == "what's promised is the sum of the approved samples"
 }

@@ -1,6 +1,6 @@
 // Requests for samples, as they're saved.
 import server/store
-import ../share/grams { Amount }
+import ../share/grams { Amount, Weight }
 import ../share/terms { Stage }
 import ./catalog { Kind }
 
@@ -11,6 +11,9 @@ pub type Message = Text
   where not it.is_blank() and it.char_count() <= 4_000,
     "Write something, in up to 4,000 characters."
 
+// A curator's choice of specimen. `chair_id` is none unless the chair has signed for it.
+pub data Approval { specimen_id: Text, curator_id: Text, at: Moment, chair_id: Text? = none }
+
 // `revision` goes up with each change, so that nobody decides on a request that they haven't seen.
 pub data Request {
   number: Int,
@@ -20,13 +23,27 @@ pub data Request {
   amount: Amount,
   preferred_id: Text? = none,
   stage: Stage = :submitted,
+  approval: Approval? = none,
   revision: Int = 1,
+} where (approval is not none) == (stage is :with_chair | :approved | :cut)
+
+// This is "" unless a curator has chosen one.
+pub fn Request.specimen_id(self) -> Text { @approval?.specimen_id else "" }
+
+// How much of that specimen is set aside for it.
+pub fn Request.promised(self) -> Weight {
+  if @stage is :approved { @amount } else { 0 }
 }
 
-pub data RequestIndexes { researcher: store.Index<Text> }
+pub fn Request.is_signed(self) -> Bool { @approval?.chair_id is not none }
+
+pub data RequestIndexes { researcher: store.Index<Text>, specimen: store.Index<Text> }
 
 pub RequestIndexes is store.Indexes<Text, Request> {
-  fn add_keys(edit self, _id: Text, request: Request) { @researcher.add(request.researcher_id) }
+  fn add_keys(edit self, _id: Text, request: Request) {
+    @researcher.add(request.researcher_id)
+    if request.approval is some(approval) { @specimen.add(approval.specimen_id) }
+  }
 }
 
 // This is unpublished research, so it's kept apart from the request, in a private table.

@@ -79,5 +79,38 @@ pub State is saved_state.Stored {
       rules.researchers_word_requests(before, after, user_id),
     )
     proved require kept_asking
+
+    kept_approvals = tx.keeps_rule(
+      "only a curator approves, and never their own request",
+      rules.curators_approve(before, after, user_id, role),
+    )
+    proved require kept_approvals
+
+    kept_signatures = tx.keeps_rule(
+      "only the chair signs, and never for their own request or choice",
+      rules.chairs_sign(before, after, user_id, role),
+    )
+    proved require kept_signatures
+
+    kept_last_intact = tx.keeps_rule(
+      "the last intact example needs the chair's signature",
+      rules.last_intact_is_signed_for(before, after),
+    )
+    proved require kept_last_intact
+
+    kept_matches = tx.keeps_rule(
+      "a sample is of the species and part that were asked for",
+      rules.samples_match_requests(before, after),
+    )
+    proved require kept_matches
+  }
+
+  // A new release also tests this on all the rows that it starts with.
+  fn invariants(before: State, after: State, edit checks: saved_state.Checks) {
+    kept_promises = checks.keeps_rule(
+      "what's promised is the sum of the approved samples",
+      rules.promises_add_up(before, after),
+    )
+    proved require kept_promises
   }
 }

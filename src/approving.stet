@@ -1,0 +1,82 @@
+// A curator approves a choice of specimen, and the chair signs if it's the last intact example.
+import calls { Seen }
+import server/backend { Tx }
+import ../share/grams
+import ../share/terms { Standing }
+import ./access
+import ./catalog { Note, Specimen }
+import ./ledger
+import ./requests { Version }
+import ./sampling { Approval, Request }
+import ./specimens
+import ./standing
+import ./state { State }
+
+// What someone saw when they decided. How much the specimen had to spare is left out, since it
+// only matters that there's still enough.
+pub data Choice { request: Version, specimen_id: Text, standing: Standing }
+
+export mutation approve(edit db: State, edit tx: Tx, seen: Seen<Choice>, note: Note = "") {
+  (id, specimen_id) = (seen.value.request.id, seen.value.specimen_id)
+  request = access.request_for(db, access.writer(tx), id, :approve)
+  specimen = check_choice(db, seen, request, specimen_id)
+  approval = Approval { specimen_id, curator_id: tx.user_id, at: tx.now }
+  if standing.is_last_intact(db, specimen_id) {
+    ledger.save(edit db, id, Request { ..request, stage: :with_chair, approval })
+    summary = "Chose {specimen.number}, the last intact example, and asked the chair to sign"
+    ledger.record(edit db, edit tx, id, summary, message: note)
+  } else {
+    ledger.save(edit db, id, Request { ..request, stage: :approved, approval })
+    ledger.record(edit db, edit tx, id, "Approved a sample from {specimen.number}", message: note)
+  }
+}
+
+// Nothing was set aside while the request waited for the chair, so the choice is checked again.
+export mutation sign(edit db: State, edit tx: Tx, seen: Seen<Choice>, note: Note = "") {
+  id = seen.value.request.id
+  request = access.request_for(db, access.writer(tx), id, :sign)
+  approval = request.approval else panic("a request only goes to the chair with an approval")
+  specimen = check_choice(db, seen, request, approval.specimen_id)
+  signed = Approval { ..approval, chair_id: tx.user_id }
+  ledger.save(edit db, id, Request { ..request, stage: :approved, approval: signed })
+  ledger.record(edit db, edit tx, id, "Signed for a sample from {specimen.number}", message: note)
+}
+
+// Returns the specimen, if it can give this sample and the person saw things as they are now.
+fn check_choice(db: State, seen: Seen<Choice>, request: Request, specimen_id: Str) -> Specimen {
+  specimen = specimens.find(db, specimen_id)
+  check_can_give(specimen, request)
+
+  now = standing.of(db, specimen_id, specimen)
+  change = if seen.value.request.revision != request.revision {
+    "The request has changed since you saw it."
+  } else {
+    "{specimen.number} now counts as “{now.label}”."
+  }
+
+  current = Choice {
+    request: Version { id: seen.value.request.id, revision: request.revision },
+    specimen_id,
+    standing: now,
+  }
+
+  seen.check_unchanged(current, message: "{change} Please look again before you decide.")
+  specimen
+}
+
+// The rules would all hold if every choice were refused, so this claims exactly when one passes.
+fn check_can_give(specimen: Specimen, request: Request) {
+  claim succeeds
+    == (specimen.kind == request.kind
+      and specimen.weight - specimen.promised - request.amount >= specimen.reserve)
+
+  if specimen.kind != request.kind {
+    fail calls.invalid("{specimen.number} isn't of the species and part that were asked for.")
+  }
+
+  if specimen.spare() < request.amount {
+    fail calls.invalid(
+      "That would take {specimen.number} below its reserve. It has only {grams.text(specimen.spare())} to spare."
+    )
+  }
+}

@@ -1,0 +1,157 @@
+import calls { Edit }
+import tasks
+import server/scenarios
+import ./account { signed_in }
+import ./helpers { open_museum, plan_for }
+import ./main { play }
+import ./people { invited }
+import ./asking
+
+with scenarios
+
+// ## The reserve
+
+test "samples are approved down to the reserve, and not a milligram further" {
+  play(() => {
+    museum = open_museum()
+    bone = museum.add("B1", :broken)
+    (too_much, exact) = (museum.ask(1.501), museum.ask(1.5))
+    _ = museum.grant(2.5, bone)
+    expect museum.cora.send(museum.approving(too_much, bone)) fails e
+      and e.message == "That would take B1 below its reserve. It has only 1.5 g to spare."
+    museum.cora.send(museum.approving(exact, bone))
+    expect museum.card(bone).promised == 4 and museum.card(bone).spare == 0
+  })
+}
+
+test "of five samples that are approved at once, only as many succeed as there's room for" {
+  play(() => {
+    museum = open_museum()
+    (bone, curators) = (museum.add("B1", :broken), [copy museum.cora, signed_in("admin")])
+    approvals = List.filled_by(5, _ => museum.approving(museum.ask(1.5), bone))
+    simulate(only: [], () => {
+      replies = tasks.map_index(5, i => curators[i % 2].post_call(approvals[i]))
+      expect replies.count(reply => reply.status() < 300) == 2
+      expect museum.card(bone).promised == 3
+    })
+  })
+}
+
+test "an approval is counted once, even if the server crashes or its disk fails" {
+  play(() => {
+    museum = open_museum()
+    bone = museum.add("B1", :broken)
+    approving = museum.approving(museum.ask(1.5), bone)
+    same_call = museum.cora.with_header("idempotency-key", "k1")
+    _ = simulate(() => same_call.post_call(approving))
+    same_call.send(approving)
+    expect museum.card(bone).promised == 1.5
+  })
+}
+
+test "a specimen can't be edited or removed from under an approval" {
+  play(() => {
+    museum = open_museum()
+    bone = museum.add("B1", :broken)
+    _ = museum.grant(3, bone)
+    expect museum.correct(bone, it => { it.weight = 8.999 }) fails e
+      and e.message.contains("3 g that's approved")
+    expect museum.correct(bone, it => { it.reserve = 7.001 }) fails e and e.field == "reserve"
+    expect museum.correct(bone, it => { it.part = :tooth }) fails e
+      and e.message.contains("while it's chosen")
+    expect museum.cora.send(Server.specimens.remove(Seen.of(museum.card(bone)))) fails e
+      and e.message.contains("has to stay")
+    museum.correct(bone, it => { it.reserve = 7 })
+  })
+}
+
+// ## The last intact example
+
+test "the second of two intact bones needs the chair, since the first counts as cut" {
+  play(() => {
+    museum = open_museum()
+    (left, right) = (museum.add("Left", :intact), museum.add("Right", :intact))
+    expect museum.stage(museum.grant(1, left)) is :approved
+    expect museum.stage(museum.grant(1, left)) is :approved
+
+    second = museum.grant(1, right)
+    expect museum.stage(second) is :with_chair and museum.card(right).promised == 0
+    expect museum.stage(museum.grant(1, right)) is :with_chair
+    museum.chan.send(museum.signing(second))
+    expect museum.stage(second) is :approved and museum.card(right).promised == 1
+  })
+}
+
+test "when two curators each approve one of the last two at once, one is told to look again" {
+  play(() => {
+    museum = open_museum()
+    bones = [museum.add("Left", :intact), museum.add("Right", :intact)]
+    curators = [copy museum.cora, signed_in("admin")]
+    approvals = bones.map(bone => museum.approving(museum.ask(1), bone))
+    simulate(only: [], () => {
+      replies = tasks.map_index(2, i => curators[i].post_call(approvals[i]))
+      expect replies.count(reply => reply.contains("now counts as “Last intact”")) == 1
+      expect bones.count(bone => museum.card(bone).standing is :last_intact) == 1
+    })
+  })
+}
+
+test "the chair can't sign for more than is left by then" {
+  play(() => {
+    museum = open_museum()
+    bone = museum.add("B1", :intact)
+    (first, second) = (museum.grant(3, bone), museum.grant(3, bone))
+    museum.chan.send(museum.signing(first))
+    expect museum.chan.send(museum.signing(second)) fails e
+      and e.message.contains("only 1 g to spare")
+  })
+}
+
+// ## Who decides
+
+test "only a curator approves, only the chair signs, and neither for their own request" {
+  play(() => {
+    museum = open_museum()
+    (bone, admin) = (museum.add("B1", :intact), signed_in("admin"))
+    (coras, chans) =
+      (museum.ask(1, researcher: museum.cora), museum.ask(1, researcher: museum.chan))
+    expect museum.chan.send(museum.approving(coras, bone)) fails e
+      and e.message == "Only a curator can do that."
+    expect museum.cora.send(museum.approving(coras, bone)) fails e
+      and e.message.contains("your own request")
+
+    museum.cora.send(museum.approving(chans, bone))
+    expect admin.send(museum.signing(chans)) fails e
+      and e.message == "Only the committee chair can do that."
+    expect museum.chan.send(museum.signing(chans)) fails e
+      and e.message.contains("your own request")
+  })
+}
+
+test "a curator who becomes the chair can't sign for their own choice" {
+  play(() => {
+    (museum, (cal, cal_id)) = (open_museum(), invited("cal", :curator))
+    bone = museum.add("B1", :intact)
+    id = museum.ask(1)
+    cal.send(museum.approving(id, bone))
+    signed_in("admin").send(Server.people.set_role(cal_id, :chair))
+    expect cal.send(museum.signing(id)) fails e and e.message.contains("another chair")
+  })
+}
+
+test "a request isn't approved if it has been amended since, or from another part" {
+  play(() => {
+    museum = open_museum()
+    (bone, tooth) = (museum.add("B1", :broken), museum.add("T1", :broken, part: :tooth))
+    id = museum.ask(0.1)
+    stale = museum.approving(id, bone)
+    _ = museum.ann.send(Server.asking.amend(id, Edit.of(plan_for(0.1), plan_for(4))))
+    expect museum.cora.send(stale) fails e and e.message.starts_with("The request has changed")
+    expect museum.cora.send(museum.approving(id, tooth)) fails e
+      and e.message.contains("isn't of the species")
+
+    museum.cora.send(museum.approving(id, bone))
+    expect museum.ann.send(Server.asking.amend(id, Edit.of(plan_for(4), plan_for(1)))) fails e
+      and e.message == "That can't be done, since the request is now approved."
+  })
+}
