@@ -78,6 +78,7 @@ dialog.roomy { width: 36rem }
 .candidates .what a { font-weight: 600; color: inherit; text-decoration: none }
 .candidates small { color: var(--muted-foreground) }
 .candidates .gauge, .candidates .outcome { grid-column: 1 / -1 }
+.candidates .choice { display: flex; align-items: center; align-self: start; gap: 0.5rem }
 .too-small > li { background: none; border-style: dashed }
 .best-mark { font-size: 0.85em; font-weight: 600; color: var(--primary-text) }
 .legend { display: flex; flex-wrap: wrap; gap: 0.25rem 1.25rem; font-size: 0.85em; color: var(--muted-foreground) }

@@ -1,6 +1,7 @@
 import calls { Edit }
 import tasks
-import server/scenarios
+import test_tabs { css, role }
+import server/scenarios { becomes_true, wait }
 import ./account { signed_in }
 import ./helpers { open_museum, plan_for }
 import ./main { play }
@@ -153,5 +154,65 @@ test "a request isn't approved if it has been amended since, or from another par
     museum.cora.send(museum.approving(id, bone))
     expect museum.ann.send(Server.asking.amend(id, Edit.of(plan_for(4), plan_for(1)))) fails e
       and e.message == "That can't be done, since the request is now approved."
+  })
+}
+
+// ## Through the page
+
+test "the curator sends the last intact bone to the chair, who signs as the researcher watches"
+    with test_tabs {
+  play(() => {
+    museum = open_museum()
+    (bone, _) = (museum.add("Whole", :intact), museum.add("Crumbs", :fragments, reserve: 9.5))
+    address = "/requests/{museum.ask(1)}"
+    (ann, cora, chan) =
+      (museum.ann.open_tab(address), museum.cora.open_tab(address), museum.chan.open_tab(address))
+    expect not ann.is_visible("Choose Whole") and not chan.is_visible("Choose Whole")
+    expect not cora.is_visible("Choose Crumbs")
+
+    cora.click("Choose Whole")
+    cora.type("Note (optional)", "The fragments are too small.")
+    cora.click("Approve and send to the chair")
+    expect cora.texts(css(".stage")) == ["With the chair"]
+      and not cora.is_visible(role(:button, "Sign"))
+
+    expect becomes_true(15s, () => chan.is_visible("The fragments are too small."))
+    chan.click("Sign")
+    chan.click("Sign for the committee")
+    expect becomes_true(15s, () => ann.is_visible("1 g is set aside"))
+    ann.click("Whole")
+    expect ann.texts(css(".balance dd")) == ["10 g", "6 g", "3 g", "1 g"]
+      and museum.card(bone).standing is :to_be_cut
+  })
+}
+
+test "a curator whose click is overtaken by another's is told that there's too little left"
+    with test_tabs {
+  play(() => {
+    museum = open_museum()
+    bone = museum.add("B1", :broken)
+    id = museum.ask(3)
+    tab = museum.cora.open_tab("/requests/{id}")
+    tab.click("Choose B1")
+    tab.set_network(:late_request(5s))
+    tab.click("Approve")
+    _ = museum.grant(2, bone)
+    wait(10s)
+    expect tab.has_text(css("body"), "That would take B1 below its reserve.")
+    expect museum.stage(id) is :submitted
+  })
+}
+
+test "an approval is saved once, whatever the network does" with test_tabs {
+  play(() => {
+    museum = open_museum()
+    bone = museum.add("B1", :broken)
+    tab = museum.cora.open_tab("/requests/{museum.ask(1)}")
+    tab.click("Choose B1")
+    tab.set_network(each(:lost_request(1), :lost_reply(1), :repeat(5s)))
+    tab.click("Approve")
+    wait(45s)
+    expect museum.card(bone).promised == 1
+    expect tab.texts(css(".timeline p")) == ["Asked for 1 g", "Approved a sample from B1"]
   })
 }

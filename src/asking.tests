@@ -62,7 +62,7 @@ test "a researcher prefers an intact bone, is told of a broken one, asks and ame
     tab.click("Ask for a sample")
     tab.type("Amount in grams", "0.05")
     expect tab.is_visible("That's 50 mg.")
-    expect tab.is_visible("Snapped can give the same amount as Whole, and is less precious.")
+    expect tab.is_visible("Snapped can give this amount, and is less precious than Whole.")
     tab.type("Project title", "What dodos ate")
     tab.type("Purpose and method", "Stable isotopes.")
     tab.type("Amount in grams", "5")

@@ -46,7 +46,7 @@ pub data HistoryLine { at: Moment, author: Text, summary: Text, message: Text }
 // A request as it was when someone saw it.
 pub data Version { id: Text, revision: Int }
 
-// `ranking` is empty once a curator has decided, and `steps` are what the viewer may do now.
+// `ranking` is empty once the request is decided, and `steps` are what the viewer may do now.
 pub data Dossier {
   version: Version,
   summary: Summary,
@@ -67,7 +67,7 @@ export query one(user: User, db: State, id: Text) -> Dossier {
     plan: Plan(request, access.proposal(db, viewer, id)),
     preferred: card_for(db, request.preferred_id),
     chosen: card_for(db, request.approval?.specimen_id),
-    ranking: if request.stage is :submitted {
+    ranking: if request.stage is :submitted | :with_chair {
       ranking.for_kind(db, request.kind, request.amount)
     } else {
       Ranking {}

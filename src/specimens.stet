@@ -78,7 +78,7 @@ export mutation update(edit db: State, edit tx: Tx, id: Text, change: Edit<Detai
   edited = checked(db, id, change.over(Details(saved)), saved.promised)
   if edited == saved { return Details(saved) }
 
-  if edited.kind != saved.kind and is_chosen(db, id) {
+  if edited.kind != saved.kind and (saved.promised > 0 or is_with_chair(db, id)) {
     fail calls.invalid("Its species and part can't change while it's chosen for a request.")
   }
 
@@ -91,8 +91,9 @@ export mutation update(edit db: State, edit tx: Tx, id: Text, change: Edit<Detai
 export mutation remove(edit db: State, edit tx: Tx, seen: Seen<Card>) {
   access.writer(tx).check_has(:curate)
   id = seen.value.id
-  seen.check_unchanged(Card(db, id, find(db, id)))
-  if db.requests.count_by(it => it.specimen, id) > 0 {
+  saved = find(db, id)
+  seen.check_unchanged(Card(db, id, saved))
+  if saved.promised > 0 or db.requests.count_by(it => it.specimen, id) > 0 {
     fail calls.invalid("It has been chosen for a sample, so its record has to stay.")
   }
 
@@ -100,8 +101,11 @@ export mutation remove(edit db: State, edit tx: Tx, seen: Seen<Card>) {
   log(edit db, edit tx, id, "Removed from the catalog")
 }
 
-fn is_chosen(db: State, id: Str) -> Bool {
-  db.requests.all_with_key(it => it.specimen, id).values().any(request => request.stage.is_open())
+fn is_with_chair(db: State, id: Str) -> Bool {
+  db.requests
+    .all_with_key(it => it.specimen, id)
+    .values()
+    .any(request => request.stage is :with_chair)
 }
 
 pub fn log(edit db: State, edit tx: Tx, id: Str, text: Str) {

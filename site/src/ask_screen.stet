@@ -1,6 +1,5 @@
 // A researcher says what they need, and sees the matching specimens ranked as they type.
 import router
-import ../../share/grams
 import ../../share/terms { Part }
 import ../../src/asking
 import ../../src/cards { Card }
@@ -8,8 +7,7 @@ import ../../src/ranking
 import ../../src/species
 import ./layout { Field, Shell }
 import ./need_fields { NeedFields, typed_weight }
-import ./parts { short_name }
-import ./ranking_list { PreferenceAdvice, RankingList }
+import ./ranking_list { PreferenceAdvice, RankingList, Substitutes }
 
 // What's needed is kept in the address, so another screen can link to a form that's filled in.
 view AskScreen(
@@ -34,6 +32,7 @@ view AskScreen(
   <form
     class="asking"
     on.submit={
+      // allow(unchecked-edit): this adds a request, and the amount starts from the address.
       id = await Server.asking.ask(@species_id, @part, @preferred?.id, form)
       router.push("/requests/{id}")
     }
@@ -58,10 +57,18 @@ view AskScreen(
         <RankingList ranking={@ranked} amount={typed_weight(@amount)}>
           view choice(card) { <PreferButton card={card} prefer={edit @prefer}/> }
         </RankingList>
-        <Substitutes
-          cards={@ranked.substitutes}
-          on.choose={(@species_id, @part) = (value.species_id, value.part)}
-        />
+        <Substitutes cards={@ranked.substitutes}>
+          view choice(card) {
+            <button
+              type="button"
+              class="small"
+              aria-label="Switch to {card.number}"
+              on.click={(@species_id, @part) = (card.species_id, card.part)}
+            >
+              "Switch"
+            </button>
+          }
+        </Substitutes>
       }
     </section>
     <ProposalFields/>
@@ -90,32 +97,4 @@ view PreferButton(card: Card, edit prefer: Text) {
   >
     if @is_preferred { "✓ Preferred" } else { "Prefer" }
   </button>
-}
-
-view Substitutes(cards: List<Card>, on.choose: Card) {
-  if not cards.is_empty() {
-    <aside class="substitutes">
-      <h3>"Would something less precious do?"</h3>
-      <ul class="list">
-        for card in cards {
-          <li>
-            <div>
-              "{short_name(card.species)} {card.part.name}"
-              <small>
-                "{card.number} · {card.standing.label} · {grams.text(card.spare)} to spare"
-              </small>
-            </div>
-            <button
-              type="button"
-              class="small"
-              aria-label="Switch to {card.number}"
-              on.click={on.choose(card)}
-            >
-              "Switch"
-            </button>
-          </li>
-        }
-      </ul>
-    </aside>
-  }
 }

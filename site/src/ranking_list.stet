@@ -3,7 +3,7 @@
 import ../../share/grams { Grams }
 import ../../src/cards { Card }
 import ../../src/ranking { Ranking }
-import ./parts { Gauge, StandingBadge }
+import ./parts { Gauge, StandingBadge, short_name }
 
 // `choice` draws the control by which a specimen is chosen.
 pub view RankingList(ranking: Ranking, amount: Grams, choice: view(Card)) {
@@ -41,7 +41,7 @@ pub view PreferenceAdvice(ranking: Ranking, preferred: Card?) {
       and ranking.able.first() is some(best)
       and Int(best.standing) < Int(wish.standing) {
     <p class="alert advice">
-      "{best.number} can give the same amount as {wish.number}, and is less precious."
+      "{best.number} can give this amount, and is less precious than {wish.number}."
     </p>
   }
 }
@@ -62,11 +62,33 @@ pub view Candidate(card: Card, amount: Grams, is_best: Bool = false, children: v
   </li>
 }
 
-fn outcome(card: Card, amount: Grams) -> Text {
+pub fn outcome(card: Card, amount: Grams) -> Text {
   if amount > card.spare {
     return "It has {grams.text(card.spare)} to spare, which is {grams.text(amount - card.spare)} short."
   }
 
   remaining = card.weight - card.promised - amount
   "{grams.text(remaining)} would remain, against a reserve of {grams.text(card.reserve)}."
+}
+
+// Broken specimens of other parts or related species. `choice` draws a control beside each.
+pub view Substitutes(cards: List<Card>, choice: view(Card)) {
+  if not cards.is_empty() {
+    <aside class="substitutes">
+      <h3>"Would something less precious do?"</h3>
+      <ul class="list">
+        for card in cards {
+          <li>
+            <div>
+              "{short_name(card.species)} {card.part.name}"
+              <small>
+                "{card.number} · {card.standing.label} · {grams.text(card.spare)} to spare"
+              </small>
+            </div>
+            choice(card)
+          </li>
+        }
+      </ul>
+    </aside>
+  }
 }

@@ -4,9 +4,9 @@ import ../../share/grams
 import ../../share/terms { reference }
 import ../../src/requests { Dossier, HistoryLine }
 import ./amend_dialog { AmendDialog }
+import ./choice_section { ChoiceSection }
 import ./layout { Shell }
 import ./parts { SpeciesName, StageBadge }
-import ./ranking_list { RankingList }
 
 view RequestScreen(id: Text) at "/requests/{id}" in Shell {
   live dossier = await Server.requests.one(id)
@@ -29,14 +29,7 @@ view RequestScreen(id: Text) at "/requests/{id}" in Shell {
   <div class="dossier">
     <div class="stack">
       <Proposal dossier={@dossier}/>
-      if @summary.stage is :submitted {
-        <section class="stack">
-          <h2>"Matching specimens"</h2>
-          <RankingList ranking={@dossier.ranking} amount={@summary.amount}>
-            view choice(_card) { "" }
-          </RankingList>
-        </section>
-      }
+      <ChoiceSection dossier={@dossier}/>
     </div>
     <History lines={@dossier.history}/>
   </div>

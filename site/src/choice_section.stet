@@ -1,0 +1,58 @@
+// The part of a request's screen that's about specimens: the ranking while a curator decides, and
+// then the one that they chose.
+import ../../share/grams
+import ../../src/cards { Card }
+import ../../src/requests { Dossier }
+import ./approval_buttons { ApproveButton, SignButton }
+import ./parts { StandingBadge }
+import ./ranking_list { Candidate, PreferenceAdvice, RankingList, Substitutes }
+
+pub view ChoiceSection(dossier: Dossier) {
+  if dossier.summary.stage is :submitted {
+    <Matches dossier={dossier}/>
+  } else if dossier.chosen is some(card) {
+    if dossier.summary.stage is :with_chair {
+      <ForTheChair dossier={dossier} card={card}/>
+    } else {
+      <Granted dossier={dossier} card={card}/>
+    }
+  }
+}
+
+view Matches(dossier: Dossier) {
+  <section class="stack">
+    <h2>"Matching specimens"</h2>
+    <PreferenceAdvice ranking={dossier.ranking} preferred={dossier.preferred}/>
+    <RankingList ranking={dossier.ranking} amount={dossier.summary.amount}>
+      view choice(card) {
+        if dossier.preferred?.id == card.id { <span class="badge">"Preferred"</span> }
+        if dossier.steps.has(:approve) { <ApproveButton dossier={dossier} card={card}/> }
+      }
+    </RankingList>
+    <Substitutes cards={dossier.ranking.substitutes}/>
+  </section>
+}
+
+view ForTheChair(dossier: Dossier, card: Card) {
+  <section class="stack">
+    <h2>"Waiting for the chair's signature"</h2>
+    <PreferenceAdvice ranking={dossier.ranking} preferred={card}/>
+    <ul class="candidates">
+      <Candidate card={card} amount={dossier.summary.amount}>
+        if dossier.steps.has(:sign) { <SignButton dossier={dossier} card={card}/> }
+      </Candidate>
+    </ul>
+    <Substitutes cards={dossier.ranking.substitutes}/>
+  </section>
+}
+
+view Granted(dossier: Dossier, card: Card) {
+  <section class="card stack granted">
+    <h2>"{grams.text(dossier.summary.amount)} is set aside"</h2>
+    <p class="row">
+      <a href="/specimens/{card.id}">{card.number}</a>
+      <StandingBadge standing={card.standing}/>
+      <span class="muted">{card.note}</span>
+    </p>
+  </section>
+}
