@@ -78,7 +78,7 @@ pub fn unlock<T: Copy + Owned>(viewer: Viewer, stored: Private<T>) -> T? {
 }
 
 // What someone can do to a request.
-pub type Step = amend | approve | sign
+pub type Step = amend | withdraw | approve | sign | decline | reopen | record_cut
 
 // Returns the request, if `viewer` may take this step now. Otherwise it says why not.
 pub fn request_for(db: State, viewer: Viewer, id: Str, step: Step) -> Request {
@@ -95,19 +95,23 @@ pub fn step_refusal(viewer: Viewer, saved: Request, step: Step) -> Text? {
     :researcher if not is_own => "Only the researcher who asked can do that."
     :curator if not viewer.has(:curate) => refusal_for(:curate)
     :chair if not viewer.has(:sign) => refusal_for(:sign)
-    :curator | :chair if is_own => "Someone else has to decide on your own request."
+    :staff if not viewer.has(:oversee) => "Only a curator or the chair can do that."
+    :curator | :chair | :staff if is_own => "Someone else has to decide on your own request."
     :chair if saved.approval?.curator_id == viewer.id =>
       "You chose this specimen as a curator, so another chair has to decide."
     else => none
   }
 }
 
-type Taker = nobody | researcher | curator | chair
+type Taker = nobody | researcher | curator | chair | staff
 
 // Who may take each step at each stage.
 table taker(step: Step, stage: Stage) -> Taker {
-  :amend   | :submitted  => :researcher
-  :approve | :submitted  => :curator
-  :sign    | :with_chair => :chair
-  _        | _           => :nobody
+  :amend                 | :submitted                             => :researcher
+  :withdraw              | :submitted or :with_chair or :approved => :researcher
+  :approve or :decline   | :submitted                             => :curator
+  :sign or :decline      | :with_chair                            => :chair
+  :reopen                | :with_chair                            => :staff
+  :reopen or :record_cut | :approved                              => :curator
+  _                      | _                                      => :nobody
 }

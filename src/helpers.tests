@@ -3,12 +3,14 @@ import calls { Edit, ExportCall, Seen }
 import server/scenarios { TestClient }
 import ../share/grams { Amount, Weight }
 import ../share/terms { Condition, Part, Stage }
+import ./access { Step }
 import ./account { joined }
 import ./approving { Choice }
 import ./asking { Plan }
 import ./cards { Card }
+import ./closing
 import ./people { invited }
-import ./requests { Dossier }
+import ./requests { Dossier, Version }
 import ./species { Names }
 import ./specimens { Details }
 
@@ -85,5 +87,34 @@ pub fn Museum.signing(self, id: Str) -> ExportCall<()> {
 pub fn Museum.grant(self, amount: Amount, specimen_id: Str) -> Text {
   id = @ask(amount)
   @cora.send(@approving(id, specimen_id))
+  id
+}
+
+pub fn Museum.seen(self, id: Str) -> Seen<Version> { Seen.of(@dossier(id).version) }
+
+// Has someone take a step from a screen that's up to date. A cut takes all that was approved.
+pub fn Museum.take_step(self, person: TestClient, step: Step, id: Str, specimen_id: Str) {
+  plan = copy @dossier(id).plan
+  match step {
+    :amend => {
+      _ = person.send(Server.asking.amend(id, Edit.of(plan, plan_for(0.5))))
+    }
+    :withdraw => person.send(Server.closing.withdraw(@seen(id), ""))
+    :approve => person.send(@approving(id, specimen_id))
+    :sign => person.send(Server.approving.sign(@choice(id, specimen_id), ""))
+    :decline => person.send(Server.closing.decline(@seen(id), "No."))
+    :reopen => person.send(Server.closing.reopen(@seen(id), "Think again."))
+    :record_cut => person.send(Server.closing.record_cut(@seen(id), plan.amount, ""))
+  }
+}
+
+// Makes a request for 1 g of the last intact bone, and takes it as far as `stage`.
+pub fn Museum.request_at(self, stage: Stage, bone: Str) -> Text {
+  id = @ask(1)
+  if stage is :withdrawn { @take_step(@ann, :withdraw, id, bone) }
+  if stage is :declined { @take_step(@cora, :decline, id, bone) }
+  if stage is :with_chair | :approved | :cut { @take_step(@cora, :approve, id, bone) }
+  if stage is :approved | :cut { @take_step(@chan, :sign, id, bone) }
+  if stage is :cut { @take_step(@cora, :record_cut, id, bone) }
   id
 }

@@ -53,6 +53,7 @@ pub data Dossier {
   plan: Plan,
   preferred: Card?,
   chosen: Card?,
+  taken: Grams,
   ranking: Ranking,
   history: List<HistoryLine>,
   steps: List<Step>,
@@ -67,6 +68,7 @@ export query one(user: User, db: State, id: Text) -> Dossier {
     plan: Plan(request, access.proposal(db, viewer, id)),
     preferred: card_for(db, request.preferred_id),
     chosen: card_for(db, request.approval?.specimen_id),
+    taken: request.taken,
     ranking: if request.stage is :submitted | :with_chair {
       ranking.for_kind(db, request.kind, request.amount)
     } else {

@@ -5,6 +5,7 @@ import ./account
 import ./account_mail
 import ./approving
 import ./asking
+import ./closing
 import ./collection
 import ./people
 import ./ranking
@@ -27,6 +28,7 @@ pub fn add(edit router: backend.Router) {
   account.add_routes(edit router)
   approving.add_routes(edit router)
   asking.add_routes(edit router)
+  closing.add_routes(edit router)
   collection.add_routes(edit router)
   people.add_routes(edit router)
   ranking.add_routes(edit router)

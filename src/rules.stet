@@ -102,3 +102,29 @@ pub fn samples_match_requests(before: State, after: State) -> Bool {
       was.promised == 0 or new_specimen?.kind == was.kind
     })
 }
+
+pub fn stages_come_in_order(before: State, after: State, user_id: Str, role: Role) -> Bool {
+  after.requests.all_changes(before.requests, (_, old_request, new_request) => {
+    (some(was), some(now)) = (old_request, new_request) else return true
+    match (was.stage, now.stage) {
+      (:cut | :declined | :withdrawn, _) => false
+      (_, :withdrawn) => now.researcher_id == user_id
+      (:approved, :cut) => role.has(:curate) and now.approval == was.approval
+      (_, :cut) => false
+      (:with_chair, :approved) => now.is_signed()
+      (:submitted, :submitted) => true
+      (_, :submitted | :declined) => role.has(:oversee)
+      else => true
+    }
+  })
+}
+
+pub fn cuts_come_off_the_weight(before: State, after: State) -> Bool {
+  after.requests.all_changes(before.requests, (_, _, new_request) => {
+    request = new_request else return true
+    if request.stage != :cut { return true }
+    was = before.specimens.get(request.specimen_id()) else return false
+    now = after.specimens.get(request.specimen_id()) else return false
+    now.weight == was.weight - request.taken and now.condition != :intact
+  })
+}

@@ -2,7 +2,8 @@
 // rule were weakened or removed.
 import server/private_rows { Private }
 import server/saved_state
-import ../share/terms { Stage }
+import ../share/grams { Weight }
+import ../share/terms { Condition, Stage }
 import ./catalog { Kind, LogEntry, Species, Specimen }
 import ./sampling { Approval, Event, Proposal, Request }
 import ./ledger
@@ -201,4 +202,39 @@ test "what's promised is the sum of the approved samples" {
   expect broken_rule(before, "cora", db => {
     _ = db.specimens.update("a", bone => { bone.promised = 0 })
   }) == "what's promised is the sum of the approved samples"
+}
+
+fn close(edit db: State, stage: Stage) {
+  ledger.save(edit db, "r", Request { ..request_by("ann"), stage })
+}
+
+test "a request's stages come in order, and its last is final" {
+  rule = "a request's stages come in order, and its last is final"
+  expect broken_rule(with_request(), "ann", db => close(edit db, :withdrawn)) is none
+  expect broken_rule(with_request(), "cora", db => close(edit db, :withdrawn)) == rule
+  expect broken_rule(with_request(), "ann", db => close(edit db, :declined)) == rule
+  expect broken_rule(with_request(), "cora", db => force(edit db, :cut, "a")) == rule
+
+  var declined = with_request(), waiting = with_request()
+  close(edit declined, :declined)
+  expect broken_rule(declined, "cora", db => force(edit db, :approved, "a")) == rule
+  force(edit waiting, :with_chair, "a")
+  expect broken_rule(waiting, "ann", db => force(edit db, :approved, "a")) == rule
+}
+
+test "a cut comes off the specimen's weight" {
+  var before = with_request()
+  force(edit before, :approved, "a")
+  (weight, condition): (Weight, Condition) = each((8, :broken), (10, :broken), (8, :intact))
+  broken = broken_rule(before, "cora", db => {
+    request = db.requests.get("r") else never
+    ledger.save(edit db, "r", Request { ..request, stage: :cut, taken: 2 })
+    _ = db.specimens.update("a", bone => { (bone.weight, bone.condition) = (weight, condition) })
+  })
+
+  expect if weight == 8 and condition is :broken {
+    broken is none
+  } else {
+    broken == "a cut comes off the specimen's weight"
+  }
 }

@@ -14,7 +14,8 @@ pub type Message = Text
 // A curator's choice of specimen. `chair_id` is none unless the chair has signed for it.
 pub data Approval { specimen_id: Text, curator_id: Text, at: Moment, chair_id: Text? = none }
 
-// `revision` goes up with each change, so that nobody decides on a request that they haven't seen.
+// `taken` is what was really cut. `revision` goes up with each change, so that nobody decides on a
+// request that they haven't seen.
 pub data Request {
   number: Int,
   researcher_id: Text,
@@ -24,8 +25,9 @@ pub data Request {
   preferred_id: Text? = none,
   stage: Stage = :submitted,
   approval: Approval? = none,
+  taken: Weight = 0,
   revision: Int = 1,
-} where (approval is not none) == (stage is :with_chair | :approved | :cut)
+} where (approval is not none) == (stage is :with_chair | :approved | :cut) and taken <= amount
 
 // This is "" unless a curator has chosen one.
 pub fn Request.specimen_id(self) -> Text { @approval?.specimen_id else "" }

@@ -103,6 +103,18 @@ pub State is saved_state.Stored {
       rules.samples_match_requests(before, after),
     )
     proved require kept_matches
+
+    kept_order = tx.keeps_rule(
+      "a request's stages come in order, and its last is final",
+      rules.stages_come_in_order(before, after, user_id, role),
+    )
+    proved require kept_order
+
+    kept_cuts = tx.keeps_rule(
+      "a cut comes off the specimen's weight",
+      rules.cuts_come_off_the_weight(before, after),
+    )
+    proved require kept_cuts
   }
 
   // A new release also tests this on all the rows that it starts with.

@@ -48,7 +48,13 @@ view ForTheChair(dossier: Dossier, card: Card) {
 
 view Granted(dossier: Dossier, card: Card) {
   <section class="card stack granted">
-    <h2>"{grams.text(dossier.summary.amount)} is set aside"</h2>
+    <h2>
+      if dossier.summary.stage is :cut {
+        "{grams.text(dossier.taken)} was cut"
+      } else {
+        "{grams.text(dossier.summary.amount)} is set aside"
+      }
+    </h2>
     <p class="row">
       <a href="/specimens/{card.id}">{card.number}</a>
       <StandingBadge standing={card.standing}/>

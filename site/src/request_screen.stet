@@ -3,15 +3,14 @@ import locale
 import ../../share/grams
 import ../../share/terms { reference }
 import ../../src/requests { Dossier, HistoryLine }
-import ./amend_dialog { AmendDialog }
 import ./choice_section { ChoiceSection }
 import ./layout { Shell }
 import ./parts { SpeciesName, StageBadge }
+import ./request_buttons { RequestButtons }
 
 view RequestScreen(id: Text) at "/requests/{id}" in Shell {
   live dossier = await Server.requests.one(id)
   live summary = @dossier.summary
-  var is_amending = false
 
   <title>"{reference(@summary.number)}: {@summary.title}"</title>
   <header>
@@ -19,13 +18,8 @@ view RequestScreen(id: Text) at "/requests/{id}" in Shell {
       <h1>{@summary.title} " " <StageBadge stage={@summary.stage}/></h1>
       <p>"{reference(@summary.number)} · asked by {@summary.researcher}"</p>
     </hgroup>
-    <div class="row">
-      if @dossier.steps.has(:amend) { <button on.click={@is_amending = true}>"Amend"</button> }
-    </div>
+    <RequestButtons dossier={@dossier}/>
   </header>
-  if @is_amending {
-    <AmendDialog id={id} plan={@dossier.plan} on.close={@is_amending = false}/>
-  }
   <div class="dossier">
     <div class="stack">
       <Proposal dossier={@dossier}/>

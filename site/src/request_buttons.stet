@@ -1,0 +1,107 @@
+// The buttons at the top of a request's screen, for the steps that the server says are allowed.
+import calls { Seen }
+import widgets/dialog
+import ../../share/grams { Amount, Grams }
+import ../../src/access { Step }
+import ../../src/catalog { Note }
+import ../../src/closing
+import ../../src/requests { Dossier, Version }
+import ../../src/sampling { Message }
+import ./amend_dialog { AmendDialog }
+import ./layout { Field }
+import ./note_dialog { NoteDialog }
+
+pub view RequestButtons(dossier: Dossier) {
+  live decision = calls.deciding_on(dossier.version)
+  var open: Step? = none
+
+  <div class="row">
+    for step in dossier.steps if label_of(step) is not none {
+      <button class.primary={step is :record_cut} on.click={@open = step}>
+        {label_of(step) else ""}
+      </button>
+    }
+  </div>
+  match @open {
+    some(:amend) => <AmendDialog
+      id={dossier.version.id}
+      plan={dossier.plan}
+      on.close={@open = none}
+    />
+    some(:withdraw) => <NoteDialog
+      title="Withdraw your request?"
+      accept="Withdraw it"
+      on.accept={await Server.closing.withdraw(@decision.seen, value.note)}
+      on.close={@open = none}
+    >
+      <p>"Any approval is given up, and this can't be undone."</p>
+    </NoteDialog>
+    some(:decline) => <NoteDialog
+      title="Decline this request?"
+      accept="Decline it"
+      needs_reason={true}
+      on.accept={await Server.closing.decline(@decision.seen, reason(value.note))}
+      on.close={@open = none}
+    >
+      <p>"This is final. {dossier.summary.researcher} will see your reason."</p>
+    </NoteDialog>
+    some(:reopen) => <NoteDialog
+      title="Send this back for another choice?"
+      accept="Send it back"
+      needs_reason={true}
+      on.accept={await Server.closing.reopen(@decision.seen, reason(value.note))}
+      on.close={@open = none}
+    >
+      <p>"The approval and any signature are taken back, and a curator chooses again."</p>
+    </NoteDialog>
+    some(:record_cut) => <CutDialog
+      approved={dossier.summary.amount}
+      on.accept={await Server.closing.record_cut(@decision.seen, value.taken, value.note)}
+      on.close={@open = none}
+    />
+    else => ""
+  }
+}
+
+// The buttons for approving and signing are beside the specimen instead.
+table label_of(step: Step) -> Str? {
+  :amend      => "Amend"
+  :withdraw   => "Withdraw"
+  :decline    => "Decline"
+  :reopen     => "Send back"
+  :record_cut => "Record the cut"
+  else        => none
+}
+
+fn reason(note: Note) -> Message {
+  Message.of(note) else fail calls.invalid("Give a reason.", field: "note")
+}
+
+data Cut { taken: Amount, note: Note }
+
+view CutDialog(approved: Grams, on.accept: Cut, on.close) {
+  <dialog.AlertDialog aria-label="Record a cut" on.close={on.close()}>
+    <h2>"Record a cut"</h2>
+    <form
+      on.submit={
+        await on.accept(form)
+        await on.close()
+      }
+    >
+      <p>"What was taken comes off the specimen's weight, and it no longer counts as intact."</p>
+      <Field
+        label="Grams taken"
+        name="taken"
+        inputmode="decimal"
+        value="{approved}"
+        required
+        autofocus
+      />
+      <label>"Note (optional)" <textarea name="note"></textarea></label>
+      <footer>
+        <button type="button" on.click={on.close()}>"Cancel"</button>
+        <button class="primary">"Save the cut"</button>
+      </footer>
+    </form>
+  </dialog.AlertDialog>
+}

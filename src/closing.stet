@@ -1,0 +1,76 @@
+// The ways in which a request ends, or goes back to the curator.
+import calls { Seen }
+import server/backend { Tx }
+import ../share/grams { Amount }
+import ../share/terms { reference, Stage }
+import ./access { Step }
+import ./catalog { Note, Specimen }
+import ./ledger
+import ./requests { Version }
+import ./sampling { Message, Request }
+import ./specimens
+import ./state { State }
+
+// `taken` is what was really cut. If that's less than was approved, the rest is free again.
+export mutation record_cut(
+  edit db: State,
+  edit tx: Tx,
+  seen: Seen<Version>,
+  taken: Amount,
+  note: Note = "",
+) {
+  (id, request) = (seen.value.id, as_seen(db, tx, seen, :record_cut))
+  if taken > request.amount {
+    fail calls.invalid("Only {grams.text(request.amount)} was approved.", field: "taken")
+  }
+
+  ledger.save(edit db, id, Request { ..request, stage: :cut, taken })
+  specimen = specimens.find(db, request.specimen_id())
+  db.specimens.put(request.specimen_id(), after_cut(specimen, taken))
+  ledger.record(
+    edit db,
+    edit tx,
+    id,
+    "Cut {grams.text(taken)} from {specimen.number}",
+    message: note,
+  )
+  specimens.log(
+    edit db,
+    edit tx,
+    request.specimen_id(),
+    "Cut {grams.text(taken)} for {reference(request.number)}",
+  )
+}
+
+fn after_cut(specimen: Specimen, taken: Amount) -> Specimen {
+  condition = if specimen.condition is :intact { :broken } else { specimen.condition }
+  Specimen { ..specimen, weight: specimen.weight - taken, condition }
+}
+
+export mutation decline(edit db: State, edit tx: Tx, seen: Seen<Version>, note: Message) {
+  release(edit db, seen.value.id, as_seen(db, tx, seen, :decline), :declined)
+  ledger.record(edit db, edit tx, seen.value.id, "Declined the request", message: note)
+}
+
+// Takes back a choice of specimen, with any signature for it, so that a curator can choose again.
+export mutation reopen(edit db: State, edit tx: Tx, seen: Seen<Version>, note: Message) {
+  release(edit db, seen.value.id, as_seen(db, tx, seen, :reopen), :submitted)
+  ledger.record(edit db, edit tx, seen.value.id, "Sent it back for another choice", message: note)
+}
+
+export mutation withdraw(edit db: State, edit tx: Tx, seen: Seen<Version>, note: Note = "") {
+  release(edit db, seen.value.id, as_seen(db, tx, seen, :withdraw), :withdrawn)
+  ledger.record(edit db, edit tx, seen.value.id, "Withdrew the request", message: note)
+}
+
+// Returns the request, if the caller may take this step and has seen it as it is now.
+fn as_seen(db: State, tx: Tx, seen: Seen<Version>, step: Step) -> Request {
+  request = access.request_for(db, access.writer(tx), seen.value.id, step)
+  seen.check_unchanged(Version { id: seen.value.id, revision: request.revision })
+  request
+}
+
+// Frees whatever was set aside for a request.
+fn release(edit db: State, id: Str, request: Request, stage: Stage) {
+  ledger.save(edit db, id, Request { ..request, stage, approval: none })
+}
