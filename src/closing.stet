@@ -7,6 +7,7 @@ import ./access { Step }
 import ./catalog { Note, Specimen }
 import ./ledger
 import ./requests { Version }
+import ./safeguard
 import ./sampling { Message, Request }
 import ./specimens
 import ./state { State }
@@ -48,18 +49,18 @@ fn after_cut(specimen: Specimen, taken: Amount) -> Specimen {
 }
 
 export mutation decline(edit db: State, edit tx: Tx, seen: Seen<Version>, note: Message) {
-  release(edit db, seen.value.id, as_seen(db, tx, seen, :decline), :declined)
+  release(edit db, edit tx, seen.value.id, as_seen(db, tx, seen, :decline), :declined)
   ledger.record(edit db, edit tx, seen.value.id, "Declined the request", message: note)
 }
 
 // Takes back a choice of specimen, with any signature for it, so that a curator can choose again.
 export mutation reopen(edit db: State, edit tx: Tx, seen: Seen<Version>, note: Message) {
-  release(edit db, seen.value.id, as_seen(db, tx, seen, :reopen), :submitted)
+  release(edit db, edit tx, seen.value.id, as_seen(db, tx, seen, :reopen), :submitted)
   ledger.record(edit db, edit tx, seen.value.id, "Sent it back for another choice", message: note)
 }
 
 export mutation withdraw(edit db: State, edit tx: Tx, seen: Seen<Version>, note: Note = "") {
-  release(edit db, seen.value.id, as_seen(db, tx, seen, :withdraw), :withdrawn)
+  release(edit db, edit tx, seen.value.id, as_seen(db, tx, seen, :withdraw), :withdrawn)
   ledger.record(edit db, edit tx, seen.value.id, "Withdrew the request", message: note)
 }
 
@@ -71,6 +72,8 @@ fn as_seen(db: State, tx: Tx, seen: Seen<Version>, step: Step) -> Request {
 }
 
 // Frees whatever was set aside for a request.
-fn release(edit db: State, id: Str, request: Request, stage: Stage) {
+fn release(edit db: State, edit tx: Tx, id: Str, request: Request, stage: Stage) {
+  was_at_risk = safeguard.is_at_risk(db, request.kind)
   ledger.save(edit db, id, Request { ..request, stage, approval: none })
+  safeguard.keep_last_intact(edit db, edit tx, request.kind, was_at_risk)
 }

@@ -21,7 +21,16 @@ fn add_to_promised(edit db: State, specimen_id: Str, change: Grams) {
 
 // Adds a line to a request's history, in the caller's name.
 pub fn record(edit db: State, edit tx: Tx, id: Str, summary: Str, message: Str = "") {
+  add_event(edit db, edit tx, id, Event { at: tx.now, author_id: tx.user_id, summary, message })
+}
+
+// Adds a line in nobody's name, for what the desk does by itself. The caller may be another
+// researcher, whose request is none of this one's business.
+pub fn announce(edit db: State, edit tx: Tx, id: Str, summary: Str) {
+  add_event(edit db, edit tx, id, Event { at: tx.now, author_id: none, summary, message: "" })
+}
+
+fn add_event(edit db: State, edit tx: Tx, id: Str, event: Event) {
   owner = db.requests.get(id)?.researcher_id else panic("a request is never removed")
-  event = Event { at: tx.now, author_id: tx.user_id, summary, message }
   db.events.insert((id, tx.new_id()), Private(owner, event))
 }

@@ -76,7 +76,7 @@ export query one(user: User, db: State, id: Text) -> Dossier {
     },
     history: access.events(db, viewer, id).map(event => HistoryLine {
       at: event.at,
-      author: account.name_of(db, event.author_id),
+      author: event.author_id.map(author_id => account.name_of(db, author_id)) else "The desk",
       summary: event.summary,
       message: event.message,
     }),

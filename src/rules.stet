@@ -1,6 +1,7 @@
 // The rules that every change has to follow, whichever mutation makes it. Each compares the State
 // before a change with the State after it, and state.stet applies them.
 import ./roles { Role }
+import ./safeguard
 import ./standing
 import ./state { State }
 
@@ -89,6 +90,15 @@ pub fn last_intact_is_signed_for(before: State, after: State) -> Bool {
       or was_approved
       or now.is_signed()
       or not standing.is_last_intact(before, now.specimen_id())
+  })
+}
+
+// Only cutting a specimen that the chair signed for may leave the rest due to be cut unsigned.
+pub fn last_intact_stays_signed_for(before: State, after: State) -> Bool {
+  cuts_nothing =
+    after.requests.all_changes(before.requests, (_, _, request) => request?.stage != :cut)
+  not cuts_nothing or after.specimens.all_old_rows(before.specimens, specimen => {
+    safeguard.is_at_risk(before, specimen.kind) or not safeguard.is_at_risk(after, specimen.kind)
   })
 }
 

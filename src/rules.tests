@@ -238,3 +238,10 @@ test "a cut comes off the specimen's weight" {
     broken == "a cut comes off the specimen's weight"
   }
 }
+
+test "no withdrawal or edit gets round the chair" {
+  var before = with_request()
+  force(edit before, :approved, "a")
+  expect broken_rule(before, "cora", db => db.specimens.remove("b"))
+    == "no withdrawal or edit gets round the chair"
+}

@@ -52,4 +52,4 @@ pub RequestIndexes is store.Indexes<Text, Request> {
 pub data Proposal { title: Title, purpose: Message }
 
 // A line in a request's history. `summary` is in the desk's words, and `message` in the author's.
-pub data Event { at: Moment, author_id: Text, summary: Text, message: Text }
+pub data Event { at: Moment, author_id: Text?, summary: Text, message: Text }

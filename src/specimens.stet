@@ -7,6 +7,7 @@ import ./access
 import ./account
 import ./cards { Card }
 import ./catalog { CatalogNumber, Kind, LogEntry, Note, ShortText, Specimen }
+import ./safeguard
 import ./species
 import ./state { State }
 
@@ -82,7 +83,9 @@ export mutation update(edit db: State, edit tx: Tx, id: Text, change: Edit<Detai
     fail calls.invalid("Its species and part can't change while it's chosen for a request.")
   }
 
+  was_at_risk = safeguard.is_at_risk(db, saved.kind)
   db.specimens.put(id, edited)
+  safeguard.keep_last_intact(edit db, edit tx, saved.kind, was_at_risk)
   log(edit db, edit tx, id, describe_edit(db, saved, edited))
   Details(edited)
 }
@@ -97,7 +100,9 @@ export mutation remove(edit db: State, edit tx: Tx, seen: Seen<Card>) {
     fail calls.invalid("It has been chosen for a sample, so its record has to stay.")
   }
 
+  was_at_risk = safeguard.is_at_risk(db, saved.kind)
   db.specimens.remove(id)
+  safeguard.keep_last_intact(edit db, edit tx, saved.kind, was_at_risk)
   log(edit db, edit tx, id, "Removed from the catalog")
 }
 

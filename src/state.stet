@@ -98,6 +98,11 @@ pub State is saved_state.Stored {
     )
     proved require kept_last_intact
 
+    tx.guard_rule(
+      "no withdrawal or edit gets round the chair",
+      rules.last_intact_stays_signed_for(before, after),
+    )
+
     kept_matches = tx.keeps_rule(
       "a sample is of the species and part that were asked for",
       rules.samples_match_requests(before, after),

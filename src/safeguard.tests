@@ -1,0 +1,66 @@
+import calls { Seen }
+import server/scenarios
+import ./helpers { open_museum }
+import ./main { play }
+import ./specimens
+
+with scenarios
+
+test "a request that leaned on a signed one goes to the chair if that's withdrawn or sent back" {
+  play(() => {
+    museum = open_museum()
+    bone = museum.add("Whole", :intact)
+    signed = museum.request_at(:approved, bone)
+    leaning = museum.grant(2, bone)
+    expect museum.stage(leaning) is :approved
+
+    if each(true, false) {
+      museum.take_step(museum.ann, :withdraw, signed, bone)
+    } else {
+      museum.take_step(museum.cora, :reopen, signed, bone)
+    }
+
+    expect museum.stage(leaning) is :with_chair and museum.card(bone).promised == 0
+    expect museum.dossier(leaning).history.last()?.author == "The desk"
+    museum.chan.send(museum.signing(leaning))
+    expect museum.card(bone).promised == 2
+  })
+}
+
+test "if the intact spare breaks, is relabeled or is removed, the latest choice goes to the chair" {
+  play(() => {
+    museum = open_museum()
+    (first, second, spare) =
+      (museum.add("First", :intact), museum.add("Second", :intact), museum.add("Spare", :intact))
+    requests = [museum.grant(1, first), museum.grant(1, second), museum.grant(1, first)]
+    match each(0..3) {
+      0 => museum.correct(spare, it => { it.condition = :broken })
+      1 => museum.correct(spare, it => { it.part = :tooth })
+      else => museum.cora.send(Server.specimens.remove(Seen.of(museum.card(spare))))
+    }
+
+    expect requests.map(id => museum.stage(id)) == [:approved, :with_chair, :approved]
+  })
+}
+
+test "an approved specimen that turns out to be the only intact one goes to the chair" {
+  play(() => {
+    museum = open_museum()
+    bone = museum.add("B1", :broken)
+    id = museum.grant(1, bone)
+    museum.correct(bone, it => { it.condition = :intact })
+    expect museum.stage(id) is :with_chair and museum.card(bone).standing is :last_intact
+  })
+}
+
+test "once the chair has signed, it doesn't matter which of the last two is cut first" {
+  play(() => {
+    museum = open_museum()
+    (left, right) = (museum.add("Left", :intact), museum.add("Right", :intact))
+    unsigned = museum.grant(1, left)
+    _ = museum.request_at(:cut, right)
+    museum.correct(left, it => { it.shelf = "Lab" })
+    museum.take_step(museum.cora, :record_cut, unsigned, left)
+    expect museum.card(left).standing is :broken
+  })
+}
