@@ -1,14 +1,21 @@
 import server/access_test { Customer }
-import server/scenarios { anonymous }
+import server/scenarios { TestClient, anonymous }
 import server/two_worlds
 import ./account { joined, signed_in }
+import ./asking { Plan }
+import ./helpers { Museum, open_museum, plan_for }
 import ./main { play }
 import ./people { invited }
+import ./species { Names }
+import ./specimens { Details }
+import ./sample_collection
+
+with scenarios
 
 // This fails if a researcher can see or change what's another's, or if anyone can use what's only
 // for another role. It finds each export by itself, so what's meant to be shared is listed here.
-test "each route keeps users apart" with scenarios {
-  set_time_limit(5m)
+test "each route keeps users apart" {
+  set_time_limit(10m)
   access_test.run(play, set_up_users, [
     :shared("/_calls/account/join"),
     :shared("/_calls/reset/*"),
@@ -16,47 +23,125 @@ test "each route keeps users apart" with scenarios {
     :shared("/_calls/ranking/rank"),
     :shared("/_calls/species/list"),
     :shared("/_calls/specimens/one"),
+    :shared_input("POST /_calls/asking/ask", "species_id"),
+    :shared_input("POST /_calls/asking/ask", "preferred_id"),
   ])
 }
 
-// This plays a scene twice, changing only a secret, and fails if any route then sends an outsider
-// something different.
-test "only an admin can tell what a member's email address is" with scenarios {
+const only_for_admins = "/_calls/people/*"
+const only_for_the_chair = "/_calls/approving/sign"
+const only_for_curators = """
+  /_calls/species/* /_calls/specimens/* /_calls/sample_collection/* /_calls/approving/approve
+  /_calls/closing/record_cut except /_calls/species/list /_calls/specimens/one
+  """
+
+// This is called for each of two researchers, on one server. Each has a request at every open
+// stage.
+fn set_up_users(name: Str) -> Customer {
+  (ann, signed_out, admin) = (joined(name), joined("old-{name}"), signed_in("admin"))
+  expect signed_out.post("/_calls/sign_out", "").status() == 204
+  (cora, chan) = (invited("curator-{name}", :curator).0, invited("chair-{name}", :chair).0)
+  (leaver, leaver_id) = invited("left-{name}", :curator)
+
+  // The catalog is shared, so its texts don't have the researcher's name in them.
+  genus = if name == access_test.names[0] { "Raphus" } else { "Pezophaps" }
+  dodo = cora.send(Server.species.add(Names { scientific: "{genus} major", common: "" }))
+  museum = Museum { cora, chan, ann, dodo }
+  (whole, broken) =
+    (museum.add("{genus} 1", :intact), museum.add("{genus} 2", :broken, weight: 900))
+  _ = (museum.grant(1, whole), museum.grant(1, broken), museum.request_at(:cut, whole))
+  museum.take_step(museum.cora, :reopen, museum.grant(1, broken), broken)
+  _ = ann.send(Server.asking.ask(dodo, :bone, none, Plan {
+    amount: 1,
+    title: "Title {name}",
+    purpose: "Purpose {name}",
+  }))
+
+  Customer {
+    people: [ann],
+    staff: [copy admin, copy cora, copy chan],  // They may see every researcher's requests.
+    staff_only: [
+      only_for_admins,
+      only_for_curators,
+      only_for_the_chair,
+      "/_calls/closing/decline /_calls/closing/reopen",
+    ],
+    refused: [
+      (signed_out, "/_calls/account/me"),
+      (copy cora, only_for_admins),
+      (cora, only_for_the_chair),
+      (copy chan, only_for_admins),
+      (chan, only_for_curators),
+    ],
+    leavers: [(leaver, admin.new_call(Server.people.set_disabled(leaver_id, true)))],
+  }
+}
+
+// ## Secrets
+// Each of these plays a scene twice, changing only a secret, and fails if any route then sends an
+// outsider something different.
+
+test "only an admin can tell what a member's email address is" {
   set_time_limit(5m)
   two_worlds.run(play, worlds => {
-    (admin, (bo, _)) = (signed_in("admin"), invited("bo", :curator))
+    (admin, museum) = (signed_in("admin"), open_museum())
     _ = worlds.secretly_either(
       owner: admin,
-      outsiders: [bo, anonymous()],
-      () => admin.post_call(Server.people.invite("Ann", "ann@example.com", :researcher)),
-      () => admin.post_call(Server.people.invite("Ann", "amy@example.com", :researcher)),
+      outsiders: [copy museum.cora, anonymous()],
+      () => admin.post_call(Server.people.invite("Eve", "eve@example.com", :researcher)),
+      () => admin.post_call(Server.people.invite("Eve", "eva@example.com", :researcher)),
     )
+
+    _ = (museum.add("B1", :broken), museum.ask(1, researcher: museum.cora))
   })
 }
 
-const only_for_admins = "/_calls/people/*"
-const only_for_curators = """
-  /_calls/species/* /_calls/specimens/* /_calls/sample_collection/*
-  except /_calls/species/list /_calls/specimens/one
-  """
+test "a researcher can't tell what another has proposed" {
+  set_time_limit(5m)
+  two_worlds.run(play, worlds => {
+    (museum, bo) = (open_museum(), joined("bo"))
+    bone = museum.add("B1", :broken)
+    _ = worlds.secretly_either(
+      owner: museum.ann,
+      outsiders: [copy bo, anonymous()],
+      () => museum.ann.post_call(Server.asking.ask(museum.dodo, :bone, none, plan_for(1))),
+      () => {
+        other = Plan { amount: 2, title: "Dodo genomes", purpose: "Ancient DNA." }
+        museum.ann.post_call(Server.asking.ask(museum.dodo, :bone, none, other))
+      },
+    )
 
-// This is called for each of two researchers, on one server.
-fn set_up_users(name: Str) -> Customer {
-  (user, signed_out, admin) = (joined(name), joined("old-{name}"), signed_in("admin"))
-  expect signed_out.post("/_calls/sign_out", "").status() == 204
-  ((curator, _), (chair, _)) =
-    (invited("curator-{name}", :curator), invited("chair-{name}", :chair))
-  (leaver, leaver_id) = invited("left-{name}", :curator)
-  Customer {
-    people: [user],
-    staff: [copy admin, copy curator, copy chair],  // They may see every researcher's requests.
-    staff_only: [only_for_admins, only_for_curators],
-    refused: [
-      (signed_out, "/_calls/account/me"),
-      (curator, only_for_admins),
-      (copy chair, only_for_admins),
-      (chair, only_for_curators),
-    ],
-    leavers: [(leaver, admin.new_call(Server.people.set_disabled(leaver_id, true)))],
+    try_deciding(museum, bo, museum.ask(1, researcher: bo), bone)
+  })
+}
+
+test "a researcher can't tell where a specimen is kept" {
+  set_time_limit(5m)
+  two_worlds.run(play, worlds => {
+    museum = open_museum()
+    details = Details {
+      number: "B1",
+      species_id: museum.dodo,
+      weight: 10,
+      reserve: 6,
+      shelf: "Attic",
+    }
+
+    _ = worlds.secretly_either(
+      owner: museum.cora,
+      outsiders: [copy museum.ann, anonymous()],
+      () => museum.cora.post_call(Server.specimens.add(details)),
+      () => museum.cora.post_call(Server.specimens.add(Details { ..details, shelf: "Cellar" })),
+    )
+
+    try_deciding(museum, museum.ann, museum.ask(1), museum.add("B2", :broken))
+  })
+}
+
+// two_worlds can't make up the arguments for these calls, so an outsider tries them in the scene.
+fn try_deciding(museum: Museum, outsider: TestClient, id: Str, bone: Str) {
+  expect outsider.send(Server.sample_collection.load()) fails _
+  for step in [Step.approve, Step.decline, Step.reopen] {
+    expect museum.take_step(outsider, step, id, bone) fails _
   }
 }
