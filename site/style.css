@@ -105,3 +105,15 @@ dialog.roomy { width: 36rem }
 @media (max-width: 60rem) {
   .dossier { grid-template-columns: minmax(0, 1fr) }
 }
+
+/* The desk */
+.waiting { margin-inline-start: auto }
+.reference { white-space: nowrap }
+.requests > li { position: relative }
+.requests a { font-weight: 600; color: inherit; text-decoration: none; overflow-wrap: anywhere }
+.requests a::after { content: ""; position: absolute; inset: 0 }
+.requests > li:hover a { color: var(--primary-text); text-decoration: underline }
+.how { display: grid; grid-template-columns: repeat(auto-fit, minmax(13rem, 1fr)); gap: 1rem; padding: 0; list-style: none }
+.how > li { display: grid; gap: 0.4rem; align-content: start; margin: 0; padding: 1.1rem; border-radius: var(--radius); background: var(--muted) }
+.how svg { width: 1.4rem; height: 1.4rem; color: var(--primary-text) }
+.how p { color: var(--muted-foreground) }

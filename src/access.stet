@@ -55,6 +55,26 @@ pub fn request(db: State, viewer: Viewer, id: Str) -> Request {
   fail calls.not_found("There's no such request, or it isn't yours.")
 }
 
+// These lists have ids and requests, with the oldest first.
+pub fn requests(db: State, viewer: Viewer) -> List<(Text, Request)> {
+  if viewer.has(:oversee) { db.requests.all().to_list() } else { own_requests(db, viewer) }
+}
+
+pub fn own_requests(db: State, viewer: Viewer) -> List<(Text, Request)> {
+  db.requests.all_with_key(it => it.researcher, viewer.id).to_list()
+}
+
+pub fn requests_on(db: State, viewer: Viewer, specimen_id: Str) -> List<(Text, Request)> {
+  chosen_for = db.requests.all_with_key(it => it.specimen, specimen_id).to_list()
+  chosen_for.filter(((_, saved)) => may_see(viewer, saved.researcher_id))
+}
+
+pub fn requests_awaiting(db: State, viewer: Viewer, step: Step) -> List<(Text, Request)> {
+  stages = Stage.all.filter(stage => taker(step, stage) != :nobody)
+  due = stages.flat_map(stage => db.requests.all_with_key(it => it.stage, stage.name).to_list())
+  due.filter(((_, saved)) => step_refusal(viewer, saved, step) is none)
+}
+
 pub fn proposal(db: State, viewer: Viewer, id: Str) -> Proposal {
   stored = db.proposals.get(id) else fail calls.not_found()
   unlock(viewer, stored) else fail calls.not_found()

@@ -23,6 +23,7 @@ test "each route keeps users apart" {
     :shared("/_calls/ranking/rank"),
     :shared("/_calls/species/list"),
     :shared("/_calls/specimens/one"),
+    :shared_input("/_calls/desk/for_specimen", "specimen_id"),
     :shared_input("POST /_calls/asking/ask", "species_id"),
     :shared_input("POST /_calls/asking/ask", "preferred_id"),
   ])

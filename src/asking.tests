@@ -12,7 +12,7 @@ test "a request needs a matching specimen that can spare its amount" {
     museum = open_museum()
     (_, feather) =
       (museum.add("B1", :broken), museum.add("F1", :broken, weight: 50, part: :feather))
-    expect museum.dossier(museum.ask(4)).summary.number == 1
+    expect museum.dossier(museum.ask(4)).summary.reference == "SR-1"
     expect museum.ask(4.001) fails e and e.message == "No matching specimen can spare 4.001 g."
     expect museum.ann.send(Server.asking.ask("moa", :bone, none, plan_for(1))) fails e
       and e.kind is :invalid
@@ -49,7 +49,7 @@ test "a request is made once, even if it's sent again after the server is killed
     kill()
     start([])
     expect museum.ask(1, researcher: same_call) == first
-    expect museum.dossier(museum.ask(1)).summary.number == 2
+    expect museum.dossier(museum.ask(1)).summary.reference == "SR-2"
   })
 }
 

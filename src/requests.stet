@@ -2,7 +2,7 @@
 import fields
 import server/backend { User }
 import ../share/grams { Grams }
-import ../share/terms { Part, Stage }
+import ../share/terms { Part, reference, Stage }
 import ./access { Step, Viewer }
 import ./account
 import ./asking { Plan }
@@ -15,7 +15,7 @@ import ./state { State }
 // What a list shows of a request.
 pub data Summary {
   key id: Text,
-  number: Int,
+  reference: Text,
   title: Text,
   researcher: Text,
   asked_at: Moment,
@@ -30,7 +30,7 @@ pub Summary is fields.Fields
 pub fn Summary.new(db: State, viewer: Viewer, id: Str, request: Request) -> Summary {
   Summary {
     id,
-    number: request.number,
+    reference: reference(request.number),
     title: access.proposal(db, viewer, id).title,
     researcher: account.name_of(db, request.researcher_id),
     asked_at: request.asked_at,

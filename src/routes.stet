@@ -7,6 +7,7 @@ import ./approving
 import ./asking
 import ./closing
 import ./collection
+import ./desk
 import ./people
 import ./ranking
 import ./requests
@@ -30,6 +31,7 @@ pub fn add(edit router: backend.Router) {
   asking.add_routes(edit router)
   closing.add_routes(edit router)
   collection.add_routes(edit router)
+  desk.add_routes(edit router)
   people.add_routes(edit router)
   ranking.add_routes(edit router)
   requests.add_routes(edit router)

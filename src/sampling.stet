@@ -39,11 +39,16 @@ pub fn Request.promised(self) -> Weight {
 
 pub fn Request.is_signed(self) -> Bool { @approval?.chair_id is not none }
 
-pub data RequestIndexes { researcher: store.Index<Text>, specimen: store.Index<Text> }
+pub data RequestIndexes {
+  researcher: store.Index<Text>,
+  specimen: store.Index<Text>,
+  stage: store.Index<Text>,
+}
 
 pub RequestIndexes is store.Indexes<Text, Request> {
   fn add_keys(edit self, _id: Text, request: Request) {
     @researcher.add(request.researcher_id)
+    @stage.add(request.stage.name)
     if request.approval is some(approval) { @specimen.add(approval.specimen_id) }
   }
 }

@@ -9,7 +9,7 @@ with scenarios
 
 test "a curator lists a species once, however it's typed, and renames it" with test_tabs {
   play(() => {
-    tab = invited("cora", :curator).0.open_tab("/")
+    tab = invited("cora", :curator).0.open_tab("/species")
     for name in ["Raphus cucullatus", " raphus  Cucullatus"] {
       tab.click("Add a species")
       tab.type("Scientific name", name)
@@ -28,7 +28,7 @@ test "a curator lists a species once, however it's typed, and renames it" with t
 test "a researcher can read the species, but not add one" with test_tabs {
   play(() => {
     ann = joined("ann")
-    tab = ann.open_tab("/")
+    tab = ann.open_tab("/species")
     expect tab.is_visible("No species are listed yet.") and not tab.is_visible("Add a species")
     dodo = Names { scientific: "Raphus cucullatus", common: "Dodo" }
     expect ann.send(Server.species.add(dodo)) fails e and e.message == "Only a curator can do that."
@@ -40,7 +40,7 @@ test "each species shows how many of each part there are, and how many are intac
     museum = open_museum()
     _ = (museum.add("B1", :intact), museum.add("B2", :broken), museum.add("B3", :intact))
     _ = museum.add("F1", :fragments, part: :feather)
-    expect museum.ann.open_tab("/").texts(css(".holdings a"))
+    expect museum.ann.open_tab("/species").texts(css(".holdings a"))
       == ["Bone: 3, 2 intact", "Feather: 1, 0 intact"]
   })
 }

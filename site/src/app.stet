@@ -6,7 +6,9 @@ import ./layout { Porch }
 import ./account_screen
 import ./ask_screen
 import ./collection_screen
+import ./desk_screen
 import ./people_screen
+import ./register_screen
 import ./request_screen
 import ./reset_screens
 import ./species_screen

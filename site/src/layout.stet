@@ -5,6 +5,7 @@ import router
 import widgets/dialog
 import widgets/toasts
 import ../../src/account
+import ../../src/desk
 import ./sign_in { SignInAgain }
 
 // Goes around every screen.
@@ -38,6 +39,7 @@ pub view Porch(children: view()) in Layout {
 // Goes around the screens that need an account.
 pub view Shell(children: view()) in Layout {
   live me = await Server.account.me()
+  live waiting = await Server.desk.waiting_count()
 
   task live { await Server.follow_changes() }
 
@@ -45,9 +47,19 @@ pub view Shell(children: view()) in Layout {
     <header>
       <a class="brand" href="/"><Icon name={icons.feather}/>"Sampling Desk"</a>
       <nav>
+        <NavLink section="">
+          <Icon name={icons.inbox}/>
+          "Desk"
+          if @waiting > 0 {
+            <span class="badge primary waiting" title="Waiting for you">"{@waiting}"</span>
+          }
+        </NavLink>
+        if @me.duties.has(:oversee) {
+          <NavLink section="requests"><Icon name={icons.scroll_text}/>"Requests"</NavLink>
+        }
         <NavLink section="ask"><Icon name={icons.scale}/>"Ask"</NavLink>
         <NavLink section="specimens"><Icon name={icons.bone}/>"Collection"</NavLink>
-        <NavLink section=""><Icon name={icons.bird}/>"Species"</NavLink>
+        <NavLink section="species"><Icon name={icons.bird}/>"Species"</NavLink>
         if @me.duties.has(:manage_people) {
           <NavLink section="people"><Icon name={icons.users}/>"People"</NavLink>
         }

@@ -1,7 +1,6 @@
 // One request: what was asked for and why, what can be done about it now, and its history.
 import locale
 import ../../share/grams
-import ../../share/terms { reference }
 import ../../src/requests { Dossier, HistoryLine }
 import ./choice_section { ChoiceSection }
 import ./layout { Shell }
@@ -12,11 +11,11 @@ view RequestScreen(id: Text) at "/requests/{id}" in Shell {
   live dossier = await Server.requests.one(id)
   live summary = @dossier.summary
 
-  <title>"{reference(@summary.number)}: {@summary.title}"</title>
+  <title>"{@summary.reference}: {@summary.title}"</title>
   <header>
     <hgroup>
       <h1>{@summary.title} " " <StageBadge stage={@summary.stage}/></h1>
-      <p>"{reference(@summary.number)} · asked by {@summary.researcher}"</p>
+      <p>"{@summary.reference} · asked by {@summary.researcher}"</p>
     </hgroup>
     <RequestButtons dossier={@dossier}/>
   </header>

@@ -8,7 +8,7 @@ import ./layout { Shell }
 import ./parts { SpeciesName }
 import ./species_form { NewSpeciesDialog, RenameDialog }
 
-view SpeciesScreen() at "/" in Shell {
+view SpeciesScreen() at "/species" in Shell {
   live me = await Server.account.me()
   live all_species = await Server.species.list()
   live may_edit = @me.duties.has(:curate)

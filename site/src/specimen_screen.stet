@@ -6,14 +6,17 @@ import widgets/dialog
 import ../../share/grams
 import ../../src/account
 import ../../src/cards { Card }
+import ../../src/desk
 import ../../src/specimens { LogLine, Record }
 import ./layout { Shell }
 import ./parts { Gauge, SpeciesName, StandingBadge }
+import ./request_list { RequestList }
 import ./specimen_form { EditSpecimenDialog }
 
 view SpecimenScreen(id: Text) at "/specimens/{id}" in Shell {
   live me = await Server.account.me()
   live record = await Server.specimens.one(id)
+  live requests = await Server.desk.for_specimen(id)
   live card = @record.card
 
   <title>{@card.number}</title>
@@ -35,6 +38,9 @@ view SpecimenScreen(id: Text) at "/specimens/{id}" in Shell {
     </div>
   </header>
   <Balance card={@card}/>
+  if not @requests.is_empty() {
+    <section><h2>"Samples from it"</h2> <RequestList requests={@requests}/></section>
+  }
   <div class="columns">
     <section>
       <h2>"About it"</h2>

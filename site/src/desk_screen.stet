@@ -1,0 +1,83 @@
+// The first screen has what's waiting for this person, and their own requests.
+import icons { Icon }
+import ../../src/account
+import ../../src/desk
+import ../../src/requests { Summary }
+import ./layout { Shell }
+import ./request_list { RequestList }
+
+view DeskScreen() at "/" in Shell {
+  live me = await Server.account.me()
+  live mine = await Server.desk.mine()
+  live is_staff = @me.duties.has(:oversee)
+
+  <title>"Your desk"</title>
+  <header>
+    <hgroup><h1>"Your desk"</h1><p>"Signed in as {@me.name}"</p></hgroup>
+    <a class="button" class.primary={not @is_staff} href="/ask">"Ask for a sample"</a>
+  </header>
+  if @me.duties.has(:curate) {
+    <Queue
+      id="to-decide"
+      title="To decide"
+      requests={@mine.to_decide}
+      empty="No request is waiting for a curator."
+    />
+    <Queue
+      id="to-cut"
+      title="To cut"
+      requests={@mine.to_cut}
+      empty="No approved sample is waiting to be cut."
+    />
+  }
+  if @me.duties.has(:sign) {
+    <Queue
+      id="to-sign"
+      title="To sign"
+      requests={@mine.to_sign}
+      empty="Nothing is waiting for your signature."
+    />
+  }
+  if not @is_staff or not @mine.own.is_empty() {
+    <Queue
+      id="own"
+      title="Your requests"
+      requests={@mine.own}
+      empty="You haven't asked for a sample yet."
+    />
+  }
+  if not @is_staff { <HowItWorks/> }
+}
+
+view Queue(title: Str, requests: List<Summary>, empty: Str, ...section) {
+  <section ...>
+    <h2>{title} " " <span class="muted">"{requests.size}"</span></h2>
+    if requests.is_empty() {
+      <p class="muted">{empty}</p>
+    } else {
+      <RequestList requests={requests}/>
+    }
+  </section>
+}
+
+view HowItWorks() {
+  <ol class="how">
+    <li>
+      <Icon name={icons.scale}/>
+      <h3>"You ask"</h3>
+      <p>
+        "Name a species, a part and an amount. The desk ranks the specimens, with broken ones first."
+      </p>
+    </li>
+    <li>
+      <Icon name={icons.stamp}/>
+      <h3>"A curator chooses"</h3>
+      <p>"They approve a specimen that can give your sample and still keep its reserve."</p>
+    </li>
+    <li>
+      <Icon name={icons.signature}/>
+      <h3>"The chair may have to sign"</h3>
+      <p>"That's only for the last intact example of a species and part."</p>
+    </li>
+  </ol>
+}

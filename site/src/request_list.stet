@@ -1,0 +1,24 @@
+// A short list of requests, each of which leads to its screen.
+import widgets/relative_time { RelativeTime }
+import ../../share/grams
+import ../../src/requests { Summary }
+import ./parts { StageBadge, short_name }
+
+pub view RequestList(requests: List<Summary>) {
+  <ul class="list requests">
+    for request in requests {
+      <li>
+        <div>
+          <a href="/requests/{request.id}">{request.title}</a>
+          <small>
+            "{grams.text(request.amount)} of {short_name(request.species)} {request.part.name} · "
+            <span class="reference">{request.reference}</span>
+            " · {request.researcher} · "
+            <RelativeTime at={request.asked_at} is_past={true}/>
+          </small>
+        </div>
+        <StageBadge stage={request.stage}/>
+      </li>
+    }
+  </ul>
+}

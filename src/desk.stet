@@ -1,0 +1,46 @@
+// Lists of requests: what's waiting for someone, their own, and all that they may see.
+import server/backend { User }
+import ./access { Step, Viewer }
+import ./requests { Summary }
+import ./sampling { Request }
+import ./state { State }
+
+// The first three have the requests that the viewer can act on, with the longest wait first.
+pub data Desk {
+  to_decide: List<Summary>,
+  to_sign: List<Summary>,
+  to_cut: List<Summary>,
+  own: List<Summary>,
+}
+
+export query mine(user: User, db: State) -> Desk {
+  viewer = access.viewer(user)
+  Desk {
+    to_decide: summaries(db, viewer, access.requests_awaiting(db, viewer, :approve)),
+    to_sign: summaries(db, viewer, access.requests_awaiting(db, viewer, :sign)),
+    to_cut: summaries(db, viewer, access.requests_awaiting(db, viewer, :record_cut)),
+    own: summaries(db, viewer, access.own_requests(db, viewer)).reversed(),
+  }
+}
+
+// How many decisions are waiting for the viewer.
+export query waiting_count(user: User, db: State) -> Int {
+  viewer = access.viewer(user)
+  [Step.approve, Step.sign].sum(step => access.requests_awaiting(db, viewer, step).size)
+}
+
+export query all(user: User, db: State) -> List<Summary> {
+  viewer = access.viewer(user)
+  summaries(db, viewer, access.requests(db, viewer))
+}
+
+export query for_specimen(user: User, db: State, specimen_id: Text) -> List<Summary> {
+  viewer = access.viewer(user)
+  summaries(db, viewer, access.requests_on(db, viewer, specimen_id)).reversed()
+}
+
+fn summaries(db: State, viewer: Viewer, found: [(Text, Request)]) -> List<Summary> {
+  var listed = List<Summary>()
+  for (id, request) in found { listed.push(Summary(db, viewer, id, request)) }
+  listed
+}
