@@ -1,14 +1,15 @@
-// A request, as its researcher and the museum's staff see it.
+// A request, as its researcher and the museum's staff see it, and their messages about it.
 import fields
-import server/backend { User }
+import server/backend { Tx, User }
 import ../share/grams { Grams }
 import ../share/terms { Part, reference, Stage }
 import ./access { Step, Viewer }
 import ./account
 import ./asking { Plan }
 import ./cards { Card }
+import ./ledger
 import ./ranking { Ranking }
-import ./sampling { Request }
+import ./sampling { Message, Request }
 import ./species { Names }
 import ./state { State }
 
@@ -82,6 +83,13 @@ export query one(user: User, db: State, id: Text) -> Dossier {
     }),
     steps: Step.all.filter(step => access.step_refusal(viewer, request, step) is none),
   }
+}
+
+// Whoever can see a request can write on it. That doesn't change its revision, so a message never
+// stops a decision.
+export mutation post_message(edit db: State, edit tx: Tx, id: Text, message: Message) {
+  _ = access.request(db, access.writer(tx), id)
+  ledger.record(edit db, edit tx, id, "", message: message)
 }
 
 fn card_for(db: State, specimen_id: Text?) -> Card? {

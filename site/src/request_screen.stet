@@ -24,7 +24,7 @@ view RequestScreen(id: Text) at "/requests/{id}" in Shell {
       <Proposal dossier={@dossier}/>
       <ChoiceSection dossier={@dossier}/>
     </div>
-    <History lines={@dossier.history}/>
+    <History id={id} lines={@dossier.history}/>
   </div>
 }
 
@@ -45,7 +45,7 @@ view Proposal(dossier: Dossier) {
   </section>
 }
 
-view History(lines: List<HistoryLine>) {
+view History(id: Text, lines: List<HistoryLine>) {
   <section class="stack">
     <h2>"History"</h2>
     <ol class="timeline">
@@ -57,5 +57,14 @@ view History(lines: List<HistoryLine>) {
         </li>
       }
     </ol>
+    <form
+      on.submit={
+        await Server.requests.post_message(id, form)
+        form.reset()
+      }
+    >
+      <textarea name="message" aria-label="Message" placeholder="Write a message…" required></textarea>
+      <div><button>"Post message"</button></div>
+    </form>
   </section>
 }
