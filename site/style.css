@@ -12,6 +12,8 @@
 .me { flex-wrap: nowrap }
 .me > a { display: flex; align-items: center; gap: 0.6rem; min-width: 0; color: inherit; text-decoration: none; line-height: 1.2 }
 .me small { display: block; color: var(--muted-foreground); text-transform: capitalize }
+.lost { margin-block: 15dvh }
+.lost h1 { font-size: 1.5rem }
 .short-form { max-width: 26rem }
 
 /* Signing in */
@@ -47,7 +49,7 @@ fieldset[name=code] { display: contents }
 .reserve { background: repeating-linear-gradient(135deg, var(--reserve) 0 2px, transparent 2px 4px) }
 .spare { background: var(--spare) }
 .asked { background: var(--asked) }
-.asked.too-much { background: var(--destructive) }
+.asked.too-much { background: color-mix(in srgb, var(--destructive) 35%, transparent) }
 .promised { background: var(--promised) }
 .with-gauge { display: inline-flex; align-items: center; gap: 0.6rem }
 .with-gauge > .gauge { width: 4.5rem; height: 0.5rem }
@@ -80,7 +82,8 @@ dialog.roomy { width: 36rem }
 .candidates .gauge, .candidates .outcome { grid-column: 1 / -1 }
 .candidates .choice { display: flex; align-items: center; align-self: start; gap: 0.5rem }
 .too-small > li { background: none; border-style: dashed }
-.best-mark { font-size: 0.85em; font-weight: 600; color: var(--primary-text) }
+.mark { font-size: 0.85em; font-weight: 600; color: var(--primary-text) }
+.alert.advice { background: color-mix(in srgb, var(--spare) 20%, transparent) }
 .legend { display: flex; flex-wrap: wrap; gap: 0.25rem 1.25rem; font-size: 0.85em; color: var(--muted-foreground) }
 .substitutes { padding: 0.8rem 1rem 0.2rem; border-radius: var(--radius); background: color-mix(in srgb, var(--spare) 16%, transparent) }
 .holdings { display: flex; flex-wrap: wrap; gap: 0.35rem }
@@ -88,7 +91,7 @@ dialog.roomy { width: 36rem }
 
 /* Asking */
 .asking { display: grid; grid-template-columns: minmax(0, 5fr) minmax(0, 6fr); grid-template-rows: auto 1fr; gap: 2rem 2.5rem; max-width: none }
-.asking > section { display: grid; gap: 1rem; align-content: start }
+.asking > div { align-content: start }
 .asking > .matches { grid-area: 1 / 2 / 3 }
 
 @media (max-width: 60rem) {

@@ -177,9 +177,11 @@ test "the curator sends the last intact bone to the chair, who signs as the rese
       and not cora.is_visible(role(:button, "Sign"))
 
     expect becomes_true(15s, () => chan.is_visible("The fragments are too small."))
+    expect chan.texts(css(".others a")) == ["Crumbs"]
     chan.click("Sign")
     chan.click("Sign for the committee")
     expect becomes_true(15s, () => ann.is_visible("1 g is set aside"))
+    expect chan.has_text(css(".granted"), "Drawer 9") and not ann.has_text(css("main"), "Drawer")
     ann.click("Whole")
     expect ann.texts(css(".balance dd")) == ["10 g", "6 g", "3 g", "1 g"]
       and museum.card(bone).standing is :to_be_cut

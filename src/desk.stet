@@ -1,9 +1,20 @@
 // Lists of requests: what's waiting for someone, their own, and all that they may see.
 import server/backend { User }
+import ../share/terms { Stage }
 import ./access { Step, Viewer }
 import ./requests { Summary }
 import ./sampling { Request }
+import ./standing
 import ./state { State }
+
+// How the whole museum stands, for its staff.
+pub data Figures {
+  with_curator: Int,
+  with_chair: Int,
+  approved: Int,
+  specimens: Int,
+  last_intact: Int,
+}
 
 // The first three have the requests that the viewer can act on, with the longest wait first.
 pub data Desk {
@@ -11,6 +22,7 @@ pub data Desk {
   to_sign: List<Summary>,
   to_cut: List<Summary>,
   own: List<Summary>,
+  figures: Figures?,
 }
 
 export query mine(user: User, db: State) -> Desk {
@@ -20,8 +32,24 @@ export query mine(user: User, db: State) -> Desk {
     to_sign: summaries(db, viewer, access.requests_awaiting(db, viewer, :sign)),
     to_cut: summaries(db, viewer, access.requests_awaiting(db, viewer, :record_cut)),
     own: summaries(db, viewer, access.own_requests(db, viewer)).reversed(),
+    figures: if viewer.has(:oversee) { figures(db) } else { none },
   }
 }
+
+fn figures(db: State) -> Figures {
+  Figures {
+    with_curator: count_at(db, :submitted),
+    with_chair: count_at(db, :with_chair),
+    approved: count_at(db, :approved),
+    specimens: db.specimens.size(),
+    last_intact: db.specimens
+      .all_by(it => it.staying_intact)
+      .keys()
+      .count(id => standing.is_last_intact(db, id)),
+  }
+}
+
+fn count_at(db: State, stage: Stage) -> Int { db.requests.count_by(it => it.stage, stage.name) }
 
 // How many decisions are waiting for the viewer.
 export query waiting_count(user: User, db: State) -> Int {

@@ -29,13 +29,16 @@ test "each person's desk has just what's theirs to act on" with test_tabs {
       and references(cora, "#to-cut") == ["SR-2"]
     expect references(cora, "#own") == ["SR-5"] and cora.texts(css(".waiting")) == ["2"]
 
+    _ = (museum.add("T1", :intact, part: :tooth), museum.add("T2", :intact, part: :tooth))
     chan = museum.chan.open_tab("/")
+    expect chan.texts(css(".stats dd")) == ["3", "1", "1", "1 of 4"]
     expect references(chan, "main") == ["SR-3"] and chan.texts(css(".waiting")) == ["1"]
     expect chan.has_text(css("#to-sign"), "0.3 g of Dodo bone")
 
     ann = museum.ann.open_tab("/")
     expect ann.texts(css(".stage")) == ["With the curator", "With the chair", "Approved", "Cut"]
-    expect references(bo.open_tab("/"), "main") == ["SR-6"] and ann.count(css(".waiting")) == 0
+    expect references(bo.open_tab("/"), "main") == ["SR-6"]
+      and ann.count(css(".waiting, .stats")) == 0
 
     _ = museum.ask(0.7)
     expect becomes_true(15s, () => cora.texts(css(".waiting")) == ["3"])

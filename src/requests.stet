@@ -54,6 +54,7 @@ pub data Dossier {
   plan: Plan,
   preferred: Card?,
   chosen: Card?,
+  shelf: Text,
   taken: Grams,
   ranking: Ranking,
   history: List<HistoryLine>,
@@ -69,6 +70,8 @@ export query one(user: User, db: State, id: Text) -> Dossier {
     plan: Plan(request, access.proposal(db, viewer, id)),
     preferred: card_for(db, request.preferred_id),
     chosen: card_for(db, request.approval?.specimen_id),
+    shelf: db.specimens.get(request.specimen_id()).map(chosen => access.shelf(viewer, chosen))
+      else "",
     taken: request.taken,
     ranking: if request.stage is :submitted | :with_chair {
       ranking.for_kind(db, request.kind, request.amount)

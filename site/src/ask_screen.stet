@@ -37,7 +37,7 @@ view AskScreen(
       router.push("/requests/{id}")
     }
   >
-    <section>
+    <div class="stack">
       <h2>"What you need"</h2>
       <NeedFields
         all_species={@all_species}
@@ -45,8 +45,8 @@ view AskScreen(
         part={edit @part}
         amount={edit @amount}
       />
-    </section>
-    <section class="matches">
+    </div>
+    <div class="stack matches">
       <h2>"Matching specimens"</h2>
       if @species_id.is_empty() {
         <p class="empty">
@@ -70,19 +70,19 @@ view AskScreen(
           }
         </Substitutes>
       }
-    </section>
+    </div>
     <ProposalFields/>
   </form>
 }
 
 view ProposalFields() {
-  <section>
+  <div class="stack">
     <h2>"Why you need it"</h2>
     <Field label="Project title" name="title" autocomplete="off" required/>
     <label>"Purpose and method" <textarea name="purpose" rows="5" required></textarea></label>
     <small class="muted">"Only you and the museum's staff can read this."</small>
     <div><button class="primary">"Send to the curator"</button></div>
-  </section>
+  </div>
 }
 
 view PreferButton(card: Card, edit prefer: Text) {

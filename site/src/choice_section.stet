@@ -5,7 +5,7 @@ import ../../src/cards { Card }
 import ../../src/requests { Dossier }
 import ./approval_buttons { ApproveButton, SignButton }
 import ./parts { StandingBadge }
-import ./ranking_list { Candidate, PreferenceAdvice, RankingList, Substitutes }
+import ./ranking_list { Candidate, Legend, PreferenceAdvice, RankingList, Substitutes }
 
 pub view ChoiceSection(dossier: Dossier) {
   if dossier.summary.stage is :submitted {
@@ -25,7 +25,7 @@ view Matches(dossier: Dossier) {
     <PreferenceAdvice ranking={dossier.ranking} preferred={dossier.preferred}/>
     <RankingList ranking={dossier.ranking} amount={dossier.summary.amount}>
       view choice(card) {
-        if dossier.preferred?.id == card.id { <span class="badge">"Preferred"</span> }
+        if dossier.preferred?.id == card.id { <small>"Preferred"</small> }
         if dossier.steps.has(:approve) { <ApproveButton dossier={dossier} card={card}/> }
       }
     </RankingList>
@@ -34,6 +34,8 @@ view Matches(dossier: Dossier) {
 }
 
 view ForTheChair(dossier: Dossier, card: Card) {
+  live others = (dossier.ranking.able + dossier.ranking.too_small).filter(it => it.id != card.id)
+
   <section class="stack">
     <h2>"Waiting for the chair's signature"</h2>
     <PreferenceAdvice ranking={dossier.ranking} preferred={card}/>
@@ -42,6 +44,15 @@ view ForTheChair(dossier: Dossier, card: Card) {
         if dossier.steps.has(:sign) { <SignButton dossier={dossier} card={card}/> }
       </Candidate>
     </ul>
+    if not @others.is_empty() {
+      <h3>"The others of this species and part"</h3>
+      <ul class="candidates others">
+        for other in @others {
+          <Candidate card={other} amount={dossier.summary.amount}>""</Candidate>
+        }
+      </ul>
+    }
+    <Legend/>
     <Substitutes cards={dossier.ranking.substitutes}/>
   </section>
 }
@@ -59,6 +70,10 @@ view Granted(dossier: Dossier, card: Card) {
       <a href="/specimens/{card.id}">{card.number}</a>
       <StandingBadge standing={card.standing}/>
       <span class="muted">{card.note}</span>
+    </p>
+    <p class="muted">
+      "It weighs {grams.text(card.weight)} now, and its reserve is {grams.text(card.reserve)}."
+      if not dossier.shelf.is_blank() { " Shelf: {dossier.shelf}" }
     </p>
   </section>
 }

@@ -1,7 +1,7 @@
 // The first screen has what's waiting for this person, and their own requests.
 import icons { Icon }
 import ../../src/account
-import ../../src/desk
+import ../../src/desk { Figures }
 import ../../src/requests { Summary }
 import ./layout { Shell }
 import ./request_list { RequestList }
@@ -13,9 +13,10 @@ view DeskScreen() at "/" in Shell {
 
   <title>"Your desk"</title>
   <header>
-    <hgroup><h1>"Your desk"</h1><p>"Signed in as {@me.name}"</p></hgroup>
+    <h1>"Your desk"</h1>
     <a class="button" class.primary={not @is_staff} href="/ask">"Ask for a sample"</a>
   </header>
+  if @mine.figures is some(figures) { <MuseumFigures figures={figures}/> }
   if @me.duties.has(:curate) {
     <Queue
       id="to-decide"
@@ -47,6 +48,26 @@ view DeskScreen() at "/" in Shell {
     />
   }
   if not @is_staff { <HowItWorks/> }
+}
+
+view MuseumFigures(figures: Figures) {
+  if figures.specimens == 0 {
+    <p class="alert advice">
+      <span>
+        "Nobody can ask for a sample until a curator has "
+        <a href="/specimens">"listed some specimens"</a> "."
+      </span>
+    </p>
+  }
+  <dl class="stats">
+    <div><dt>"With the curator"</dt><dd>"{figures.with_curator}"</dd></div>
+    <div><dt>"With the chair"</dt><dd>"{figures.with_chair}"</dd></div>
+    <div><dt>"Approved, not yet cut"</dt><dd>"{figures.approved}"</dd></div>
+    <div>
+      <dt><a href="/specimens?filter=standing:last_intact">"Last intact examples"</a></dt>
+      <dd>"{figures.last_intact} " <small>"of {figures.specimens.with_commas()}"</small></dd>
+    </div>
+  </dl>
 }
 
 view Queue(title: Str, requests: List<Summary>, empty: Str, ...section) {

@@ -43,7 +43,7 @@ pub view StandingBadge(standing: Standing) {
 pub view StageBadge(stage: Stage) {
   <span
     class="badge stage"
-    class.primary={stage is :submitted}
+    class.hue-1={stage is :submitted}
     class.warning={stage is :with_chair}
     class.success={stage is :approved}
     class.danger={stage is :declined}

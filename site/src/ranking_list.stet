@@ -28,6 +28,10 @@ pub view RankingList(ranking: Ranking, amount: Grams, choice: view(Card)) {
       for card in ranking.too_small { <Candidate card={card} amount={amount}>""</Candidate> }
     </ul>
   }
+  <Legend/>
+}
+
+pub view Legend() {
   <p class="legend">
     <span><span class="key spare"></span>"Left above the reserve"</span>
     <span><span class="key asked"></span>"This sample"</span>
@@ -52,7 +56,7 @@ pub view Candidate(card: Card, amount: Grams, is_best: Bool = false, children: v
       <p class="row">
         <a href="/specimens/{card.id}">{card.number}</a>
         <StandingBadge standing={card.standing}/>
-        if is_best { <span class="best-mark">"Best choice"</span> }
+        if is_best { <span class="mark">"Best choice"</span> }
       </p>
       if not card.note.is_blank() { <small>{card.note}</small> }
     </div>

@@ -63,7 +63,12 @@ view History(id: Text, lines: List<HistoryLine>) {
         form.reset()
       }
     >
-      <textarea name="message" aria-label="Message" placeholder="Write a message…" required></textarea>
+      <textarea
+        name="message"
+        aria-label="Message"
+        placeholder="Write a message…"
+        required
+      ></textarea>
       <div><button>"Post message"</button></div>
     </form>
   </section>

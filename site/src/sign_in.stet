@@ -9,7 +9,7 @@ pub view SignInForm() {
 
   <div class="card stack sign-in">
     <h1>
-      if @is_joining { "Join as a researcher" } else { "Welcome back" }
+      if @is_joining { "Join as a researcher" } else { "Sign in to the desk" }
     </h1>
     if @is_joining {
       <JoinForm/>

@@ -23,7 +23,10 @@ view SpeciesScreen() at "/species" in Shell {
 
   <title>"Species"</title>
   <header>
-    <h1>"Species"</h1>
+    <hgroup>
+      <h1>"Species"</h1>
+      <p>"A part is in red if just one intact example is left, once approved samples are cut."</p>
+    </hgroup>
     if @may_edit {
       <button class="primary" on.click={@is_adding = true}>"Add a species"</button>
     }
@@ -59,7 +62,7 @@ view Holdings(listed: ListedSpecies) {
         class.danger={holding.staying_intact == 1}
         href="/ask?species_id={listed.id}&part={holding.part.name}"
       >
-        "{holding.part.label}: {holding.count}, {holding.staying_intact} intact"
+        "{holding.part.label} · {holding.staying_intact} of {holding.count} intact"
       </a>
     }
   </span>
