@@ -5,6 +5,17 @@ import ./state { State }
 
 // Approved samples count as already cut, both this specimen's and the others'.
 pub fn is_last_intact(db: State, id: Str) -> Bool {
+  // The rules and the mutations both call this, so only this claim would notice a mistake in it.
+  claim result
+    == (db.specimens.row(id) is some(this)
+      and this.condition is :intact
+      and this.promised == 0
+      and every other_id: Text {
+        if other_id != id and db.specimens.row(other_id) is some(other) and other.kind == this.kind {
+          other.condition != :intact or other.promised > 0
+        }
+      })
+
   specimen = db.specimens.get(id) else return false
   if not specimen.stays_intact() { return false }
   for other in db.specimens.all_with_key(it => it.staying_intact, specimen.kind.key()) {

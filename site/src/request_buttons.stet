@@ -84,6 +84,7 @@ view CutDialog(approved: Grams, on.accept: Cut, on.close) {
     <h2>"Record a cut"</h2>
     <form
       on.submit={
+        // allow(unchecked-edit): the approved amount is only a suggestion, and isn't replaced.
         await on.accept(form)
         await on.close()
       }
