@@ -20,7 +20,7 @@
 .porch { display: grid; grid-template-columns: 1fr 1fr; min-height: 100dvh }
 .porch > aside { display: grid; align-content: center; gap: 1.25rem; padding: 4rem; background: #1f3f36; color: #f3eee2 }
 .porch > aside svg { width: 3rem; height: 3rem; color: #d9b86a }
-.porch > aside p { max-width: 30rem; font-size: 1.1rem }
+.porch > aside p { margin: 0; max-width: 30rem; font-size: 1.1rem }
 .porch > aside .motto { font: 2.4rem/1.15 var(--font-heading) }
 .porch > main { align-self: center }
 .sign-in { width: 100%; max-width: 24rem; margin-inline: auto }
@@ -61,6 +61,8 @@ h1 > .badge { vertical-align: middle; font-family: var(--font-sans); letter-spac
 input[role=combobox] { width: 100% }
 dialog.roomy { width: 36rem }
 .pair { display: grid; grid-template-columns: repeat(auto-fit, minmax(11rem, 1fr)); gap: 1rem; align-items: start }
+dialog form > p { margin-block: 0 }
+textarea.sheet { height: 12rem; font-family: ui-monospace, monospace; font-size: 0.85em; white-space: pre }
 .prose { white-space: pre-line; overflow-wrap: anywhere }
 
 /* Histories */

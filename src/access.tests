@@ -33,7 +33,8 @@ const only_for_admins = "/_calls/people/*"
 const only_for_the_chair = "/_calls/approving/sign"
 const only_for_curators = """
   /_calls/species/* /_calls/specimens/* /_calls/sample_collection/* /_calls/approving/approve
-  /_calls/closing/record_cut except /_calls/species/list /_calls/specimens/one
+  /_calls/closing/record_cut /_calls/importing/*
+  except /_calls/species/list /_calls/specimens/one
   """
 
 // This is called for each of two researchers, on one server. Each has a request at every open

@@ -8,6 +8,7 @@ import ./asking
 import ./closing
 import ./collection
 import ./desk
+import ./importing
 import ./people
 import ./ranking
 import ./requests
@@ -32,6 +33,7 @@ pub fn add(edit router: backend.Router) {
   closing.add_routes(edit router)
   collection.add_routes(edit router)
   desk.add_routes(edit router)
+  importing.add_routes(edit router)
   people.add_routes(edit router)
   ranking.add_routes(edit router)
   requests.add_routes(edit router)

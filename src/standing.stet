@@ -11,7 +11,9 @@ pub fn is_last_intact(db: State, id: Str) -> Bool {
       and this.condition is :intact
       and this.promised == 0
       and every other_id: Text {
-        if other_id != id and db.specimens.row(other_id) is some(other) and other.kind == this.kind {
+        if other_id != id
+            and db.specimens.row(other_id) is some(other)
+            and other.kind == this.kind {
           other.condition != :intact or other.promised > 0
         }
       })

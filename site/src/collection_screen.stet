@@ -7,6 +7,7 @@ import ../../src/account
 import ../../src/cards { Card }
 import ../../src/collection
 import ../../src/sample_collection
+import ./import_dialog { ImportDialog }
 import ./layout { Shell }
 import ./parts { Gauge, SpeciesName, StandingBadge }
 import ./specimen_form { NewSpecimenDialog }
@@ -60,7 +61,6 @@ view CollectionScreen(
     on.query: (@search, @filter, @sort, @page, @page_size) = value.parts(),
   )
   live may_edit = @me.duties.has(:curate)
-  var is_adding = false
 
   <title>"Collection"</title>
   <header>
@@ -68,11 +68,8 @@ view CollectionScreen(
       <h1>"Collection"</h1>
       <p>"What's to spare is the weight, less the reserve and the samples that are approved."</p>
     </hgroup>
-    if @may_edit {
-      <button class="primary" on.click={@is_adding = true}>"Add a specimen"</button>
-    }
+    if @may_edit { <AddButtons/> }
   </header>
-  if @is_adding { <NewSpecimenDialog on.close={@is_adding = false}/> }
   if @found.total == 0 and not @found.query.is_filtered() {
     <div class="empty">
       <Icon name={icons.bone}/>
@@ -86,6 +83,18 @@ view CollectionScreen(
       view cell(card, field) { <Cell card={card} field={field}/> }
     </DataTable>
   }
+}
+
+view AddButtons() {
+  var is_adding = false
+  var is_importing = false
+
+  <div class="row">
+    <button on.click={@is_importing = true}>"Import"</button>
+    <button class="primary" on.click={@is_adding = true}>"Add a specimen"</button>
+  </div>
+  if @is_adding { <NewSpecimenDialog on.close={@is_adding = false}/> }
+  if @is_importing { <ImportDialog on.close={@is_importing = false}/> }
 }
 
 view Cell(card: Card, field: Str) {

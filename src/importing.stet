@@ -1,0 +1,79 @@
+// Lists many specimens at once, from rows that are pasted out of a spreadsheet.
+import calls
+import csv
+import server/backend { Tx }
+import ../share/grams { Weight }
+import ../share/terms { Condition, Part }
+import ./access
+import ./catalog { CatalogNumber, Note, ScientificName, ShortText }
+import ./species { Names }
+import ./specimens { Details }
+import ./state { State }
+
+// Other changes wait for an import, so it's kept to a size that takes a moment.
+const max_rows = 1_000
+const max_columns = 100
+
+data Row {
+  number: CatalogNumber,
+  species: ScientificName,
+  common_name: ShortText = "",
+  part: Text,
+  condition: Text,
+  weight: Weight,
+  reserve: Weight,
+  shelf: ShortText = "",
+  note: Note = "",
+}
+
+Row is csv.Csv { common_name as "common name" }
+
+// Returns how many were listed. If any row is refused, none are.
+export mutation add_all(edit db: State, edit tx: Tx, sheet: Text) -> Int {
+  access.writer(tx).check_has(:curate)
+  rows = read_rows(sheet) catch problem { fail calls.invalid("{problem}", field: "sheet") }
+  if rows.is_empty() or rows.size > max_rows {
+    fail calls.invalid(
+      "Paste the headings, and from 1 to {max_rows.with_commas()} rows.",
+      field: "sheet",
+    )
+  }
+
+  for (line, row) in rows {
+    add_row(edit db, edit tx, row) catch calls.CallError(refusal) {
+      fail calls.invalid("Line {line}: {refusal.message}", field: "sheet")
+    }
+  }
+
+  rows.size
+}
+
+// Returns each row with its line number. A spreadsheet puts tabs between the cells that it copies.
+fn read_rows(sheet: Str) -> List<(Int, Row)> {
+  separator: csv.Separator = if sheet.cut('\n').0.has('\t') { '\t' } else { ',' }
+  var reader = csv.named_reader(sheet, separator, max_cells: max_columns), rows = List<(Int, Row)>()
+  reader.rename_columns(name => name.trim().lower_ascii())
+  options = csv.RecordOptions { allow_missing: ["common name", "shelf", "note"], trim_cells: true }
+  while rows.size <= max_rows and reader.next() {
+    if reader.row.all(cell => cell.is_blank()) { continue }
+    rows.push((reader.line, reader.decode<Row>(records: options)))
+  }
+
+  rows
+}
+
+fn add_row(edit db: State, edit tx: Tx, row: Row) {
+  part = Part.from_name(row.part.lower_ascii())
+    else fail calls.invalid("The part has to be one of {Part.all.map(it => it.name).join(", ")}.")
+  condition = Condition.from_name(row.condition.lower_ascii())
+    else fail calls.invalid("The condition has to be intact, broken or fragments.")
+
+  species_id = species.find_or_add(edit db, edit tx, Names {
+    scientific: row.species,
+    common: row.common_name,
+  })
+
+  Row { number, weight, reserve, shelf, note, .. } = row
+  details = Details { number, species_id, part, condition, weight, reserve, shelf, note }
+  _ = specimens.list_new(edit db, edit tx, details)
+}

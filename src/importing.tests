@@ -1,0 +1,64 @@
+import test_tabs { css }
+import server/scenarios
+import ./helpers { open_museum }
+import ./main { play }
+
+with scenarios
+
+const headings = "Number,Species,Part,Condition,Weight,Reserve"
+
+test "pasted rows are listed under the species that they name, whether it's known or new"
+    with test_tabs {
+  play(() => {
+    museum = open_museum()
+    tab = museum.cora.open_tab("/specimens")
+    tab.click("Import")
+    tab.type(
+      "Rows",
+      [
+        "Number\tSpecies\tCommon Name\tPart\tCondition\tWeight\tReserve\tDonor",
+        "B1\traphus  cucullatus\t\tBone\tIntact\t12.5\t10\tClark",
+        "\t\t\t\t\t\t\t",
+        "F1\tPinguinus impennis\tGreat auk\tfeather\tbroken\t0.4\t0.25\t",
+      ].join("\n"),
+    )
+    tab.click("List these specimens")
+    expect tab.is_visible("Listed 2 specimens")
+    expect tab.texts(css("tbody .species"))
+      == ["Great auk Pinguinus impennis", "Dodo Raphus cucullatus"]
+    expect tab.texts(css(".with-gauge")) == ["0.15 g", "2.5 g"]
+  })
+}
+
+test "one bad row is named, and stops the whole import" {
+  play(() => {
+    museum = open_museum()
+    (bad_row, reason) = each(
+      ("b1,Alca torda,bone,intact,2,1", "Line 3: Another specimen has the number b1."),
+      ("B2,Alca torda,beak,intact,2,1", "Line 3: The part has to be one of bone, tooth"),
+      ("B2,Alca torda,bone,fine,2,1", "Line 3: The condition has to be"),
+      ("B2,Alca torda,bone,intact,2,3", "Line 3: The reserve can't be more than the weight."),
+      ("B2,Alca torda,bone,intact,heavy,1", "line 3"),
+      ("B2,Alca torda,bone,intact,-2,1", "line 3"),
+      ("B2,Alca torda", "line 3"),
+    )
+
+    sheet = "{headings}\nB1,Alca torda,bone,intact,2,1\n{bad_row}"
+    expect museum.cora.send(Server.importing.add_all(sheet)) fails e and e.message.contains(reason)
+    expect museum.cora.send(Server.species.list()).size == 1
+  })
+}
+
+test "only a curator imports, and up to a thousand rows at a time" {
+  play(() => {
+    museum = open_museum()
+    rows = List.filled_by(1_001, i => "B{i},Alca torda,bone,intact,2,1")
+    most = Server.importing.add_all("{headings}\n{rows[1..].join("\n")}")
+    expect museum.chan.send(most) fails e and e.kind is :forbidden
+    expect museum.cora.send(Server.importing.add_all("{headings}\n{rows.join("\n")}")) fails e
+      and e.field == "sheet"
+    expect museum.cora.send(Server.importing.add_all(each("", headings))) fails e
+      and e.field == "sheet"
+    expect museum.cora.send(most) == 1_000
+  })
+}
