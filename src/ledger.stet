@@ -3,6 +3,7 @@ import server/backend { Tx }
 import server/private_rows { Private }
 import ../share/grams { Grams }
 import ./catalog { Specimen }
+import ./notices
 import ./sampling { Event, Request }
 import ./state { State }
 
@@ -19,7 +20,8 @@ fn add_to_promised(edit db: State, specimen_id: Str, change: Grams) {
   db.specimens.put(specimen_id, Specimen { ..specimen, promised: specimen.promised + change })
 }
 
-// Adds a line to a request's history, in the caller's name.
+// Adds a line to a request's history in the caller's name, and mails those whom it concerns. A
+// plain message has no summary.
 pub fn record(edit db: State, edit tx: Tx, id: Str, summary: Str, message: Str = "") {
   add_event(edit db, edit tx, id, Event { at: tx.now, author_id: tx.user_id, summary, message })
 }
@@ -31,6 +33,11 @@ pub fn announce(edit db: State, edit tx: Tx, id: Str, summary: Str) {
 }
 
 fn add_event(edit db: State, edit tx: Tx, id: Str, event: Event) {
-  owner = db.requests.get(id)?.researcher_id else panic("a request is never removed")
-  db.events.insert((id, tx.new_id()), Private(owner, event))
+  request = db.requests.get(id) else panic("a request is never removed")
+  db.events.insert((id, tx.new_id()), Private(request.researcher_id, event))
+  if event.summary.is_empty() {
+    notices.tell_of_message(edit tx, id, request)
+  } else {
+    notices.tell_of_step(edit tx, id, request, event.author_id)
+  }
 }

@@ -1,0 +1,90 @@
+// Mail that tells people when a request has news for them. It has a link and nothing of the
+// proposal, so whoever reads it still has to sign in.
+import error
+import json { Json }
+import smtp
+import server/backend { Tx }
+import server/jobs
+import server/mail
+import ../share/terms { reference, Stage }
+import ./mail_settings
+import ./roles { Duty }
+import ./sampling { Request }
+import ./state { database }
+
+data Notice { member_id: Text, request_id: Text, subject: Text }
+
+Notice is Json { is_saved = true }
+
+data Notices {}
+
+Notices is jobs.Queue {
+  name = "notices"
+  Value = Notice
+}
+
+// Tells the researcher, and whoever the request is now waiting for, but not the person who acted.
+pub fn tell_of_step(edit tx: Tx, id: Str, request: Request, author_id: Text?) {
+  subject = "Request {reference(request.number)} is now {request.stage.label.lower_ascii()}"
+  tell(edit tx, [request.researcher_id] + staff_for(tx, request), author_id, id, subject)
+}
+
+// A researcher's message goes to the staff whose turn it is, and anyone else's to the researcher.
+pub fn tell_of_message(edit tx: Tx, id: Str, request: Request) {
+  readers = if tx.user_id == request.researcher_id {
+    staff_with(tx, turn(request.stage) else :curate)
+  } else {
+    [request.researcher_id]
+  }
+
+  tell(edit tx, readers, tx.user_id, id, "Request {reference(request.number)} has a new message")
+}
+
+table turn(stage: Stage) -> Duty? {
+  :submitted  => :curate
+  :with_chair => :sign
+  else        => none
+}
+
+fn staff_for(tx: Tx, request: Request) -> List<Text> {
+  duty = turn(request.stage) else return []
+  staff_with(tx, duty).filter(id => id != request.researcher_id)
+}
+
+fn staff_with(tx: Tx, duty: Duty) -> List<Text> {
+  tx.members.list().items
+    .filter(member => roles.with_rank(member.role).has(duty))
+    .map(member => member.id)
+}
+
+fn tell(edit tx: Tx, member_ids: [Text], author_id: Text?, request_id: Str, subject: Str) {
+  for member_id in member_ids {
+    if author_id != member_id {
+      Notices {}.add(edit tx, member_id, Notice { member_id, request_id, subject })
+    }
+  }
+}
+
+// Sends the notices until the server stops.
+pub fn send_all() {
+  Notices {}.run_calls(database, :one_peer, job => send(job.value))
+}
+
+// If this fails, it's called again later. A server that has no mail settings drops its notices.
+fn send(notice: Notice) {
+  (mailer, site_url) = (mail_settings.mailer(), mail_settings.site_url()) catch _ { return }
+  member = database.members().get(notice.member_id) else return
+  if member.disabled or member.invited { return }
+
+  address =
+    smtp.Address.parse_international(member.name) else fail jobs.give_up(error.other("bad address"))
+  link: Href = "{site_url}/requests/{notice.request_id}"
+  message = smtp.Mail {
+    sender: smtp.Mailbox { name: "Sampling Desk", address: mailer.sender },
+    to: [smtp.Mailbox { name: "", address }],
+    subject: notice.subject,
+    text: "{notice.subject}.\n\n{link}\n",
+  }
+
+  with mail.Transport = mailer.relay { jobs.require_sent(mail.try_send("", message)) }
+}
