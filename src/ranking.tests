@@ -66,3 +66,35 @@ test "an amount that isn't a weight ranks the specimens for none" with test_tabs
     expect tab.texts(css(".outcome")) == ["10 g would remain, against a reserve of 6 g."]
   })
 }
+
+test "a gauge divides what's above the reserve, and a specimen's own is to scale" with test_tabs {
+  play(() => {
+    museum = open_museum()
+    bone = museum.add("B1", :broken, weight: 20, reserve: 10)
+    _ = museum.grant(2, bone)
+    tab = museum.ann.open_tab("/ask?species_id={museum.dodo}&amount=3")
+    expect widths(tab, ["spare", "asked", "promised"]) == ["50%", "30%", "20%"]
+    expect tab.texts(css(".outcome")) == ["15 g would remain, against a reserve of 10 g."]
+
+    tab.visit("/specimens/{bone}")
+    expect widths(tab, ["reserve", "spare", "promised"]) == ["50%", "40%", "10%"]
+  })
+}
+
+fn widths(tab: test_tabs.BrowserTab, segments: [Str]) -> List<Text> {
+  segments.map(segment => {
+    style = tab.attribute(css(".gauge .{segment}"), "style") else ""
+    style.replace("width:", "").replace(";", "").trim()
+  })
+}
+
+test "a bone that's due to be cut is ranked above an untouched one" {
+  play(() => {
+    museum = open_museum()
+    (_, marked) = (museum.add("Untouched", :intact, weight: 50), museum.add("Marked", :intact))
+    _ = museum.grant(1, marked)
+    able = museum.ann.send(Server.ranking.rank(museum.dodo, :bone, 1)).able
+    expect able.map(card => "{card.number}: {card.standing.label}")
+      == ["Marked: Due to be cut", "Untouched: Last intact"]
+  })
+}
