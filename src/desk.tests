@@ -61,7 +61,7 @@ test "staff see every request in the register and on its specimen, and others se
     tab = bo.open_tab("/requests")
     expect references(tab, "tbody") == ["SR-6"]
     tab.visit("/specimens/{bone}")
-    expect references(tab, "main").is_empty()
+    expect tab.texts(css("h1")) == ["B1 Broken"] and references(tab, "main").is_empty()
   })
 }
 
