@@ -31,7 +31,15 @@ Row is csv.Csv { common_name as "common name" }
 // Returns how many were listed. If any row is refused, none are.
 export mutation add_all(edit db: State, edit tx: Tx, sheet: Text) -> Int {
   access.writer(tx).check_has(:curate)
-  rows = read_rows(sheet) catch problem { fail calls.invalid("{problem}", field: "sheet") }
+  rows = read_rows(sheet) catch problem {
+    reason: Text = match problem {
+      csv.ParseError(it) => "Line {it.line}: {it.kind.message()}"
+      csv.RecordError(it) => "Line {it.line}, under “{it.column}”: {it.message}"
+    }
+
+    fail calls.invalid(reason, field: "sheet")
+  }
+
   if rows.is_empty() or rows.size > max_rows {
     fail calls.invalid(
       "Paste the headings, and from 1 to {max_rows.with_commas()} rows.",

@@ -38,9 +38,9 @@ test "one bad row is named, and stops the whole import" {
       ("B2,Alca torda,beak,intact,2,1", "Line 3: The part has to be one of bone, tooth"),
       ("B2,Alca torda,bone,fine,2,1", "Line 3: The condition has to be"),
       ("B2,Alca torda,bone,intact,2,3", "Line 3: The reserve can't be more than the weight."),
-      ("B2,Alca torda,bone,intact,heavy,1", "line 3"),
-      ("B2,Alca torda,bone,intact,-2,1", "line 3"),
-      ("B2,Alca torda", "line 3"),
+      ("B2,Alca torda,bone,intact,heavy,1", "Line 3, under “weight”: must be a number"),
+      ("B2,Alca torda,bone,intact,-2,1", "Line 3, under “weight”: Enter a weight"),
+      ("B2,Alca torda", "Line 3: "),
     )
 
     sheet = "{headings}\nB1,Alca torda,bone,intact,2,1\n{bad_row}"
