@@ -38,6 +38,4 @@ pub table Stage | label: Str {
   withdrawn     | "Withdrawn"
 }
 
-pub fn Stage.is_open(self) -> Bool { self is :submitted | :with_chair | :approved }
-
 pub fn reference(request_number: Int) -> Text { "SR-{request_number}" }

@@ -34,14 +34,14 @@ table refusal_for(duty: Duty) -> Str {
 // Everyone may see what the museum has, but only its staff may see where it's kept.
 
 pub fn shelf(viewer: Viewer, specimen: Specimen) -> Text {
-  claim viewer.has(:oversee) or result == ""
+  claim if viewer.role is :researcher { result == "" } else { result == specimen.shelf }
 
   if viewer.has(:oversee) { specimen.shelf } else { "" }
 }
 
 // The newest entry comes first.
 pub fn specimen_log(db: State, viewer: Viewer, id: Str) -> List<LogEntry> {
-  claim viewer.has(:oversee) or result.is_empty()
+  claim if viewer.role is :researcher { result.is_empty() }
 
   if viewer.has(:oversee) { db.specimen_log.all().under(id).reversed().values() } else { [] }
 }

@@ -190,7 +190,9 @@ test "the desk agrees with a plain model, and never loses the last intact bone u
 ) {
   var world = new_world(), dice = random.new(seed)
   for _ in 0..80 {
-    open = List.filled_by(world.samples.size, i => i).filter(i => world.samples[i].stage.is_open())
+    open = List
+      .filled_by(world.samples.size, i => i)
+      .filter(i => world.samples[i].stage is not :cut | :withdrawn)
     (roll, bone) = (dice.below(10), dice.below(3))
     if roll == 0 {
       world.correct(bone, 7 + dice.below(6), dice.below(2) == 0)
