@@ -4,6 +4,7 @@
 - **Does a second request on an already approved specimen need the chair?** The brief says that other approved requests count as already cut, so we say no. To keep that from being a way round the chair, the second goes back to the chair if the signed one is withdrawn.
 - **Should the chair also sign when a curator relabels the last intact example as broken?** We trust the curator, and record who changed it in the specimen's history.
 - **Should a request that waits for the chair hold its material?** It isn't approved yet, so we say no. The reserve is checked again when the chair signs.
+- **Is "bone" fine enough as a part?** A femur and a rib of one species count as examples of the same part, from a fixed list of eight. A finer list would send more requests to the chair.
 
 ## Who may do what
 | | Researcher | Curator | Chair | Admin |
@@ -20,12 +21,29 @@ Anyone can join, and starts as a researcher. A visitor who hasn't signed in sees
 ## Rules that must always hold
 1. Approved samples together never take a specimen below its reserve, even when two are approved at once, or a curator edits the specimen afterward.
 2. A sample from the last intact example of a species and part is only approved with the chair's signature. A specimen that another approved request will cut doesn't count as intact.
-3. A withdrawal or an edit never leaves every intact example due to be cut with no signature. The latest approved specimen's requests go back to the chair instead.
+3. A withdrawal or an edit never gets round the chair. If it would leave every intact example due to be cut, with none of them signed for, the requests on the one that was chosen last go back to the chair. Once a specimen that the chair signed for is cut, the approvals that were already made stand.
 4. Only a curator approves and only the chair signs. They are two different people, and neither is the one who asked.
 5. A sample comes from a specimen of the species and part that was asked for.
 6. Nothing is cut without an approval, and never more than was approved. A cut comes off the specimen's weight, and leaves it no longer intact.
-7. Nobody asks in another's name, and what was asked for can't change once a curator has approved it.
+7. Nobody asks in another's name, and what was asked for can only change while it's with the curator.
 8. A request that was cut, declined or withdrawn never changes, and no history is ever rewritten.
 9. Only a curator changes the catalog.
 10. Of the specimens that can give an amount, broken ones are ranked before intact ones, and the last intact one comes last.
 11. A researcher never sees another's proposal or messages, or where a specimen is kept.
+
+An admin counts as a curator in these rules.
+
+## Other rules that people will notice
+- Weights are in grams, to the milligram. A reserve that equals the weight forbids sampling.
+- The ranking goes fragments, broken, due to be cut, intact, last intact. Among equals, the most to spare comes first.
+- Up to four substitutes are suggested, and only when no broken match can spare the amount. They're broken specimens of the species' other parts, or of the same part in its genus.
+- A request is refused if no matching specimen could spare its amount. One sample comes from one specimen.
+- A researcher may name a specimen that they'd prefer, but the curator chooses.
+- Staff can ask for samples too, but someone else has to decide. A chair's own request for a last intact example needs a second chair.
+- A decision is refused if the request, or how precious the specimen is, has changed since the person saw it.
+- Declining is final. Sending back takes away the approval and any signature. Both need a reason. While a request is with the chair, only the chair can decline it.
+- If less is cut than was approved, the rest is free again.
+- A specimen that's chosen for a request, or has been cut, can't be removed. Its species and part can't change while it's chosen for an open request.
+- Catalog numbers and scientific names are unique, ignoring case and extra spaces. A species can be renamed but not removed.
+- An import takes up to 1,000 rows, and one bad row stops it all. The sample collection only loads into an empty catalog.
+- Each step is mailed to the researcher and to whoever decides next. A researcher's message is mailed to the staff whose turn it is, and staff's to the researcher. A mail has only the request's number, its stage and a link.

@@ -98,6 +98,8 @@ pub State is saved_state.Stored {
     )
     proved require kept_last_intact
 
+    // This isn't proved, since it rests on every specimen's `promised` being right, and a proof
+    // starts from any rows at all. ledger.tests tries it on long series of decisions.
     tx.guard_rule(
       "no withdrawal or edit gets round the chair",
       rules.last_intact_stays_signed_for(before, after),
