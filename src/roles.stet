@@ -31,6 +31,10 @@ pub table Role.has(self, duty: Duty) -> Bool {
   _                            | _              => false
 }
 
+// The rules and the mutations both read that table, so these claims say what it has to hold.
+claim every role: Role { role.has(:curate) == (role is :curator | :admin) }
+claim every role: Role { role.has(:sign) == (role is :chair) }
+
 // No role can both approve a sample and sign for it, and joining gives nobody any duty.
 claim every role: Role { not (role.has(:curate) and role.has(:sign)) }
 claim every duty: Duty { not with_rank(0).has(duty) }

@@ -29,15 +29,27 @@ pub data Request {
   revision: Int = 1,
 } where (approval is not none) == (stage is :with_chair | :approved | :cut) and taken <= amount
 
+// The rules and the mutations share these three, so each has a claim of its own.
+
 // This is "" unless a curator has chosen one.
-pub fn Request.specimen_id(self) -> Text { @approval?.specimen_id else "" }
+pub fn Request.specimen_id(self) -> Text {
+  claim if @approval is some(approval) { result == approval.specimen_id }
+
+  @approval?.specimen_id else ""
+}
 
 // How much of that specimen is set aside for it.
 pub fn Request.promised(self) -> Weight {
+  claim (result > 0) == (@stage is :approved) and (result == 0 or result == @amount)
+
   if @stage is :approved { @amount } else { 0 }
 }
 
-pub fn Request.is_signed(self) -> Bool { @approval?.chair_id is not none }
+pub fn Request.is_signed(self) -> Bool {
+  claim result == (@approval is some(approval) and approval.chair_id is not none)
+
+  @approval?.chair_id is not none
+}
 
 pub data RequestIndexes {
   researcher: store.Index<Text>,
