@@ -88,6 +88,7 @@ textarea.sheet { height: 12rem; font-family: ui-monospace, monospace; font-size:
 .alert.advice { background: color-mix(in srgb, var(--spare) 20%, transparent) }
 .legend { display: flex; flex-wrap: wrap; gap: 0.25rem 1.25rem; font-size: 0.85em; color: var(--muted-foreground) }
 .substitutes { padding: 0.8rem 1rem 0.2rem; border-radius: var(--radius); background: color-mix(in srgb, var(--spare) 16%, transparent) }
+.substitutes button { background: var(--card) }
 .holdings { display: flex; flex-wrap: wrap; gap: 0.35rem }
 .holdings a { text-decoration: none }
 

@@ -23,6 +23,7 @@ test "a cut comes off the weight, frees what wasn't taken, and leaves the bone b
     tab.click("Left")
     expect tab.texts(css("h1")) == ["Left Broken"] and museum.card(right).standing is :last_intact
     expect tab.texts(css(".balance dd")) == ["7.25 g", "6 g", "0.75 g", "0.5 g"]
+    expect tab.has_text(css(".requests"), "2.75 g of Dodo bone")
     expect tab.texts(css(".timeline p"))[0] == "Cut 2.75 g for SR-1"
   })
 }

@@ -31,7 +31,7 @@ test "each person's desk has just what's theirs to act on" with test_tabs {
 
     _ = (museum.add("T1", :intact, part: :tooth), museum.add("T2", :intact, part: :tooth))
     chan = museum.chan.open_tab("/")
-    expect chan.texts(css(".stats dd")) == ["3", "1", "1", "1 of 4"]
+    expect chan.texts(css(".stats dd")) == ["3", "1", "1", "1", "among 4 specimens"]
     expect references(chan, "main") == ["SR-3"] and chan.texts(css(".waiting")) == ["1"]
     expect chan.has_text(css("#to-sign"), "0.3 g of Dodo bone")
 

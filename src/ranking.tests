@@ -49,6 +49,7 @@ test "if only an intact specimen matches, broken parts and relatives are suggest
     _ = museum.add("Cousin's hide", :broken, part: :skin, species_id: relative)
     _ = museum.add("Stranger", :broken, species_id: stranger)
     tab = museum.ann.open_tab("/ask?species_id={museum.dodo}&amount=1")
+    expect tab.is_visible("Needs the chair's signature") and not tab.is_visible("Best choice")
     expect tab.texts(css(".substitutes small"))
       == ["Cousin · Fragments · 4 g to spare", "Plume · Broken · 4 g to spare"]
 

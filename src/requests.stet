@@ -23,6 +23,7 @@ pub data Summary {
   species: Names,
   part: Part,
   amount: Grams,
+  taken: Grams,
   stage: Stage,
 }
 
@@ -38,6 +39,7 @@ pub fn Summary.new(db: State, viewer: Viewer, id: Str, request: Request) -> Summ
     species: species.names_of(db, request.kind.species_id),
     part: request.kind.part,
     amount: request.amount,
+    taken: request.taken,
     stage: request.stage,
   }
 }
@@ -55,7 +57,6 @@ pub data Dossier {
   preferred: Card?,
   chosen: Card?,
   shelf: Text,
-  taken: Grams,
   ranking: Ranking,
   history: List<HistoryLine>,
   steps: List<Step>,
@@ -72,7 +73,6 @@ export query one(user: User, db: State, id: Text) -> Dossier {
     chosen: card_for(db, request.approval?.specimen_id),
     shelf: db.specimens.get(request.specimen_id()).map(chosen => access.shelf(viewer, chosen))
       else "",
-    taken: request.taken,
     ranking: if request.stage is :submitted | :with_chair {
       ranking.for_kind(db, request.kind, request.amount)
     } else {

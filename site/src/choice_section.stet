@@ -61,7 +61,7 @@ view Granted(dossier: Dossier, card: Card) {
   <section class="card stack granted">
     <h2>
       if dossier.summary.stage is :cut {
-        "{grams.text(dossier.taken)} was cut"
+        "{grams.text(dossier.summary.taken)} was cut"
       } else {
         "{grams.text(dossier.summary.amount)} is set aside"
       }

@@ -65,7 +65,8 @@ view MuseumFigures(figures: Figures) {
     <div><dt>"Approved, not yet cut"</dt><dd>"{figures.approved}"</dd></div>
     <div>
       <dt><a href="/specimens?filter=standing:last_intact">"Last intact examples"</a></dt>
-      <dd>"{figures.last_intact} " <small>"of {figures.specimens.with_commas()}"</small></dd>
+      <dd>"{figures.last_intact}"</dd>
+      <dd class="muted">"among {figures.specimens.with_noun("specimen", "specimens")}"</dd>
     </div>
   </dl>
 }

@@ -56,7 +56,11 @@ pub view Candidate(card: Card, amount: Grams, is_best: Bool = false, children: v
       <p class="row">
         <a href="/specimens/{card.id}">{card.number}</a>
         <StandingBadge standing={card.standing}/>
-        if is_best { <span class="mark">"Best choice"</span> }
+        if card.standing is :last_intact {
+          <small>"Needs the chair's signature"</small>
+        } else if is_best {
+          <span class="mark">"Best choice"</span>
+        }
       </p>
       if not card.note.is_blank() { <small>{card.note}</small> }
     </div>

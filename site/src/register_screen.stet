@@ -14,8 +14,8 @@ fn columns() -> List<data_table.Column> {
     data_table.column("title", "Request", cell_class: "wrap", also_shows: ["reference"]),
     data_table.column("researcher", "Researcher", filter: true),
     data_table.column("species.scientific", "Material", also_shows: ["species.common", "part"]),
-    data_table.column("amount", "Amount"),
-    data_table.column("asked_at", "Asked"),
+    data_table.column("amount", "Asked for"),
+    data_table.column("asked_at", "Date"),
     data_table.column("stage", "Stage", options: stages, cell_class: "card-top"),
   ]
 }

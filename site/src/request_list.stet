@@ -7,11 +7,12 @@ import ./parts { StageBadge, short_name }
 pub view RequestList(requests: List<Summary>) {
   <ul class="list requests">
     for request in requests {
+      amount = if request.stage is :cut { request.taken } else { request.amount }
       <li>
         <div>
           <a href="/requests/{request.id}">{request.title}</a>
           <small>
-            "{grams.text(request.amount)} of {short_name(request.species)} {request.part.name} · "
+            "{grams.text(amount)} of {short_name(request.species)} {request.part.name} · "
             <span class="reference">{request.reference}</span>
             " · {request.researcher} · "
             <RelativeTime at={request.asked_at} is_past={true}/>

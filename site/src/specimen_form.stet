@@ -72,7 +72,7 @@ view SpecimenFields(edit details: Draft<Details>, on.cancel) {
   <small class="muted">
     "The reserve must always remain. To forbid sampling, set it to the whole weight."
   </small>
-  <label>"Note" <textarea value={edit @details.note}></textarea></label>
+  <label>"Note (researchers see this)" <textarea value={edit @details.note}></textarea></label>
   <footer>
     <button type="button" on.click={on.cancel()}>"Cancel"</button>
     <button class="primary">"Save specimen"</button>
