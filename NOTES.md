@@ -2,6 +2,7 @@
 
 ## Open questions
 - **Does a second request on an already approved specimen need the chair?** The brief says that other approved requests count as already cut, so we say no. To keep that from being a way round the chair, the second goes back to the chair if the signed one is withdrawn.
+- **How long do approvals stand after a signed cut?** The chair agreed to the collection as it was then, so we say until the museum has a spare intact example again, or the chair signs for another. If that spare then breaks, or that signed request is withdrawn, the chair is asked again.
 - **Should the chair also sign when a curator relabels the last intact example as broken?** We trust the curator, and record who changed it in the specimen's history.
 - **Should a request that waits for the chair hold its material?** It isn't approved yet, so we say no. The reserve is checked again when the chair signs.
 - **Is "bone" fine enough as a part?** A femur and a rib of one species count as examples of the same part, from a fixed list of eight. A finer list would send more requests to the chair.
@@ -21,7 +22,7 @@ Anyone can join, and starts as a researcher. A visitor who hasn't signed in sees
 ## Rules that must always hold
 1. Approved samples together never take a specimen below its reserve, even when two are approved at once, or a curator edits the specimen afterward.
 2. A sample from the last intact example of a species and part is only approved with the chair's signature. A specimen that another approved request will cut doesn't count as intact.
-3. A withdrawal or an edit never gets round the chair. If it would leave every intact example due to be cut, with none of them signed for, the requests on the one that was chosen last go back to the chair. Once a specimen that the chair signed for is cut, the approvals that were already made stand.
+3. A withdrawal or an edit never gets round the chair. If it would leave every intact example due to be cut, with none of them signed for, the requests on the one that was chosen last go back to the chair. Once a specimen that the chair signed for is cut, the approvals that were already made on the intact ones stand. A later approval can lean on one of those, and goes to the chair if that one is withdrawn or sent back.
 4. Only a curator approves and only the chair signs. They are two different people, and neither is the one who asked.
 5. A sample comes from a specimen of the species and part that was asked for.
 6. Nothing is cut without an approval, and never more than was approved. A cut comes off the specimen's weight, and leaves it no longer intact.

@@ -25,9 +25,11 @@ export mutation record_cut(
     fail calls.invalid("Only {grams.text(request.amount)} was approved.", field: "taken")
   }
 
+  was_at_risk = safeguard.is_at_risk(db, request.kind)
   ledger.save(edit db, id, Request { ..request, stage: :cut, taken })
   specimen = specimens.find(db, request.specimen_id())
   db.specimens.put(request.specimen_id(), after_cut(specimen, taken))
+  safeguard.let_approvals_stand(edit db, request.kind, was_at_risk)
   ledger.record(
     edit db,
     edit tx,

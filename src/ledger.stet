@@ -14,6 +14,13 @@ pub fn save(edit db: State, id: Str, request: Request) {
   db.requests.put(id, Request { ..request, revision: was.revision + 1 })
 }
 
+// Nothing that people see changes, so the request keeps its revision.
+pub fn let_stand(edit db: State, id: Str) {
+  _ = db.requests.update(id, request => {
+    if edit request.approval is some(approval) { approval.stands = true }
+  })
+}
+
 fn add_to_promised(edit db: State, specimen_id: Str, change: Grams) {
   if change == 0 { return }
   specimen = db.specimens.get(specimen_id) else panic("a chosen specimen is never removed")

@@ -1,5 +1,6 @@
 // The rules that every change has to follow, whichever mutation makes it. Each compares the State
 // before a change with the State after it, and state.stet applies them.
+import ./catalog { Kind }
 import ./roles { Role }
 import ./safeguard
 import ./standing
@@ -93,12 +94,30 @@ pub fn last_intact_is_signed_for(before: State, after: State) -> Bool {
   })
 }
 
-// Only cutting a specimen that the chair signed for may leave the rest due to be cut unsigned.
+// Only a cut may leave every intact example due to be cut with none signed for. From then on, each
+// of them needs an approval that stands, unless an earlier release left it without one.
 pub fn last_intact_stays_signed_for(before: State, after: State) -> Bool {
-  cuts_nothing =
-    after.requests.all_changes(before.requests, (_, _, request) => request?.stage != :cut)
-  not cuts_nothing or after.specimens.all_old_rows(before.specimens, specimen => {
-    safeguard.is_at_risk(before, specimen.kind) or not safeguard.is_at_risk(after, specimen.kind)
+  after.specimens.all_changes(before.specimens, (id, old_specimen, _) => {
+    kind = old_specimen?.kind else return true
+    if not safeguard.is_at_risk(after, kind) { return true }
+    unagreed = unagreed_specimens(after, kind)
+    if not safeguard.is_at_risk(before, kind) {
+      return is_being_cut(before, after, id) and unagreed.is_empty()
+    }
+
+    already = unagreed_specimens(before, kind)
+    unagreed.all(other => already.has(other))
+  })
+}
+
+fn unagreed_specimens(db: State, kind: Kind) -> List<Text> {
+  safeguard.due_to_be_cut(db, kind).filter(id => not safeguard.has_standing_approval(db, id))
+}
+
+fn is_being_cut(before: State, after: State, specimen_id: Str) -> Bool {
+  not after.requests.all_changes(before.requests, (_, _, new_request) => {
+    request = new_request else return true
+    request.stage != :cut or request.specimen_id() != specimen_id
   })
 }
 

@@ -245,3 +245,44 @@ test "no withdrawal or edit gets round the chair" {
   expect broken_rule(before, "cora", db => db.specimens.remove("b"))
     == "no withdrawal or edit gets round the chair"
 }
+
+// Adds a request of Ann's for 1 g, which Cora has approved.
+fn grant(edit db: State, id: Str, specimen_id: Str, chair_id: Text? = none) {
+  request = Request { ..request_by("ann"), amount: 1 }
+  approval = Approval { specimen_id, curator_id: "cora", at: Moment.epoch(), chair_id }
+  db.requests.put(id, request)
+  ledger.save(edit db, id, Request { ..request, stage: :approved, approval })
+}
+
+fn cut(edit db: State, id: Str) {
+  request = db.requests.get(id) else never
+  ledger.save(edit db, id, Request { ..request, stage: :cut, taken: 1 })
+  _ = db.specimens.update(request.specimen_id(), bone => {
+    (bone.weight, bone.condition) = (bone.weight - 1, :broken)
+  })
+}
+
+// Both bones are due to be cut, and the chair has signed for "b".
+fn with_both_promised() -> State {
+  var db = with_request()
+  grant(edit db, "earlier", "a")
+  grant(edit db, "signed", "b", chair_id: "chan")
+  db
+}
+
+test "after a signed cut, the last intact example needs an approval that stands" {
+  rule = "no withdrawal or edit gets round the chair"
+  var before = with_both_promised()
+  expect broken_rule(before, "cora", db => cut(edit db, "signed")) == rule
+  expect broken_rule(before, "cora", db => {
+    cut(edit db, "signed")
+    ledger.let_stand(edit db, "earlier")
+  }) is none
+
+  cut(edit before, "signed")
+  ledger.let_stand(edit before, "earlier")
+  force(edit before, :approved, "a")
+  withdrawn = Request { ..request_by("ann"), amount: 1, stage: :withdrawn }
+  expect broken_rule(before, "ann", db => close(edit db, :withdrawn)) is none
+  expect broken_rule(before, "ann", db => ledger.save(edit db, "earlier", withdrawn)) == rule
+}

@@ -16,13 +16,25 @@ pub fn is_at_risk(db: State, kind: Kind) -> Bool {
     and not doomed.any(id => approved_from(db, id).any(((_, request)) => request.is_signed()))
 }
 
-// Call this after a change, with what `is_at_risk` gave before it. It's only true beforehand once a
-// specimen that the chair signed for has been cut, and they agreed then that none would be left.
-pub fn keep_last_intact(edit db: State, edit tx: Tx, kind: Kind, was_at_risk: Bool) {
+// Call this after a cut, with what `is_at_risk` gave before it. A cut only puts a kind at risk if
+// the chair signed for that specimen, and so agreed to the approvals that had been made by then.
+pub fn let_approvals_stand(edit db: State, kind: Kind, was_at_risk: Bool) {
   if was_at_risk or not is_at_risk(db, kind) { return }
 
+  for specimen_id in due_to_be_cut(db, kind) {
+    for (id, _) in approved_from(db, specimen_id) { ledger.let_stand(edit db, id) }
+  }
+}
+
+// Call this after a withdrawal or an edit, with what `is_at_risk` gave before it. That's only true
+// between a signed cut and the next spare or signature, which is how long approvals stand.
+pub fn keep_last_intact(edit db: State, edit tx: Tx, kind: Kind, was_at_risk: Bool) {
+  if not is_at_risk(db, kind) { return }
+
   // The specimen that was chosen last is the one that would have needed the signature.
-  specimen_id = due_to_be_cut(db, kind).max_by(id => first_approval(db, id)) else return
+  unagreed =
+    due_to_be_cut(db, kind).filter(id => not (was_at_risk and has_standing_approval(db, id)))
+  specimen_id = unagreed.max_by(id => first_approval(db, id)) else return
   for (id, request) in approved_from(db, specimen_id) {
     ledger.save(edit db, id, Request { ..request, stage: :with_chair })
     ledger.announce(
@@ -34,7 +46,11 @@ pub fn keep_last_intact(edit db: State, edit tx: Tx, kind: Kind, was_at_risk: Bo
   }
 }
 
-fn due_to_be_cut(db: State, kind: Kind) -> List<Text> {
+pub fn has_standing_approval(db: State, specimen_id: Str) -> Bool {
+  approved_from(db, specimen_id).any(((_, request)) => request.approval?.stands == true)
+}
+
+pub fn due_to_be_cut(db: State, kind: Kind) -> List<Text> {
   specimens = db.specimens.all_with_key(it => it.kind, kind.key()).to_list()
   specimens.filter(((_, it)) => it.condition is :intact and it.promised > 0).map(((id, _)) => id)
 }

@@ -1,8 +1,9 @@
 import calls { Seen }
-import server/scenarios
+import server/scenarios { kill, start }
 import ./helpers { open_museum }
 import ./main { play }
 import ./specimens
+import ./closing
 
 with scenarios
 
@@ -62,5 +63,65 @@ test "once the chair has signed, it doesn't matter which of the last two is cut 
     museum.correct(left, it => { it.shelf = "Lab" })
     museum.take_step(museum.cora, :record_cut, unsigned, left)
     expect museum.card(left).standing is :broken
+  })
+}
+
+// ## After a signed cut
+
+test "a request that came after the signed cut goes to the chair once it has none to lean on" {
+  play(() => {
+    museum = open_museum()
+    (left, right) = (museum.add("Left", :intact), museum.add("Right", :intact))
+    earlier = museum.grant(1, left)
+    _ = museum.request_at(:cut, right)
+    later = museum.grant(3, left)
+    expect museum.stage(later) is :approved
+
+    if each(true, false) {
+      museum.take_step(museum.ann, :withdraw, earlier, left)
+    } else {
+      museum.take_step(museum.cora, :reopen, earlier, left)
+    }
+
+    expect museum.stage(later) is :with_chair and museum.card(left).standing is :last_intact
+    expect museum.take_step(museum.cora, :record_cut, later, left) fails e and e.kind is :forbidden
+  })
+}
+
+test "an approval that stands on one bone doesn't excuse a later one on another" {
+  play(() => {
+    museum = open_museum()
+    [first, second, third] = ["B1", "B2", "B3"].map(it => museum.add(it, :intact)) else never
+    (on_first, on_second) = (museum.grant(1, first), museum.grant(1, second))
+    _ = museum.request_at(:cut, third)
+    later = museum.grant(1, first)
+    museum.take_step(museum.ann, :withdraw, on_first, first)
+    expect museum.stage(later) is :with_chair and museum.stage(on_second) is :approved
+  })
+}
+
+test "approvals stand through a restart and each other's withdrawal, and no screen goes stale" {
+  play(() => {
+    museum = open_museum()
+    (left, right) = (museum.add("Left", :intact), museum.add("Right", :intact))
+    (first, second) = (museum.grant(1, left), museum.grant(1, left))
+    withdrawing = Server.closing.withdraw(museum.seen(first), "")
+    _ = museum.request_at(:cut, right)
+    kill()
+    start([])
+    museum.ann.send(withdrawing)
+    expect museum.stage(second) is :approved
+  })
+}
+
+test "a bone that turns out to be intact after the signed cut goes to the chair" {
+  play(() => {
+    museum = open_museum()
+    (left, right) = (museum.add("Left", :intact), museum.add("Right", :intact))
+    mislabeled = museum.add("Mislabeled", :broken)
+    (on_mislabeled, on_left) = (museum.grant(1, mislabeled), museum.grant(1, left))
+    _ = museum.request_at(:cut, right)
+    museum.correct(mislabeled, it => { it.condition = :intact })
+    expect museum.stage(on_mislabeled) is :with_chair and museum.stage(on_left) is :approved
   })
 }

@@ -11,8 +11,15 @@ pub type Message = Text
   where not it.is_blank() and it.char_count() <= 4_000,
     "Write something, in up to 4,000 characters."
 
-// A curator's choice of specimen. `chair_id` is none unless the chair has signed for it.
-pub data Approval { specimen_id: Text, curator_id: Text, at: Moment, chair_id: Text? = none }
+// A curator's choice of specimen. `chair_id` is none unless the chair has signed for it. `stands`
+// is set if the chair's signature for another specimen covered this choice when that one was cut.
+pub data Approval {
+  specimen_id: Text,
+  curator_id: Text,
+  at: Moment,
+  chair_id: Text? = none,
+  stands: Bool = false,
+}
 
 // `taken` is what was really cut. `revision` goes up with each change, so that nobody decides on a
 // request that they haven't seen.
