@@ -25,7 +25,7 @@ Anyone can join, and starts as a researcher. A visitor who hasn't signed in sees
 3. A withdrawal or an edit never gets round the chair. If it would leave every intact example due to be cut, with none of them signed for, the requests on the one that was chosen last go back to the chair. Once a specimen that the chair signed for is cut, the approvals that were already made on the intact ones stand. A later approval can lean on one of those, and goes to the chair if that one is withdrawn or sent back.
 4. Only a curator approves and only the chair signs. They are two different people, and neither is the one who asked.
 5. A sample comes from a specimen of the species and part that was asked for.
-6. Nothing is cut without an approval, and never more than was approved. A cut comes off the specimen's weight, and leaves it no longer intact.
+6. Nothing is cut without an approval, and never more than was approved. A cut comes off the specimen's weight, and leaves it no longer intact. Nobody can relabel it as intact afterward.
 7. Nobody asks in another's name, and what was asked for can only change while it's with the curator.
 8. A request that was cut, declined or withdrawn never changes, and no history is ever rewritten.
 9. Only a curator changes the catalog.

@@ -160,7 +160,9 @@ fn World.correct(edit self, bone: Int, weight: Int, is_intact: Bool) {
   change = Edit.of(details_of(bone, was.weight, was.is_intact), details_of(bone, weight, is_intact))
   is_accepted =
     @attempt(:curator, (db, tx) => { _ = specimens.update(edit db, edit tx, was.id, change) })
-  expect is_accepted == (weight - @approved(bone).sum(sample => sample.amount) >= reserve)
+  keeps_reserve = weight - @approved(bone).sum(sample => sample.amount) >= reserve
+  was_cut = @samples.any(sample => sample.stage is :cut and sample.bone == bone)
+  expect is_accepted == (keeps_reserve and not (is_intact and was_cut))
   if is_accepted { @bones[bone] = Bone { id: was.id, weight, is_intact } }
 }
 

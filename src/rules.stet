@@ -3,6 +3,7 @@
 import ./catalog { Kind }
 import ./roles { Role }
 import ./safeguard
+import ./specimens
 import ./standing
 import ./state { State }
 
@@ -155,5 +156,13 @@ pub fn cuts_come_off_the_weight(before: State, after: State) -> Bool {
     was = before.specimens.get(request.specimen_id()) else return false
     now = after.specimens.get(request.specimen_id()) else return false
     now.weight == was.weight - request.taken and now.condition != :intact
+  })
+}
+
+pub fn cut_specimens_stay_cut(before: State, after: State) -> Bool {
+  after.specimens.all_changes(before.specimens, (id, old_specimen, new_specimen) => {
+    was = old_specimen else return true
+    is_made_intact = was.condition != :intact and new_specimen?.condition == :intact
+    not (is_made_intact or new_specimen is none) or not specimens.has_request_at(before, id, :cut)
   })
 }

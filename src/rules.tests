@@ -286,3 +286,18 @@ test "after a signed cut, the last intact example needs an approval that stands"
   expect broken_rule(before, "ann", db => close(edit db, :withdrawn)) is none
   expect broken_rule(before, "ann", db => ledger.save(edit db, "earlier", withdrawn)) == rule
 }
+
+test "a specimen that was cut is never intact again, or removed" {
+  rule = "a specimen that was cut is never intact again, or removed"
+  var before = with_request()
+  force(edit before, :approved, "a")
+  cut(edit before, "r")
+  expect broken_rule(before, "cora", db => relabel(edit db, "a", :fragments)) is none
+  expect broken_rule(before, "cora", db => relabel(edit db, "a", :intact)) == rule
+  expect broken_rule(before, "cora", db => db.specimens.remove("a")) == rule
+  expect broken_rule(with_last_bone(), "cora", db => relabel(edit db, "b", :intact)) is none
+}
+
+fn relabel(edit db: State, id: Str, condition: Condition) {
+  _ = db.specimens.update(id, bone => { bone.condition = condition })
+}

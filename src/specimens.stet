@@ -2,7 +2,7 @@
 import calls { Edit, Seen }
 import server/backend { Tx, User }
 import ../share/grams { Grams, Weight }
-import ../share/terms { Condition, Part }
+import ../share/terms { Condition, Part, Stage }
 import ./access
 import ./account
 import ./cards { Card }
@@ -79,8 +79,12 @@ export mutation update(edit db: State, edit tx: Tx, id: Text, change: Edit<Detai
   edited = checked(db, id, change.over(Details(saved)), saved.promised)
   if edited == saved { return Details(saved) }
 
-  if edited.kind != saved.kind and (saved.promised > 0 or is_with_chair(db, id)) {
+  if edited.kind != saved.kind and (saved.promised > 0 or has_request_at(db, id, :with_chair)) {
     fail calls.invalid("Its species and part can't change while it's chosen for a request.")
+  }
+
+  if edited.condition is :intact and has_request_at(db, id, :cut) {
+    fail calls.invalid("A sample has been cut from it, so it can't be intact.", field: "condition")
   }
 
   was_at_risk = safeguard.is_at_risk(db, saved.kind)
@@ -106,11 +110,19 @@ export mutation remove(edit db: State, edit tx: Tx, seen: Seen<Card>) {
   log(edit db, edit tx, id, "Removed from the catalog")
 }
 
-fn is_with_chair(db: State, id: Str) -> Bool {
-  db.requests
-    .all_with_key(it => it.specimen, id)
-    .values()
-    .any(request => request.stage is :with_chair)
+// A rule calls this too, so only its claim would notice a mistake in it.
+pub fn has_request_at(db: State, id: Str, stage: Stage) -> Bool {
+  claim result == any request_id: Text {
+    db.requests.row(request_id) is some(request)
+      and request.stage == stage
+      and request.approval?.specimen_id == id
+  }
+
+  for row in db.requests.all_with_key(it => it.specimen, id) {
+    if row.value().stage == stage { return true }
+  }
+
+  false
 }
 
 pub fn log(edit db: State, edit tx: Tx, id: Str, text: Str) {

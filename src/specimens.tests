@@ -93,3 +93,21 @@ test "a curator lists a specimen, corrects it and removes it" with test_tabs {
     expect tab.is_visible("No specimens are listed yet.")
   })
 }
+
+test "a specimen that was cut can be corrected, but never to intact" with test_tabs {
+  play(() => {
+    museum = open_museum()
+    (bone, spare) = (museum.add("Cut", each(:intact, :broken)), museum.add("Spare", :intact))
+    museum.take_step(museum.cora, :record_cut, museum.grant(1, bone), bone)
+    tab = museum.cora.open_tab("/specimens/{bone}")
+    tab.click("Edit")
+    tab.type("Condition", "intact")
+    tab.click("Save specimen")
+    expect tab.is_visible("A sample has been cut from it, so it can't be intact.")
+    expect museum.card(spare).standing is :last_intact
+
+    tab.type("Condition", "fragments")
+    tab.click("Save specimen")
+    expect museum.card(bone).standing is :fragments
+  })
+}

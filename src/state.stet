@@ -122,6 +122,12 @@ pub State is saved_state.Stored {
       rules.cuts_come_off_the_weight(before, after),
     )
     proved require kept_cuts
+
+    kept_damage = tx.keeps_rule(
+      "a specimen that was cut is never intact again, or removed",
+      rules.cut_specimens_stay_cut(before, after),
+    )
+    proved require kept_damage
   }
 
   // A new release also tests this on all the rows that it starts with.
