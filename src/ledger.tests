@@ -1,216 +1,380 @@
-// Runs long, random series of decisions through the real mutations, and compares them with a plain
-// model of the brief. The model shares no code with the desk.
+// Runs series of moves through the real mutations, and compares them with a plain model of
+// NOTES.md. The model shares no code with the desk, and works out every answer by itself.
 import calls { Edit, Seen }
 import random
 import server/saved_state
-import ../share/terms { Condition, Stage }
+import ../share/terms { Condition, Part, Stage }
 import ./approving { Choice }
 import ./asking { Plan }
+import ./cards { Card }
 import ./catalog { Species }
 import ./closing
 import ./requests { Version }
 import ./roles { Role }
 import ./specimens { Details }
-import ./standing
 
-// Weights are in whole grams, and every bone's reserve is the same.
-const reserve = 6
-
-data Bone { id: Text, weight: Int, is_intact: Bool }
-
-data Sample {
-  id: Text,
-  amount: Int,
-  stage: Stage = :submitted,
-  bone: Int = 0,
-  is_signed: Bool = false,
+table Group  | species_id: Str | part: Part {
+  dodo_bones | "dodo"          | :bone
+  dodo_teeth | "dodo"          | :tooth
+  auk_bones  | "auk"           | :bone
 }
 
-// `chair_agreed` is set when a bone that the chair signed for is cut, and lasts until the museum
-// has a spare intact one again.
-data World {
-  db: State = State {},
-  bones: List<Bone> = [],
+// What a curator says of a specimen. Weights are in whole grams.
+data Label {
+  group: Group = :dodo_bones,
+  condition: Condition = :intact,
+  weight: Int = 12,
+  reserve: Int = 6,
+}
+
+// A specimen or a sample is named by its position in the model's list.
+type Move =
+  | add(Label)
+  | correct(piece: Int, label: Label)
+  | remove(piece: Int)
+  | ask(group: Group, amount: Int)
+  | amend(sample: Int, amount: Int)
+  | approve(sample: Int, piece: Int)
+  | sign(sample: Int)
+  | cut(sample: Int, taken: Int)
+  | withdraw(sample: Int)
+  | send_back(sample: Int)
+  | decline(sample: Int)
+
+// ## The model
+
+data Piece { label: Label, is_listed: Bool = true }
+
+// `stands` says that it was approved, on an intact piece, when the chair last agreed to lose them
+// all.
+data Sample {
+  group: Group,
+  amount: Int,
+  stage: Stage = :submitted,
+  piece: Int? = none,
+  chosen_at: Int = 0,
+  is_signed: Bool = false,
+  stands: Bool = false,
+}
+
+// A group is `given_up` when a piece that the chair signed for is cut, until it has a spare or a
+// signature again.
+data Model {
+  pieces: List<Piece> = [],
   samples: List<Sample> = [],
-  chair_agreed: Bool = false,
+  given_up: List<Group> = [],
   clock: Int = 0,
 }
 
-fn World.approved(self, bone: Int) -> List<Sample> {
-  @samples.filter(sample => sample.stage is :approved and sample.bone == bone)
+fn positions(count: Size) -> List<Int> { List.filled_by(count, i => i) }
+
+fn Model.at_stage(self, piece: Int, stage: Stage) -> List<Sample> {
+  @samples.filter(sample => sample.stage == stage and sample.piece == piece)
 }
 
-fn World.would_remain(self, bone: Int) -> Int {
-  @bones[bone].weight - @approved(bone).sum(sample => sample.amount)
+fn Model.approved(self, piece: Int) -> List<Sample> { @at_stage(piece, :approved) }
+
+fn Model.spare(self, piece: Int, label: Label) -> Int {
+  label.weight - @approved(piece).sum(sample => sample.amount) - label.reserve
 }
 
-fn World.untouched(self) -> List<Int> {
-  [0, 1, 2].filter(bone => @bones[bone].is_intact and @approved(bone).is_empty())
+fn Model.members(self, group: Group) -> List<Int> {
+  positions(@pieces.size).filter(i => @pieces[i].is_listed and @pieces[i].label.group == group)
 }
 
-fn World.is_signed_for(self, bone: Int) -> Bool {
-  @bones[bone].is_intact and @approved(bone).any(sample => sample.is_signed)
+fn Model.able(self, group: Group, amount: Int) -> List<Int> {
+  @members(group).filter(piece => @spare(piece, @pieces[piece].label) >= amount)
 }
 
-// Makes one change as the store would, and returns whether it was accepted.
-fn World.attempt<E>(edit self, role: Role, change: fn(edit State, edit Tx) fails E) -> Bool {
+fn Model.intact(self, group: Group) -> List<Int> {
+  @members(group).filter(piece => @pieces[piece].label.condition is :intact)
+}
+
+fn Model.untouched(self, group: Group) -> List<Int> {
+  @intact(group).filter(piece => @approved(piece).is_empty())
+}
+
+fn Model.is_signed_for(self, piece: Int) -> Bool {
+  @approved(piece).any(sample => sample.is_signed)
+}
+
+fn Model.has_spare_or_signature(self, group: Group) -> Bool {
+  not @untouched(group).is_empty() or @intact(group).any(piece => @is_signed_for(piece))
+}
+
+fn Model.allows(self, move: Move) -> Bool {
+  match move {
+    :add(label) => label.reserve <= label.weight
+    :correct(piece, label) => {
+      is_chosen = not (@approved(piece) + @at_stage(piece, :with_chair)).is_empty()
+      @spare(piece, label) >= 0
+        and (label.group == @pieces[piece].label.group or not is_chosen)
+        and (label.condition != :intact or @at_stage(piece, :cut).is_empty())
+    }
+    :remove(piece) => @samples.all(sample => sample.piece != piece)
+    :ask(group, amount) => not @able(group, amount).is_empty()
+    :amend(i, amount) => @samples[i].stage is :submitted
+      and (amount <= @samples[i].amount or @allows(:ask(@samples[i].group, amount)))
+    :approve(i, piece) =>
+      @samples[i].stage is :submitted and @able(@samples[i].group, @samples[i].amount).has(piece)
+    :sign(i) => @samples[i].stage is :with_chair
+      and @able(@samples[i].group, @samples[i].amount).any(piece => @samples[i].piece == piece)
+    :cut(i, taken) => @samples[i].stage is :approved and taken <= @samples[i].amount
+    :withdraw(i) => @samples[i].stage is :submitted | :with_chair | :approved
+    :send_back(i) => @samples[i].stage is :with_chair | :approved
+    :decline(i) => @samples[i].stage is :submitted | :with_chair
+  }
+}
+
+fn Model.apply(edit self, move: Move) {
   @clock += 1
-  var after = copy @db
-  var tx = saved_state.fake_tx(role.name, Moment.epoch() + 1s * @clock, role.rank())
-  change(edit after, edit tx) catch _ { return false }
-  saved_state.run_rules(@db, after, edit tx)
-  expect tx.broken_rule is none
-  @db = after
-  true
+  match move {
+    :add(label) => @pieces.push(Piece { label })
+    :correct(piece, label) => @pieces[piece].label = label
+    :remove(piece) => @pieces[piece].is_listed = false
+    :ask(group, amount) => @samples.push(Sample { group, amount })
+    :amend(i, amount) => @samples[i].amount = amount
+    :approve(i, piece) => {
+      stage: Stage = if @untouched(@samples[i].group) == [piece] { :with_chair } else { :approved }
+      @samples[i] = Sample { ..@samples[i], stage, piece, chosen_at: @clock }
+    }
+    :sign(i) => @samples[i] = Sample { ..@samples[i], stage: :approved, is_signed: true }
+    :cut(i, taken) => @cut(i, taken)
+    :withdraw(i) => @release(i, :withdrawn)
+    :send_back(i) => @release(i, :submitted)
+    :decline(i) => @release(i, :declined)
+  }
+
+  for group in Group.all { @settle(group) }
 }
 
-fn World.seen(self, i: Int) -> Version {
-  Version { id: @samples[i].id, revision: @db.requests.get(@samples[i].id)?.revision else never }
+fn Model.release(edit self, i: Int, stage: Stage) {
+  @samples[i] = Sample { group: @samples[i].group, amount: @samples[i].amount, stage }
 }
 
-fn World.choice(self, i: Int, bone: Int) -> Seen<Choice> {
-  id = @bones[bone].id
-  Seen.of(Choice {
-    request: @seen(i),
-    specimen_id: id,
-    standing: standing.of(@db, id, specimens.find(@db, id)),
+fn Model.cut(edit self, i: Int, taken: Int) {
+  (group, piece) = (@samples[i].group, @samples[i].piece else never)
+  is_signed_cut = @intact(group).has(piece) and @is_signed_for(piece)
+  @samples[i].stage = :cut
+  edit label = @pieces[piece].label
+  label.weight -= taken
+  if label.condition is :intact { label.condition = :broken }
+  if not is_signed_cut or @has_spare_or_signature(group) { return }
+
+  @given_up.push(group)
+  intact = @intact(group)
+  for edit sample in @samples {
+    if sample.stage is :approved and intact.any(it => sample.piece == it) { sample.stands = true }
+  }
+}
+
+// Rule 3: of the pieces that the chair hasn't agreed to lose, the one chosen last goes to them.
+fn Model.settle(edit self, group: Group) {
+  unagreed = @intact(group).filter(piece => {
+    not (@given_up.has(group) and @approved(piece).any(sample => sample.stands))
   })
+
+  if not @has_spare_or_signature(group) {
+    latest =
+      unagreed.max_by(piece => @approved(piece).map(sample => sample.chosen_at).min() else never)
+    for edit sample in @samples {
+      if sample.stage is :approved and sample.piece == latest { sample.stage = :with_chair }
+    }
+  }
+
+  if @has_spare_or_signature(group) or @intact(group).is_empty() {
+    @given_up.retain(other => other != group)
+  }
 }
 
-fn details_of(bone: Int, weight: Int, is_intact: Bool) -> Details {
-  condition: Condition = if is_intact { :intact } else { :broken }
+// ## The desk
+
+// The ids are in the order of the model's lists.
+data Desk { db: State = State {}, specimen_ids: List<Text> = [], request_ids: List<Text> = [] }
+
+fn details_of(piece: Int, label: Label) -> Details {
   Details {
-    number: "B{bone}",
-    species_id: "dodo",
-    condition,
-    weight: Grams(weight),
-    reserve: Grams(reserve),
+    number: "S{piece}",
+    species_id: label.group.species_id,
+    part: label.group.part,
+    condition: label.condition,
+    weight: Grams(label.weight),
+    reserve: Grams(label.reserve),
   }
 }
 
-fn new_world() -> World {
-  var world = World {}
-  world.db.species.put("dodo", Species { scientific_name: "Raphus cucullatus", common_name: "" })
-  for bone in 0..3 {
-    var id = ""
-    expect world.attempt(:curator, (db, tx) => {
-      id = specimens.add(edit db, edit tx, details_of(bone, 12, true))
-    })
+fn plan_of(amount: Int) -> Plan {
+  Plan { amount: Grams(amount), title: "Diet", purpose: "Isotopes" }
+}
 
-    world.bones.push(Bone { id, weight: 12, is_intact: true })
+fn Desk.request(self, i: Int) -> Request { @db.requests.get(@request_ids[i]) else never }
+
+fn Desk.seen(self, i: Int) -> Seen<Version> {
+  Seen.of(Version { id: @request_ids[i], revision: @request(i).revision })
+}
+
+fn Desk.card(self, piece: Int) -> Card {
+  Card(@db, @specimen_ids[piece], specimens.find(@db, @specimen_ids[piece]))
+}
+
+fn Desk.choice(self, i: Int, piece: Int) -> Seen<Choice> {
+  card = @card(piece)
+  Seen.of(Choice { request: @seen(i).value, specimen_id: card.id, standing: card.standing })
+}
+
+fn Desk.apply(edit self, edit tx: Tx, model: Model, move: Move) {
+  shown = copy self
+  edit db = @db
+  match move {
+    :add(label) =>
+      @specimen_ids.push(specimens.add(edit db, edit tx, details_of(model.pieces.size, label)))
+    :correct(piece, label) => {
+      change = Edit.of(details_of(piece, model.pieces[piece].label), details_of(piece, label))
+      _ = specimens.update(edit db, edit tx, @specimen_ids[piece], change)
+    }
+    :remove(piece) => specimens.remove(edit db, edit tx, Seen.of(shown.card(piece)))
+    :ask(group, amount) => @request_ids.push(
+      asking.ask(edit db, edit tx, group.species_id, group.part, none, plan_of(amount))
+    )
+    :amend(i, amount) => {
+      change = Edit.of(plan_of(model.samples[i].amount), plan_of(amount))
+      _ = asking.amend(edit db, edit tx, @request_ids[i], change)
+    }
+    :approve(i, piece) => approving.approve(edit db, edit tx, shown.choice(i, piece))
+    :sign(i) => approving.sign(edit db, edit tx, shown.choice(i, model.samples[i].piece else 0))
+    :cut(i, taken) => closing.record_cut(edit db, edit tx, shown.seen(i), Grams(taken))
+    :withdraw(i) => closing.withdraw(edit db, edit tx, shown.seen(i))
+    :send_back(i) => closing.reopen(edit db, edit tx, shown.seen(i), "Think again.")
+    :decline(i) => closing.decline(edit db, edit tx, shown.seen(i), "No.")
+  }
+}
+
+// ## Both together
+
+// `signed_cuts` says when each intact piece that the chair had signed for was cut.
+data World { desk: Desk = Desk {}, model: Model = Model {}, signed_cuts: List<(Group, Int)> = [] }
+
+fn world_after(moves: [Move]) -> World {
+  var world = World {}
+  for id in ["dodo", "auk"] {
+    world.desk.db.species.put(id, Species { scientific_name: id, common_name: "" })
   }
 
+  for move in moves { world.make(move) }
   world
 }
 
-fn World.ask(edit self, amount: Int) {
-  var id = ""
-  plan = Plan { amount: Grams(amount), title: "Diet", purpose: "Isotopes" }
-  is_accepted = @attempt(:researcher, (db, tx) => {
-    id = asking.ask(edit db, edit tx, "dodo", :bone, none, plan)
-  })
-
-  expect is_accepted == [0, 1, 2].any(bone => @would_remain(bone) - amount >= reserve)
-  if is_accepted { @samples.push(Sample { id, amount }) }
-}
-
-fn World.approve(edit self, i: Int, bone: Int) {
-  seen = @choice(i, bone)
-  is_accepted = @attempt(:curator, (db, tx) => approving.approve(edit db, edit tx, seen))
-  expect is_accepted == (@would_remain(bone) - @samples[i].amount >= reserve)
-  if not is_accepted { return }
-  stage: Stage = if @untouched() == [bone] { :with_chair } else { :approved }
-  @samples[i] = Sample { ..@samples[i], stage, bone, is_signed: false }
-}
-
-fn World.sign(edit self, i: Int) {
-  (seen, sample) = (@choice(i, @samples[i].bone), copy @samples[i])
-  is_accepted = @attempt(:chair, (db, tx) => approving.sign(edit db, edit tx, seen))
-  expect is_accepted == (@would_remain(sample.bone) - sample.amount >= reserve)
-  if is_accepted {
-    @samples[i] = Sample { ..sample, stage: :approved, is_signed: true }
+fn Model.mover(self, move: Move) -> Role {
+  match move {
+    :ask(_, _) | :amend(_, _) | :withdraw(_) => :researcher
+    :sign(_) => :chair
+    :decline(i) if @samples[i].stage is :with_chair => :chair
+    else => :curator
   }
 }
 
-fn World.cut(edit self, i: Int) {
-  (seen, sample) = (Seen.of(@seen(i)), copy @samples[i])
-  if @is_signed_for(sample.bone) { @chair_agreed = true }
-
-  // This is the harm: the last intact bone on the shelf is cut, and the chair never agreed.
-  is_last_on_shelf = @bones[sample.bone].is_intact and @bones.count(bone => bone.is_intact) == 1
-  expect @chair_agreed or not is_last_on_shelf
-
-  expect @attempt(
-    :curator,
-    (db, tx) => closing.record_cut(edit db, edit tx, seen, Grams(sample.amount)),
-  )
-  @samples[i].stage = :cut
-  @bones[sample.bone].weight -= sample.amount
-  @bones[sample.bone].is_intact = false
-}
-
-fn World.withdraw(edit self, i: Int) {
-  seen = Seen.of(@seen(i))
-  expect @attempt(:researcher, (db, tx) => closing.withdraw(edit db, edit tx, seen))
-  @samples[i].stage = :withdrawn
-}
-
-fn World.correct(edit self, bone: Int, weight: Int, is_intact: Bool) {
-  was = copy @bones[bone]
-  change = Edit.of(details_of(bone, was.weight, was.is_intact), details_of(bone, weight, is_intact))
-  is_accepted =
-    @attempt(:curator, (db, tx) => { _ = specimens.update(edit db, edit tx, was.id, change) })
-  keeps_reserve = weight - @approved(bone).sum(sample => sample.amount) >= reserve
-  was_cut = @samples.any(sample => sample.stage is :cut and sample.bone == bone)
-  expect is_accepted == (keeps_reserve and not (is_intact and was_cut))
-  if is_accepted { @bones[bone] = Bone { id: was.id, weight, is_intact } }
-}
-
-// The desk may send an approval back to the chair, but only when no intact bone would be left.
-fn World.compare(edit self) {
-  none_would_be_left = @untouched().is_empty()
-  for edit sample in @samples {
-    stage = @db.requests.get(sample.id)?.stage else never
-    if none_would_be_left and sample.stage is :approved and stage is :with_chair {
-      sample.stage = :with_chair
-    }
-
-    expect stage == sample.stage
+// Makes one change as the store would, so a refusal saves nothing.
+fn World.make(edit self, move: Move) {
+  role = @model.mover(move)
+  var desk = copy @desk
+  var tx = saved_state.fake_tx(role.name, Moment.epoch() + 1s * @model.clock, role.rank())
+  desk.apply(edit tx, @model, move) catch _ {
+    expect not @model.allows(move)
+    return
   }
 
-  for i, bone in @bones {
-    saved = specimens.find(@db, bone.id)
-    expect @would_remain(i) >= reserve and saved.spare() == Grams(@would_remain(i) - reserve)
-    expect saved.weight == Grams(bone.weight) and (saved.condition is :intact) == bone.is_intact
+  saved_state.run_rules(@desk.db, desk.db, edit tx)
+  expect @model.allows(move) and tx.broken_rule is none
+  if move is :cut(i, _) { @check_no_harm(copy @model.samples[i]) }
+  @desk = desk
+  @model.apply(move)
+  @compare()
+}
+
+// This is the harm: the last intact piece on the shelf is cut, and the chair never agreed. They
+// did if they signed for it, or if it was already promised when one that they signed for was cut.
+fn World.check_no_harm(edit self, cutting: Sample) {
+  (group, piece) = (cutting.group, cutting.piece else never)
+  if not @model.intact(group).has(piece) { return }
+  if @model.is_signed_for(piece) {
+    @signed_cuts.push((group, @model.clock))
+  } else if @model.intact(group) == [piece] {
+    promised_at = @model.approved(piece).map(sample => sample.chosen_at).min() else never
+    expect @signed_cuts.any(((cut_group, at)) => cut_group == group and promised_at <= at)
+    expect @model.given_up.has(group)
+  }
+}
+
+fn World.compare(self) {
+  for i, sample in @model.samples {
+    request = @desk.request(i)
+    expect (request.stage, request.amount, request.is_signed())
+      == (sample.stage, Grams(sample.amount), sample.is_signed)
+    expect request.approval?.specimen_id
+      == sample.piece.map(piece => copy @desk.specimen_ids[piece])
   }
 
-  if not @untouched().is_empty() { @chair_agreed = false }
+  for i, piece in @model.pieces {
+    found = @desk.db.specimens.get(@desk.specimen_ids[i])
+    expect (found is not none) == piece.is_listed
+    saved = found else continue
+    spare = @model.spare(i, piece.label)
+    expect spare >= 0 and saved.spare() == Grams(spare)
+    expect saved.weight == Grams(piece.label.weight) and saved.condition == piece.label.condition
+  }
+}
+
+// ## Random series
+
+// Most moves go to one group and to the newest samples, so that they run into one another.
+fn random_move(model: Model, edit dice: random.Rng) -> Move {
+  listed = Group.all.flat_map(group => model.members(group))
+  open = positions(model.samples.size).filter(i => model.allows(:withdraw(i)))
+  group: Group = if dice.below(3) > 0 { :dodo_bones } else { Group.all[dice.below(3)] }
+  condition: Condition = if dice.below(2) == 0 { :intact } else { Condition.all[dice.below(3)] }
+  label = Label { group, condition, weight: 7 + dice.below(8), reserve: 4 + dice.below(5) }
+  if listed.is_empty() { return :add(label) }
+
+  (piece, amount) = (listed[dice.below(listed.size)], 1 + dice.below(3))
+  match dice.below(20) {
+    0 => :add(label)
+    1 | 2 => :correct(piece, label)
+    3 => :remove(piece)
+    4 if model.samples.size > 0 =>
+      any_step(dice.below(model.samples.size), piece, amount)[dice.below(7)]
+    roll if roll < 8 or open.is_empty() => :ask(model.pieces[piece].label.group, amount)
+    else => likely_step(model, edit dice, open[dice.below(open.size)], piece, amount)
+  }
+}
+
+fn any_step(i: Int, piece: Int, amount: Int) -> List<Move> {
+  [
+    :amend(i, amount),
+    :approve(i, piece),
+    :sign(i),
+    :cut(i, amount),
+    :withdraw(i),
+    :send_back(i),
+    :decline(i),
+  ]
+}
+
+fn likely_step(model: Model, edit dice: random.Rng, i: Int, piece: Int, amount: Int) -> Move {
+  sample = model.samples[i]
+  intact = model.intact(sample.group)
+  match (sample.stage, dice.below(4)) {
+    (:submitted, 0 | 1) if intact.size > 0 => :approve(i, intact[dice.below(intact.size)])
+    (:submitted, 0..=2) => :approve(i, piece)
+    (:with_chair, 0..=2) => :sign(i)
+    (:approved, 0 | 1) if sample.is_signed => :cut(i, sample.amount)
+    else => any_step(i, piece, amount)[dice.below(7)]
+  }
 }
 
 test "the desk agrees with a plain model, and never loses the last intact bone unsigned" (
   seed: u32,
 ) {
-  var world = new_world(), dice = random.new(seed)
-  for _ in 0..80 {
-    open = List
-      .filled_by(world.samples.size, i => i)
-      .filter(i => world.samples[i].stage is not :cut | :withdrawn)
-    (roll, bone) = (dice.below(10), dice.below(3))
-    if roll == 0 {
-      world.correct(bone, 7 + dice.below(6), dice.below(2) == 0)
-    } else if roll <= 2 or open.is_empty() {
-      world.ask(1 + dice.below(3))
-    } else {
-      i = open[dice.below(open.size)]
-      match (world.samples[i].stage, roll) {
-        (_, 3) | (:approved, 4) => world.withdraw(i)
-        (:submitted, _) => world.approve(i, bone)
-        (:with_chair, _) => world.sign(i)
-        (_, 5 | 6) => world.cut(i)
-        else => {}
-      }
-    }
-
-    world.compare()
-  }
+  groups: [Group] = [:dodo_bones, :dodo_bones, :dodo_bones, :dodo_teeth, :auk_bones]
+  var world = world_after(groups.map(group => Move.add(Label { group }))), dice = random.new(seed)
+  for _ in 0..120 { world.make(random_move(world.model, edit dice)) }
 }
