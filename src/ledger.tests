@@ -378,3 +378,48 @@ test "the desk agrees with a plain model, and never loses the last intact bone u
   var world = world_after(groups.map(group => Move.add(Label { group }))), dice = random.new(seed)
   for _ in 0..120 { world.make(random_move(world.model, edit dice)) }
 }
+
+// ## Every short series
+// Random series seldom stay near a signed cut, which is where rule 3 is hardest to keep.
+
+// Each item is one turn. A new request is approved in the turn that asks for it.
+fn next_turns(model: Model) -> List<List<Move>> {
+  var turns: List<List<Move>> = [[:add(Label {})]]
+  for piece in model.members(:dodo_bones) {
+    label = model.pieces[piece].label
+    condition: Condition = if label.condition is :intact { :broken } else { :intact }
+    turns.push([:ask(:dodo_bones, 1), :approve(model.samples.size, piece)])
+    turns.push([:correct(piece, Label { ..label, condition })])
+    turns.push([:remove(piece)])
+  }
+
+  for i in 0..model.samples.size {
+    for move in [Move.sign(i), :cut(i, 1), :withdraw(i)] { turns.push([move]) }
+  }
+
+  turns.filter(turn => model.allows(turn[0]))
+}
+
+fn explore(world: World, turns_left: Int) {
+  if turns_left == 0 { return }
+  for turn in next_turns(world.model) {
+    var next = copy world
+    for move in turn { next.make(move) }
+    explore(next, turns_left - 1)
+  }
+}
+
+test "the desk agrees with the model on any four turns after the chair signs for the last bone" {
+  set_time_limit(5m)
+  bones = each(1, 2, 3)
+  var world = world_after([])
+  for _ in 0..bones { world.make(:add(Label {})) }
+  for i in 0..bones {
+    world.make(:ask(:dodo_bones, 1))
+    world.make(:approve(i, i))
+  }
+
+  world.make(:sign(bones - 1))
+  expect world.model.is_signed_for(bones - 1)
+  explore(world, 4)
+}
