@@ -5,6 +5,9 @@ import ../share/grams
 import ../share/terms { Standing }
 import ./access
 import ./catalog { Note, Specimen }
+import ./books
+import ./consent
+import ./consent_proofs
 import ./ledger
 import ./requests { Version }
 import ./sampling { Approval, Request }
@@ -17,6 +20,9 @@ import ./state { State }
 pub data Choice { request: Version, specimen_id: Text, standing: Standing }
 
 export mutation approve(edit db: State, edit tx: Tx, seen: Seen<Choice>, note: Note = "") {
+  claim if succeeds and books.are_right(old db) { consent.is_kept(old db, db) }
+
+  proof books.promised_means_approved(db)
   (id, specimen_id) = (seen.value.request.id, seen.value.specimen_id)
   request = access.request_for(db, access.writer(tx), id, :approve)
   specimen = check_choice(db, seen, request, specimen_id)
@@ -29,10 +35,16 @@ export mutation approve(edit db: State, edit tx: Tx, seen: Seen<Choice>, note: N
     ledger.save(edit db, id, Request { ..request, stage: :approved, approval })
     ledger.record(edit db, edit tx, id, "Approved a sample from {specimen.number}", message: note)
   }
+
+  proof if books.are_right(old db) {
+    consent_proofs.choice_keeps_consent(old db, db, id, specimen_id)
+  }
 }
 
 // Nothing was set aside while the request waited for the chair, so the choice is checked again.
 export mutation sign(edit db: State, edit tx: Tx, seen: Seen<Choice>, note: Note = "") {
+  claim if succeeds and books.are_right(old db) { consent.is_kept(old db, db) }
+
   id = seen.value.request.id
   request = access.request_for(db, access.writer(tx), id, :sign)
   approval = request.approval else panic("a request only goes to the chair with an approval")
@@ -40,6 +52,7 @@ export mutation sign(edit db: State, edit tx: Tx, seen: Seen<Choice>, note: Note
   signed = Approval { ..approval, chair_id: tx.user_id }
   ledger.save(edit db, id, Request { ..request, stage: :approved, approval: signed })
   ledger.record(edit db, edit tx, id, "Signed for a sample from {specimen.number}", message: note)
+  proof consent_proofs.choice_keeps_consent(old db, db, id, approval.specimen_id)
 }
 
 // Returns the specimen, if it can give this sample and the person saw things as they are now.

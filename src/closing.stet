@@ -5,6 +5,9 @@ import ../share/grams { Amount }
 import ../share/terms { reference, Stage }
 import ./access { Step }
 import ./catalog { Note, Specimen }
+import ./books
+import ./consent
+import ./consent_proofs
 import ./ledger
 import ./requests { Version }
 import ./safeguard
@@ -20,16 +23,15 @@ export mutation record_cut(
   taken: Amount,
   note: Note = "",
 ) {
+  claim if succeeds and books.are_right(old db) { consent.is_kept(old db, db) }
+
   (id, request) = (seen.value.id, as_seen(db, tx, seen, :record_cut))
   if taken > request.amount {
     fail calls.invalid("Only {grams.text(request.amount)} was approved.", field: "taken")
   }
 
-  was_at_risk = safeguard.is_at_risk(db, request.kind)
-  ledger.save(edit db, id, Request { ..request, stage: :cut, taken })
+  cut(edit db, id, request, taken)
   specimen = specimens.find(db, request.specimen_id())
-  db.specimens.put(request.specimen_id(), after_cut(specimen, taken))
-  safeguard.let_approvals_stand(edit db, request.kind, was_at_risk)
   ledger.record(
     edit db,
     edit tx,
@@ -45,23 +47,45 @@ export mutation record_cut(
   )
 }
 
+fn cut(edit db: State, id: Str, request: Request, taken: Amount) {
+  proved require db.requests.row(id) == request and request.stage is :approved
+  claim if succeeds and books.are_right(old db) { consent.is_kept(old db, db) }
+
+  (specimen_id, was_at_risk) = (request.specimen_id(), safeguard.is_at_risk(db, request.kind))
+  ledger.save(edit db, id, Request { ..request, stage: :cut, taken })
+  db.specimens.put(specimen_id, after_cut(specimens.find(db, specimen_id), taken))
+  prove if books.are_right(old db) { books.are_right(db) }
+  spec just_cut = db
+  safeguard.let_approvals_stand(edit db, request.kind, was_at_risk)
+  proof if books.are_right(old db) {
+    consent_proofs.effect_of_cut(old db, just_cut, id, request)
+    consent_proofs.cut_keeps_consent(old db, just_cut, db, request.kind)
+  }
+}
+
 fn after_cut(specimen: Specimen, taken: Amount) -> Specimen {
   condition = if specimen.condition is :intact { :broken } else { specimen.condition }
   Specimen { ..specimen, weight: specimen.weight - taken, condition }
 }
 
 export mutation decline(edit db: State, edit tx: Tx, seen: Seen<Version>, note: Message) {
+  claim if succeeds and books.are_right(old db) { consent.is_kept(old db, db) }
+
   release(edit db, edit tx, seen.value.id, as_seen(db, tx, seen, :decline), :declined)
   ledger.record(edit db, edit tx, seen.value.id, "Declined the request", message: note)
 }
 
 // Takes back a choice of specimen, with any signature for it, so that a curator can choose again.
 export mutation reopen(edit db: State, edit tx: Tx, seen: Seen<Version>, note: Message) {
+  claim if succeeds and books.are_right(old db) { consent.is_kept(old db, db) }
+
   release(edit db, edit tx, seen.value.id, as_seen(db, tx, seen, :reopen), :submitted)
   ledger.record(edit db, edit tx, seen.value.id, "Sent it back for another choice", message: note)
 }
 
 export mutation withdraw(edit db: State, edit tx: Tx, seen: Seen<Version>, note: Note = "") {
+  claim if succeeds and books.are_right(old db) { consent.is_kept(old db, db) }
+
   release(edit db, edit tx, seen.value.id, as_seen(db, tx, seen, :withdraw), :withdrawn)
   ledger.record(edit db, edit tx, seen.value.id, "Withdrew the request", message: note)
 }
@@ -75,7 +99,11 @@ fn as_seen(db: State, tx: Tx, seen: Seen<Version>, step: Step) -> Request {
 
 // Frees whatever was set aside for a request.
 fn release(edit db: State, edit tx: Tx, id: Str, request: Request, stage: Stage) {
+  proved require db.requests.row(id) == request
+  claim if books.are_right(old db) { consent.is_kept(old db, db) }
+
   was_at_risk = safeguard.is_at_risk(db, request.kind)
   ledger.save(edit db, id, Request { ..request, stage, approval: none })
+  prove consent_proofs.is_kept_apart_from(old db, db, request.kind)
   safeguard.keep_last_intact(edit db, edit tx, request.kind, was_at_risk)
 }

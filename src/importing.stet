@@ -6,6 +6,9 @@ import ../share/grams { Weight }
 import ../share/terms { Condition, Part }
 import ./access
 import ./catalog { CatalogNumber, Note, ScientificName, ShortText }
+import ./books
+import ./consent
+import ./consent_proofs
 import ./species { Names }
 import ./specimens { Details }
 import ./state { State }
@@ -30,6 +33,8 @@ Row is csv.Csv { common_name as "common name" }
 
 // Returns how many were listed. If any row is refused, none are.
 export mutation add_all(edit db: State, edit tx: Tx, sheet: Text) -> Int {
+  claim if succeeds and books.are_right(old db) { consent.is_kept(old db, db) }
+
   access.writer(tx).check_has(:curate)
   rows = read_rows(sheet) catch problem {
     reason: Text = match problem {
@@ -48,11 +53,14 @@ export mutation add_all(edit db: State, edit tx: Tx, sheet: Text) -> Int {
   }
 
   for (line, row) in rows {
+    invariant consent_proofs.only_lists_specimens(old db, db)
+
     add_row(edit db, edit tx, row) catch calls.CallError(refusal) {
       fail calls.invalid("Line {line}: {refusal.message}", field: "sheet")
     }
   }
 
+  proof consent_proofs.listing_keeps_consent(old db, db)
   rows.size
 }
 

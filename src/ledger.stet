@@ -2,12 +2,15 @@
 import server/backend { Tx }
 import server/private_rows { Private }
 import ../share/grams { Grams }
+import ./books
 import ./catalog { Specimen }
 import ./notices
 import ./sampling { Event, Request }
 import ./state { State }
 
 pub fn save(edit db: State, id: Str, request: Request) {
+  claim if books.promises_add_up(old db) { books.promises_add_up(db) }
+
   was = db.requests.get(id) else panic("a request is never removed")
   add_to_promised(edit db, was.specimen_id(), -was.promised())
   add_to_promised(edit db, request.specimen_id(), request.promised())
@@ -30,6 +33,8 @@ fn add_to_promised(edit db: State, specimen_id: Str, change: Grams) {
 // Adds a line to a request's history in the caller's name, and mails those whom it concerns. A
 // plain message has no summary.
 pub fn record(edit db: State, edit tx: Tx, id: Str, summary: Str, message: Str = "") {
+  claim identical(db.requests, old db.requests) and identical(db.specimens, old db.specimens)
+
   add_event(edit db, edit tx, id, Event { at: tx.now, author_id: tx.user_id, summary, message })
 }
 

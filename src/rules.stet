@@ -1,5 +1,6 @@
 // The rules that every change has to follow, whichever mutation makes it. Each compares the State
 // before a change with the State after it, and state.stet applies them.
+import ./books
 import ./catalog { Kind }
 import ./roles { Role }
 import ./safeguard
@@ -165,4 +166,30 @@ pub fn cut_specimens_stay_cut(before: State, after: State) -> Bool {
     is_made_intact = was.condition != :intact and new_specimen?.condition == :intact
     not (is_made_intact or new_specimen is none) or not specimens.has_request_at(before, id, :cut)
   })
+}
+
+pub fn books_stay_right(before: State, after: State) -> Bool {
+  claim if result and is_one_change(before, after) and books.are_right(before) {
+    books.promises_add_up(after)
+  }
+
+  claim if result and is_one_change(before, after) and books.are_right(before) {
+    books.kinds_match(after)
+  }
+
+  if not promises_add_up(before, after) { return false }
+  prove if is_one_change(before, after) {
+    every id: Text {
+      books.unaccounted(after, id) == books.unaccounted(before, id)
+    }
+  }
+
+  proof books.promised_means_approved(before)
+  samples_match_requests(before, after)
+}
+
+// A rule only sees every difference between two States if one is an edited copy of the other.
+pub spec fn is_one_change(before: State, after: State) -> Bool {
+  after.requests.has_same_origin(before.requests)
+    and after.specimens.has_same_origin(before.specimens)
 }

@@ -7,6 +7,9 @@ import ./access
 import ./account
 import ./cards { Card }
 import ./catalog { CatalogNumber, Kind, LogEntry, Note, ShortText, Specimen }
+import ./books
+import ./consent
+import ./consent_proofs
 import ./safeguard
 import ./species
 import ./state { State }
@@ -74,6 +77,9 @@ pub fn list_new(edit db: State, edit tx: Tx, details: Details) -> Text {
 }
 
 export mutation update(edit db: State, edit tx: Tx, id: Text, change: Edit<Details>) -> Details {
+  claim if succeeds and books.are_right(old db) { consent.is_kept(old db, db) }
+
+  proof books.promised_means_approved(db)
   access.writer(tx).check_has(:curate)
   saved = find(db, id)
   edited = checked(db, id, change.over(Details(saved)), saved.promised)
@@ -89,6 +95,7 @@ export mutation update(edit db: State, edit tx: Tx, id: Text, change: Edit<Detai
 
   was_at_risk = safeguard.is_at_risk(db, saved.kind)
   db.specimens.put(id, edited)
+  prove consent_proofs.is_kept_apart_from(old db, db, saved.kind)
   safeguard.keep_last_intact(edit db, edit tx, saved.kind, was_at_risk)
   log(edit db, edit tx, id, describe_edit(db, saved, edited))
   Details(edited)
@@ -96,16 +103,20 @@ export mutation update(edit db: State, edit tx: Tx, id: Text, change: Edit<Detai
 
 // This is for a record that was made by mistake.
 export mutation remove(edit db: State, edit tx: Tx, seen: Seen<Card>) {
+  claim if succeeds and books.are_right(old db) { consent.is_kept(old db, db) }
+
+  proof books.promised_means_approved(db)
   access.writer(tx).check_has(:curate)
   id = seen.value.id
   saved = find(db, id)
   seen.check_unchanged(Card(db, id, saved))
-  if saved.promised > 0 or db.requests.count_by(it => it.specimen, id) > 0 {
+  if saved.promised > 0 or has_request_at(db, id, :with_chair) or has_request_at(db, id, :cut) {
     fail calls.invalid("It has been chosen for a sample, so its record has to stay.")
   }
 
   was_at_risk = safeguard.is_at_risk(db, saved.kind)
   db.specimens.remove(id)
+  prove consent_proofs.is_kept_apart_from(old db, db, saved.kind)
   safeguard.keep_last_intact(edit db, edit tx, saved.kind, was_at_risk)
   log(edit db, edit tx, id, "Removed from the catalog")
 }

@@ -4,7 +4,9 @@ import server/members
 import server/private_rows { Private }
 import server/saved_state
 import server/store
+import ./books
 import ./catalog { LogEntry, Species, SpeciesIndexes, Specimen, SpecimenIndexes }
+import ./consent
 import ./roles { Role }
 import ./rules
 import ./sampling { Event, Proposal, Request, RequestIndexes }
@@ -98,18 +100,21 @@ pub State is saved_state.Stored {
     )
     proved require kept_last_intact
 
-    // This isn't proved, since it rests on every specimen's `promised` being right, and a proof
-    // starts from any rows at all. ledger.tests tries it on long series of decisions.
+    // The guard looks at just the rows that changed. consent.stet says the same of all the rows,
+    // and more, for the proof.
     tx.guard_rule(
       "no withdrawal or edit gets round the chair",
       rules.last_intact_stays_signed_for(before, after),
     )
+    if not tx.skips_proof {
+      proved require if books.are_right(before) { consent.is_kept(before, after) }
+    }
 
-    kept_matches = tx.keeps_rule(
-      "a sample is of the species and part that were asked for",
-      rules.samples_match_requests(before, after),
-    )
-    proved require kept_matches
+    matches = rules.samples_match_requests(before, after)
+    tx.guard_rule("a sample is of the species and part that were asked for", matches)
+    if not tx.skips_proof {
+      proved require if books.are_right(before) { matches }
+    }
 
     kept_order = tx.keeps_rule(
       "a request's stages come in order, and its last is final",
@@ -128,14 +133,22 @@ pub State is saved_state.Stored {
       rules.cut_specimens_stay_cut(before, after),
     )
     proved require kept_damage
-  }
 
-  // A new release also tests this on all the rows that it starts with.
-  fn invariants(before: State, after: State, edit checks: saved_state.Checks) {
-    kept_promises = checks.keeps_rule(
+    kept_promises = tx.keeps_rule(
       "what's promised is the sum of the approved samples",
       rules.promises_add_up(before, after),
     )
     proved require kept_promises
+  }
+
+  // A new release also tests this on all the rows that it starts with, so proofs can rest on it.
+  fn invariants(before: State, after: State, edit checks: saved_state.Checks) {
+    stay_right = rules.books_stay_right(before, after)
+    checks.guard_rule("the specimens agree with their approved samples", stay_right)
+
+    // The first two are steps, which the proof for a start needs.
+    proved require if checks.have_passed() { stay_right }
+    proved require if checks.have_passed() { rules.is_one_change(before, after) }
+    proved require if books.are_right(before) and checks.have_passed() { books.are_right(after) }
   }
 }
