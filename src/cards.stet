@@ -2,7 +2,7 @@
 import fields
 import ../share/grams { Grams }
 import ../share/terms { Part, Standing }
-import ./catalog { Specimen }
+import ./catalog { Kind, Specimen }
 import ./species { Names }
 import ./standing
 import ./state { State }
@@ -24,6 +24,8 @@ pub data Card {
 pub Card is fields.Fields
 
 pub fn Card.new(db: State, id: Str, specimen: Specimen) -> Card {
+  claim result.id == id and if db.specimens.row(id) == specimen { result.is_true(db) }
+
   Card {
     id,
     number: specimen.number,
@@ -37,4 +39,21 @@ pub fn Card.new(db: State, id: Str, specimen: Specimen) -> Card {
     spare: specimen.spare(),
     note: specimen.note,
   }
+}
+
+pub spec fn Card.kind(self) -> Kind { Kind { species_id: @species_id, part: @part } }
+
+// Whether all that the ranking goes by is true of the saved specimen.
+pub spec fn Card.is_true(self, db: State) -> Bool {
+  specimen = db.specimens.row(@id) else return false
+  is_untouched = specimen.condition is :intact and specimen.promised == 0
+  @kind() == specimen.kind
+    and @spare == specimen.weight - specimen.promised - specimen.reserve
+    and match @standing {
+      :fragments => specimen.condition is :fragments
+      :broken => specimen.condition is :broken
+      :to_be_cut => specimen.condition is :intact and specimen.promised > 0
+      :intact => is_untouched and not standing.is_last_intact(db, @id)
+      :last_intact => standing.is_last_intact(db, @id)
+    }
 }

@@ -2,7 +2,7 @@
 // it can least.
 import server/backend { User }
 import ../share/grams { Grams, Weight }
-import ../share/terms { Part }
+import ../share/terms { Part, Standing }
 import ./cards { Card }
 import ./catalog { Kind }
 import ./state { State }
@@ -19,6 +19,19 @@ export query rank(_: User, db: State, species_id: Text, part: Part, amount: Weig
 }
 
 pub fn for_kind(db: State, kind: Kind, amount: Grams) -> Ranking {
+  claim is_in_order(result.able)
+  claim every card in result.able {
+    card.is_true(db) and card.kind() == kind and card.spare >= amount
+  }
+
+  claim every id: Text {
+    if db.specimens.row(id) is some(specimen)
+        and specimen.kind == kind
+        and specimen.spare() >= amount {
+      any card in result.able { card.id == id }
+    }
+  }
+
   matching = cards_of(db, kind)
   able = best_first(matching, amount)
   too_small = matching.filter(card => card.spare < amount).sorted_by(card => -card.spare)
@@ -33,6 +46,7 @@ pub fn for_kind(db: State, kind: Kind, amount: Grams) -> Ranking {
 // Among specimens that are equally precious, the one with the most to spare comes first.
 pub fn best_first(matching: [Card], amount: Grams) -> List<Card> {
   claim is_permutation(result, matching.filter(card => card.spare >= amount))
+  claim is_in_order(result)
 
   // A specimen that's whole is never ranked above a broken one, and nothing is ranked below the
   // last intact one.
@@ -52,7 +66,17 @@ pub fn best_first(matching: [Card], amount: Grams) -> List<Card> {
 fn is_damaged(card: Card) -> Bool { card.standing is :fragments | :broken }
 
 fn cards_of(db: State, kind: Kind) -> List<Card> {
-  db.specimens.all_with_key(it => it.kind, kind.key()).map(row => Card(db, row.key(), row.value()))
+  claim every card in result { card.is_true(db) and card.kind() == kind }
+  claim every id: Text {
+    if db.specimens.row(id)?.kind == kind {
+      any card in result { card.id == id }
+    }
+  }
+
+  db.specimens
+    .all_with_key(it => it.kind, kind.key())
+    .to_list()
+    .map(((id, specimen)) => Card(db, id, specimen))
 }
 
 // These are the species' other parts, and the same part of the other species in its genus.
@@ -63,4 +87,27 @@ fn similar_kinds(db: State, kind: Kind) -> List<Kind> {
   other_parts = Part.all.map(part => Kind { ..kind, part })
   same_part = relatives.map(species_id => Kind { ..kind, species_id })
   (other_parts + same_part).filter(other => other != kind)
+}
+
+// ## What the claims mean
+
+// The code sorts by the order of Standing's cases. This is NOTES.md's order, so that moving a case
+// can't change the ranking unnoticed.
+table preciousness(standing: Standing) -> Int {
+  :fragments   => 1
+  :broken      => 2
+  :to_be_cut   => 3
+  :intact      => 4
+  :last_intact => 5
+}
+
+spec fn may_come_before(first: Card, second: Card) -> Bool {
+  preciousness(first.standing) < preciousness(second.standing)
+    or (first.standing == second.standing and first.spare >= second.spare)
+}
+
+spec fn is_in_order(cards: [Card]) -> Bool {
+  every later in 0..cards.size {
+    every earlier in 0..later { may_come_before(cards[earlier], cards[later]) }
+  }
 }
