@@ -25,11 +25,18 @@ pub fn name_key(name: Str) -> Text {
 
 expect name_key(" Raphus  Cucullatus ") == name_key("raphus cucullatus")
 
-pub data SpeciesIndexes { name: store.Index<Text> }
+// A scientific name's first word is its genus.
+pub fn genus_key(name: Str) -> Text { name_key(name).cut(' ').0 }
+
+expect genus_key(" Raphus  cucullatus") == genus_key("RAPHUS")
+expect genus_key("Raphus cucullatus") != genus_key("Raphusia cucullatus")
+
+pub data SpeciesIndexes { name: store.Index<Text>, genus: store.Index<Text> }
 
 pub SpeciesIndexes is store.Indexes<Text, Species> {
   fn add_keys(edit self, _id: Text, species: Species) {
     @name.add_unique(name_key(species.scientific_name))
+    @genus.add(genus_key(species.scientific_name))
   }
 }
 

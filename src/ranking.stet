@@ -4,7 +4,7 @@ import server/backend { User }
 import ../share/grams { Grams, Weight }
 import ../share/terms { Part, Standing }
 import ./cards { Card }
-import ./catalog { Kind }
+import ./catalog { genus_key, Kind }
 import ./state { State }
 
 // - `able` has the matching specimens that can spare the amount, with the best choice first.
@@ -32,15 +32,36 @@ pub fn for_kind(db: State, kind: Kind, amount: Grams) -> Ranking {
     }
   }
 
+  // There are substitutes exactly when they're needed, and they're the best that there are.
+  claim if any card in result.able { card.standing is :fragments | :broken } {
+    result.substitutes.is_empty()
+  } else {
+    are_best_substitutes(db, kind, amount, result.substitutes)
+  }
+
   matching = cards_of(db, kind)
   able = best_first(matching, amount)
   too_small = matching.filter(card => card.spare < amount).sorted_by(card => -card.spare)
   if able.any(card => is_damaged(card)) { return Ranking { able, too_small } }
+  Ranking { able, too_small, substitutes: best_substitutes(db, kind, amount) }
+}
 
-  similar = similar_kinds(db, kind).flat_map(other => cards_of(db, other))
-  var substitutes = best_first(similar.filter(card => is_damaged(card)), amount)
+fn best_substitutes(db: State, kind: Kind, amount: Grams) -> List<Card> {
+  claim are_best_substitutes(db, kind, amount, result)
+
+  var substitutes = best_first(similar_cards(db, kind).filter(card => is_damaged(card)), amount)
+  prove every card in substitutes {
+    card.is_true(db) and can_substitute(db, kind, amount, card.id)
+  }
+
+  prove every id: Text {
+    if can_substitute(db, kind, amount, id) {
+      any card in substitutes { card.id == id }
+    }
+  }
+
   substitutes.truncate(max_substitutes)
-  Ranking { able, too_small, substitutes }
+  substitutes
 }
 
 // Among specimens that are equally precious, the one with the most to spare comes first.
@@ -79,13 +100,39 @@ fn cards_of(db: State, kind: Kind) -> List<Card> {
     .map(((id, specimen)) => Card(db, id, specimen))
 }
 
-// These are the species' other parts, and the same part of the other species in its genus.
+fn similar_cards(db: State, kind: Kind) -> List<Card> {
+  claim every card in result { card.is_true(db) and is_similar(db, kind, card.kind()) }
+  claim every id: Text {
+    if db.specimens.row(id) is some(specimen) and is_similar(db, kind, specimen.kind) {
+      any card in result { card.id == id }
+    }
+  }
+
+  similar_kinds(db, kind).flat_map(other => cards_of(db, other))
+}
+
 fn similar_kinds(db: State, kind: Kind) -> List<Kind> {
+  claim every other in result { is_similar(db, kind, other) }
+  claim every other: Kind {
+    if is_similar(db, kind, other) { result.has(other) }
+  }
+
   wanted = db.species.get(kind.species_id) else return []
-  genus = Text(catalog.name_key(wanted.scientific_name).cut(' ').0)
-  relatives = db.species.all_by(it => it.name).with_prefix("{genus} ").keys()
+  relatives = db.species.all_with_key(it => it.genus, genus_key(wanted.scientific_name)).keys()
   other_parts = Part.all.map(part => Kind { ..kind, part })
   same_part = relatives.map(species_id => Kind { ..kind, species_id })
+  prove every part: Part { other_parts.has(Kind { ..kind, part }) } by { cases part }
+  prove every other: Kind {
+    if is_similar(db, kind, other) and other.species_id != kind.species_id {
+      relatives.has(other.species_id)
+    }
+  }
+
+  prove every species_id in relatives { same_part.has(Kind { ..kind, species_id }) }
+  prove every other: Kind {
+    if is_similar(db, kind, other) { other_parts.has(other) or same_part.has(other) }
+  }
+
   (other_parts + same_part).filter(other => other != kind)
 }
 
@@ -110,4 +157,34 @@ spec fn is_in_order(cards: [Card]) -> Bool {
   every later in 0..cards.size {
     every earlier in 0..later { may_come_before(cards[earlier], cards[later]) }
   }
+}
+
+// Any that's left out had four ahead of it.
+spec fn are_best_substitutes(db: State, kind: Kind, amount: Grams, cards: [Card]) -> Bool {
+  cards.size <= 4
+    and is_in_order(cards)
+    and (every card in cards {
+      card.is_true(db) and can_substitute(db, kind, amount, card.id)
+    })
+    and every other: Card {
+      if other.is_true(db) and can_substitute(db, kind, amount, other.id) {
+        (any card in cards { card.id == other.id })
+          or (cards.size == 4 and every card in cards { may_come_before(card, other) })
+      }
+    }
+}
+
+spec fn can_substitute(db: State, kind: Kind, amount: Grams, id: Text) -> Bool {
+  db.specimens.row(id) is some(specimen)
+    and specimen.condition != :intact
+    and specimen.weight - specimen.promised - amount >= specimen.reserve
+    and is_similar(db, kind, specimen.kind)
+}
+
+// That means another part of the same species, or the same part of another species in its genus.
+spec fn is_similar(db: State, kind: Kind, other: Kind) -> Bool {
+  wanted = db.species.row(kind.species_id) else return false
+  if other.species_id == kind.species_id { return other.part != kind.part }
+  genus = db.species.rows_with(it => it.genus, genus_key(wanted.scientific_name))
+  other.part == kind.part and genus.has(other.species_id)
 }

@@ -99,3 +99,31 @@ test "a bone that's due to be cut is ranked above an untouched one" {
       == ["Marked: Due to be cut", "Untouched: Last intact"]
   })
 }
+
+test "a specimen that's only identified to its genus is a substitute too" {
+  play(() => {
+    museum = open_museum()
+    genus = museum.cora.send(Server.species.add(Names { scientific: "RAPHUS", common: "" }))
+    _ = (museum.add("Whole", :intact), museum.add("Chip", :broken, species_id: genus))
+    ranking = museum.ann.send(Server.ranking.rank(museum.dodo, :bone, 1))
+    expect ranking.substitutes.map(card => card.number) == ["Chip"]
+  })
+}
+
+test "the four best substitutes are suggested, when the broken match is too small" {
+  play(() => {
+    museum = open_museum()
+    _ = museum.add("Splinter", :broken, weight: 6.999)
+    for i, part in Part.all[1..] {
+      _ = museum.add(part.name, :broken, weight: Grams(7 + i), part: part)
+    }
+
+    _ = museum.add("Crumbs", :fragments, weight: 7, part: :tooth)
+    [needed, unneeded] = [Grams(1), 0.999].map(amount => {
+      museum.ann.send(Server.ranking.rank(museum.dodo, :bone, amount)).substitutes
+        .map(card => card.number)
+    }) else never
+
+    expect needed == ["Crumbs", "tissue", "shell", "eggshell"] and unneeded.is_empty()
+  })
+}
