@@ -29,14 +29,16 @@ pub fn history_only_grows(before: State, after: State) -> Bool {
 }
 
 // A request begins in its researcher's own name, and is never removed. Only they can change its
-// amount or its proposal, and only while it waits for a curator.
+// amount, the specimen that they'd prefer or its proposal, and only while it waits for a curator.
 pub fn researchers_word_requests(before: State, after: State, user_id: Str) -> Bool {
   after.requests.all_changes(before.requests, (_, old_request, new_request) => {
     now = new_request else return false
     is_wording = now.researcher_id == user_id and now.stage is :submitted
     was = old_request else return is_wording
-    (now.researcher_id, now.kind) == (was.researcher_id, was.kind)
-      and (now.amount == was.amount or (is_wording and was.stage is :submitted))
+    (now.number, now.researcher_id, now.asked_at, now.kind)
+        == (was.number, was.researcher_id, was.asked_at, was.kind)
+      and ((now.amount, now.preferred_id) == (was.amount, was.preferred_id)
+        or (is_wording and was.stage is :submitted))
   })
     and after.proposals.all_changes(before.proposals, (id, _, proposal) => {
       request = after.requests.get(id) else return false
@@ -144,7 +146,10 @@ pub fn stages_come_in_order(before: State, after: State, user_id: Str, role: Rol
       (_, :cut) => false
       (:with_chair, :approved) => now.is_signed()
       (:submitted, :submitted) => true
-      (_, :submitted | :declined) => role.has(:oversee)
+      (_, :submitted | :declined) if now.researcher_id == user_id => false
+      (:with_chair, :submitted) => role.has(:oversee)
+      (:with_chair, :declined) => role.has(:sign)
+      (_, :submitted | :declined) => role.has(:curate)
       else => true
     }
   })

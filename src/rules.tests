@@ -106,6 +106,19 @@ test "only its researcher words a request" {
   expect broken_rule(with_request(), "ann", db => db.requests.remove("r")) == rule
 }
 
+test "nobody else changes the specimen that a researcher prefers, and nobody backdates a request" {
+  rule = "only its researcher words a request"
+  preferring = Request { ..request_by("ann"), preferred_id: "a" }
+  expect broken_rule(with_request(), "ann", db => db.requests.put("r", preferring)) is none
+  expect broken_rule(with_request(), "cora", db => db.requests.put("r", preferring)) == rule
+
+  forged = each(
+    Request { ..request_by("ann"), number: 2 },
+    Request { ..request_by("ann"), asked_at: Moment.epoch() - 1h },
+  )
+  expect broken_rule(with_request(), "ann", db => db.requests.put("r", forged)) == rule
+}
+
 test "a request's history is never rewritten" {
   var before = with_request()
   event = Event { at: Moment.epoch(), author_id: "ann", summary: "Asked", message: "" }
@@ -220,6 +233,30 @@ test "a request's stages come in order, and its last is final" {
   expect broken_rule(declined, "cora", db => force(edit db, :approved, "a")) == rule
   force(edit waiting, :with_chair, "a")
   expect broken_rule(waiting, "ann", db => force(edit db, :approved, "a")) == rule
+}
+
+test "a request is only declined or sent back by the staff whose turn it is, and not by its own" {
+  (from, to, allowed): (Stage, Stage, Str) = each(
+    (:submitted, :declined, "cora admin"),
+    (:with_chair, :declined, "chan"),
+    (:with_chair, :submitted, "cora chan admin"),
+    (:approved, :submitted, "cora admin"),
+  )
+
+  for user_id in ["bo", "cora", "chan", "admin"] {
+    for researcher_id in ["ann", user_id] {
+      var before = two_bones()
+      before.requests.put("r", request_by(researcher_id))
+      if from != :submitted { force(edit before, from, "a", curator_id: "cal") }
+      closed = Request { ..request_by(researcher_id), stage: to }
+      broken = broken_rule(before, user_id, db => ledger.save(edit db, "r", closed))
+      expect if allowed.contains(user_id) and researcher_id != user_id {
+        broken is none
+      } else {
+        broken == "a request's stages come in order, and its last is final"
+      }
+    }
+  }
 }
 
 test "a cut comes off the specimen's weight" {
