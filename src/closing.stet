@@ -23,7 +23,9 @@ export mutation record_cut(
   taken: Amount,
   note: Note = "",
 ) {
-  claim if succeeds and books.are_right(old db) { consent.is_kept(old db, db) }
+  claim if succeeds and books.are_right(old db) {
+    books.are_right(db) and consent.is_kept(old db, db)
+  }
 
   (id, request) = (seen.value.id, as_seen(db, tx, seen, :record_cut))
   if taken > request.amount {
@@ -49,7 +51,9 @@ export mutation record_cut(
 
 fn cut(edit db: State, id: Str, request: Request, taken: Amount) {
   proved require db.requests.row(id) == request and request.stage is :approved
-  claim if succeeds and books.are_right(old db) { consent.is_kept(old db, db) }
+  claim if succeeds and books.are_right(old db) {
+    books.are_right(db) and consent.is_kept(old db, db)
+  }
 
   (specimen_id, was_at_risk) = (request.specimen_id(), safeguard.is_at_risk(db, request.kind))
   ledger.save(edit db, id, Request { ..request, stage: :cut, taken })
@@ -69,7 +73,9 @@ fn after_cut(specimen: Specimen, taken: Amount) -> Specimen {
 }
 
 export mutation decline(edit db: State, edit tx: Tx, seen: Seen<Version>, note: Message) {
-  claim if succeeds and books.are_right(old db) { consent.is_kept(old db, db) }
+  claim if succeeds and books.are_right(old db) {
+    books.are_right(db) and consent.is_kept(old db, db)
+  }
 
   release(edit db, edit tx, seen.value.id, as_seen(db, tx, seen, :decline), :declined)
   ledger.record(edit db, edit tx, seen.value.id, "Declined the request", message: note)
@@ -77,14 +83,18 @@ export mutation decline(edit db: State, edit tx: Tx, seen: Seen<Version>, note: 
 
 // Takes back a choice of specimen, with any signature for it, so that a curator can choose again.
 export mutation reopen(edit db: State, edit tx: Tx, seen: Seen<Version>, note: Message) {
-  claim if succeeds and books.are_right(old db) { consent.is_kept(old db, db) }
+  claim if succeeds and books.are_right(old db) {
+    books.are_right(db) and consent.is_kept(old db, db)
+  }
 
   release(edit db, edit tx, seen.value.id, as_seen(db, tx, seen, :reopen), :submitted)
   ledger.record(edit db, edit tx, seen.value.id, "Sent it back for another choice", message: note)
 }
 
 export mutation withdraw(edit db: State, edit tx: Tx, seen: Seen<Version>, note: Note = "") {
-  claim if succeeds and books.are_right(old db) { consent.is_kept(old db, db) }
+  claim if succeeds and books.are_right(old db) {
+    books.are_right(db) and consent.is_kept(old db, db)
+  }
 
   release(edit db, edit tx, seen.value.id, as_seen(db, tx, seen, :withdraw), :withdrawn)
   ledger.record(edit db, edit tx, seen.value.id, "Withdrew the request", message: note)
@@ -100,7 +110,7 @@ fn as_seen(db: State, tx: Tx, seen: Seen<Version>, step: Step) -> Request {
 // Frees whatever was set aside for a request.
 fn release(edit db: State, edit tx: Tx, id: Str, request: Request, stage: Stage) {
   proved require db.requests.row(id) == request
-  claim if books.are_right(old db) { consent.is_kept(old db, db) }
+  claim if books.are_right(old db) { books.are_right(db) and consent.is_kept(old db, db) }
 
   was_at_risk = safeguard.is_at_risk(db, request.kind)
   ledger.save(edit db, id, Request { ..request, stage, approval: none })

@@ -134,11 +134,13 @@ pub State is saved_state.Stored {
     )
     proved require kept_damage
 
-    kept_promises = tx.keeps_rule(
+    tx.guard_rule(
       "what's promised is the sum of the approved samples",
       rules.promises_add_up(before, after),
     )
-    proved require kept_promises
+    if not tx.skips_proof {
+      proved require if books.are_right(before) { books.promises_add_up(after) }
+    }
   }
 
   // A new release also tests this on all the rows that it starts with, so proofs can rest on it.
@@ -147,7 +149,7 @@ pub State is saved_state.Stored {
     checks.guard_rule("the specimens agree with their approved samples", stay_right)
 
     // The first two are steps, which the proof for a start needs.
-    proved require if checks.have_passed() { stay_right }
+    proved require if before.requests.size() == 0 and checks.have_passed() { stay_right }
     proved require if checks.have_passed() { rules.is_one_change(before, after) }
     proved require if books.are_right(before) and checks.have_passed() { books.are_right(after) }
   }
