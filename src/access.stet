@@ -51,12 +51,21 @@ pub fn specimen_log(db: State, viewer: Viewer, id: Str) -> List<LogEntry> {
 // no such request.
 
 pub fn request(db: State, viewer: Viewer, id: Str) -> Request {
+  claim succeeds
+    == (db.requests.row(id) is some(saved)
+      and (viewer.role != :researcher or saved.researcher_id == viewer.id))
+  claim if succeeds { db.requests.row(id) == result }
+
   if db.requests.get(id) is some(saved) and may_see(viewer, saved.researcher_id) { return saved }
   fail calls.not_found("There's no such request, or it isn't yours.")
 }
 
 // These lists have ids and requests, with the oldest first.
 pub fn requests(db: State, viewer: Viewer) -> List<(Text, Request)> {
+  claim if viewer.role is :researcher {
+    every (_, saved) in result { saved.researcher_id == viewer.id }
+  }
+
   if viewer.has(:oversee) { db.requests.all().to_list() } else { own_requests(db, viewer) }
 }
 
@@ -65,11 +74,19 @@ pub fn own_requests(db: State, viewer: Viewer) -> List<(Text, Request)> {
 }
 
 pub fn requests_on(db: State, viewer: Viewer, specimen_id: Str) -> List<(Text, Request)> {
+  claim if viewer.role is :researcher {
+    every (_, saved) in result { saved.researcher_id == viewer.id }
+  }
+
   chosen_for = db.requests.all_with_key(it => it.specimen, specimen_id).to_list()
   chosen_for.filter(((_, saved)) => may_see(viewer, saved.researcher_id))
 }
 
 pub fn requests_awaiting(db: State, viewer: Viewer, step: Step) -> List<(Text, Request)> {
+  claim if viewer.role is :researcher {
+    every (_, saved) in result { saved.researcher_id == viewer.id }
+  }
+
   stages = Stage.all.filter(stage => taker(step, stage) != :nobody)
   due = stages.flat_map(stage => db.requests.all_with_key(it => it.stage, stage.name).to_list())
   due.filter(((_, saved)) => step_refusal(viewer, saved, step) is none)
@@ -109,6 +126,8 @@ pub fn request_for(db: State, viewer: Viewer, id: Str, step: Step) -> Request {
 
 // A request's screen asks this too, so it offers only what the server would allow.
 pub fn step_refusal(viewer: Viewer, saved: Request, step: Step) -> Text? {
+  claim if viewer.role is :researcher and saved.researcher_id != viewer.id { result is not none }
+
   is_own = saved.researcher_id == viewer.id
   match taker(step, saved.stage) {
     :nobody => "That can't be done, since the request is now {saved.stage.label.lower_ascii()}."

@@ -1,3 +1,4 @@
+import calls { Edit }
 import server/access_test { Customer }
 import server/scenarios { TestClient, anonymous }
 import server/two_worlds
@@ -9,6 +10,7 @@ import ./people { invited }
 import ./species { Names }
 import ./specimens { Details }
 import ./sample_collection
+import ./requests
 
 with scenarios
 
@@ -137,6 +139,45 @@ test "a researcher can't tell where a specimen is kept" {
     )
 
     try_deciding(museum, museum.ann, museum.ask(1), museum.add("B2", :broken))
+  })
+}
+
+test "a researcher can't tell where the specimen for their own sample has been moved to" {
+  set_time_limit(5m)
+  two_worlds.run(play, worlds => {
+    museum = open_museum()
+    bone = museum.add("B1", :broken)
+    _ = museum.grant(1, bone)
+    saved = copy museum.cora.send(Server.specimens.one(bone)).details
+    [to_attic, to_cellar] = ["Attic", "Cellar"].map(shelf => {
+      Server.specimens.update(bone, Edit.of(saved, Details { ..saved, shelf }))
+    }) else never
+
+    _ = worlds.secretly_either(
+      owner: museum.cora,
+      outsiders: [copy museum.ann, anonymous()],
+      () => museum.cora.post_call(to_attic),
+      () => museum.cora.post_call(to_cellar),
+    )
+
+    try_deciding(museum, museum.ann, museum.ask(1), bone)
+  })
+}
+
+test "a researcher can't tell what another has written on a request for the same specimen" {
+  set_time_limit(5m)
+  two_worlds.run(play, worlds => {
+    (museum, bo) = (open_museum(), joined("bo"))
+    bone = museum.add("B1", :broken)
+    id = museum.grant(1, bone)
+    _ = worlds.secretly_either(
+      owner: museum.ann,
+      outsiders: [copy bo, anonymous()],
+      () => museum.ann.post_call(Server.requests.post_message(id, "We found collagen.")),
+      () => museum.ann.post_call(Server.requests.post_message(id, "We found nothing.")),
+    )
+
+    try_deciding(museum, bo, museum.ask(1, researcher: bo), bone)
   })
 }
 
