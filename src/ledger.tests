@@ -11,6 +11,7 @@ import ./catalog { Species }
 import ./closing
 import ./requests { Version }
 import ./roles { Role }
+import ./sampling { Approval }
 import ./specimens { Details }
 
 table Group  | species_id: Str | part: Part {
@@ -422,4 +423,41 @@ test "the desk agrees with the model on any four turns after the chair signs for
   world.make(:sign(bones - 1))
   expect world.model.is_signed_for(bones - 1)
   explore(world, 4)
+}
+
+// ## Rows that the model doesn't make
+
+// Two of three intact bones are due to be cut.
+const two_promised: List<Move> = [
+  :add(Label {}), :add(Label {}), :add(Label {}),
+  :ask(:dodo_bones, 1), :approve(0, 0), :ask(:dodo_bones, 1), :approve(1, 1),
+]
+
+// Alters the first two approvals, makes a curator's move, and returns their stages.
+fn World.stages_after(self, move: Move, alter: fn(edit Approval)) -> List<Stage> {
+  var desk = copy @desk
+  for id in @desk.request_ids[..2] {
+    _ = desk.db.requests.update(id, request => {
+      if edit request.approval is some(approval) { alter(edit approval) }
+    })
+  }
+
+  before = copy desk.db
+  var tx = saved_state.fake_tx("curator", Moment.epoch() + 1h, Role.curator.rank())
+  desk.apply(edit tx, @model, move)
+  saved_state.run_rules(before, desk.db, edit tx)
+  expect tx.broken_rule is none
+  [desk.request(0).stage, desk.request(1).stage]
+}
+
+test "of two bones that were chosen at the same moment, just one goes to the chair" {
+  stages = world_after(two_promised).stages_after(:remove(2), it => { it.at = Moment.epoch() })
+  expect stages.has(:approved) and stages.has(:with_chair)
+}
+
+test "if an earlier release didn't note which approvals stand, the next edit asks the chair again" {
+  world = world_after(two_promised + [:ask(:dodo_bones, 1), :approve(2, 2), :sign(2), :cut(2, 1)])
+  reweigh = Move.correct(0, Label { weight: 11 })
+  expect world.stages_after(reweigh, _ => {}) == [:approved, :approved]
+  expect world.stages_after(reweigh, it => { it.stands = false }) == [:approved, :with_chair]
 }

@@ -1,4 +1,5 @@
 import calls { Seen }
+import tasks
 import server/scenarios { kill, start }
 import ./helpers { open_museum }
 import ./main { play }
@@ -123,5 +124,23 @@ test "a bone that turns out to be intact after the signed cut goes to the chair"
     _ = museum.request_at(:cut, right)
     museum.correct(mislabeled, it => { it.condition = :intact })
     expect museum.stage(on_mislabeled) is :with_chair and museum.stage(on_left) is :approved
+  })
+}
+
+test "after a signed cut, an approval that races with the earlier one's withdrawal doesn't stand" {
+  play(() => {
+    museum = open_museum()
+    (left, right) = (museum.add("Left", :intact), museum.add("Right", :intact))
+    (earlier, _, later) = (museum.grant(1, left), museum.request_at(:cut, right), museum.ask(3))
+    racing = [
+      (copy museum.cora, museum.approving(later, left)),
+      (copy museum.ann, Server.closing.withdraw(museum.seen(earlier), "")),
+    ]
+
+    simulate(only: [], () => {
+      replies = tasks.map_index(2, i => racing[i].0.post_call(racing[i].1))
+      expect museum.stage(earlier) is :withdrawn and museum.card(left).standing is :last_intact
+      expect museum.stage(later) == if replies[0].status() < 300 { :with_chair } else { :submitted }
+    })
   })
 }
