@@ -4,6 +4,7 @@
 - **Does a second request on an already approved specimen need the chair?** The brief says that other approved requests count as already cut, so we say no. To keep that from being a way round the chair, the second goes back to the chair if the signed one is withdrawn.
 - **How long do approvals stand after a signed cut?** The chair agreed to the collection as it was then, so we say until the museum has a spare intact example again, or the chair signs for another. If that spare then breaks, or that signed request is withdrawn, the chair is asked again.
 - **Should the chair also sign when a curator relabels the last intact example as broken?** We trust the curator, and record who changed it in the specimen's history.
+- **What if a cut is recorded by mistake?** A cut is final, so that specimen can never be marked intact again. The curator can explain in its note.
 - **Should a request that waits for the chair hold its material?** It isn't approved yet, so we say no. The reserve is checked again when the chair signs.
 - **Is "bone" fine enough as a part?** A femur and a rib of one species count as examples of the same part, from a fixed list of eight. A finer list would send more requests to the chair.
 
@@ -37,12 +38,14 @@ An admin counts as a curator in these rules.
 ## Other rules that people will notice
 - Weights are in grams, to the milligram. A reserve that equals the weight forbids sampling.
 - The ranking goes fragments, broken, due to be cut, intact, last intact. Among equals, the most to spare comes first.
-- Up to four substitutes are suggested, and only when no broken match can spare the amount. They're broken specimens of the species' other parts, or of the same part in its genus.
+- Up to four substitutes are suggested, and only when no broken match can spare the amount. They're broken specimens of the species' other parts, or of the same part in its genus. A genus is a scientific name's first word, even if that's the whole name.
 - A request is refused if no matching specimen could spare its amount. One sample comes from one specimen.
 - A researcher may name a specimen that they'd prefer, but the curator chooses.
 - Staff can ask for samples too, but someone else has to decide. A chair's own request for a last intact example needs a second chair.
 - A decision is refused if the request, or how precious the specimen is, has changed since the person saw it.
 - Declining is final. Sending back takes away the approval and any signature. Both need a reason. While a request is with the chair, only the chair can decline it.
+- In rule 3, a specimen was chosen when the oldest of its present approvals was made. If two tie, only one goes back to the chair.
+- If a signed cut was recorded by a release that didn't note which approvals stand, the next withdrawal or edit in that species and part asks the chair again.
 - If less is cut than was approved, the rest is free again.
 - A specimen that's chosen for a request, or has been cut, can't be removed. Its species and part can't change while it's chosen for an open request.
 - Catalog numbers and scientific names are unique, ignoring case and extra spaces. A species can be renamed but not removed.
