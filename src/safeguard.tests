@@ -1,7 +1,7 @@
 import calls { Seen }
 import tasks
 import server/scenarios { kill, start }
-import ./helpers { open_museum }
+import ./helpers { Museum, open_museum }
 import ./main { play }
 import ./specimens
 import ./closing
@@ -64,6 +64,46 @@ test "once the chair has signed, it doesn't matter which of the last two is cut 
     museum.correct(left, it => { it.shelf = "Lab" })
     museum.take_step(museum.cora, :record_cut, unsigned, left)
     expect museum.card(left).standing is :broken
+  })
+}
+
+// ## What a signature covers
+// In each of these, the chair signed for "Old" before the museum had any other intact bone. It's
+// approved, so it counts as cut, and it mustn't matter whether the cut has been recorded.
+
+fn with_old_signature(is_cut: Bool) -> Museum {
+  museum = open_museum()
+  _ = museum.request_at(if is_cut { :cut } else { :approved }, museum.add("Old", :intact))
+  museum
+}
+
+test "an old signature doesn't excuse a request that leaned on a withdrawn one" {
+  play(() => {
+    museum = with_old_signature(each(true, false))
+    gift = museum.add("Gift", :intact)
+    (signed, leaning) = (museum.request_at(:approved, gift), museum.grant(3, gift))
+    museum.take_step(museum.ann, :withdraw, signed, gift)
+    expect museum.stage(leaning) is :with_chair and museum.card(gift).standing is :last_intact
+  })
+}
+
+test "an old signature doesn't excuse a later bone whose spare breaks" {
+  play(() => {
+    museum = with_old_signature(each(true, false))
+    (gift, spare) = (museum.add("Gift", :intact), museum.add("Spare", :intact))
+    id = museum.grant(1, gift)
+    museum.correct(spare, it => { it.condition = :broken })
+    expect museum.stage(id) is :with_chair
+  })
+}
+
+test "an old signature doesn't excuse a bone that turns out to be intact" {
+  play(() => {
+    museum = with_old_signature(each(true, false))
+    mislabeled = museum.add("Mislabeled", :broken)
+    id = museum.grant(1, mislabeled)
+    museum.correct(mislabeled, it => { it.condition = :intact })
+    expect museum.stage(id) is :with_chair
   })
 }
 
