@@ -6,7 +6,7 @@ import ./state { State }
 
 pub spec fn is_kept(before: State, after: State) -> Bool {
   risk_needs_signed_cut(before, after)
-    and standing_needs_signed_cut(before, after)
+    and standing_needs_signature(before, after)
     and none_is_newly_lost(before, after)
 }
 
@@ -19,17 +19,18 @@ pub spec fn risk_needs_signed_cut(before: State, after: State) -> Bool {
   }
 }
 
-// An approval only comes to stand by such a cut, and only if it had already been made.
-pub spec fn standing_needs_signed_cut(before: State, after: State) -> Bool {
+// An approval only comes to stand when the chair signs for the last intact example, and only if it
+// had already been made on an intact one. It doesn't outlast the loss of a later spare.
+pub spec fn standing_needs_signature(before: State, after: State) -> Bool {
   every id: Text {
-    if after.requests.row(id) is some(request)
-        and request.approval is some(approval)
-        and approval.stands {
-      (before.requests.row(id)?.approval is some(was)
-          and was.stands
-          and was.specimen_id == approval.specimen_id)
-        or (is_approved_from(before, id, approval.specimen_id)
-          and is_signed_cut(before, after, request.kind))
+    if after.requests.row(id) is some(request) and stands(after, id) {
+      is_approved_from(before, id, request.specimen_id())
+        and if has_spare(before, request.kind) and not has_spare(after, request.kind) {
+          is_intact(before, request.kind, request.specimen_id())
+            and signs_for_spare(before, after, request.kind)
+        } else {
+          stands(before, id)
+        }
     }
   }
 }
@@ -45,8 +46,22 @@ pub spec fn none_is_newly_lost(before: State, after: State) -> Bool {
 pub spec fn is_lost(db: State, id: Text) -> Bool {
   db.specimens.row(id) is some(specimen)
     and specimen.condition is :intact
-    and is_at_risk(db, specimen.kind)
+    and not has_spare(db, specimen.kind)
+    and not is_signed_for(db, id)
     and not has_standing_approval(db, id)
+}
+
+// A spare is an intact example that no approved sample will cut.
+pub spec fn is_spare(db: State, kind: Kind, id: Text) -> Bool {
+  is_intact(db, kind, id) and not has_approval(db, id)
+}
+
+pub spec fn has_spare(db: State, kind: Kind) -> Bool {
+  any id: Text { is_spare(db, kind, id) }
+}
+
+pub spec fn signs_for_spare(before: State, after: State, kind: Kind) -> Bool {
+  any id: Text { is_spare(before, kind, id) and is_signed_for(after, id) }
 }
 
 // Every intact example is due to be cut, and the chair has signed for none of them.
@@ -77,7 +92,14 @@ pub spec fn is_signed_for(db: State, specimen_id: Text) -> Bool {
 }
 
 pub spec fn has_standing_approval(db: State, specimen_id: Text) -> Bool {
-  any id: Text {
-    is_approved_from(db, id, specimen_id) and db.requests.row(id)?.approval?.stands == true
-  }
+  any id: Text { is_approved_from(db, id, specimen_id) and stands(db, id) }
+}
+
+// Whether an approved request, which has no signature of its own, rests on another's.
+pub spec fn stands(db: State, request_id: Text) -> Bool {
+  db.requests.row(request_id) is some(request)
+    and request.stage is :approved
+    and request.approval is some(approval)
+    and approval.stands
+    and approval.chair_id is none
 }

@@ -4,7 +4,7 @@ import ./books { has_approval, is_approved_from }
 import ./catalog { Kind }
 import ./consent {
   has_standing_approval, is_at_risk, is_intact, is_kept, is_lost, is_signed_cut, is_signed_for,
-  none_is_newly_lost, risk_needs_signed_cut, standing_needs_signed_cut,
+  none_is_newly_lost, risk_needs_signed_cut, standing_needs_signature,
 }
 import ./sampling { Approval, Request }
 import ./state { State }
@@ -161,7 +161,7 @@ pub proof fn cut_keeps_consent(before: State, just_cut: State, after: State, kin
     prove risk_needs_signed_cut(before, after)
     prove none_is_newly_lost(just_cut, after)
     prove none_is_newly_lost(before, after)
-    prove standing_needs_signed_cut(before, after)
+    prove standing_needs_signature(before, after)
   }
 }
 

@@ -252,8 +252,8 @@ fn Desk.apply(edit self, edit tx: Tx, model: Model, move: Move) {
 
 // ## Both together
 
-// `signed_cuts` says when each intact piece that the chair had signed for was cut.
-data World { desk: Desk = Desk {}, model: Model = Model {}, signed_cuts: List<(Group, Int)> = [] }
+// `given_up` has the pieces that the chair has agreed to lose since their group last had a spare.
+data World { desk: Desk = Desk {}, model: Model = Model {}, given_up: List<Int> = [] }
 
 fn world_after(moves: [Move]) -> World {
   var world = World {}
@@ -286,23 +286,26 @@ fn World.make(edit self, move: Move) {
 
   saved_state.run_rules(@desk.db, desk.db, edit tx)
   expect @model.allows(move) and tx.broken_rule is none
-  if move is :cut(i, _) { @check_no_harm(copy @model.samples[i]) }
+  if move is :sign(i) and @model.untouched(@model.samples[i].group).size == 1 {
+    group = @model.samples[i].group
+    if @model.samples[i].piece == @model.untouched(group)[0] { @given_up += @model.intact(group) }
+  }
+
   @desk = desk
   @model.apply(move)
   @compare()
+  for group in Group.all { @check_no_harm(group) }
 }
 
-// This is the harm: the last intact piece on the shelf is cut, and the chair never agreed. They
-// did if they signed for it, or if it was already promised when one that they signed for was cut.
-fn World.check_no_harm(edit self, cutting: Sample) {
-  (group, piece) = (cutting.group, cutting.piece else never)
-  if not @model.intact(group).has(piece) { return }
-  if @model.is_signed_for(piece) {
-    @signed_cuts.push((group, @model.clock))
-  } else if @model.intact(group) == [piece] {
-    promised_at = @model.approved(piece).map(sample => sample.chosen_at).min() else never
-    expect @signed_cuts.any(((cut_group, at)) => cut_group == group and promised_at <= at)
-    expect @model.given_up.has(group)
+// This is the harm: a group will have no intact piece left, and the chair never agreed to lose one
+// of them. They did if they signed for it, or if they saw it as intact when they signed for the
+// last.
+fn World.check_no_harm(edit self, group: Group) {
+  if @model.untouched(group).is_empty() {
+    expect @model.intact(group).all(piece => @model.is_signed_for(piece) or @given_up.has(piece))
+  } else {
+    members = @model.members(group)
+    @given_up.retain(piece => not members.has(piece))
   }
 }
 
