@@ -2,7 +2,7 @@
 
 ## Open questions
 - **Does a second request on an already approved specimen need the chair?** The brief says that other approved requests count as already cut, so we say no. To keep that from being a way round the chair, the second goes back to the chair if the signed one is withdrawn.
-- **How long do approvals stand after a signed cut?** The chair agreed to the collection as it was then, so we say until the museum has a spare intact example again, or the chair signs for another. If that spare then breaks, or that signed request is withdrawn, the chair is asked again.
+- **How long does a signature cover the other intact examples?** The chair agreed to the collection as it was then, so we say until the museum has a spare intact example again. If that spare then breaks or is removed, the chair is asked again. They're also asked if a withdrawal or an edit leaves no intact example that they signed for.
 - **Should the chair also sign when a curator relabels the last intact example as broken?** We trust the curator, and record who changed it in the specimen's history.
 - **What if a cut is recorded by mistake?** A cut is final, so that specimen can never be marked intact again. The curator can explain in its note.
 - **Should a request that waits for the chair hold its material?** It isn't approved yet, so we say no. The reserve is checked again when the chair signs.
@@ -23,7 +23,7 @@ Anyone can join, and starts as a researcher. A visitor who hasn't signed in sees
 ## Rules that must always hold
 1. Approved samples together never take a specimen below its reserve, even when two are approved at once, or a curator edits the specimen afterward.
 2. A sample from the last intact example of a species and part is only approved with the chair's signature. A specimen that another approved request will cut doesn't count as intact.
-3. A withdrawal or an edit never gets round the chair. If it would leave every intact example due to be cut, with none of them signed for, the requests on the one that was chosen last go back to the chair. Once a specimen that the chair signed for is cut, the approvals that were already made on the intact ones stand. A later approval can lean on one of those, and goes to the chair if that one is withdrawn or sent back.
+3. A withdrawal or an edit never gets round the chair. While every intact example is due to be cut, each needs an approval that the chair signed, or one that stands. An approval stands if it had already been made, on an intact example, when the chair signed for the last one. It doesn't matter whether the signed cut has been recorded. If a change would leave examples with neither, the requests on the one that was chosen last go back to the chair.
 4. Only a curator approves and only the chair signs. They are two different people, and neither is the one who asked.
 5. A sample comes from a specimen of the species and part that was asked for.
 6. Nothing is cut without an approval, and never more than was approved. A cut comes off the specimen's weight, and leaves it no longer intact. Nobody can relabel it as intact afterward.
@@ -45,7 +45,7 @@ An admin counts as a curator in these rules.
 - A decision is refused if the request, or how precious the specimen is, has changed since the person saw it.
 - Declining is final. Sending back takes away the approval and any signature. Both need a reason. While a request is with the chair, only the chair can decline it.
 - In rule 3, a specimen was chosen when the oldest of its present approvals was made. If two tie, only one goes back to the chair.
-- If a signed cut was recorded by a release that didn't note which approvals stand, the next withdrawal or edit in that species and part asks the chair again.
+- If the chair signed under a release that didn't note which approvals stand, the next withdrawal or edit in that species and part asks them again.
 - If less is cut than was approved, the rest is free again.
 - A specimen that's chosen for a request, or has been cut, can't be removed. Its species and part can't change while it's chosen for an open request.
 - Catalog numbers and scientific names are unique, ignoring case and extra spaces. A species can be renamed but not removed.

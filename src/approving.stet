@@ -10,6 +10,7 @@ import ./consent
 import ./consent_proofs
 import ./ledger
 import ./requests { Version }
+import ./safeguard
 import ./sampling { Approval, Request }
 import ./specimens
 import ./standing
@@ -45,14 +46,31 @@ export mutation approve(edit db: State, edit tx: Tx, seen: Seen<Choice>, note: N
 export mutation sign(edit db: State, edit tx: Tx, seen: Seen<Choice>, note: Note = "") {
   claim if succeeds and books.are_right(old db) { consent.is_kept(old db, db) }
 
+  proof books.promised_means_approved(db)
   id = seen.value.request.id
   request = access.request_for(db, access.writer(tx), id, :sign)
   approval = request.approval else panic("a request only goes to the chair with an approval")
   specimen = check_choice(db, seen, request, approval.specimen_id)
   signed = Approval { ..approval, chair_id: tx.user_id }
+  is_last_intact = standing.is_last_intact(db, approval.specimen_id)
   ledger.save(edit db, id, Request { ..request, stage: :approved, approval: signed })
+  spec just_signed = db
+  if is_last_intact { safeguard.let_approvals_stand(edit db, specimen.kind) }
   ledger.record(edit db, edit tx, id, "Signed for a sample from {specimen.number}", message: note)
-  proof consent_proofs.choice_keeps_consent(old db, db, id, approval.specimen_id)
+  proof if books.are_right(old db) {
+    if is_last_intact {
+      consent_proofs.last_signature_keeps_consent(
+        old db,
+        just_signed,
+        db,
+        id,
+        approval.specimen_id,
+        specimen.kind,
+      )
+    } else {
+      consent_proofs.choice_keeps_consent(old db, db, id, approval.specimen_id)
+    }
+  }
 }
 
 // Returns the specimen, if it can give this sample and the person saw things as they are now.

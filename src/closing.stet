@@ -55,16 +55,11 @@ fn cut(edit db: State, id: Str, request: Request, taken: Amount) {
     books.are_right(db) and consent.is_kept(old db, db)
   }
 
-  (specimen_id, was_at_risk) = (request.specimen_id(), safeguard.is_at_risk(db, request.kind))
+  specimen_id = request.specimen_id()
   ledger.save(edit db, id, Request { ..request, stage: :cut, taken })
   db.specimens.put(specimen_id, after_cut(specimens.find(db, specimen_id), taken))
   prove if books.are_right(old db) { books.are_right(db) }
-  spec just_cut = db
-  safeguard.let_approvals_stand(edit db, request.kind, was_at_risk)
-  proof if books.are_right(old db) {
-    consent_proofs.effect_of_cut(old db, just_cut, id, request)
-    consent_proofs.cut_keeps_consent(old db, just_cut, db, request.kind)
-  }
+  proof if books.are_right(old db) { consent_proofs.cut_keeps_consent(old db, db, id, request) }
 }
 
 fn after_cut(specimen: Specimen, taken: Amount) -> Specimen {
@@ -112,8 +107,12 @@ fn release(edit db: State, edit tx: Tx, id: Str, request: Request, stage: Stage)
   proved require db.requests.row(id) == request
   claim if books.are_right(old db) { books.are_right(db) and consent.is_kept(old db, db) }
 
-  was_at_risk = safeguard.is_at_risk(db, request.kind)
+  outlook = safeguard.outlook(db, request.kind)
   ledger.save(edit db, id, Request { ..request, stage, approval: none })
   prove consent_proofs.is_kept_apart_from(old db, db, request.kind)
-  safeguard.keep_last_intact(edit db, edit tx, request.kind, was_at_risk)
+  spec released = db
+  safeguard.keep_last_intact(edit db, edit tx, request.kind, outlook)
+  proof if books.are_right(old db) {
+    consent_proofs.safeguard_keeps_consent(old db, released, db, request.kind)
+  }
 }

@@ -3,8 +3,9 @@
 import ./books { has_approval, is_approved_from }
 import ./catalog { Kind }
 import ./consent {
-  has_standing_approval, is_at_risk, is_intact, is_kept, is_lost, is_signed_cut, is_signed_for,
-  none_is_newly_lost, risk_needs_signed_cut, standing_needs_signature,
+  has_spare, has_standing_approval, is_at_risk, is_intact, is_kept, is_lost, is_signed_for,
+  is_spare, none_is_newly_lost, risk_needs_signed_cut, signs_for_spare, standing_needs_signature,
+  stands,
 }
 import ./sampling { Approval, Request }
 import ./state { State }
@@ -17,9 +18,19 @@ pub spec fn is_kept_apart_from(before: State, after: State, kind: Kind) -> Bool 
       and (every other: Kind {
         if other != kind and is_at_risk(after, other) { is_at_risk(before, other) }
       })
-      and every id: Text {
+      and (every other: Kind {
+        if other != kind and has_spare(before, other) { has_spare(after, other) }
+      })
+      and (every id: Text {
         if is_lost(after, id) { is_lost(before, id) or is_intact(after, kind, id) }
-      }
+      })
+      and none_comes_to_stand(before, after)
+  }
+}
+
+pub spec fn none_comes_to_stand(before: State, after: State) -> Bool {
+  every id: Text {
+    if stands(after, id) { after.requests.row(id) == before.requests.row(id) }
   }
 }
 
@@ -32,64 +43,99 @@ pub spec fn has_same_labels(before: State, after: State) -> Bool {
 
 // ## Approving and signing
 
-pub proof fn choice_keeps_consent(before: State, after: State, id: Text, specimen_id: Text) {
-  require has_same_labels(before, after)
-  require every other: Text {
-    other == id or after.requests.row(other) == before.requests.row(other)
+pub spec fn is_one_choice(before: State, after: State, id: Text, specimen_id: Text) -> Bool {
+  has_same_labels(before, after)
+    and (every other: Text {
+      other == id or after.requests.row(other) == before.requests.row(other)
+    })
+    and before.requests.row(id)?.stage != :approved
+    and after.requests.row(id)?.approval?.specimen_id == specimen_id
+    and not stands(after, id)
+}
+
+proof fn effect_of_choice(before: State, after: State, id: Text, specimen_id: Text) {
+  require is_one_choice(before, after, id, specimen_id)
+  claim every other: Text {
+    has_approval(after, other)
+      == (has_approval(before, other) or is_approved_from(after, id, other))
   }
 
-  require before.requests.row(id) is some(was)
-    and was.stage != :approved
-    and after.requests.row(id)?.approval is some(approval)
-    and approval.specimen_id == specimen_id
-    and if approval.stands {
-      was.approval?.stands == true and was.approval?.specimen_id == specimen_id
-    }
-
-  require after.requests.row(id) is some(now)
-    and (now.stage != :approved or now.is_signed() or not is_last_spare(before, specimen_id))
-  claim is_kept(before, after)
-
-  prove every other: Text {
-    if has_approval(after, other) { other == specimen_id or has_approval(before, other) }
-  }
-
-  prove every other: Text {
+  claim every other: Text {
     if is_signed_for(before, other) { is_signed_for(after, other) }
   }
 
-  prove every other: Text {
+  claim every other: Text {
     if has_standing_approval(before, other) { has_standing_approval(after, other) }
   }
 
-  prove every kind: Kind {
+  claim every kind: Kind {
     every other: Text {
       is_intact(after, kind, other) == is_intact(before, kind, other)
     }
   }
 
+  claim none_comes_to_stand(before, after)
+}
+
+pub proof fn choice_keeps_consent(before: State, after: State, id: Text, specimen_id: Text) {
+  require is_one_choice(before, after, id, specimen_id)
+  require after.requests.row(id)?.stage != :approved or not is_last_spare(before, specimen_id)
+  claim is_kept(before, after)
+
+  effect_of_choice(before, after, id, specimen_id)
+  prove every kind: Kind { has_spare(after, kind) == has_spare(before, kind) }
   prove every kind: Kind {
     if is_at_risk(after, kind) { is_at_risk(before, kind) }
   }
 }
 
+pub proof fn last_signature_keeps_consent(
+  before: State,
+  signed: State,
+  after: State,
+  id: Text,
+  specimen_id: Text,
+  kind: Kind,
+) {
+  require books.kinds_match(signed) and is_one_choice(before, signed, id, specimen_id)
+  require is_last_spare(before, specimen_id) and is_intact(before, kind, specimen_id)
+  require signed.requests.row(id) is some(request)
+    and request.stage is :approved
+    and request.is_signed()
+  require is_reconsidered(signed, after, kind, true)
+  claim is_kept(before, after)
+
+  effect_of_choice(before, signed, id, specimen_id)
+  effect_of_reconsidering(signed, after, kind, true)
+  prove is_approved_from(signed, id, specimen_id) and is_signed_for(signed, specimen_id)
+  prove is_spare(before, kind, specimen_id) and is_signed_for(after, specimen_id)
+  prove signs_for_spare(before, after, kind) and has_spare(before, kind)
+  prove not has_spare(after, kind) and not is_at_risk(after, kind)
+  prove every other: Kind {
+    other == kind or has_spare(signed, other) == has_spare(before, other)
+  }
+
+  prove every other: Kind {
+    if is_at_risk(signed, other) { is_at_risk(before, other) }
+  }
+
+  prove risk_needs_signed_cut(before, after)
+  prove standing_needs_signature(before, after)
+  prove none_is_newly_lost(before, after)
+}
+
 spec fn is_last_spare(db: State, id: Text) -> Bool {
   db.specimens.row(id) is some(specimen)
-    and specimen.condition is :intact
-    and not has_approval(db, id)
-    and every other: Text {
-      if other != id and is_intact(db, specimen.kind, other) { has_approval(db, other) }
-    }
+    and is_spare(db, specimen.kind, id)
+    and every other: Text { other == id or not is_spare(db, specimen.kind, other) }
 }
 
 // ## Cutting
 
-pub proof fn effect_of_cut(before: State, after: State, id: Text, request: Request) {
+pub proof fn cut_keeps_consent(before: State, after: State, id: Text, request: Request) {
   require books.are_right(before) and books.are_right(after)
   require before.requests.row(id) == request and request.stage is :approved
-  require after.requests.row(id) is some(now)
-    and now.stage is :cut
-    and now.approval == request.approval
+  require after.requests.row(id)?.stage == :cut
   require every other: Text {
     other == id or after.requests.row(other) == before.requests.row(other)
   }
@@ -99,7 +145,7 @@ pub proof fn effect_of_cut(before: State, after: State, id: Text, request: Reque
     other == request.specimen_id() or after.specimens.row(other) == before.specimens.row(other)
   }
 
-  claim is_bare_cut(before, after, request.kind)
+  claim is_kept(before, after)
 
   specimen_id = request.specimen_id()
   prove is_approved_from(before, id, specimen_id)
@@ -123,6 +169,7 @@ pub proof fn effect_of_cut(before: State, after: State, id: Text, request: Reque
     }
   }
 
+  prove every kind: Kind { has_spare(after, kind) == has_spare(before, kind) }
   prove every kind: Kind {
     if is_at_risk(after, kind) and not is_at_risk(before, kind) {
       is_intact(before, kind, specimen_id) and is_signed_for(before, specimen_id)
@@ -130,65 +177,143 @@ pub proof fn effect_of_cut(before: State, after: State, id: Text, request: Reque
   }
 }
 
-// What's known of a cut before the approvals that it lets stand are marked.
-pub spec fn is_bare_cut(before: State, after: State, kind: Kind) -> Bool {
-  is_kept_apart_from(before, after, kind)
-    and risk_needs_signed_cut(before, after)
-    and (if is_at_risk(before, kind) { none_is_newly_lost(before, after) })
-    and every id: Text {
-      after.requests.row(id)?.approval == before.requests.row(id)?.approval
-        and (after.requests.row(id)?.stage != :approved
-          or before.requests.row(id)?.stage == :approved)
-    }
-}
+// ## Which approvals stand
 
-pub proof fn cut_keeps_consent(before: State, just_cut: State, after: State, kind: Kind) {
-  require books.are_right(before) and is_bare_cut(before, just_cut, kind)
-  require if is_at_risk(just_cut, kind) and not is_at_risk(before, kind) {
-    lets_stand(just_cut, after, kind)
-  } else {
-    identical(after, just_cut)
-  }
-
-  claim is_kept(before, after)
-
-  if is_at_risk(just_cut, kind) and not is_at_risk(before, kind) {
-    prove every id: Text { has_approval(after, id) == has_approval(just_cut, id) }
-    prove every id: Text { is_signed_for(after, id) == is_signed_for(just_cut, id) }
-    prove every other: Kind { is_at_risk(after, other) == is_at_risk(just_cut, other) }
-    prove is_signed_cut(before, just_cut, kind)
-    prove is_signed_cut(before, after, kind)
-    prove risk_needs_signed_cut(before, after)
-    prove none_is_newly_lost(just_cut, after)
-    prove none_is_newly_lost(before, after)
-    prove standing_needs_signature(before, after)
-  }
-}
-
-// Each intact example of this kind now has an approval that stands, and nothing else has changed.
-pub spec fn lets_stand(before: State, after: State, kind: Kind) -> Bool {
-  identical(after.specimens, before.specimens)
-    and (every id: Text {
-      after.requests.row(id) == before.requests.row(id) or came_to_stand(before, after, kind, id)
-    })
-    and every id: Text {
-      if is_intact(after, kind, id) { has_standing_approval(after, id) }
-    }
-}
-
-pub spec fn came_to_stand(before: State, after: State, kind: Kind, id: Text) -> Bool {
-  before.requests.row(id) is some(was)
-    and was.approval is some(approval)
-    and is_approved_on_intact(before, kind, id)
-    and approval.chair_id is none
-    and after.requests.row(id) == Request { ..was, approval: Approval { ..approval, stands: true } }
-}
-
-pub spec fn is_approved_on_intact(db: State, kind: Kind, id: Text) -> Bool {
+pub spec fn is_unsigned_approval(db: State, kind: Kind, id: Text) -> Bool {
   db.requests.row(id) is some(request)
     and request.stage is :approved
-    and is_intact(db, kind, request.specimen_id())
-    and books.promised(db, request.specimen_id()) > 0
+    and request.kind == kind
+    and not request.is_signed()
+}
+
+pub spec fn is_marked(before: State, after: State, kind: Kind, is_agreed: Bool, id: Text) -> Bool {
+  was = before.requests.row(id) else return false
+  approval = was.approval else return false
+  stands = is_agreed and before.specimens.row(approval.specimen_id)?.condition == :intact
+  is_unsigned_approval(before, kind, id)
+    and after.requests.row(id) == Request { ..was, approval: Approval { ..approval, stands } }
+}
+
+pub spec fn is_reconsidered(before: State, after: State, kind: Kind, is_agreed: Bool) -> Bool {
+  identical(after.specimens, before.specimens) and every id: Text {
+    if is_unsigned_approval(before, kind, id) {
+      is_marked(before, after, kind, is_agreed, id)
+    } else {
+      after.requests.row(id) == before.requests.row(id)
+    }
+  }
+}
+
+pub proof fn effect_of_reconsidering(before: State, after: State, kind: Kind, is_agreed: Bool) {
+  require books.kinds_match(before) and is_reconsidered(before, after, kind, is_agreed)
+  claim books.kinds_match(after)
+  claim every id: Text { has_approval(after, id) == has_approval(before, id) }
+  claim every id: Text { is_signed_for(after, id) == is_signed_for(before, id) }
+  claim every other: Kind { has_spare(after, other) == has_spare(before, other) }
+  claim every other: Kind { is_at_risk(after, other) == is_at_risk(before, other) }
+  claim every id: Text {
+    if before.specimens.row(id)?.kind != kind {
+      has_standing_approval(after, id) == has_standing_approval(before, id)
+    }
+  }
+
+  claim every id: Text {
+    if is_agreed and is_intact(before, kind, id) and has_approval(before, id) {
+      is_signed_for(after, id) or has_standing_approval(after, id)
+    }
+  }
+
+  claim if not is_agreed {
+    every id: Text {
+      if is_intact(after, kind, id) { not has_standing_approval(after, id) }
+    }
+  }
+
+  prove every id: Text {
+    every from: Text {
+      is_approved_from(after, id, from) == is_approved_from(before, id, from)
+    }
+  }
+}
+
+// ## Withdrawing and editing
+
+// Whether a step has only taken agreements away, and only within `kind`.
+pub spec fn only_takes_back(before: State, after: State, kind: Kind) -> Bool {
+  (every other: Kind {
+    if is_at_risk(after, other) { is_at_risk(before, other) }
+  })
+    and (every other: Kind {
+      if has_spare(before, other) { has_spare(after, other) }
+    })
+    and (every id: Text {
+      if is_lost(after, id) { is_lost(before, id) or is_intact(after, kind, id) }
+    })
+    and none_comes_to_stand(before, after)
+}
+
+pub spec fn none_stands(db: State, kind: Kind) -> Bool {
+  every id: Text {
+    if stands(db, id) { db.requests.row(id)?.kind != kind }
+  }
+}
+
+// What safeguard.stet sees to, after a withdrawal or an edit.
+pub spec fn is_safeguarded(
+  before: State,
+  after: State,
+  kind: Kind,
+  had_spare: Bool,
+  was_at_risk: Bool,
+) -> Bool {
+  has_same_labels(before, after)
+    and only_takes_back(before, after, kind)
+    and (if is_at_risk(after, kind) { was_at_risk })
+    and (if had_spare and not has_spare(after, kind) { none_stands(after, kind) })
+    and every id: Text {
+      if is_intact(after, kind, id) { not is_lost(after, id) }
+    }
+}
+
+pub proof fn effect_of_sending_back(before: State, after: State, kind: Kind, specimen_id: Text) {
+  require has_same_labels(before, after) and is_intact(before, kind, specimen_id)
+  require every id: Text {
+    if is_approved_from(before, id, specimen_id) {
+      after.requests.row(id)?.stage == :with_chair
+    } else {
+      after.requests.row(id) == before.requests.row(id)
+    }
+  }
+
+  claim has_spare(after, kind) and only_takes_back(before, after, kind)
+
+  prove every id: Text {
+    has_approval(after, id) == (id != specimen_id and has_approval(before, id))
+  }
+
+  prove every id: Text {
+    id == specimen_id or is_signed_for(after, id) == is_signed_for(before, id)
+  }
+
+  prove every id: Text {
+    id == specimen_id or has_standing_approval(after, id) == has_standing_approval(before, id)
+  }
+
+  prove every other: Kind {
+    every id: Text { is_intact(after, other, id) == is_intact(before, other, id) }
+  }
+
+  prove is_spare(after, kind, specimen_id)
+}
+
+pub proof fn safeguard_keeps_consent(before: State, edited: State, after: State, kind: Kind) {
+  require books.are_right(before) and is_kept_apart_from(before, edited, kind)
+  require is_safeguarded(edited, after, kind, has_spare(before, kind), is_at_risk(before, kind))
+  claim is_kept(before, after)
+
+  prove every id: Text {
+    if is_lost(after, id) { is_lost(edited, id) and not is_intact(edited, kind, id) }
+  }
 }
 
 // ## Listing

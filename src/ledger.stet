@@ -18,9 +18,9 @@ pub fn save(edit db: State, id: Str, request: Request) {
 }
 
 // Nothing that people see changes, so the request keeps its revision.
-pub fn let_stand(edit db: State, id: Str) {
+pub fn set_stands(edit db: State, id: Str, stands: Bool) {
   _ = db.requests.update(id, request => {
-    if edit request.approval is some(approval) { approval.stands = true }
+    if edit request.approval is some(approval) { approval.stands = stands }
   })
 }
 

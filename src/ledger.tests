@@ -46,8 +46,7 @@ type Move =
 
 data Piece { label: Label, is_listed: Bool = true }
 
-// `stands` says that it was approved, on an intact piece, when the chair last agreed to lose them
-// all.
+// `stands` says that it was approved, on an intact piece, when the chair signed for the last.
 data Sample {
   group: Group,
   amount: Int,
@@ -58,14 +57,7 @@ data Sample {
   stands: Bool = false,
 }
 
-// A group is `given_up` when a piece that the chair signed for is cut, until it has a spare or a
-// signature again.
-data Model {
-  pieces: List<Piece> = [],
-  samples: List<Sample> = [],
-  given_up: List<Group> = [],
-  clock: Int = 0,
-}
+data Model { pieces: List<Piece> = [], samples: List<Sample> = [], clock: Int = 0 }
 
 fn positions(count: Size) -> List<Int> { List.filled_by(count, i => i) }
 
@@ -99,8 +91,8 @@ fn Model.is_signed_for(self, piece: Int) -> Bool {
   @approved(piece).any(sample => sample.is_signed)
 }
 
-fn Model.has_spare_or_signature(self, group: Group) -> Bool {
-  not @untouched(group).is_empty() or @intact(group).any(piece => @is_signed_for(piece))
+fn Model.is_all_unsigned(self, group: Group) -> Bool {
+  not @intact(group).is_empty() and not @intact(group).any(piece => @is_signed_for(piece))
 }
 
 fn Model.allows(self, move: Move) -> Bool {
@@ -128,6 +120,7 @@ fn Model.allows(self, move: Move) -> Bool {
 }
 
 fn Model.apply(edit self, move: Move) {
+  before = copy self
   @clock += 1
   match move {
     :add(label) => @pieces.push(Piece { label })
@@ -139,52 +132,58 @@ fn Model.apply(edit self, move: Move) {
       stage: Stage = if @untouched(@samples[i].group) == [piece] { :with_chair } else { :approved }
       @samples[i] = Sample { ..@samples[i], stage, piece, chosen_at: @clock }
     }
-    :sign(i) => @samples[i] = Sample { ..@samples[i], stage: :approved, is_signed: true }
+    :sign(i) => @sign(i)
     :cut(i, taken) => @cut(i, taken)
     :withdraw(i) => @release(i, :withdrawn)
     :send_back(i) => @release(i, :submitted)
     :decline(i) => @release(i, :declined)
   }
 
-  for group in Group.all { @settle(group) }
+  for group in Group.all {
+    // Approvals stand until there's a spare, or anything but a cut leaves no signed piece.
+    has_lapsed = not @untouched(group).is_empty()
+      or (@is_all_unsigned(group) and not before.is_all_unsigned(group) and move is not :cut(_, _))
+    for edit sample in @samples {
+      if has_lapsed and sample.group == group { sample.stands = false }
+    }
+
+    @settle(group)
+  }
 }
 
 fn Model.release(edit self, i: Int, stage: Stage) {
   @samples[i] = Sample { group: @samples[i].group, amount: @samples[i].amount, stage }
 }
 
-fn Model.cut(edit self, i: Int, taken: Int) {
+fn Model.sign(edit self, i: Int) {
   (group, piece) = (@samples[i].group, @samples[i].piece else never)
-  is_signed_cut = @intact(group).has(piece) and @is_signed_for(piece)
+  (is_last, intact) = (@untouched(group) == [piece], @intact(group))
+  for edit sample in @samples {
+    if is_last and sample.stage is :approved and intact.any(it => sample.piece == it) {
+      sample.stands = true
+    }
+  }
+
+  @samples[i] = Sample { ..@samples[i], stage: :approved, is_signed: true }
+}
+
+fn Model.cut(edit self, i: Int, taken: Int) {
   @samples[i].stage = :cut
-  edit label = @pieces[piece].label
+  edit label = @pieces[@samples[i].piece else never].label
   label.weight -= taken
   if label.condition is :intact { label.condition = :broken }
-  if not is_signed_cut or @has_spare_or_signature(group) { return }
-
-  @given_up.push(group)
-  intact = @intact(group)
-  for edit sample in @samples {
-    if sample.stage is :approved and intact.any(it => sample.piece == it) { sample.stands = true }
-  }
 }
 
 // Rule 3: of the pieces that the chair hasn't agreed to lose, the one chosen last goes to them.
 fn Model.settle(edit self, group: Group) {
-  unagreed = @intact(group).filter(piece => {
-    not (@given_up.has(group) and @approved(piece).any(sample => sample.stands))
-  })
-
-  if not @has_spare_or_signature(group) {
-    latest =
-      unagreed.max_by(piece => @approved(piece).map(sample => sample.chosen_at).min() else never)
-    for edit sample in @samples {
-      if sample.stage is :approved and sample.piece == latest { sample.stage = :with_chair }
-    }
-  }
-
-  if @has_spare_or_signature(group) or @intact(group).is_empty() {
-    @given_up.retain(other => other != group)
+  if not @untouched(group).is_empty() { return }
+  unagreed =
+    @intact(group).filter(piece => not @approved(piece).any(it => it.is_signed or it.stands))
+  latest =
+    unagreed.max_by(piece => @approved(piece).map(it => it.chosen_at).min() else never) else return
+  for edit sample in @samples {
+    if sample.stage is :approved and sample.piece == latest { sample.stage = :with_chair }
+    if sample.group == group { sample.stands = false }
   }
 }
 

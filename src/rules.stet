@@ -1,7 +1,6 @@
 // The rules that every change has to follow, whichever mutation makes it. Each compares the State
 // before a change with the State after it, and state.stet applies them.
 import ./books
-import ./catalog { Kind }
 import ./roles { Role }
 import ./safeguard
 import ./specimens
@@ -90,7 +89,8 @@ pub fn chairs_sign(before: State, after: State, user_id: Str, role: Role) -> Boo
 pub fn last_intact_is_signed_for(before: State, after: State) -> Bool {
   after.requests.all_changes(before.requests, (_, old_request, new_request) => {
     now = new_request else return true
-    was_approved = old_request?.stage == :approved and old_request?.approval == now.approval
+    was_approved = old_request?.stage == :approved
+      and old_request?.approval?.specimen_id == now.approval?.specimen_id
     now.stage != :approved
       or was_approved
       or now.is_signed()
@@ -98,24 +98,17 @@ pub fn last_intact_is_signed_for(before: State, after: State) -> Bool {
   })
 }
 
-// Only a cut may leave every intact example due to be cut with none signed for. From then on, each
-// of them needs an approval that stands, unless an earlier release left it without one.
+// With no spare left, each intact example needs a signature or an approval that stands, unless an
+// earlier release left it with neither. Only a cut may leave none of them signed for.
 pub fn last_intact_stays_signed_for(before: State, after: State) -> Bool {
   after.specimens.all_changes(before.specimens, (id, old_specimen, _) => {
     kind = old_specimen?.kind else return true
-    if not safeguard.is_at_risk(after, kind) { return true }
-    unagreed = unagreed_specimens(after, kind)
-    if not safeguard.is_at_risk(before, kind) {
-      return is_being_cut(before, after, id) and unagreed.is_empty()
-    }
+    is_new_risk = safeguard.is_at_risk(after, kind) and not safeguard.is_at_risk(before, kind)
+    if is_new_risk and not is_being_cut(before, after, id) { return false }
 
-    already = unagreed_specimens(before, kind)
-    unagreed.all(other => already.has(other))
+    already = safeguard.unagreed(before, kind)
+    safeguard.unagreed(after, kind).all(other => already.has(other))
   })
-}
-
-fn unagreed_specimens(db: State, kind: Kind) -> List<Text> {
-  safeguard.due_to_be_cut(db, kind).filter(id => not safeguard.has_standing_approval(db, id))
 }
 
 fn is_being_cut(before: State, after: State, specimen_id: Str) -> Bool {

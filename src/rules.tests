@@ -299,25 +299,28 @@ fn cut(edit db: State, id: Str) {
   })
 }
 
-// Both bones are due to be cut, and the chair has signed for "b".
-fn with_both_promised() -> State {
-  var db = with_request()
-  grant(edit db, "earlier", "a")
-  grant(edit db, "signed", "b", chair_id: "chan")
-  db
+test "with no spare left, each intact example needs a signature or an approval that stands" {
+  rule = "no withdrawal or edit gets round the chair"
+  var before = with_request()
+  grant(edit before, "earlier", "a")
+  force(edit before, :with_chair, "b")
+  expect broken_rule(before, "chan", db => force(edit db, :approved, "b", chair_id: "chan")) == rule
+  expect broken_rule(before, "chan", db => {
+    force(edit db, :approved, "b", chair_id: "chan")
+    ledger.set_stands(edit db, "earlier", true)
+  }) is none
 }
 
-test "after a signed cut, the last intact example needs an approval that stands" {
+test "an approval that stands is needed after the signed cut, and only a cut can take that bone" {
   rule = "no withdrawal or edit gets round the chair"
-  var before = with_both_promised()
-  expect broken_rule(before, "cora", db => cut(edit db, "signed")) == rule
-  expect broken_rule(before, "cora", db => {
-    cut(edit db, "signed")
-    ledger.let_stand(edit db, "earlier")
-  }) is none
+  var before = with_request()
+  grant(edit before, "earlier", "a")
+  grant(edit before, "signed", "b", chair_id: "chan")
+  ledger.set_stands(edit before, "earlier", true)
+  expect broken_rule(before, "cora", db => cut(edit db, "signed")) is none
+  expect broken_rule(before, "cora", db => relabel(edit db, "b", :broken)) == rule
 
   cut(edit before, "signed")
-  ledger.let_stand(edit before, "earlier")
   force(edit before, :approved, "a")
   withdrawn = Request { ..request_by("ann"), amount: 1, stage: :withdrawn }
   expect broken_rule(before, "ann", db => close(edit db, :withdrawn)) is none

@@ -2,132 +2,166 @@
 // break, or the signed request that let it count its specimen as already cut may be withdrawn. The
 // museum would then lose its last intact example with nobody having signed.
 import server/backend { Tx }
+import ../share/terms { Stage }
 import ./books
 import ./catalog { Kind }
 import ./consent
-import ./consent_proofs { came_to_stand, has_same_labels, is_approved_on_intact }
+import ./consent_proofs { has_same_labels, is_reconsidered, is_unsigned_approval }
 import ./ledger
-import ./sampling { Request }
+import ./sampling { Approval, Request }
 import ./state { State }
+
+// What `keep_last_intact` needs to know of a kind before a change.
+pub data Outlook { has_spare: Bool, is_at_risk: Bool }
+
+pub fn outlook(db: State, kind: Kind) -> Outlook {
+  claim if books.promises_add_up(db) {
+    result.has_spare == consent.has_spare(db, kind)
+      and result.is_at_risk == consent.is_at_risk(db, kind)
+  }
+
+  Outlook { has_spare: has_spare(db, kind), is_at_risk: is_at_risk(db, kind) }
+}
+
+fn has_spare(db: State, kind: Kind) -> Bool {
+  claim if books.promises_add_up(db) { result == consent.has_spare(db, kind) }
+
+  proof books.promised_means_approved(db)
+  for _spare in db.specimens.all_with_key(it => it.staying_intact, kind.key()) { return true }
+  false
+}
 
 // Whether approved samples would leave no intact example of this kind, and the chair has signed for
 // none of them.
 pub fn is_at_risk(db: State, kind: Kind) -> Bool {
   claim if books.promises_add_up(db) { result == consent.is_at_risk(db, kind) }
-  claim if result {
+
+  proof books.promised_means_approved(db)
+  if has_spare(db, kind) { return false }
+  doomed = due_to_be_cut(db, kind)
+  not doomed.is_empty() and not doomed.any(id => is_signed_for(db, id))
+}
+
+// The specimens whose cuts would leave this kind no intact example, without the chair's agreement.
+pub fn unagreed(db: State, kind: Kind) -> List<Text> {
+  claim if books.promises_add_up(db) {
     every id: Text {
-      if consent.is_intact(db, kind, id) { not consent.is_signed_for(db, id) }
+      result.has(id) == (consent.is_intact(db, kind, id) and consent.is_lost(db, id))
     }
   }
 
   proof books.promised_means_approved(db)
-  for _spare in db.specimens.all_with_key(it => it.staying_intact, kind.key()) { return false }
-  doomed = due_to_be_cut(db, kind)
-  not doomed.is_empty()
-    and not doomed.any(id => approved_from(db, id).any(((_, request)) => request.is_signed()))
+  if has_spare(db, kind) { return [] }
+  due_to_be_cut(db, kind)
+    .filter(id => not is_signed_for(db, id) and not has_standing_approval(db, id))
 }
 
-// Call this after a cut, with what `is_at_risk` gave before it. A cut only puts a kind at risk if
-// the chair signed for that specimen, and so agreed to the approvals that had been made by then.
-pub fn let_approvals_stand(edit db: State, kind: Kind, was_at_risk: Bool) {
+// Call this when the chair signs for the last intact example. They've seen the others counted as
+// cut, so they agree to the approvals that have been made on those, and to no later ones.
+pub fn let_approvals_stand(edit db: State, kind: Kind) { reconsider(edit db, kind, true) }
+
+// If `is_agreed`, a kind's unsigned approvals stand just where the specimen is intact. Otherwise
+// none of them does.
+fn reconsider(edit db: State, kind: Kind, is_agreed: Bool) {
   claim identical(db, State { ..old db, requests: db.requests })
-  claim every id: Text {
-    db.requests.row(id) == (old db).requests.row(id) or came_to_stand(old db, db, kind, id)
-  }
+  claim if books.promises_add_up(old db) { books.promises_add_up(db) }
+  claim is_reconsidered(old db, db, kind, is_agreed)
 
-  claim if books.promises_add_up(old db) {
-    books.promises_add_up(db)
-      and if consent.is_at_risk(old db, kind) and not was_at_risk {
-        consent_proofs.lets_stand(old db, db, kind)
-      } else {
-        identical(db, old db)
-      }
-  }
-
-  if was_at_risk or not is_at_risk(db, kind) { return }
-
-  proof books.promised_means_approved(db)
-  ids = approved_on_intact(db, kind)
-  for done, id in ids {
+  unsigned = unsigned_approvals(db, kind)
+  for done, (id, request) in unsigned {
     invariant if books.promises_add_up(old db) { books.promises_add_up(db) }
     invariant every other: Text {
       db.requests.row(other) == (old db).requests.row(other)
-        or came_to_stand(old db, db, kind, other)
+        or consent_proofs.is_marked(old db, db, kind, is_agreed, other)
     }
 
-    invariant every i in 0..done { came_to_stand(old db, db, kind, ids[i]) }
-
-    ledger.let_stand(edit db, id)
-  }
-}
-
-fn approved_on_intact(db: State, kind: Kind) -> List<Text> {
-  claim every id in result { is_approved_on_intact(db, kind, id) }
-  claim every id: Text {
-    if is_approved_on_intact(db, kind, id) { result.has(id) }
-  }
-
-  due = due_to_be_cut(db, kind)
-  var ids = List<Text>()
-  for done, specimen_id in due {
-    invariant every id in ids { is_approved_on_intact(db, kind, id) }
     invariant every i in 0..done {
-      every id: Text {
-        if books.is_approved_from(db, id, due[i]) { ids.has(id) }
-      }
+      consent_proofs.is_marked(old db, db, kind, is_agreed, unsigned[i].0)
     }
 
-    ids += approved_from(db, specimen_id).map(((id, _)) => id)
+    is_intact = db.specimens.get(request.specimen_id())?.condition == :intact
+    ledger.set_stands(edit db, id, is_agreed and is_intact)
   }
-
-  ids
 }
 
-// Call this after a withdrawal or an edit, with what `is_at_risk` gave before it. That's only true
-// between a signed cut and the next spare or signature, which is how long approvals stand.
-pub fn keep_last_intact(edit db: State, edit tx: Tx, kind: Kind, was_at_risk: Bool) {
+fn unsigned_approvals(db: State, kind: Kind) -> List<(Text, Request)> {
+  claim every (id, request) in result {
+    db.requests.row(id) == request and is_unsigned_approval(db, kind, id)
+  }
+
+  claim every id: Text {
+    if is_unsigned_approval(db, kind, id) {
+      any (found, _) in result { found == id }
+    }
+  }
+
+  approved = db.requests.all_with_key(it => it.stage, Stage.approved.name).to_list()
+  approved.filter(((_, request)) => request.kind == kind and not request.is_signed())
+}
+
+// Call this after a withdrawal or an edit, with the kind's outlook from before it.
+pub fn keep_last_intact(edit db: State, edit tx: Tx, kind: Kind, was: Outlook) {
   claim if books.are_right(old db) { books.are_right(db) }
   claim if books.are_right(old db) {
-    every other: Kind {
-      if consent.is_at_risk(db, other) { consent.is_at_risk(old db, other) }
-    }
-  }
-
-  claim if books.are_right(old db) { consent.none_is_newly_lost(old db, db) }
-  claim if books.are_right(old db) and consent.is_at_risk(db, kind) {
-    was_at_risk and every id: Text {
-      if consent.is_intact(db, kind, id) { consent.has_standing_approval(db, id) }
-    }
+    consent_proofs.is_safeguarded(old db, db, kind, was.has_spare, was.is_at_risk)
   }
 
   claim every id: Text {
     db.requests.row(id)?.approval == (old db).requests.row(id)?.approval
+      or ((old db).requests.row(id)?.approval is some(approval)
+        and approval.chair_id is none
+        and db.requests.row(id)?.approval == Approval { ..approval, stands: false })
   }
 
-  claim has_same_labels(old db, db)
+  claim every id: Text {
+    if (old db).requests.row(id)?.stage == :approved {
+      db.requests.row(id)?.stage == :approved or db.requests.row(id)?.stage == :with_chair
+    } else {
+      db.requests.row(id) == (old db).requests.row(id)
+    }
+  }
 
   // Sending every approval back would keep the rule too.
-  claim if books.are_right(old db) and not consent.is_at_risk(old db, kind) {
+  spec is_all_agreed = not (was.has_spare or consent.is_at_risk(old db, kind)) and every id: Text {
+    not (consent.is_intact(old db, kind, id) and consent.is_lost(old db, id))
+  }
+
+  claim if books.are_right(old db) and (consent.has_spare(old db, kind) or is_all_agreed) {
     identical(db, old db)
   }
 
-  proof books.promised_means_approved(db)
-  if not is_at_risk(db, kind) { return }
+  if has_spare(db, kind) { return }
+
+  // The chair agreed to the collection as it was, and it has since lost its spare or its signature.
+  if was.has_spare or (is_at_risk(db, kind) and not was.is_at_risk) {
+    reconsider(edit db, kind, false)
+    proof if books.are_right(old db) {
+      consent_proofs.effect_of_reconsidering(old db, db, kind, false)
+    }
+  }
+
+  prove if books.are_right(old db) {
+    books.are_right(db) and consent_proofs.only_takes_back(old db, db, kind)
+  }
+
+  prove if books.are_right(old db) and was.has_spare { consent_proofs.none_stands(db, kind) }
+  spec lapsed = db
 
   // The specimen that was chosen last is the one that would have needed the signature.
-  unagreed =
-    due_to_be_cut(db, kind).filter(id => not (was_at_risk and has_standing_approval(db, id)))
-  specimen_id = unagreed.max_by(id => first_approval(db, id)) else return
+  specimen_id = unagreed(db, kind).max_by(id => first_approval(db, id)) else return
   send_to_chair(edit db, edit tx, specimen_id)
-  prove consent.is_intact(db, kind, specimen_id) and not books.has_approval(db, specimen_id)
+  proof if books.are_right(old db) {
+    consent_proofs.effect_of_sending_back(lapsed, db, kind, specimen_id)
+  }
 }
 
 fn send_to_chair(edit db: State, edit tx: Tx, specimen_id: Str) {
   claim if books.are_right(old db) { books.are_right(db) }
   claim every id: Text {
-    every from: Text {
-      books.is_approved_from(db, id, from)
-        == (from != specimen_id and books.is_approved_from(old db, id, from))
+    if books.is_approved_from(old db, id, specimen_id) {
+      db.requests.row(id)?.stage == :with_chair
+    } else {
+      db.requests.row(id) == (old db).requests.row(id)
     }
   }
 
@@ -160,13 +194,20 @@ fn send_to_chair(edit db: State, edit tx: Tx, specimen_id: Str) {
   }
 }
 
-pub fn has_standing_approval(db: State, specimen_id: Str) -> Bool {
-  claim result == consent.has_standing_approval(db, specimen_id)
+fn is_signed_for(db: State, specimen_id: Str) -> Bool {
+  claim result == consent.is_signed_for(db, specimen_id)
 
-  approved_from(db, specimen_id).any(((_, request)) => request.approval?.stands == true)
+  approved_from(db, specimen_id).any(((_, request)) => request.is_signed())
 }
 
-pub fn due_to_be_cut(db: State, kind: Kind) -> List<Text> {
+fn has_standing_approval(db: State, specimen_id: Str) -> Bool {
+  claim result == consent.has_standing_approval(db, specimen_id)
+
+  approved_from(db, specimen_id)
+    .any(((_, request)) => request.approval?.stands == true and not request.is_signed())
+}
+
+fn due_to_be_cut(db: State, kind: Kind) -> List<Text> {
   claim every id: Text {
     result.has(id) == (consent.is_intact(db, kind, id) and books.promised(db, id) > 0)
   }

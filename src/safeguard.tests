@@ -107,6 +107,36 @@ test "an old signature doesn't excuse a bone that turns out to be intact" {
   })
 }
 
+test "a signature covers the approvals that came before it, until there has been a spare again" {
+  play(() => {
+    museum = open_museum()
+    (left, right) = (museum.add("Left", :intact), museum.add("Right", :intact))
+    earlier = museum.grant(1, left)
+    _ = museum.request_at(each(:approved, :cut), right)
+    museum.correct(left, it => { it.shelf = "Lab" })
+    spare = museum.add("Spare", :intact)
+    expect museum.stage(earlier) is :approved
+
+    museum.correct(spare, it => { it.condition = :broken })
+    expect museum.stage(earlier) is :with_chair
+  })
+}
+
+test "an approval doesn't go on standing by a signature that was withdrawn" {
+  play(() => {
+    museum = open_museum()
+    old_bone = museum.add("Old", :intact)
+    (first, leaning) = (museum.request_at(:approved, old_bone), museum.grant(1, old_bone))
+    gift = museum.add("Gift", :intact)
+    museum.take_step(museum.ann, :withdraw, museum.request_at(:approved, gift), gift)
+    museum.correct(gift, it => { it.condition = :broken })
+    expect museum.stage(leaning) is :approved
+
+    museum.take_step(museum.ann, :withdraw, first, old_bone)
+    expect museum.stage(leaning) is :with_chair
+  })
+}
+
 // ## After a signed cut
 
 test "a request that came after the signed cut goes to the chair once it has none to lean on" {

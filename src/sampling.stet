@@ -12,7 +12,7 @@ pub type Message = Text
     "Write something, in up to 4,000 characters."
 
 // A curator's choice of specimen. `chair_id` is none unless the chair has signed for it. `stands`
-// is set if the chair's signature for another specimen covered this choice when that one was cut.
+// is set if this choice had already been made when the chair signed for the last intact example.
 pub data Approval {
   specimen_id: Text,
   curator_id: Text,

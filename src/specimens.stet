@@ -93,10 +93,15 @@ export mutation update(edit db: State, edit tx: Tx, id: Text, change: Edit<Detai
     fail calls.invalid("A sample has been cut from it, so it can't be intact.", field: "condition")
   }
 
-  was_at_risk = safeguard.is_at_risk(db, saved.kind)
+  outlook = safeguard.outlook(db, saved.kind)
   db.specimens.put(id, edited)
   prove consent_proofs.is_kept_apart_from(old db, db, saved.kind)
-  safeguard.keep_last_intact(edit db, edit tx, saved.kind, was_at_risk)
+  spec changed = db
+  safeguard.keep_last_intact(edit db, edit tx, saved.kind, outlook)
+  proof if books.are_right(old db) {
+    consent_proofs.safeguard_keeps_consent(old db, changed, db, saved.kind)
+  }
+
   log(edit db, edit tx, id, describe_edit(db, saved, edited))
   Details(edited)
 }
@@ -114,10 +119,15 @@ export mutation remove(edit db: State, edit tx: Tx, seen: Seen<Card>) {
     fail calls.invalid("It has been chosen for a sample, so its record has to stay.")
   }
 
-  was_at_risk = safeguard.is_at_risk(db, saved.kind)
+  outlook = safeguard.outlook(db, saved.kind)
   db.specimens.remove(id)
   prove consent_proofs.is_kept_apart_from(old db, db, saved.kind)
-  safeguard.keep_last_intact(edit db, edit tx, saved.kind, was_at_risk)
+  spec changed = db
+  safeguard.keep_last_intact(edit db, edit tx, saved.kind, outlook)
+  proof if books.are_right(old db) {
+    consent_proofs.safeguard_keeps_consent(old db, changed, db, saved.kind)
+  }
+
   log(edit db, edit tx, id, "Removed from the catalog")
 }
 
