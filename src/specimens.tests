@@ -33,6 +33,18 @@ test "a specimen needs a number of its own, a known species and a reserve within
   })
 }
 
+test "a number or a name that's pasted with a no-break space is the same one" {
+  play(() => {
+    museum = open_museum()
+    bone = museum.add("AV 1866", :intact)
+    expect museum.add("AV\u{a0}1866", :intact) fails e and e.field == "number"
+    expect museum.card(bone).standing is :last_intact
+
+    pasted = species.Names { scientific: "Raphus\u{a0}cucullatus", common: "" }
+    expect museum.cora.send(Server.species.add(pasted)) fails e and e.field == "scientific"
+  })
+}
+
 test "a correction is logged, and only staff see the log and the shelf" {
   play(() => {
     museum = open_museum()
