@@ -18,9 +18,15 @@ pub type Note = Text where it.char_count() <= 2_000, "Keep this to 2,000 charact
 
 pub data Species { scientific_name: ScientificName, common_name: ShortText }
 
-// Names that differ only in case or spacing have the same key.
+// Names that differ only in case or spacing have the same key. Pasted text can have other kinds of
+// space, and characters that can't be seen at all.
 pub fn name_key(name: Str) -> Text {
-  unicode.name_key(name).split(' ').list().filter(word => not word.is_empty()).join(" ")
+  var visible = ""
+  for c in name.chars {
+    if not unicode.is_default_ignorable(c) { visible.push_char(c) }
+  }
+
+  unicode.words(unicode.name_key(visible)).join(" ")
 }
 
 expect name_key(" Raphus  Cucullatus ") == name_key("raphus cucullatus")
