@@ -30,6 +30,28 @@ test "pasted rows are listed under the species that they name, whether it's know
   })
 }
 
+const copied_headings = "Number\tSpecies\tPart\tCondition\tWeight\tReserve\tShelf\tNote"
+
+fn copied_row(number: Str, note: Str) -> Text {
+  "{number}\tAlca torda\tbone\tintact\t2\t1\tVault\t{note}"
+}
+
+test "ditto marks in copied rows don't swallow the row between them" {
+  play(() => {
+    sheet = [copy copied_headings, copied_row("B1", `"`), copied_row("B2", `"`)].join("\n")
+    expect open_museum().cora.send(Server.importing.add_all(sheet)) fails e
+      and e.message.starts_with("Line 2: a quote mark")
+  })
+}
+
+test "copied rows may have a length in inches, or start with a blank line" {
+  play(() => {
+    (start, note) = each(("", `Femur, 5" long`), ("\n", "Femur"))
+    sheet = "{start}{copied_headings}\n{copied_row("B1", note)}"
+    expect open_museum().cora.send(Server.importing.add_all(sheet)) == 1
+  })
+}
+
 test "one bad row is named, and stops the whole import" {
   play(() => {
     museum = open_museum()
