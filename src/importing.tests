@@ -52,6 +52,29 @@ test "copied rows may have a length in inches, or start with a blank line" {
   })
 }
 
+// A spreadsheet only puts quotes round a cell that it copies if that has a line break.
+fn copied_cell(text: Str) -> Text {
+  if text.has('\n') { "\"{text.replace(`"`, `""`)}\"" } else { text }
+}
+
+test "each copied row is read as a row of its own, whatever its note, or else none is" {
+  notes = ["", "Femur, left", `5" long`, `"Martha" the last`, "Two\nlines, 5\"", `"`, `"Open`]
+  for first in notes {
+    for second in notes {
+      for third in notes {
+        written = [first, second, third]
+        lines = written.map(note => copied_row("B", copied_cell(note)))
+        rows = read_rows("{copied_headings}\n{lines.join("\n")}") catch _ {
+          expect written.has(`"`) or written.has(`"Open`)
+          continue
+        }
+
+        expect rows.map(((_, row)) => row.note[..]) == written
+      }
+    }
+  }
+}
+
 test "one bad row is named, and stops the whole import" {
   play(() => {
     museum = open_museum()
