@@ -49,5 +49,5 @@ An admin counts as a curator in these rules.
 - If less is cut than was approved, the rest is free again.
 - A specimen that's chosen for a request, or has been cut, can't be removed. Its species and part can't change while it's chosen for an open request.
 - Catalog numbers and scientific names are unique, ignoring case, extra spaces, the kind of space and characters that can't be seen. A release won't start on saved rows that break this, and its log names them, so that they can be renamed in the release that saved them. A species can be renamed but not removed.
-- An import takes up to 1,000 rows, and one bad row stops it all. The sample collection only loads into an empty catalog.
+- An import takes up to 1,000 rows, and one bad row stops it all. So does a quote mark, such as a ditto, that would join two copied rows into one. The sample collection only loads into an empty catalog.
 - Each step is mailed to the researcher and to whoever decides next. A researcher's message is mailed to the staff whose turn it is, and staff's to the researcher. A mail has only the request's number, its stage and a link.

@@ -31,6 +31,9 @@ data Row {
 
 Row is csv.Csv { common_name as "common name" }
 
+// Two ditto marks would read as the quotes round one cell, with the rows between them inside it.
+data RunOn { line: Int }
+
 // Returns how many were listed. If any row is refused, none are.
 export mutation add_all(edit db: State, edit tx: Tx, sheet: Text) -> Int {
   claim if succeeds and books.are_right(old db) { consent.is_kept(old db, db) }
@@ -39,6 +42,7 @@ export mutation add_all(edit db: State, edit tx: Tx, sheet: Text) -> Int {
   rows = read_rows(sheet) catch problem {
     reason: Text = match problem {
       csv.ParseError(it) => "Line {it.line}: {it.kind.message()}"
+      RunOn(it) => "Line {it.line}: a quote mark runs on into the next row"
       csv.RecordError(it) => "Line {it.line}, under “{it.column}”: {it.message}"
     }
 
@@ -64,14 +68,22 @@ export mutation add_all(edit db: State, edit tx: Tx, sheet: Text) -> Int {
   rows.size
 }
 
-// Returns each row with its line number. A spreadsheet puts tabs between the cells that it copies.
+// Returns each row with its line number. A spreadsheet puts tabs between the cells that it copies,
+// and leaves their quote marks as they were typed.
 fn read_rows(sheet: Str) -> List<(Int, Row)> {
-  separator: csv.Separator = if sheet.cut('\n').0.has('\t') { '\t' } else { ',' }
-  var reader = csv.named_reader(sheet, separator, max_cells: max_columns), rows = List<(Int, Row)>()
+  is_copied = sheet.trim().cut('\n').0.has('\t')
+  separator: csv.Separator = if is_copied { '\t' } else { ',' }
+  leniency = csv.Leniency { quotes: if is_copied { :allow_stray } else { :strict } }
+  text = csv.repair(sheet, separator, leniency)
+  var reader = csv.named_reader(text, separator, max_cells: max_columns), rows = List<(Int, Row)>()
   reader.rename_columns(name => name.trim().lower_ascii())
   options = csv.RecordOptions { allow_missing: ["common name", "shelf", "note"], trim_cells: true }
   while rows.size <= max_rows and reader.next() {
     if reader.row.all(cell => cell.is_blank()) { continue }
+    if is_copied and reader.row.any(cell => cell.has('\n') and cell.has('\t')) {
+      fail RunOn { line: reader.line }
+    }
+
     rows.push((reader.line, reader.decode<Row>(records: options)))
   }
 
