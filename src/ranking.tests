@@ -68,6 +68,18 @@ test "an amount that isn't a weight ranks the specimens for none" with test_tabs
   })
 }
 
+test "before there's an amount, a specimen with nothing to spare isn't offered" with test_tabs {
+  play(() => {
+    museum = open_museum()
+    _ = (museum.add("Whole", :intact), museum.add("Spent", :fragments, reserve: 10))
+    _ = museum.add("Sacred", :broken, reserve: 10, part: :feather)
+    _ = museum.add("Molar", :broken, part: :tooth)
+    tab = museum.ann.open_tab("/ask?species_id={museum.dodo}")
+    expect tab.texts(css(".able a")) == ["Whole"] and tab.texts(css(".too-small a")) == ["Spent"]
+    expect tab.texts(css(".substitutes small")) == ["Molar · Broken · 4 g to spare"]
+  })
+}
+
 test "a gauge divides what's above the reserve, and a specimen's own is to scale" with test_tabs {
   play(() => {
     museum = open_museum()
