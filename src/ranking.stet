@@ -32,6 +32,10 @@ pub fn for_kind(db: State, kind: Kind, amount: Grams) -> Ranking {
     }
   }
 
+  // Whatever the amount, nobody is pointed to a specimen that may not be cut at all.
+  claim every card in result.able { card.spare > 0 }
+  claim every card in result.substitutes { card.spare > 0 }
+
   // There are substitutes exactly when they're needed, and they're the best that there are.
   claim if any card in result.able { card.standing is :fragments | :broken } {
     result.substitutes.is_empty()
