@@ -1,7 +1,7 @@
 // Which specimens could give a sample, from the one that the museum can best spare to the one that
 // it can least.
 import server/backend { User }
-import ../share/grams { Grams, Weight }
+import ../share/grams { Amount, Grams, Weight }
 import ../share/terms { Part, Standing }
 import ./cards { Card }
 import ./catalog { genus_key, Kind }
@@ -14,11 +14,12 @@ pub data Ranking { able: List<Card> = [], too_small: List<Card> = [], substitute
 
 const max_substitutes = 4
 
+// Until there's an amount, a specimen has to be able to spare the least that can be asked for.
 export query rank(_: User, db: State, species_id: Text, part: Part, amount: Weight) -> Ranking {
-  for_kind(db, Kind { species_id, part }, amount)
+  for_kind(db, Kind { species_id, part }, Amount.of(amount) else 0.001)
 }
 
-pub fn for_kind(db: State, kind: Kind, amount: Grams) -> Ranking {
+pub fn for_kind(db: State, kind: Kind, amount: Amount) -> Ranking {
   claim is_in_order(result.able)
   claim every card in result.able {
     card.is_true(db) and card.kind() == kind and card.spare >= amount
