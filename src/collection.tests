@@ -2,6 +2,7 @@ import test_tabs { css }
 import server/scenarios
 import ./helpers { open_museum }
 import ./main { play }
+import ./importing
 import ./sample_collection
 import ./species
 
@@ -27,6 +28,33 @@ test "the collection shows each specimen's figures, and can be sorted, searched 
     expect tab.texts(css("tbody a")) == ["F1"]
     tab.visit("/specimens?filter=part:bone&sort=-weight")
     expect tab.texts(css("tbody a")) == ["B10", "B9"]
+  })
+}
+
+test "a search ignores case and accents, in what's typed and in what's listed" {
+  play(() => {
+    museum = open_museum()
+    _ = (
+      museum.add("RÉUNION-1", :intact),
+      museum.add("Reunion-2", :intact),
+      museum.add("B3", :intact),
+    )
+    query = Query { search: each("reunion", "Réunion DODO") }
+    expect museum.ann.send(Server.collection.list(query)).total == 2
+  })
+}
+
+test "the longest search that can be sent is quick, even in a large collection" {
+  play(() => {
+    museum = open_museum()
+    for batch in 0..10 {
+      rows = List.filled_by(1_000, i => "B{batch}-{i},Alca torda,bone,intact,2,1")
+      sheet = "Number,Species,Part,Condition,Weight,Reserve\n{rows.join("\n")}"
+      _ = museum.cora.send(Server.importing.add_all(sheet))
+    }
+
+    query = Query { search: "я".repeat(950_000) }
+    expect museum.ann.send(Server.collection.list(query)).total == 0
   })
 }
 
