@@ -12,7 +12,7 @@ export query list(_: User, db: State, query: Query) -> ServerPage<Card> {
   var found = db.specimens.all().map(row => Card(db, row.key(), row.value()))
   found.retain(card => parts.is_empty() or parts.has(card.part.name))
   found.retain(card => standings.is_empty() or standings.has(card.standing.name))
-  found.retain(card => words.all(word => text_search.contains(searched_text(card), word)))
+  if not words.is_empty() { found.retain(card => has_all(card, words)) }
 
   order = query.order("species.scientific")
   sort(edit found, order.field)
@@ -20,8 +20,11 @@ export query list(_: User, db: State, query: Query) -> ServerPage<Card> {
   query.page_of(found)
 }
 
-fn searched_text(card: Card) -> Text {
-  "{card.number} {card.species.scientific} {card.species.common} {card.part.name} {card.note}"
+// The words are already folded, and may be too long to fold again for each specimen.
+fn has_all(card: Card, words: [Text]) -> Bool {
+  Card { number, species, part, note, .. } = card
+  text = text_search.fold("{number} {species.scientific} {species.common} {part.name} {note}")
+  words.all(word => word.size <= text.size and text.contains(word))
 }
 
 // Sorts are stable, so ties stay in the order of their numbers.
