@@ -1,0 +1,1 @@
+// How much one researcher may add to the desk.

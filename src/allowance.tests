@@ -1,0 +1,74 @@
+// These call the mutations directly, since a scene of a thousand calls is slow.
+import calls { Edit, Seen }
+import random
+import server/backend { Tx }
+import server/saved_state
+import ./asking { Plan }
+import ./catalog { Kind, Species, Specimen }
+import ./closing
+import ./helpers { plan_for }
+import ./requests { Version }
+import ./roles { Role }
+import ./state { State }
+
+type Move = ask | amend | post | withdraw
+
+// Every move but an ask is on the newest request.
+data Desk { db: State = State {}, id: Text = "", now: Moment = Moment.epoch() }
+
+fn open_desk() -> Desk {
+  var desk = Desk {}
+  desk.db.species.put("dodo", Species { scientific_name: "Raphus cucullatus", common_name: "" })
+  desk.db.specimens.put("bone", Specimen {
+    number: "B1",
+    kind: Kind { species_id: "dodo", part: :bone },
+    condition: :broken,
+    weight: 10,
+    reserve: 6,
+  })
+
+  desk
+}
+
+// Returns the refusal, if there is one. Cora is a curator, and anyone else is a researcher.
+fn Desk.make(edit self, user_id: Str, move: Move) -> Text? {
+  @now += 1s
+  role: Role = if user_id == "cora" { :curator } else { :researcher }
+  var db = copy @db, tx = saved_state.fake_tx(user_id, @now, role.rank())
+  @id = apply(edit db, edit tx, @id, move) catch calls.CallError(refusal) { return refusal.message }
+  saved_state.run_rules(@db, db, edit tx)
+  expect tx.broken_rule is none
+  @db = db
+  none
+}
+
+fn apply(edit db: State, edit tx: Tx, id: Str, move: Move) -> Text {
+  if move is :ask {
+    return asking.ask(edit db, edit tx, "dodo", :bone, none, plan_for(1))
+  }
+
+  request = db.requests.get(id) else never
+  if move is :amend {
+    change = Edit.of(plan_for(request.amount), plan_for(3 - request.amount))
+    _ = asking.amend(edit db, edit tx, id, change)
+  } else if move is :post {
+    requests.post_message(edit db, edit tx, id, "Any news?")
+  } else {
+    closing.withdraw(edit db, edit tx, Seen.of(Version { id, revision: request.revision }))
+  }
+
+  id
+}
+
+test "a researcher can't make a request's history too long for staff to open" {
+  var desk = open_desk()
+  expect desk.make("ann", :ask) is none
+  for _ in 1..1_000 {
+    desk.now += 1h
+    expect desk.make("ann", :post) is none
+  }
+
+  expect desk.make("ann", each(:post, :amend)) is some(reason)
+    and reason.contains("history is full")
+  expect desk.make("cora", :post) is none and desk.make("ann", :withdraw) is none
+}
