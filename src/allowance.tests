@@ -72,3 +72,27 @@ test "a researcher can't make a request's history too long for staff to open" {
     and reason.contains("history is full")
   expect desk.make("cora", :post) is none and desk.make("ann", :withdraw) is none
 }
+
+test "whatever a researcher sends, they can write 500 lines a day, and can always withdraw" {
+  var desk = open_desk(), dice = random.new(each(1, 2, 3)), written = 0
+  for _ in 0..800 {
+    is_open = desk.db.requests.get(desk.id)?.stage == :submitted
+    move = if is_open { Move.all[dice.below(4)] } else { Move.ask }
+    refusal = desk.make("ann", move)
+    expect (refusal is none) == (move is :withdraw or written < 500)
+    if refusal is none and move != :withdraw { written += 1 }
+  }
+
+  expect written == 500 and desk.make("bo", :ask) is none
+  desk.now += 24h
+  expect desk.make("ann", :ask) is none
+}
+
+test "the largest fair day, of two 96-well plates with a message on each sample, isn't refused" {
+  var desk = open_desk()
+  for _ in 0..2 * 96 {
+    expect desk.make("ann", :ask) is none and desk.make("ann", :post) is none
+  }
+
+  for _ in 0..501 { expect desk.make("cora", :post) is none }
+}
