@@ -46,6 +46,7 @@ An admin counts as a curator in these rules.
 - Declining is final. Sending back takes away the approval and any signature. Both need a reason. While a request is with the chair, only the chair can decline it.
 - In rule 3, a specimen was chosen when the oldest of its present approvals was made. If two tie, only one goes back to the chair.
 - If the chair signed under a release that didn't note which approvals stand, the next withdrawal or edit in that species and part asks them again.
+- A researcher may send 500 requests, amendments and messages a day (UTC), and can't add to a request whose history has 1,000 lines. They can always withdraw. Staff have no such limits.
 - If less is cut than was approved, the rest is free again.
 - A specimen that's chosen for a request, or has been cut, can't be removed. Its species and part can't change while it's chosen for an open request.
 - Catalog numbers and scientific names are unique, ignoring case, extra spaces, the kind of space and characters that can't be seen. A release won't start on saved rows that break this, and its log names them, so that they can be renamed in the release that saved them. A species can be renamed but not removed.

@@ -5,6 +5,7 @@ import server/private_rows { Private }
 import ../share/grams { Amount }
 import ../share/terms { Part }
 import ./access
+import ./allowance
 import ./catalog { Kind }
 import ./ledger
 import ./ranking
@@ -34,6 +35,7 @@ export mutation ask(
   }
 
   id = tx.new_id()
+  allowance.spend(edit db, tx, id)
   db.requests.insert(id, Request {
     number: db.requests.size() + 1,
     researcher_id: tx.user_id,
@@ -56,6 +58,7 @@ export mutation amend(edit db: State, edit tx: Tx, id: Text, change: Edit<Plan>)
   if plan == saved { return plan }
   if plan.amount > saved.amount { check_can_spare(db, request.kind, plan.amount) }
 
+  allowance.spend(edit db, tx, id)
   ledger.save(edit db, id, Request { ..request, amount: plan.amount })
   save_proposal(edit db, tx, id, plan)
   ledger.record(edit db, edit tx, id, describe_amendment(saved, plan))

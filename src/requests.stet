@@ -5,6 +5,7 @@ import ../share/grams { Grams }
 import ../share/terms { Part, reference, Stage }
 import ./access { Step, Viewer }
 import ./account
+import ./allowance
 import ./asking { Plan }
 import ./cards { Card }
 import ./ledger
@@ -92,6 +93,7 @@ export query one(user: User, db: State, id: Text) -> Dossier {
 // stops a decision.
 export mutation post_message(edit db: State, edit tx: Tx, id: Text, message: Message) {
   _ = access.request(db, access.writer(tx), id)
+  allowance.spend(edit db, tx, id)
   ledger.record(edit db, edit tx, id, "", message: message)
 }
 

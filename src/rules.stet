@@ -1,5 +1,6 @@
 // The rules that every change has to follow, whichever mutation makes it. Each compares the State
 // before a change with the State after it, and state.stet applies them.
+import ./allowance { lines_written, max_daily_lines, max_history_lines }
 import ./books
 import ./roles { Role }
 import ./safeguard
@@ -9,6 +10,27 @@ import ./state { State }
 
 pub fn names_are_own(before: State, after: State, user_id: Str, role: Role) -> Bool {
   role.has(:manage_people) or after.names.all_changes(before.names, (id, _, _) => id == user_id)
+}
+
+pub fn writing_is_counted(
+  before: State,
+  after: State,
+  user_id: Str,
+  role: Role,
+  now: Moment,
+) -> Bool {
+  added = after.events.size() - before.events.size()
+  is_withdrawal =
+    not after.requests.all_changes(before.requests, (_, _, request) => request?.stage != :withdrawn)
+  if added <= 0 or is_withdrawal or role.has(:oversee) { return true }
+
+  lines_written(before, user_id, now) + added
+      <= lines_written(after, user_id, now)
+      <= max_daily_lines
+    and after.events.all_changes(
+      before.events,
+      (key, _, _) => after.events.count_under(key.0) <= max_history_lines,
+    )
 }
 
 // Others can only change how much of a specimen is promised, by what they do to a request.

@@ -1,9 +1,11 @@
 // These tests break each rule on purpose. The mutations never do, so nothing else would notice if a
 // rule were weakened or removed.
+import time
 import server/private_rows { Private }
 import server/saved_state
 import ../share/grams { Weight }
 import ../share/terms { Condition, Stage }
+import ./allowance { Tally }
 import ./catalog { Kind, LogEntry, Species, Specimen }
 import ./sampling { Approval, Event, Proposal, Request }
 import ./ledger
@@ -125,6 +127,24 @@ test "a request's history is never rewritten" {
   before.events.put(("r", "1"), Private("ann", event))
   expect broken_rule(before, "ann", db => db.events.remove(("r", "1")))
     == "history is never rewritten"
+}
+
+// Adds a line to request "r", and says that Ann has written `lines` today.
+fn write_line(edit db: State, lines: Int) {
+  event = Event { at: Moment.epoch(), author_id: "ann", summary: "", message: "Any news?" }
+  db.events.put(("r", "{db.events.size()}"), Private("ann", event))
+  db.tallies.put("ann", Tally { day: time.date(Moment.epoch()), lines })
+}
+
+test "what a researcher writes comes out of their allowance" {
+  rule = "what a researcher writes comes out of their allowance"
+  var before = with_request()
+  expect broken_rule(before, "ann", db => write_line(edit db, 1)) is none
+  expect broken_rule(before, "ann", db => write_line(edit db, 0)) == rule
+  expect broken_rule(before, "ann", db => write_line(edit db, 501)) == rule
+
+  for _ in 0..1_000 { write_line(edit before, 0) }
+  expect broken_rule(before, "ann", db => write_line(edit db, 1)) == rule
 }
 
 // Moves request "r" on without any of the mutations' checks.

@@ -4,6 +4,7 @@ import server/members
 import server/private_rows { Private }
 import server/saved_state
 import server/store
+import ./allowance { Tally }
 import ./books
 import ./catalog { LogEntry, Species, SpeciesIndexes, Specimen, SpecimenIndexes }
 import ./consent
@@ -21,6 +22,7 @@ pub type State {
   pub specimens: store.Table<Text, Specimen, store.InMemory, SpecimenIndexes> = store.Table(),
   pub specimen_log: store.Table<(Text, Text), LogEntry> = store.Table(),  // by specimen, then entry
   pub requests: store.Table<Text, Request, store.InMemory, RequestIndexes> = store.Table(),
+  pub tallies: store.Table<Text, Tally> = store.Table(),  // by researcher
 
   // These belong to the request's researcher, and only access.stet can look inside them.
   pub proposals: store.Table<Text, Private<Proposal>> = store.Table(),    // by request
@@ -55,6 +57,7 @@ pub State is saved_state.Stored {
       specimens: _,
       specimen_log: _,
       requests: _,
+      tallies: _,
       proposals: _,
       events: _,
     } = after
@@ -64,6 +67,11 @@ pub State is saved_state.Stored {
     tx.guard_rule(
       "only an admin sets someone else's name",
       rules.names_are_own(before, after, user_id, role),
+    )
+
+    tx.guard_rule(
+      "what a researcher writes comes out of their allowance",
+      rules.writing_is_counted(before, after, user_id, role, tx.now),
     )
 
     kept_catalog = tx.keeps_rule(
