@@ -80,3 +80,26 @@ test "a researcher prefers an intact bone, is told of a broken one, asks and ame
     expect tab.texts(css(".outcome"))[0] == "9.97 g would remain, against a reserve of 6 g."
   })
 }
+
+test "a proposal is still in its form after a look at a specimen, or a reload" with test_tabs {
+  play(() => {
+    museum = open_museum()
+    _ = museum.add("Snapped", :broken)
+    tab = museum.ann.open_tab("/ask")
+    tab.type(css("input[role=combobox]"), "dodo")
+    tab.click("Dodo (Raphus cucullatus)")
+    tab.type("Amount in grams", "1")
+    tab.type("Project title", "What dodos ate")
+    tab.type("Purpose and method", "Stable isotopes.")
+    if each(true, false) {
+      tab.click("Snapped")
+      tab.back()
+    } else {
+      tab.reload()
+    }
+
+    expect tab.value("Purpose and method") == "Stable isotopes."
+    tab.click("Send to the curator")
+    expect tab.texts(css(".wanted")) == ["1 g of bone from Dodo Raphus cucullatus"]
+  })
+}
