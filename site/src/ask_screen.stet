@@ -29,8 +29,10 @@ view AskScreen(
       <p>"Say what you need, and see which specimens the museum could best spare it from."</p>
     </hgroup>
   </header>
+  // The key has the page put the proposal back after a link or a reload, though the ranking changed.
   <form
     class="asking"
+    key={1}
     on.submit={
       // allow(unchecked-edit): this adds a request, and the amount starts from the address.
       id = await Server.asking.ask(@species_id, @part, @preferred?.id, form)
