@@ -83,10 +83,6 @@ pub proof fn choice_keeps_consent(before: State, after: State, id: Text, specime
   claim is_kept(before, after)
 
   effect_of_choice(before, after, id, specimen_id)
-  prove every kind: Kind { has_spare(after, kind) == has_spare(before, kind) }
-  prove every kind: Kind {
-    if is_at_risk(after, kind) { is_at_risk(before, kind) }
-  }
 }
 
 pub proof fn last_signature_keeps_consent(
@@ -119,7 +115,6 @@ pub proof fn last_signature_keeps_consent(
     if is_at_risk(signed, other) { is_at_risk(before, other) }
   }
 
-  prove risk_needs_signed_cut(before, after)
   prove standing_needs_signature(before, after)
   prove none_is_newly_lost(before, after)
 }
@@ -148,8 +143,6 @@ pub proof fn cut_keeps_consent(before: State, after: State, id: Text, request: R
   claim is_kept(before, after)
 
   specimen_id = request.specimen_id()
-  prove is_approved_from(before, id, specimen_id)
-    and before.specimens.row(specimen_id)?.kind == request.kind
   prove every other: Text {
     other == specimen_id or has_approval(after, other) == has_approval(before, other)
   }
@@ -158,18 +151,9 @@ pub proof fn cut_keeps_consent(before: State, after: State, id: Text, request: R
     other == specimen_id or is_signed_for(after, other) == is_signed_for(before, other)
   }
 
-  prove every other: Text {
-    other == specimen_id
-      or has_standing_approval(after, other) == has_standing_approval(before, other)
-  }
-
-  prove every kind: Kind {
-    every other: Text {
-      is_intact(after, kind, other) == (other != specimen_id and is_intact(before, kind, other))
-    }
-  }
-
   prove every kind: Kind { has_spare(after, kind) == has_spare(before, kind) }
+
+  // A cut can only put a kind at risk by taking its last signed example.
   prove every kind: Kind {
     if is_at_risk(after, kind) and not is_at_risk(before, kind) {
       is_intact(before, kind, specimen_id) and is_signed_for(before, specimen_id)
@@ -291,18 +275,7 @@ pub proof fn effect_of_sending_back(before: State, after: State, kind: Kind, spe
     has_approval(after, id) == (id != specimen_id and has_approval(before, id))
   }
 
-  prove every id: Text {
-    id == specimen_id or is_signed_for(after, id) == is_signed_for(before, id)
-  }
-
-  prove every id: Text {
-    id == specimen_id or has_standing_approval(after, id) == has_standing_approval(before, id)
-  }
-
-  prove every other: Kind {
-    every id: Text { is_intact(after, other, id) == is_intact(before, other, id) }
-  }
-
+  // Once nothing is approved from it, the specimen is a spare again.
   prove is_spare(after, kind, specimen_id)
 }
 

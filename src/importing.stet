@@ -57,6 +57,7 @@ export mutation add_all(edit db: State, edit tx: Tx, sheet: Text) -> Int {
   }
 
   for (line, row) in rows {
+    // An import only adds specimens, which can't cost a kind its last intact example.
     invariant consent_proofs.only_lists_specimens(old db, db)
 
     add_row(edit db, edit tx, row) catch calls.CallError(refusal) {

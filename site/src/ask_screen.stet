@@ -29,7 +29,9 @@ view AskScreen(
       <p>"Say what you need, and see which specimens the museum could best spare it from."</p>
     </hgroup>
   </header>
-  // The key has the page put the proposal back after a link or a reload, though the ranking changed.
+
+  // The key has the page put the proposal back after a link or a reload, though the ranking
+  // changed.
   <form
     class="asking"
     key={1}
