@@ -1,29 +1,23 @@
 # Notes
 
 ## Open questions
-The first three are ways to lose a last intact example that the rules permit. They need the owner's answer before a release.
-- **Should the chair also sign for a curator's edit that makes an example no longer the last intact one?** We trust the curator, so one curator can get round the chair, even after being refused. They can relabel it as broken, which its history shows. Or they can list a spare that doesn't exist and remove it after the cut, and no screen shows a removed specimen's history. They can also lower any reserve, even to zero. The alternative is that such edits wait for the chair.
-- **Does a second request on an already approved specimen need the chair?** The brief says that other approved requests count as already cut, so we say no, and the second goes back to the chair if the signed one is withdrawn. But a signature for a milligram lets a curator approve all that's to spare, even a request that the chair sent back, and cut that first. The alternative is a signature for each request, until a signed one has been cut.
-- **Should an admin be able to make a chair?** An admin is a curator too, and can invite another address of their own as chair. The desk only knows that they're two accounts. The alternative is that admins don't approve samples.
-- **Does a signature count if its specimen wasn't the last intact one by then?** A spare can arrive while a request waits. We say that the signature still covers that specimen if the spare then breaks, though the chair wasn't warned. It covers no others.
-- **How long does a signature cover the other intact examples?** The chair agreed to the collection as it was then, so we say until the museum has a spare intact example again. If that spare then breaks or is removed, the chair is asked again. They're also asked if a withdrawal or an edit leaves no intact example that they signed for.
-- **What if a cut is recorded by mistake, or takes too much?** A cut is final, so that specimen can never be marked intact again, and more than was approved can't be recorded. The curator can correct its weight and explain in its note.
-- **Should a curator be mailed when an approval is withdrawn or goes back to the chair?** They aren't, so they have to look at the request just before they cut.
-- **Should a request that waits for the chair hold its material?** It isn't approved yet, so we say no. The reserve is checked again when the chair signs.
-- **Are the limits on a researcher right?** The brief has none, but anyone can join, so we set those below. Someone with many addresses gets them for each, unless joining is by invitation.
-- **Is "bone" fine enough as a part?** A femur and a rib of one species count as examples of the same part, from a fixed list of eight. A finer list would send more requests to the chair.
+- **Is an edit listed if the desk then wins a spare back?** Removing the only spare can send another specimen's approvals back to the chair, which makes that one a spare again. We go by what the edit itself left, so it's listed and the chair is mailed. The alternative is to go by what's left afterward, and list nothing.
+- **Should a raised weight be listed?** It frees as much material as a lowered reserve does, but the ticket names only the reserve. So it shows only in the specimen's history.
+- **Should the chair's refusal follow a specimen that's removed and listed again, or a request that's withdrawn and made again?** The desk takes each for a new one, so it doesn't. The last intact example still needs the chair, and removing or relabeling it is listed.
 
 ## Who may do what
 | | Researcher | Curator | Chair | Admin |
 |-|-|-|-|-|
 | See the collection, ask for a sample, and follow, amend or withdraw their own requests | yes | yes | yes | yes |
-| See everyone's requests, and each specimen's shelf and history | | yes | yes | yes |
+| See everyone's requests, each specimen's shelf and history, and the notable catalog changes | | yes | yes | yes |
 | List and edit species and specimens | | yes | | yes |
 | Approve or decline a request, take back an approval, record a cut | | yes | | yes |
-| Sign for the last intact example, or refuse to | | | yes | |
+| Sign for a choice that has gone to the chair, or refuse to | | | yes | |
 | Invite people, give roles and disable accounts | | | | yes |
 
 Anyone can join, and starts as a researcher. A visitor who hasn't signed in sees nothing.
+
+Curators are trusted with the catalog, so their edits take effect at once. An admin is trusted to appoint the chair, and the desk only knows that the two are different accounts.
 
 ## Rules that must always hold
 1. Approved samples together never take a specimen below its reserve, even when two are approved at once, or a curator edits the specimen afterward.
@@ -36,11 +30,15 @@ Anyone can join, and starts as a researcher. A visitor who hasn't signed in sees
 8. A request that was cut, declined or withdrawn never changes, and no history is ever rewritten.
 9. Only a curator changes the catalog.
 10. Of the specimens that can give an amount, broken ones are ranked before intact ones, and the last intact one comes last.
-11. A researcher never sees another's proposal or messages, or where a specimen is kept.
+11. A researcher never sees another's proposal or messages, where a specimen is kept, or the notable catalog changes and the histories that they lead to.
+12. While every intact example of a species and part is due to be cut, the first cut from each is for a request that the chair signed, or one that stands. The other approved requests on it wait, until it's no longer intact or there's a spare intact example again.
+13. A request that the chair sent back from a specimen is never approved from it without their signature. That holds whatever its condition is by then, however the request has been amended, and whatever was chosen in between.
+14. Each notable edit or removal of a specimen adds one line to the list of notable changes, and no line is ever altered. It's notable if it lowers a reserve, or if it takes an intact example out of a species and part, by relabeling, moving or removing it, and leaves no spare intact example there. A recorded cut isn't.
 
-An admin counts as a curator in these rules.
+An admin counts as a curator in these rules. A spare is an intact example that no approved request will cut.
 
 ## Other rules that people will notice
+- A part is one of a fixed list of eight, so a femur and a rib of one species are examples of the same part.
 - Weights are in grams, to the milligram. A reserve that equals the weight forbids sampling.
 - The ranking goes fragments, broken, due to be cut, intact, last intact. Among equals, the most to spare comes first.
 - Until an amount is typed, specimens are ranked for a milligram, so one with nothing to spare is never offered.
@@ -50,11 +48,20 @@ An admin counts as a curator in these rules.
 - Staff can ask for samples too, but someone else has to decide. A chair's own request for a last intact example needs a second chair.
 - A decision is refused if the request, or how precious the specimen is, has changed since the person saw it.
 - Declining is final. Sending back takes away the approval and any signature. Both need a reason. While a request is with the chair, only the chair can decline it.
+- A request that's with the chair holds no material. The reserve is checked again when they sign.
+- A second request on a specimen that's already due to be cut is approved without the chair, and its material is set aside, even if it has to wait (rule 12).
+- A request that waits is left out of "To cut", and its cut is neither offered nor accepted. Its page tells staff which requests can go first, and tells a researcher only that it waits.
+- Choosing a specimen that the chair sent that request back from goes to the chair, even if they've signed for it since. The page and the history give that as the reason. A curator's sending back doesn't count, nor does one from a release before rule 13.
+- A signature covers its own specimen even if that wasn't the last intact one by then, as when a spare had arrived. It then covers no others.
+- A signature for the last intact example covers the approvals that stand until the museum has a spare again. If that spare then breaks or is removed, the chair is asked again. They're also asked if a withdrawal or an edit leaves no intact example that they signed for.
 - In rule 3, a specimen was chosen when the oldest of its present approvals was made. If two tie, only one goes back to the chair.
-- If the chair signed under a release that didn't note which approvals stand, the next withdrawal or edit in that species and part asks them again.
-- A researcher may send 500 requests, amendments and messages a day (UTC), and can't add to a request whose history has 1,000 lines. They can always withdraw. Staff have no such limits.
-- If less is cut than was approved, the rest is free again.
+- If the chair signed under a release that didn't note which approvals stand, the next withdrawal or edit in that species and part asks them again. Until then those approvals wait, with none that can go first.
+- A researcher may send 500 requests, amendments and messages a day (UTC), and can't add to a request whose history has 1,000 lines. They can always withdraw. Staff have no such limits. They're for each account, so someone with many addresses gets them for each.
+- If less is cut than was approved, the rest is free again. A cut is final, so after one that was recorded by mistake or took too much, a curator can only correct the weight and explain in the specimen's note.
 - A specimen that's chosen for a request, or has been cut, can't be removed. Its species and part can't change while it's chosen for an open request.
 - Catalog numbers and scientific names are unique, ignoring case, extra spaces, the kind of space and characters that can't be seen. A release won't start on saved rows that break this, and its log names them, so that they can be renamed in the release that saved them. A species can be renamed but not removed.
+- The notable changes are listed newest first, and each member of staff's desk leads to them. A line gives who, when, and what changed from what to what, with the catalog number, species and part as they were just before. It leads to the specimen's history, even if the specimen has been removed. Changes from a release before rule 14 aren't listed.
+- Every chair is mailed about a notable change that leaves no spare, with only the catalog number and a link. A lowered reserve alone isn't mailed.
 - An import takes up to 1,000 rows, and one bad row stops it all. So does a quote mark, such as a ditto, that would join two copied rows into one. The sample collection only loads into an empty catalog.
 - Each step is mailed to the researcher and to whoever decides next. A researcher's message is mailed to the staff whose turn it is, and staff's to the researcher. A mail has only the request's number, its stage and a link.
+- When an approved request is withdrawn or goes back to the chair, the curator who approved it is mailed too, even if their own edit caused that. They aren't if they're no longer a curator.
