@@ -1,5 +1,6 @@
-// Rule 3 of NOTES.md, as `State.rules` proves it of every change. It reads the rows themselves, and
-// none of the indexes, totals or helpers by which safeguard.stet keeps it. Nothing here runs.
+// Rules 3 and 12 of NOTES.md, as `State.rules` proves them of every change. They read the rows
+// themselves, and none of the indexes, totals or helpers by which safeguard.stet and waiting.stet
+// keep them. Nothing here runs.
 import ./books { has_approval, is_approved_from }
 import ./catalog { Kind }
 import ./state { State }
@@ -49,6 +50,18 @@ pub spec fn is_lost(db: State, id: Text) -> Bool {
     and not has_spare(db, specimen.kind)
     and not is_signed_for(db, id)
     and not has_standing_approval(db, id)
+}
+
+// Rule 12. A cut that takes an intact example either leaves a spare, or has the chair's agreement.
+pub spec fn first_cuts_are_agreed(before: State, after: State) -> Bool {
+  every id: Text {
+    if before.requests.row(id) is some(request)
+        and request.stage != :cut
+        and after.requests.row(id)?.stage == :cut
+        and is_intact(before, request.kind, request.specimen_id()) {
+      has_spare(before, request.kind) or request.approval?.chair_id is not none or stands(before, id)
+    }
+  }
 }
 
 // A spare is an intact example that no approved sample will cut.

@@ -13,6 +13,7 @@ import ./requests { Version }
 import ./roles { Role }
 import ./sampling { Approval }
 import ./specimens { Details }
+import ./waiting
 
 table Group  | species_id: Str | part: Part {
   dodo_bones | "dodo"          | :bone
@@ -95,6 +96,14 @@ fn Model.is_all_unsigned(self, group: Group) -> Bool {
   not @intact(group).is_empty() and not @intact(group).any(piece => @is_signed_for(piece))
 }
 
+// Rule 12: with no piece untouched, an intact one's first cut is signed for, or stands.
+fn Model.waits(self, sample: Sample) -> Bool {
+  sample.stage is :approved
+    and @untouched(sample.group).is_empty()
+    and @intact(sample.group).any(piece => sample.piece == piece)
+    and not (sample.is_signed or sample.stands)
+}
+
 fn Model.allows(self, move: Move) -> Bool {
   match move {
     :add(label) => label.reserve <= label.weight
@@ -112,7 +121,8 @@ fn Model.allows(self, move: Move) -> Bool {
       @samples[i].stage is :submitted and @able(@samples[i].group, @samples[i].amount).has(piece)
     :sign(i) => @samples[i].stage is :with_chair
       and @able(@samples[i].group, @samples[i].amount).any(piece => @samples[i].piece == piece)
-    :cut(i, taken) => @samples[i].stage is :approved and taken <= @samples[i].amount
+    :cut(i, taken) =>
+      @samples[i].stage is :approved and taken <= @samples[i].amount and not @waits(@samples[i])
     :withdraw(i) => @samples[i].stage is :submitted | :with_chair | :approved
     :send_back(i) => @samples[i].stage is :with_chair | :approved
     :decline(i) => @samples[i].stage is :submitted | :with_chair
@@ -251,8 +261,14 @@ fn Desk.apply(edit self, edit tx: Tx, model: Model, move: Move) {
 
 // ## Both together
 
-// `given_up` has the pieces that the chair has agreed to lose since their group last had a spare.
-data World { desk: Desk = Desk {}, model: Model = Model {}, given_up: List<Int> = [] }
+// `given_up` has the pieces that the chair has agreed to lose since their group last had a spare,
+// and `known` has the group's samples that were already approved then, and still are.
+data World {
+  desk: Desk = Desk {},
+  model: Model = Model {},
+  given_up: List<Int> = [],
+  known: List<Int> = [],
+}
 
 fn world_after(moves: [Move]) -> World {
   var world = World {}
@@ -287,13 +303,30 @@ fn World.make(edit self, move: Move) {
   expect @model.allows(move) and tx.broken_rule is none
   if move is :sign(i) and @model.untouched(@model.samples[i].group).size == 1 {
     group = @model.samples[i].group
-    if @model.samples[i].piece == @model.untouched(group)[0] { @given_up += @model.intact(group) }
+    if @model.samples[i].piece == @model.untouched(group)[0] { @give_up(group) }
   }
+
+  if move is :cut(i, _) { @check_cut_is_harmless(i) }
 
   @desk = desk
   @model.apply(move)
   @compare()
   for group in Group.all { @check_no_harm(group) }
+}
+
+fn World.give_up(edit self, group: Group) {
+  @given_up += @model.intact(group)
+  for i, sample in @model.samples {
+    if sample.stage is :approved and sample.group == group { @known.push(i) }
+  }
+}
+
+// This is a harm too: one of the last intact pieces goes to a study that the chair never saw.
+fn World.check_cut_is_harmless(self, i: Int) {
+  sample = @model.samples[i]
+  if @model.intact(sample.group).any(piece => sample.piece == piece) {
+    expect sample.is_signed or @known.has(i) or not @model.untouched(sample.group).is_empty()
+  }
 }
 
 // This is the harm: a group will have no intact piece left, and the chair never agreed to lose one
@@ -305,7 +338,10 @@ fn World.check_no_harm(edit self, group: Group) {
   } else {
     members = @model.members(group)
     @given_up.retain(piece => not members.has(piece))
+    @known.retain(i => @model.samples[i].group != group)
   }
+
+  @known.retain(i => @model.samples[i].stage is :approved)
 }
 
 fn World.compare(self) {
@@ -315,6 +351,7 @@ fn World.compare(self) {
       == (sample.stage, Grams(sample.amount), sample.is_signed)
     expect request.approval?.specimen_id
       == sample.piece.map(piece => copy @desk.specimen_ids[piece])
+    expect waiting.must_wait(@desk.db, request) == @model.waits(sample)
   }
 
   for i, piece in @model.pieces {

@@ -85,7 +85,7 @@ export query one(user: User, db: State, id: Text) -> Dossier {
       summary: event.summary,
       message: event.message,
     }),
-    steps: Step.all.filter(step => access.step_refusal(viewer, request, step) is none),
+    steps: Step.all.filter(step => access.step_refusal(db, viewer, request, step) is none),
   }
 }
 

@@ -7,6 +7,7 @@ import ./safeguard
 import ./specimens
 import ./standing
 import ./state { State }
+import ./waiting
 
 pub fn names_are_own(before: State, after: State, user_id: Str, role: Role) -> Bool {
   role.has(:manage_people) or after.names.all_changes(before.names, (id, _, _) => id == user_id)
@@ -137,6 +138,13 @@ fn is_being_cut(before: State, after: State, specimen_id: Str) -> Bool {
   not after.requests.all_changes(before.requests, (_, _, new_request) => {
     request = new_request else return true
     request.stage != :cut or request.specimen_id() != specimen_id
+  })
+}
+
+pub fn first_cuts_are_agreed(before: State, after: State) -> Bool {
+  after.requests.all_changes(before.requests, (_, old_request, new_request) => {
+    (some(was), some(now)) = (old_request, new_request) else return true
+    now.stage != :cut or not waiting.must_wait(before, was)
   })
 }
 

@@ -347,6 +347,23 @@ test "an approval that stands is needed after the signed cut, and only a cut can
   expect broken_rule(before, "ann", db => ledger.save(edit db, "earlier", withdrawn)) == rule
 }
 
+test "with no spare left, a specimen's first cut is one that the chair agreed to" {
+  var before = with_last_bone()
+  grant(edit before, "signed", "a", chair_id: "chan")
+  grant(edit before, "later", "a")
+  expect broken_rule(before, "cora", db => cut(edit db, "signed")) is none
+  expect broken_rule(before, "cora", db => cut(edit db, "later"))
+    == "with no spare left, a specimen's first cut is one that the chair agreed to"
+
+  match each(0..3) {
+    0 => cut(edit before, "signed")
+    1 => relabel(edit before, "b", :intact)
+    else => ledger.set_stands(edit before, "later", true)
+  }
+
+  expect broken_rule(before, "cora", db => cut(edit db, "later")) is none
+}
+
 test "a specimen that was cut is never intact again, or removed" {
   rule = "a specimen that was cut is never intact again, or removed"
   var before = with_request()

@@ -23,7 +23,7 @@ pub fn outlook(db: State, kind: Kind) -> Outlook {
   Outlook { has_spare: has_spare(db, kind), is_at_risk: is_at_risk(db, kind) }
 }
 
-fn has_spare(db: State, kind: Kind) -> Bool {
+pub fn has_spare(db: State, kind: Kind) -> Bool {
   claim if books.promises_add_up(db) { result == consent.has_spare(db, kind) }
 
   proof books.promised_means_approved(db)

@@ -118,6 +118,14 @@ pub State is saved_state.Stored {
       proved require if books.are_right(before) { consent.is_kept(before, after) }
     }
 
+    tx.guard_rule(
+      "with no spare left, a specimen's first cut is one that the chair agreed to",
+      rules.first_cuts_are_agreed(before, after),
+    )
+    if not tx.skips_proof {
+      proved require if books.are_right(before) { consent.first_cuts_are_agreed(before, after) }
+    }
+
     matches = rules.samples_match_requests(before, after)
     tx.guard_rule("a sample is of the species and part that were asked for", matches)
     if not tx.skips_proof {
