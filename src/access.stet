@@ -93,6 +93,14 @@ pub fn requests_awaiting(db: State, viewer: Viewer, step: Step) -> List<(Text, R
   due.filter(((_, saved)) => step_refusal(db, viewer, saved, step) is none)
 }
 
+// The requests that `saved` is waiting for. A researcher isn't told, even of their own.
+pub fn requests_ahead_of(db: State, viewer: Viewer, saved: Request) -> List<(Text, Request)> {
+  claim if viewer.role is :researcher { result.is_empty() }
+
+  if not viewer.has(:oversee) or not waiting.must_wait(db, saved) { return [] }
+  waiting.can_go_first(db, saved.specimen_id())
+}
+
 pub fn proposal(db: State, viewer: Viewer, id: Str) -> Proposal {
   stored = db.proposals.get(id) else fail calls.not_found()
   unlock(viewer, stored) else fail calls.not_found()

@@ -13,6 +13,7 @@ import ./ranking { Ranking }
 import ./sampling { Message, Request }
 import ./species { Names }
 import ./state { State }
+import ./waiting
 
 // What a list shows of a request.
 pub data Summary {
@@ -50,7 +51,10 @@ pub data HistoryLine { at: Moment, author: Text, summary: Text, message: Text }
 // A request as it was when someone saw it.
 pub data Version { id: Text, revision: Int }
 
-// `ranking` is empty once the request is decided, and `steps` are what the viewer may do now.
+pub data RequestLink { key id: Text, reference: Text }
+
+// `ranking` is empty once the request is decided, and `steps` are what the viewer may do now. If
+// its cut has to wait, staff are told in `ahead` which requests can go first.
 pub data Dossier {
   version: Version,
   summary: Summary,
@@ -58,6 +62,8 @@ pub data Dossier {
   preferred: Card?,
   chosen: Card?,
   shelf: Text,
+  must_wait: Bool,
+  ahead: List<RequestLink>,
   ranking: Ranking,
   history: List<HistoryLine>,
   steps: List<Step>,
@@ -74,6 +80,9 @@ export query one(user: User, db: State, id: Text) -> Dossier {
     chosen: card_for(db, request.approval?.specimen_id),
     shelf: db.specimens.get(request.specimen_id()).map(chosen => access.shelf(viewer, chosen))
       else "",
+    must_wait: waiting.must_wait(db, request),
+    ahead: access.requests_ahead_of(db, viewer, request)
+      .map(((other_id, other)) => RequestLink { id: other_id, reference: reference(other.number) }),
     ranking: if request.stage is :submitted | :with_chair {
       ranking.for_kind(db, request.kind, request.amount)
     } else {

@@ -216,7 +216,7 @@ fn due_to_be_cut(db: State, kind: Kind) -> List<Text> {
   specimens.filter(((_, it)) => it.condition is :intact and it.promised > 0).map(((id, _)) => id)
 }
 
-fn approved_from(db: State, specimen_id: Str) -> List<(Text, Request)> {
+pub fn approved_from(db: State, specimen_id: Str) -> List<(Text, Request)> {
   claim every (id, request) in result {
     db.requests.row(id) == request and books.is_approved_from(db, id, specimen_id)
   }

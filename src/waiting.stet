@@ -25,4 +25,19 @@ pub fn must_wait(db: State, request: Request) -> Bool {
   specimen.condition is :intact and not safeguard.has_spare(db, specimen.kind)
 }
 
+// The requests on a specimen whose cut can be its first.
+pub fn can_go_first(db: State, specimen_id: Str) -> List<(Text, Request)> {
+  claim every (id, request) in result {
+    books.is_approved_from(db, id, specimen_id) and not must_wait(db, request)
+  }
+
+  // Nobody is left waiting with none to wait for, unless rule 3 was already broken.
+  claim if consent.is_signed_for(db, specimen_id)
+      or consent.has_standing_approval(db, specimen_id) {
+    not result.is_empty()
+  }
+
+  safeguard.approved_from(db, specimen_id).filter(((_, request)) => is_agreed(request))
+}
+
 fn is_agreed(request: Request) -> Bool { request.is_signed() or request.approval?.stands == true }

@@ -1,10 +1,12 @@
 import tasks
-import server/scenarios
+import test_tabs { css }
+import server/scenarios { becomes_true }
 import ./access { Step }
 import ./closing
 import ./desk
 import ./helpers { Museum, open_museum }
 import ./main { play }
+import ./requests
 
 with scenarios
 
@@ -110,5 +112,35 @@ test "a waiting cut that races with the signed request's withdrawal never gets t
       _ = tasks.map_index(2, i => racing[i].0.post_call(racing[i].1))
       expect museum.stage(later) is :with_chair and museum.card(bone).standing is :last_intact
     })
+  })
+}
+
+// ## Through the page
+
+test "a waiting request tells staff which can go first, and its researcher only that it waits"
+    with test_tabs {
+  play(() => {
+    museum = open_museum()
+    (a, b) = (museum.add("A", :intact), museum.add("B", :intact))
+    (first, _) = (museum.grant(0.1, a), museum.grant(0.2, a))
+    _ = (museum.request_at(:approved, b), museum.grant(0.3, a))
+    id = museum.grant(3, a)
+    address = "/requests/{id}"
+    (ann, cora, chan) =
+      (museum.ann.open_tab(address), museum.cora.open_tab(address), museum.chan.open_tab(address))
+    expect cora.texts(css(".wait a")) == ["SR-1", "SR-2"]
+      and chan.texts(css(".wait")) == cora.texts(css(".wait"))
+    expect cora.texts(css("main header button")) == ["Send back"]
+    expect ann.texts(css(".wait")) == ["This sample has to wait before it can be cut."]
+    expect museum.ann.send(Server.requests.one(id)).ahead.is_empty()
+    expect museum.cora.open_tab("/").texts(css("#to-cut .reference")) == ["SR-1", "SR-2", "SR-3"]
+
+    chan.click("SR-1")
+    expect chan.address().ends_with(first) and chan.count(css(".wait")) == 0
+    cut(museum, first)
+    expect becomes_true(
+      15s,
+      () => cora.is_visible("Record the cut") and ann.count(css(".wait")) == 0,
+    )
   })
 }

@@ -2,7 +2,7 @@
 // then the one that they chose.
 import ../../share/grams
 import ../../src/cards { Card }
-import ../../src/requests { Dossier }
+import ../../src/requests { Dossier, RequestLink }
 import ./approval_buttons { ApproveButton, SignButton }
 import ./parts { StandingBadge }
 import ./ranking_list { Candidate, Legend, PreferenceAdvice, RankingList, Substitutes }
@@ -75,5 +75,22 @@ view Granted(dossier: Dossier, card: Card) {
       "It weighs {grams.text(card.weight)} now, and its reserve is {grams.text(card.reserve)}."
       if not dossier.shelf.is_blank() { " Shelf: {dossier.shelf}" }
     </p>
+    if dossier.must_wait { <Wait ahead={dossier.ahead}/> }
   </section>
+}
+
+view Wait(ahead: List<RequestLink>) {
+  <p class="alert warning wait">
+    <span>
+      "This sample has to wait before it can be cut."
+      if not ahead.is_empty() {
+        " No intact example would be left, so the first cut has to be one that the chair agreed to: "
+        for i, request in ahead {
+          if i > 0 { " or " }
+          <a class="reference" href="/requests/{request.id}">{request.reference}</a>
+        }
+        "."
+      }
+    </span>
+  </p>
 }
