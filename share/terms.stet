@@ -28,7 +28,8 @@ pub table Standing | label: Str {
   last_intact      | "Last intact"
 }
 
-// Where a request has got to. It only goes to the chair if it's for the last intact example.
+// Where a request has got to. It only goes to the chair if it's for the last intact example, or for
+// a specimen that the chair has sent it back from.
 pub table Stage | label: Str {
   submitted     | "With the curator"
   with_chair    | "With the chair"

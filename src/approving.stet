@@ -1,4 +1,5 @@
-// A curator approves a choice of specimen, and the chair signs if it's the last intact example.
+// A curator approves a choice of specimen. The chair signs if it's the last intact example, or one
+// that they've sent this request back from.
 import calls { Seen }
 import server/backend { Tx }
 import ../share/grams
@@ -28,9 +29,10 @@ export mutation approve(edit db: State, edit tx: Tx, seen: Seen<Choice>, note: N
   request = access.request_for(db, access.writer(tx), id, :approve)
   specimen = check_choice(db, seen, request, specimen_id)
   approval = Approval { specimen_id, curator_id: tx.user_id, at: tx.now }
-  if standing.is_last_intact(db, specimen_id) {
+  is_last_intact = standing.is_last_intact(db, specimen_id)
+  if why_chair_signs(is_last_intact, request.refused_ids.has(specimen_id)) is some(reason) {
     ledger.save(edit db, id, Request { ..request, stage: :with_chair, approval })
-    summary = "Chose {specimen.number}, the last intact example, and asked the chair to sign"
+    summary = "Chose {specimen.number}, {reason}, and asked the chair to sign"
     ledger.record(edit db, edit tx, id, summary, message: note)
   } else {
     ledger.save(edit db, id, Request { ..request, stage: :approved, approval })
@@ -40,6 +42,13 @@ export mutation approve(edit db: State, edit tx: Tx, seen: Seen<Choice>, note: N
   proof if books.are_right(old db) {
     consent_proofs.choice_keeps_consent(old db, db, id, specimen_id)
   }
+}
+
+table why_chair_signs(is_last_intact: Bool, was_refused: Bool) -> Str? {
+  true  | false => "the last intact example"
+  false | true  => "which the chair had sent this request back from"
+  true  | true  => "the last intact example, which the chair had sent this request back from"
+  false | false => none
 }
 
 // Nothing was set aside while the request waited for the chair, so the choice is checked again.

@@ -1,9 +1,9 @@
 import calls { Edit }
 import tasks
 import test_tabs { css, role }
-import server/scenarios { becomes_true, wait }
+import server/scenarios { becomes_true, kill, start, wait }
 import ./account { signed_in }
-import ./helpers { open_museum, plan_for }
+import ./helpers { Museum, open_museum, plan_for }
 import ./main { play }
 import ./people { invited }
 import ./asking
@@ -105,6 +105,68 @@ test "the chair can't sign for more than is left by then" {
     museum.chan.send(museum.signing(first))
     expect museum.chan.send(museum.signing(second)) fails e
       and e.message.contains("only 1 g to spare")
+  })
+}
+
+// ## What the chair sent back
+
+fn last_step(museum: Museum, id: Str) -> Text { museum.dossier(id).history.last()?.summary else "" }
+
+test "another signature doesn't undo the chair's sending back, and nor does a choice in between" {
+  play(() => {
+    museum = open_museum()
+    (whole, broken) = (museum.add("A", :intact), museum.add("D", :broken))
+    id = museum.grant(3, whole)
+    museum.take_step(museum.chan, :reopen, id, whole)
+    museum.chan.send(museum.signing(museum.grant(0.001, whole)))
+    if each(true, false) {
+      museum.cora.send(museum.approving(id, broken))
+      expect museum.stage(id) is :approved
+      museum.take_step(museum.cora, :reopen, id, broken)
+    }
+
+    museum.cora.send(museum.approving(id, whole))
+    expect museum.stage(id) is :with_chair and museum.card(whole).promised == 0.001
+    expect last_step(museum, id)
+      == "Chose A, which the chair had sent this request back from, and asked the chair to sign"
+  })
+}
+
+test "the chair's sending back outlasts an amendment and a relabeling, and a curator's doesn't" {
+  play(() => {
+    museum = open_museum()
+    (bone, is_by_chair) = (museum.add("A", :intact), each(true, false))
+    id = museum.grant(3, bone)
+    museum.take_step(if is_by_chair { museum.chan } else { museum.cora }, :reopen, id, bone)
+    _ = museum.ann.send(Server.asking.amend(id, Edit.of(plan_for(3), plan_for(2))))
+    museum.correct(bone, it => { it.condition = :broken })
+    museum.cora.send(museum.approving(id, bone))
+    if is_by_chair {
+      expect museum.stage(id) is :with_chair
+      museum.chan.send(museum.signing(id))
+    }
+
+    expect museum.stage(id) is :approved and museum.card(bone).promised == 2
+  })
+}
+
+test "the chair's sending back outlasts their own signature and a restart, for that request alone" {
+  play(() => {
+    museum = open_museum()
+    bone = museum.add("A", :intact)
+    id = museum.grant(1, bone)
+    museum.take_step(museum.chan, :reopen, id, bone)
+    museum.cora.send(museum.approving(id, bone))
+    expect last_step(museum, id)
+      == "Chose A, the last intact example, which the chair had sent this request back from, and asked the chair to sign"
+    museum.chan.send(museum.signing(id))
+    museum.take_step(museum.cora, :reopen, id, bone)
+
+    kill()
+    start([])
+    _ = museum.add("B", :intact)
+    museum.cora.send(museum.approving(id, bone))
+    expect museum.stage(id) is :with_chair and museum.stage(museum.grant(1, bone)) is :approved
   })
 }
 

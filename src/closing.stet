@@ -77,12 +77,14 @@ export mutation decline(edit db: State, edit tx: Tx, seen: Seen<Version>, note: 
 }
 
 // Takes back a choice of specimen, with any signature for it, so that a curator can choose again.
+// If it's the chair who does so, that specimen needs their signature from then on.
 export mutation reopen(edit db: State, edit tx: Tx, seen: Seen<Version>, note: Message) {
   claim if succeeds and books.are_right(old db) {
     books.are_right(db) and consent.is_kept(old db, db)
   }
 
-  release(edit db, edit tx, seen.value.id, as_seen(db, tx, seen, :reopen), :submitted)
+  (request, is_refusal) = (as_seen(db, tx, seen, :reopen), access.writer(tx).has(:sign))
+  release(edit db, edit tx, seen.value.id, request, :submitted, is_refusal: is_refusal)
   ledger.record(edit db, edit tx, seen.value.id, "Sent it back for another choice", message: note)
 }
 
@@ -103,12 +105,21 @@ fn as_seen(db: State, tx: Tx, seen: Seen<Version>, step: Step) -> Request {
 }
 
 // Frees whatever was set aside for a request.
-fn release(edit db: State, edit tx: Tx, id: Str, request: Request, stage: Stage) {
+fn release(
+  edit db: State,
+  edit tx: Tx,
+  id: Str,
+  request: Request,
+  stage: Stage,
+  is_refusal: Bool = false,
+) {
   proved require db.requests.row(id) == request
   claim if books.are_right(old db) { books.are_right(db) and consent.is_kept(old db, db) }
 
   outlook = safeguard.outlook(db, request.kind)
-  ledger.save(edit db, id, Request { ..request, stage, approval: none })
+  var freed = Request { ..request, stage, approval: none }
+  if is_refusal { freed.refused_ids.push(request.specimen_id()) }
+  ledger.save(edit db, id, freed)
   prove consent_proofs.is_kept_apart_from(old db, db, request.kind)
   spec released = db
   safeguard.keep_last_intact(edit db, edit tx, request.kind, outlook)

@@ -29,7 +29,8 @@ data Label {
   reserve: Int = 6,
 }
 
-// A specimen or a sample is named by its position in the model's list.
+// A specimen or a sample is named by its position in the model's list. To refuse is to send back as
+// the chair.
 type Move =
   | add(Label)
   | correct(piece: Int, label: Label)
@@ -41,6 +42,7 @@ type Move =
   | cut(sample: Int, taken: Int)
   | withdraw(sample: Int)
   | send_back(sample: Int)
+  | refuse(sample: Int)
   | decline(sample: Int)
 
 // ## The model
@@ -58,7 +60,13 @@ data Sample {
   stands: Bool = false,
 }
 
-data Model { pieces: List<Piece> = [], samples: List<Sample> = [], clock: Int = 0 }
+// Each refusal is a sample, and the piece that the chair sent it back from.
+data Model {
+  pieces: List<Piece> = [],
+  samples: List<Sample> = [],
+  refusals: List<(Int, Int)> = [],
+  clock: Int = 0,
+}
 
 fn positions(count: Size) -> List<Int> { List.filled_by(count, i => i) }
 
@@ -125,6 +133,7 @@ fn Model.allows(self, move: Move) -> Bool {
       @samples[i].stage is :approved and taken <= @samples[i].amount and not @waits(@samples[i])
     :withdraw(i) => @samples[i].stage is :submitted | :with_chair | :approved
     :send_back(i) => @samples[i].stage is :with_chair | :approved
+    :refuse(i) => @samples[i].stage is :with_chair
     :decline(i) => @samples[i].stage is :submitted | :with_chair
   }
 }
@@ -139,13 +148,18 @@ fn Model.apply(edit self, move: Move) {
     :ask(group, amount) => @samples.push(Sample { group, amount })
     :amend(i, amount) => @samples[i].amount = amount
     :approve(i, piece) => {
-      stage: Stage = if @untouched(@samples[i].group) == [piece] { :with_chair } else { :approved }
+      needs_chair = @untouched(@samples[i].group) == [piece] or @refusals.has((i, piece))
+      stage: Stage = if needs_chair { :with_chair } else { :approved }
       @samples[i] = Sample { ..@samples[i], stage, piece, chosen_at: @clock }
     }
     :sign(i) => @sign(i)
     :cut(i, taken) => @cut(i, taken)
     :withdraw(i) => @release(i, :withdrawn)
     :send_back(i) => @release(i, :submitted)
+    :refuse(i) => {
+      @refusals.push((i, @samples[i].piece else never))
+      @release(i, :submitted)
+    }
     :decline(i) => @release(i, :declined)
   }
 
@@ -254,7 +268,7 @@ fn Desk.apply(edit self, edit tx: Tx, model: Model, move: Move) {
     :sign(i) => approving.sign(edit db, edit tx, shown.choice(i, model.samples[i].piece else 0))
     :cut(i, taken) => closing.record_cut(edit db, edit tx, shown.seen(i), Grams(taken))
     :withdraw(i) => closing.withdraw(edit db, edit tx, shown.seen(i))
-    :send_back(i) => closing.reopen(edit db, edit tx, shown.seen(i), "Think again.")
+    :send_back(i) | :refuse(i) => closing.reopen(edit db, edit tx, shown.seen(i), "Think again.")
     :decline(i) => closing.decline(edit db, edit tx, shown.seen(i), "No.")
   }
 }
@@ -283,7 +297,7 @@ fn world_after(moves: [Move]) -> World {
 fn Model.mover(self, move: Move) -> Role {
   match move {
     :ask(_, _) | :amend(_, _) | :withdraw(_) => :researcher
-    :sign(_) => :chair
+    :sign(_) | :refuse(_) => :chair
     :decline(i) if @samples[i].stage is :with_chair => :chair
     else => :curator
   }
@@ -381,7 +395,7 @@ fn random_move(model: Model, edit dice: random.Rng) -> Move {
     1 | 2 => :correct(piece, label)
     3 => :remove(piece)
     4 if model.samples.size > 0 =>
-      any_step(dice.below(model.samples.size), piece, amount)[dice.below(7)]
+      any_step(dice.below(model.samples.size), piece, amount)[dice.below(8)]
     roll if roll < 8 or open.is_empty() => :ask(model.pieces[piece].label.group, amount)
     else => likely_step(model, edit dice, open[dice.below(open.size)], piece, amount)
   }
@@ -395,6 +409,7 @@ fn any_step(i: Int, piece: Int, amount: Int) -> List<Move> {
     :cut(i, amount),
     :withdraw(i),
     :send_back(i),
+    :refuse(i),
     :decline(i),
   ]
 }
@@ -402,12 +417,19 @@ fn any_step(i: Int, piece: Int, amount: Int) -> List<Move> {
 fn likely_step(model: Model, edit dice: random.Rng, i: Int, piece: Int, amount: Int) -> Move {
   sample = model.samples[i]
   intact = model.intact(sample.group)
+  if model.refusals.last_where(it => it.0 == i) is some((_, refused))
+      and model.pieces[refused].is_listed
+      and sample.stage is :submitted
+      and dice.below(2) == 0 {
+    return :approve(i, refused)
+  }
+
   match (sample.stage, dice.below(4)) {
     (:submitted, 0 | 1) if intact.size > 0 => :approve(i, intact[dice.below(intact.size)])
     (:submitted, 0..=2) => :approve(i, piece)
-    (:with_chair, 0..=2) => :sign(i)
+    (:with_chair, 0..=2) => if dice.below(4) == 0 { :refuse(i) } else { :sign(i) }
     (:approved, 0 | 1) if sample.is_signed => :cut(i, sample.amount)
-    else => any_step(i, piece, amount)[dice.below(7)]
+    else => any_step(i, piece, amount)[dice.below(8)]
   }
 }
 

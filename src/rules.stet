@@ -4,6 +4,7 @@ import ./allowance { lines_written, max_daily_lines, max_history_lines }
 import ./books
 import ./roles { Role }
 import ./safeguard
+import ./sampling { Request }
 import ./specimens
 import ./standing
 import ./state { State }
@@ -119,6 +120,34 @@ pub fn last_intact_is_signed_for(before: State, after: State) -> Bool {
       or now.is_signed()
       or not standing.is_last_intact(before, now.specimen_id())
   })
+}
+
+// A request gains a refusal just when the chair sends it back, and never loses one.
+pub fn refusals_are_kept(before: State, after: State, role: Role) -> Bool {
+  after.requests.all_changes(before.requests, (_, old_request, new_request) => {
+    now = new_request else return true
+    was = old_request else return now.refused_ids.is_empty()
+    if role is :chair and was.stage is :with_chair and now.stage is :submitted {
+      now.refused_ids == was.refused_ids + [was.specimen_id()]
+    } else {
+      now.refused_ids == was.refused_ids
+    }
+  })
+}
+
+// No row begins with a refusal, so none ever overrules the chair. A proof starts from any rows at
+// all, which is why this looks at the old one.
+pub fn refusals_need_a_signature(before: State, after: State) -> Bool {
+  after.requests.all_changes(before.requests, (_, old_request, new_request) => {
+    (some(was), some(now)) = (old_request, new_request) else return true
+    not overrules_chair(now) or overrules_chair(was)
+  })
+}
+
+fn overrules_chair(request: Request) -> Bool {
+  request.stage is :approved | :cut
+    and request.refused_ids.has(request.specimen_id())
+    and not request.is_signed()
 }
 
 // With no spare left, each intact example needs a signature or an approval that stands, unless an

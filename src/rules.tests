@@ -216,6 +216,33 @@ test "the last intact example needs the chair's signature" {
     == "the last intact example needs the chair's signature"
 }
 
+// Sends request "r" back to the curator, and says which specimens the chair has refused for it.
+fn send_back(edit db: State, refused_ids: List<Text>) {
+  ledger.save(edit db, "r", Request { ..request_by("ann"), refused_ids })
+}
+
+test "the chair's sending back is remembered, and nobody else's" {
+  rule = "the chair's sending back is remembered, and nobody else's"
+  var before = with_request()
+  force(edit before, :with_chair, "a")
+  expect broken_rule(before, "chan", db => send_back(edit db, ["a"])) is none
+  expect broken_rule(before, "chan", db => send_back(edit db, [])) == rule
+  expect broken_rule(before, "chan", db => send_back(edit db, ["b"])) == rule
+  expect broken_rule(before, "cora", db => send_back(edit db, ["a"])) == rule
+
+  send_back(edit before, ["a"])
+  expect broken_rule(before, each("ann", "cora", "chan"), db => send_back(edit db, [])) == rule
+}
+
+test "a specimen that the chair sent a request back from needs their signature" {
+  var before = with_request()
+  send_back(edit before, ["a"])
+  expect broken_rule(before, "cora", db => force(edit db, :approved, "b")) is none
+  expect broken_rule(before, "cora", db => force(edit db, :with_chair, "a")) is none
+  expect broken_rule(before, "cora", db => force(edit db, :approved, "a"))
+    == "a specimen that the chair sent a request back from needs their signature"
+}
+
 test "a sample is of the species and part that were asked for" {
   rule = "a sample is of the species and part that were asked for"
   var before = with_last_bone()
@@ -268,7 +295,11 @@ test "a request is only declined or sent back by the staff whose turn it is, and
       var before = two_bones()
       before.requests.put("r", request_by(researcher_id))
       if from != :submitted { force(edit before, from, "a", curator_id: "cal") }
-      closed = Request { ..request_by(researcher_id), stage: to }
+      var closed = Request { ..request_by(researcher_id), stage: to }
+      if user_id == "chan" and (from, to) == (:with_chair, :submitted) {
+        closed.refused_ids = ["a"]
+      }
+
       broken = broken_rule(before, user_id, db => ledger.save(edit db, "r", closed))
       expect if allowed.contains(user_id) and researcher_id != user_id {
         broken is none

@@ -22,7 +22,7 @@ pub data Approval {
 }
 
 // `taken` is what was really cut. `revision` goes up with each change, so that nobody decides on a
-// request that they haven't seen.
+// request that they haven't seen. `refused_ids` has the specimens that the chair sent it back from.
 pub data Request {
   number: Int,
   researcher_id: Text,
@@ -34,6 +34,7 @@ pub data Request {
   approval: Approval? = none,
   taken: Weight = 0,
   revision: Int = 1,
+  refused_ids: List<Text> = [],
 } where (approval is not none) == (stage is :with_chair | :approved | :cut) and taken <= amount
 
 // The rules and the mutations share these three, so each has a claim of its own.

@@ -108,6 +108,18 @@ pub State is saved_state.Stored {
     )
     proved require kept_last_intact
 
+    kept_refusals = tx.keeps_rule(
+      "the chair's sending back is remembered, and nobody else's",
+      rules.refusals_are_kept(before, after, role),
+    )
+    proved require kept_refusals
+
+    kept_refused = tx.keeps_rule(
+      "a specimen that the chair sent a request back from needs their signature",
+      rules.refusals_need_a_signature(before, after),
+    )
+    proved require kept_refused
+
     // The guard looks at just the rows that changed. consent.stet says the same of all the rows,
     // and more, for the proof.
     tx.guard_rule(
