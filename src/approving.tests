@@ -250,6 +250,38 @@ test "the curator sends the last intact bone to the chair, who signs as the rese
   })
 }
 
+test "a choice that the chair sent back gives that as its reason, and isn't called the last intact"
+    with test_tabs {
+  play(() => {
+    museum = open_museum()
+    bone = museum.add("A", :intact)
+    id = museum.grant(3, bone)
+    museum.take_step(museum.chan, :reopen, id, bone)
+    museum.correct(bone, it => { it.condition = :broken })
+    _ = museum.add("D", :broken, weight: 9)
+    reason = "Needs the chair's signature, since they sent this request back from it"
+    cora = museum.cora.open_tab("/requests/{id}")
+    expect cora.texts(css(".able a")) == ["A", "D"]
+      and cora.texts(css(".able .row small")) == [reason]
+    cora.click("Choose D")
+    expect cora.count(css("dialog .warning")) == 0 and cora.is_visible("Approve")
+    cora.click("Cancel")
+
+    cora.click("Choose A")
+    expect cora.texts(css("dialog .warning"))
+      == ["The committee chair sent this request back from A, so they must also sign."]
+    cora.click("Approve and send to the chair")
+
+    chan = museum.chan.open_tab("/requests/{id}")
+    expect chan.texts(css(".candidates .row small")) == [reason]
+    chan.click("Sign")
+    expect not chan.has_text(css("dialog"), "intact")
+      and not chan.has_text(css(".candidates:not(.others)"), "intact")
+    chan.click("Sign for the committee")
+    expect chan.is_visible("3 g is set aside")
+  })
+}
+
 test "a curator whose click is overtaken by another's is told that there's too little left"
     with test_tabs {
   play(() => {

@@ -61,6 +61,7 @@ pub data Dossier {
   plan: Plan,
   preferred: Card?,
   chosen: Card?,
+  refused_ids: List<Text>,
   shelf: Text,
   must_wait: Bool,
   ahead: List<RequestLink>,
@@ -78,6 +79,7 @@ export query one(user: User, db: State, id: Text) -> Dossier {
     plan: Plan(request, access.proposal(db, viewer, id)),
     preferred: card_for(db, request.preferred_id),
     chosen: card_for(db, request.approval?.specimen_id),
+    refused_ids: request.refused_ids,
     shelf: db.specimens.get(request.specimen_id()).map(chosen => access.shelf(viewer, chosen))
       else "",
     must_wait: waiting.must_wait(db, request),

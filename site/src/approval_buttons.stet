@@ -14,7 +14,8 @@ fn choice_of(dossier: Dossier, card: Card) -> Choice {
 pub view ApproveButton(dossier: Dossier, card: Card) {
   live decision = calls.deciding_on(choice_of(dossier, card))
   live amount = dossier.summary.amount
-  live needs_chair = card.standing is :last_intact
+  live was_refused = dossier.refused_ids.has(card.id)
+  live needs_chair = @was_refused or card.standing is :last_intact
   var is_asking = false
 
   <button
@@ -34,7 +35,12 @@ pub view ApproveButton(dossier: Dossier, card: Card) {
     >
       <p>{outcome(card, @amount)}</p>
       <PreferenceAdvice ranking={dossier.ranking} preferred={card}/>
-      if @needs_chair {
+      if @was_refused {
+        <p class="alert warning">
+          "The committee chair sent this request back from {card.number}, so they must also sign."
+        </p>
+      }
+      if card.standing is :last_intact {
         <p class="alert warning">
           "This is the last intact example, so the committee chair must also sign."
         </p>

@@ -99,7 +99,7 @@ view HowItWorks() {
     <li>
       <Icon name={icons.signature}/>
       <h3>"The chair may have to sign"</h3>
-      <p>"That's only for the last intact example of a species and part."</p>
+      <p>"That's for the last intact example of a species and part, or one they've turned down before."</p>
     </li>
   </ol>
 }

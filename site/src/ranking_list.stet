@@ -5,8 +5,9 @@ import ../../src/cards { Card }
 import ../../src/ranking { Ranking }
 import ./parts { Gauge, StandingBadge, short_name }
 
-// `choice` draws the control by which a specimen is chosen.
-pub view RankingList(ranking: Ranking, amount: Grams, choice: view(Card)) {
+// `refused_ids` are the specimens that the chair has sent this request back from, and `choice` draws
+// the control by which one is chosen.
+pub view RankingList(ranking: Ranking, amount: Grams, refused_ids: List<Text> = [], choice: view(Card)) {
   if ranking.able.is_empty() {
     <p class="alert warning">
       if ranking.too_small.first() is some(nearest) and nearest.spare > 0 {
@@ -18,7 +19,7 @@ pub view RankingList(ranking: Ranking, amount: Grams, choice: view(Card)) {
   } else {
     <ol class="candidates able">
       for i, card in ranking.able {
-        <Candidate card={card} amount={amount} is_best={i == 0}>choice(card)</Candidate>
+        <Candidate card={card} amount={amount} is_best={i == 0} was_refused={refused_ids.has(card.id)}>choice(card)</Candidate>
       }
     </ol>
   }
@@ -50,13 +51,15 @@ pub view PreferenceAdvice(ranking: Ranking, preferred: Card?) {
   }
 }
 
-pub view Candidate(card: Card, amount: Grams, is_best: Bool = false, children: view()) {
+pub view Candidate(card: Card, amount: Grams, is_best: Bool = false, was_refused: Bool = false, children: view()) {
   <li class.best={is_best}>
     <div class="what">
       <p class="row">
         <a href="/specimens/{card.id}">{card.number}</a>
         <StandingBadge standing={card.standing}/>
-        if card.standing is :last_intact {
+        if was_refused {
+          <small>"Needs the chair's signature, since they sent this request back from it"</small>
+        } else if card.standing is :last_intact {
           <small>"Needs the chair's signature"</small>
         } else if is_best {
           <span class="mark">"Best choice"</span>
