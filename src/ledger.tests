@@ -60,11 +60,14 @@ data Sample {
   stands: Bool = false,
 }
 
+data Line { piece: Int, group: Group, leaves_no_spare: Bool }
+
 // Each refusal is a sample, and the piece that the chair sent it back from.
 data Model {
   pieces: List<Piece> = [],
   samples: List<Sample> = [],
   refusals: List<(Int, Int)> = [],
+  lines: List<Line> = [],
   clock: Int = 0,
 }
 
@@ -163,6 +166,7 @@ fn Model.apply(edit self, move: Move) {
     :decline(i) => @release(i, :declined)
   }
 
+  if move is :correct(piece, _) | :remove(piece) { @list_if_notable(before, piece) }
   for group in Group.all {
     // Approvals stand until there's a spare, or anything but a cut leaves no signed piece.
     has_lapsed = not @untouched(group).is_empty()
@@ -172,6 +176,15 @@ fn Model.apply(edit self, move: Move) {
     }
 
     @settle(group)
+  }
+}
+
+// Rule 14: the piece's group has fewer intact pieces and none untouched, or its reserve is lower.
+fn Model.list_if_notable(edit self, before: Model, piece: Int) {
+  Label { group, reserve, .. } = before.pieces[piece].label
+  leaves_no_spare = @intact(group).size < before.intact(group).size and @untouched(group).is_empty()
+  if leaves_no_spare or @pieces[piece].label.reserve < reserve {
+    @lines.push(Line { piece, group, leaves_no_spare })
   }
 }
 
@@ -375,6 +388,14 @@ fn World.compare(self) {
     spare = @model.spare(i, piece.label)
     expect spare >= 0 and saved.spare() == Grams(spare)
     expect saved.weight == Grams(piece.label.weight) and saved.condition == piece.label.condition
+  }
+
+  listed = @desk.db.notable_changes.all().values()
+  expect listed.size == @model.lines.size
+  for i, line in @model.lines {
+    expect listed[i].specimen_id == @desk.specimen_ids[line.piece]
+    expect listed[i].species.scientific_name == line.group.species_id
+    expect (listed[i].part, listed[i].leaves_no_spare) == (line.group.part, line.leaves_no_spare)
   }
 }
 

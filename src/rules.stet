@@ -49,6 +49,10 @@ pub fn curators_keep_catalog(before: State, after: State, role: Role) -> Bool {
 pub fn history_only_grows(before: State, after: State) -> Bool {
   after.specimen_log.all_changes(before.specimen_log, (_, old_entry, _) => old_entry is none)
     and after.events.all_changes(before.events, (_, old_event, _) => old_event is none)
+    and after.notable_changes.all_changes(
+      before.notable_changes,
+      (_, old_line, _) => old_line is none,
+    )
 }
 
 // A request begins in its researcher's own name, and is never removed. Only they can change its
@@ -222,6 +226,27 @@ pub fn cut_specimens_stay_cut(before: State, after: State) -> Bool {
     was = old_specimen else return true
     is_made_intact = was.condition != :intact and new_specimen?.condition == :intact
     not (is_made_intact or new_specimen is none) or not specimens.has_request_at(before, id, :cut)
+  })
+}
+
+// The other spares are those from before the change, since the safeguard may have won one back.
+pub fn notable_changes_are_listed(before: State, after: State, user_id: Str, now: Moment) -> Bool {
+  after.specimens.all_changes(before.specimens, (id, old_specimen, new_specimen) => {
+    was = old_specimen else return true
+    is_relabeled = new_specimen?.condition != :intact and not is_being_cut(before, after, id)
+    leaves_no_spare = was.condition is :intact
+      and (is_relabeled or new_specimen?.kind != was.kind)
+      and not standing.has_other_spare(before, was.kind, id)
+    keeps_reserve = (new_specimen?.reserve else was.reserve) >= was.reserve
+    if keeps_reserve and not leaves_no_spare { return true }
+
+    not after.notable_changes.all_changes(before.notable_changes, (_, _, new_line) => {
+      line = new_line else return true
+      (line.specimen_id, line.number, line.part, line.leaves_no_spare)
+          != (id, was.number, was.kind.part, leaves_no_spare)
+        or line.author_id != user_id
+        or line.at != now
+    })
   })
 }
 

@@ -6,7 +6,7 @@ import server/saved_state
 import ../share/grams { Weight }
 import ../share/terms { Condition, Stage }
 import ./allowance { Tally }
-import ./catalog { Kind, LogEntry, Species, Specimen }
+import ./catalog { Kind, LogEntry, NotableChange, Species, Specimen }
 import ./sampling { Approval, Event, Proposal, Request }
 import ./ledger
 
@@ -58,8 +58,21 @@ fn two_bones() -> State {
   db
 }
 
-fn lower_reserve(edit db: State) {
+// Cora's line about bone "a", for the list of notable changes.
+const line_about_a = NotableChange {
+  at: Moment.epoch(),
+  author_id: "cora",
+  specimen_id: "a",
+  number: "a",
+  species: Species { scientific_name: "Raphus cucullatus", common_name: "Dodo" },
+  part: :bone,
+  text: "Changed",
+  leaves_no_spare: false,
+}
+
+fn lower_reserve(edit db: State, line: NotableChange? = line_about_a) {
   _ = db.specimens.update("a", bone => { bone.reserve = 1 })
+  if line is some(listed) { db.notable_changes.put("1", listed) }
 }
 
 test "only a curator changes or removes a specimen" {
@@ -81,6 +94,49 @@ test "a specimen's history is never rewritten" {
 
   expect broken_rule(before, "cora", db => db.specimen_log.remove(("a", "1")))
     == "history is never rewritten"
+}
+
+test "a line about a notable change is never altered or removed" {
+  var before = two_bones()
+  lower_reserve(edit before)
+  altered = NotableChange { ..line_about_a, text: "Nothing happened" }
+  expect broken_rule(before, "cora", db => db.notable_changes.put("1", altered))
+    == "history is never rewritten"
+  expect broken_rule(before, "cora", db => db.notable_changes.remove("1"))
+    == "history is never rewritten"
+}
+
+test "a lowered reserve needs a line that says truly who, when and which specimen" {
+  line: NotableChange? = each(
+    none,
+    NotableChange { ..line_about_a, author_id: "cal" },
+    NotableChange { ..line_about_a, at: Moment.epoch() - 1h },
+    NotableChange { ..line_about_a, specimen_id: "b" },
+    NotableChange { ..line_about_a, number: "b" },
+  )
+  expect broken_rule(two_bones(), "cora", db => lower_reserve(edit db, line: line))
+    == "no notable change is missing from the list"
+}
+
+fn take_out(edit db: State, way: Int) {
+  match way {
+    0 => relabel(edit db, "a", :broken)
+    1 => {
+      _ = db.specimens.update("a", bone => { bone.kind.part = :tooth })
+    }
+    else => db.specimens.remove("a")
+  }
+}
+
+test "relabeling, moving or removing an intact example needs a line, unless it leaves a spare" {
+  way = each(0..3)
+  expect broken_rule(two_bones(), "cora", db => take_out(edit db, way)) is none
+  expect broken_rule(with_last_bone(), "cora", db => take_out(edit db, way))
+    == "no notable change is missing from the list"
+  expect broken_rule(with_last_bone(), "cora", db => {
+    take_out(edit db, way)
+    db.notable_changes.put("1", NotableChange { ..line_about_a, leaves_no_spare: true })
+  }) is none
 }
 
 fn request_by(researcher_id: Str) -> Request {

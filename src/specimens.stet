@@ -10,6 +10,7 @@ import ./catalog { CatalogNumber, Kind, LogEntry, Note, ShortText, Specimen }
 import ./books
 import ./consent
 import ./consent_proofs
+import ./notable
 import ./safeguard
 import ./species
 import ./state { State }
@@ -94,7 +95,9 @@ export mutation update(edit db: State, edit tx: Tx, id: Text, change: Edit<Detai
   }
 
   outlook = safeguard.outlook(db, saved.kind)
+  text = describe_edit(db, saved, edited)
   db.specimens.put(id, edited)
+  notable.list_if_notable(edit db, edit tx, id, saved, edited, text)
   prove consent_proofs.is_kept_apart_from(old db, db, saved.kind)
   spec changed = db
   safeguard.keep_last_intact(edit db, edit tx, saved.kind, outlook)
@@ -102,7 +105,7 @@ export mutation update(edit db: State, edit tx: Tx, id: Text, change: Edit<Detai
     consent_proofs.safeguard_keeps_consent(old db, changed, db, saved.kind)
   }
 
-  log(edit db, edit tx, id, describe_edit(db, saved, edited))
+  log(edit db, edit tx, id, text)
   Details(edited)
 }
 
@@ -121,6 +124,14 @@ export mutation remove(edit db: State, edit tx: Tx, seen: Seen<Card>) {
 
   outlook = safeguard.outlook(db, saved.kind)
   db.specimens.remove(id)
+  notable.list_if_notable(
+    edit db,
+    edit tx,
+    id,
+    saved,
+    none,
+    "Removed from the catalog, where it was {saved.condition.name}",
+  )
   prove consent_proofs.is_kept_apart_from(old db, db, saved.kind)
   spec changed = db
   safeguard.keep_last_intact(edit db, edit tx, saved.kind, outlook)

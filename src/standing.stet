@@ -1,6 +1,6 @@
 // How precious a specimen is, given the others of its kind and what's been approved from them.
 import ../share/terms { Standing }
-import ./catalog { Specimen }
+import ./catalog { Kind, Specimen }
 import ./state { State }
 
 // Approved samples count as already cut, both this specimen's and the others'.
@@ -19,12 +19,24 @@ pub fn is_last_intact(db: State, id: Str) -> Bool {
       })
 
   specimen = db.specimens.get(id) else return false
-  if not specimen.stays_intact() { return false }
-  for other in db.specimens.all_with_key(it => it.staying_intact, specimen.kind.key()) {
-    if other.key() != id { return false }
+  specimen.stays_intact() and not has_other_spare(db, specimen.kind, id)
+}
+
+// A rule calls this too, so only its claim would notice a mistake in it.
+pub fn has_other_spare(db: State, kind: Kind, id: Str) -> Bool {
+  claim result == any other_id: Text {
+    other_id != id
+      and db.specimens.row(other_id) is some(other)
+      and other.kind == kind
+      and other.condition is :intact
+      and other.promised == 0
   }
 
-  true
+  for other in db.specimens.all_with_key(it => it.staying_intact, kind.key()) {
+    if other.key() != id { return true }
+  }
+
+  false
 }
 
 pub fn of(db: State, id: Str, specimen: Specimen) -> Standing {

@@ -6,7 +6,7 @@ import server/saved_state
 import server/store
 import ./allowance { Tally }
 import ./books
-import ./catalog { LogEntry, Species, SpeciesIndexes, Specimen, SpecimenIndexes }
+import ./catalog { LogEntry, NotableChange, Species, SpeciesIndexes, Specimen, SpecimenIndexes }
 import ./consent
 import ./roles { Role }
 import ./rules
@@ -21,6 +21,7 @@ pub type State {
   pub species: store.Table<Text, Species, store.InMemory, SpeciesIndexes> = store.Table(),
   pub specimens: store.Table<Text, Specimen, store.InMemory, SpecimenIndexes> = store.Table(),
   pub specimen_log: store.Table<(Text, Text), LogEntry> = store.Table(),  // by specimen, then entry
+  pub notable_changes: store.Table<Text, NotableChange> = store.Table(),  // oldest first
   pub requests: store.Table<Text, Request, store.InMemory, RequestIndexes> = store.Table(),
   pub tallies: store.Table<Text, Tally> = store.Table(),  // by researcher
 
@@ -56,6 +57,7 @@ pub State is saved_state.Stored {
       species: _,
       specimens: _,
       specimen_log: _,
+      notable_changes: _,
       requests: _,
       tallies: _,
       proposals: _,
@@ -161,6 +163,12 @@ pub State is saved_state.Stored {
       rules.cut_specimens_stay_cut(before, after),
     )
     proved require kept_damage
+
+    kept_list = tx.keeps_rule(
+      "no notable change is missing from the list",
+      rules.notable_changes_are_listed(before, after, user_id, tx.now),
+    )
+    proved require kept_list
 
     tx.guard_rule(
       "what's promised is the sum of the approved samples",
