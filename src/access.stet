@@ -4,7 +4,7 @@ import calls
 import server/backend { Tx, User }
 import server/private_rows { Private }
 import ../share/terms { Stage }
-import ./catalog { LogEntry, Specimen }
+import ./catalog { LogEntry, NotableChange, Specimen }
 import ./roles { Duty, Role }
 import ./sampling { Event, Proposal, Request }
 import ./state { State }
@@ -45,6 +45,24 @@ pub fn specimen_log(db: State, viewer: Viewer, id: Str) -> List<LogEntry> {
   claim if viewer.role is :researcher { result.is_empty() }
 
   if viewer.has(:oversee) { db.specimen_log.all().under(id).reversed().values() } else { [] }
+}
+
+// The newest comes first.
+pub fn notable_change_ids(db: State, viewer: Viewer) -> List<Text> {
+  claim succeeds == (viewer.role != :researcher)
+  claim if succeeds {
+    every id: Text { result.has(id) == (db.notable_changes.row(id) is not none) }
+  }
+
+  viewer.check_has(:oversee)
+  db.notable_changes.all().reversed().keys()
+}
+
+pub fn notable_change(db: State, viewer: Viewer, id: Str) -> NotableChange {
+  claim succeeds == (viewer.role != :researcher and db.notable_changes.row(id) is not none)
+
+  viewer.check_has(:oversee)
+  db.notable_changes.get(id) else fail calls.not_found("There's no such change.")
 }
 
 // ## Requests

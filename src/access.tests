@@ -2,6 +2,7 @@ import calls { Edit }
 import server/access_test { Customer }
 import server/scenarios { TestClient, anonymous }
 import server/two_worlds
+import ../share/grams { Grams }
 import ./account { joined, signed_in }
 import ./asking { Plan }
 import ./helpers { Museum, open_museum, plan_for }
@@ -61,6 +62,7 @@ fn set_up_users(name: Str) -> Customer {
     purpose: "Purpose {name}",
   }))
 
+  museum.correct(broken, it => { it.reserve = 5 })  // This is a notable change.
   Customer {
     people: [ann],
     staff: [copy admin, copy cora, copy chan],  // They may see every researcher's requests.
@@ -69,6 +71,7 @@ fn set_up_users(name: Str) -> Customer {
       only_for_curators,
       only_for_the_chair,
       "/_calls/closing/decline /_calls/closing/reopen",
+      "/_calls/notable/*",
     ],
     refused: [
       (signed_out, "/_calls/account/me"),
@@ -178,6 +181,27 @@ test "a researcher can't tell what another has written on a request for the same
     )
 
     try_deciding(museum, bo, museum.ask(1, researcher: bo), bone)
+  })
+}
+
+test "a researcher can't tell what the notable changes say" {
+  set_time_limit(5m)
+  two_worlds.run(play, worlds => {
+    museum = open_museum()
+    bone = museum.add("B1", :broken)
+    saved = copy museum.cora.send(Server.specimens.one(bone)).details
+    [to_five, to_four] =
+      [5, 4].map(reserve => Details { ..saved, reserve: Grams(reserve) }) else never
+    _ = worlds.secretly_either(
+      owner: museum.cora,
+      outsiders: [copy museum.ann, anonymous()],
+      () => museum.cora.post_call(Server.specimens.update(bone, Edit.of(saved, to_five))),
+      () => museum.cora.post_call(Server.specimens.update(bone, Edit.of(saved, to_four))),
+    )
+
+    // Everyone may see a reserve, so it's put back, and only the list and the history differ.
+    museum.correct(bone, it => { it.reserve = 6 })
+    try_deciding(museum, museum.ann, museum.ask(1), bone)
   })
 }
 

@@ -20,7 +20,8 @@ pub table with_rank(rank: Int) -> Role {
 
 claim every role: Role { with_rank(role.rank()) == role }
 
-// To oversee is to see everyone's requests, and each specimen's shelf and history.
+// To oversee is to see everyone's requests, each specimen's shelf and history, and the notable
+// catalog changes.
 pub type Duty = oversee | curate | sign | manage_people
 
 pub table Role.has(self, duty: Duty) -> Bool {

@@ -9,6 +9,7 @@ import ./closing
 import ./collection
 import ./desk
 import ./importing
+import ./notable
 import ./notices
 import ./people
 import ./ranking
@@ -35,6 +36,7 @@ pub fn add(edit router: backend.Router) {
   collection.add_routes(edit router)
   desk.add_routes(edit router)
   importing.add_routes(edit router)
+  notable.add_routes(edit router)
   people.add_routes(edit router)
   ranking.add_routes(edit router)
   requests.add_routes(edit router)

@@ -9,7 +9,7 @@ import ./state { State }
 
 pub data Names { scientific: ScientificName, common: ShortText }
 
-fn Names.new(saved: Species) -> Names {
+pub fn Names.new(saved: Species) -> Names {
   Names { scientific: saved.scientific_name, common: saved.common_name }
 }
 

@@ -3,7 +3,7 @@ import calls { Edit, Seen }
 import server/backend { Tx, User }
 import ../share/grams { Grams, Weight }
 import ../share/terms { Condition, Part, Stage }
-import ./access
+import ./access { Viewer }
 import ./account
 import ./cards { Card }
 import ./catalog { CatalogNumber, Kind, LogEntry, Note, ShortText, Specimen }
@@ -51,12 +51,16 @@ export query one(user: User, db: State, id: Text) -> Record {
   Record {
     card: Card(db, id, saved),
     details: Details { ..Details(saved), shelf: access.shelf(viewer, saved) },
-    log: access.specimen_log(db, viewer, id).map(entry => LogLine {
-      at: entry.at,
-      author: account.name_of(db, entry.author_id),
-      text: entry.text,
-    }),
+    log: history(db, viewer, id),
   }
+}
+
+pub fn history(db: State, viewer: Viewer, id: Str) -> List<LogLine> {
+  access.specimen_log(db, viewer, id).map(entry => LogLine {
+    at: entry.at,
+    author: account.name_of(db, entry.author_id),
+    text: entry.text,
+  })
 }
 
 pub fn find(db: State, id: Str) -> Specimen {

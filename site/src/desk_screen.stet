@@ -14,7 +14,10 @@ view DeskScreen() at "/" in Shell {
   <title>"Your desk"</title>
   <header>
     <h1>"Your desk"</h1>
-    <a class="button" class.primary={not @is_staff} href="/ask">"Ask for a sample"</a>
+    <div class="row">
+      if @is_staff { <a class="button" href="/changes">"Notable catalog changes"</a> }
+      <a class="button" class.primary={not @is_staff} href="/ask">"Ask for a sample"</a>
+    </div>
   </header>
   if @mine.figures is some(figures) { <MuseumFigures figures={figures}/> }
   if @me.duties.has(:curate) {

@@ -98,7 +98,7 @@ view Balance(card: Card) {
   </div>
 }
 
-view History(log: List<LogLine>) {
+pub view History(log: List<LogLine>) {
   <section>
     <h2>"History"</h2>
     <ol class="timeline">
