@@ -7,6 +7,7 @@ import ../share/terms { Part }
 import ./access
 import ./account
 import ./catalog { NotableChange, Specimen }
+import ./notices
 import ./species { Names }
 import ./specimens { LogLine }
 import ./standing
@@ -27,7 +28,8 @@ pub fn list_if_notable(
   lowers_reserve = now is some(edited) and edited.reserve < was.reserve
   if not (leaves_no_spare or lowers_reserve) { return }
 
-  db.notable_changes.insert(tx.new_id(), NotableChange {
+  id = tx.new_id()
+  db.notable_changes.insert(id, NotableChange {
     at: tx.now,
     author_id: tx.user_id,
     specimen_id,
@@ -37,6 +39,7 @@ pub fn list_if_notable(
     text,
     leaves_no_spare,
   })
+  if leaves_no_spare { notices.tell_chairs_of_change(edit tx, id, was.number) }
 }
 
 pub data ChangeLine {

@@ -1,5 +1,5 @@
-// Mail that tells people when a request has news for them. It has a link and nothing of the
-// proposal, so whoever reads it still has to sign in.
+// Mail that tells people when a request or the catalog has news for them. It has a link and nothing
+// of the proposal or the change, so whoever reads it still has to sign in.
 import error
 import json { Json }
 import smtp
@@ -12,9 +12,15 @@ import ./roles { Duty }
 import ./sampling { Request }
 import ./state { database }
 
-data Notice { member_id: Text, request_id: Text, subject: Text }
+type Topic = request | notable_change
 
-Notice is Json { is_saved = true }
+data Notice { member_id: Text, topic: Topic = :request, topic_id: Text, subject: Text }
+
+// Notices that an earlier release queued were all about requests.
+Notice is Json {
+  is_saved = true
+  topic_id as "request_id"
+}
 
 data Notices {}
 
@@ -40,6 +46,18 @@ pub fn tell_of_message(edit tx: Tx, id: Str, request: Request) {
   tell(edit tx, readers, tx.user_id, id, "Request {reference(request.number)} has a new message")
 }
 
+pub fn tell_chairs_of_change(edit tx: Tx, change_id: Str, catalog_number: Str) {
+  subject = "Specimen {catalog_number} has a notable catalog change"
+  for member_id in staff_with(tx, :sign) {
+    Notices {}.add(edit tx, member_id, Notice {
+      member_id,
+      topic: :notable_change,
+      topic_id: change_id,
+      subject,
+    })
+  }
+}
+
 table turn(stage: Stage) -> Duty? {
   :submitted  => :curate
   :with_chair => :sign
@@ -60,7 +78,7 @@ fn staff_with(tx: Tx, duty: Duty) -> List<Text> {
 fn tell(edit tx: Tx, member_ids: [Text], author_id: Text?, request_id: Str, subject: Str) {
   for member_id in member_ids {
     if author_id != member_id {
-      Notices {}.add(edit tx, member_id, Notice { member_id, request_id, subject })
+      Notices {}.add(edit tx, member_id, Notice { member_id, topic_id: request_id, subject })
     }
   }
 }
@@ -78,7 +96,11 @@ fn send(notice: Notice) {
 
   address =
     smtp.Address.parse_international(member.name) else fail jobs.give_up(error.other("bad address"))
-  link: Href = "{site_url}/requests/{notice.request_id}"
+  link: Href = match notice.topic {
+    :request => "{site_url}/requests/{notice.topic_id}"
+    :notable_change => "{site_url}/changes/{notice.topic_id}"
+  }
+
   message = smtp.Mail {
     sender: smtp.Mailbox { name: "Sampling Desk", address: mailer.sender },
     to: [smtp.Mailbox { name: "", address }],

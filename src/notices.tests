@@ -1,9 +1,14 @@
+import calls { Seen }
+import extra/data_table { Query }
 import server/scenarios { Checkpoint, checkpoint, last_as_reply, wait }
 import ./account { signed_in }
 import ./helpers { open_museum }
 import ./main { play }
 import ./people { invited }
+import ./notable
 import ./requests
+import ./species { Names }
+import ./specimens
 
 with scenarios
 
@@ -41,5 +46,53 @@ test "a notice has the stage and a link, and nothing of the proposal" {
     wait(20s)
     expect last_as_reply(since.outgoing_calls("MAIL ann@example.com")).body.lines()
       == ["Request SR-1 is now approved.", "", "https://app.example/requests/{id}"]
+  })
+}
+
+test "a notice that an earlier release queued still leads to its request" {
+  expect json.decode<Notice>(`{"member_id":"ann","request_id":"r1","subject":"News"}`)
+    == Notice { member_id: "ann", topic: :request, topic_id: "r1", subject: "News" }
+}
+
+// ## Notable changes
+
+test "every chair is mailed about an edit that leaves no spare, and not about a reserve alone" {
+  play(() => {
+    (museum, _) = (open_museum(), invited("cal", :chair))
+    auk = museum.cora.send(Server.species.add(Names {
+      scientific: "Pinguinus impennis",
+      common: "",
+    }))
+
+    (a, b) = (museum.add("A", :intact), museum.add("B", :intact))
+    expect mailed_by(() => museum.correct(a, it => { it.condition = :broken })).is_empty()
+    expect mailed_by(() => museum.correct(a, it => { it.reserve = 5 })).is_empty()
+    expect mailed_by(() => museum.correct(b, it => { (it.species_id, it.reserve) = (auk, 4) }))
+      == ["cal", "chan"]
+  })
+}
+
+test "the chair's mail about a false spare has only its catalog number and a link" {
+  play(() => {
+    museum = open_museum()
+    (bone, spare) = (museum.add("A", :intact), museum.add("F", :intact))
+    museum.take_step(museum.cora, :record_cut, museum.grant(3, bone), bone)
+    since = checkpoint()
+    expect mailed_by(() => museum.cora.send(Server.specimens.remove(Seen.of(museum.card(spare)))))
+      == ["chan"]
+    id = copy museum.chan.send(Server.notable.list(Query {})).rows[0].id
+    expect last_as_reply(since.outgoing_calls("MAIL chan@example.com")).body.lines()
+      == ["Specimen F has a notable catalog change.", "", "https://app.example/changes/{id}"]
+  })
+}
+
+test "no catalog number keeps the mail from the chair" {
+  play(() => {
+    museum = open_museum()
+    bone = museum.add(
+      each("F\r\nBcc: ann@example.com", "F\u{0}1", "F\u{7f}\u{85}\u{2028}1", "Ø 1866"),
+      :intact,
+    )
+    expect mailed_by(() => museum.correct(bone, it => { it.condition = :broken })) == ["chan"]
   })
 }
