@@ -9,6 +9,7 @@ import ./books
 import ./consent
 import ./consent_proofs
 import ./ledger
+import ./notices
 import ./requests { Version }
 import ./safeguard
 import ./sampling { Message, Request }
@@ -93,8 +94,10 @@ export mutation withdraw(edit db: State, edit tx: Tx, seen: Seen<Version>, note:
     books.are_right(db) and consent.is_kept(old db, db)
   }
 
-  release(edit db, edit tx, seen.value.id, as_seen(db, tx, seen, :withdraw), :withdrawn)
-  ledger.record(edit db, edit tx, seen.value.id, "Withdrew the request", message: note)
+  (id, request) = (seen.value.id, as_seen(db, tx, seen, :withdraw))
+  release(edit db, edit tx, id, request, :withdrawn)
+  ledger.record(edit db, edit tx, id, "Withdrew the request", message: note)
+  if request.stage is :approved { notices.tell_approver(edit tx, id, request, :withdrawn) }
 }
 
 // Returns the request, if the caller may take this step and has seen it as it is now.

@@ -31,8 +31,21 @@ Notices is jobs.Queue {
 
 // Tells the researcher, and whoever the request is now waiting for, but not the person who acted.
 pub fn tell_of_step(edit tx: Tx, id: Str, request: Request, author_id: Text?) {
-  subject = "Request {reference(request.number)} is now {request.stage.label.lower_ascii()}"
+  subject = is_now(request, request.stage)
   tell(edit tx, [request.researcher_id] + staff_for(tx, request), author_id, id, subject)
+}
+
+// Warns the curator who approved a request that it has moved on to `stage`, since they may be about
+// to cut. One who has lost that role can't cut, and may no longer see the request.
+pub fn tell_approver(edit tx: Tx, id: Str, approved: Request, stage: Stage) {
+  curator = tx.members.get(approved.approval?.curator_id else return) else return
+  if roles.with_rank(curator.role).has(:curate) {
+    tell(edit tx, [curator.id], none, id, is_now(approved, stage))
+  }
+}
+
+fn is_now(request: Request, stage: Stage) -> Text {
+  "Request {reference(request.number)} is now {stage.label.lower_ascii()}"
 }
 
 // A researcher's message goes to the staff whose turn it is, and anyone else's to the researcher.

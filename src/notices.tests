@@ -54,6 +54,52 @@ test "a notice that an earlier release queued still leads to its request" {
     == Notice { member_id: "ann", topic: :request, topic_id: "r1", subject: "News" }
 }
 
+// ## The curator who approved
+
+test "a withdrawal is mailed to its curator, and so is the request that it sends to the chair" {
+  play(() => {
+    (museum, (cal, _)) = (open_museum(), invited("cal", :curator))
+    bone = museum.add("A", :intact)
+    (signed, later) = (museum.grant(0.001, bone), museum.ask(3.999))
+    museum.chan.send(museum.signing(signed))
+    cal.send(museum.approving(later, bone))
+    wait(20s)
+    since = checkpoint()
+    expect mailed_by(() => museum.take_step(museum.ann, :withdraw, signed, bone))
+      == ["ann", "cal", "chan", "cora"]
+    [to_cora, to_cal] =
+      ["cora", "cal"].map(name => since.outgoing_calls("MAIL {name}@example.com")) else never
+    expect to_cora.size == 1 and to_cal.size == 1
+    expect last_as_reply(to_cora).body.lines()
+      == ["Request SR-1 is now withdrawn.", "", "https://app.example/requests/{signed}"]
+    expect last_as_reply(to_cal).body.lines()
+      == ["Request SR-2 is now with the chair.", "", "https://app.example/requests/{later}"]
+
+    // It's no longer approved, so nobody is about to cut it.
+    expect mailed_by(() => museum.take_step(museum.ann, :withdraw, later, bone)).is_empty()
+  })
+}
+
+test "a curator is mailed if their own edit sends their approval to the chair" {
+  play(() => {
+    museum = open_museum()
+    bone = museum.add("A", :broken)
+    _ = museum.grant(1, bone)
+    expect mailed_by(() => museum.correct(bone, it => { it.condition = :intact }))
+      == ["ann", "chan", "cora"]
+  })
+}
+
+test "someone who is no longer a curator hears nothing of what they approved" {
+  play(() => {
+    (museum, (cal, cal_id)) = (open_museum(), invited("cal", :curator))
+    (bone, id) = (museum.add("A", :broken), museum.ask(1))
+    cal.send(museum.approving(id, bone))
+    signed_in("admin").send(Server.people.set_role(cal_id, :researcher))
+    expect mailed_by(() => museum.take_step(museum.ann, :withdraw, id, bone)).is_empty()
+  })
+}
+
 // ## Notable changes
 
 test "every chair is mailed about an edit that leaves no spare, and not about a reserve alone" {

@@ -8,6 +8,7 @@ import ./catalog { Kind }
 import ./consent
 import ./consent_proofs { has_same_labels, is_reconsidered, is_unsigned_approval }
 import ./ledger
+import ./notices
 import ./sampling { Approval, Request }
 import ./state { State }
 
@@ -191,6 +192,7 @@ fn send_to_chair(edit db: State, edit tx: Tx, specimen_id: Str) {
       id,
       "Its specimen is now the last intact example, so the chair has to sign",
     )
+    notices.tell_approver(edit tx, id, request, :with_chair)
   }
 }
 
