@@ -89,8 +89,8 @@ pub SpecimenIndexes is store.Indexes<Text, Specimen> {
 // A line in a specimen's history.
 pub data LogEntry { at: Moment, author_id: Text, text: Text }
 
-// A line in the list of notable changes. It has its own copy of the number, the species and the part
-// as they were just before, so that no later edit or removal alters what it says.
+// A line in the list of notable changes. It has its own copy of the number, the species and the
+// part as they were just before, so that no later edit or removal alters what it says.
 pub data NotableChange {
   at: Moment,
   author_id: Text,

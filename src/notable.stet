@@ -39,6 +39,7 @@ pub fn list_if_notable(
     text,
     leaves_no_spare,
   })
+
   if leaves_no_spare { notices.tell_chairs_of_change(edit tx, id, was.number) }
 }
 

@@ -10,7 +10,12 @@ import ./specimen_screen { History }
 fn columns() -> List<data_table.Column> {
   [
     data_table.column("number", "Specimen", sortable: false),
-    data_table.column("species.scientific", "Species and part", sortable: false, cell_class: "wrap"),
+    data_table.column(
+      "species.scientific",
+      "Species and part",
+      sortable: false,
+      cell_class: "wrap",
+    ),
     data_table.column("text", "Change", sortable: false, cell_class: "wrap"),
     data_table.column("author", "Who", sortable: false),
     data_table.column("at", "When", sortable: false),
@@ -37,7 +42,11 @@ view ChangesScreen(edit page: Int = 1, edit page_size: Int = 25) at "/changes" i
       <p>"Each edit or removal that left no spare intact example, or lowered a reserve."</p>
     </hgroup>
   </header>
-  <data_table.Table table={@table} label="Notable catalog changes" empty="There have been no notable changes.">
+  <data_table.Table
+    table={@table}
+    label="Notable catalog changes"
+    empty="There have been no notable changes."
+  >
     view cell(line, field) { <Cell line={line} field={field}/> }
   </data_table.Table>
   <data_table.Footer table={@table}/>

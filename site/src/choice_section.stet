@@ -23,7 +23,11 @@ view Matches(dossier: Dossier) {
   <section class="stack">
     <h2>"Matching specimens"</h2>
     <PreferenceAdvice ranking={dossier.ranking} preferred={dossier.preferred}/>
-    <RankingList ranking={dossier.ranking} amount={dossier.summary.amount} refused_ids={dossier.refused_ids}>
+    <RankingList
+      ranking={dossier.ranking}
+      amount={dossier.summary.amount}
+      refused_ids={dossier.refused_ids}
+    >
       view choice(card) {
         if dossier.preferred?.id == card.id { <small>"Preferred"</small> }
         if dossier.steps.has(:approve) { <ApproveButton dossier={dossier} card={card}/> }
@@ -40,7 +44,11 @@ view ForTheChair(dossier: Dossier, card: Card) {
     <h2>"Waiting for the chair's signature"</h2>
     <PreferenceAdvice ranking={dossier.ranking} preferred={card}/>
     <ul class="candidates">
-      <Candidate card={card} amount={dossier.summary.amount} was_refused={dossier.refused_ids.has(card.id)}>
+      <Candidate
+        card={card}
+        amount={dossier.summary.amount}
+        was_refused={dossier.refused_ids.has(card.id)}
+      >
         if dossier.steps.has(:sign) { <SignButton dossier={dossier} card={card}/> }
       </Candidate>
     </ul>
@@ -48,7 +56,13 @@ view ForTheChair(dossier: Dossier, card: Card) {
       <h3>"The others of this species and part"</h3>
       <ul class="candidates others">
         for other in @others {
-          <Candidate card={other} amount={dossier.summary.amount} was_refused={dossier.refused_ids.has(other.id)}>""</Candidate>
+          <Candidate
+            card={other}
+            amount={dossier.summary.amount}
+            was_refused={dossier.refused_ids.has(other.id)}
+          >
+            ""
+          </Candidate>
         }
       </ul>
     }

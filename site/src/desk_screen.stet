@@ -15,7 +15,9 @@ view DeskScreen() at "/" in Shell {
   <header>
     <h1>"Your desk"</h1>
     <div class="row">
-      if @is_staff { <a class="button" href="/changes">"Notable catalog changes"</a> }
+      if @is_staff {
+        <a class="button" href="/changes">"Notable catalog changes"</a>
+      }
       <a class="button" class.primary={not @is_staff} href="/ask">"Ask for a sample"</a>
     </div>
   </header>
@@ -102,7 +104,9 @@ view HowItWorks() {
     <li>
       <Icon name={icons.signature}/>
       <h3>"The chair may have to sign"</h3>
-      <p>"That's for the last intact example of a species and part, or one they've turned down before."</p>
+      <p>
+        "That's for the last intact example of a species and part, or one they've turned down before."
+      </p>
     </li>
   </ol>
 }

@@ -5,9 +5,14 @@ import ../../src/cards { Card }
 import ../../src/ranking { Ranking }
 import ./parts { Gauge, StandingBadge, short_name }
 
-// `refused_ids` are the specimens that the chair has sent this request back from, and `choice` draws
-// the control by which one is chosen.
-pub view RankingList(ranking: Ranking, amount: Grams, refused_ids: List<Text> = [], choice: view(Card)) {
+// `refused_ids` are the specimens that the chair has sent this request back from, and `choice`
+// draws the control by which one is chosen.
+pub view RankingList(
+  ranking: Ranking,
+  amount: Grams,
+  refused_ids: List<Text> = [],
+  choice: view(Card),
+) {
   if ranking.able.is_empty() {
     <p class="alert warning">
       if ranking.too_small.first() is some(nearest) and nearest.spare > 0 {
@@ -19,7 +24,14 @@ pub view RankingList(ranking: Ranking, amount: Grams, refused_ids: List<Text> = 
   } else {
     <ol class="candidates able">
       for i, card in ranking.able {
-        <Candidate card={card} amount={amount} is_best={i == 0} was_refused={refused_ids.has(card.id)}>choice(card)</Candidate>
+        <Candidate
+          card={card}
+          amount={amount}
+          is_best={i == 0}
+          was_refused={refused_ids.has(card.id)}
+        >
+          choice(card)
+        </Candidate>
       }
     </ol>
   }
@@ -51,7 +63,13 @@ pub view PreferenceAdvice(ranking: Ranking, preferred: Card?) {
   }
 }
 
-pub view Candidate(card: Card, amount: Grams, is_best: Bool = false, was_refused: Bool = false, children: view()) {
+pub view Candidate(
+  card: Card,
+  amount: Grams,
+  is_best: Bool = false,
+  was_refused: Bool = false,
+  children: view(),
+) {
   <li class.best={is_best}>
     <div class="what">
       <p class="row">
