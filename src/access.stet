@@ -108,7 +108,9 @@ pub fn requests_awaiting(db: State, viewer: Viewer, step: Step) -> List<(Text, R
 
   stages = Stage.all.filter(stage => taker(step, stage) != :nobody)
   due = stages.flat_map(stage => db.requests.all_with_key(it => it.stage, stage.name).to_list())
-  due.filter(((_, saved)) => step_refusal(db, viewer, saved, step) is none)
+  due.filter(
+    ((_, saved)) => step_refusal(viewer, saved, waiting.must_wait(db, saved), step) is none
+  )
 }
 
 // The requests that `saved` is waiting for. A researcher isn't told, even of their own.
@@ -147,12 +149,15 @@ pub type Step = amend | withdraw | approve | sign | decline | reopen | record_cu
 // Returns the request, if `viewer` may take this step now. Otherwise it says why not.
 pub fn request_for(db: State, viewer: Viewer, id: Str, step: Step) -> Request {
   saved = request(db, viewer, id)
-  if step_refusal(db, viewer, saved, step) is some(reason) { fail calls.forbidden(reason) }
+  if step_refusal(viewer, saved, waiting.must_wait(db, saved), step) is some(reason) {
+    fail calls.forbidden(reason)
+  }
+
   saved
 }
 
 // A request's screen asks this too, so it offers only what the server would allow.
-pub fn step_refusal(db: State, viewer: Viewer, saved: Request, step: Step) -> Text? {
+pub fn step_refusal(viewer: Viewer, saved: Request, must_wait: Bool, step: Step) -> Text? {
   claim if viewer.role is :researcher and saved.researcher_id != viewer.id { result is not none }
 
   is_own = saved.researcher_id == viewer.id
@@ -165,7 +170,7 @@ pub fn step_refusal(db: State, viewer: Viewer, saved: Request, step: Step) -> Te
     :curator | :chair | :staff if is_own => "Someone else has to decide on your own request."
     :chair if saved.approval?.curator_id == viewer.id =>
       "You chose this specimen as a curator, so another chair has to decide."
-    :curator if step is :record_cut and waiting.must_wait(db, saved) =>
+    :curator if step is :record_cut and must_wait =>
       "This has to wait, since the specimen's first cut must be one that the chair agreed to."
     else => none
   }

@@ -59,7 +59,9 @@ pub spec fn first_cuts_are_agreed(before: State, after: State) -> Bool {
         and request.stage != :cut
         and after.requests.row(id)?.stage == :cut
         and is_intact(before, request.kind, request.specimen_id()) {
-      has_spare(before, request.kind) or request.approval?.chair_id is not none or stands(before, id)
+      has_spare(before, request.kind)
+        or request.approval?.chair_id is not none
+        or stands(before, id)
     }
   }
 }

@@ -38,6 +38,13 @@ pub spec fn has_same_labels(before: State, after: State) -> Bool {
   every id: Text {
     after.specimens.row(id)?.kind == before.specimens.row(id)?.kind
       and after.specimens.row(id)?.condition == before.specimens.row(id)?.condition
+      and after.specimens.row(id)?.reserve == before.specimens.row(id)?.reserve
+  }
+}
+
+pub spec fn has_same_refusals(before: State, after: State) -> Bool {
+  every id: Text {
+    after.requests.row(id)?.refused_ids == before.requests.row(id)?.refused_ids
   }
 }
 
@@ -183,7 +190,7 @@ pub spec fn is_reconsidered(before: State, after: State, kind: Kind, is_agreed: 
     if is_unsigned_approval(before, kind, id) {
       is_marked(before, after, kind, is_agreed, id)
     } else {
-      after.requests.row(id) == before.requests.row(id)
+      identical(after.requests.row(id), before.requests.row(id))
     }
   }
 }

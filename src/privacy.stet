@@ -4,8 +4,9 @@ import server/backend { User }
 import server/private_rows { Private }
 import ./requests
 import ./roles
-import ./sampling { Proposal }
+import ./sampling { Proposal, Request }
 import ./state { State }
+import ./waiting
 
 type Outcome<T, E> = replied(T) | refused(E)
 
@@ -29,7 +30,12 @@ pub fn keeps_proposal_secret(
   }
 
   before = outcome(() => requests.one(user, db, asked_id))
+  spec original = db
   db.proposals.put(secret_id, reworded)
+  prove every request: Request {
+    waiting.must_wait(db, request) == waiting.must_wait(original, request)
+  }
+
   after = outcome(() => requests.one(user, db, asked_id))
   proof_only(identical(before, after))
 }

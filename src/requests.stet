@@ -73,6 +73,7 @@ pub data Dossier {
 export query one(user: User, db: State, id: Text) -> Dossier {
   viewer = access.viewer(user)
   request = access.request(db, viewer, id)
+  must_wait = waiting.must_wait(db, request)
   Dossier {
     version: Version { id, revision: request.revision },
     summary: Summary(db, viewer, id, request),
@@ -82,7 +83,7 @@ export query one(user: User, db: State, id: Text) -> Dossier {
     refused_ids: request.refused_ids,
     shelf: db.specimens.get(request.specimen_id()).map(chosen => access.shelf(viewer, chosen))
       else "",
-    must_wait: waiting.must_wait(db, request),
+    must_wait,
     ahead: access.requests_ahead_of(db, viewer, request)
       .map(((other_id, other)) => RequestLink { id: other_id, reference: reference(other.number) }),
     ranking: if request.stage is :submitted | :with_chair {
@@ -96,7 +97,7 @@ export query one(user: User, db: State, id: Text) -> Dossier {
       summary: event.summary,
       message: event.message,
     }),
-    steps: Step.all.filter(step => access.step_refusal(db, viewer, request, step) is none),
+    steps: Step.all.filter(step => access.step_refusal(viewer, request, must_wait, step) is none),
   }
 }
 

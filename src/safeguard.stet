@@ -6,7 +6,9 @@ import ../share/terms { Stage }
 import ./books
 import ./catalog { Kind }
 import ./consent
-import ./consent_proofs { has_same_labels, is_reconsidered, is_unsigned_approval }
+import ./consent_proofs {
+  has_same_labels, has_same_refusals, is_reconsidered, is_unsigned_approval,
+}
 import ./ledger
 import ./notices
 import ./sampling { Approval, Request }
@@ -26,6 +28,9 @@ pub fn outlook(db: State, kind: Kind) -> Outlook {
 
 pub fn has_spare(db: State, kind: Kind) -> Bool {
   claim if books.promises_add_up(db) { result == consent.has_spare(db, kind) }
+  claim result == any id: Text {
+    db.specimens.row(id) is some(specimen) and specimen.kind == kind and specimen.stays_intact()
+  }
 
   proof books.promised_means_approved(db)
   for _spare in db.specimens.all_with_key(it => it.staying_intact, kind.key()) { return true }
@@ -72,7 +77,7 @@ fn reconsider(edit db: State, kind: Kind, is_agreed: Bool) {
   for done, (id, request) in unsigned {
     invariant if books.promises_add_up(old db) { books.promises_add_up(db) }
     invariant every other: Text {
-      db.requests.row(other) == (old db).requests.row(other)
+      identical(db.requests.row(other), (old db).requests.row(other))
         or consent_proofs.is_marked(old db, db, kind, is_agreed, other)
     }
 
@@ -118,9 +123,11 @@ pub fn keep_last_intact(edit db: State, edit tx: Tx, kind: Kind, was: Outlook) {
     if (old db).requests.row(id)?.stage == :approved {
       db.requests.row(id)?.stage == :approved or db.requests.row(id)?.stage == :with_chair
     } else {
-      db.requests.row(id) == (old db).requests.row(id)
+      identical(db.requests.row(id), (old db).requests.row(id))
     }
   }
+
+  claim has_same_labels(old db, db) and has_same_refusals(old db, db)
 
   // Sending every approval back would keep the rule too.
   spec is_all_agreed = not (was.has_spare or consent.is_at_risk(old db, kind)) and every id: Text {
@@ -162,7 +169,7 @@ fn send_to_chair(edit db: State, edit tx: Tx, specimen_id: Str) {
     if books.is_approved_from(old db, id, specimen_id) {
       db.requests.row(id)?.stage == :with_chair
     } else {
-      db.requests.row(id) == (old db).requests.row(id)
+      identical(db.requests.row(id), (old db).requests.row(id))
     }
   }
 
@@ -170,14 +177,14 @@ fn send_to_chair(edit db: State, edit tx: Tx, specimen_id: Str) {
     db.requests.row(id)?.approval == (old db).requests.row(id)?.approval
   }
 
-  claim has_same_labels(old db, db)
+  claim has_same_labels(old db, db) and has_same_refusals(old db, db)
 
   approved = approved_from(db, specimen_id)
   for done, (id, request) in approved {
     invariant if books.promises_add_up(old db) { books.promises_add_up(db) }
-    invariant has_same_labels(old db, db)
+    invariant has_same_labels(old db, db) and has_same_refusals(old db, db)
     invariant every other: Text {
-      db.requests.row(other) == (old db).requests.row(other)
+      identical(db.requests.row(other), (old db).requests.row(other))
         or (books.is_approved_from(old db, other, specimen_id)
           and db.requests.row(other)?.stage == :with_chair
           and db.requests.row(other)?.approval == (old db).requests.row(other)?.approval)
@@ -185,7 +192,7 @@ fn send_to_chair(edit db: State, edit tx: Tx, specimen_id: Str) {
 
     invariant every i in 0..done { db.requests.row(approved[i].0)?.stage == :with_chair }
 
-    ledger.save(edit db, id, Request { ..request, stage: :with_chair })
+    ledger.save(edit db, id, Request { ..copy request, stage: :with_chair })
     ledger.announce(
       edit db,
       edit tx,
