@@ -543,3 +543,18 @@ test "if an earlier release didn't note which approvals stand, the next edit ask
   expect world.stages_after(reweigh, _ => {}) == [:approved, :approved]
   expect world.stages_after(reweigh, it => { it.stands = false }) == [:approved, :with_chair]
 }
+
+test "an approval that an earlier release left unagreed waits for none, until it's chosen again" {
+  var world =
+    world_after(two_promised + [:ask(:dodo_bones, 1), :approve(2, 2), :sign(2), :cut(2, 1)])
+  set_stands(edit world.desk.db, world.desk.request_ids[0], false)
+  world.model.samples[0].stands = false
+  expect waiting.must_wait(world.desk.db, world.desk.request(0))
+  expect waiting.can_go_first(world.desk.db, world.desk.specimen_ids[0]).is_empty()
+
+  for move in [Move.cut(0, 1), :send_back(0), :approve(0, 0), :sign(0), :cut(0, 1)] {
+    world.make(move)
+  }
+
+  expect world.desk.request(0).stage is :cut and world.desk.request(0).is_signed()
+}

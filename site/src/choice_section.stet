@@ -2,7 +2,7 @@
 // then the one that they chose.
 import ../../share/grams
 import ../../src/cards { Card }
-import ../../src/requests { Dossier, RequestLink }
+import ../../src/requests { Dossier }
 import ./approval_buttons { ApproveButton, SignButton }
 import ./parts { StandingBadge }
 import ./ranking_list { Candidate, Legend, PreferenceAdvice, RankingList, Substitutes }
@@ -89,21 +89,24 @@ view Granted(dossier: Dossier, card: Card) {
       "It weighs {grams.text(card.weight)} now, and its reserve is {grams.text(card.reserve)}."
       if not dossier.shelf.is_blank() { " Shelf: {dossier.shelf}" }
     </p>
-    if dossier.must_wait { <Wait ahead={dossier.ahead}/> }
+    if dossier.must_wait { <Wait dossier={dossier}/> }
   </section>
 }
 
-view Wait(ahead: List<RequestLink>) {
+view Wait(dossier: Dossier) {
   <p class="alert warning wait">
     <span>
       "This sample has to wait before it can be cut."
-      if not ahead.is_empty() {
+      if not dossier.ahead.is_empty() {
         " No intact example would be left, so the first cut has to be one that the chair agreed to: "
-        for i, request in ahead {
+        for i, request in dossier.ahead {
           if i > 0 { " or " }
           <a class="reference" href="/requests/{request.id}">{request.reference}</a>
         }
         "."
+      } else if dossier.steps.has(:reopen) {
+        // Only an earlier release can have left it so.
+        " No request on this specimen has the chair's agreement, so send it back and choose again."
       }
     </span>
   </p>
