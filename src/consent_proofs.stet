@@ -39,6 +39,7 @@ pub spec fn has_same_labels(before: State, after: State) -> Bool {
     after.specimens.row(id)?.kind == before.specimens.row(id)?.kind
       and after.specimens.row(id)?.condition == before.specimens.row(id)?.condition
       and after.specimens.row(id)?.reserve == before.specimens.row(id)?.reserve
+      and after.specimens.row(id)?.weight == before.specimens.row(id)?.weight
   }
 }
 

@@ -179,11 +179,13 @@ fn Model.apply(edit self, move: Move) {
   }
 }
 
-// Rule 14: the piece's group has fewer intact pieces and none untouched, or its reserve is lower.
+// Rule 14: the piece's group has fewer intact pieces and none untouched, or its reserve is lower,
+// or its weight is higher.
 fn Model.list_if_notable(edit self, before: Model, piece: Int) {
-  Label { group, reserve, .. } = before.pieces[piece].label
+  Label { group, reserve, weight, .. } = before.pieces[piece].label
   leaves_no_spare = @intact(group).size < before.intact(group).size and @untouched(group).is_empty()
-  if leaves_no_spare or @pieces[piece].label.reserve < reserve {
+  now = @pieces[piece].label
+  if leaves_no_spare or now.reserve < reserve or now.weight > weight {
     @lines.push(Line { piece, group, leaves_no_spare })
   }
 }

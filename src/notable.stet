@@ -25,8 +25,9 @@ pub fn list_if_notable(
 ) {
   is_taken_out = was.condition is :intact and (now?.condition != :intact or now?.kind != was.kind)
   leaves_no_spare = is_taken_out and not standing.has_other_spare(db, was.kind, specimen_id)
-  lowers_reserve = now is some(edited) and edited.reserve < was.reserve
-  if not (leaves_no_spare or lowers_reserve) { return }
+  frees_material =
+    now is some(edited) and (edited.reserve < was.reserve or edited.weight > was.weight)
+  if not (leaves_no_spare or frees_material) { return }
 
   id = tx.new_id()
   db.notable_changes.insert(id, NotableChange {

@@ -88,6 +88,16 @@ test "an edit gets one line if it leaves no spare or lowers a reserve, and other
   })
 }
 
+test "a raised weight is listed, and a lowered one isn't" {
+  play(() => {
+    museum = open_museum()
+    bone = museum.add("A", :intact)
+    museum.correct(bone, it => { it.weight = 11 })
+    museum.correct(bone, it => { it.weight = 10 })
+    expect texts(museum) == ["A: Changed weight from 10 g to 11 g"]
+  })
+}
+
 test "a signed cut of the last intact bone isn't listed, and nor is a broken one's removal" {
   play(() => {
     museum = open_museum()

@@ -102,7 +102,7 @@ test "someone who is no longer a curator hears nothing of what they approved" {
 
 // ## Notable changes
 
-test "every chair is mailed about an edit that leaves no spare, and not about a reserve alone" {
+test "every chair is mailed about an edit that leaves no spare, and not of a reserve or weight" {
   play(() => {
     (museum, _) = (open_museum(), invited("cal", :chair))
     auk = museum.cora.send(Server.species.add(Names {
@@ -113,6 +113,7 @@ test "every chair is mailed about an edit that leaves no spare, and not about a 
     (a, b) = (museum.add("A", :intact), museum.add("B", :intact))
     expect mailed_by(() => museum.correct(a, it => { it.condition = :broken })).is_empty()
     expect mailed_by(() => museum.correct(a, it => { it.reserve = 5 })).is_empty()
+    expect mailed_by(() => museum.correct(a, it => { it.weight = 11 })).is_empty()
     expect mailed_by(() => museum.correct(b, it => { (it.species_id, it.reserve) = (auk, 4) }))
       == ["cal", "chan"]
   })

@@ -238,7 +238,8 @@ pub fn notable_changes_are_listed(before: State, after: State, user_id: Str, now
       and (is_relabeled or new_specimen?.kind != was.kind)
       and not standing.has_other_spare(before, was.kind, id)
     keeps_reserve = (new_specimen?.reserve else was.reserve) >= was.reserve
-    if keeps_reserve and not leaves_no_spare { return true }
+    keeps_weight = (new_specimen?.weight else was.weight) <= was.weight
+    if keeps_reserve and keeps_weight and not leaves_no_spare { return true }
 
     not after.notable_changes.all_changes(before.notable_changes, (_, _, new_line) => {
       line = new_line else return true

@@ -3,7 +3,7 @@
 import time
 import server/private_rows { Private }
 import server/saved_state
-import ../share/grams { Weight }
+import ../share/grams { Grams, Weight }
 import ../share/terms { Condition, Stage }
 import ./allowance { Tally }
 import ./catalog { Kind, LogEntry, NotableChange, Species, Specimen }
@@ -104,6 +104,20 @@ test "a line about a notable change is never altered or removed" {
     == "history is never rewritten"
   expect broken_rule(before, "cora", db => db.notable_changes.remove("1"))
     == "history is never rewritten"
+}
+
+test "a raised weight needs a line, and a lowered one doesn't" {
+  (weight, is_listed) = (Grams(each(9, 11)), each(true, false))
+  broken = broken_rule(two_bones(), "cora", db => {
+    _ = db.specimens.update("a", bone => { bone.weight = weight })
+    if is_listed { db.notable_changes.put("1", line_about_a) }
+  })
+
+  expect if weight == 9 or is_listed {
+    broken is none
+  } else {
+    broken == "no notable change is missing from the list"
+  }
 }
 
 test "a lowered reserve needs a line that says truly who, when and which specimen" {
