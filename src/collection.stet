@@ -4,6 +4,7 @@ import extra/data_table { Query, ServerPage }
 import extra/text_order
 import server/backend { User }
 import ./cards { Card }
+import ./species { Names }
 import ./state { State }
 
 export query list(_: User, db: State, query: Query) -> ServerPage<Card> {
@@ -14,7 +15,7 @@ export query list(_: User, db: State, query: Query) -> ServerPage<Card> {
   found.retain(card => standings.is_empty() or standings.has(card.standing.name))
   if not words.is_empty() { found.retain(card => has_all(card, words)) }
 
-  order = query.order("species.scientific")
+  order = query.order("species")
   sort(edit found, order.field)
   if order.is_descending { found.reverse() }
   query.page_of(found)
@@ -37,6 +38,9 @@ fn sort(edit found: List<Card>, field: Str) {
     "weight" => found.sort_by(card => card.weight)
     "reserve" => found.sort_by(card => card.reserve)
     "spare" => found.sort_by(card => card.spare)
-    else => text_order.sort_by(edit found, card => "{card.species.scientific} {card.part.name}")
+    else => text_order.sort_by(edit found, card => "{shown_name(card.species)} {card.part.name}")
   }
 }
+
+// The page shows a common name first, if there is one.
+fn shown_name(names: Names) -> Text { "{names.common} {names.scientific}".trim() }

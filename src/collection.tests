@@ -1,10 +1,10 @@
 import test_tabs { css }
 import server/scenarios
-import ./helpers { open_museum }
+import ./helpers { open_museum, widths }
 import ./main { play }
 import ./importing
 import ./sample_collection
-import ./species
+import ./species { Names }
 
 with scenarios
 
@@ -28,6 +28,23 @@ test "the collection shows each specimen's figures, and can be sorted, searched 
     expect tab.texts(css("tbody a")) == ["F1"]
     tab.visit("/specimens?filter=part:bone&sort=-weight")
     expect tab.texts(css("tbody a")) == ["B10", "B9"]
+  })
+}
+
+test "species are sorted by the name that's shown first, and bars are to the whole weight"
+    with test_tabs {
+  play(() => {
+    museum = open_museum()
+    _ = museum.grant(1, museum.add("Dodo", :broken))
+    for (scientific, common) in [("Alca torda", "Razorbill"), ("Pinguinus impennis", "")] {
+      species_id = museum.cora.send(Server.species.add(Names { scientific, common }))
+      _ = museum.add(scientific, :broken, species_id: species_id)
+    }
+
+    tab = museum.ann.open_tab("/specimens")
+    expect tab.texts(css("tbody a")) == ["Dodo", "Pinguinus impennis", "Alca torda"]
+    tab.visit("/specimens?search=dodo")
+    expect widths(tab, ["reserve", "spare", "promised"]) == ["60%", "30%", "10%"]
   })
 }
 

@@ -1,5 +1,6 @@
 // A small museum for the scenes to use.
 import calls { Edit, ExportCall, Seen }
+import test_tabs { BrowserTab, css }
 import server/scenarios { TestClient }
 import ../share/grams { Amount, Weight }
 import ../share/terms { Condition, Part, Stage }
@@ -117,4 +118,12 @@ pub fn Museum.request_at(self, stage: Stage, bone: Str) -> Text {
   if stage is :approved | :cut { @take_step(@chan, :sign, id, bone) }
   if stage is :cut { @take_step(@cora, :record_cut, id, bone) }
   id
+}
+
+// How wide these parts of the screen's only gauge are.
+pub fn widths(tab: BrowserTab, segments: [Str]) -> List<Text> {
+  segments.map(segment => {
+    style = tab.attribute(css(".gauge .{segment}"), "style") else ""
+    style.replace("width:", "").replace(";", "").trim()
+  })
 }

@@ -1,6 +1,6 @@
 import test_tabs { css }
 import server/scenarios
-import ./helpers { open_museum }
+import ./helpers { open_museum, widths }
 import ./main { play }
 import ./species { Names }
 
@@ -29,6 +29,9 @@ test "specimens are ranked as the researcher types, with broken ones before inta
       "It has 2 g to spare, which is 0.5 g short.",
       "It has 1 g to spare, which is 1.5 g short.",
     ]
+
+    expect tab.count(css(".gauge .too-much")) == 2
+    expect tab.texts(css(".legend > :has(.too-much)")) == ["Too little for this sample"]
 
     tab.type("Amount in grams", "90.001")
     expect tab.is_visible("No specimen can spare 90.001 g. The most that one can give is 90 g.")
@@ -91,13 +94,6 @@ test "a gauge divides what's above the reserve, and a specimen's own is to scale
 
     tab.visit("/specimens/{bone}")
     expect widths(tab, ["reserve", "spare", "promised"]) == ["50%", "40%", "10%"]
-  })
-}
-
-fn widths(tab: test_tabs.BrowserTab, segments: [Str]) -> List<Text> {
-  segments.map(segment => {
-    style = tab.attribute(css(".gauge .{segment}"), "style") else ""
-    style.replace("width:", "").replace(";", "").trim()
   })
 }
 

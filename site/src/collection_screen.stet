@@ -17,7 +17,7 @@ fn columns() -> List<data_table.Column> {
   standing_options = Standing.all.map(it => FilterOption { value: it.name, label: it.label })
   [
     data_table.column("number", "Number"),
-    data_table.column("species.scientific", "Species"),
+    data_table.column("species", "Species"),
     data_table.column("part", "Part", options: part_options),
     data_table.column("standing", "Condition", options: standing_options, cell_class: "card-top"),
     data_table.column("weight", "Weight"),
@@ -55,7 +55,7 @@ view CollectionScreen(
     card => card.id,
     columns(),
     @query,
-    default_sort: "species.scientific",
+    default_sort: "species",
     server_total: @found.total,
     is_loading: @found.query != @query,
     on.query: (@search, @filter, @sort, @page, @page_size) = value.parts(),
@@ -82,6 +82,11 @@ view CollectionScreen(
     <DataTable table={@table} label="Specimens">
       view cell(card, field) { <Cell card={card} field={field}/> }
     </DataTable>
+    <p class="legend">
+      <span><span class="key reserve"></span>"Reserve"</span>
+      <span><span class="key spare"></span>"Left above the reserve"</span>
+      <span><span class="key promised"></span>"Already approved"</span>
+    </p>
   }
 }
 
@@ -104,7 +109,7 @@ view Cell(card: Card, field: Str) {
     "standing" => <StandingBadge standing={card.standing}/>
     "weight" => "{grams.text(card.weight)}"
     "reserve" => "{grams.text(card.reserve)}"
-    "spare" => <span class="with-gauge">{grams.text(card.spare)} <Gauge card={card}/></span>
+    "spare" => <span class="with-gauge">{grams.text(card.spare)} <Gauge card={card} with_reserve={true}/></span>
     else => <SpeciesName names={card.species}/>
   }
 }

@@ -53,7 +53,8 @@ pub view StageBadge(stage: Stage) {
 }
 
 // A bar for the part of a specimen that's above its reserve, since most samples would be too thin
-// to see beside the whole weight. `asked` is a sample that's being considered.
+// to see beside the whole weight. `asked` is a sample that's being considered. `with_reserve` draws
+// the whole weight instead.
 pub view Gauge(card: Card, asked: Grams = 0, with_reserve: Bool = false) {
   live whole = if with_reserve { card.weight } else { card.weight - card.reserve }
   live fitting = min(asked, card.spare)

@@ -48,6 +48,7 @@ pub view Legend() {
   <p class="legend">
     <span><span class="key spare"></span>"Left above the reserve"</span>
     <span><span class="key asked"></span>"This sample"</span>
+    <span><span class="key asked too-much"></span>"Too little for this sample"</span>
     <span><span class="key promised"></span>"Already approved"</span>
   </p>
 }
