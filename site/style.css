@@ -119,6 +119,7 @@ textarea.sheet { height: 12rem; font-family: ui-monospace, monospace; font-size:
 .requests a { font-weight: 600; color: inherit; text-decoration: none; overflow-wrap: anywhere }
 .requests a::after { content: ""; position: absolute; inset: 0 }
 .requests > li:hover a { color: var(--primary-text); text-decoration: underline }
+.place { margin: 0.2rem 0 0; overflow-wrap: anywhere }
 .how { display: grid; grid-template-columns: repeat(auto-fit, minmax(13rem, 1fr)); gap: 1rem; padding: 0; list-style: none }
 .how > li { display: grid; gap: 0.4rem; align-content: start; margin: 0; padding: 1.1rem; border-radius: var(--radius); background: var(--muted) }
 .how svg { width: 1.4rem; height: 1.4rem; color: var(--primary-text) }

@@ -4,6 +4,7 @@ import ../share/terms { Stage }
 import ./access { Step, Viewer }
 import ./requests { Summary }
 import ./sampling { Request }
+import ./specimens
 import ./standing
 import ./state { State }
 
@@ -16,11 +17,14 @@ pub data Figures {
   last_intact: Int,
 }
 
+// An approved request, and where to find its specimen.
+pub data Cutting { request: Summary, catalog_number: Text, shelf: Text }
+
 // The first three have the requests that the viewer can act on, with the longest wait first.
 pub data Desk {
   to_decide: List<Summary>,
   to_sign: List<Summary>,
-  to_cut: List<Summary>,
+  to_cut: List<Cutting>,
   own: List<Summary>,
   figures: Figures?,
 }
@@ -30,10 +34,24 @@ export query mine(user: User, db: State) -> Desk {
   Desk {
     to_decide: summaries(db, viewer, access.requests_awaiting(db, viewer, :approve)),
     to_sign: summaries(db, viewer, access.requests_awaiting(db, viewer, :sign)),
-    to_cut: summaries(db, viewer, access.requests_awaiting(db, viewer, :record_cut)),
+    to_cut: to_cut(db, viewer),
     own: summaries(db, viewer, access.own_requests(db, viewer)).reversed(),
     figures: if viewer.has(:oversee) { figures(db) } else { none },
   }
+}
+
+fn to_cut(db: State, viewer: Viewer) -> List<Cutting> {
+  var listed = List<Cutting>()
+  for (id, request) in access.requests_awaiting(db, viewer, :record_cut) {
+    specimen = specimens.find(db, request.specimen_id())
+    listed.push(Cutting {
+      request: Summary(db, viewer, id, request),
+      catalog_number: specimen.number,
+      shelf: access.shelf(viewer, specimen),
+    })
+  }
+
+  listed
 }
 
 fn figures(db: State) -> Figures {

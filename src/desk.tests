@@ -65,6 +65,17 @@ test "staff see every request in the register and on its specimen, and others se
   })
 }
 
+test "“To cut” gives each specimen's catalog number and shelf" with test_tabs {
+  play(() => {
+    museum = open_museum()
+    (first, second) = (museum.add("B1", :broken), museum.add("B2", :broken))
+    _ = (museum.grant(1, second), museum.grant(1, first))
+    museum.correct(first, it => { it.shelf = "" })
+    expect museum.cora.open_tab("/").texts(css("#to-cut .place"))
+      == ["B2 · Shelf: Drawer 9", "B1 · No shelf is listed"]
+  })
+}
+
 test "a new desk says that there's nothing to do" with test_tabs {
   play(() => {
     museum = open_museum()

@@ -20,7 +20,7 @@ fn sign_for_a_milligram(museum: Museum) -> (Text, Text, Text) {
 }
 
 fn to_cut(museum: Museum) -> List<Text> {
-  museum.cora.send(Server.desk.mine()).to_cut.map(request => copy request.reference)
+  museum.cora.send(Server.desk.mine()).to_cut.map(it => copy it.request.reference)
 }
 
 fn cut(museum: Museum, id: Str) { museum.take_step(museum.cora, :record_cut, id, "") }

@@ -1,10 +1,9 @@
 // The first screen has what's waiting for this person, and their own requests.
 import icons { Icon }
 import ../../src/account
-import ../../src/desk { Figures }
-import ../../src/requests { Summary }
+import ../../src/desk { Cutting, Figures }
 import ./layout { Shell }
-import ./request_list { RequestList }
+import ./request_list { RequestList, RequestRow }
 
 view DeskScreen() at "/" in Shell {
   live me = await Server.account.me()
@@ -26,31 +25,39 @@ view DeskScreen() at "/" in Shell {
     <Queue
       id="to-decide"
       title="To decide"
-      requests={@mine.to_decide}
+      count={@mine.to_decide.size}
       empty="No request is waiting for a curator."
-    />
+    >
+      <RequestList requests={@mine.to_decide}/>
+    </Queue>
     <Queue
       id="to-cut"
       title="To cut"
-      requests={@mine.to_cut}
+      count={@mine.to_cut.size}
       empty="No approved sample is waiting to be cut."
-    />
+    >
+      <CuttingList cuttings={@mine.to_cut}/>
+    </Queue>
   }
   if @me.duties.has(:sign) {
     <Queue
       id="to-sign"
       title="To sign"
-      requests={@mine.to_sign}
+      count={@mine.to_sign.size}
       empty="Nothing is waiting for your signature."
-    />
+    >
+      <RequestList requests={@mine.to_sign}/>
+    </Queue>
   }
   if not @is_staff or not @mine.own.is_empty() {
     <Queue
       id="own"
       title="Your requests"
-      requests={@mine.own}
+      count={@mine.own.size}
       empty="You haven't asked for a sample yet."
-    />
+    >
+      <RequestList requests={@mine.own}/>
+    </Queue>
   }
   if not @is_staff { <HowItWorks/> }
 }
@@ -76,15 +83,24 @@ view MuseumFigures(figures: Figures) {
   </dl>
 }
 
-view Queue(title: Str, requests: List<Summary>, empty: Str, ...section) {
+view Queue(title: Str, count: Int, empty: Str, children: view(), ...section) {
   <section ...>
-    <h2>{title} " " <span class="muted">"{requests.size}"</span></h2>
-    if requests.is_empty() {
-      <p class="muted">{empty}</p>
-    } else {
-      <RequestList requests={requests}/>
-    }
+    <h2>{title} " " <span class="muted">"{count}"</span></h2>
+    if count == 0 { <p class="muted">{empty}</p> } else { children() }
   </section>
+}
+
+view CuttingList(cuttings: List<Cutting>) {
+  <ul class="list requests">
+    for cutting in cuttings key cutting.request.id {
+      <RequestRow request={cutting.request}>
+        <p class="place">
+          <strong>{cutting.catalog_number}</strong>
+          if cutting.shelf.is_blank() { " · No shelf is listed" } else { " · Shelf: {cutting.shelf}" }
+        </p>
+      </RequestRow>
+    }
+  </ul>
 }
 
 view HowItWorks() {

@@ -6,20 +6,25 @@ import ./parts { StageBadge, short_name }
 
 pub view RequestList(requests: List<Summary>) {
   <ul class="list requests">
-    for request in requests {
-      amount = if request.stage is :cut { request.taken } else { request.amount }
-      <li>
-        <div>
-          <a href="/requests/{request.id}">{request.title}</a>
-          <small>
-            "{grams.text(amount)} of {short_name(request.species)} {request.part.name} · "
-            <span class="reference">{request.reference}</span>
-            " · {request.researcher} · "
-            <RelativeTime at={request.asked_at} is_past={true}/>
-          </small>
-        </div>
-        <StageBadge stage={request.stage}/>
-      </li>
-    }
+    for request in requests { <RequestRow request={request}/> }
   </ul>
+}
+
+// `children` go under the row's own two lines.
+pub view RequestRow(request: Summary, children: view()) {
+  live amount = if request.stage is :cut { request.taken } else { request.amount }
+
+  <li>
+    <div>
+      <a href="/requests/{request.id}">{request.title}</a>
+      <small>
+        "{grams.text(@amount)} of {short_name(request.species)} {request.part.name} · "
+        <span class="reference">{request.reference}</span>
+        " · {request.researcher} · "
+        <RelativeTime at={request.asked_at} is_past={true}/>
+      </small>
+      children()
+    </div>
+    <StageBadge stage={request.stage}/>
+  </li>
 }
