@@ -2,6 +2,7 @@
 // calls this. The other queries and the other secrets are tested, in access.tests.
 import server/backend { User }
 import server/private_rows { Private }
+import ./ranking { Extent }
 import ./requests
 import ./roles
 import ./sampling { Proposal, Request }
@@ -19,6 +20,7 @@ pub fn keeps_proposal_secret(
   edit db: State,
   user: User,
   asked_id: Text,
+  extent: Extent,
   secret_id: Text,
   reworded: Private<Proposal>,
 ) -> ProofOnly<Bool> fails nothing {
@@ -29,13 +31,13 @@ pub fn keeps_proposal_secret(
     return proof_only(true)
   }
 
-  before = outcome(() => requests.one(user, db, asked_id))
+  before = outcome(() => requests.one(user, db, asked_id, extent: extent))
   spec original = db
   db.proposals.put(secret_id, reworded)
   prove every request: Request {
     waiting.must_wait(db, request) == waiting.must_wait(original, request)
   }
 
-  after = outcome(() => requests.one(user, db, asked_id))
+  after = outcome(() => requests.one(user, db, asked_id, extent: extent))
   proof_only(identical(before, after))
 }

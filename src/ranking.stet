@@ -10,13 +10,49 @@ import ./state { State }
 // - `able` has the matching specimens that can spare the amount, with the best choice first.
 // - `too_small` has the other matching ones, with the nearest miss first.
 // - `substitutes` don't match, and are only offered when no broken specimen that does is able.
-pub data Ranking { able: List<Card> = [], too_small: List<Card> = [], substitutes: List<Card> = [] }
+// - `more` counts the matching ones that haven't been sent.
+pub data Ranking {
+  able: List<Card> = [],
+  too_small: List<Card> = [],
+  substitutes: List<Card> = [],
+  more: Int = 0,
+}
 
+// How many of the matching specimens a page is sent.
+pub type Extent = best | all
+
+const best_count = 10
 const max_substitutes = 4
 
 // Until there's an amount, a specimen has to be able to spare the least that can be asked for.
-export query rank(_: User, db: State, species_id: Text, part: Part, amount: Weight) -> Ranking {
-  for_kind(db, Kind { species_id, part }, Amount.of(amount) else 0.001)
+export query rank(
+  _: User,
+  db: State,
+  species_id: Text,
+  part: Part,
+  amount: Weight,
+  extent: Extent = :best,
+  preferred_id: Text? = none,
+) -> Ranking {
+  for_kind(db, Kind { species_id, part }, Amount.of(amount) else 0.001).cut_to(extent, preferred_id)
+}
+
+// `kept_id` is a specimen that someone has picked, which stays however low it's ranked.
+pub fn Ranking.cut_to(take self, extent: Extent, kept_id: Text?) -> Ranking {
+  if extent is :all { return self }
+  able = first_of(@able, best_count, kept_id)
+  too_small = first_of(@too_small, best_count - @able.size, kept_id)
+  more = @able.size - able.size + @too_small.size - too_small.size
+  Ranking { able, too_small, substitutes: @substitutes, more }
+}
+
+fn first_of(cards: [Card], count: Int, kept_id: Text?) -> List<Card> {
+  var kept = List<Card>()
+  for i, card in cards {
+    if i < count or card.id == kept_id { kept.push(card) }
+  }
+
+  kept
 }
 
 pub fn for_kind(db: State, kind: Kind, amount: Amount) -> Ranking {

@@ -1,8 +1,9 @@
 import test_tabs { css }
 import server/scenarios
-import ./helpers { open_museum, widths }
+import ./helpers { Museum, open_museum, widths }
 import ./main { play }
 import ./species { Names }
+import ./importing
 
 with scenarios
 
@@ -133,5 +134,65 @@ test "the four best substitutes are suggested, when the broken match is too smal
     }) else never
 
     expect needed == ["Crumbs", "tissue", "shell", "eggshell"] and unneeded.is_empty()
+  })
+}
+
+// ## Long rankings
+
+// B1 has 1 g to spare, B2 has 2 g, and so on, so the highest number is the best choice.
+fn list_bones(museum: Museum, count: Int) {
+  rows = List.filled_by(count, i => "B{i + 1},Raphus cucullatus,bone,broken,{i + 7},6")
+  for batch in rows.chunks(1_000) {
+    sheet = "Number,Species,Part,Condition,Weight,Reserve\n{batch.join("\n")}"
+    _ = museum.cora.send(Server.importing.add_all(sheet))
+  }
+}
+
+test "of 2,000 matching bones the best ten are loaded, and a curator can still choose the last"
+    with test_tabs {
+  set_time_limit(2m)
+  play(() => {
+    museum = open_museum()
+    list_bones(museum, 2_000)
+    id = museum.ask(1)
+    expect museum.dossier(id).ranking.able.size == 10
+    tab = museum.cora.open_tab("/requests/{id}")
+    expect tab.texts(css(".able a")) == List.filled_by(10, i => "B{2_000 - i}")
+    tab.click("Show 1,990 more")
+    expect tab.count(css(".able a")) == 2_000
+    tab.click("Choose B1")
+    tab.click("Approve")
+    expect tab.texts(css(".granted a")) == ["B1"]
+  })
+}
+
+test "those that are too small count toward the ten, and a preferred one stays" with test_tabs {
+  play(() => {
+    museum = open_museum()
+    list_bones(museum, 13)
+    tab = museum.ann.open_tab("/ask?species_id={museum.dodo}&amount=6")
+    expect tab.count(css(".able a")) == 8 and tab.texts(css(".too-small a")) == ["B5", "B4"]
+    tab.click("Show 3 more")
+    expect tab.count(css(".too-small a")) == 5
+
+    whole = museum.add("Whole", :intact)
+    tab.visit("/ask?species_id={museum.dodo}&amount=1&prefer={whole}")
+    expect tab.texts(css(".able a"))[9..] == ["B4", "Whole"] and tab.is_visible("Show 3 more")
+    tab.type("Project title", "What dodos ate")
+    tab.type("Purpose and method", "Stable isotopes.")
+    tab.click("Send to the curator")
+    expect tab.is_visible("The researcher would prefer Whole.")
+    expect tab.texts(css(".able a"))[9..] == ["B4", "Whole"]
+  })
+}
+
+test "the chair is shown the best ten of the others, and the rest on request" with test_tabs {
+  play(() => {
+    museum = open_museum()
+    list_bones(museum, 13)
+    tab = museum.chan.open_tab("/requests/{museum.grant(1, museum.add("Whole", :intact))}")
+    expect tab.count(css(".others a")) == 10
+    tab.click("Show 3 more")
+    expect tab.count(css(".others a")) == 13
   })
 }

@@ -9,7 +9,7 @@ import ./allowance
 import ./asking { Plan }
 import ./cards { Card }
 import ./ledger
-import ./ranking { Ranking }
+import ./ranking { Extent, Ranking }
 import ./sampling { Message, Request }
 import ./species { Names }
 import ./state { State }
@@ -70,7 +70,7 @@ pub data Dossier {
   steps: List<Step>,
 }
 
-export query one(user: User, db: State, id: Text) -> Dossier {
+export query one(user: User, db: State, id: Text, extent: Extent = :best) -> Dossier {
   viewer = access.viewer(user)
   request = access.request(db, viewer, id)
   must_wait = waiting.must_wait(db, request)
@@ -87,7 +87,8 @@ export query one(user: User, db: State, id: Text) -> Dossier {
     ahead: access.requests_ahead_of(db, viewer, request)
       .map(((other_id, other)) => RequestLink { id: other_id, reference: reference(other.number) }),
     ranking: if request.stage is :submitted | :with_chair {
-      ranking.for_kind(db, request.kind, request.amount)
+      picked_id = request.approval?.specimen_id else request.preferred_id
+      ranking.for_kind(db, request.kind, request.amount).cut_to(extent, picked_id)
     } else {
       Ranking {}
     },

@@ -3,7 +3,7 @@ import router
 import ../../share/terms { Part }
 import ../../src/asking
 import ../../src/cards { Card }
-import ../../src/ranking
+import ../../src/ranking { Extent }
 import ../../src/species
 import ./layout { Field, Shell }
 import ./need_fields { NeedFields, typed_weight }
@@ -15,9 +15,10 @@ view AskScreen(
   edit part: Part = :bone,
   edit amount: Text = "",
   edit prefer: Text = "",
+  edit extent: Extent = :best,
 ) at "/ask" in Shell {
   live all_species = await Server.species.list()
-  live ranked = await Server.ranking.rank(@species_id, @part, typed_weight(@amount))
+  live ranked = await Server.ranking.rank(@species_id, @part, typed_weight(@amount), @extent, @prefer)
 
   // A preference lapses if that specimen no longer matches, or can't spare the amount.
   live preferred = @ranked.able.first_where(card => card.id == @prefer)
@@ -58,7 +59,7 @@ view AskScreen(
         </p>
       } else {
         <PreferenceAdvice ranking={@ranked} preferred={@preferred}/>
-        <RankingList ranking={@ranked} amount={typed_weight(@amount)}>
+        <RankingList ranking={@ranked} amount={typed_weight(@amount)} extent={edit @extent}>
           view choice(card) { <PreferButton card={card} prefer={edit @prefer}/> }
         </RankingList>
         <Substitutes cards={@ranked.substitutes}>

@@ -2,30 +2,32 @@
 // then the one that they chose.
 import ../../share/grams
 import ../../src/cards { Card }
+import ../../src/ranking { Extent }
 import ../../src/requests { Dossier }
 import ./approval_buttons { ApproveButton, SignButton }
 import ./parts { StandingBadge }
-import ./ranking_list { Candidate, Legend, PreferenceAdvice, RankingList, Substitutes }
+import ./ranking_list { Candidate, Legend, MoreMatches, PreferenceAdvice, RankingList, Substitutes }
 
-pub view ChoiceSection(dossier: Dossier) {
+pub view ChoiceSection(dossier: Dossier, edit extent: Extent) {
   if dossier.summary.stage is :submitted {
-    <Matches dossier={dossier}/>
+    <Matches dossier={dossier} extent={edit @extent}/>
   } else if dossier.chosen is some(card) {
     if dossier.summary.stage is :with_chair {
-      <ForTheChair dossier={dossier} card={card}/>
+      <ForTheChair dossier={dossier} card={card} extent={edit @extent}/>
     } else {
       <Granted dossier={dossier} card={card}/>
     }
   }
 }
 
-view Matches(dossier: Dossier) {
+view Matches(dossier: Dossier, edit extent: Extent) {
   <section class="stack">
     <h2>"Matching specimens"</h2>
     <PreferenceAdvice ranking={dossier.ranking} preferred={dossier.preferred}/>
     <RankingList
       ranking={dossier.ranking}
       amount={dossier.summary.amount}
+      extent={edit @extent}
       refused_ids={dossier.refused_ids}
     >
       view choice(card) {
@@ -37,7 +39,7 @@ view Matches(dossier: Dossier) {
   </section>
 }
 
-view ForTheChair(dossier: Dossier, card: Card) {
+view ForTheChair(dossier: Dossier, card: Card, edit extent: Extent) {
   live others = (dossier.ranking.able + dossier.ranking.too_small).filter(it => it.id != card.id)
 
   <section class="stack">
@@ -66,6 +68,7 @@ view ForTheChair(dossier: Dossier, card: Card) {
         }
       </ul>
     }
+    <MoreMatches more={dossier.ranking.more} extent={edit @extent}/>
     <Legend/>
     <Substitutes cards={dossier.ranking.substitutes}/>
   </section>

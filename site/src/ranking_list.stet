@@ -2,7 +2,7 @@
 // decide.
 import ../../share/grams { Grams }
 import ../../src/cards { Card }
-import ../../src/ranking { Ranking }
+import ../../src/ranking { Extent, Ranking }
 import ./parts { Gauge, StandingBadge, short_name }
 
 // `refused_ids` are the specimens that the chair has sent this request back from, and `choice`
@@ -10,6 +10,7 @@ import ./parts { Gauge, StandingBadge, short_name }
 pub view RankingList(
   ranking: Ranking,
   amount: Grams,
+  edit extent: Extent,
   refused_ids: List<Text> = [],
   choice: view(Card),
 ) {
@@ -41,7 +42,16 @@ pub view RankingList(
       for card in ranking.too_small { <Candidate card={card} amount={amount}>""</Candidate> }
     </ul>
   }
+  <MoreMatches more={ranking.more} extent={edit @extent}/>
   <Legend/>
+}
+
+pub view MoreMatches(more: Int, edit extent: Extent) {
+  if more > 0 {
+    <div>
+      <button type="button" on.click={@extent = :all}>"Show {more.with_commas()} more"</button>
+    </div>
+  }
 }
 
 pub view Legend() {

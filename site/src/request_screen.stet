@@ -1,14 +1,15 @@
 // One request: what was asked for and why, what can be done about it now, and its history.
 import locale
 import ../../share/grams
+import ../../src/ranking { Extent }
 import ../../src/requests { Dossier, HistoryLine }
 import ./choice_section { ChoiceSection }
 import ./layout { Shell }
 import ./parts { SpeciesName, StageBadge }
 import ./request_buttons { RequestButtons }
 
-view RequestScreen(id: Text) at "/requests/{id}" in Shell {
-  live dossier = await Server.requests.one(id)
+view RequestScreen(id: Text, edit extent: Extent = :best) at "/requests/{id}" in Shell {
+  live dossier = await Server.requests.one(id, @extent)
   live summary = @dossier.summary
 
   <title>"{@summary.reference}: {@summary.title}"</title>
@@ -22,7 +23,7 @@ view RequestScreen(id: Text) at "/requests/{id}" in Shell {
   <div class="dossier">
     <div class="stack">
       <Proposal dossier={@dossier}/>
-      <ChoiceSection dossier={@dossier}/>
+      <ChoiceSection dossier={@dossier} extent={edit @extent}/>
     </div>
     <History id={id} lines={@dossier.history}/>
   </div>
