@@ -67,7 +67,8 @@ An admin counts as a curator in these rules. A spare is an intact example that n
 - A change is notable by what the edit itself left, even if the desk then wins a spare back by sending approvals to the chair.
 - Every chair is mailed about a notable change that leaves no spare, with only the catalog number and a link. A lowered reserve or a raised weight alone isn't mailed.
 - The collection sorts species by the name that it shows first, and draws each bar against the specimen's whole weight.
-- The Requests list is loaded a page at a time, and "To cut" gives each specimen's catalog number and shelf.
+- The Requests list is loaded a page at a time, and its search knows a date in English and UTC.
+- "To cut" gives each specimen's catalog number and shelf.
 - An import takes up to 1,000 rows, and one bad row stops it all. So does a quote mark, such as a ditto, that would join two copied rows into one. The sample collection only loads into an empty catalog.
 - Each step is mailed to the researcher and to whoever decides next. A researcher's message is mailed to the staff whose turn it is, and staff's to the researcher. A mail has only the request's number, its stage and a link.
 - When an approved request is withdrawn or goes back to the chair, the curator who approved it is mailed too, even if their own edit caused that. They aren't if they're no longer a curator.

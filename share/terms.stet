@@ -40,3 +40,6 @@ pub table Stage | label: Str {
 }
 
 pub fn reference(request_number: Int) -> Text { "SR-{request_number}" }
+
+// The Requests list can be sorted by all of its columns at once.
+pub const max_register_sorts = 6

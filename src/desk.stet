@@ -1,9 +1,8 @@
-// Lists of requests: what's waiting for someone, their own, and all that they may see.
+// Lists of requests: what's waiting for someone, their own, and those on a specimen.
 import server/backend { User }
 import ../share/terms { Stage }
 import ./access { Step, Viewer }
-import ./requests { Summary }
-import ./sampling { Request }
+import ./requests { Summary, summaries }
 import ./specimens
 import ./standing
 import ./state { State }
@@ -75,18 +74,7 @@ export query waiting_count(user: User, db: State) -> Int {
   [Step.approve, Step.sign].sum(step => access.requests_awaiting(db, viewer, step).size)
 }
 
-export query all(user: User, db: State) -> List<Summary> {
-  viewer = access.viewer(user)
-  summaries(db, viewer, access.requests(db, viewer))
-}
-
 export query for_specimen(user: User, db: State, specimen_id: Text) -> List<Summary> {
   viewer = access.viewer(user)
   summaries(db, viewer, access.requests_on(db, viewer, specimen_id)).reversed()
-}
-
-fn summaries(db: State, viewer: Viewer, found: [(Text, Request)]) -> List<Summary> {
-  var listed = List<Summary>()
-  for (id, request) in found { listed.push(Summary(db, viewer, id, request)) }
-  listed
 }

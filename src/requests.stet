@@ -46,6 +46,12 @@ pub fn Summary.new(db: State, viewer: Viewer, id: Str, request: Request) -> Summ
   }
 }
 
+pub fn summaries(db: State, viewer: Viewer, found: [(Text, Request)]) -> List<Summary> {
+  var listed = List<Summary>()
+  for (id, request) in found { listed.push(Summary(db, viewer, id, request)) }
+  listed
+}
+
 pub data HistoryLine { at: Moment, author: Text, summary: Text, message: Text }
 
 // A request as it was when someone saw it.

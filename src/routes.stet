@@ -13,6 +13,7 @@ import ./notable
 import ./notices
 import ./people
 import ./ranking
+import ./register
 import ./requests
 import ./reset
 import ./sample_collection
@@ -39,6 +40,7 @@ pub fn add(edit router: backend.Router) {
   notable.add_routes(edit router)
   people.add_routes(edit router)
   ranking.add_routes(edit router)
+  register.add_routes(edit router)
   requests.add_routes(edit router)
   reset.add_routes(edit router)
   sample_collection.add_routes(edit router)
