@@ -41,5 +41,10 @@ pub table Stage | label: Str {
 
 pub fn reference(request_number: Int) -> Text { "SR-{request_number}" }
 
+pub fn study_reference(study_number: Int) -> Text { "ST-{study_number}" }
+
+// How many samples a study has.
+pub type StudySize = Int where 2 <= it <= 50
+
 // The Requests list can be sorted by all of its columns at once.
 pub const max_register_sorts = 6

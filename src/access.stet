@@ -6,7 +6,7 @@ import server/private_rows { Private }
 import ../share/terms { Stage }
 import ./catalog { LogEntry, NotableChange, Specimen }
 import ./roles { Duty, Role }
-import ./sampling { Event, Proposal, Request }
+import ./sampling { Event, Proposal, Request, Study }
 import ./state { State }
 import ./waiting
 
@@ -142,6 +142,26 @@ pub fn unlock<T: Copy + Owned>(viewer: Viewer, stored: Private<T>) -> T? {
   if not may_see(viewer, stored.owner) { return none }
   copy try stored.read(private_rows.read_as(stored.owner))
 }
+
+// ## Studies
+// A study is seen by whoever may see its samples.
+
+pub fn study(db: State, viewer: Viewer, id: Str) -> Study {
+  claim succeeds
+    == (db.studies.row(id) is some(saved)
+      and (viewer.role != :researcher or saved.researcher_id == viewer.id))
+
+  if db.studies.get(id) is some(saved) and may_see(viewer, saved.researcher_id) { return saved }
+  fail calls.not_found("There's no such study, or it isn't yours.")
+}
+
+// These are in request order.
+pub fn samples(db: State, viewer: Viewer, study_id: Str) -> List<(Text, Request)> {
+  _ = study(db, viewer, study_id)
+  db.requests.all_with_key(it => it.study, study_id).to_list()
+}
+
+// ## Steps
 
 // What someone can do to a request.
 pub type Step = amend | withdraw | approve | sign | decline | reopen | record_cut

@@ -12,6 +12,7 @@ import ./species { Names }
 import ./specimens { Details }
 import ./sample_collection
 import ./requests
+import ./study_asking { NewStudy }
 
 with scenarios
 
@@ -29,6 +30,7 @@ test "each route keeps users apart" {
     :shared_input("/_calls/desk/for_specimen", "specimen_id"),
     :shared_input("POST /_calls/asking/ask", "species_id"),
     :shared_input("POST /_calls/asking/ask", "preferred_id"),
+    :shared_input("POST /_calls/study_asking/ask", "species_id"),
   ])
 }
 
@@ -60,6 +62,12 @@ fn set_up_users(name: Str) -> Customer {
     amount: 1,
     title: "Title {name}",
     purpose: "Purpose {name}",
+  }))
+
+  _ = ann.send(Server.study_asking.ask(NewStudy {
+    lines: [museum.line(2, 1)],
+    title: "Study {name}",
+    purpose: "Method {name}",
   }))
 
   museum.correct(broken, it => { it.reserve = 5 })  // This is a notable change.

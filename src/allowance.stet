@@ -21,6 +21,16 @@ pub fn lines_written(db: State, user_id: Str, now: Moment) -> Int {
   }
 }
 
+// A step on a whole study spends a line for each sample, so it needs room for them all.
+pub fn check_room(db: State, tx: Tx, samples: Int) {
+  room = max_daily_lines - lines_written(db, tx.user_id, tx.now)
+  if samples > room and not access.writer(tx).has(:oversee) {
+    fail calls.forbidden(
+      "Each of the {samples} samples counts toward the day's limit, and you have room for {room}."
+    )
+  }
+}
+
 // Call this before the caller adds a line to a request's history.
 pub fn spend(edit db: State, tx: Tx, request_id: Str) {
   if access.writer(tx).has(:oversee) { return }

@@ -6,12 +6,13 @@ import server/saved_state
 import ./asking { Plan }
 import ./catalog { Kind, Species, Specimen }
 import ./closing
-import ./helpers { plan_for }
+import ./helpers { plan_for, study_of }
 import ./requests { Version }
 import ./roles { Role }
 import ./state { State }
+import ./study_asking { Line }
 
-type Move = ask | amend | post | withdraw
+type Move = ask | amend | post | withdraw | ask_study
 
 // Every move but an ask is on the newest request.
 data Desk { db: State = State {}, id: Text = "", now: Moment = Moment.epoch() }
@@ -19,13 +20,15 @@ data Desk { db: State = State {}, id: Text = "", now: Moment = Moment.epoch() }
 fn open_desk() -> Desk {
   var desk = Desk {}
   desk.db.species.put("dodo", Species { scientific_name: "Raphus cucullatus", common_name: "" })
-  desk.db.specimens.put("bone", Specimen {
-    number: "B1",
-    kind: Kind { species_id: "dodo", part: :bone },
-    condition: :broken,
-    weight: 10,
-    reserve: 6,
-  })
+  for number in ["B1", "B2"] {
+    desk.db.specimens.put(number, Specimen {
+      number,
+      kind: Kind { species_id: "dodo", part: :bone },
+      condition: :broken,
+      weight: 10,
+      reserve: 6,
+    })
+  }
 
   desk
 }
@@ -45,6 +48,12 @@ fn Desk.make(edit self, user_id: Str, move: Move) -> Text? {
 fn apply(edit db: State, edit tx: Tx, id: Str, move: Move) -> Text {
   if move is :ask {
     return asking.ask(edit db, edit tx, "dodo", :bone, none, plan_for(1))
+  }
+
+  if move is :ask_study {
+    line = Line { id: 1, species_id: "dodo", samples: 2, amount: 1 }
+    _ = study_asking.ask(edit db, edit tx, study_of([line]))
+    return id
   }
 
   request = db.requests.get(id) else never
@@ -95,4 +104,13 @@ test "the largest fair day, of two 96-well plates with a message on each sample,
   }
 
   for _ in 0..501 { expect desk.make("cora", :post) is none }
+}
+
+test "each of a study's samples counts toward the day's limit" {
+  var desk = open_desk()
+  for _ in 0..249 { expect desk.make("ann", :ask_study) is none }
+  expect desk.make("ann", :ask) is none
+  expect desk.make("ann", :ask_study)
+    == "Each of the 2 samples counts toward the day's limit, and you have room for 1."
+  expect desk.make("ann", :ask) is none and desk.make("ann", :ask) is not none
 }

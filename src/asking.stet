@@ -34,6 +34,20 @@ export mutation ask(
     fail calls.invalid("The specimen that you preferred isn't of that species and part.")
   }
 
+  id = add_request(edit db, edit tx, kind, plan, preferred_id: preferred_id)
+  ledger.record(edit db, edit tx, id, "Asked for {grams.text(plan.amount)}")
+  id
+}
+
+// Returns the new request's id. The caller adds its first line of history.
+pub fn add_request(
+  edit db: State,
+  edit tx: Tx,
+  kind: Kind,
+  plan: Plan,
+  preferred_id: Text? = none,
+  study_id: Text? = none,
+) -> Text {
   id = tx.new_id()
   allowance.spend(edit db, tx, id)
   db.requests.insert(id, Request {
@@ -43,10 +57,10 @@ export mutation ask(
     kind,
     amount: plan.amount,
     preferred_id,
+    study_id,
   })
 
   save_proposal(edit db, tx, id, plan)
-  ledger.record(edit db, edit tx, id, "Asked for {grams.text(plan.amount)}")
   id
 }
 

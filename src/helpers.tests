@@ -1,7 +1,7 @@
 // A small museum for the scenes to use.
 import calls { Edit, ExportCall, Seen }
 import test_tabs { BrowserTab, css }
-import server/scenarios { TestClient }
+import server/scenarios { TestClient, checkpoint, wait }
 import ../share/grams { Amount, Weight }
 import ../share/terms { Condition, Part, Stage }
 import ./access { Step }
@@ -14,6 +14,8 @@ import ./people { invited }
 import ./requests { Dossier, Version }
 import ./species { Names }
 import ./specimens { Details }
+import ./studies { StudyDossier }
+import ./study_asking { Line, NewStudy, SampleCount }
 
 // Cora is a curator, Chan is the chair, and Ann is a researcher. The only species is the dodo.
 pub data Museum { cora: TestClient, chan: TestClient, ann: TestClient, dodo: Text }
@@ -118,6 +120,44 @@ pub fn Museum.request_at(self, stage: Stage, bone: Str) -> Text {
   if stage is :approved | :cut { @take_step(@chan, :sign, id, bone) }
   if stage is :cut { @take_step(@cora, :record_cut, id, bone) }
   id
+}
+
+// ## Studies
+
+pub fn Museum.line(self, samples: SampleCount, amount: Amount, part: Part = :bone) -> Line {
+  Line { id: Int(part), species_id: @dodo, part, samples, amount }
+}
+
+pub fn study_of(lines: List<Line>) -> NewStudy {
+  NewStudy { lines, title: "What dodos ate", purpose: "Stable isotopes in collagen." }
+}
+
+// Ann asks for a study of dodo bones. Returns its id, and its samples'.
+pub fn Museum.ask_study(self, samples: SampleCount, amount: Amount) -> (Text, List<Text>) {
+  id = @ann.send(Server.study_asking.ask(study_of([@line(samples, amount)])))
+  (id, @study(id).samples.map(sample => sample.request.id))
+}
+
+pub fn Museum.study(self, id: Str) -> StudyDossier { @cora.send(Server.studies.one(id)) }
+
+// Lists the specimens of the ticket's first case, and returns the study that it accepts.
+pub fn Museum.bones_and_skin(self) -> NewStudy {
+  _ = (@add("B", :intact, weight: 9), @add("A", :intact), @add("E", :broken, weight: 9))
+  _ = (@add("D", :broken), @add("F", :fragments, weight: 7), @add("S", :broken, part: :skin))
+  study_of([@line(3, 1), @line(1, 0.5, part: :skin)])
+}
+
+// ## Mail and gauges
+
+// Returns who is sent mail because of what `act` does, once for each mail.
+pub fn mailed_by<E>(act: fn() fails E) -> List<Str> {
+  wait(20s)
+  since = checkpoint()
+  act()
+  wait(20s)
+  ["admin", "ann", "bo", "cal", "chan", "cora"].flat_map(
+    name => since.outgoing_calls("MAIL {name}@example.com").map(_ => name)
+  )
 }
 
 // How wide these parts of the screen's only gauge are.

@@ -38,6 +38,13 @@ pub fn record(edit db: State, edit tx: Tx, id: Str, summary: Str, message: Str =
   add_event(edit db, edit tx, id, Event { at: tx.now, author_id: tx.user_id, summary, message })
 }
 
+// The same for a step on a whole study, whose caller sends one mail for all the samples.
+pub fn record_without_mail(edit db: State, edit tx: Tx, id: Str, summary: Str, message: Str = "") {
+  claim identical(db, State { ..old db, events: db.events })
+
+  _ = add_line(edit db, edit tx, id, Event { at: tx.now, author_id: tx.user_id, summary, message })
+}
+
 // Adds a line in nobody's name, for what the desk does by itself. The caller may be another
 // researcher, whose request is none of this one's business.
 pub fn announce(edit db: State, edit tx: Tx, id: Str, summary: Str) {
@@ -45,11 +52,17 @@ pub fn announce(edit db: State, edit tx: Tx, id: Str, summary: Str) {
 }
 
 fn add_event(edit db: State, edit tx: Tx, id: Str, event: Event) {
-  request = db.requests.get(id) else panic("a request is never removed")
-  db.events.insert((id, tx.new_id()), Private(request.researcher_id, event))
+  request = add_line(edit db, edit tx, id, event)
   if event.summary.is_empty() {
     notices.tell_of_message(edit tx, id, request)
   } else {
     notices.tell_of_step(edit tx, id, request, event.author_id)
   }
+}
+
+// Returns the request.
+fn add_line(edit db: State, edit tx: Tx, id: Str, event: Event) -> Request {
+  request = db.requests.get(id) else panic("a request is never removed")
+  db.events.insert((id, tx.new_id()), Private(request.researcher_id, event))
+  request
 }

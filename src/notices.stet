@@ -1,18 +1,18 @@
-// Mail that tells people when a request or the catalog has news for them. It has a link and nothing
-// of the proposal or the change, so whoever reads it still has to sign in.
+// Mail that tells people when a request, a study or the catalog has news for them. It has a link
+// and nothing of the proposal or the change, so whoever reads it still has to sign in.
 import error
 import json { Json }
 import smtp
 import server/backend { Tx }
 import server/jobs
 import server/mail
-import ../share/terms { reference, Stage }
+import ../share/terms { reference, Stage, study_reference }
 import ./mail_settings
 import ./roles { Duty }
-import ./sampling { Request }
+import ./sampling { Request, Study }
 import ./state { database }
 
-type Topic = request | notable_change
+type Topic = request | notable_change | study
 
 data Notice { member_id: Text, topic: Topic = :request, topic_id: Text, subject: Text }
 
@@ -57,6 +57,22 @@ pub fn tell_of_message(edit tx: Tx, id: Str, request: Request) {
   }
 
   tell(edit tx, readers, tx.user_id, id, "Request {reference(request.number)} has a new message")
+}
+
+// Sends one mail to each person who'd be told of any sample, if they had come to these stages one
+// at a time.
+pub fn tell_of_study(edit tx: Tx, id: Str, study: Study, stages: [Stage]) {
+  var readers = Set.of([study.researcher_id])
+  for stage in Set.of(stages) {
+    if turn(stage) is some(duty) { readers.extend(staff_with(tx, duty)) }
+  }
+
+  subject = "Study {study_reference(study.number)} has news"
+  for member_id in readers {
+    if member_id != tx.user_id {
+      Notices {}.add(edit tx, member_id, Notice { member_id, topic: :study, topic_id: id, subject })
+    }
+  }
 }
 
 pub fn tell_chairs_of_change(edit tx: Tx, change_id: Str, catalog_number: Str) {
@@ -112,6 +128,7 @@ fn send(notice: Notice) {
   link: Href = match notice.topic {
     :request => "{site_url}/requests/{notice.topic_id}"
     :notable_change => "{site_url}/changes/{notice.topic_id}"
+    :study => "{site_url}/studies/{notice.topic_id}"
   }
 
   message = smtp.Mail {

@@ -2,7 +2,7 @@ import calls { Seen }
 import extra/data_table { Query }
 import server/scenarios { Checkpoint, checkpoint, last_as_reply, wait }
 import ./account { signed_in }
-import ./helpers { open_museum }
+import ./helpers { mailed_by, open_museum }
 import ./main { play }
 import ./people { invited }
 import ./notable
@@ -11,17 +11,6 @@ import ./species { Names }
 import ./specimens
 
 with scenarios
-
-// Returns who is sent mail because of what `act` does.
-fn mailed_by<E>(act: fn() fails E) -> List<Str> {
-  wait(20s)
-  since = checkpoint()
-  act()
-  wait(20s)
-  ["admin", "ann", "cal", "chan", "cora"].filter(
-    name => not since.outgoing_calls("MAIL {name}@example.com").is_empty()
-  )
-}
 
 test "each step is mailed to the researcher and to whoever is next, but not to who took it" {
   play(() => {

@@ -116,7 +116,7 @@ export mutation post_message(edit db: State, edit tx: Tx, id: Text, message: Mes
   ledger.record(edit db, edit tx, id, "", message: message)
 }
 
-fn card_for(db: State, specimen_id: Text?) -> Card? {
+pub fn card_for(db: State, specimen_id: Text?) -> Card? {
   id = try specimen_id
   Card(db, id, try db.specimens.get(id))
 }

@@ -20,6 +20,8 @@ import ./sample_collection
 import ./species
 import ./specimens
 import ./state { database }
+import ./studies
+import ./study_asking
 
 // To keep one user from filling the server, add `calls_per_tenant` (`stet doc OVERLOAD`).
 pub fn config() -> http.Config {
@@ -46,6 +48,8 @@ pub fn add(edit router: backend.Router) {
   sample_collection.add_routes(edit router)
   species.add_routes(edit router)
   specimens.add_routes(edit router)
+  studies.add_routes(edit router)
+  study_asking.add_routes(edit router)
   backend.add_sign_out(edit router, database)
   router.background(() => account_mail.send_codes(database))
   router.background(() => account_mail.send_links(database))

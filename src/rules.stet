@@ -62,8 +62,8 @@ pub fn researchers_word_requests(before: State, after: State, user_id: Str) -> B
     now = new_request else return false
     is_wording = now.researcher_id == user_id and now.stage is :submitted
     was = old_request else return is_wording
-    (now.number, now.researcher_id, now.asked_at, now.kind)
-        == (was.number, was.researcher_id, was.asked_at, was.kind)
+    (now.number, now.researcher_id, now.asked_at, now.kind, now.study_id)
+        == (was.number, was.researcher_id, was.asked_at, was.kind, was.study_id)
       and ((now.amount, now.preferred_id) == (was.amount, was.preferred_id)
         or (is_wording and was.stage is :submitted))
   })
@@ -72,6 +72,18 @@ pub fn researchers_word_requests(before: State, after: State, user_id: Str) -> B
       proposal?.owner == user_id
         and request.researcher_id == user_id
         and request.stage is :submitted
+    })
+}
+
+// A study comes with all of its samples, in its researcher's own name, and gains none later.
+pub fn studies_are_whole(before: State, after: State, user_id: Str) -> Bool {
+  after.studies.all_changes(before.studies, (id, old_study, new_study) => {
+    (none, some(study)) = (old_study, new_study) else return false
+    study.researcher_id == user_id and after.requests.count_by(it => it.study, id) == study.size
+  })
+    and after.requests.all_changes(before.requests, (_, old_request, new_request) => {
+      study_id = new_request?.study_id else return true
+      old_request is not none or (after.studies.has(study_id) and not before.studies.has(study_id))
     })
 }
 

@@ -7,7 +7,7 @@ import ../share/grams { Grams, Weight }
 import ../share/terms { Condition, Stage }
 import ./allowance { Tally }
 import ./catalog { Kind, LogEntry, NotableChange, Species, Specimen }
-import ./sampling { Approval, Event, Proposal, Request }
+import ./sampling { Approval, Event, Proposal, Request, Study }
 import ./ledger
 
 // Cora and Cal are curators, and Chan is the chair.
@@ -189,6 +189,34 @@ test "nobody else changes the specimen that a researcher prefers, and nobody bac
     Request { ..request_by("ann"), asked_at: Moment.epoch() - 1h },
   )
   expect broken_rule(with_request(), "ann", db => db.requests.put("r", forged)) == rule
+}
+
+// Adds study "s" of two samples, but only the requests that are named.
+fn add_study(edit db: State, researcher_id: Str, sample_ids: [Str]) {
+  db.studies.put("s", Study { number: 1, researcher_id, size: 2 })
+  for id in sample_ids {
+    db.requests.put(id, Request { ..request_by("ann"), study_id: "s" })
+  }
+}
+
+// Ann's study has the samples "r" and "q".
+fn with_study() -> State {
+  var db = two_bones()
+  add_study(edit db, "ann", ["r", "q"])
+  db
+}
+
+test "a study is asked for whole, and never changes" {
+  rule = "a study is asked for whole, and never changes"
+  sample = Request { ..request_by("ann"), study_id: "s" }
+  expect broken_rule(two_bones(), "ann", db => add_study(edit db, "ann", ["r", "q"])) is none
+  expect broken_rule(two_bones(), "ann", db => add_study(edit db, "ann", ["r"])) == rule
+  expect broken_rule(two_bones(), "ann", db => add_study(edit db, "bo", ["r", "q"])) == rule
+  expect broken_rule(each(two_bones(), with_study()), "ann", db => db.requests.put("p", sample))
+    == rule
+  expect broken_rule(with_study(), "ann", db => db.studies.remove("s")) == rule
+  expect broken_rule(with_study(), "ann", db => db.requests.put("r", request_by("ann")))
+    == "only its researcher words a request"
 }
 
 test "a request's history is never rewritten" {

@@ -1,7 +1,7 @@
 // Requests for samples, as they're saved.
 import server/store
 import ../share/grams { Amount, Weight }
-import ../share/terms { Stage }
+import ../share/terms { Stage, StudySize }
 import ./catalog { Kind }
 
 pub type Title = Text
@@ -23,6 +23,7 @@ pub data Approval {
 
 // `taken` is what was really cut. `revision` goes up with each change, so that nobody decides on a
 // request that they haven't seen. `refused_ids` has the specimens that the chair sent it back from.
+// `study_id` is none for a request that was made by itself.
 pub data Request {
   number: Int,
   researcher_id: Text,
@@ -35,6 +36,7 @@ pub data Request {
   taken: Weight = 0,
   revision: Int = 1,
   refused_ids: List<Text> = [],
+  study_id: Text? = none,
 } where (approval is not none) == (stage is :with_chair | :approved | :cut) and taken <= amount
 
 // The rules and the mutations share these three, so each has a claim of its own.
@@ -63,6 +65,7 @@ pub data RequestIndexes {
   researcher: store.Index<Text>,
   specimen: store.Index<Text>,
   stage: store.Index<Text>,
+  study: store.Index<Text>,
 }
 
 pub RequestIndexes is store.Indexes<Text, Request> {
@@ -70,8 +73,12 @@ pub RequestIndexes is store.Indexes<Text, Request> {
     @researcher.add(request.researcher_id)
     @stage.add(request.stage.name)
     if request.approval is some(approval) { @specimen.add(approval.specimen_id) }
+    if request.study_id is some(study_id) { @study.add(study_id) }
   }
 }
+
+// Requests that were asked for together, which are its samples. Each has a copy of the proposal.
+pub data Study { number: Int, researcher_id: Text, size: StudySize }
 
 // This is unpublished research, so it's kept apart from the request, in a private table.
 pub data Proposal { title: Title, purpose: Message }

@@ -10,7 +10,7 @@ import ./catalog { LogEntry, NotableChange, Species, SpeciesIndexes, Specimen, S
 import ./consent
 import ./roles { Role }
 import ./rules
-import ./sampling { Event, Proposal, Request, RequestIndexes }
+import ./sampling { Event, Proposal, Request, RequestIndexes, Study }
 
 pub type UserName = Text
   where not it.is_blank() and it.char_count() <= 100, "Enter a name of up to 100 characters."
@@ -23,6 +23,7 @@ pub type State {
   pub specimen_log: store.Table<(Text, Text), LogEntry> = store.Table(),  // by specimen, then entry
   pub notable_changes: store.Table<Text, NotableChange> = store.Table(),  // oldest first
   pub requests: store.Table<Text, Request, store.InMemory, RequestIndexes> = store.Table(),
+  pub studies: store.Table<Text, Study> = store.Table(),
   pub tallies: store.Table<Text, Tally> = store.Table(),  // by researcher
 
   // These belong to the request's researcher, and only access.stet can look inside them.
@@ -59,6 +60,7 @@ pub State is saved_state.Stored {
       specimen_log: _,
       notable_changes: _,
       requests: _,
+      studies: _,
       tallies: _,
       proposals: _,
       events: _,
@@ -91,6 +93,11 @@ pub State is saved_state.Stored {
       rules.researchers_word_requests(before, after, user_id),
     )
     proved require kept_asking
+
+    tx.guard_rule(
+      "a study is asked for whole, and never changes",
+      rules.studies_are_whole(before, after, user_id),
+    )
 
     kept_approvals = tx.keeps_rule(
       "only a curator approves, and never their own request",

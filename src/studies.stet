@@ -1,0 +1,38 @@
+// A study, as its researcher and the museum's staff see it.
+import server/backend { User }
+import ../share/terms { study_reference }
+import ./access
+import ./account
+import ./cards { Card }
+import ./requests { Summary }
+import ./sampling { Message, Title }
+import ./state { State }
+
+pub data Wording { title: Title, purpose: Message }
+
+// `specimen` is the one that the sample holds.
+pub data Sample { request: Summary, specimen: Card? }
+
+pub data StudyDossier {
+  id: Text,
+  reference: Text,
+  researcher: Text,
+  wording: Wording,
+  samples: List<Sample>,
+}
+
+export query one(user: User, db: State, id: Text) -> StudyDossier {
+  viewer = access.viewer(user)
+  (study, samples) = (access.study(db, viewer, id), access.samples(db, viewer, id))
+  proposal = access.proposal(db, viewer, samples[0].0)
+  StudyDossier {
+    id,
+    reference: study_reference(study.number),
+    researcher: account.name_of(db, study.researcher_id),
+    wording: Wording { title: proposal.title, purpose: proposal.purpose },
+    samples: samples.map(((sample_id, request)) => Sample {
+      request: Summary(db, viewer, sample_id, request),
+      specimen: requests.card_for(db, request.approval?.specimen_id),
+    }),
+  }
+}

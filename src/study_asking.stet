@@ -1,0 +1,76 @@
+// A researcher asks for a whole study at once. Each of its samples becomes an ordinary request.
+import calls
+import server/backend { Tx }
+import ../share/grams { Amount }
+import ../share/terms { Part, StudySize, study_reference }
+import ./allowance
+import ./asking { Plan }
+import ./catalog { Kind }
+import ./ledger
+import ./notices
+import ./ranking
+import ./sampling { Message, Study, Title }
+import ./state { State }
+
+pub type SampleCount = Int where 1 <= it <= 50, "Enter a number of samples from 1 to 50."
+
+// `id` only tells a form's rows apart, and `species_id` is none until one is picked. `amount` is
+// that of each sample.
+pub data Line {
+  key id: Int,
+  species_id: Text?,
+  part: Part = :bone,
+  samples: SampleCount,
+  amount: Amount,
+}
+
+fn Line.kind(self) -> Kind { Kind { species_id: @species_id else "", part: @part } }
+
+pub data NewStudy { lines: List<Line>, title: Title, purpose: Message }
+
+// Returns the new study's id.
+export mutation ask(edit db: State, edit tx: Tx, asked: NewStudy) -> Text {
+  NewStudy { lines, title, purpose } = asked
+  total = lines.sum(line => Int(line.samples))
+  size = StudySize.of(total)
+    else fail calls.invalid("A study has 2 to 50 samples in all, and this one has {total}.")
+  for i in 0..lines.size { check_line(db, lines, i) }
+  allowance.check_room(db, tx, size)
+
+  study_id = tx.new_id()
+  study = Study { number: db.studies.size() + 1, researcher_id: tx.user_id, size }
+  db.studies.insert(study_id, study)
+  for line in lines {
+    plan = Plan { amount: line.amount, title, purpose }
+    summary = "Asked for {grams.text(line.amount)}, as part of {study_reference(study.number)}"
+    for _ in 0..line.samples {
+      id = asking.add_request(edit db, edit tx, line.kind(), plan, study_id: study_id)
+      ledger.record_without_mail(edit db, edit tx, id, summary)
+    }
+  }
+
+  notices.tell_of_study(edit tx, study_id, study, [:submitted])
+  study_id
+}
+
+fn check_line(db: State, lines: [Line], i: Int) {
+  (line, kind) = (lines[i], lines[i].kind())
+  species = db.species.get(kind.species_id)
+    else fail calls.invalid("Choose a species for line {i + 1}.", field: "lines[{i}].species_id")
+  name = "Line {i + 1} ({species.scientific_name}, {kind.part.name})"
+  if lines[..i].find_where(other => other.kind() == kind) is some(earlier) {
+    fail calls.invalid(
+      "{name} has the same species and part as line {earlier + 1}.",
+      field: "lines[{i}].part",
+    )
+  }
+
+  able = ranking.for_kind(db, kind, line.amount).able.size
+  if able < line.samples {
+    needed = line.samples.with_noun("specimen", "different specimens")
+    fail calls.invalid(
+      "{name} needs {needed} with {grams.text(line.amount)} to spare, and the museum has {able}.",
+      field: "lines[{i}].samples",
+    )
+  }
+}
