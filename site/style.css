@@ -124,3 +124,6 @@ textarea.sheet { height: 12rem; font-family: ui-monospace, monospace; font-size:
 .how > li { display: grid; gap: 0.4rem; align-content: start; margin: 0; padding: 1.1rem; border-radius: var(--radius); background: var(--muted) }
 .how svg { width: 1.4rem; height: 1.4rem; color: var(--primary-text) }
 .how p { color: var(--muted-foreground) }
+
+/* Studies */
+.samples .reference { font-weight: 600 }

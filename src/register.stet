@@ -58,7 +58,7 @@ fn has_all(request: Summary, words: [Text]) -> Bool {
   Summary { title, reference, researcher, species: names, part, amount, stage, .. } = request
   day = time.date(request.asked_at)
   text = text_search.fold(
-    "{title} {reference} {researcher} {names.scientific} {names.common} {part.name} {amount} {grams.text(amount)} {stage.label} {time.month_names[day.month - 1]} {day.day}, {day.year}"
+    "{title} {reference} {request.study?.reference else ""} {researcher} {names.scientific} {names.common} {part.name} {amount} {grams.text(amount)} {stage.label} {time.month_names[day.month - 1]} {day.day}, {day.year}"
   )
 
   words.all(word => word.size <= text.size and text.contains(word))

@@ -2,7 +2,7 @@
 import fields
 import server/backend { Tx, User }
 import ../share/grams { Grams }
-import ../share/terms { Part, reference, Stage }
+import ../share/terms { Part, reference, Stage, study_reference }
 import ./access { Step, Viewer }
 import ./account
 import ./allowance
@@ -14,6 +14,8 @@ import ./sampling { Message, Request }
 import ./species { Names }
 import ./state { State }
 import ./waiting
+
+pub data StudyLink { id: Text, reference: Text }
 
 // What a list shows of a request.
 pub data Summary {
@@ -27,6 +29,7 @@ pub data Summary {
   amount: Grams,
   taken: Grams,
   stage: Stage,
+  study: StudyLink?,
 }
 
 pub Summary is fields.Fields
@@ -43,6 +46,10 @@ pub fn Summary.new(db: State, viewer: Viewer, id: Str, request: Request) -> Summ
     amount: request.amount,
     taken: request.taken,
     stage: request.stage,
+    study: request.study_id.map(study_id => {
+      study = db.studies.get(study_id) else panic("a study is never removed")
+      StudyLink { id: study_id, reference: study_reference(study.number) }
+    }),
   }
 }
 

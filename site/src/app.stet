@@ -14,6 +14,7 @@ import ./request_screen
 import ./reset_screens
 import ./species_screen
 import ./specimen_screen
+import ./study_screen
 import ./sign_in { SignInForm }
 
 // The page's settings, which an ordinary app leaves as they are.

@@ -1,8 +1,10 @@
 // The first screen has what's waiting for this person, and their own requests.
 import icons { Icon }
+import widgets/relative_time { RelativeTime }
 import ../../src/account
-import ../../src/desk { Cutting, Figures }
+import ../../src/desk { Cutting, Figures, Undecided }
 import ./layout { Shell }
+import ./parts { StageBadge }
 import ./request_list { RequestList, RequestRow }
 
 view DeskScreen() at "/" in Shell {
@@ -28,7 +30,7 @@ view DeskScreen() at "/" in Shell {
       count={@mine.to_decide.size}
       empty="No request is waiting for a curator."
     >
-      <RequestList requests={@mine.to_decide}/>
+      <UndecidedList undecided={@mine.to_decide}/>
     </Queue>
     <Queue
       id="to-cut"
@@ -88,6 +90,30 @@ view Queue(title: Str, count: Int, empty: Str, children: view(), ...section) {
     <h2>{title} " " <span class="muted">"{count}"</span></h2>
     if count == 0 { <p class="muted">{empty}</p> } else { children() }
   </section>
+}
+
+view UndecidedList(undecided: List<Undecided>) {
+  <ul class="list requests">
+    for entry in undecided key entry.request.id {
+      request = entry.request
+      if request.study is some(study) {
+        <li>
+          <div>
+            <a href="/studies/{study.id}">{request.title}</a>
+            <small>
+              "A study, with {entry.samples.with_noun("sample", "samples")} to decide · "
+              <span class="reference">{study.reference}</span>
+              " · {request.researcher} · "
+              <RelativeTime at={request.asked_at} is_past={true}/>
+            </small>
+          </div>
+          <StageBadge stage={request.stage}/>
+        </li>
+      } else {
+        <RequestRow request={request}/>
+      }
+    }
+  </ul>
 }
 
 view CuttingList(cuttings: List<Cutting>) {

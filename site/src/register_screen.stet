@@ -68,6 +68,7 @@ view Cell(request: Summary, field: Str) {
     "title" => <span>
       <a class="row-link" href="/requests/{request.id}">{request.title}</a>
       " " <small class="muted reference">{request.reference}</small>
+      if request.study is some(study) { " " <small class="muted">"of {study.reference}"</small> }
     </span>
     "researcher" => "{request.researcher}"
     "amount" => "{grams.text(request.amount)}"

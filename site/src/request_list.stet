@@ -12,14 +12,13 @@ pub view RequestList(requests: List<Summary>) {
 
 // `children` go under the row's own two lines.
 pub view RequestRow(request: Summary, children: view()) {
-  live amount = if request.stage is :cut { request.taken } else { request.amount }
-
   <li>
     <div>
       <a href="/requests/{request.id}">{request.title}</a>
       <small>
-        "{grams.text(@amount)} of {short_name(request.species)} {request.part.name} · "
+        "{material(request)} · "
         <span class="reference">{request.reference}</span>
+        if request.study is some(study) { " of {study.reference}" }
         " · {request.researcher} · "
         <RelativeTime at={request.asked_at} is_past={true}/>
       </small>
@@ -27,4 +26,9 @@ pub view RequestRow(request: Summary, children: view()) {
     </div>
     <StageBadge stage={request.stage}/>
   </li>
+}
+
+pub fn material(request: Summary) -> Text {
+  amount = if request.stage is :cut { request.taken } else { request.amount }
+  "{grams.text(amount)} of {short_name(request.species)} {request.part.name}"
 }

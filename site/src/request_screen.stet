@@ -16,7 +16,12 @@ view RequestScreen(id: Text, edit extent: Extent = :best) at "/requests/{id}" in
   <header>
     <hgroup>
       <h1>{@summary.title} " " <StageBadge stage={@summary.stage}/></h1>
-      <p>"{@summary.reference} · asked by {@summary.researcher}"</p>
+      <p>
+        "{@summary.reference} · asked by {@summary.researcher}"
+        if @summary.study is some(study) {
+          " · part of " <a href="/studies/{study.id}">"study {study.reference}"</a>
+        }
+      </p>
     </hgroup>
     <RequestButtons dossier={@dossier}/>
   </header>
