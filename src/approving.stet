@@ -9,6 +9,7 @@ import ./catalog { Note, Specimen }
 import ./books
 import ./consent
 import ./consent_proofs
+import ./holding
 import ./ledger
 import ./requests { Version }
 import ./safeguard
@@ -28,6 +29,10 @@ export mutation approve(edit db: State, edit tx: Tx, seen: Seen<Choice>, note: N
   (id, specimen_id) = (seen.value.request.id, seen.value.specimen_id)
   request = access.request_for(db, access.writer(tx), id, :approve)
   specimen = check_choice(db, seen, request, specimen_id)
+  if holding.held_by_others(db, id, request).has(specimen_id) {
+    fail calls.invalid("Another sample of this study holds {specimen.number}.")
+  }
+
   approval = Approval { specimen_id, curator_id: tx.user_id, at: tx.now }
   is_last_intact = standing.is_last_intact(db, specimen_id)
   if why_chair_signs(is_last_intact, request.refused_ids.has(specimen_id)) is some(reason) {

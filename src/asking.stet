@@ -7,6 +7,7 @@ import ../share/terms { Part }
 import ./access
 import ./allowance
 import ./catalog { Kind }
+import ./holding
 import ./ledger
 import ./ranking
 import ./sampling { Message, Proposal, Request, Title }
@@ -70,7 +71,14 @@ export mutation amend(edit db: State, edit tx: Tx, id: Text, change: Edit<Plan>)
   saved = Plan(request, access.proposal(db, viewer, id))
   plan = change.over(saved)
   if plan == saved { return plan }
-  if plan.amount > saved.amount { check_can_spare(db, request.kind, plan.amount) }
+  if plan.amount > saved.amount {
+    check_can_spare(
+      db,
+      request.kind,
+      plan.amount,
+      held_ids: holding.held_by_others(db, id, request),
+    )
+  }
 
   allowance.spend(edit db, tx, id)
   ledger.save(edit db, id, Request { ..request, amount: plan.amount })
@@ -79,9 +87,14 @@ export mutation amend(edit db: State, edit tx: Tx, id: Text, change: Edit<Plan>)
   plan
 }
 
-fn check_can_spare(db: State, kind: Kind, amount: Amount) {
-  if ranking.for_kind(db, kind, amount).able.is_empty() {
-    fail calls.invalid("No matching specimen can spare {grams.text(amount)}.", field: "amount")
+fn check_can_spare(db: State, kind: Kind, amount: Amount, held_ids: List<Text> = []) {
+  ranked = ranking.for_kind(db, kind, amount, held_ids: held_ids)
+  if ranked.able.is_empty() {
+    apart = if ranked.held > 0 { ", apart from any that this study holds" } else { "" }
+    fail calls.invalid(
+      "No matching specimen can spare {grams.text(amount)}{apart}.",
+      field: "amount",
+    )
   }
 }
 

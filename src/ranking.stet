@@ -10,12 +10,14 @@ import ./state { State }
 // - `able` has the matching specimens that can spare the amount, with the best choice first.
 // - `too_small` has the other matching ones, with the nearest miss first.
 // - `substitutes` don't match, and are only offered when no broken specimen that does is able.
-// - `more` counts the matching ones that haven't been sent.
+// - `more` counts the matching ones that haven't been sent, and `held` those that are left out
+//   because another sample of the study holds them.
 pub data Ranking {
   able: List<Card> = [],
   too_small: List<Card> = [],
   substitutes: List<Card> = [],
   more: Int = 0,
+  held: Int = 0,
 }
 
 // How many of the matching specimens a page is sent.
@@ -43,7 +45,7 @@ pub fn Ranking.cut_to(take self, extent: Extent, kept_id: Text?) -> Ranking {
   able = first_of(@able, best_count, kept_id)
   too_small = first_of(@too_small, best_count - @able.size, kept_id)
   more = @able.size - able.size + @too_small.size - too_small.size
-  Ranking { able, too_small, substitutes: @substitutes, more }
+  Ranking { ..self, able, too_small, more }
 }
 
 fn first_of(cards: [Card], count: Int, kept_id: Text?) -> List<Card> {
@@ -55,16 +57,18 @@ fn first_of(cards: [Card], count: Int, kept_id: Text?) -> List<Card> {
   kept
 }
 
-pub fn for_kind(db: State, kind: Kind, amount: Amount) -> Ranking {
+// `held_ids` are left out, both as matches and as substitutes.
+pub fn for_kind(db: State, kind: Kind, amount: Amount, held_ids: List<Text> = []) -> Ranking {
   claim is_in_order(result.able)
   claim every card in result.able {
-    card.is_true(db) and card.kind() == kind and card.spare >= amount
+    card.is_true(db) and card.kind() == kind and card.spare >= amount and not held_ids.has(card.id)
   }
 
   claim every id: Text {
     if db.specimens.row(id) is some(specimen)
         and specimen.kind == kind
-        and specimen.spare() >= amount {
+        and specimen.spare() >= amount
+        and not held_ids.has(id) {
       any card in result.able { card.id == id }
     }
   }
@@ -77,26 +81,29 @@ pub fn for_kind(db: State, kind: Kind, amount: Amount) -> Ranking {
   claim if any card in result.able { card.standing is :fragments | :broken } {
     result.substitutes.is_empty()
   } else {
-    are_best_substitutes(db, kind, amount, result.substitutes)
+    are_best_substitutes(db, kind, amount, held_ids, result.substitutes)
   }
 
-  matching = cards_of(db, kind)
+  every_match = cards_of(db, kind)
+  matching = every_match.filter(card => not held_ids.has(card.id))
+  held = every_match.size - matching.size
   able = best_first(matching, amount)
   too_small = matching.filter(card => card.spare < amount).sorted_by(card => -card.spare)
-  if able.any(card => is_damaged(card)) { return Ranking { able, too_small } }
-  Ranking { able, too_small, substitutes: best_substitutes(db, kind, amount) }
+  if able.any(card => is_damaged(card)) { return Ranking { able, too_small, held } }
+  Ranking { able, too_small, held, substitutes: best_substitutes(db, kind, amount, held_ids) }
 }
 
-fn best_substitutes(db: State, kind: Kind, amount: Grams) -> List<Card> {
-  claim are_best_substitutes(db, kind, amount, result)
+fn best_substitutes(db: State, kind: Kind, amount: Grams, held_ids: [Text]) -> List<Card> {
+  claim are_best_substitutes(db, kind, amount, held_ids, result)
 
-  var substitutes = best_first(similar_cards(db, kind).filter(card => is_damaged(card)), amount)
+  damaged = similar_cards(db, kind).filter(card => is_damaged(card) and not held_ids.has(card.id))
+  var substitutes = best_first(damaged, amount)
   prove every card in substitutes {
-    card.is_true(db) and can_substitute(db, kind, amount, card.id)
+    card.is_true(db) and can_substitute(db, kind, amount, held_ids, card.id)
   }
 
   prove every id: Text {
-    if can_substitute(db, kind, amount, id) {
+    if can_substitute(db, kind, amount, held_ids, id) {
       any card in substitutes { card.id == id }
     }
   }
@@ -201,22 +208,29 @@ spec fn is_in_order(cards: [Card]) -> Bool {
 }
 
 // Any that's left out had four ahead of it.
-spec fn are_best_substitutes(db: State, kind: Kind, amount: Grams, cards: [Card]) -> Bool {
+spec fn are_best_substitutes(
+  db: State,
+  kind: Kind,
+  amount: Grams,
+  held_ids: [Text],
+  cards: [Card],
+) -> Bool {
   cards.size <= 4
     and is_in_order(cards)
     and (every card in cards {
-      card.is_true(db) and can_substitute(db, kind, amount, card.id)
+      card.is_true(db) and can_substitute(db, kind, amount, held_ids, card.id)
     })
     and every other: Card {
-      if other.is_true(db) and can_substitute(db, kind, amount, other.id) {
+      if other.is_true(db) and can_substitute(db, kind, amount, held_ids, other.id) {
         (any card in cards { card.id == other.id })
           or (cards.size == 4 and every card in cards { may_come_before(card, other) })
       }
     }
 }
 
-spec fn can_substitute(db: State, kind: Kind, amount: Grams, id: Text) -> Bool {
+spec fn can_substitute(db: State, kind: Kind, amount: Grams, held_ids: [Text], id: Text) -> Bool {
   db.specimens.row(id) is some(specimen)
+    and not held_ids.has(id)
     and specimen.condition != :intact
     and specimen.weight - specimen.promised - amount >= specimen.reserve
     and is_similar(db, kind, specimen.kind)

@@ -8,6 +8,7 @@ import ./account
 import ./allowance
 import ./asking { Plan }
 import ./cards { Card }
+import ./holding
 import ./ledger
 import ./ranking { Extent, Ranking }
 import ./sampling { Message, Request }
@@ -101,7 +102,8 @@ export query one(user: User, db: State, id: Text, extent: Extent = :best) -> Dos
       .map(((other_id, other)) => RequestLink { id: other_id, reference: reference(other.number) }),
     ranking: if request.stage is :submitted | :with_chair {
       picked_id = request.approval?.specimen_id else request.preferred_id
-      ranking.for_kind(db, request.kind, request.amount).cut_to(extent, picked_id)
+      held_ids = holding.held_by_others(db, id, request)
+      ranking.for_kind(db, request.kind, request.amount, held_ids: held_ids).cut_to(extent, picked_id)
     } else {
       Ranking {}
     },

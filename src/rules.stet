@@ -2,6 +2,7 @@
 // before a change with the State after it, and state.stet applies them.
 import ./allowance { lines_written, max_daily_lines, max_history_lines }
 import ./books
+import ./holding
 import ./roles { Role }
 import ./safeguard
 import ./sampling { Request }
@@ -85,6 +86,13 @@ pub fn studies_are_whole(before: State, after: State, user_id: Str) -> Bool {
       study_id = new_request?.study_id else return true
       old_request is not none or (after.studies.has(study_id) and not before.studies.has(study_id))
     })
+}
+
+pub fn samples_hold_different_specimens(before: State, after: State) -> Bool {
+  after.requests.all_changes(before.requests, (id, _, new_request) => {
+    now = new_request else return true
+    now.approval is none or not holding.held_by_others(after, id, now).has(now.specimen_id())
+  })
 }
 
 // A Specimen's `where` keeps `promised` above the reserve, so with this, the reserve is safe.

@@ -219,6 +219,22 @@ test "a study is asked for whole, and never changes" {
     == "only its researcher words a request"
 }
 
+test "no two samples of a study hold the same specimen" {
+  var before = with_study()
+  force(edit before, each(:with_chair, :approved, :cut), "a")
+  (sample, specimen_id) = (before.requests.get("q") else never, each("a", "b"))
+  approval = Approval { specimen_id, curator_id: "cora", at: Moment.epoch() }
+  broken = broken_rule(before, "cora", db => {
+    ledger.save(edit db, "q", Request { ..sample, stage: :with_chair, approval })
+  })
+
+  expect if specimen_id == "b" {
+    broken is none
+  } else {
+    broken == "no two samples of a study hold the same specimen"
+  }
+}
+
 test "a request's history is never rewritten" {
   var before = with_request()
   event = Event { at: Moment.epoch(), author_id: "ann", summary: "Asked", message: "" }

@@ -99,6 +99,11 @@ pub State is saved_state.Stored {
       rules.studies_are_whole(before, after, user_id),
     )
 
+    tx.guard_rule(
+      "no two samples of a study hold the same specimen",
+      rules.samples_hold_different_specimens(before, after),
+    )
+
     kept_approvals = tx.keeps_rule(
       "only a curator approves, and never their own request",
       rules.curators_approve(before, after, user_id, role),

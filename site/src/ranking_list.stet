@@ -14,12 +14,19 @@ pub view RankingList(
   refused_ids: List<Text> = [],
   choice: view(Card),
 ) {
+  live no = if ranking.held > 0 { "No other" } else { "No" }
+
+  if ranking.held > 0 {
+    <p class="muted">
+      "This leaves out {ranking.held.with_noun("specimen", "specimens")} that the study already holds."
+    </p>
+  }
   if ranking.able.is_empty() {
     <p class="alert warning">
       if ranking.too_small.first() is some(nearest) and nearest.spare > 0 {
-        "No specimen can spare {grams.text(amount)}. The most that one can give is {grams.text(nearest.spare)}."
+        "{@no} specimen can spare {grams.text(amount)}. The most that one can give is {grams.text(nearest.spare)}."
       } else {
-        "No specimen of this species and part has anything to spare."
+        "{@no} specimen of this species and part has anything to spare."
       }
     </p>
   } else {

@@ -1,0 +1,75 @@
+import calls { Edit }
+import tasks
+import test_tabs { css }
+import server/scenarios
+import ./account { signed_in }
+import ./helpers { open_museum, plan_for, study_of }
+import ./main { play }
+import ./study_asking
+import ./asking
+
+with scenarios
+
+test "when two curators choose one bone for two samples of a study at once, just one succeeds" {
+  play(() => {
+    museum = open_museum()
+    (bone, _) = (museum.add("D", :broken), museum.add("E", :broken))
+    approvals = museum.ask_study(2, 1).1.map(id => museum.approving(id, bone))
+    curators = [copy museum.cora, signed_in("admin")]
+    simulate(only: [], () => {
+      replies = tasks.map_index(2, i => curators[i].post_call(approvals[i]))
+      expect replies.count(reply => reply.status() < 300) == 1
+      expect replies.count(reply => reply.contains("Another sample of this study holds D.")) == 1
+      expect museum.card(bone).promised == 1
+    })
+  })
+}
+
+test "a sample holds its bone before and after the cut, but only against its own study" {
+  play(() => {
+    museum = open_museum()
+    (bone, _) = (museum.add("D", :broken), museum.add("E", :broken))
+    (_, samples) = museum.ask_study(2, 1)
+    museum.cora.send(museum.approving(samples[0], bone))
+    if each(true, false) { museum.take_step(museum.cora, :record_cut, samples[0], bone) }
+    expect museum.dossier(samples[1]).ranking.able.map(card => card.number) == ["E"]
+    expect museum.cora.send(museum.approving(samples[1], bone)) fails e
+      and e.message == "Another sample of this study holds D."
+    expect museum.stage(museum.grant(1, bone)) is :approved
+    museum.cora.send(museum.approving(museum.ask_study(2, 1).1[0], bone))
+  })
+}
+
+test "a sample holds its bone while it's with the chair, and not once it's sent back" {
+  play(() => {
+    museum = open_museum()
+    (whole, broken) = (museum.add("A", :intact), museum.add("D", :broken))
+    (bone, (_, samples)) = (each(whole, broken), museum.ask_study(2, 1))
+    museum.cora.send(museum.approving(samples[0], bone))
+    expect museum.cora.send(museum.approving(samples[1], bone)) fails e and e.kind is :invalid
+    museum.take_step(museum.cora, :reopen, samples[0], bone)
+    museum.cora.send(museum.approving(samples[1], bone))
+    expect museum.dossier(samples[1]).chosen?.id == bone
+  })
+}
+
+test "what a study holds isn't a match or a substitute, and can't justify a larger amount"
+    with test_tabs {
+  play(() => {
+    museum = open_museum()
+    (bone, skin) = (museum.add("D", :broken), museum.add("S", :broken, part: :skin))
+    _ = (museum.add("A", :intact, weight: 7), museum.add("T", :broken, part: :tooth))
+    asked = study_of([museum.line(1, 1, part: :skin), museum.line(2, 1)])
+    study = museum.study(museum.ann.send(Server.study_asking.ask(asked)))
+    [first, second, last] = study.samples.map(sample => sample.request.id) else never
+    museum.cora.send(museum.approving(first, skin))
+    museum.cora.send(museum.approving(second, bone))
+
+    tab = museum.ann.open_tab("/requests/{last}")
+    expect tab.texts(css(".candidates a")) == ["A"]
+    expect tab.is_visible("This leaves out 1 specimen that the study already holds.")
+    expect tab.texts(css(".substitutes small")) == ["T · Broken · 4 g to spare"]
+    expect museum.ann.send(Server.asking.amend(last, Edit.of(plan_for(1), plan_for(2)))) fails e
+      and e.message == "No matching specimen can spare 2 g, apart from any that this study holds."
+  })
+}
