@@ -196,6 +196,35 @@ pub fn step_refusal(viewer: Viewer, saved: Request, must_wait: Bool, step: Step)
   }
 }
 
+// What someone can do to a whole study. To decide is to approve a plan, or to decline.
+pub table StudyStep | on_sample: Step {
+  reword            | :amend
+  decide            | :approve
+  withdraw          | :withdraw
+}
+
+// Returns the samples that this step would act on, if `viewer` may take it now.
+pub fn samples_for(db: State, viewer: Viewer, id: Str, step: StudyStep) -> List<(Text, Request)> {
+  every_sample = samples(db, viewer, id)
+  due = every_sample.filter(((_, saved)) => taker(step.on_sample, saved.stage) != :nobody)
+  if step is :reword and due.size < every_sample.size {
+    fail calls.forbidden("A study can only be reworded while every sample is with the curator.")
+  }
+
+  stage = if step is :withdraw { "open" } else { "with the curator" }
+  (_, first) = due.first() else fail calls.forbidden("None of this study's samples is still {stage}.")
+  if step_refusal(viewer, first, false, step.on_sample) is some(reason) {
+    fail calls.forbidden(reason)
+  }
+
+  due
+}
+
+pub fn may_take(db: State, viewer: Viewer, study_id: Str, step: StudyStep) -> Bool {
+  _ = samples_for(db, viewer, study_id, step) catch _ { return false }
+  true
+}
+
 type Taker = nobody | researcher | curator | chair | staff
 
 // Who may take each step at each stage.

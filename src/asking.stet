@@ -12,6 +12,8 @@ import ./ledger
 import ./ranking
 import ./sampling { Message, Proposal, Request, Title }
 import ./state { State }
+import ./studies { Wording }
+import ./study_asking
 
 // The part of a request that can be amended.
 pub data Plan { amount: Amount, title: Title, purpose: Message }
@@ -19,6 +21,8 @@ pub data Plan { amount: Amount, title: Title, purpose: Message }
 pub fn Plan.new(request: Request, proposal: Proposal) -> Plan {
   Plan { amount: request.amount, title: proposal.title, purpose: proposal.purpose }
 }
+
+fn Plan.wording(self) -> Wording { Wording { title: @title, purpose: @purpose } }
 
 // Returns the new request's id. A preferred specimen is only a wish, since the curator chooses.
 export mutation ask(
@@ -80,11 +84,27 @@ export mutation amend(edit db: State, edit tx: Tx, id: Text, change: Edit<Plan>)
     )
   }
 
+  if request.study_id is some(study_id) and plan.wording() != saved.wording() {
+    study_asking.reword_samples(
+      edit db,
+      edit tx,
+      study_id,
+      plan.wording(),
+      amended: (id, plan.amount),
+    )
+  } else {
+    revise(edit db, tx, id, request, plan)
+    ledger.record(edit db, edit tx, id, describe_amendment(saved.amount, plan.amount))
+  }
+
+  plan
+}
+
+// The caller adds the line of history.
+pub fn revise(edit db: State, tx: Tx, id: Str, request: Request, plan: Plan) {
   allowance.spend(edit db, tx, id)
   ledger.save(edit db, id, Request { ..request, amount: plan.amount })
   save_proposal(edit db, tx, id, plan)
-  ledger.record(edit db, edit tx, id, describe_amendment(saved, plan))
-  plan
 }
 
 fn check_can_spare(db: State, kind: Kind, amount: Amount, held_ids: List<Text> = []) {
@@ -102,7 +122,7 @@ fn save_proposal(edit db: State, tx: Tx, id: Str, plan: Plan) {
   db.proposals.put(id, Private(tx.user_id, Proposal { title: plan.title, purpose: plan.purpose }))
 }
 
-fn describe_amendment(was: Plan, now: Plan) -> Text {
-  if was.amount == now.amount { return "Reworded the proposal" }
-  "Amended the request from {grams.text(was.amount)} to {grams.text(now.amount)}"
+pub fn describe_amendment(was: Amount, now: Amount) -> Text {
+  if was == now { return "Reworded the proposal" }
+  "Amended the request from {grams.text(was)} to {grams.text(now)}"
 }

@@ -88,6 +88,15 @@ pub fn studies_are_whole(before: State, after: State, user_id: Str) -> Bool {
     })
 }
 
+pub fn studies_are_worded_whole(before: State, after: State) -> Bool {
+  after.proposals.all_changes(before.proposals, (id, _, proposal) => {
+    study_id = after.requests.get(id)?.study_id else return true
+    after.requests.all_with_key(it => it.study, study_id).to_list().all(((sample_id, sample)) => {
+      sample.stage is :submitted and after.proposals.get(sample_id) == proposal
+    })
+  })
+}
+
 pub fn samples_hold_different_specimens(before: State, after: State) -> Bool {
   after.requests.all_changes(before.requests, (id, _, new_request) => {
     now = new_request else return true

@@ -219,6 +219,17 @@ test "a study is asked for whole, and never changes" {
     == "only its researcher words a request"
 }
 
+test "a study is only reworded whole, while every sample is with the curator" {
+  rule = "a study is only reworded whole, while every sample is with the curator"
+  proposal = Private("ann", Proposal { title: "Diet", purpose: "Isotopes" })
+  var before = with_study()
+  expect broken_rule(before, "ann", db => db.proposals.put("q", proposal)) == rule
+  before.proposals.put("r", proposal)
+  expect broken_rule(before, "ann", db => db.proposals.put("q", proposal)) is none
+  force(edit before, :approved, "a")
+  expect broken_rule(before, "ann", db => db.proposals.put("q", proposal)) == rule
+}
+
 test "no two samples of a study hold the same specimen" {
   var before = with_study()
   force(edit before, each(:with_chair, :approved, :cut), "a")

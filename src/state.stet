@@ -100,6 +100,11 @@ pub State is saved_state.Stored {
     )
 
     tx.guard_rule(
+      "a study is only reworded whole, while every sample is with the curator",
+      rules.studies_are_worded_whole(before, after),
+    )
+
+    tx.guard_rule(
       "no two samples of a study hold the same specimen",
       rules.samples_hold_different_specimens(before, after),
     )

@@ -1,8 +1,9 @@
-// A researcher asks for a whole study at once. Each of its samples becomes an ordinary request.
-import calls
+// A researcher asks for a whole study at once, or rewords it. Each sample is an ordinary request.
+import calls { Edit }
 import server/backend { Tx }
 import ../share/grams { Amount }
 import ../share/terms { Part, StudySize, study_reference }
+import ./access
 import ./allowance
 import ./asking { Plan }
 import ./catalog { Kind }
@@ -11,6 +12,7 @@ import ./notices
 import ./ranking
 import ./sampling { Message, Study, Title }
 import ./state { State }
+import ./studies { Wording }
 
 pub type SampleCount = Int where 1 <= it <= 50, "Enter a number of samples from 1 to 50."
 
@@ -73,4 +75,44 @@ fn check_line(db: State, lines: [Line], i: Int) {
       field: "lines[{i}].samples",
     )
   }
+}
+
+export mutation reword(edit db: State, edit tx: Tx, id: Text, change: Edit<Wording>) -> Wording {
+  viewer = access.writer(tx)
+  saved = studies.wording_of(db, viewer, access.samples_for(db, viewer, id, :reword))
+  wording = change.over(saved)
+  if wording != saved { reword_samples(edit db, edit tx, id, wording) }
+  wording
+}
+
+// `amended` is a sample and its new amount, since a sample's own page can change both at once.
+pub fn reword_samples(
+  edit db: State,
+  edit tx: Tx,
+  study_id: Str,
+  wording: Wording,
+  amended: (Text, Amount)? = none,
+) {
+  viewer = access.writer(tx)
+  samples = access.samples_for(db, viewer, study_id, :reword)
+  allowance.check_room(db, tx, samples.size)
+  for (id, _) in samples {
+    request = access.request_for(db, viewer, id, :amend)
+    amount = if amended is some((amended_id, new)) and amended_id == id {
+      new
+    } else {
+      request.amount
+    }
+
+    plan = Plan { amount, title: wording.title, purpose: wording.purpose }
+    asking.revise(edit db, tx, id, request, plan)
+    ledger.record_without_mail(
+      edit db,
+      edit tx,
+      id,
+      asking.describe_amendment(request.amount, amount),
+    )
+  }
+
+  notices.tell_of_study(edit tx, study_id, access.study(db, viewer, study_id), [:submitted])
 }

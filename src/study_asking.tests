@@ -1,5 +1,6 @@
+import test_tabs { css }
 import server/scenarios { checkpoint, last_as_reply }
-import ./helpers { mailed_by, open_museum, study_of }
+import ./helpers { mailed_by, open_museum, plan_for, study_of }
 import ./main { play }
 import ./desk
 
@@ -66,5 +67,54 @@ test "a study is made whole and once, even if the server crashes or its disk fai
     expect museum.ann.send(Server.desk.mine()).own.size is 0 | 4
     _ = same_call.send(asking)
     expect museum.ann.send(Server.desk.mine()).own.size == 4
+  })
+}
+
+// ## Rewording
+
+test "a study is reworded for all its samples, from its own page or a sample's, with one mail"
+    with test_tabs {
+  play(() => {
+    museum = open_museum()
+    _ = (museum.add("D", :broken), museum.add("E", :broken))
+    ((id, samples), is_from_sample) = (museum.ask_study(2, 1), each(true, false))
+    tab = museum.ann.open_tab(
+      if is_from_sample { "/requests/{samples[1]}" } else { "/studies/{id}" }
+    )
+    tab.click(if is_from_sample { "Amend" } else { "Reword" })
+    tab.type("Project title", "Dodo genomes")
+    tab.type("Purpose and method", "Ancient DNA.")
+    if is_from_sample { tab.type("Amount in grams", "2") }
+    expect mailed_by(() => tab.click("Save changes")) == ["admin", "cora"]
+    expect tab.has_text(css("h1"), "Dodo genomes")
+
+    reworded = Plan { amount: 1, title: "Dodo genomes", purpose: "Ancient DNA." }
+    expect samples.map(sample => museum.dossier(sample).plan)
+      == [reworded, Plan { ..reworded, amount: if is_from_sample { 2 } else { 1 } }]
+    expect museum.dossier(samples[0]).history.last()?.summary == "Reworded the proposal"
+  })
+}
+
+test "once a sample has left the curator, no page rewords the study, but an amount can be amended" {
+  play(() => {
+    museum = open_museum()
+    (bone, _) = (museum.add("D", :broken), museum.add("E", :broken))
+    (id, samples) = museum.ask_study(2, 1)
+    saved = copy museum.study(id).wording
+    rewording = Server.study_asking.reword(id, Edit.of(saved, Wording { ..saved, title: "New" }))
+    expect museum.cora.send(rewording) fails e and e.kind is :forbidden
+
+    (person, step) =
+      each((copy museum.cora, access.Step.approve), (copy museum.ann, access.Step.withdraw))
+    museum.take_step(person, step, samples[0], bone)
+    reason = "A study can only be reworded while every sample is with the curator."
+    retitling = Edit.of(plan_for(1), Plan { ..plan_for(2), title: "New" })
+    expect museum.ann.send(rewording) fails e and e.message == reason
+    expect museum.ann.send(Server.asking.amend(samples[1], retitling)) fails e
+      and e.message == reason
+    expect museum.ann.send(Server.studies.one(id)).steps == [:withdraw]
+
+    _ = museum.ann.send(Server.asking.amend(samples[1], Edit.of(plan_for(1), plan_for(2))))
+    expect samples.map(sample => museum.dossier(sample).plan) == [plan_for(1), plan_for(2)]
   })
 }

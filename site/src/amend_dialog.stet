@@ -4,7 +4,7 @@ import widgets/dialog
 import ../../src/asking { Plan }
 import ./layout { Field }
 
-pub view AmendDialog(id: Text, plan: Plan, on.close) {
+pub view AmendDialog(id: Text, plan: Plan, is_in_study: Bool, on.close) {
   var draft = Draft.of(plan)
 
   <dialog.AlertDialog class="roomy" aria-label="Amend your request" on.close={on.close()}>
@@ -26,6 +26,11 @@ pub view AmendDialog(id: Text, plan: Plan, on.close) {
       />
       <Field label="Project title" value={edit @draft.title} required/>
       <label>"Purpose and method" <textarea value={edit @draft.purpose} required></textarea></label>
+      if is_in_study {
+        <small class="muted">
+          "The title and purpose are the whole study's, so they can only be reworded while every sample is with the curator."
+        </small>
+      }
       <footer>
         <button type="button" on.click={on.close()}>"Cancel"</button>
         <button class="primary">"Save changes"</button>

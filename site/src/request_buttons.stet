@@ -26,6 +26,7 @@ pub view RequestButtons(dossier: Dossier) {
     some(:amend) => <AmendDialog
       id={dossier.version.id}
       plan={dossier.plan}
+      is_in_study={dossier.summary.study is not none}
       on.close={@open = none}
     />
     some(:withdraw) => <NoteDialog

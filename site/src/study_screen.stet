@@ -3,6 +3,7 @@ import ../../src/studies { Sample }
 import ./layout { Shell }
 import ./parts { StageBadge }
 import ./request_list { material }
+import ./study_buttons { StudyButtons }
 
 view StudyScreen(id: Text) at "/studies/{id}" in Shell {
   live study = await Server.studies.one(id)
@@ -13,6 +14,7 @@ view StudyScreen(id: Text) at "/studies/{id}" in Shell {
       <h1>{@study.wording.title}</h1>
       <p>"Study {@study.reference} · asked by {@study.researcher}"</p>
     </hgroup>
+    <StudyButtons study={@study}/>
   </header>
   <p class="prose">{@study.wording.purpose}</p>
   <section id="samples">
