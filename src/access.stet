@@ -212,7 +212,8 @@ pub fn samples_for(db: State, viewer: Viewer, id: Str, step: StudyStep) -> List<
   }
 
   stage = if step is :withdraw { "open" } else { "with the curator" }
-  (_, first) = due.first() else fail calls.forbidden("None of this study's samples is still {stage}.")
+  (_, first) =
+    due.first() else fail calls.forbidden("None of this study's samples is still {stage}.")
   if step_refusal(viewer, first, false, step.on_sample) is some(reason) {
     fail calls.forbidden(reason)
   }

@@ -38,7 +38,7 @@ const only_for_admins = "/_calls/people/*"
 const only_for_the_chair = "/_calls/approving/sign"
 const only_for_curators = """
   /_calls/species/* /_calls/specimens/* /_calls/sample_collection/* /_calls/approving/approve
-  /_calls/closing/record_cut /_calls/importing/*
+  /_calls/closing/record_cut /_calls/importing/* /_calls/planning/*
   except /_calls/species/list /_calls/specimens/one
   """
 
@@ -70,6 +70,7 @@ fn set_up_users(name: Str) -> Customer {
     purpose: "Method {name}",
   }))
 
+  museum.approve_plan(museum.ask_study(2, 1).0)
   museum.correct(broken, it => { it.reserve = 5 })  // This is a notable change.
   Customer {
     people: [ann],

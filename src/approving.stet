@@ -3,7 +3,7 @@
 import calls { Seen }
 import server/backend { Tx }
 import ../share/grams
-import ../share/terms { Standing }
+import ../share/terms { Stage, Standing }
 import ./access
 import ./catalog { Note, Specimen }
 import ./books
@@ -25,27 +25,35 @@ pub data Choice { request: Version, specimen_id: Text, standing: Standing }
 export mutation approve(edit db: State, edit tx: Tx, seen: Seen<Choice>, note: Note = "") {
   claim if succeeds and books.are_right(old db) { consent.is_kept(old db, db) }
 
-  proof books.promised_means_approved(db)
   (id, specimen_id) = (seen.value.request.id, seen.value.specimen_id)
-  request = access.request_for(db, access.writer(tx), id, :approve)
-  specimen = check_choice(db, seen, request, specimen_id)
-  if holding.held_by_others(db, id, request).has(specimen_id) {
-    fail calls.invalid("Another sample of this study holds {specimen.number}.")
-  }
+  _ = check_choice(db, seen, access.request_for(db, access.writer(tx), id, :approve), specimen_id)
+  summary = choose(edit db, tx, id, specimen_id)
+  ledger.record(edit db, edit tx, id, summary, message: note)
+}
 
+// Approves one request, whether by itself or in a study's plan. Returns the line for its history.
+pub fn choose(edit db: State, tx: Tx, id: Str, specimen_id: Str) -> Text {
+  proof books.promised_means_approved(db)
+  request = access.request_for(db, access.writer(tx), id, :approve)
+  specimen = specimens.find(db, specimen_id)
+  check_can_have(db, id, request, specimen_id, specimen)
   approval = Approval { specimen_id, curator_id: tx.user_id, at: tx.now }
   is_last_intact = standing.is_last_intact(db, specimen_id)
-  if why_chair_signs(is_last_intact, request.refused_ids.has(specimen_id)) is some(reason) {
-    ledger.save(edit db, id, Request { ..request, stage: :with_chair, approval })
-    summary = "Chose {specimen.number}, {reason}, and asked the chair to sign"
-    ledger.record(edit db, edit tx, id, summary, message: note)
-  } else {
-    ledger.save(edit db, id, Request { ..request, stage: :approved, approval })
-    ledger.record(edit db, edit tx, id, "Approved a sample from {specimen.number}", message: note)
-  }
-
+  why = why_chair_signs(is_last_intact, request.refused_ids.has(specimen_id))
+  stage: Stage = if why is none { :approved } else { :with_chair }
+  ledger.save(edit db, id, Request { ..request, stage, approval })
   proof if books.are_right(old db) {
     consent_proofs.choice_keeps_consent(old db, db, id, specimen_id)
+  }
+
+  reason = why else return "Approved a sample from {specimen.number}"
+  "Chose {specimen.number}, {reason}, and asked the chair to sign"
+}
+
+pub fn check_can_have(db: State, id: Str, request: Request, specimen_id: Str, specimen: Specimen) {
+  check_can_give(specimen, request)
+  if holding.held_by_others(db, id, request).has(specimen_id) {
+    fail calls.invalid("Another sample of this study holds {specimen.number}.")
   }
 }
 

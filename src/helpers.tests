@@ -11,6 +11,7 @@ import ./asking { Plan }
 import ./cards { Card }
 import ./closing
 import ./people { invited }
+import ./planning { Pick }
 import ./requests { Dossier, Version }
 import ./species { Names }
 import ./specimens { Details }
@@ -139,6 +140,20 @@ pub fn Museum.ask_study(self, samples: SampleCount, amount: Amount) -> (Text, Li
 }
 
 pub fn Museum.study(self, id: Str) -> StudyDossier { @cora.send(Server.studies.one(id)) }
+
+// What Cora would approve, having made these changes to the suggested plan.
+pub fn Museum.planned(self, id: Str, changes: List<Pick> = []) -> List<Choice> {
+  @cora.send(Server.planning.plan(id, changes)).filter_map(row => {
+    card = try row.turn.card
+    Choice { request: row.version, specimen_id: card.id, standing: card.standing }
+  })
+}
+
+pub fn Museum.approve_plan(self, id: Str, changes: List<Pick> = []) {
+  @cora.send(Server.planning.approve(id, @planned(id, changes: changes), ""))
+}
+
+pub fn Museum.stages(self, id: Str) -> List<Stage> { @study(id).samples.map(it => it.request.stage) }
 
 // Lists the specimens of the ticket's first case, and returns the study that it accepts.
 pub fn Museum.bones_and_skin(self) -> NewStudy {

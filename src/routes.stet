@@ -12,6 +12,7 @@ import ./importing
 import ./notable
 import ./notices
 import ./people
+import ./planning
 import ./ranking
 import ./register
 import ./requests
@@ -41,6 +42,7 @@ pub fn add(edit router: backend.Router) {
   importing.add_routes(edit router)
   notable.add_routes(edit router)
   people.add_routes(edit router)
+  planning.add_routes(edit router)
   ranking.add_routes(edit router)
   register.add_routes(edit router)
   requests.add_routes(edit router)

@@ -240,7 +240,10 @@ pub fn approved_from(db: State, specimen_id: Str) -> List<(Text, Request)> {
   chosen_for.filter(((_, request)) => request.stage is :approved)
 }
 
-fn first_approval(db: State, specimen_id: Str) -> Moment {
-  approved_from(db, specimen_id).filter_map(((_, request)) => request.approval?.at).min()
-    else Moment.epoch()
+// A plan's approvals are all made at one moment, and count as made in request order.
+fn first_approval(db: State, specimen_id: Str) -> (Moment, Int) {
+  approved_from(db, specimen_id)
+    .filter_map(((_, request)) => (try request.approval?.at, request.number))
+    .min()
+    else (Moment.epoch(), 0)
 }

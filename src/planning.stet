@@ -1,0 +1,174 @@
+// A curator decides a whole study by a plan, which has a specimen for each sample.
+import calls
+import server/backend { Tx, User }
+import ../share/terms { reference }
+import ./access
+import ./approving { Choice }
+import ./cards { Card }
+import ./catalog { Kind, Note }
+import ./holding
+import ./ledger
+import ./notices
+import ./ranking
+import ./requests { Summary, Version }
+import ./sampling { Request }
+import ./specimens
+import ./state { State }
+
+// A specimen for a sample, or none to leave the sample out.
+pub data Pick { request_id: Text, specimen_id: Text? }
+
+// How a pick would turn out. `card` is its specimen as it will count once the earlier picks are
+// approved, and `problem` is why it can't be made.
+pub data Turn { card: Card? = none, needs_chair: Bool = false, problem: Text? = none }
+
+pub data PlanRow { request: Summary, version: Version, was_refused: Bool, turn: Turn }
+
+// The suggested plan with the curator's changes. It has a row for each sample that's with them.
+export query plan(user: User, db: State, id: Text, changes: List<Pick>) -> List<PlanRow> {
+  viewer = access.viewer(user)
+  samples = access.samples_for(db, viewer, id, :decide)
+  picks = suggest(db, samples)
+    .map(pick => changes.last_where(change => change.request_id == pick.request_id) else pick)
+  var rows = List<PlanRow>()
+  for i, turn in turns(db, picks) {
+    (sample_id, request) = samples[i]
+    rows.push(PlanRow {
+      request: Summary(db, viewer, sample_id, request),
+      version: Version { id: sample_id, revision: request.revision },
+      was_refused: turn.card is some(card) and request.refused_ids.has(card.id),
+      turn,
+    })
+  }
+
+  rows
+}
+
+// Approving one specimen doesn't reorder the others, so each kind is only ranked once.
+fn suggest(db: State, samples: [(Text, Request)]) -> List<Pick> {
+  var rankings = Map<Kind, List<Card>>(), picks = List<Pick>()
+  for (id, request) in samples {
+    if not rankings.has(request.kind) {
+      held_ids = holding.held_by_others(db, id, request)
+      rankings[request.kind] = ranking.for_kind(db, request.kind, 0.001, held_ids: held_ids).able
+    }
+
+    best = (rankings.get(request.kind) else never).first_where(card => {
+      card.spare >= request.amount
+        and not request.refused_ids.has(card.id)
+        and not picks.any(pick => pick.specimen_id == card.id)
+    })
+
+    picks.push(Pick { request_id: id, specimen_id: best?.id })
+  }
+
+  picks
+}
+
+// The picks have to be in request order.
+fn turns(db: State, picks: [Pick]) -> List<Turn> {
+  var found = List<Turn>()
+  for pick in picks {
+    turn = next_turn(db, pick, found) catch calls.CallError(e) { Turn { problem: e.message } }
+    found.push(turn)
+  }
+
+  found
+}
+
+fn next_turn(db: State, pick: Pick, earlier: [Turn]) -> Turn {
+  specimen_id = pick.specimen_id else return Turn {}
+  request = db.requests.get(pick.request_id) else panic("a request is never removed")
+  specimen = specimens.find(db, specimen_id)
+  card = in_turn(db, Card(db, specimen_id, specimen), earlier)
+  if earlier.any(turn => turn.card?.id == specimen_id) {
+    return Turn { card, problem: "The plan already gives {card.number} to an earlier sample." }
+  }
+
+  needs_chair = card.standing is :last_intact or request.refused_ids.has(specimen_id)
+  approving.check_can_have(
+    db, pick.request_id, request, specimen_id, specimen,
+  ) catch calls.CallError(e) {
+    return Turn { card, needs_chair, problem: e.message }
+  }
+
+  Turn { card, needs_chair }
+}
+
+// An intact specimen is the last, if the earlier turns take all the other spares of its kind. One
+// that goes to the chair takes nothing yet.
+fn in_turn(db: State, card: Card, earlier: [Turn]) -> Card {
+  kind = Kind { species_id: card.species_id, part: card.part }
+  taken = Set.of(earlier.filter_map(turn => {
+    other = try turn.card
+    is_taken = other.standing is :intact and not turn.needs_chair and other.id != card.id
+    if is_taken and (other.species_id, other.part) == (card.species_id, card.part) {
+      other.id
+    } else {
+      none
+    }
+  }))
+
+  spares = db.specimens.count_by(it => it.staying_intact, kind.key()) - taken.size
+  if card.standing is :intact and spares == 1 {
+    Card { ..card, standing: :last_intact }
+  } else {
+    card
+  }
+}
+
+// `choices` are as the curator saw them. If this fails partway, the store saves none of it.
+export mutation approve(
+  edit db: State,
+  edit tx: Tx,
+  id: Text,
+  choices: List<Choice>,
+  note: Note = "",
+) {
+  viewer = access.writer(tx)
+  _ = access.samples_for(db, viewer, id, :decide)
+  ordered = in_request_order(access.samples(db, viewer, id), choices)
+  check_as_seen(db, ordered)
+  for choice in ordered {
+    summary = approving.choose(edit db, tx, choice.request.id, choice.specimen_id)
+    ledger.record_without_mail(edit db, edit tx, choice.request.id, summary, message: note)
+  }
+
+  stages = ordered.filter_map(choice => db.requests.get(choice.request.id)?.stage)
+  notices.tell_of_study(edit tx, id, access.study(db, viewer, id), stages)
+}
+
+fn in_request_order(samples: [(Text, Request)], choices: [Choice]) -> List<Choice> {
+  if choices.is_empty() {
+    fail calls.invalid("Choose a specimen for at least one sample.")
+  }
+
+  ordered = samples.filter_map(((id, _)) => copy try choices.first_where(it => it.request.id == id))
+  if ordered.size != choices.size {
+    fail calls.invalid("A plan can only have one choice for each of its study's samples.")
+  }
+
+  ordered
+}
+
+// Names every choice that can't be made, or that has changed since the curator saw it.
+fn check_as_seen(db: State, choices: [Choice]) {
+  picks = choices.map(it => Pick { request_id: it.request.id, specimen_id: it.specimen_id })
+  var problems = List<Text>()
+  for i, turn in turns(db, picks) {
+    seen = choices[i]
+    request = db.requests.get(seen.request.id) else panic("a request is never removed")
+    name = reference(request.number)
+    if request.revision != seen.request.revision {
+      problems.push("{name} has changed since you saw it.")
+    } else if turn.problem is some(problem) {
+      problems.push("{name}: {problem}")
+    } else if turn.card is some(card) and card.standing != seen.standing {
+      problems.push("{name}: {card.number} now counts as “{card.standing.label}”.")
+    }
+  }
+
+  if not problems.is_empty() {
+    fail calls.invalid("Nothing was approved. {problems.join(" ")}")
+  }
+}

@@ -1,0 +1,187 @@
+import calls { Edit }
+import tasks
+import server/scenarios
+import ./account { joined, signed_in }
+import ./helpers { Museum, mailed_by, open_museum, plan_for }
+import ./main { play }
+import ./study_asking
+import ./desk
+import ./asking
+
+with scenarios
+
+// Writes the plan's specimens, with a star on each that goes to the chair.
+fn shown(museum: Museum, id: Str, changes: List<Pick> = []) -> Text {
+  rows = museum.cora.send(Server.planning.plan(id, changes))
+  rows
+    .map(row => "{row.turn.card?.number else "-"}{if row.turn.needs_chair { "*" } else { "" }}")
+    .join(" ")
+}
+
+fn give(request_id: Str, specimen_id: Text?) -> Pick { Pick { request_id, specimen_id } }
+
+test "the plan has the best specimen for each sample, and approving it sends one mail" {
+  play(() => {
+    museum = open_museum()
+    id = museum.ann.send(Server.study_asking.ask(museum.bones_and_skin()))
+    expect shown(museum, id) == "F D E S"
+    expect mailed_by(() => museum.approve_plan(id)) == ["ann"]
+    expect museum.stages(id) == [:approved, :approved, :approved, :approved]
+    expect museum.cora.send(Server.desk.mine()).to_cut.map(it => "{it.catalog_number}: {it.shelf}")
+      == ["F: Drawer 9", "D: Drawer 9", "E: Drawer 9", "S: Drawer 9"]
+  })
+}
+
+test "only the last intact bone in request order goes to the chair, and then any can be cut first" {
+  play(() => {
+    museum = open_museum()
+    (_, a) = (museum.add("D", :broken), museum.add("A", :intact))
+    (_, c) = (museum.add("B", :intact, weight: 9), museum.add("C", :intact, weight: 8))
+    ((id, samples), is_swapped) = (museum.ask_study(4, 1), each(false, true))
+    changes: List<Pick> = if is_swapped { [give(samples[1], c), give(samples[3], a)] } else { [] }
+    expect shown(museum, id, changes: changes) == if is_swapped { "D C B A*" } else { "D A B C*" }
+
+    // The order in which the choices are sent makes no difference.
+    approving = Server.planning.approve(id, museum.planned(id, changes: changes).reversed(), "")
+    expect mailed_by(() => museum.cora.send(approving)) == ["ann", "chan"]
+    expect museum.stages(id) == [:approved, :approved, :approved, :with_chair]
+    expect museum.card(if is_swapped { a } else { c }).promised == 0
+
+    museum.chan.send(museum.signing(samples[3]))
+    first = each(0..4)
+    for i in 0..4 {
+      museum.take_step(museum.cora, :record_cut, samples[(first + i) % 4], "")
+    }
+  })
+}
+
+test "a plan that gives one bone to two samples is refused, and so is one that isn't the study's" {
+  play(() => {
+    museum = open_museum()
+    (bone, _) = (museum.add("D", :broken), museum.add("E", :broken))
+    (id, samples) = museum.ask_study(2, 1)
+    expect museum.approve_plan(id, changes: [give(samples[1], bone)]) fails e
+      and e.message == "Nothing was approved. SR-2: The plan already gives D to an earlier sample."
+
+    (first, stranger) = (copy museum.planned(id)[0], copy museum.choice(museum.ask(1), bone).value)
+    bad_plans: List<List<Choice>> = [[], [first, first], [first, stranger]]
+    for choices in bad_plans {
+      expect museum.cora.send(Server.planning.approve(id, choices, "")) fails e
+        and e.kind is :invalid
+    }
+
+    expect museum.card(bone).promised == 0
+  })
+}
+
+test "if one choice can no longer be made, nothing is approved and nobody is mailed" {
+  play(() => {
+    museum = open_museum()
+    (d, e) = (museum.add("D", :broken), museum.add("E", :broken, weight: 9))
+    (id, _) = museum.ask_study(2, 3)
+    expect shown(museum, id) == "D E"
+    approving = Server.planning.approve(id, museum.planned(id), "")
+    museum.cora.send(museum.approving(museum.ask(0.001, researcher: joined("bo")), e))
+    expect mailed_by(() => {
+      expect museum.cora.send(approving) fails refusal
+        and refusal.message
+          == "Nothing was approved. SR-2: That would take E below its reserve. It has only 2.999 g to spare."
+    }).is_empty()
+
+    expect museum.card(d).promised == 0 and shown(museum, id) == "D -"
+    museum.approve_plan(id)
+    expect museum.stages(id) == [:approved, :submitted]
+  })
+}
+
+test "a refusal names each choice that has changed since the curator saw it" {
+  play(() => {
+    museum = open_museum()
+    _ = (museum.add("D", :broken), museum.add("A", :intact), museum.add("B", :intact, weight: 9))
+    spare = museum.add("C", :intact, weight: 8)
+    (id, samples) = museum.ask_study(3, 1)
+    approving = Server.planning.approve(id, museum.planned(id), "")
+    _ = museum.ann.send(Server.asking.amend(samples[0], Edit.of(plan_for(1), plan_for(2))))
+    _ = museum.grant(1, spare)
+    expect museum.cora.send(approving) fails e
+      and e.message
+        == "Nothing was approved. SR-1 has changed since you saw it. SR-3: B now counts as “Last intact”."
+  })
+}
+
+test "the plan skips what the chair sent a sample back from, and choosing that goes to the chair" {
+  play(() => {
+    museum = open_museum()
+    (_, whole) = (museum.add("D", :broken), museum.add("A", :intact))
+    (id, samples) = museum.ask_study(2, 1)
+    museum.approve_plan(id)
+    museum.take_step(museum.cora, :reopen, samples[0], "")
+    expect museum.approve_plan(id, changes: [give(samples[0], whole)]) fails e
+      and e.message.ends_with("SR-1: Another sample of this study holds A.")
+
+    museum.take_step(museum.chan, :reopen, samples[1], "")
+    if each(false, true) {
+      museum.correct(whole, it => { (it.condition, it.weight) = (:broken, 9) })
+    }
+
+    expect shown(museum, id) == "D -"
+    expect shown(museum, id, changes: [give(samples[1], whole)]) == "D A*"
+    museum.approve_plan(id, changes: [give(samples[1], whole)])
+    expect museum.stages(id) == [:approved, :with_chair]
+  })
+}
+
+test "only a curator who didn't ask for a study sees or approves its plan" {
+  play(() => {
+    museum = open_museum()
+    id = museum.cora.send(Server.study_asking.ask(museum.bones_and_skin()))
+    choices = Museum { ..museum, cora: signed_in("admin") }.planned(id)
+    for person in [copy museum.cora, copy museum.chan] {
+      expect person.send(Server.planning.plan(id, [])) fails e and e.kind is :forbidden
+      expect person.send(Server.planning.approve(id, choices, "")) fails e and e.kind is :forbidden
+    }
+
+    expect museum.ann.send(Server.planning.plan(id, [])) fails e and e.kind is :not_found
+  })
+}
+
+test "of two plans that are approved at once and overlap, one succeeds whole and one not at all" {
+  play(() => {
+    museum = open_museum()
+    (d, e, f) = (museum.add("D", :broken), museum.add("E", :broken), museum.add("F", :broken))
+    (id, samples) = museum.ask_study(3, 1)
+    plans = [
+      [give(samples[0], d), give(samples[1], e), give(samples[2], none)],
+      [give(samples[0], none), give(samples[1], none), give(samples[2], e)],
+    ].map(changes => Server.planning.approve(id, museum.planned(id, changes: changes), ""))
+
+    curators = [copy museum.cora, signed_in("admin")]
+    simulate(only: [], () => {
+      replies = tasks.map_index(2, i => curators[i].post_call(plans[i]))
+      expect replies.count(reply => reply.status() < 300) == 1
+      expect [d, e, f].map(bone => museum.card(bone).promised.units)
+        == [if replies[0].status() < 300 { 1000 } else { 0 }, 1000, 0]
+    })
+  })
+}
+
+test "a plan is approved whole or not at all, even if the server crashes or its disk fails" {
+  play(() => {
+    museum = open_museum()
+    id = museum.ann.send(Server.study_asking.ask(museum.bones_and_skin()))
+    approving = Server.planning.approve(id, museum.planned(id), "")
+    _ = simulate(() => museum.cora.post_call(approving))
+    expect museum.stages(id).count(stage => stage is :approved) is 0 | 4
+  })
+}
+
+test "of a plan's intact bones, the later request's counts as chosen last" {
+  play(() => {
+    museum = open_museum()
+    (a, b, spare) = (museum.add("A", :intact), museum.add("B", :intact), museum.add("C", :intact))
+    ((id, samples), (first, second)) = (museum.ask_study(2, 1), each((a, b), (b, a)))
+    museum.approve_plan(id, changes: [give(samples[0], first), give(samples[1], second)])
+    museum.correct(spare, it => { it.condition = :broken })
+    expect museum.stages(id) == [:approved, :with_chair]
+  })
+}
