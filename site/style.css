@@ -127,3 +127,5 @@ textarea.sheet { height: 12rem; font-family: ui-monospace, monospace; font-size:
 
 /* Studies */
 .samples .reference { font-weight: 600 }
+.outdated { display: flex; flex-wrap: wrap; align-items: center; justify-content: space-between; gap: 0.5rem }
+.problem { margin: 0; font-size: 0.9em }

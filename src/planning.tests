@@ -1,6 +1,7 @@
 import calls { Edit }
 import tasks
-import server/scenarios
+import test_tabs { css }
+import server/scenarios { becomes_true }
 import ./account { joined, signed_in }
 import ./helpers { Museum, mailed_by, open_museum, plan_for }
 import ./main { play }
@@ -183,5 +184,70 @@ test "of a plan's intact bones, the later request's counts as chosen last" {
     museum.approve_plan(id, changes: [give(samples[0], first), give(samples[1], second)])
     museum.correct(spare, it => { it.condition = :broken })
     expect museum.stages(id) == [:approved, :with_chair]
+  })
+}
+
+// ## The page
+
+test "a curator swaps two choices, leaves one out, sees which goes to the chair, and approves"
+    with test_tabs {
+  play(() => {
+    museum = open_museum()
+    _ = (museum.add("D", :broken), museum.add("A", :intact))
+    _ = (museum.add("B", :intact, weight: 9), museum.add("C", :intact, weight: 8))
+    (id, _) = museum.ask_study(4, 1)
+    expect museum.ann.open_tab("/studies/{id}").count(css("#plan")) == 0
+    tab = museum.cora.open_tab("/studies/{id}")
+    expect tab.texts(css("#plan .specimen")) == ["D", "A", "B", "C"]
+    expect tab.texts(css("#plan li:has(.to-chair) .specimen")) == ["C"]
+
+    tab.click("Change SR-2")
+    expect tab.is_visible("Planned for SR-4")
+    tab.click("Choose C")
+    expect tab.texts(css(".problem")) == ["The plan already gives C to an earlier sample."]
+    tab.click("Change SR-4")
+    tab.click("Choose A")
+    tab.click("Change SR-1")
+    tab.click("Leave it out")
+    expect tab.texts(css("#plan .specimen")) == ["Left out", "C", "B", "A"]
+    expect tab.texts(css("#plan li:has(.to-chair) .specimen")) == ["A"]
+
+    tab.click("Approve the plan")
+    expect tab.is_visible(
+      "This approves 2 samples, sends 1 to the chair, and leaves 1 with the curator."
+    )
+    tab.click("Approve")
+    expect tab.texts(css("#samples .stage"))
+      == ["With the curator", "Approved", "Approved", "With the chair"]
+    expect tab.texts(css("#plan .specimen")) == ["D"] and tab.count(css(".outdated, dialog")) == 0
+    tab.click("Approve the plan")
+    tab.click("Approve")
+    expect tab.count(css("#plan, .refusal, dialog")) == 0 and museum.stages(id)[0] is :approved
+  })
+}
+
+test "a plan that's out of date stays as it was seen, and its refusal names the bone"
+    with test_tabs {
+  play(() => {
+    museum = open_museum()
+    (_, bone) = (museum.add("D", :broken), museum.add("E", :broken, weight: 9))
+    (id, _) = museum.ask_study(2, 3)
+    tab = museum.cora.open_tab("/studies/{id}")
+    _ = museum.grant(0.001, bone)
+    expect becomes_true(15s, () => tab.is_visible("Update the plan"))
+    expect tab.texts(css("#plan .specimen")) == ["D", "E"]
+    if each(true, false) {
+      tab.click("Approve the plan")
+      tab.click("Approve")
+      expect tab.has_text(css(".refusal"), "Nothing was approved. SR-2: That would take E below")
+    } else {
+      tab.click("Update the plan")
+    }
+
+    expect tab.texts(css("#plan .specimen")) == ["D", "Left out"]
+    tab.click("Approve the plan")
+    tab.click("Approve")
+    expect museum.stages(id) == [:approved, :submitted] and tab.count(css(".refusal")) == 0
+    expect tab.is_disabled("Approve the plan")
   })
 }

@@ -2,11 +2,13 @@
 import ../../src/studies { Sample }
 import ./layout { Shell }
 import ./parts { StageBadge }
+import ./plan_section { PlanSection }
 import ./request_list { material }
 import ./study_buttons { StudyButtons }
 
 view StudyScreen(id: Text) at "/studies/{id}" in Shell {
   live study = await Server.studies.one(id)
+  var refusal = ""
 
   <title>"{@study.reference}: {@study.wording.title}"</title>
   <header>
@@ -17,6 +19,8 @@ view StudyScreen(id: Text) at "/studies/{id}" in Shell {
     <StudyButtons study={@study}/>
   </header>
   <p class="prose">{@study.wording.purpose}</p>
+  if not @refusal.is_empty() { <p class="alert danger refusal" role="alert">{@refusal}</p> }
+  if @study.steps.has(:decide) { <PlanSection id={id} refusal={edit @refusal}/> }
   <section id="samples">
     <h2>"Samples " <span class="muted">"{@study.samples.size}"</span></h2>
     <ul class="list samples">

@@ -1,0 +1,169 @@
+// The part of a study's screen where a curator adjusts the suggested plan, and approves it.
+import calls
+import widgets/dialog
+import ../../src/approving { Choice }
+import ../../src/planning { Pick, PlanRow }
+import ../../src/ranking { Extent }
+import ../../src/requests
+import ./note_dialog { NoteDialog }
+import ./parts { Gauge, StandingBadge }
+import ./ranking_list { Legend, RankingList, outcome }
+import ./request_list { material }
+
+// `rows` is the plan as the curator has seen it. It doesn't follow other people's changes, or a
+// press could approve choices that they hadn't noticed.
+pub view PlanSection(id: Text, edit refusal: Text) {
+  var changes: List<Pick> = []
+  var rows: List<PlanRow> = []
+  var changing: PlanRow? = none
+  var is_asking = false
+  live latest = Server.planning.plan(id, @changes)
+  live choices = @rows.filter_map(row => choice_of(row))
+
+  // There's no plan once the last sample has been decided.
+  fn draw_up(wanted: List<Pick>) {
+    @rows = await Server.planning.plan(id, wanted) catch e {
+      if e.kind is :forbidden { [] } else { fail e }
+    }
+    @changes = wanted
+  }
+
+  fn approve(note: Str) {
+    await Server.planning.approve(id, @choices, note) catch e {
+      if e.kind is not :invalid | :forbidden { fail e }
+      (@refusal, @is_asking) = (e.message, false)
+      await draw_up(@changes)
+      return
+    }
+
+    @refusal = ""
+    await draw_up([])
+  }
+
+  task first_plan { await draw_up([]) }
+
+  <section id="plan" class="stack">
+    <h2>"Plan"</h2>
+    if not @rows.is_empty() and @latest is some(newer) and newer != @rows {
+      <p class="alert warning outdated">
+        <span>"Something has changed since this plan was drawn up."</span>
+        <button class="small" on.click={await draw_up(@changes)}>"Update the plan"</button>
+      </p>
+    }
+    <ol class="candidates">
+      for row in @rows key row.request.id { <Row row={row} on.change={@changing = row}/> }
+    </ol>
+    <Legend/>
+    <div class="row">
+      <button class="primary" disabled={@choices.is_empty()} on.click={@is_asking = true}>
+        "Approve the plan"
+      </button>
+      if not @changes.is_empty() {
+        <button class="ghost" on.click={await draw_up([])}>"Undo my changes"</button>
+      }
+    </div>
+  </section>
+  if @changing is some(row) {
+    <ChangeDialog
+      row={row}
+      rows={@rows}
+      on.pick={
+        await draw_up(@changes.filter(it => it.request_id != value.request_id) + [value])
+        @changing = none
+      }
+      on.close={@changing = none}
+    />
+  }
+  if @is_asking {
+    <NoteDialog
+      title="Approve this plan?"
+      accept="Approve"
+      on.accept={await approve(value.note)}
+      on.close={@is_asking = false}
+    >
+      <p>{describe(@rows)}</p>
+    </NoteDialog>
+  }
+}
+
+fn choice_of(row: PlanRow) -> Choice? {
+  card = try row.turn.card
+  Choice { request: row.version, specimen_id: card.id, standing: card.standing }
+}
+
+fn describe(rows: [PlanRow]) -> Text {
+  left_out = rows.count(row => row.turn.card is none)
+  for_chair = rows.count(row => row.turn.needs_chair)
+  approved = (rows.size - left_out - for_chair).with_noun("sample", "samples")
+  "This approves {approved}, sends {for_chair} to the chair, and leaves {left_out} with the curator."
+}
+
+view Row(row: PlanRow, on.change) {
+  <li>
+    <div class="what">
+      <p class="row">
+        if row.turn.card is some(card) {
+          <a class="specimen" href="/specimens/{card.id}">{card.number}</a>
+          <StandingBadge standing={card.standing}/>
+          if row.turn.needs_chair { <span class="badge warning to-chair">"Goes to the chair"</span> }
+        } else {
+          <span class="specimen muted">"Left out"</span>
+        }
+      </p>
+      <small>"For {row.request.reference}: {material(row.request)}"</small>
+      if row.was_refused { <small>". The chair sent this request back from it."</small> }
+    </div>
+    <div class="choice">
+      <button class="small" aria-label="Change {row.request.reference}" on.click={on.change()}>
+        "Change"
+      </button>
+    </div>
+    if row.turn.card is some(card) { <Gauge card={card} asked={row.request.amount}/> }
+    if row.turn.problem is some(problem) {
+      <p class="outcome danger problem">{problem}</p>
+    } else if row.turn.card is some(card) {
+      <small class="outcome">{outcome(card, row.request.amount)}</small>
+    }
+  </li>
+}
+
+view ChangeDialog(row: PlanRow, rows: List<PlanRow>, on.pick: Pick, on.close) {
+  var extent = Extent.best
+  live request_id = row.request.id
+  live loaded = Server.requests.one(@request_id, @extent)
+  live shown = calls.keep_previous(@loaded)
+  live title = "Choose for {row.request.reference}"
+
+  <dialog.AlertDialog class="roomy" aria-label={@title} on.close={on.close()}>
+    <div class="stack">
+      <h2>{@title}</h2>
+      <div class="row">
+        <button on.click={await on.pick(Pick { request_id: @request_id, specimen_id: none })}>
+          "Leave it out"
+        </button>
+        <button on.click={on.close()}>"Cancel"</button>
+      </div>
+      if @shown.value is some(dossier) {
+        <RankingList
+          ranking={dossier.ranking}
+          amount={dossier.summary.amount}
+          extent={edit @extent}
+          refused_ids={dossier.refused_ids}
+        >
+          view choice(card) {
+            if rows.first_where(it => it.turn.card?.id == card.id) is some(user) {
+              <small>"Planned for {user.request.reference}"</small>
+            }
+            <button
+              class="small"
+              aria-label="Choose {card.number}"
+              on.click={await on.pick(Pick { request_id: @request_id, specimen_id: card.id })}
+            >
+              "Choose"
+            </button>
+          }
+        </RankingList>
+      }
+    </div>
+  </dialog.AlertDialog>
+}
