@@ -221,11 +221,6 @@ pub fn samples_for(db: State, viewer: Viewer, id: Str, step: StudyStep) -> List<
   due
 }
 
-pub fn may_take(db: State, viewer: Viewer, study_id: Str, step: StudyStep) -> Bool {
-  _ = samples_for(db, viewer, study_id, step) catch _ { return false }
-  true
-}
-
 type Taker = nobody | researcher | curator | chair | staff
 
 // Who may take each step at each stage.

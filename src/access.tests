@@ -1,4 +1,4 @@
-import calls { Edit }
+import calls { Edit, Seen }
 import server/access_test { Customer }
 import server/scenarios { TestClient, anonymous }
 import server/two_worlds
@@ -13,6 +13,7 @@ import ./specimens { Details }
 import ./sample_collection
 import ./requests
 import ./study_asking { NewStudy }
+import ./study_closing
 
 with scenarios
 
@@ -38,7 +39,7 @@ const only_for_admins = "/_calls/people/*"
 const only_for_the_chair = "/_calls/approving/sign"
 const only_for_curators = """
   /_calls/species/* /_calls/specimens/* /_calls/sample_collection/* /_calls/approving/approve
-  /_calls/closing/record_cut /_calls/importing/* /_calls/planning/*
+  /_calls/closing/record_cut /_calls/importing/* /_calls/planning/* /_calls/study_closing/decline
   except /_calls/species/list /_calls/specimens/one
   """
 
@@ -71,6 +72,9 @@ fn set_up_users(name: Str) -> Customer {
   }))
 
   museum.approve_plan(museum.ask_study(2, 1).0)
+  museum.withdraw_study(museum.ask_study(2, 1).0)
+  declined = copy museum.study(museum.ask_study(2, 1).0).to_decline
+  cora.send(Server.study_closing.decline(Seen.of(declined), "No."))
   museum.correct(broken, it => { it.reserve = 5 })  // This is a notable change.
   Customer {
     people: [ann],

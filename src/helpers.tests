@@ -17,6 +17,7 @@ import ./species { Names }
 import ./specimens { Details }
 import ./studies { StudyDossier }
 import ./study_asking { Line, NewStudy, SampleCount }
+import ./study_closing
 
 // Cora is a curator, Chan is the chair, and Ann is a researcher. The only species is the dodo.
 pub data Museum { cora: TestClient, chan: TestClient, ann: TestClient, dodo: Text }
@@ -153,7 +154,15 @@ pub fn Museum.approve_plan(self, id: Str, changes: List<Pick> = []) {
   @cora.send(Server.planning.approve(id, @planned(id, changes: changes), ""))
 }
 
-pub fn Museum.stages(self, id: Str) -> List<Stage> { @study(id).samples.map(it => it.request.stage) }
+pub fn Museum.withdraw_study(self, id: Str) {
+  @ann.send(
+    Server.study_closing.withdraw(Seen.of(@ann.send(Server.studies.one(id)).to_withdraw), "")
+  )
+}
+
+pub fn Museum.stages(self, id: Str) -> List<Stage> {
+  @study(id).samples.map(it => it.request.stage)
+}
 
 // Lists the specimens of the ticket's first case, and returns the study that it accepts.
 pub fn Museum.bones_and_skin(self) -> NewStudy {

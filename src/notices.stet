@@ -38,10 +38,12 @@ pub fn tell_of_step(edit tx: Tx, id: Str, request: Request, author_id: Text?) {
 // Warns the curator who approved a request that it has moved on to `stage`, since they may be about
 // to cut. One who has lost that role can't cut, and may no longer see the request.
 pub fn tell_approver(edit tx: Tx, id: Str, approved: Request, stage: Stage) {
-  curator = tx.members.get(approved.approval?.curator_id else return) else return
-  if roles.with_rank(curator.role).has(:curate) {
-    tell(edit tx, [curator.id], none, id, is_now(approved, stage))
-  }
+  tell(edit tx, [approver(tx, approved) else return], none, id, is_now(approved, stage))
+}
+
+fn approver(tx: Tx, approved: Request) -> Text? {
+  curator = try tx.members.get(try approved.approval?.curator_id)
+  if roles.with_rank(curator.role).has(:curate) { curator.id } else { none }
 }
 
 fn is_now(request: Request, stage: Stage) -> Text {
@@ -60,9 +62,15 @@ pub fn tell_of_message(edit tx: Tx, id: Str, request: Request) {
 }
 
 // Sends one mail to each person who'd be told of any sample, if they had come to these stages one
-// at a time.
-pub fn tell_of_study(edit tx: Tx, id: Str, study: Study, stages: [Stage]) {
-  var readers = Set.of([study.researcher_id])
+// at a time. `were_approved` has those whose approvals have just been given up.
+pub fn tell_of_study(
+  edit tx: Tx,
+  id: Str,
+  study: Study,
+  stages: [Stage],
+  were_approved: List<Request> = [],
+) {
+  var readers = Set.of([study.researcher_id] + were_approved.filter_map(it => approver(tx, it)))
   for stage in Set.of(stages) {
     if turn(stage) is some(duty) { readers.extend(staff_with(tx, duty)) }
   }

@@ -23,6 +23,7 @@ import ./specimens
 import ./state { database }
 import ./studies
 import ./study_asking
+import ./study_closing
 
 // To keep one user from filling the server, add `calls_per_tenant` (`stet doc OVERLOAD`).
 pub fn config() -> http.Config {
@@ -52,6 +53,7 @@ pub fn add(edit router: backend.Router) {
   specimens.add_routes(edit router)
   studies.add_routes(edit router)
   study_asking.add_routes(edit router)
+  study_closing.add_routes(edit router)
   backend.add_sign_out(edit router, database)
   router.background(() => account_mail.send_codes(database))
   router.background(() => account_mail.send_links(database))

@@ -4,7 +4,7 @@ import ../share/terms { study_reference }
 import ./access { StudyStep, Viewer }
 import ./account
 import ./cards { Card }
-import ./requests { Summary }
+import ./requests { Summary, Version }
 import ./sampling { Message, Request, Title }
 import ./state { State }
 
@@ -13,7 +13,14 @@ pub data Wording { title: Title, purpose: Message }
 // `specimen` is the one that the sample holds.
 pub data Sample { request: Summary, specimen: Card? }
 
-// `steps` are what the viewer may do now.
+// The samples that a step on a whole study acts on, as they were when someone saw them.
+pub data Batch { id: Text, samples: List<Version> }
+
+pub fn Batch.new(id: Str, samples: [(Text, Request)]) -> Batch {
+  Batch { id, samples: samples.map(((sample_id, it)) => Version { id: sample_id, revision: it.revision }) }
+}
+
+// `steps` are what the viewer may do now. `to_decline` and `to_withdraw` are empty if they may not.
 pub data StudyDossier {
   id: Text,
   reference: Text,
@@ -21,6 +28,8 @@ pub data StudyDossier {
   wording: Wording,
   samples: List<Sample>,
   steps: List<StudyStep>,
+  to_decline: Batch,
+  to_withdraw: Batch,
 }
 
 export query one(user: User, db: State, id: Text) -> StudyDossier {
@@ -35,8 +44,14 @@ export query one(user: User, db: State, id: Text) -> StudyDossier {
       request: Summary(db, viewer, sample_id, request),
       specimen: requests.card_for(db, request.approval?.specimen_id),
     }),
-    steps: StudyStep.all.filter(step => access.may_take(db, viewer, id, step)),
+    steps: StudyStep.all.filter(step => not due(db, viewer, id, step).is_empty()),
+    to_decline: Batch(id, due(db, viewer, id, :decide)),
+    to_withdraw: Batch(id, due(db, viewer, id, :withdraw)),
   }
+}
+
+fn due(db: State, viewer: Viewer, id: Str, step: StudyStep) -> List<(Text, Request)> {
+  access.samples_for(db, viewer, id, step) catch _ { [] }
 }
 
 // A study has at least two samples, and they all have the same words.

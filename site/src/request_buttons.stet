@@ -74,7 +74,7 @@ table label_of(step: Step) -> Str? {
   else        => none
 }
 
-fn reason(note: Note) -> Message {
+pub fn reason(note: Note) -> Message {
   Message.of(note) else fail calls.invalid("Give a reason.", field: "note")
 }
 
