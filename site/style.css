@@ -129,3 +129,15 @@ textarea.sheet { height: 12rem; font-family: ui-monospace, monospace; font-size:
 .samples .reference { font-weight: 600 }
 .outdated { display: flex; flex-wrap: wrap; align-items: center; justify-content: space-between; gap: 0.5rem }
 .problem { margin: 0; font-size: 0.9em }
+.study-form { max-width: 52rem }
+.line h3, .line > p { margin: 0 }
+.line-fields { display: grid; grid-template-columns: minmax(0, 3fr) repeat(3, minmax(0, 1fr)); gap: 1rem; align-items: start }
+.line-fields input, .line-fields select { width: 100% }
+.suggested { display: flex; flex-wrap: wrap; gap: 0.4rem 1.25rem; margin: 0; padding: 0; list-style: none }
+.suggested > li { display: flex; flex-wrap: wrap; align-items: center; gap: 0.4rem; margin: 0; overflow-wrap: anywhere }
+.suggested a { font-weight: 600; color: inherit; text-decoration: none }
+
+@media (max-width: 48rem) {
+  .line-fields { grid-template-columns: repeat(3, minmax(0, 1fr)); gap: 0.75rem }
+  .line-fields > :first-child { grid-column: 1 / -1 }
+}

@@ -25,6 +25,7 @@ test "each route keeps users apart" {
     :shared("/_calls/account/join"),
     :shared("/_calls/reset/*"),
     :shared("/_calls/collection/list"),
+    :shared("/_calls/planning/preview"),
     :shared("/_calls/ranking/rank"),
     :shared("/_calls/species/list"),
     :shared("/_calls/specimens/one"),
@@ -40,7 +41,7 @@ const only_for_the_chair = "/_calls/approving/sign"
 const only_for_curators = """
   /_calls/species/* /_calls/specimens/* /_calls/sample_collection/* /_calls/approving/approve
   /_calls/closing/record_cut /_calls/importing/* /_calls/planning/* /_calls/study_closing/decline
-  except /_calls/species/list /_calls/specimens/one
+  except /_calls/species/list /_calls/specimens/one /_calls/planning/preview
   """
 
 // This is called for each of two researchers, on one server. Each has a request at every open

@@ -1,7 +1,8 @@
 // A curator decides a whole study by a plan, which has a specimen for each sample.
 import calls
 import server/backend { Tx, User }
-import ../share/terms { reference }
+import ../share/grams { Amount }
+import ../share/terms { Part, reference }
 import ./access
 import ./approving { Choice }
 import ./cards { Card }
@@ -14,6 +15,7 @@ import ./requests { Summary, Version }
 import ./sampling { Request }
 import ./specimens
 import ./state { State }
+import ./study_asking { SampleCount }
 
 // A specimen for a sample, or none to leave the sample out.
 pub data Pick { request_id: Text, specimen_id: Text? }
@@ -42,6 +44,26 @@ export query plan(user: User, db: State, id: Text, changes: List<Pick>) -> List<
   }
 
   rows
+}
+
+// What a plan would suggest for one line of a new study. There are fewer turns than samples if too
+// few specimens can spare the amount. Until there's an amount, it's taken for a milligram.
+export query preview(
+  _: User,
+  db: State,
+  species_id: Text,
+  part: Part,
+  samples: SampleCount,
+  amount: Amount?,
+) -> List<Turn> {
+  var found = List<Turn>()
+  for best in ranking.for_kind(db, Kind { species_id, part }, amount else 0.001).able {
+    if found.size == samples { break }
+    card = in_turn(db, best, found)
+    found.push(Turn { card, needs_chair: card.standing is :last_intact })
+  }
+
+  found
 }
 
 // Approving one specimen doesn't reorder the others, so each kind is only ranked once.

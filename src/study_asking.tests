@@ -1,4 +1,4 @@
-import test_tabs { css }
+import test_tabs { BrowserTab, css }
 import server/scenarios { checkpoint, last_as_reply }
 import ./helpers { mailed_by, open_museum, plan_for, study_of }
 import ./main { play }
@@ -67,6 +67,68 @@ test "a study is made whole and once, even if the server crashes or its disk fai
     expect museum.ann.send(Server.desk.mine()).own.size is 0 | 4
     _ = same_call.send(asking)
     expect museum.ann.send(Server.desk.mine()).own.size == 4
+  })
+}
+
+// ## The form
+
+fn fill_in_line(tab: BrowserTab, number: Int, part: Str, samples: Str, amount: Str) {
+  line = "[aria-label='Line {number}']"
+  tab.type(css("{line} [role=combobox]"), "dodo")
+  tab.click("Dodo (Raphus cucullatus)")
+  tab.type(css("{line} select"), part)
+  tab.type(css("{line} [inputmode=numeric]"), samples)
+  tab.type(css("{line} [inputmode=decimal]"), amount)
+}
+
+test "each line shows its suggested specimens as it's typed, and a refusal is shown at its line"
+    with test_tabs {
+  play(() => {
+    museum = open_museum()
+    _ = museum.bones_and_skin()
+    tab = museum.ann.open_tab("/")
+    tab.click("Ask for a study")
+    fill_in_line(tab, 1, "Skin", "1", "0.5")
+    tab.click("Add a line")
+    fill_in_line(tab, 2, "Bone", "5", "1.001")
+    expect tab.texts(css(".suggested a")) == ["S", "D", "E", "A", "B"]
+    expect tab.texts(css(".suggested li:has(small) a")) == ["B"]
+    expect tab.is_visible("Only 4 specimens can spare 1.001 g.")
+      and tab.is_visible("6 samples in all")
+    tab.type("Project title", "What dodos ate")
+    tab.type("Purpose and method", "Stable isotopes.")
+    tab.click("Send to the curator")
+    expect tab.has_text(
+      css("[aria-label='Line 2'] .field-error"),
+      "Line 2 (Raphus cucullatus, bone)",
+    )
+
+    tab.type(css("[aria-label='Line 2'] [inputmode=numeric]"), "3")
+    tab.type(css("[aria-label='Line 2'] [inputmode=decimal]"), "1")
+    tab.click("Add a line")
+    tab.click("Remove line 3")
+    expect tab.texts(css(".suggested a")) == ["S", "F", "D", "E"]
+
+    // The lines are still there after a look at a specimen.
+    tab.click("F")
+    tab.back()
+    tab.click("Send to the curator")
+    expect tab.title() == "ST-1: What dodos ate"
+    expect tab.texts(css("#samples small"))
+      == ["0.5 g of Dodo skin"] + List<Text>.filled(3, "1 g of Dodo bone")
+    tab.visit("/ask/study")
+    expect tab.value("Project title") == "" and tab.count(css(".line")) == 1
+  })
+}
+
+test "picking a species picks a part that the museum has of it" with test_tabs {
+  play(() => {
+    museum = open_museum()
+    _ = museum.add("S", :broken, part: :skin)
+    tab = museum.ann.open_tab("/ask/study")
+    tab.type(css("input[role=combobox]"), "dodo")
+    tab.click("Dodo (Raphus cucullatus)")
+    expect tab.value("Part") == "skin" and tab.texts(css(".suggested a")) == ["S"]
   })
 }
 

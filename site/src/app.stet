@@ -5,6 +5,7 @@ import site
 import ./layout { Layout, Porch }
 import ./account_screen
 import ./ask_screen
+import ./ask_study_screen
 import ./changes_screens
 import ./collection_screen
 import ./desk_screen

@@ -18,7 +18,8 @@ view AskScreen(
   edit extent: Extent = :best,
 ) at "/ask" in Shell {
   live all_species = await Server.species.list()
-  live ranked = await Server.ranking.rank(@species_id, @part, typed_weight(@amount), @extent, @prefer)
+  live ranked =
+    await Server.ranking.rank(@species_id, @part, typed_weight(@amount), @extent, @prefer)
 
   // A preference lapses if that specimen no longer matches, or can't spare the amount.
   live preferred = @ranked.able.first_where(card => card.id == @prefer)
@@ -29,6 +30,7 @@ view AskScreen(
       <h1>"Ask for a sample"</h1>
       <p>"Say what you need, and see which specimens the museum could best spare it from."</p>
     </hgroup>
+    <a class="button" href="/ask/study">"Ask for a study"</a>
   </header>
 
   // The key has the page put the proposal back after a link or a reload, though the ranking

@@ -39,7 +39,9 @@ view ChangesScreen(edit page: Int = 1, edit page_size: Int = 25) at "/changes" i
   <header>
     <hgroup>
       <h1>"Notable catalog changes"</h1>
-      <p>"Each edit or removal that left no spare intact example, lowered a reserve or raised a weight."</p>
+      <p>
+        "Each edit or removal that left no spare intact example, lowered a reserve or raised a weight."
+      </p>
     </hgroup>
   </header>
   <data_table.Table

@@ -109,7 +109,9 @@ view Cell(card: Card, field: Str) {
     "standing" => <StandingBadge standing={card.standing}/>
     "weight" => "{grams.text(card.weight)}"
     "reserve" => "{grams.text(card.reserve)}"
-    "spare" => <span class="with-gauge">{grams.text(card.spare)} <Gauge card={card} with_reserve={true}/></span>
+    "spare" => <span class="with-gauge">
+      {grams.text(card.spare)} <Gauge card={card} with_reserve={true}/>
+    </span>
     else => <SpeciesName names={card.species}/>
   }
 }

@@ -19,6 +19,7 @@ view DeskScreen() at "/" in Shell {
       if @is_staff {
         <a class="button" href="/changes">"Notable catalog changes"</a>
       }
+      <a class="button" href="/ask/study">"Ask for a study"</a>
       <a class="button" class.primary={not @is_staff} href="/ask">"Ask for a sample"</a>
     </div>
   </header>
@@ -122,7 +123,11 @@ view CuttingList(cuttings: List<Cutting>) {
       <RequestRow request={cutting.request}>
         <p class="place">
           <strong>{cutting.catalog_number}</strong>
-          if cutting.shelf.is_blank() { " · No shelf is listed" } else { " · Shelf: {cutting.shelf}" }
+          if cutting.shelf.is_blank() {
+            " · No shelf is listed"
+          } else {
+            " · Shelf: {cutting.shelf}"
+          }
         </p>
       </RequestRow>
     }

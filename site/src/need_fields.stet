@@ -52,7 +52,9 @@ pub view NeedFields(
   </div>
 }
 
-fn held_parts(listed: ListedSpecies) -> List<Part> { listed.holdings.map(holding => holding.part) }
+pub fn held_parts(listed: ListedSpecies) -> List<Part> {
+  listed.holdings.map(holding => holding.part)
+}
 
 view SpeciesPicker(all: List<ListedSpecies>, chosen: ListedSpecies?, on.pick: ListedSpecies) {
   live label = chosen.map(listed => species_option(listed).label) else ""

@@ -25,6 +25,7 @@ pub view PlanSection(id: Text, edit refusal: Text) {
     @rows = await Server.planning.plan(id, wanted) catch e {
       if e.kind is :forbidden { [] } else { fail e }
     }
+
     @changes = wanted
   }
 
@@ -69,7 +70,7 @@ pub view PlanSection(id: Text, edit refusal: Text) {
       rows={@rows}
       on.pick={
         await draw_up(@changes.filter(it => it.request_id != value.request_id) + [value])
-        @changing = none
+        if @changing?.request.id == value.request_id { @changing = none }
       }
       on.close={@changing = none}
     />
@@ -105,7 +106,9 @@ view Row(row: PlanRow, on.change) {
         if row.turn.card is some(card) {
           <a class="specimen" href="/specimens/{card.id}">{card.number}</a>
           <StandingBadge standing={card.standing}/>
-          if row.turn.needs_chair { <span class="badge warning to-chair">"Goes to the chair"</span> }
+          if row.turn.needs_chair {
+            <span class="badge warning to-chair">"Goes to the chair"</span>
+          }
         } else {
           <span class="specimen muted">"Left out"</span>
         }
