@@ -209,6 +209,8 @@ test "a curator swaps two choices, leaves one out, sees which goes to the chair,
     tab.click("Choose A")
     tab.click("Change SR-1")
     tab.click("Leave it out")
+    tab.click(css("#plan a", text: "B"))
+    tab.back()
     expect tab.texts(css("#plan .specimen")) == ["Left out", "C", "B", "A"]
     expect tab.texts(css("#plan li:has(.to-chair) .specimen")) == ["A"]
 

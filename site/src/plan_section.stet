@@ -10,13 +10,16 @@ import ./parts { Gauge, StandingBadge }
 import ./ranking_list { Legend, RankingList, outcome }
 import ./request_list { material }
 
+// A curator's changes outlast a look at a specimen or a sample.
+var changes_by_study = Map<Text, List<Pick>>()
+
 // `rows` is the plan as the curator has seen it. It doesn't follow other people's changes, or a
 // press could approve choices that they hadn't noticed.
 pub view PlanSection(id: Text, edit refusal: Text) {
-  var changes: List<Pick> = []
   var rows: List<PlanRow> = []
   var changing: PlanRow? = none
   var is_asking = false
+  live changes = @changes_by_study.get(id) else []
   live latest = Server.planning.plan(id, @changes)
   live choices = @rows.filter_map(row => choice_of(row))
 
@@ -26,7 +29,7 @@ pub view PlanSection(id: Text, edit refusal: Text) {
       if e.kind is :forbidden { [] } else { fail e }
     }
 
-    @changes = wanted
+    @changes_by_study[id] = wanted
   }
 
   fn approve(note: Str) {
@@ -41,20 +44,20 @@ pub view PlanSection(id: Text, edit refusal: Text) {
     await draw_up([])
   }
 
-  task first_plan { await draw_up([]) }
+  task first_plan { await draw_up(@changes) }
 
   <section id="plan" class="stack">
     <h2>"Plan"</h2>
+    <ol class="candidates">
+      for row in @rows key row.request.id { <Row row={row} on.change={@changing = row}/> }
+    </ol>
+    <Legend/>
     if not @rows.is_empty() and @latest is some(newer) and newer != @rows {
       <p class="alert warning outdated">
         <span>"Something has changed since this plan was drawn up."</span>
         <button class="small" on.click={await draw_up(@changes)}>"Update the plan"</button>
       </p>
     }
-    <ol class="candidates">
-      for row in @rows key row.request.id { <Row row={row} on.change={@changing = row}/> }
-    </ol>
-    <Legend/>
     <div class="row">
       <button class="primary" disabled={@choices.is_empty()} on.click={@is_asking = true}>
         "Approve the plan"

@@ -67,8 +67,11 @@ view Cell(request: Summary, field: Str) {
   match field {
     "title" => <span>
       <a class="row-link" href="/requests/{request.id}">{request.title}</a>
-      " " <small class="muted reference">{request.reference}</small>
-      if request.study is some(study) { " " <small class="muted">"of {study.reference}"</small> }
+      " "
+      <small class="muted">
+        <span class="reference">{request.reference}</span>
+        if request.study is some(study) { " of {study.reference}" }
+      </small>
     </span>
     "researcher" => "{request.researcher}"
     "amount" => "{grams.text(request.amount)}"

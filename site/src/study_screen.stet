@@ -19,10 +19,10 @@ view StudyScreen(id: Text) at "/studies/{id}" in Shell {
     <StudyButtons study={@study}/>
   </header>
   <p class="prose">{@study.wording.purpose}</p>
+  if @study.steps.has(:decide) { <PlanSection id={id} refusal={edit @refusal}/> }
   if not @refusal.is_empty() {
     <p class="alert danger refusal" role="alert">{@refusal}</p>
   }
-  if @study.steps.has(:decide) { <PlanSection id={id} refusal={edit @refusal}/> }
   <section id="samples">
     <h2>"Samples " <span class="muted">"{@study.samples.size}"</span></h2>
     <ul class="list samples">
