@@ -9,11 +9,16 @@ import ./asking { Plan }
 import ./cards { Card }
 import ./catalog { Species }
 import ./closing
+import ./planning { Pick, PlanRow }
 import ./requests { Version }
 import ./roles { Role }
 import ./sampling { Approval }
 import ./specimens { Details }
+import ./studies { Batch }
+import ./study_asking { NewStudy }
+import ./study_closing
 import ./waiting
+import ./access
 
 table Group  | species_id: Str | part: Part {
   dodo_bones | "dodo"          | :bone
@@ -29,8 +34,10 @@ data Label {
   reserve: Int = 6,
 }
 
-// A specimen or a sample is named by its position in the model's list. To refuse is to send back as
-// the chair.
+data Need { group: Group, samples: Int, amount: Int }
+
+// A specimen, a sample or a study is named by its position in the model's list. To refuse is to
+// send back as the chair. Each of a plan's choices is a sample and its piece, in request order.
 type Move =
   | add(Label)
   | correct(piece: Int, label: Label)
@@ -44,6 +51,10 @@ type Move =
   | send_back(sample: Int)
   | refuse(sample: Int)
   | decline(sample: Int)
+  | ask_study(List<Need>)
+  | approve_plan(study: Int, choices: List<(Int, Int)>)
+  | withdraw_study(study: Int)
+  | decline_study(study: Int)
 
 // ## The model
 
@@ -58,6 +69,7 @@ data Sample {
   chosen_at: Int = 0,
   is_signed: Bool = false,
   stands: Bool = false,
+  study: Int? = none,
 }
 
 data Line { piece: Int, group: Group, leaves_no_spare: Bool }
@@ -68,6 +80,7 @@ data Model {
   samples: List<Sample> = [],
   refusals: List<(Int, Int)> = [],
   lines: List<Line> = [],
+  studies: Int = 0,
   clock: Int = 0,
 }
 
@@ -89,6 +102,45 @@ fn Model.members(self, group: Group) -> List<Int> {
 
 fn Model.able(self, group: Group, amount: Int) -> List<Int> {
   @members(group).filter(piece => @spare(piece, @pieces[piece].label) >= amount)
+}
+
+fn Model.samples_of(self, study: Int) -> List<Int> {
+  positions(@samples.size).filter(i => @samples[i].study == study)
+}
+
+fn Model.undecided(self, study: Int) -> List<Int> {
+  @samples_of(study).filter(i => @samples[i].stage is :submitted)
+}
+
+// Rule 15: these are the able pieces that no sample of this one's study holds.
+fn Model.open_to(self, i: Int, amount: Int) -> List<Int> {
+  fellows = @samples[i].study.map(study => @samples_of(study)) else []
+  holders = fellows.filter(other => @samples[other].stage is :with_chair | :approved | :cut)
+  @able(@samples[i].group, amount).filter(piece => holders.all(it => @samples[it].piece != piece))
+}
+
+// Makes each choice before it ranks the pieces for the next.
+fn Model.suggested(self, study: Int) -> List<(Int, Int)> {
+  var trial = copy self, choices = List<(Int, Int)>()
+  for i in @undecided(study) {
+    pieces = trial.open_to(i, @samples[i].amount).filter(piece => not @refusals.has((i, piece)))
+    best = pieces.min_by(piece => trial.rank(piece)) else continue
+    choices.push((i, best))
+    trial.apply(:approve(i, best))
+  }
+
+  choices
+}
+
+fn Model.rank(self, piece: Int) -> (Int, Int, Int) {
+  label = @pieces[piece].label
+  preciousness = match label.condition {
+    :fragments => 1
+    :broken => 2
+    :intact => if @approved(piece).is_empty() { 4 } else { 3 }
+  }
+
+  (preciousness, -@spare(piece, label), piece)
 }
 
 fn Model.intact(self, group: Group) -> List<Int> {
@@ -127,9 +179,9 @@ fn Model.allows(self, move: Move) -> Bool {
     :remove(piece) => @samples.all(sample => sample.piece != piece)
     :ask(group, amount) => not @able(group, amount).is_empty()
     :amend(i, amount) => @samples[i].stage is :submitted
-      and (amount <= @samples[i].amount or @allows(:ask(@samples[i].group, amount)))
+      and (amount <= @samples[i].amount or not @open_to(i, amount).is_empty())
     :approve(i, piece) =>
-      @samples[i].stage is :submitted and @able(@samples[i].group, @samples[i].amount).has(piece)
+      @samples[i].stage is :submitted and @open_to(i, @samples[i].amount).has(piece)
     :sign(i) => @samples[i].stage is :with_chair
       and @able(@samples[i].group, @samples[i].amount).any(piece => @samples[i].piece == piece)
     :cut(i, taken) =>
@@ -138,6 +190,20 @@ fn Model.allows(self, move: Move) -> Bool {
     :send_back(i) => @samples[i].stage is :with_chair | :approved
     :refuse(i) => @samples[i].stage is :with_chair
     :decline(i) => @samples[i].stage is :submitted | :with_chair
+    :ask_study(needs) => 2 <= needs.sum(need => need.samples) <= 50
+      and needs.all(need => needs.count(other => other.group == need.group) == 1)
+      and needs.all(need => @able(need.group, need.amount).size >= need.samples)
+    :approve_plan(_, choices) => {
+      var trial = copy self
+      for (i, piece) in choices {
+        if not trial.allows(:approve(i, piece)) { return false }
+        trial.apply(:approve(i, piece))
+      }
+
+      not choices.is_empty()
+    }
+    :withdraw_study(study) => @samples_of(study).any(i => @allows(:withdraw(i)))
+    :decline_study(study) => not @undecided(study).is_empty()
   }
 }
 
@@ -164,6 +230,18 @@ fn Model.apply(edit self, move: Move) {
       @release(i, :submitted)
     }
     :decline(i) => @release(i, :declined)
+    :ask_study(needs) => {
+      for Need { group, samples, amount } in needs {
+        @samples += List.filled(samples, Sample { group, amount, study: @studies })
+      }
+
+      @studies += 1
+    }
+    :approve_plan(_, choices) => for (i, piece) in choices { @apply(:approve(i, piece)) }
+    :withdraw_study(study) => for i in before.samples_of(study) {
+      if before.allows(:withdraw(i)) { @release(i, :withdrawn) }
+    }
+    :decline_study(study) => for i in before.undecided(study) { @release(i, :declined) }
   }
 
   if move is :correct(piece, _) | :remove(piece) { @list_if_notable(before, piece) }
@@ -191,7 +269,8 @@ fn Model.list_if_notable(edit self, before: Model, piece: Int) {
 }
 
 fn Model.release(edit self, i: Int, stage: Stage) {
-  @samples[i] = Sample { group: @samples[i].group, amount: @samples[i].amount, stage }
+  Sample { group, amount, study, .. } = copy @samples[i]
+  @samples[i] = Sample { group, amount, stage, study }
 }
 
 fn Model.sign(edit self, i: Int) {
@@ -229,7 +308,12 @@ fn Model.settle(edit self, group: Group) {
 // ## The desk
 
 // The ids are in the order of the model's lists.
-data Desk { db: State = State {}, specimen_ids: List<Text> = [], request_ids: List<Text> = [] }
+data Desk {
+  db: State = State {},
+  specimen_ids: List<Text> = [],
+  request_ids: List<Text> = [],
+  study_ids: List<Text> = [],
+}
 
 fn details_of(piece: Int, label: Label) -> Details {
   Details {
@@ -261,7 +345,36 @@ fn Desk.choice(self, i: Int, piece: Int) -> Seen<Choice> {
   Seen.of(Choice { request: @seen(i).value, specimen_id: card.id, standing: card.standing })
 }
 
+fn Desk.batch(self, study: Int, samples: [Int]) -> Seen<Batch> {
+  Seen.of(Batch { id: @study_ids[study], samples: samples.map(i => copy @seen(i).value) })
+}
+
+fn Desk.plan(self, study: Int, changes: List<Pick> = []) -> List<PlanRow> {
+  curator = access.writer(saved_state.fake_tx("curator", Moment.epoch(), Role.curator.rank()))
+  planning.draw_up(@db, curator, @study_ids[study], changes)
+}
+
+// Changes the plan to `choices` and approves it. It has to turn out as it was shown.
+fn Desk.approve_plan(edit self, edit tx: Tx, model: Model, study: Int, choices: [(Int, Int)]) {
+  changes = model.undecided(study).map(i => Pick {
+    request_id: @request_ids[i],
+    specimen_id: choices.first_where(it => it.0 == i).map(it => copy @specimen_ids[it.1]),
+  })
+
+  rows = @plan(study, changes: changes)
+  seen = rows.filter_map(row => {
+    card = try row.turn.card
+    Choice { request: row.version, specimen_id: card.id, standing: card.standing }
+  })
+
+  planning.approve(edit @db, edit tx, @study_ids[study], seen)
+  for row in rows {
+    expect (@db.requests.get(row.request.id)?.stage == :with_chair) == row.turn.needs_chair
+  }
+}
+
 fn Desk.apply(edit self, edit tx: Tx, model: Model, move: Move) {
+  if move is :approve_plan(study, choices) { return @approve_plan(edit tx, model, study, choices) }
   shown = copy self
   edit db = @db
   match move {
@@ -285,6 +398,26 @@ fn Desk.apply(edit self, edit tx: Tx, model: Model, move: Move) {
     :withdraw(i) => closing.withdraw(edit db, edit tx, shown.seen(i))
     :send_back(i) | :refuse(i) => closing.reopen(edit db, edit tx, shown.seen(i), "Think again.")
     :decline(i) => closing.decline(edit db, edit tx, shown.seen(i), "No.")
+    :ask_study(needs) => {
+      lines = needs.map(need => study_asking.Line {
+        id: 0,
+        species_id: need.group.species_id,
+        part: need.group.part,
+        samples: need.samples,
+        amount: Grams(need.amount),
+      })
+
+      asked = NewStudy { lines, title: "Diet", purpose: "Isotopes" }
+      @study_ids.push(study_asking.ask(edit db, edit tx, asked))
+      @request_ids = db.requests.all().keys()
+    }
+    :approve_plan(_, _) => never
+    :withdraw_study(study) => {
+      open = model.samples_of(study).filter(i => model.allows(:withdraw(i)))
+      study_closing.withdraw(edit db, edit tx, shown.batch(study, open))
+    }
+    :decline_study(study) =>
+      study_closing.decline(edit db, edit tx, shown.batch(study, model.undecided(study)), "No.")
   }
 }
 
@@ -311,7 +444,7 @@ fn world_after(moves: [Move]) -> World {
 
 fn Model.mover(self, move: Move) -> Role {
   match move {
-    :ask(_, _) | :amend(_, _) | :withdraw(_) => :researcher
+    :ask(_, _) | :amend(_, _) | :withdraw(_) | :ask_study(_) | :withdraw_study(_) => :researcher
     :sign(_) | :refuse(_) => :chair
     :decline(i) if @samples[i].stage is :with_chair => :chair
     else => :curator
@@ -392,6 +525,13 @@ fn World.compare(self) {
     expect saved.weight == Grams(piece.label.weight) and saved.condition == piece.label.condition
   }
 
+  for study in 0..@model.studies {
+    if @model.undecided(study).is_empty() { continue }
+    expect @desk.plan(study).filter_map(row => (copy row.request.id, copy try row.turn.card?.id))
+      == @model.suggested(study)
+        .map(((i, piece)) => (copy @desk.request_ids[i], copy @desk.specimen_ids[piece]))
+  }
+
   listed = @desk.db.notable_changes.all().values()
   expect listed.size == @model.lines.size
   for i, line in @model.lines {
@@ -462,6 +602,54 @@ test "the desk agrees with a plain model, and never loses the last intact bone u
   groups: [Group] = [:dodo_bones, :dodo_bones, :dodo_bones, :dodo_teeth, :auk_bones]
   var world = world_after(groups.map(group => Move.add(Label { group }))), dice = random.new(seed)
   for _ in 0..120 { world.make(random_move(world.model, edit dice)) }
+}
+
+// A plan is mostly the suggested one, with some samples left out or given any piece of their group.
+fn random_study_move(model: Model, edit dice: random.Rng) -> Move {
+  open = positions(model.studies).filter(study => model.allows(:withdraw_study(study)))
+  if open.is_empty() or dice.below(5) == 0 {
+    return :ask_study(List.filled_by(1 + dice.below(2), i => Need {
+      group: if i == 0 { :dodo_bones } else { Group.all[dice.below(3)] },
+      samples: if i == 0 { 1 + dice.below(4) } else { 1 },
+      amount: 1 + dice.below(2),
+    }))
+  }
+
+  study = open[dice.below(open.size)]
+  match dice.below(8) {
+    0 => return :decline_study(study)
+    1 | 2 => return :withdraw_study(study)
+    else => {}
+  }
+
+  var choices = List<(Int, Int)>()
+  suggested = model.suggested(study)
+  for i in model.undecided(study) {
+    pieces = model.members(model.samples[i].group)
+    match dice.below(6) {
+      0 => {}
+      1 | 2 if not pieces.is_empty() => choices.push((i, pieces[dice.below(pieces.size)]))
+      else => choices += suggested.filter(it => it.0 == i)
+    }
+  }
+
+  :approve_plan(study, choices)
+}
+
+test "the desk agrees with the model when studies are mixed with single requests" (seed: u32) {
+  set_time_limit(2m)
+  groups: [Group] = [:dodo_bones, :dodo_bones, :dodo_bones, :dodo_bones, :dodo_teeth, :auk_bones]
+  var world = world_after(groups.map(group => Move.add(Label { group }))), dice = random.new(seed)
+  for _ in 0..80 {
+    is_on_study = dice.below(3) == 0
+    world.make(
+      if is_on_study {
+        random_study_move(world.model, edit dice)
+      } else {
+        random_move(world.model, edit dice)
+      }
+    )
+  }
 }
 
 // ## Every short series

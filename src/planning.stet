@@ -3,7 +3,7 @@ import calls
 import server/backend { Tx, User }
 import ../share/grams { Amount }
 import ../share/terms { Part, reference }
-import ./access
+import ./access { Viewer }
 import ./approving { Choice }
 import ./cards { Card }
 import ./catalog { Kind, Note }
@@ -28,7 +28,10 @@ pub data PlanRow { request: Summary, version: Version, was_refused: Bool, turn: 
 
 // The suggested plan with the curator's changes. It has a row for each sample that's with them.
 export query plan(user: User, db: State, id: Text, changes: List<Pick>) -> List<PlanRow> {
-  viewer = access.viewer(user)
+  draw_up(db, access.viewer(user), id, changes)
+}
+
+pub fn draw_up(db: State, viewer: Viewer, id: Str, changes: [Pick]) -> List<PlanRow> {
   samples = access.samples_for(db, viewer, id, :decide)
   picks = suggest(db, samples)
     .map(pick => changes.last_where(change => change.request_id == pick.request_id) else pick)
