@@ -17,6 +17,7 @@ import ./sampling { Approval, Request }
 import ./specimens
 import ./standing
 import ./state { State }
+import ./study_proofs
 
 // What someone saw when they decided. How much the specimen had to spare is left out, since it
 // only matters that there's still enough.
@@ -33,6 +34,13 @@ export mutation approve(edit db: State, edit tx: Tx, seen: Seen<Choice>, note: N
 
 // Approves one request, whether by itself or in a study's plan. Returns the line for its history.
 pub fn choose(edit db: State, tx: Tx, id: Str, specimen_id: Str) -> Text {
+  claim if succeeds { study_proofs.only_chooses(old db, db) }
+  claim if succeeds and books.are_right(old db) {
+    books.are_right(db)
+      and consent.is_kept(old db, db)
+      and consent_proofs.gives_up_nothing(old db, db)
+  }
+
   proof books.promised_means_approved(db)
   request = access.request_for(db, access.writer(tx), id, :approve)
   specimen = specimens.find(db, specimen_id)
@@ -42,6 +50,11 @@ pub fn choose(edit db: State, tx: Tx, id: Str, specimen_id: Str) -> Text {
   why = why_chair_signs(is_last_intact, request.refused_ids.has(specimen_id))
   stage: Stage = if why is none { :approved } else { :with_chair }
   ledger.save(edit db, id, Request { ..request, stage, approval })
+  prove every other: Text {
+    db.specimens.row(other) == (old db).specimens.row(other)
+      or (other == specimen_id and not is_last_intact and books.promised(db, other) > 0)
+  }
+
   proof if books.are_right(old db) {
     consent_proofs.choice_keeps_consent(old db, db, id, specimen_id)
   }

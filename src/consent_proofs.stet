@@ -43,10 +43,45 @@ pub spec fn has_same_labels(before: State, after: State) -> Bool {
   }
 }
 
-pub spec fn has_same_refusals(before: State, after: State) -> Bool {
+pub spec fn has_same_asks(before: State, after: State) -> Bool {
   every id: Text {
-    after.requests.row(id)?.refused_ids == before.requests.row(id)?.refused_ids
+    match (before.requests.row(id), after.requests.row(id)) {
+      (some(was), some(now)) => is_same_request(was, now) and now.amount == was.amount
+      (none, none) => true
+      else => false
+    }
   }
+}
+
+pub spec fn is_same_request(was: Request, now: Request) -> Bool {
+  (now.number, now.researcher_id, now.asked_at, now.kind, now.preferred_id, now.study_id)
+      == (was.number, was.researcher_id, was.asked_at, was.kind, was.preferred_id, was.study_id)
+    and now.refused_ids == was.refused_ids
+}
+
+// ## Whole studies
+// `is_kept` doesn't carry over a series of steps, since one may lose a spare that the next wins
+// back. This says more, and does. It's true of each part of a step on a whole study.
+
+pub spec fn gives_up_nothing(before: State, after: State) -> Bool {
+  (every kind: Kind {
+    if is_at_risk(after, kind) { is_at_risk(before, kind) }
+  })
+    and (every kind: Kind {
+      if has_spare(before, kind) { has_spare(after, kind) }
+    })
+    and none_is_newly_lost(before, after)
+    and none_comes_to_stand(before, after)
+}
+
+pub proof fn parts_add_up(before: State, between: State, after: State) {
+  require gives_up_nothing(before, between) and gives_up_nothing(between, after)
+  claim gives_up_nothing(before, after)
+}
+
+pub proof fn whole_keeps_consent(before: State, after: State) {
+  require gives_up_nothing(before, after)
+  claim is_kept(before, after)
 }
 
 // ## Approving and signing
@@ -88,7 +123,7 @@ proof fn effect_of_choice(before: State, after: State, id: Text, specimen_id: Te
 pub proof fn choice_keeps_consent(before: State, after: State, id: Text, specimen_id: Text) {
   require is_one_choice(before, after, id, specimen_id)
   require after.requests.row(id)?.stage != :approved or not is_last_spare(before, specimen_id)
-  claim is_kept(before, after)
+  claim is_kept(before, after) and gives_up_nothing(before, after)
 
   effect_of_choice(before, after, id, specimen_id)
 }
@@ -294,6 +329,45 @@ pub proof fn safeguard_keeps_consent(before: State, edited: State, after: State,
 
   prove every id: Text {
     if is_lost(after, id) { is_lost(edited, id) and not is_intact(edited, kind, id) }
+  }
+}
+
+pub proof fn freeing_gives_up_nothing(before: State, freed: State, after: State, kind: Kind) {
+  require books.are_right(before) and is_kept_apart_from(before, freed, kind)
+  require if has_spare(before, kind) { has_spare(freed, kind) }
+  require is_safeguarded(freed, after, kind, has_spare(before, kind), is_at_risk(before, kind))
+  claim gives_up_nothing(before, after)
+
+  safeguard_keeps_consent(before, freed, after, kind)
+}
+
+// Whether a step has done nothing but close some of a kind's requests.
+pub spec fn only_closes(before: State, after: State, kind: Kind) -> Bool {
+  has_same_labels(before, after) and every id: Text {
+    after.requests.row(id) == before.requests.row(id)
+      or (before.requests.row(id)?.kind == kind
+        and after.requests.row(id) is some(closed)
+        and closed.approval is none)
+  }
+}
+
+pub proof fn effect_of_closing(before: State, after: State, kind: Kind) {
+  require books.are_right(before)
+    and books.promises_add_up(after)
+    and only_closes(before, after, kind)
+  claim is_kept_apart_from(before, after, kind)
+  claim if has_spare(before, kind) { has_spare(after, kind) }
+
+  prove every id: Text {
+    if has_approval(after, id) { has_approval(before, id) }
+  }
+
+  prove every id: Text {
+    if before.specimens.row(id)?.kind != kind {
+      has_approval(after, id) == has_approval(before, id)
+        and is_signed_for(after, id) == is_signed_for(before, id)
+        and has_standing_approval(after, id) == has_standing_approval(before, id)
+    }
   }
 }
 

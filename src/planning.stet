@@ -5,8 +5,11 @@ import ../share/grams { Amount }
 import ../share/terms { Part, reference }
 import ./access { Viewer }
 import ./approving { Choice }
+import ./books
 import ./cards { Card }
 import ./catalog { Kind, Note }
+import ./consent
+import ./consent_proofs
 import ./holding
 import ./ledger
 import ./notices
@@ -16,6 +19,7 @@ import ./sampling { Request }
 import ./specimens
 import ./state { State }
 import ./study_asking { SampleCount }
+import ./study_proofs
 
 // A specimen for a sample, or none to leave the sample out.
 pub data Pick { request_id: Text, specimen_id: Text? }
@@ -150,15 +154,27 @@ export mutation approve(
   choices: List<Choice>,
   note: Note = "",
 ) {
+  claim if succeeds and books.are_right(old db) {
+    books.are_right(db) and consent.is_kept(old db, db)
+  }
+
   viewer = access.writer(tx)
   _ = access.samples_for(db, viewer, id, :decide)
   ordered = in_request_order(access.samples(db, viewer, id), choices)
   check_as_seen(db, ordered)
   for choice in ordered {
+    invariant study_proofs.only_chooses(old db, db)
+    invariant if books.are_right(old db) {
+      books.are_right(db) and consent_proofs.gives_up_nothing(old db, db)
+    }
+
+    spec so_far = db
     summary = approving.choose(edit db, tx, choice.request.id, choice.specimen_id)
+    proof if books.are_right(old db) { consent_proofs.parts_add_up(old db, so_far, db) }
     ledger.record_without_mail(edit db, edit tx, choice.request.id, summary, message: note)
   }
 
+  proof if books.are_right(old db) { consent_proofs.whole_keeps_consent(old db, db) }
   stages = ordered.filter_map(choice => db.requests.get(choice.request.id)?.stage)
   notices.tell_of_study(edit tx, id, access.study(db, viewer, id), stages)
 }

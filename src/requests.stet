@@ -103,7 +103,8 @@ export query one(user: User, db: State, id: Text, extent: Extent = :best) -> Dos
     ranking: if request.stage is :submitted | :with_chair {
       picked_id = request.approval?.specimen_id else request.preferred_id
       held_ids = holding.held_by_others(db, id, request)
-      ranking.for_kind(db, request.kind, request.amount, held_ids: held_ids).cut_to(extent, picked_id)
+      ranking.for_kind(db, request.kind, request.amount, held_ids: held_ids)
+        .cut_to(extent, picked_id)
     } else {
       Ranking {}
     },

@@ -6,9 +6,7 @@ import ../share/terms { Stage }
 import ./books
 import ./catalog { Kind }
 import ./consent
-import ./consent_proofs {
-  has_same_labels, has_same_refusals, is_reconsidered, is_unsigned_approval,
-}
+import ./consent_proofs { has_same_labels, has_same_asks, is_reconsidered, is_unsigned_approval }
 import ./ledger
 import ./notices
 import ./sampling { Approval, Request }
@@ -127,7 +125,7 @@ pub fn keep_last_intact(edit db: State, edit tx: Tx, kind: Kind, was: Outlook) {
     }
   }
 
-  claim has_same_labels(old db, db) and has_same_refusals(old db, db)
+  claim has_same_labels(old db, db) and has_same_asks(old db, db)
 
   // Sending every approval back would keep the rule too.
   spec is_all_agreed = not (was.has_spare or consent.is_at_risk(old db, kind)) and every id: Text {
@@ -177,12 +175,12 @@ fn send_to_chair(edit db: State, edit tx: Tx, specimen_id: Str) {
     db.requests.row(id)?.approval == (old db).requests.row(id)?.approval
   }
 
-  claim has_same_labels(old db, db) and has_same_refusals(old db, db)
+  claim has_same_labels(old db, db) and has_same_asks(old db, db)
 
   approved = approved_from(db, specimen_id)
   for done, (id, request) in approved {
     invariant if books.promises_add_up(old db) { books.promises_add_up(db) }
-    invariant has_same_labels(old db, db) and has_same_refusals(old db, db)
+    invariant has_same_labels(old db, db) and has_same_asks(old db, db)
     invariant every other: Text {
       identical(db.requests.row(other), (old db).requests.row(other))
         or (books.is_approved_from(old db, other, specimen_id)
@@ -243,7 +241,7 @@ pub fn approved_from(db: State, specimen_id: Str) -> List<(Text, Request)> {
 // A plan's approvals are all made at one moment, and count as made in request order.
 fn first_approval(db: State, specimen_id: Str) -> (Moment, Int) {
   approved_from(db, specimen_id)
-    .filter_map(((_, request)) => (try request.approval?.at, request.number))
-    .min()
+      .filter_map(((_, request)) => (try request.approval?.at, request.number))
+      .min()
     else (Moment.epoch(), 0)
 }

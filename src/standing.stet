@@ -6,20 +6,21 @@ import ./state { State }
 // Approved samples count as already cut, both this specimen's and the others'.
 pub fn is_last_intact(db: State, id: Str) -> Bool {
   // The rules and the mutations both call this, so only this claim would notice a mistake in it.
-  claim result
-    == (db.specimens.row(id) is some(this)
-      and this.condition is :intact
-      and this.promised == 0
-      and every other_id: Text {
-        if other_id != id
-            and db.specimens.row(other_id) is some(other)
-            and other.kind == this.kind {
-          other.condition != :intact or other.promised > 0
-        }
-      })
+  claim result == is_only_spare(db, id)
 
   specimen = db.specimens.get(id) else return false
   specimen.stays_intact() and not has_other_spare(db, specimen.kind, id)
+}
+
+pub spec fn is_only_spare(db: State, id: Text) -> Bool {
+  db.specimens.row(id) is some(this)
+    and this.condition is :intact
+    and this.promised == 0
+    and every other_id: Text {
+      if other_id != id and db.specimens.row(other_id) is some(other) and other.kind == this.kind {
+        other.condition != :intact or other.promised > 0
+      }
+    }
 }
 
 // A rule calls this too, so only its claim would notice a mistake in it.

@@ -8,6 +8,7 @@ import ./allowance { Tally }
 import ./books
 import ./catalog { LogEntry, NotableChange, Species, SpeciesIndexes, Specimen, SpecimenIndexes }
 import ./consent
+import ./holding
 import ./roles { Role }
 import ./rules
 import ./sampling { Event, Proposal, Request, RequestIndexes, Study }
@@ -108,6 +109,9 @@ pub State is saved_state.Stored {
       "no two samples of a study hold the same specimen",
       rules.samples_hold_different_specimens(before, after),
     )
+    if not tx.skips_proof {
+      proved require if holding.are_apart(before) { holding.are_apart(after) }
+    }
 
     kept_approvals = tx.keeps_rule(
       "only a curator approves, and never their own request",

@@ -17,7 +17,10 @@ pub data Sample { request: Summary, specimen: Card? }
 pub data Batch { id: Text, samples: List<Version> }
 
 pub fn Batch.new(id: Str, samples: [(Text, Request)]) -> Batch {
-  Batch { id, samples: samples.map(((sample_id, it)) => Version { id: sample_id, revision: it.revision }) }
+  Batch {
+    id,
+    samples: samples.map(((sample_id, it)) => Version { id: sample_id, revision: it.revision }),
+  }
 }
 
 // `steps` are what the viewer may do now. `to_decline` and `to_withdraw` are empty if they may not.

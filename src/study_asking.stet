@@ -6,13 +6,16 @@ import ../share/terms { Part, StudySize, study_reference }
 import ./access
 import ./allowance
 import ./asking { Plan }
+import ./books
 import ./catalog { Kind }
+import ./consent
 import ./ledger
 import ./notices
 import ./ranking
 import ./sampling { Message, Study, Title }
 import ./state { State }
 import ./studies { Wording }
+import ./study_proofs
 
 pub type SampleCount = Int where 1 <= it <= 50, "Enter a number of samples from 1 to 50."
 
@@ -32,6 +35,8 @@ pub data NewStudy { lines: List<Line>, title: Title, purpose: Message }
 
 // Returns the new study's id.
 export mutation ask(edit db: State, edit tx: Tx, asked: NewStudy) -> Text {
+  claim if succeeds { consent.is_kept(old db, db) }
+
   NewStudy { lines, title, purpose } = asked
   total = lines.sum(line => Int(line.samples))
   size = StudySize.of(total)
@@ -43,14 +48,21 @@ export mutation ask(edit db: State, edit tx: Tx, asked: NewStudy) -> Text {
   study = Study { number: db.studies.size() + 1, researcher_id: tx.user_id, size }
   db.studies.insert(study_id, study)
   for line in lines {
+    invariant study_proofs.only_asks(old db, db, tx.user_id)
+    invariant if books.promises_add_up(old db) { books.promises_add_up(db) }
+
     plan = Plan { amount: line.amount, title, purpose }
     summary = "Asked for {grams.text(line.amount)}, as part of {study_reference(study.number)}"
     for _ in 0..line.samples {
+      invariant study_proofs.only_asks(old db, db, tx.user_id)
+      invariant if books.promises_add_up(old db) { books.promises_add_up(db) }
+
       id = asking.add_request(edit db, edit tx, line.kind(), plan, study_id: study_id)
       ledger.record_without_mail(edit db, edit tx, id, summary)
     }
   }
 
+  proof study_proofs.asking_keeps_consent(old db, db, tx.user_id)
   notices.tell_of_study(edit tx, study_id, study, [:submitted])
   study_id
 }
@@ -93,10 +105,15 @@ pub fn reword_samples(
   wording: Wording,
   amended: (Text, Amount)? = none,
 ) {
+  claim if succeeds { consent.is_kept(old db, db) }
+
   viewer = access.writer(tx)
   samples = access.samples_for(db, viewer, study_id, :reword)
   allowance.check_room(db, tx, samples.size)
   for (id, _) in samples {
+    invariant study_proofs.only_asks(old db, db, tx.user_id)
+    invariant if books.promises_add_up(old db) { books.promises_add_up(db) }
+
     request = access.request_for(db, viewer, id, :amend)
     amount = if amended is some((amended_id, new)) and amended_id == id {
       new
@@ -114,5 +131,6 @@ pub fn reword_samples(
     )
   }
 
+  proof study_proofs.asking_keeps_consent(old db, db, tx.user_id)
   notices.tell_of_study(edit tx, study_id, access.study(db, viewer, study_id), [:submitted])
 }
