@@ -37,7 +37,7 @@ pub fn held_by_others(db: State, id: Str, request: Request) -> List<Text> {
   holders.map(((_, other)) => other.specimen_id())
 }
 
-// Rule 15 of NOTES.md, as `State.rules` proves it of every change. No study begins with a specimen.
+// Rule 15 of NOTES.md, as `State.rules` proves it of every change.
 pub spec fn are_apart(db: State) -> Bool {
   every id: Text {
     every other_id: Text {

@@ -154,6 +154,10 @@ export mutation approve(
   choices: List<Choice>,
   note: Note = "",
 ) {
+  claim if succeeds {
+    every choice in choices { is_made(db, choice) }
+  }
+
   claim if succeeds and books.are_right(old db) {
     books.are_right(db) and consent.is_kept(old db, db)
   }
@@ -162,7 +166,8 @@ export mutation approve(
   _ = access.samples_for(db, viewer, id, :decide)
   ordered = in_request_order(access.samples(db, viewer, id), choices)
   check_as_seen(db, ordered)
-  for choice in ordered {
+  for done, choice in ordered {
+    invariant every i in 0..done { is_made(db, ordered[i]) }
     invariant study_proofs.only_chooses(old db, db)
     invariant if books.are_right(old db) {
       books.are_right(db) and consent_proofs.gives_up_nothing(old db, db)
@@ -184,12 +189,18 @@ fn in_request_order(samples: [(Text, Request)], choices: [Choice]) -> List<Choic
     fail calls.invalid("Choose a specimen for at least one sample.")
   }
 
-  ordered = samples.filter_map(((id, _)) => copy try choices.first_where(it => it.request.id == id))
-  if ordered.size != choices.size {
+  are_its_own = choices.all(choice => samples.any(((id, _)) => id == choice.request.id))
+  if not are_its_own or samples.any(((id, _)) => choices.count(it => it.request.id == id) > 1) {
     fail calls.invalid("A plan can only have one choice for each of its study's samples.")
   }
 
-  ordered
+  choices.sorted_by(choice => choice.request.id)  // An id sorts after earlier ones.
+}
+
+spec fn is_made(db: State, choice: Choice) -> Bool {
+  db.requests.row(choice.request.id) is some(request)
+    and request.stage is :with_chair | :approved
+    and request.approval?.specimen_id == choice.specimen_id
 }
 
 // Names every choice that can't be made, or that has changed since the curator saw it.

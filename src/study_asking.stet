@@ -35,6 +35,10 @@ pub data NewStudy { lines: List<Line>, title: Title, purpose: Message }
 
 // Returns the new study's id.
 export mutation ask(edit db: State, edit tx: Tx, asked: NewStudy) -> Text {
+  claim if succeeds {
+    db.requests.size() == (old db).requests.size() + asked.lines.sum(line => Int(line.samples))
+  }
+
   claim if succeeds { consent.is_kept(old db, db) }
 
   NewStudy { lines, title, purpose } = asked
@@ -47,13 +51,17 @@ export mutation ask(edit db: State, edit tx: Tx, asked: NewStudy) -> Text {
   study_id = tx.new_id()
   study = Study { number: db.studies.size() + 1, researcher_id: tx.user_id, size }
   db.studies.insert(study_id, study)
-  for line in lines {
+  for done, line in lines {
+    invariant db.requests.size()
+      == (old db).requests.size() + lines[..done].sum(it => Int(it.samples))
     invariant study_proofs.only_asks(old db, db, tx.user_id)
     invariant if books.promises_add_up(old db) { books.promises_add_up(db) }
 
     plan = Plan { amount: line.amount, title, purpose }
     summary = "Asked for {grams.text(line.amount)}, as part of {study_reference(study.number)}"
-    for _ in 0..line.samples {
+    spec earlier = db.requests.size()
+    for added in 0..line.samples {
+      invariant db.requests.size() == earlier + added
       invariant study_proofs.only_asks(old db, db, tx.user_id)
       invariant if books.promises_add_up(old db) { books.promises_add_up(db) }
 
