@@ -5,7 +5,7 @@ import server/two_worlds
 import ../share/grams { Grams }
 import ./account { joined, signed_in }
 import ./asking { Plan }
-import ./helpers { Museum, open_museum, plan_for }
+import ./helpers { Museum, open_museum, plan_for, study_of }
 import ./main { play }
 import ./people { invited }
 import ./species { Names }
@@ -136,6 +136,23 @@ test "a researcher can't tell what another has proposed" {
   })
 }
 
+test "a researcher can't tell what another's study asks for" {
+  set_time_limit(5m)
+  two_worlds.run(play, worlds => {
+    (museum, bo) = (open_museum(), joined("bo"))
+    (bone, _) = (museum.add("B1", :broken), museum.add("B2", :broken))
+    other = NewStudy { lines: [museum.line(2, 2)], title: "Dodo genomes", purpose: "Ancient DNA." }
+    _ = worlds.secretly_either(
+      owner: museum.ann,
+      outsiders: [copy bo, anonymous()],
+      () => museum.ann.post_call(Server.study_asking.ask(study_of([museum.line(2, 1)]))),
+      () => museum.ann.post_call(Server.study_asking.ask(other)),
+    )
+
+    try_deciding(museum, bo, museum.ask(1, researcher: bo), bone)
+  })
+}
+
 test "a researcher can't tell where a specimen is kept" {
   set_time_limit(5m)
   two_worlds.run(play, worlds => {
@@ -222,6 +239,7 @@ test "a researcher can't tell what the notable changes say" {
 // two_worlds can't make up the arguments for these calls, so an outsider tries them in the scene.
 fn try_deciding(museum: Museum, outsider: TestClient, id: Str, bone: Str) {
   expect outsider.send(Server.sample_collection.load()) fails _
+  _ = outsider.post_call(Server.study_asking.ask(study_of([museum.line(2, 1)])))
   for step in [Step.approve, Step.decline, Step.reopen] {
     expect museum.take_step(outsider, step, id, bone) fails _
   }
