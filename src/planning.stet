@@ -64,7 +64,7 @@ export query preview(
   amount: Amount?,
 ) -> List<Turn> {
   var found = List<Turn>()
-  for best in ranking.for_kind(db, Kind { species_id, part }, amount else 0.001).able {
+  for best in ranking.able_of(db, Kind { species_id, part }, amount else 0.001) {
     if found.size == samples { break }
     card = in_turn(db, best, found)
     found.push(Turn { card, needs_chair: card.standing is :last_intact })
@@ -79,7 +79,8 @@ fn suggest(db: State, samples: [(Text, Request)]) -> List<Pick> {
   for (id, request) in samples {
     if not rankings.has(request.kind) {
       held_ids = holding.held_by_others(db, id, request)
-      rankings[request.kind] = ranking.for_kind(db, request.kind, 0.001, held_ids: held_ids).able
+      rankings[request.kind] =
+        ranking.able_of(db, request.kind, 0.001).filter(card => not held_ids.has(card.id))
     }
 
     best = (rankings.get(request.kind) else never).first_where(card => {

@@ -93,6 +93,12 @@ pub fn for_kind(db: State, kind: Kind, amount: Amount, held_ids: List<Text> = []
   Ranking { able, too_small, held, substitutes: best_substitutes(db, kind, amount, held_ids) }
 }
 
+// Just the ranking's `able`. A study ranks up to 50 kinds at once, and looking for substitutes would
+// take far longer than that.
+pub fn able_of(db: State, kind: Kind, amount: Amount) -> List<Card> {
+  best_first(cards_of(db, kind), amount)
+}
+
 fn best_substitutes(db: State, kind: Kind, amount: Grams, held_ids: [Text]) -> List<Card> {
   claim are_best_substitutes(db, kind, amount, held_ids, result)
 

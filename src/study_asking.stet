@@ -87,7 +87,7 @@ fn check_line(db: State, lines: [Line], i: Int) {
     )
   }
 
-  able = ranking.for_kind(db, kind, line.amount).able.size
+  able = ranking.able_of(db, kind, line.amount).size
   if able < line.samples {
     needed = line.samples.with_noun("specimen", "different specimens")
     fail calls.invalid(
