@@ -25,8 +25,8 @@ test "pasted rows are listed under the species that they name, whether it's know
     tab.click("List these specimens")
     expect tab.is_visible("Listed 2 specimens")
     expect tab.texts(css("tbody .species"))
-      == ["Great auk Pinguinus impennis", "Dodo Raphus cucullatus"]
-    expect tab.texts(css(".with-gauge")) == ["0.15 g", "2.5 g"]
+      == ["Dodo Raphus cucullatus", "Great auk Pinguinus impennis"]
+    expect tab.texts(css(".with-gauge")) == ["2.5 g", "0.15 g"]
   })
 }
 
