@@ -93,8 +93,8 @@ pub fn for_kind(db: State, kind: Kind, amount: Amount, held_ids: List<Text> = []
   Ranking { able, too_small, held, substitutes: best_substitutes(db, kind, amount, held_ids) }
 }
 
-// Just the ranking's `able`. A study ranks up to 50 kinds at once, and looking for substitutes would
-// take far longer than that.
+// Just the ranking's `able`. A study ranks up to 50 kinds at once, and looking for substitutes
+// would take far longer than that.
 pub fn able_of(db: State, kind: Kind, amount: Amount) -> List<Card> {
   best_first(cards_of(db, kind), amount)
 }
