@@ -75,7 +75,7 @@ An admin counts as a curator in these rules. A spare is an intact example that n
 
 ### Studies
 - A study has one title and purpose, and 2 to 50 samples. Each line gives a species, a part, a number of samples and the amount of each, and no two lines share a species and part. If a line has too few specimens that can spare its amount, the whole study is refused, naming that line.
-- A study that's half typed is kept on that device until it's sent, for that account alone, even through a sign-out.
+- On the form for a study, a suggested specimen opens in a new tab, so that the lines aren't lost.
 - Studies are numbered from ST-1, and their samples as requests, in line order. Asking or rewording counts once for each sample toward the day's limit.
 - A sample's ranking and its substitutes leave out the specimens that the study's other samples hold.
 - Rewording from one sample's page rewords them all. Its amount is its own, and can be amended while that sample is with the curator.

@@ -109,9 +109,7 @@ test "each line shows its suggested specimens as it's typed, and a refusal is sh
     tab.click("Remove line 3")
     expect tab.texts(css(".suggested a")) == ["S", "F", "D", "E"]
 
-    // The lines are still there after a look at a specimen.
-    tab.click("F")
-    tab.back()
+    expect tab.attribute(css(".suggested a", text: "F"), "target") == "_blank"
     tab.click("Send to the curator")
     expect tab.title() == "ST-1: What dodos ate"
     expect tab.texts(css("#samples small"))

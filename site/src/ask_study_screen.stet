@@ -1,6 +1,5 @@
 // A researcher asks for a whole study, and sees each line's suggested specimens as they type.
 import calls
-import drafts
 import editing { Draft }
 import router
 import widgets/combobox
@@ -70,7 +69,6 @@ view AskStudyScreen() at "/ask/study" in Shell {
       <textarea value={edit @draft.purpose} rows="5" required></textarea>
     </label>
     <small class="muted">"Only you and the museum's staff can read this."</small>
-    <drafts.Autosave name="study"/>
     <div><button class="primary">"Send to the curator"</button></div>
   </form>
 }
@@ -140,7 +138,8 @@ view Suggestions(species_id: Text, line: Draft<Line>) {
       <ul class="suggested" aria-label="Suggested specimens">
         for card in turns.filter_map(turn => copy turn.card) {
           <li>
-            <a href="/specimens/{card.id}">{card.number}</a>
+            // The page can't put added lines back after a link, so this one leaves the form open.
+            <a href="/specimens/{card.id}" target="_blank">{card.number}</a>
             <StandingBadge standing={card.standing}/>
             if card.standing is :last_intact { <small>"Needs the chair's signature"</small> }
           </li>

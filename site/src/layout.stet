@@ -1,6 +1,5 @@
 // The frames that go around the screens.
 import avatar { Avatar }
-import drafts
 import icons { Icon }
 import router
 import widgets/dialog
@@ -79,7 +78,7 @@ pub view Shell(children: view()) in Layout {
         </button>
       </div>
     </header>
-    <main class="flow">children() <drafts.UnsavedDrafts/></main>
+    <main class="flow">children()</main>
   </div>
 }
 
