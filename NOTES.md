@@ -1,8 +1,7 @@
 # Notes
 
 ## Open questions
-- **Can a study be reworded once one of its samples has been declined or withdrawn?** The ticket says only while every one is with the curator, so it can't. The alternative is to count just the open ones, but a closed request never changes (rule 8), so the study would then have two titles.
-- **Can a sample be amended to an amount that only a specimen held by another sample could spare?** It's refused, since its ranking would be empty. The alternative is to let it wait for that specimen to be given up.
+- **Can a request be moved to a specimen that needs the chair's signature?** The ticket says that a moved request stays approved, and rules 2 and 13 forbid that for the last intact example, and for one that the chair sent it back from. So that move is refused, and the curator sends the request back and chooses it. The alternative is to let the move go to the chair, which would give up the approval meanwhile.
 
 ## Who may do what
 | | Researcher | Curator | Chair | Admin |
@@ -10,7 +9,7 @@
 | See the collection, ask for a sample or a study, and follow, amend or withdraw their own | yes | yes | yes | yes |
 | See everyone's requests and studies, each specimen's shelf and history, and the notable catalog changes | | yes | yes | yes |
 | List and edit species and specimens | | yes | | yes |
-| Approve or decline a request or a study, take back an approval, record a cut | | yes | | yes |
+| Approve or decline a request or a study, move or take back an approval, record a cut | | yes | | yes |
 | Sign for a choice that has gone to the chair, or refuse to | | | yes | |
 | Invite people, give roles and disable accounts | | | | yes |
 
@@ -21,7 +20,7 @@ Curators are trusted with the catalog, so their edits take effect at once. An ad
 ## Rules that must always hold
 1. Approved samples together never take a specimen below its reserve, even when two are approved at once, or a curator edits the specimen afterward.
 2. A sample from the last intact example of a species and part is only approved with the chair's signature. A specimen that another approved request will cut doesn't count as intact.
-3. Going by the catalog's labels, a withdrawal or an edit never gets round the chair. While every intact example is due to be cut, each needs an approval that the chair signed, or one that stands. An approval stands if it had already been made, on an intact example, when the chair signed for the last one. It doesn't matter whether the signed cut has been recorded. If a change would leave examples with neither, the requests on the one that was chosen last go back to the chair.
+3. Going by the catalog's labels, a withdrawal, a move or an edit never gets round the chair. While every intact example is due to be cut, each needs an approval that the chair signed, or one that stands. An approval stands if it had already been made, on an intact example, when the chair signed for the last one. It doesn't matter whether the signed cut has been recorded. If a change would leave examples with neither, the requests on the one that was chosen last go back to the chair.
 4. Only a curator approves and only the chair signs. They are two different accounts, and neither is the one who asked.
 5. A sample comes from a specimen of the species and part that was asked for.
 6. Nothing is cut without an approval, and never more than was approved. A cut comes off the specimen's weight, and leaves it no longer intact. Nobody can relabel it as intact afterward.
@@ -36,6 +35,8 @@ Curators are trusted with the catalog, so their edits take effect at once. An ad
 15. No two samples of one study ever hold the same specimen, even when two curators decide at once. A sample holds its specimen while it's with the chair, approved or cut.
 16. Asking for a study, or approving its plan, happens whole or not at all.
 17. A study gets nothing past a reserve or the chair that single requests couldn't. Each sample is a request, under all of the rules above.
+18. An approved request's amount is set aside on exactly one specimen, even when two curators move it at once.
+19. A move that's refused changes nothing, and mails nobody.
 
 An admin counts as a curator in these rules. A spare is an intact example that no approved request will cut.
 
@@ -66,19 +67,28 @@ An admin counts as a curator in these rules. A spare is an intact example that n
 - The notable changes are listed newest first, and each member of staff's desk leads to them. A line gives who, when, and what changed from what to what, with the catalog number, species and part as they were just before. It leads to the specimen's history, even if the specimen has been removed. Changes from a release before rule 14 aren't listed.
 - A change is notable by what the edit itself left, even if the desk then wins a spare back by sending approvals to the chair.
 - Every chair is mailed about a notable change that leaves no spare, with only the catalog number and a link. A lowered reserve or a raised weight alone isn't mailed.
-- The collection sorts species by the name that it shows first, and draws each bar against the specimen's whole weight.
+- The collection and the Species page sort species by the name that they show first. The collection draws each bar against the specimen's whole weight.
 - The Requests list is loaded a page at a time, and its search knows a date in English and UTC.
 - "To cut" gives each specimen's catalog number and shelf.
 - An import takes up to 1,000 rows, and one bad row stops it all. So does a quote mark, such as a ditto, that would join two copied rows into one. The sample collection only loads into an empty catalog.
 - Each step is mailed to the researcher and to whoever decides next. A researcher's message is mailed to the staff whose turn it is, and staff's to the researcher. A mail has only the request's number, its stage and a link.
 - When an approved request is withdrawn or goes back to the chair, the curator who approved it is mailed too, even if their own edit caused that. They aren't if they're no longer a curator.
 
+### Moving an approved request
+- A curator who could send an approved request back can move it to another matching specimen that can spare its amount, with a reason, as often as they like until it's cut. It stays approved, and its history gains one line, with both catalog numbers and the reason.
+- The other specimens are ranked and judged as if the request had been sent back. So of two intact examples, it can move from one to the other without the chair, unless another request will cut the first.
+- A specimen that would need the chair's signature is shown, but a move to it is refused. One that another sample of the study holds is left out, and refused too. A study's samples are moved one at a time.
+- A move is a new approval, made then by the curator who moved it. It keeps no signature and doesn't stand, so it may have to wait (rule 12).
+- As when it's sent back, other requests that relied on it go to the chair (rule 3). If those would be the ones on the new specimen, the move is refused.
+- The researcher is mailed, and so is the curator who approved it, unless they moved it or are no longer a curator. The mail says that it was moved, with only its number and a link.
+
 ### Studies
 - A study has one title and purpose, and 2 to 50 samples. Each line gives a species, a part, a number of samples and the amount of each, and no two lines share a species and part. If a line has too few specimens that can spare its amount, the whole study is refused, naming that line.
 - On the form for a study, a suggested specimen opens in a new tab, so that the lines aren't lost.
 - Studies are numbered from ST-1, and their samples as requests, in line order. Asking or rewording counts once for each sample toward the day's limit.
 - A sample's ranking and its substitutes leave out the specimens that the study's other samples hold.
-- Rewording from one sample's page rewords them all. Its amount is its own, and can be amended while that sample is with the curator.
+- Rewording from one sample's page rewords them all. It's refused once any sample has been declined or withdrawn, too.
+- A sample's amount is its own, and can be amended while that sample is with the curator, but not to one that only a specimen held by another sample could spare.
 - "To decide", and the count beside "Desk", have a study once, for as long as any of its samples is with the curator.
 - In request order, the plan gives each sample that's with the curator the best-ranked specimen that can spare it, if one is left. It skips those that the study holds, that the plan already uses, or that the chair sent that sample back from. Changing a choice, or leaving a sample out, doesn't move the other choices.
 - Approving a plan is as if each choice were approved in request order. If any can't be made, or has changed since the curator saw it, nothing is approved and the page says which. The plan on the screen doesn't change by itself. Signing and cutting are one sample at a time.
