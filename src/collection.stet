@@ -4,7 +4,6 @@ import extra/data_table { Query, ServerPage }
 import extra/text_order
 import server/backend { User }
 import ./cards { Card }
-import ./species { Names }
 import ./state { State }
 
 export query list(_: User, db: State, query: Query) -> ServerPage<Card> {
@@ -38,9 +37,6 @@ fn sort(edit found: List<Card>, field: Str) {
     "weight" => found.sort_by(card => card.weight)
     "reserve" => found.sort_by(card => card.reserve)
     "spare" => found.sort_by(card => card.spare)
-    else => text_order.sort_by(edit found, card => "{shown_name(card.species)} {card.part.name}")
+    else => text_order.sort_by(edit found, card => "{card.species.as_shown()} {card.part.name}")
   }
 }
-
-// The page shows a common name first, if there is one.
-fn shown_name(names: Names) -> Text { "{names.common} {names.scientific}".trim() }

@@ -13,10 +13,14 @@ pub fn Names.new(saved: Species) -> Names {
   Names { scientific: saved.scientific_name, common: saved.common_name }
 }
 
+// The page shows a common name first, if there is one.
+pub fn Names.as_shown(self) -> Text { "{@common} {@scientific}".trim() }
+
 // How many specimens there are of one part, and how many of those no approved sample will cut.
 pub data Holding { key part: Part, count: Int, staying_intact: Int }
 
-pub data ListedSpecies { key id: Text, names: Names, holdings: List<Holding> }
+// The Species page sorts by `shown_name`.
+pub data ListedSpecies { key id: Text, names: Names, shown_name: Text, holdings: List<Holding> }
 
 pub ListedSpecies is fields.Fields
 
@@ -25,6 +29,7 @@ export query list(_: User, db: State) -> List<ListedSpecies> {
   db.species.all_by(it => it.name).map(row => ListedSpecies {
     id: row.key(),
     names: Names(row.value()),
+    shown_name: Names(row.value()).as_shown(),
     holdings: holdings_of(db, row.key()),
   })
 }

@@ -1,5 +1,5 @@
 import test_tabs { css }
-import server/scenarios
+import server/scenarios { wait }
 import ./account { joined }
 import ./helpers { open_museum }
 import ./main { play }
@@ -42,5 +42,41 @@ test "each species shows how many of each part there are, and how many are intac
     _ = museum.add("F1", :fragments, part: :feather)
     expect museum.ann.open_tab("/species").texts(css(".holdings a"))
       == ["Bone · 2 of 3 intact", "Feather · 0 of 1 intact"]
+  })
+}
+
+test "the species are sorted by the name that's shown first, and found by either" with test_tabs {
+  play(() => {
+    museum = open_museum()
+    for (scientific, common) in [("Pinguinus impennis", "Great auk"), ("Emeus crassus", "")] {
+      _ = museum.cora.send(Server.species.add(Names { scientific, common }))
+    }
+
+    tab = museum.ann.open_tab("/species")
+    in_order: List<Text> = [
+      "Dodo Raphus cucullatus",
+      "Emeus crassus",
+      "Great auk Pinguinus impennis",
+    ]
+    expect tab.texts(css("tbody .species")) == in_order
+    tab.click(css("th button", text: "Species"))
+    expect tab.texts(css("tbody .species")) == in_order.reversed()
+    tab.type(css("input[type=search]"), each("auk", "impennis"))
+    wait(1s)
+    expect tab.texts(css("tbody .species")) == ["Great auk Pinguinus impennis"]
+  })
+}
+
+test "the Species page and the collection agree on case and accents" with test_tabs {
+  play(() => {
+    museum = open_museum()
+    for (scientific, common) in [("Aa", "Zebra"), ("Bb", "Émeu"), ("Cc", "aye-aye")] {
+      species_id = museum.cora.send(Server.species.add(Names { scientific, common }))
+      _ = museum.add(scientific, :broken, species_id: species_id)
+    }
+
+    _ = museum.add("Dd", :broken)
+    expect museum.ann.open_tab(each("/species", "/specimens")).texts(css("tbody .species"))
+      == ["aye-aye Cc", "Dodo Raphus cucullatus", "Émeu Bb", "Zebra Aa"]
   })
 }

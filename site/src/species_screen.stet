@@ -13,11 +13,11 @@ view SpeciesScreen() at "/species" in Shell {
   live all_species = await Server.species.list()
   live may_edit = @me.duties.has(:curate)
   live columns = [
-    data_table.column("names.scientific", "Species", also_shows: ["names.common"]),
+    data_table.column("shown_name", "Species"),
     data_table.column("parts", "Parts held", cell_class: "wrap", has_data: false),
     data_table.actions_column("Actions"),
   ]
-  live table = data_table.table(@all_species, listed => listed.id, @columns)
+  live table = data_table.table(@all_species, listed => listed.id, @columns, default_sort: "shown_name")
   var is_adding = false
   var renaming_id = ""
 
