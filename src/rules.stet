@@ -152,7 +152,14 @@ pub fn last_intact_is_signed_for(before: State, after: State) -> Bool {
       or was_approved
       or now.is_signed()
       or not standing.is_last_intact(before, now.specimen_id())
+      or (old_request is some(was) and gives_back_spare(after, was))
   })
+}
+
+// Only other requests count as cut, so one that moves doesn't count against the specimen it leaves.
+fn gives_back_spare(after: State, was: Request) -> Bool {
+  left = after.specimens.get(was.specimen_id()) else return false
+  was.stage is :approved and left.kind == was.kind and left.stays_intact()
 }
 
 // A request gains a refusal just when the chair sends it back, and never loses one.

@@ -341,6 +341,23 @@ test "the last intact example needs the chair's signature" {
     == "the last intact example needs the chair's signature"
 }
 
+test "a request only moves to the last spare if the specimen that it leaves is then a spare" {
+  rule = "the last intact example needs the chair's signature"
+  var before = with_request()
+  force(edit before, :approved, "a")
+  expect broken_rule(before, "cora", db => force(edit db, :approved, "b")) is none
+  if each(true, false) { relabel(edit before, "a", :broken) } else { grant(edit before, "q", "a") }
+  expect broken_rule(before, "cora", db => force(edit db, :approved, "b")) == rule
+}
+
+test "a request that moves counts as approved by the curator who moved it" {
+  var before = with_request()
+  force(edit before, :approved, "a")
+  expect broken_rule(before, "cal", db => force(edit db, :approved, "b", curator_id: "cal")) is none
+  expect broken_rule(before, "cal", db => force(edit db, :approved, "b"))
+    == "only a curator approves, and never their own request"
+}
+
 // Sends request "r" back to the curator, and says which specimens the chair has refused for it.
 fn send_back(edit db: State, refused_ids: List<Text>) {
   ledger.save(edit db, "r", Request { ..request_by("ann"), refused_ids })
