@@ -164,7 +164,7 @@ pub fn samples(db: State, viewer: Viewer, study_id: Str) -> List<(Text, Request)
 // ## Steps
 
 // What someone can do to a request.
-pub type Step = amend | withdraw | approve | sign | decline | reopen | record_cut
+pub type Step = amend | withdraw | approve | sign | decline | reopen | move | record_cut
 
 // Returns the request, if `viewer` may take this step now. Otherwise it says why not.
 pub fn request_for(db: State, viewer: Viewer, id: Str, step: Step) -> Request {
@@ -225,11 +225,11 @@ type Taker = nobody | researcher | curator | chair | staff
 
 // Who may take each step at each stage.
 table taker(step: Step, stage: Stage) -> Taker {
-  :amend                 | :submitted                             => :researcher
-  :withdraw              | :submitted or :with_chair or :approved => :researcher
-  :approve or :decline   | :submitted                             => :curator
-  :sign or :decline      | :with_chair                            => :chair
-  :reopen                | :with_chair                            => :staff
-  :reopen or :record_cut | :approved                              => :curator
-  _                      | _                                      => :nobody
+  :amend                          | :submitted                             => :researcher
+  :withdraw                       | :submitted or :with_chair or :approved => :researcher
+  :approve or :decline            | :submitted                             => :curator
+  :sign or :decline               | :with_chair                            => :chair
+  :reopen                         | :with_chair                            => :staff
+  :reopen or :move or :record_cut | :approved                              => :curator
+  _                               | _                                      => :nobody
 }

@@ -41,6 +41,7 @@ const only_for_the_chair = "/_calls/approving/sign"
 const only_for_curators = """
   /_calls/species/* /_calls/specimens/* /_calls/sample_collection/* /_calls/approving/approve
   /_calls/closing/record_cut /_calls/importing/* /_calls/planning/* /_calls/study_closing/decline
+  /_calls/moving/*
   except /_calls/species/list /_calls/specimens/one /_calls/planning/preview
   """
 
@@ -60,6 +61,7 @@ fn set_up_users(name: Str) -> Customer {
     (museum.add("{genus} 1", :intact), museum.add("{genus} 2", :broken, weight: 900))
   _ = (museum.grant(1, whole), museum.grant(1, broken), museum.request_at(:cut, whole))
   museum.take_step(museum.cora, :reopen, museum.grant(1, broken), broken)
+  museum.take_step(museum.cora, :move, museum.grant(1, broken), whole)
   _ = ann.send(Server.asking.ask(dodo, :bone, none, Plan {
     amount: 1,
     title: "Title {name}",
@@ -240,7 +242,7 @@ test "a researcher can't tell what the notable changes say" {
 fn try_deciding(museum: Museum, outsider: TestClient, id: Str, bone: Str) {
   expect outsider.send(Server.sample_collection.load()) fails _
   _ = outsider.post_call(Server.study_asking.ask(study_of([museum.line(2, 1)])))
-  for step in [Step.approve, Step.decline, Step.reopen] {
+  for step in [Step.approve, Step.decline, Step.reopen, Step.move] {
     expect museum.take_step(outsider, step, id, bone) fails _
   }
 }

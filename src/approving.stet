@@ -46,8 +46,8 @@ pub fn choose(edit db: State, tx: Tx, id: Str, specimen_id: Str) -> Text {
   specimen = specimens.find(db, specimen_id)
   check_can_have(db, id, request, specimen_id, specimen)
   approval = Approval { specimen_id, curator_id: tx.user_id, at: tx.now }
-  is_last_intact = standing.is_last_intact(db, specimen_id)
-  why = why_chair_signs(is_last_intact, request.refused_ids.has(specimen_id))
+  spec is_last_intact = standing.is_last_intact(db, specimen_id)
+  why = why_chair_signs(db, request, specimen_id)
   stage: Stage = if why is none { :approved } else { :with_chair }
   ledger.save(edit db, id, Request { ..request, stage, approval })
   prove every other: Text {
@@ -70,7 +70,12 @@ pub fn check_can_have(db: State, id: Str, request: Request, specimen_id: Str, sp
   }
 }
 
-table why_chair_signs(is_last_intact: Bool, was_refused: Bool) -> Str? {
+// This is none if a curator's approval is enough.
+pub fn why_chair_signs(db: State, request: Request, specimen_id: Str) -> Text? {
+  copy try chairs_reason(standing.is_last_intact(db, specimen_id), request.refused_ids.has(specimen_id))
+}
+
+table chairs_reason(is_last_intact: Bool, was_refused: Bool) -> Str? {
   true  | false => "the last intact example"
   false | true  => "which the chair had sent this request back from"
   true  | true  => "the last intact example, which the chair had sent this request back from"
@@ -109,7 +114,7 @@ export mutation sign(edit db: State, edit tx: Tx, seen: Seen<Choice>, note: Note
 }
 
 // Returns the specimen, if it can give this sample and the person saw things as they are now.
-fn check_choice(db: State, seen: Seen<Choice>, request: Request, specimen_id: Str) -> Specimen {
+pub fn check_choice(db: State, seen: Seen<Choice>, request: Request, specimen_id: Str) -> Specimen {
   specimen = specimens.find(db, specimen_id)
   check_can_give(specimen, request)
 

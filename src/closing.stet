@@ -108,7 +108,7 @@ fn as_seen(db: State, tx: Tx, seen: Seen<Version>, step: Step) -> Request {
 }
 
 // Frees whatever was set aside for a request.
-fn release(
+pub fn release(
   edit db: State,
   edit tx: Tx,
   id: Str,

@@ -81,7 +81,7 @@ test "a signature doesn't outlast its approval" {
 table expected_steps(stage: Stage) -> (Str, Str, Str) {
   :submitted  => ("amend withdraw", "approve decline", "")
   :with_chair => ("withdraw", "reopen", "sign decline reopen")
-  :approved   => ("withdraw", "reopen record_cut", "")
+  :approved   => ("withdraw", "reopen move record_cut", "")
   else        => ("", "", "")
 }
 

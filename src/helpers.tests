@@ -10,6 +10,7 @@ import ./approving { Choice }
 import ./asking { Plan }
 import ./cards { Card }
 import ./closing
+import ./moving
 import ./people { invited }
 import ./planning { Pick }
 import ./requests { Dossier, Version }
@@ -88,6 +89,10 @@ pub fn Museum.signing(self, id: Str) -> ExportCall<()> {
   Server.approving.sign(@choice(id, @dossier(id).chosen?.id else panic("none is chosen")), "")
 }
 
+pub fn Museum.moving(self, id: Str, specimen_id: Str) -> ExportCall<()> {
+  Server.moving.move(@choice(id, specimen_id), "Soaked in glue")
+}
+
 // Ann asks for an amount, and Cora chooses this specimen for it. Returns the request's id.
 pub fn Museum.grant(self, amount: Amount, specimen_id: Str) -> Text {
   id = @ask(amount)
@@ -109,6 +114,7 @@ pub fn Museum.take_step(self, person: TestClient, step: Step, id: Str, specimen_
     :sign => person.send(Server.approving.sign(@choice(id, specimen_id), ""))
     :decline => person.send(Server.closing.decline(@seen(id), "No."))
     :reopen => person.send(Server.closing.reopen(@seen(id), "Think again."))
+    :move => person.send(@moving(id, specimen_id))
     :record_cut => person.send(Server.closing.record_cut(@seen(id), plan.amount, ""))
   }
 }

@@ -9,6 +9,7 @@ import ./closing
 import ./collection
 import ./desk
 import ./importing
+import ./moving
 import ./notable
 import ./notices
 import ./people
@@ -41,6 +42,7 @@ pub fn add(edit router: backend.Router) {
   collection.add_routes(edit router)
   desk.add_routes(edit router)
   importing.add_routes(edit router)
+  moving.add_routes(edit router)
   notable.add_routes(edit router)
   people.add_routes(edit router)
   planning.add_routes(edit router)

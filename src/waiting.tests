@@ -30,7 +30,7 @@ test "a request that the chair never saw is set aside, and is cut only after the
     museum = open_museum()
     (bone, signed, later) = sign_for_a_milligram(museum)
     expect museum.stage(later) is :approved and museum.card(bone).promised == 4
-    expect to_cut(museum) == ["SR-1"] and museum.dossier(later).steps == [Step.reopen]
+    expect to_cut(museum) == ["SR-1"] and museum.dossier(later).steps == [Step.reopen, Step.move]
     expect cut(museum, later) fails e and e.message.starts_with("This has to wait")
     expect (museum.card(bone).standing, museum.card(bone).weight) == (:to_be_cut, 10)
 

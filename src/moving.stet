@@ -1,0 +1,37 @@
+// A curator moves an approved request to another specimen. That's a sending back and an approval
+// in one change, so it gets nothing past a reserve, a study or the chair that those two couldn't.
+import calls { Seen }
+import server/backend { Tx }
+import ./access
+import ./approving { Choice }
+import ./closing
+import ./ledger
+import ./sampling { Message, Request }
+import ./specimens
+import ./state { State }
+
+// If this fails after the old specimen is freed, the store saves none of it.
+export mutation move(edit db: State, edit tx: Tx, seen: Seen<Choice>, note: Message) {
+  (id, specimen_id) = (seen.value.request.id, seen.value.specimen_id)
+  request = access.request_for(db, access.writer(tx), id, :move)
+  left = specimens.find(db, request.specimen_id())
+  if specimen_id == request.specimen_id() {
+    fail calls.invalid("This request is already approved from {left.number}.")
+  }
+
+  closing.release(edit db, edit tx, id, request, :submitted)
+  check_needs_no_chair(db, request, specimen_id)
+  specimen = approving.check_choice(db, seen, request, specimen_id)
+  _ = approving.choose(edit db, tx, id, specimen_id)
+  summary = "Moved the sample from {left.number} to {specimen.number}"
+  ledger.record_without_mail(edit db, edit tx, id, summary, message: note)
+}
+
+// A moved request stays approved, so it can't wait for a signature.
+fn check_needs_no_chair(db: State, request: Request, specimen_id: Str) {
+  why = approving.why_chair_signs(db, request, specimen_id) else return
+  number = specimens.find(db, specimen_id).number
+  fail calls.invalid(
+    "The chair has to sign for {number}, {why}. To use it, send the request back and choose it."
+  )
+}

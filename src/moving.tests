@@ -1,0 +1,128 @@
+import tasks
+import server/scenarios
+import ./account { signed_in }
+import ./desk
+import ./helpers { Museum, open_museum }
+import ./main { play }
+import ./requests
+
+with scenarios
+
+fn chosen(museum: Museum, id: Str) -> Text { museum.dossier(id).chosen?.number else "" }
+
+test "a moved request stays approved, and is set aside on the new bone and cut from it" {
+  play(() => {
+    museum = open_museum()
+    (d, e) = (museum.add("D", :broken), museum.add("E", :broken, weight: 9))
+    museum.correct(e, it => { it.shelf = "Attic" })
+    id = museum.grant(3, d)
+    before = museum.dossier(id)
+    museum.cora.send(museum.moving(id, e))
+
+    after = museum.dossier(id)
+    expect after.summary == before.summary and after.summary.stage is :approved
+    expect (museum.card(d).spare, museum.card(e).spare) == (4, 0)
+    expect after.history[..before.history.size] == before.history
+    expect after.history[before.history.size..].map(it => "{it.author}|{it.summary}|{it.message}")
+      == ["cora|Moved the sample from D to E|Soaked in glue"]
+    shown = museum.cora.send(Server.desk.mine())
+    expect shown.to_decide.is_empty()
+    expect shown.to_cut.map(it => "{it.catalog_number} {it.shelf}") == ["E Attic"]
+
+    museum.take_step(museum.cora, :record_cut, id, e)
+    expect (museum.card(d).weight, museum.card(e).weight) == (10, 6)
+  })
+}
+
+test "a request can be moved again, and the intact bone that it leaves counts as intact" {
+  play(() => {
+    museum = open_museum()
+    [a, b, _] = ["A", "B", "C"].map(it => museum.add(it, :intact)) else never
+    (d, id) = (museum.add("D", :broken), museum.grant(1, a))
+    museum.cora.send(museum.moving(id, d))
+    expect museum.card(a).standing is :intact and museum.card(d).spare == 3
+    museum.cora.send(museum.moving(id, b))
+    expect museum.card(b).standing is :to_be_cut and museum.card(d).spare == 4
+  })
+}
+
+test "a move is refused if the request, or how precious the bone is, has changed since it was seen" {
+  play(() => {
+    museum = open_museum()
+    [d, e, f] = ["D", "E", "F"].map(it => museum.add(it, :broken)) else never
+    id = museum.grant(1, d)
+    stale = museum.moving(id, e)
+    museum.correct(e, it => { it.condition = :fragments })
+    expect museum.cora.send(stale) fails error
+      and error.message.starts_with("E now counts as “Fragments”.")
+
+    overtaken = museum.moving(id, e)
+    museum.cora.send(museum.moving(id, f))
+    museum.cora.send(museum.moving(id, d))
+    expect museum.cora.send(overtaken) fails error
+      and error.message.starts_with("The request has changed")
+    expect chosen(museum, id) == "D"
+  })
+}
+
+test "a curator can't move their own request, and another can" {
+  play(() => {
+    (museum, admin) = (open_museum(), signed_in("admin"))
+    (d, e) = (museum.add("D", :broken), museum.add("E", :broken))
+    id = museum.ask(1, researcher: museum.cora)
+    admin.send(museum.approving(id, d))
+    expect not museum.dossier(id).steps.has(:move)
+    expect museum.cora.send(museum.moving(id, e)) fails error
+      and error.message == "Someone else has to decide on your own request."
+    admin.send(museum.moving(id, e))
+  })
+}
+
+// ## At the same time
+
+test "when two curators move one request at once, it's set aside on just the winner's bone" {
+  play(() => {
+    museum = open_museum()
+    [d, e, f] = ["D", "E", "F"].map(it => museum.add(it, :broken)) else never
+    (id, bones, curators) = (museum.grant(3, d), [e, f], [copy museum.cora, signed_in("admin")])
+    moves = bones.map(bone => museum.moving(id, bone))
+    simulate(only: [], () => {
+      won = tasks.map_index(2, i => curators[i].post_call(moves[i]).status() < 300)
+      expect won[0] != won[1] and museum.card(d).promised == 0
+      for i, bone in bones {
+        expect museum.card(bone).promised == if won[i] { 3 } else { 0 }
+      }
+    })
+  })
+}
+
+test "when two requests are moved to one bone at once, the one that doesn't fit stays where it was" {
+  play(() => {
+    museum = open_museum()
+    [d, e, f] = ["D", "E", "F"].map(it => museum.add(it, :broken)) else never
+    (bones, curators) = ([d, e], [copy museum.cora, signed_in("admin")])
+    ids = bones.map(bone => museum.grant(3, bone))
+    moves = ids.map(id => museum.moving(id, f))
+    simulate(only: [], () => {
+      won = tasks.map_index(2, i => curators[i].post_call(moves[i]).status() < 300)
+      expect won[0] != won[1] and museum.card(f).promised == 3
+      for i, bone in bones {
+        expect museum.dossier(ids[i]).chosen?.id == if won[i] { f } else { bone }
+        expect museum.card(bone).promised == if won[i] { 0 } else { 3 }
+      }
+    })
+  })
+}
+
+test "a move is made once and whole, even if the server crashes or its disk fails" {
+  play(() => {
+    museum = open_museum()
+    (d, e) = (museum.add("D", :broken), museum.add("E", :broken))
+    id = museum.grant(3, d)
+    (moving, same_call) = (museum.moving(id, e), museum.cora.with_header("idempotency-key", "k1"))
+    _ = simulate(() => same_call.post_call(moving))
+    expect museum.stage(id) is :approved and museum.card(d).promised + museum.card(e).promised == 3
+    same_call.send(moving)
+    expect museum.card(e).promised == 3 and museum.dossier(id).history.size == 3
+  })
+}
