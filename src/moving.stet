@@ -6,6 +6,7 @@ import ./access
 import ./approving { Choice }
 import ./closing
 import ./ledger
+import ./notices
 import ./sampling { Message, Request }
 import ./specimens
 import ./state { State }
@@ -25,6 +26,7 @@ export mutation move(edit db: State, edit tx: Tx, seen: Seen<Choice>, note: Mess
   _ = approving.choose(edit db, tx, id, specimen_id)
   summary = "Moved the sample from {left.number} to {specimen.number}"
   ledger.record_without_mail(edit db, edit tx, id, summary, message: note)
+  notices.tell_of_move(edit tx, id, request)
 }
 
 // A moved request stays approved, so it can't wait for a signature.

@@ -2,7 +2,7 @@ import tasks
 import server/scenarios
 import ./account { signed_in }
 import ./desk
-import ./helpers { Museum, open_museum }
+import ./helpers { mailed_by, Museum, open_museum }
 import ./main { play }
 import ./requests
 
@@ -78,6 +78,63 @@ test "a curator can't move their own request, and another can" {
   })
 }
 
+// ## Refusals
+
+// Cora tries a move, which has to change nothing and mail nobody. Returns why it was refused.
+fn refusal(museum: Museum, id: Str, specimen_id: Str) -> Text {
+  before = (museum.dossier(id), museum.card(specimen_id), museum.cora.send(Server.desk.mine()))
+  var message = ""
+  mailed = mailed_by(() => {
+    museum.cora.send(museum.moving(id, specimen_id)) catch error { message = error.message }
+  })
+
+  expect mailed.is_empty()
+  expect (museum.dossier(id), museum.card(specimen_id), museum.cora.send(Server.desk.mine()))
+    == before
+  message
+}
+
+test "a move to too small a bone, another part or the same bone is refused, as is one with no reason" {
+  play(() => {
+    museum = open_museum()
+    (d, e) = (museum.add("D", :broken), museum.add("E", :broken, weight: 8.999))
+    (f, s) = (museum.add("F", :broken), museum.add("S", :broken, part: :skin))
+    id = museum.grant(3, d)
+    before = museum.dossier(id)
+    expect refusal(museum, id, e)
+      == "That would take E below its reserve. It has only 2.999 g to spare."
+    expect refusal(museum, id, s) == "S isn't of the species and part that were asked for."
+    expect refusal(museum, id, d) == "This request is already approved from D."
+
+    seen = `{"request":{"id":"ID","revision":2},"specimen_id":"BONE","standing":"broken"}`
+      .replace("ID", id)
+      .replace("BONE", f)
+    for note in ["", " "] {
+      mailed = mailed_by(() => {
+        reply = museum.cora.post("/_calls/moving/move", "\{\"seen\":{seen},\"note\":\"{note}\"}")
+        expect reply.status() == 400 and reply.contains("Write something")
+      })
+
+      expect mailed.is_empty()
+    }
+
+    expect museum.dossier(id) == before and museum.card(d).promised == 3
+  })
+}
+
+test "a sample isn't moved to a bone that its study holds, and the one that it leaves is free" {
+  play(() => {
+    museum = open_museum()
+    [d, e, f] = ["D", "E", "F"].map(it => museum.add(it, :broken)) else never
+    (study, samples) = museum.ask_study(2, 1)
+    museum.approve_plan(study)
+    if each(true, false) { museum.take_step(museum.cora, :record_cut, samples[1], e) }
+    expect refusal(museum, samples[0], e) == "Another sample of this study holds E."
+    museum.cora.send(museum.moving(samples[0], f))
+    if museum.stage(samples[1]) is :approved { museum.cora.send(museum.moving(samples[1], d)) }
+  })
+}
+
 // ## At the same time
 
 test "when two curators move one request at once, it's set aside on just the winner's bone" {
@@ -124,5 +181,21 @@ test "a move is made once and whole, even if the server crashes or its disk fail
     expect museum.stage(id) is :approved and museum.card(d).promised + museum.card(e).promised == 3
     same_call.send(moving)
     expect museum.card(e).promised == 3 and museum.dossier(id).history.size == 3
+  })
+}
+
+test "when two samples of a study are moved to one bone at once, just one gets it" {
+  play(() => {
+    museum = open_museum()
+    [_, _, f] = ["D", "E", "F"].map(it => museum.add(it, :broken)) else never
+    (study, samples) = museum.ask_study(2, 1)
+    museum.approve_plan(study)
+    (moves, curators) =
+      (samples.map(id => museum.moving(id, f)), [copy museum.cora, signed_in("admin")])
+    simulate(only: [], () => {
+      replies = tasks.map_index(2, i => curators[i].post_call(moves[i]))
+      expect replies.count(reply => reply.contains("Another sample of this study holds F.")) == 1
+      expect museum.card(f).promised == 1 and museum.stages(study) == [:approved, :approved]
+    })
   })
 }

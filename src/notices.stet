@@ -41,6 +41,13 @@ pub fn tell_approver(edit tx: Tx, id: Str, approved: Request, stage: Stage) {
   tell(edit tx, [approver(tx, approved) else return], none, id, is_now(approved, stage))
 }
 
+// `approved` is the request as it was before the move, since that curator may be about to cut.
+pub fn tell_of_move(edit tx: Tx, id: Str, approved: Request) {
+  var readers: List<Text> = [approved.researcher_id]
+  if approver(tx, approved) is some(curator_id) { readers.push(curator_id) }
+  tell(edit tx, readers, tx.user_id, id, "Request {reference(approved.number)} was moved")
+}
+
 fn approver(tx: Tx, approved: Request) -> Text? {
   curator = try tx.members.get(try approved.approval?.curator_id)
   if roles.with_rank(curator.role).has(:curate) { curator.id } else { none }

@@ -85,7 +85,42 @@ test "someone who is no longer a curator hears nothing of what they approved" {
     (bone, id) = (museum.add("A", :broken), museum.ask(1))
     cal.send(museum.approving(id, bone))
     signed_in("admin").send(Server.people.set_role(cal_id, :researcher))
-    expect mailed_by(() => museum.take_step(museum.ann, :withdraw, id, bone)).is_empty()
+    if each(true, false) {
+      expect mailed_by(() => museum.take_step(museum.ann, :withdraw, id, bone)).is_empty()
+    } else {
+      expect mailed_by(() => museum.cora.send(museum.moving(id, museum.add("B", :broken))))
+        == ["ann"]
+    }
+  })
+}
+
+test "a move is mailed to the researcher and the approver, and the mover is the approver from then on" {
+  play(() => {
+    (museum, (cal, _)) = (open_museum(), invited("cal", :curator))
+    (d, e) = (museum.add("D", :broken), museum.add("E", :broken))
+    id = museum.grant(1, d)
+    wait(20s)
+    since = checkpoint()
+    expect mailed_by(() => cal.send(museum.moving(id, e))) == ["ann", "cora"]
+    for name in ["ann", "cora"] {
+      expect last_as_reply(since.outgoing_calls("MAIL {name}@example.com")).body.lines()
+        == ["Request SR-1 was moved.", "", "https://app.example/requests/{id}"]
+    }
+
+    expect mailed_by(() => museum.take_step(museum.ann, :withdraw, id, e)) == ["cal"]
+  })
+}
+
+test "a curator who moves their own approval of a study's sample mails only its researcher" {
+  play(() => {
+    museum = open_museum()
+    _ = (museum.add("D", :broken), museum.add("E", :broken, weight: 9))
+    (f, (study, samples)) = (museum.add("F", :broken, weight: 8), museum.ask_study(2, 1))
+    museum.approve_plan(study)
+    since = checkpoint()
+    expect mailed_by(() => museum.cora.send(museum.moving(samples[0], f))) == ["ann"]
+    expect last_as_reply(since.outgoing_calls("MAIL ann@example.com")).body.lines()
+      == ["Request SR-1 was moved.", "", "https://app.example/requests/{samples[0]}"]
   })
 }
 
