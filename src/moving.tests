@@ -135,6 +135,83 @@ test "a sample isn't moved to a bone that its study holds, and the one that it l
   })
 }
 
+// ## The chair
+
+test "a request isn't moved to the last intact bone, which needs the chair's signature" {
+  play(() => {
+    museum = open_museum()
+    (a, b) = (museum.add("A", :intact), museum.add("B", :intact))
+    _ = museum.grant(1, a)
+    id = museum.grant(1, each(a, museum.add("D", :broken)))
+    expect refusal(museum, id, b)
+      == "The chair has to sign for B, the last intact example. To use it, send the request back and choose it."
+  })
+}
+
+test "a request moves between the last two intact bones, since it doesn't count against itself" {
+  play(() => {
+    museum = open_museum()
+    (a, b) = (museum.add("A", :intact), museum.add("B", :intact))
+    id = museum.grant(1, a)
+    seen = Choice { ..museum.choice(id, b).value, standing: :intact }
+    museum.cora.send(Server.moving.move(Seen.of(seen), "On loan"))
+    expect museum.stage(id) is :approved and museum.dossier(id).steps.has(:record_cut)
+    expect (museum.card(a).standing, museum.card(b).standing) == (:last_intact, :to_be_cut)
+  })
+}
+
+test "a request isn't moved to a bone that the chair sent it back from, even if it's broken now" {
+  play(() => {
+    museum = open_museum()
+    (a, d) = (museum.add("A", :intact), museum.add("D", :broken))
+    id = museum.grant(1, a)
+    museum.take_step(museum.chan, :reopen, id, a)
+    museum.cora.send(museum.approving(id, d))
+    museum.correct(a, it => { it.condition = :broken })
+    expect refusal(museum, id, a)
+      .starts_with("The chair has to sign for A, which the chair had sent this request back from.")
+  })
+}
+
+test "a move gives up the signature, so what leaned on that goes to the chair, and there's no way back" {
+  play(() => {
+    museum = open_museum()
+    (a, d) = (museum.add("A", :intact), museum.add("D", :broken))
+    (signed, leaning) = (museum.request_at(:approved, a), museum.grant(2, a))
+    expect mailed_by(() => museum.cora.send(museum.moving(signed, d)))
+      == ["ann", "ann", "chan", "cora"]
+    expect (museum.stage(signed), museum.stage(leaning)) == (:approved, :with_chair)
+    expect museum.card(a).standing is :last_intact
+    expect refusal(museum, signed, a).starts_with("The chair has to sign for A")
+  })
+}
+
+test "a request that stood doesn't on another bone, so it waits there for the one that was signed" {
+  play(() => {
+    museum = open_museum()
+    (a, b) = (museum.add("A", :intact), museum.add("B", :intact))
+    (id, _) = (museum.grant(3, a), museum.grant(1, a))
+    signed = museum.request_at(:approved, b)
+    museum.cora.send(museum.moving(id, b))
+    expect museum.stage(id) is :approved and museum.dossier(id).ahead.map(it => it.id) == [signed]
+    expect museum.take_step(museum.cora, :record_cut, id, b) fails error
+      and error.kind is :forbidden
+  })
+}
+
+test "a move is refused if giving up its signature would send the new bone's requests to the chair" {
+  play(() => {
+    museum = open_museum()
+    a = museum.add("A", :intact)
+    (signed, _) = (museum.request_at(:approved, a), museum.grant(1, a))
+    (b, c) = (museum.add("B", :intact), museum.add("C", :intact))
+    on_b = museum.grant(1, b)
+    _ = museum.request_at(:cut, c)
+    expect refusal(museum, signed, b).starts_with("The chair has to sign for B")
+    expect museum.stage(on_b) is :approved
+  })
+}
+
 // ## At the same time
 
 test "when two curators move one request at once, it's set aside on just the winner's bone" {
