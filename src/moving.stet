@@ -1,15 +1,33 @@
 // A curator moves an approved request to another specimen. That's a sending back and an approval
 // in one change, so it gets nothing past a reserve, a study or the chair that those two couldn't.
 import calls { Seen }
-import server/backend { Tx }
+import server/backend { Tx, User }
 import ./access
 import ./approving { Choice }
 import ./closing
+import ./holding
 import ./ledger
 import ./notices
+import ./ranking { Extent, Ranking }
 import ./sampling { Message, Request }
 import ./specimens
 import ./state { State }
+
+export query alternatives(user: User, db: State, id: Text, extent: Extent = :best) -> Ranking {
+  request = access.request_for(db, access.viewer(user), id, :move)
+  rank_others(db, id, request).cut_to(extent, request.preferred_id)
+}
+
+// Only other requests count as cut, so the specimens are ranked as if this one had been sent back.
+pub fn rank_others(db: State, id: Str, request: Request) -> Ranking {
+  var freed = copy db
+
+  // allow(lost-edit): this is a dry run.
+  ledger.save(edit freed, id, Request { ..request, stage: :submitted, approval: none })
+  left_out = holding.held_by_others(db, id, request) + [request.specimen_id()]
+  ranked = ranking.for_kind(freed, request.kind, request.amount, held_ids: left_out)
+  Ranking { able: ranked.able, too_small: ranked.too_small, held: ranked.held - 1 }
+}
 
 // If this fails after the old specimen is freed, the store saves none of it.
 export mutation move(edit db: State, edit tx: Tx, seen: Seen<Choice>, note: Message) {

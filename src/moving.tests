@@ -1,8 +1,10 @@
 import tasks
-import server/scenarios
+import test_tabs { css }
+import server/scenarios { becomes_true, wait }
 import ./account { signed_in }
+import ./asking
 import ./desk
-import ./helpers { mailed_by, Museum, open_museum }
+import ./helpers { mailed_by, Museum, open_museum, plan_for }
 import ./main { play }
 import ./requests
 
@@ -274,5 +276,141 @@ test "when two samples of a study are moved to one bone at once, just one gets i
       expect replies.count(reply => reply.contains("Another sample of this study holds F.")) == 1
       expect museum.card(f).promised == 1 and museum.stages(study) == [:approved, :approved]
     })
+  })
+}
+
+// ## Through the page
+
+test "Move offers the other bones, and takes a reason" with test_tabs {
+  play(() => {
+    museum = open_museum()
+    (d, e) = (museum.add("D", :broken), museum.add("E", :broken, weight: 9))
+    _ = (museum.add("Small", :broken, weight: 8.999), museum.add("S", :broken, part: :skin))
+    museum.correct(e, it => { it.shelf = "Attic" })
+    address = "/requests/{museum.grant(3, d)}"
+    expect not each(museum.ann, museum.chan).open_tab(address).is_visible("Move")
+
+    tab = museum.cora.open_tab(address)
+    tab.click("Move")
+    expect tab.texts(css(".able a")) == ["E"] and tab.texts(css(".too-small a")) == ["Small"]
+    expect not tab.is_visible("Choose Small") and not tab.has_text(css("dialog"), "leaves out")
+    tab.click("Choose E")
+    tab.type("Reason", " ")
+    tab.click("Move it")
+    expect tab.is_visible("Give a reason.") and museum.card(d).promised == 3
+    tab.type("Reason", "Soaked in glue")
+    tab.click("Move it")
+    expect tab.count(css("dialog")) == 0 and tab.texts(css(".stage")) == ["Approved"]
+    expect tab.texts(css(".granted a")) == ["E"] and tab.has_text(css(".granted"), "Attic")
+    expect tab.texts(css(".timeline p"))
+      == ["Asked for 3 g", "Approved a sample from D", "Moved the sample from D to E"]
+    expect tab.texts(css("blockquote")) == ["Soaked in glue"]
+  })
+}
+
+test "Move ranks the bones as if the request had been sent back" with test_tabs {
+  play(() => {
+    museum = open_museum()
+    (a, b) = (museum.add("A", :intact), museum.add("B", :intact))
+    (c, _) = (museum.add("C", :intact), museum.add("D", :broken))
+    tab = museum.cora.open_tab("/requests/{museum.grant(1, a)}")
+    tab.click("Move")
+    expect tab.texts(css(".able a")) == ["D", "B", "C"]
+
+    museum.correct(c, it => { it.part = :tooth })
+    expect becomes_true(15s, () => tab.texts(css(".able .standing")) == ["Broken", "Intact"])
+    tab.click("Choose D")
+    tab.press("escape")
+    tab.click("Choose B")
+    expect tab.is_visible("D can give this amount, and is less precious than B.")
+    tab.type("Reason", "On loan")
+    tab.click("Move it")
+    expect museum.card(b).promised == 1
+  })
+}
+
+test "a bone that needs the chair is shown with the way to use it, and can't be chosen"
+    with test_tabs {
+  play(() => {
+    museum = open_museum()
+    (a, d) = (museum.add("A", :intact), museum.add("D", :broken))
+    id = museum.grant(1, a)
+    if each(true, false) {
+      museum.take_step(museum.chan, :reopen, id, a)
+      museum.correct(a, it => { it.condition = :broken })
+    } else {
+      museum.take_step(museum.cora, :reopen, id, a)
+    }
+
+    museum.cora.send(museum.approving(id, d))
+    tab = museum.cora.open_tab("/requests/{id}")
+    tab.click("Move")
+    expect tab.texts(css(".able a")) == ["A"] and tab.is_disabled("Choose A")
+    expect tab.has_text(css("dialog"), "send the request back and choose it")
+  })
+}
+
+test "Move says if there's no other bone, and otherwise shows the best ten and the preferred one"
+    with test_tabs {
+  play(() => {
+    museum = open_museum()
+    tab = museum.cora.open_tab("/requests/{museum.grant(1, museum.add("D", :broken))}")
+    tab.click("Move")
+    expect tab.is_visible("No other specimen of this species and part has anything to spare.")
+
+    bones = List.filled_by(13, i => museum.add("B{i}", :broken))
+    id = museum.ann.send(Server.asking.ask(museum.dodo, :bone, bones[12], plan_for(1)))
+    museum.cora.send(museum.approving(id, bones[0]))
+    tab.visit("/requests/{id}")
+    tab.click("Move")
+    expect tab.count(css(".able a")) == 11 and tab.is_visible("Preferred")
+    tab.click("Show 2 more")
+    expect tab.count(css(".able a")) == 13 and not tab.is_visible("Choose B0")
+  })
+}
+
+test "a study's page shows where its sample was moved to" with test_tabs {
+  play(() => {
+    museum = open_museum()
+    _ = (
+      museum.add("D", :broken),
+      museum.add("E", :broken, weight: 9),
+      museum.add("F", :broken, weight: 8),
+    )
+    (study, samples) = museum.ask_study(2, 1)
+    museum.approve_plan(study)
+    tab = museum.cora.open_tab("/requests/{samples[0]}")
+    tab.click("Move")
+    expect tab.texts(css(".able a")) == ["F"]
+    expect tab.is_visible("This leaves out 1 specimen that the study already holds.")
+    tab.click("Choose F")
+    tab.type("Reason", "On loan")
+    tab.click("Move it")
+    tab.click("study ST-1")
+    expect tab.texts(css(".samples a")) == ["SR-1", "F", "SR-2", "E"]
+    expect tab.texts(css(".samples .stage")) == ["Approved", "Approved"]
+  })
+}
+
+test "a move that was begun before another's, or before a withdrawal, isn't made" with test_tabs {
+  play(() => {
+    museum = open_museum()
+    [d, e, f] = ["D", "E", "F"].map(it => museum.add(it, :broken)) else never
+    id = museum.grant(1, d)
+    tab = museum.cora.open_tab("/requests/{id}")
+    tab.click("Move")
+    tab.click("Choose E")
+    tab.type("Reason", "On loan")
+    signed_in("admin").send(museum.moving(id, f))
+    wait(15s)
+    tab.click("Move it")
+    expect chosen(museum, id) == "F"
+
+    museum.take_step(museum.ann, :withdraw, id, f)
+    wait(15s)
+    tab.click("Move it")
+    tab.click("Move it")
+    expect tab.is_visible("That can't be done, since the request is now withdrawn.")
+    expect museum.card(e).promised == 0
   })
 }

@@ -130,7 +130,7 @@ test "a waiting request tells staff which can go first, and its researcher only 
       (museum.ann.open_tab(address), museum.cora.open_tab(address), museum.chan.open_tab(address))
     expect cora.texts(css(".wait a")) == ["SR-1", "SR-2"]
       and chan.texts(css(".wait")) == cora.texts(css(".wait"))
-    expect cora.texts(css("main header button")) == ["Send back"]
+    expect cora.texts(css("main header button")) == ["Send back", "Move"]
     expect ann.texts(css(".wait")) == ["This sample has to wait before it can be cut."]
     expect museum.ann.send(Server.requests.one(id)).ahead.is_empty()
     expect museum.cora.open_tab("/").texts(css("#to-cut .reference")) == ["SR-1", "SR-2", "SR-3"]

@@ -7,7 +7,7 @@ import ../../src/requests { Dossier }
 import ./note_dialog { NoteDialog }
 import ./ranking_list { PreferenceAdvice, outcome }
 
-fn choice_of(dossier: Dossier, card: Card) -> Choice {
+pub fn choice_of(dossier: Dossier, card: Card) -> Choice {
   Choice { request: dossier.version, specimen_id: card.id, standing: card.standing }
 }
 

@@ -6,15 +6,16 @@ import ../../src/ranking { Extent, Ranking }
 import ./parts { Gauge, StandingBadge, short_name }
 
 // `refused_ids` are the specimens that the chair has sent this request back from, and `choice`
-// draws the control by which one is chosen.
+// draws the control by which one is chosen. `is_moving` says that its present one is left out.
 pub view RankingList(
   ranking: Ranking,
   amount: Grams,
   edit extent: Extent,
   refused_ids: List<Text> = [],
+  is_moving: Bool = false,
   choice: view(Card),
 ) {
-  live no = if ranking.held > 0 { "No other" } else { "No" }
+  live no = if is_moving or ranking.held > 0 { "No other" } else { "No" }
 
   if ranking.held > 0 {
     <p class="muted">

@@ -9,6 +9,7 @@ import ../../src/requests { Dossier, Version }
 import ../../src/sampling { Message }
 import ./amend_dialog { AmendDialog }
 import ./layout { Field }
+import ./move_dialog { MoveDialog }
 import ./note_dialog { NoteDialog }
 
 pub view RequestButtons(dossier: Dossier) {
@@ -55,6 +56,7 @@ pub view RequestButtons(dossier: Dossier) {
     >
       <p>"The approval and any signature are taken back, and a curator chooses again."</p>
     </NoteDialog>
+    some(:move) => <MoveDialog dossier={dossier} on.close={@open = none}/>
     some(:record_cut) => <CutDialog
       approved={dossier.summary.amount}
       on.accept={await Server.closing.record_cut(@decision.seen, value.taken, value.note)}
@@ -70,6 +72,7 @@ table label_of(step: Step) -> Str? {
   :withdraw   => "Withdraw"
   :decline    => "Decline"
   :reopen     => "Send back"
+  :move => "Move"
   :record_cut => "Record the cut"
   else        => none
 }

@@ -1,0 +1,82 @@
+// The dialog in which a curator picks another specimen for an approved request.
+import calls
+import widgets/dialog
+import ../../share/grams
+import ../../src/cards { Card }
+import ../../src/moving
+import ../../src/ranking { Extent, Ranking }
+import ../../src/requests { Dossier }
+import ./approval_buttons { choice_of }
+import ./note_dialog { NoteDialog }
+import ./ranking_list { PreferenceAdvice, RankingList, outcome }
+import ./request_buttons { reason }
+
+pub view MoveDialog(dossier: Dossier, on.close) {
+  var extent = Extent.best
+  live loaded = Server.moving.alternatives(dossier.version.id, @extent)
+  live shown = calls.keep_previous(@loaded)
+  live title = "Move {dossier.summary.reference} to another specimen"
+
+  <dialog.AlertDialog class="roomy" aria-label={@title} on.close={on.close()}>
+    <div class="stack">
+      <h2>{@title}</h2>
+      <div><button on.click={on.close()}>"Cancel"</button></div>
+      if @shown.value is some(ranking) {
+        if ranking.able.any(card => needs_chair(dossier, card)) {
+          <p class="muted">
+            "To use a specimen that needs the chair's signature, send the request back and choose it."
+          </p>
+        }
+        <RankingList
+          ranking={ranking}
+          amount={dossier.summary.amount}
+          extent={edit @extent}
+          refused_ids={dossier.refused_ids}
+          is_moving={true}
+        >
+          view choice(card) {
+            if dossier.preferred?.id == card.id { <small>"Preferred"</small> }
+            <MoveButton dossier={dossier} ranking={ranking} card={card} on.moved={await on.close()}/>
+          }
+        </RankingList>
+      }
+    </div>
+  </dialog.AlertDialog>
+}
+
+fn needs_chair(dossier: Dossier, card: Card) -> Bool {
+  card.standing is :last_intact or dossier.refused_ids.has(card.id)
+}
+
+view MoveButton(dossier: Dossier, ranking: Ranking, card: Card, on.moved) {
+  live decision = calls.deciding_on(choice_of(dossier, card))
+  live amount = dossier.summary.amount
+  var is_asking = false
+
+  <button
+    class="small"
+    aria-label="Choose {card.number}"
+    disabled={needs_chair(dossier, card)}
+    on.click={@is_asking = true}
+  >
+    "Choose"
+  </button>
+  if @is_asking {
+    <NoteDialog
+      title="Take {grams.text(@amount)} from {card.number} instead?"
+      accept="Move it"
+      needs_reason={true}
+      on.accept={
+        await Server.moving.move(@decision.seen, reason(value.note))
+        await on.moved()
+      }
+      on.close={@is_asking = false}
+    >
+      <p>{outcome(card, @amount)}</p>
+      <PreferenceAdvice ranking={ranking} preferred={card}/>
+      <p>
+        "The request stays approved, but any signature is given up. {dossier.summary.researcher} will see your reason."
+      </p>
+    </NoteDialog>
+  }
+}
