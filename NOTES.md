@@ -80,6 +80,7 @@ An admin counts as a curator in these rules. A spare is an intact example that n
 - A specimen that would need the chair's signature is shown, but a move to it is refused. One that another sample of the study holds is left out, and refused too. A study's samples are moved one at a time.
 - A move is a new approval, made then by the curator who moved it. It keeps no signature and doesn't stand, so it may have to wait (rule 12).
 - As when it's sent back, other requests that relied on it go to the chair (rule 3). If those would be the ones on the new specimen, the move is refused.
+- "Record the cut" names the specimen. If the request is moved while that's open, the next save is refused.
 - The researcher is mailed, and so is the curator who approved it, unless they moved it or are no longer a curator. The mail says that it was moved, with only its number and a link.
 
 ### Studies

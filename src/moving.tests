@@ -305,6 +305,10 @@ test "Move offers the other bones, and takes a reason" with test_tabs {
     expect tab.texts(css(".timeline p"))
       == ["Asked for 3 g", "Approved a sample from D", "Moved the sample from D to E"]
     expect tab.texts(css("blockquote")) == ["Soaked in glue"]
+
+    tab.click("Record the cut")
+    tab.click("Save the cut")
+    expect (museum.card(d).weight, museum.card(e).weight) == (10, 6)
   })
 }
 
@@ -412,5 +416,23 @@ test "a move that was begun before another's, or before a withdrawal, isn't made
     tab.click("Move it")
     expect tab.is_visible("That can't be done, since the request is now withdrawn.")
     expect museum.card(e).promised == 0
+  })
+}
+
+test "a cut that was opened before a move isn't saved, and then names the new bone" with test_tabs {
+  play(() => {
+    museum = open_museum()
+    (d, e) = (museum.add("D", :broken), museum.add("E", :broken))
+    id = museum.grant(3, d)
+    (tab, moving) = (museum.cora.open_tab("/requests/{id}"), museum.moving(id, e))
+    tab.click("Record the cut")
+    expect tab.has_text(css("dialog"), "the weight of D")
+    signed_in("admin").send(moving)
+    if each(true, false) { wait(15s) }  // The page may not have heard of the move yet.
+    tab.click("Save the cut")
+    wait(15s)
+    expect tab.has_text(css("dialog"), "has changed since")
+    expect tab.has_text(css("dialog"), "the weight of E")
+    expect (museum.card(d).weight, museum.card(e).weight) == (10, 10)
   })
 }

@@ -58,6 +58,7 @@ pub view RequestButtons(dossier: Dossier) {
     </NoteDialog>
     some(:move) => <MoveDialog dossier={dossier} on.close={@open = none}/>
     some(:record_cut) => <CutDialog
+      number={dossier.chosen?.number else "the specimen"}
       approved={dossier.summary.amount}
       on.accept={await Server.closing.record_cut(@decision.seen, value.taken, value.note)}
       on.close={@open = none}
@@ -83,7 +84,8 @@ pub fn reason(note: Note) -> Message {
 
 data Cut { taken: Amount, note: Note }
 
-view CutDialog(approved: Grams, on.accept: Cut, on.close) {
+// This names the specimen, since the request can be moved while it's open.
+view CutDialog(number: Text, approved: Grams, on.accept: Cut, on.close) {
   <dialog.AlertDialog aria-label="Record a cut" on.close={on.close()}>
     <h2>"Record a cut"</h2>
     <form
@@ -93,7 +95,7 @@ view CutDialog(approved: Grams, on.accept: Cut, on.close) {
         await on.close()
       }
     >
-      <p>"What was taken comes off the specimen's weight, and it no longer counts as intact."</p>
+      <p>"What was taken comes off the weight of {number}, and it no longer counts as intact."</p>
       <Field
         label="Grams taken"
         name="taken"
