@@ -9,6 +9,7 @@ import ./asking { Plan }
 import ./cards { Card }
 import ./catalog { Species }
 import ./closing
+import ./moving
 import ./planning { Pick, PlanRow }
 import ./requests { Version }
 import ./roles { Role }
@@ -46,6 +47,7 @@ type Move =
   | amend(sample: Int, amount: Int)
   | approve(sample: Int, piece: Int)
   | sign(sample: Int)
+  | move_to(sample: Int, piece: Int)
   | cut(sample: Int, taken: Int)
   | withdraw(sample: Int)
   | send_back(sample: Int)
@@ -119,6 +121,10 @@ fn Model.open_to(self, i: Int, amount: Int) -> List<Int> {
   @able(@samples[i].group, amount).filter(piece => holders.all(it => @samples[it].piece != piece))
 }
 
+fn Model.others_for(self, i: Int) -> List<Int> {
+  @open_to(i, @samples[i].amount).filter(piece => @samples[i].piece != piece)
+}
+
 // Makes each choice before it ranks the pieces for the next.
 fn Model.suggested(self, study: Int) -> List<(Int, Int)> {
   var trial = copy self, choices = List<(Int, Int)>()
@@ -184,6 +190,14 @@ fn Model.allows(self, move: Move) -> Bool {
       @samples[i].stage is :submitted and @open_to(i, @samples[i].amount).has(piece)
     :sign(i) => @samples[i].stage is :with_chair
       and @able(@samples[i].group, @samples[i].amount).any(piece => @samples[i].piece == piece)
+    :move_to(i, piece) => {
+      if @samples[i].stage != :approved or not @others_for(i).has(piece) { return false }
+
+      // It has to stay approved, so no rule may call for the chair.
+      var trial = copy self
+      trial.apply(move)
+      trial.samples[i].stage is :approved and not @refusals.has((i, piece))
+    }
     :cut(i, taken) =>
       @samples[i].stage is :approved and taken <= @samples[i].amount and not @waits(@samples[i])
     :withdraw(i) => @samples[i].stage is :submitted | :with_chair | :approved
@@ -222,6 +236,13 @@ fn Model.apply(edit self, move: Move) {
       @samples[i] = Sample { ..@samples[i], stage, piece, chosen_at: @clock }
     }
     :sign(i) => @sign(i)
+    :move_to(i, piece) => @samples[i] = Sample {
+      ..@samples[i],
+      piece,
+      chosen_at: @clock,
+      is_signed: false,
+      stands: false,
+    }
     :cut(i, taken) => @cut(i, taken)
     :withdraw(i) => @release(i, :withdrawn)
     :send_back(i) => @release(i, :submitted)
@@ -345,6 +366,20 @@ fn Desk.choice(self, i: Int, piece: Int) -> Seen<Choice> {
   Seen.of(Choice { request: @seen(i).value, specimen_id: card.id, standing: card.standing })
 }
 
+fn Desk.offered(self, i: Int) -> List<Card> {
+  moving.rank_others(@db, @request_ids[i], @request(i)).able
+}
+
+// A piece that Move offers is seen as it's shown there.
+fn Desk.move_choice(self, i: Int, piece: Int) -> Seen<Choice> {
+  if @request(i).stage is :approved
+      and @offered(i).first_where(it => it.id == @specimen_ids[piece]) is some(card) {
+    return Seen.of(Choice { ..@choice(i, piece).value, standing: card.standing })
+  }
+
+  @choice(i, piece)
+}
+
 fn Desk.batch(self, study: Int, samples: [Int]) -> Seen<Batch> {
   Seen.of(Batch { id: @study_ids[study], samples: samples.map(i => copy @seen(i).value) })
 }
@@ -394,6 +429,7 @@ fn Desk.apply(edit self, edit tx: Tx, model: Model, move: Move) {
     }
     :approve(i, piece) => approving.approve(edit db, edit tx, shown.choice(i, piece))
     :sign(i) => approving.sign(edit db, edit tx, shown.choice(i, model.samples[i].piece else 0))
+    :move_to(i, piece) => moving.move(edit db, edit tx, shown.move_choice(i, piece), "Glued.")
     :cut(i, taken) => closing.record_cut(edit db, edit tx, shown.seen(i), Grams(taken))
     :withdraw(i) => closing.withdraw(edit db, edit tx, shown.seen(i))
     :send_back(i) | :refuse(i) => closing.reopen(edit db, edit tx, shown.seen(i), "Think again.")
@@ -469,6 +505,13 @@ fn World.make(edit self, move: Move) {
   }
 
   if move is :cut(i, _) { @check_cut_is_harmless(i) }
+  if move is :move_to(i, _) {
+    @known.retain(other => other != i)
+    expect @desk.offered(i).map(card => copy card.id)
+      == @model.others_for(i)
+        .sorted_by(piece => @model.rank(piece))
+        .map(piece => copy @desk.specimen_ids[piece])
+  }
 
   @desk = desk
   @model.apply(move)
@@ -558,7 +601,7 @@ fn random_move(model: Model, edit dice: random.Rng) -> Move {
     1 | 2 => :correct(piece, label)
     3 => :remove(piece)
     4 if model.samples.size > 0 =>
-      any_step(dice.below(model.samples.size), piece, amount)[dice.below(8)]
+      any_step(dice.below(model.samples.size), piece, amount)[dice.below(9)]
     roll if roll < 8 or open.is_empty() => :ask(model.pieces[piece].label.group, amount)
     else => likely_step(model, edit dice, open[dice.below(open.size)], piece, amount)
   }
@@ -569,6 +612,7 @@ fn any_step(i: Int, piece: Int, amount: Int) -> List<Move> {
     :amend(i, amount),
     :approve(i, piece),
     :sign(i),
+    :move_to(i, piece),
     :cut(i, amount),
     :withdraw(i),
     :send_back(i),
@@ -592,7 +636,11 @@ fn likely_step(model: Model, edit dice: random.Rng, i: Int, piece: Int, amount: 
     (:submitted, 0..=2) => :approve(i, piece)
     (:with_chair, 0..=2) => if dice.below(4) == 0 { :refuse(i) } else { :sign(i) }
     (:approved, 0 | 1) if sample.is_signed => :cut(i, sample.amount)
-    else => any_step(i, piece, amount)[dice.below(8)]
+    (:approved, 2) if dice.below(2) == 0 => {
+      members = model.members(sample.group)
+      :move_to(i, members[dice.below(members.size)])
+    }
+    else => any_step(i, piece, amount)[dice.below(9)]
   }
 }
 
@@ -668,6 +716,7 @@ fn next_turns(model: Model) -> List<List<Move>> {
 
   for i in 0..model.samples.size {
     for move in [Move.sign(i), :cut(i, 1), :withdraw(i)] { turns.push([move]) }
+    for piece in model.members(:dodo_bones) { turns.push([:move_to(i, piece)]) }
   }
 
   turns.filter(turn => model.allows(turn[0]))
