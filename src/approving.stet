@@ -72,7 +72,10 @@ pub fn check_can_have(db: State, id: Str, request: Request, specimen_id: Str, sp
 
 // This is none if a curator's approval is enough.
 pub fn why_chair_signs(db: State, request: Request, specimen_id: Str) -> Text? {
-  copy try chairs_reason(standing.is_last_intact(db, specimen_id), request.refused_ids.has(specimen_id))
+  copy try chairs_reason(
+    standing.is_last_intact(db, specimen_id),
+    request.refused_ids.has(specimen_id),
+  )
 }
 
 table chairs_reason(is_last_intact: Bool, was_refused: Bool) -> Str? {

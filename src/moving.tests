@@ -6,7 +6,6 @@ import ./asking
 import ./desk
 import ./helpers { mailed_by, Museum, open_museum, plan_for }
 import ./main { play }
-import ./requests
 
 with scenarios
 

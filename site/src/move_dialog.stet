@@ -36,7 +36,12 @@ pub view MoveDialog(dossier: Dossier, on.close) {
         >
           view choice(card) {
             if dossier.preferred?.id == card.id { <small>"Preferred"</small> }
-            <MoveButton dossier={dossier} ranking={ranking} card={card} on.moved={await on.close()}/>
+            <MoveButton
+              dossier={dossier}
+              ranking={ranking}
+              card={card}
+              on.moved={await on.close()}
+            />
           }
         </RankingList>
       }

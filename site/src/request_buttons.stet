@@ -73,7 +73,7 @@ table label_of(step: Step) -> Str? {
   :withdraw   => "Withdraw"
   :decline    => "Decline"
   :reopen     => "Send back"
-  :move => "Move"
+  :move       => "Move"
   :record_cut => "Record the cut"
   else        => none
 }

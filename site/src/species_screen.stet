@@ -17,7 +17,8 @@ view SpeciesScreen() at "/species" in Shell {
     data_table.column("parts", "Parts held", cell_class: "wrap", has_data: false),
     data_table.actions_column("Actions"),
   ]
-  live table = data_table.table(@all_species, listed => listed.id, @columns, default_sort: "shown_name")
+  live table =
+    data_table.table(@all_species, listed => listed.id, @columns, default_sort: "shown_name")
   var is_adding = false
   var renaming_id = ""
 
