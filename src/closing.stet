@@ -117,7 +117,11 @@ pub fn release(
   is_refusal: Bool = false,
 ) {
   proved require db.requests.row(id) == request
-  claim if books.are_right(old db) { books.are_right(db) and consent.is_kept(old db, db) }
+  claim if books.are_right(old db) {
+    books.are_right(db)
+      and consent.is_kept(old db, db)
+      and consent_proofs.gives_up_nothing(old db, db)
+  }
 
   outlook = safeguard.outlook(db, request.kind)
   var freed = Request { ..request, stage, approval: none }
@@ -127,6 +131,7 @@ pub fn release(
   spec released = db
   safeguard.keep_last_intact(edit db, edit tx, request.kind, outlook)
   proof if books.are_right(old db) {
-    consent_proofs.safeguard_keeps_consent(old db, released, db, request.kind)
+    consent_proofs.freeing_gives_up_nothing(old db, released, db, request.kind)
+    consent_proofs.whole_keeps_consent(old db, db)
   }
 }

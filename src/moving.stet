@@ -4,7 +4,11 @@ import calls { Seen }
 import server/backend { Tx, User }
 import ./access
 import ./approving { Choice }
+import ./books
+import ./catalog { Kind }
 import ./closing
+import ./consent
+import ./consent_proofs
 import ./holding
 import ./ledger
 import ./notices
@@ -31,6 +35,18 @@ pub fn rank_others(db: State, id: Str, request: Request) -> Ranking {
 
 // If this fails after the old specimen is freed, the store saves none of it.
 export mutation move(edit db: State, edit tx: Tx, seen: Seen<Choice>, note: Message) {
+  claim if succeeds { is_moved(old db, db, seen.value, old tx.user_id) }
+  claim if succeeds and books.are_right(old db) {
+    books.are_right(db) and consent.is_kept(old db, db)
+  }
+
+  // This is the harm: a move is how the museum loses its last intact example.
+  claim if succeeds and books.are_right(old db) {
+    every kind: Kind {
+      if consent.has_spare(old db, kind) { consent.has_spare(db, kind) }
+    }
+  }
+
   (id, specimen_id) = (seen.value.request.id, seen.value.specimen_id)
   request = access.request_for(db, access.writer(tx), id, :move)
   left = specimens.find(db, request.specimen_id())
@@ -39,9 +55,19 @@ export mutation move(edit db: State, edit tx: Tx, seen: Seen<Choice>, note: Mess
   }
 
   closing.release(edit db, edit tx, id, request, :submitted)
+  spec freed = db
+  prove db.requests.row(id) is some(it)
+    and (it.number, it.amount, it.refused_ids)
+      == (request.number, request.amount, request.refused_ids)
   check_needs_no_chair(db, request, specimen_id)
   specimen = approving.check_choice(db, seen, request, specimen_id)
   _ = approving.choose(edit db, tx, id, specimen_id)
+  prove db.requests.row(id)?.stage == :approved
+  proof if books.are_right(old db) {
+    consent_proofs.parts_add_up(old db, freed, db)
+    consent_proofs.whole_keeps_consent(old db, db)
+  }
+
   summary = "Moved the sample from {left.number} to {specimen.number}"
   ledger.record_without_mail(edit db, edit tx, id, summary, message: note)
   notices.tell_of_move(edit tx, id, request)
@@ -54,4 +80,18 @@ fn check_needs_no_chair(db: State, request: Request, specimen_id: Str) {
   fail calls.invalid(
     "The chair has to sign for {number}, {why}. To use it, send the request back and choose it."
   )
+}
+
+// It was approved as the curator saw it, and is now their unsigned approval of another specimen.
+spec fn is_moved(before: State, after: State, choice: Choice, curator_id: Text) -> Bool {
+  was = before.requests.row(choice.request.id) else return false
+  now = after.requests.row(choice.request.id) else return false
+  approval = now.approval else return false
+  (was.stage, now.stage) == (:approved, :approved)
+    and was.revision == choice.request.revision
+    and (now.number, now.amount) == (was.number, was.amount)
+    and was.specimen_id() != choice.specimen_id
+    and (approval.specimen_id, approval.curator_id) == (choice.specimen_id, curator_id)
+    and approval.chair_id is none
+    and not approval.stands
 }
