@@ -57,9 +57,9 @@ An admin counts as a curator in these rules. A spare is an intact example that n
 - A request that waits is left out of "To cut", and its cut is neither offered nor accepted. Its page tells staff which requests can go first, and tells a researcher only that it waits.
 - Choosing a specimen that the chair sent that request back from goes to the chair, even if they've signed for it since. That doesn't follow a specimen that's removed and listed again, or a request that's withdrawn and made again. The page and the history give that as the reason. A curator's sending back doesn't count, nor does one from a release before rule 13.
 - A signature covers its own specimen even if that wasn't the last intact one by then, as when a spare had arrived. It then covers no others.
-- A signature for the last intact example covers the approvals that stand until the museum has a spare again. If that spare then breaks or is removed, the chair is asked again. They're also asked if a withdrawal or an edit leaves no intact example that they signed for.
+- A signature for the last intact example covers the approvals that stand until the museum has a spare again. If that spare then breaks or is removed, the chair is asked again. They're also asked if a withdrawal, a move or an edit leaves no intact example that they signed for.
 - In rule 3, a specimen was chosen when the oldest of its present approvals was made. If two tie, as in a study's plan, the later request's counts as chosen last.
-- If the chair signed under a release that didn't note which approvals stand, the next withdrawal or edit in that species and part asks them again. Until then those approvals wait, with none that can go first.
+- If the chair signed under a release that didn't note which approvals stand, the next withdrawal, move or edit in that species and part asks them again. Until then those approvals wait, with none that can go first.
 - A researcher may send 500 requests, amendments and messages a day (UTC), and can't add to a request whose history has 1,000 lines. They can always withdraw. Staff have no such limits. They're for each account, so someone with many addresses gets them for each.
 - If less is cut than was approved, the rest is free again. A cut is final, so after one that was recorded by mistake or took too much, a curator can only correct the weight and explain in the specimen's note.
 - A specimen that's chosen for a request, or has been cut, can't be removed. Its species and part can't change while it's chosen for an open request.
@@ -88,7 +88,7 @@ An admin counts as a curator in these rules. A spare is an intact example that n
 - On the form for a study, a suggested specimen opens in a new tab, so that the lines aren't lost.
 - Studies are numbered from ST-1, and their samples as requests, in line order. Asking or rewording counts once for each sample toward the day's limit.
 - A sample's ranking and its substitutes leave out the specimens that the study's other samples hold.
-- Rewording from one sample's page rewords them all. It's refused once any sample has been declined or withdrawn, too.
+- Rewording from one sample's page rewords them all. A study can't be reworded once any sample has been declined or withdrawn.
 - A sample's amount is its own, and can be amended while that sample is with the curator, but not to one that only a specimen held by another sample could spare.
 - "To decide", and the count beside "Desk", have a study once, for as long as any of its samples is with the curator.
 - In request order, the plan gives each sample that's with the curator the best-ranked specimen that can spare it, if one is left. It skips those that the study holds, that the plan already uses, or that the chair sent that sample back from. Changing a choice, or leaving a sample out, doesn't move the other choices.
