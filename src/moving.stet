@@ -40,7 +40,7 @@ export mutation move(edit db: State, edit tx: Tx, seen: Seen<Choice>, note: Mess
     books.are_right(db) and consent.is_kept(old db, db)
   }
 
-  // This is the harm: a move is how the museum loses its last intact example.
+  // This rules out the harm, which is that a move takes a kind's last spare.
   claim if succeeds and books.are_right(old db) {
     every kind: Kind {
       if consent.has_spare(old db, kind) { consent.has_spare(db, kind) }
