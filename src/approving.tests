@@ -3,10 +3,11 @@ import tasks
 import test_tabs { css, role }
 import server/scenarios { becomes_true, kill, start, wait }
 import ./account { signed_in }
-import ./helpers { Museum, open_museum, plan_for }
+import ./helpers { Museum, open_museum, plan_for, while_posting }
 import ./main { play }
 import ./people { invited }
 import ./asking
+import ./requests
 
 with scenarios
 
@@ -310,5 +311,28 @@ test "an approval is saved once, whatever the network does" with test_tabs {
     wait(45s)
     expect museum.card(bone).promised == 1
     expect tab.texts(css(".timeline p")) == ["Asked for 1 g", "Approved a sample from B1"]
+  })
+}
+
+test "on a slow connection, an amendment stops an approval and a message doesn't" with test_tabs {
+  play(() => {
+    museum = open_museum()
+    (bone, id, is_amended) = (museum.add("D", :broken), museum.ask(1), each(true, false))
+    tab = museum.cora.open_tab("/requests/{id}")
+    while_posting(tab, :late_request(3s), () => {
+      tab.click("Choose D")
+      if is_amended {
+        _ = museum.ann.send(Server.asking.amend(id, Edit.of(plan_for(1), plan_for(4))))
+      } else {
+        museum.ann.send(Server.requests.post_message(id, "Thank you."))
+      }
+    })
+
+    tab.click("Approve")
+    expect museum.card(bone).promised == if is_amended { 0 } else { 1 }
+    if is_amended {
+      expect tab.texts(css("dialog h2")) == ["Take 1 g from D?"]
+      expect tab.has_text(css("dialog"), "The request has changed since you saw it.")
+    }
   })
 }

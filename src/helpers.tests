@@ -1,6 +1,7 @@
 // A small museum for the scenes to use.
 import calls { Edit, ExportCall, Seen }
 import test_tabs { BrowserTab, css }
+import test_server { NetworkMode }
 import server/scenarios { TestClient, checkpoint, wait }
 import ../share/grams { Amount, Weight }
 import ../share/terms { Condition, Part, Stage }
@@ -175,6 +176,23 @@ pub fn Museum.bones_and_skin(self) -> NewStudy {
   _ = (@add("B", :intact, weight: 9), @add("A", :intact), @add("E", :broken, weight: 9))
   _ = (@add("D", :broken), @add("F", :fragments, weight: 7), @add("S", :broken, part: :skin))
   study_of([@line(3, 1), @line(1, 0.5, part: :skin)])
+}
+
+// ## A bad connection
+
+pub const connections: List<NetworkMode> =
+  [:ok, :late_request(3s), :late_reply(3s), :lost_request(1), :lost_reply(1), :offline]
+
+// Posts a message from a request's page, and does `meanwhile` before that's answered. Ten seconds
+// later, the connection is good and the page has caught up.
+pub fn while_posting<E>(tab: BrowserTab, connection: NetworkMode, meanwhile: fn() fails E) {
+  tab.type("Message", "Looking at it now.")
+  tab.set_network(connection)
+  tab.click("Post message")
+  meanwhile()
+  wait(2s)
+  if connection is :offline { tab.set_network(:ok) }
+  wait(8s)
 }
 
 // ## Mail and gauges

@@ -4,7 +4,7 @@ import server/scenarios { becomes_true, wait }
 import ./account { signed_in }
 import ./asking
 import ./desk
-import ./helpers { mailed_by, Museum, open_museum, plan_for }
+import ./helpers { connections, mailed_by, Museum, open_museum, plan_for, while_posting }
 import ./main { play }
 
 with scenarios
@@ -418,20 +418,70 @@ test "a move that was begun before another's, or before a withdrawal, isn't made
   })
 }
 
-test "a cut that was opened before a move isn't saved, and then names the new bone" with test_tabs {
+test "a cut that was opened before a move is never saved, and one that's opened afresh is"
+    with test_tabs {
   play(() => {
     museum = open_museum()
     (d, e) = (museum.add("D", :broken), museum.add("E", :broken))
     id = museum.grant(3, d)
     (tab, moving) = (museum.cora.open_tab("/requests/{id}"), museum.moving(id, e))
+    admin = signed_in("admin")
+    if each(true, false) {
+      while_posting(tab, each(connections), () => {
+        tab.click("Record the cut")
+        admin.send(moving)
+      })
+    } else {
+      tab.click("Record the cut")
+      admin.send(moving)  // The page may not have heard of this by the first press.
+    }
+
+    for _ in 0..3 {
+      tab.click("Save the cut")
+      wait(1s)
+      expect (museum.card(d).weight, museum.card(e).weight) == (10, 10)
+      expect tab.has_text(css("dialog [role=alert]"), "The request is now on E.")
+      expect tab.has_text(css("dialog"), "the weight of D")
+    }
+
+    tab.click("Cancel")
     tab.click("Record the cut")
-    expect tab.has_text(css("dialog"), "the weight of D")
-    signed_in("admin").send(moving)
-    if each(true, false) { wait(15s) }  // The page may not have heard of the move yet.
-    tab.click("Save the cut")
-    wait(15s)
-    expect tab.has_text(css("dialog"), "has changed since")
     expect tab.has_text(css("dialog"), "the weight of E")
-    expect (museum.card(d).weight, museum.card(e).weight) == (10, 10)
+    tab.click("Save the cut")
+    expect (museum.card(d).weight, museum.card(e).weight) == (10, 7)
+  })
+}
+
+test "a cut's refusal names the new bone even if the request has to wait there" with test_tabs {
+  play(() => {
+    museum = open_museum()
+    (a, d) = (museum.add("A", :intact), museum.add("D", :broken))
+    (_, id) = (museum.request_at(:approved, a), museum.grant(3, d))
+    tab = museum.cora.open_tab("/requests/{id}")
+    tab.click("Record the cut")
+    signed_in("admin").send(museum.moving(id, a))
+    for _ in 0..2 {
+      tab.click("Save the cut")
+      wait(1s)
+      expect tab.has_text(css("dialog [role=alert]"), "The request is now on A.")
+    }
+  })
+}
+
+test "a move that came just before the dialog was opened stops the cut's first press"
+    with test_tabs {
+  play(() => {
+    museum = open_museum()
+    (d, e) = (museum.add("D", :broken), museum.add("E", :broken))
+    id = museum.grant(3, d)
+    tab = museum.cora.open_tab("/requests/{id}")
+    signed_in("admin").send(museum.moving(id, e))
+    wait(15s)
+    tab.click("Record the cut")
+    tab.click("Save the cut")
+    expect tab.has_text(css("dialog"), "has changed since") and museum.stage(id) is :approved
+    wait(1s)
+    tab.click("Save the cut")
+    expect (museum.card(d).weight, museum.card(e).weight) == (10, 7)
   })
 }
