@@ -1,7 +1,7 @@
 # Notes
 
 ## Open questions
-- **Can a request be moved to a specimen that needs the chair's signature?** The ticket says that a moved request stays approved, and rules 2 and 13 forbid that for the last intact example, and for one that the chair sent it back from. So that move is refused, and the curator sends the request back and chooses it. The alternative is to let the move go to the chair, which would give up the approval meanwhile.
+None.
 
 ## Who may do what
 | | Researcher | Curator | Chair | Admin |
@@ -37,6 +37,7 @@ Curators are trusted with the catalog, so their edits take effect at once. An ad
 17. A study gets nothing past a reserve or the chair that single requests couldn't. Each sample is a request, under all of the rules above.
 18. An approved request's amount is set aside on exactly one specimen, even when two curators move it at once.
 19. A move that's refused changes nothing, and mails nobody.
+20. A decision is saved only for the request, amount and specimen that the person was shown.
 
 An admin counts as a curator in these rules. A spare is an intact example that no approved request will cut.
 
@@ -50,7 +51,7 @@ An admin counts as a curator in these rules. A spare is an intact example that n
 - A request is refused if no matching specimen could spare its amount. One sample comes from one specimen.
 - A researcher may name a specimen that they'd prefer, but the curator chooses.
 - Staff can ask for samples too, but someone else has to decide. A chair's own request for a last intact example needs a second chair.
-- A decision is refused if the request, or how precious the specimen is, has changed since the person saw it.
+- A decision is refused if the request, or how precious the specimen is, has changed since its dialog opened. The dialog keeps its amount and specimen, and every press is refused until it's opened afresh. A change that the page showed just before the dialog opened may stop one press. A message stops nothing.
 - Declining is final. Sending back takes away the approval and any signature. Both need a reason. While a request is with the chair, only the chair can decline it.
 - A request that's with the chair holds no material. The reserve is checked again when they sign.
 - A second request on a specimen that's already due to be cut is approved without the chair, and its material is set aside, even if it has to wait (rule 12).
@@ -77,10 +78,11 @@ An admin counts as a curator in these rules. A spare is an intact example that n
 ### Moving an approved request
 - A curator who could send an approved request back can move it to another matching specimen that can spare its amount, with a reason, as often as they like until it's cut. It stays approved, and its history gains one line, with both catalog numbers and the reason.
 - The other specimens are ranked and judged as if the request had been sent back. So of two intact examples, it can move from one to the other without the chair, unless another request will cut the first.
-- A specimen that would need the chair's signature is shown, but a move to it is refused. One that another sample of the study holds is left out, and refused too. A study's samples are moved one at a time.
+- A specimen that would need the chair's signature is shown, but a move to it is refused, since a moved request stays approved. One that another sample of the study holds is left out, and refused too. A study's samples are moved one at a time.
 - A move is a new approval, made then by the curator who moved it. It keeps no signature and doesn't stand, so it may have to wait (rule 12).
 - As when it's sent back, other requests that relied on it go to the chair (rule 3). If those would be the ones on the new specimen, the move is refused.
-- "Record the cut" names the specimen. If the request is moved while that's open, the next save is refused.
+- "Record the cut" names the specimen that it opened for, and never saves against another. If the request is moved while that's open, each save is refused, saying which specimen the request is on now.
+- A move's dialog counts as open from when Move is pressed.
 - The researcher is mailed, and so is the curator who approved it, unless they moved it or are no longer a curator. The mail says that it was moved, with only its number and a link.
 
 ### Studies

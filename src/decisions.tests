@@ -7,7 +7,6 @@ import ./asking
 import ./helpers { connections, Museum, open_museum, plan_for, while_posting }
 import ./main { play }
 import ./requests
-import ./specimens
 
 with scenarios
 
@@ -112,13 +111,38 @@ test "no dialog saves once its request has changed, and a message stops none" wi
       if tab.count(css("dialog")) > 0 {
         expect wording(tab) == opened_as
         for _ in 0..3 { expect not scene.press(tab) }
+        expect tab.screen().contains("has changed since you opened this")
       }
 
       while tab.count(css("dialog")) > 0 { tab.press("escape") }
       tab.click(scene.dialog.opener)
     }
 
-    expect scene.press(tab)
+    expect not tab.screen().contains("since you opened this") and scene.press(tab)
+  })
+}
+
+test "a dialog follows what would remain, but is outdated once its bone is more precious"
+    with test_tabs {
+  play(() => {
+    museum = open_museum()
+    (a, b, id) = (museum.add("A", :intact), museum.add("B", :intact), museum.ask(1))
+    tab = museum.cora.open_tab("/requests/{id}")
+    tab.click("Choose A")
+    museum.correct(a, it => { it.weight = 9 })
+    wait(15s)
+    expect tab.has_text(css("dialog"), "8 g would remain")
+      and tab.count(css("dialog .warning")) == 0
+
+    _ = museum.grant(1, b)
+    wait(15s)
+    for _ in 0..2 {
+      tab.click("Approve")
+      wait(1s)
+    }
+
+    expect tab.has_text(css("dialog"), "A now counts as “Last intact”.")
+    expect museum.stage(id) is :submitted
   })
 }
 

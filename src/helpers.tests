@@ -1,7 +1,7 @@
 // A small museum for the scenes to use.
 import calls { Edit, ExportCall, Seen }
-import test_tabs { BrowserTab, css }
 import test_server { NetworkMode }
+import test_tabs { BrowserTab, css }
 import server/scenarios { TestClient, checkpoint, wait }
 import ../share/grams { Amount, Weight }
 import ../share/terms { Condition, Part, Stage }
@@ -180,8 +180,14 @@ pub fn Museum.bones_and_skin(self) -> NewStudy {
 
 // ## A bad connection
 
-pub const connections: List<NetworkMode> =
-  [:ok, :late_request(3s), :late_reply(3s), :lost_request(1), :lost_reply(1), :offline]
+pub const connections: List<NetworkMode> = [
+  :ok,
+  :late_request(3s),
+  :late_reply(3s),
+  :lost_request(1),
+  :lost_reply(1),
+  :offline,
+]
 
 // Posts a message from a request's page, and does `meanwhile` before that's answered. Ten seconds
 // later, the connection is good and the page has caught up.

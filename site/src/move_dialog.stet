@@ -7,11 +7,13 @@ import ../../src/moving
 import ../../src/ranking { Extent, Ranking }
 import ../../src/requests { Dossier }
 import ./approval_buttons { choice_of }
+import ./deciding { OutdatedWarning }
 import ./note_dialog { NoteDialog }
 import ./ranking_list { PreferenceAdvice, RankingList, outcome }
 import ./request_buttons { reason }
 
-pub view MoveDialog(dossier: Dossier, on.close) {
+// `dossier` is the request as it was when this opened, so no choice here outlasts a change to it.
+pub view MoveDialog(dossier: Dossier, is_outdated: Bool, on.close) {
   var extent = Extent.best
   live loaded = Server.moving.alternatives(dossier.version.id, @extent)
   live shown = calls.keep_previous(@loaded)
@@ -21,6 +23,7 @@ pub view MoveDialog(dossier: Dossier, on.close) {
     <div class="stack">
       <h2>{@title}</h2>
       <div><button on.click={on.close()}>"Cancel"</button></div>
+      <OutdatedWarning is_outdated={is_outdated}/>
       if @shown.value is some(ranking) {
         if ranking.able.any(card => needs_chair(dossier, card)) {
           <p class="muted">
@@ -40,6 +43,7 @@ pub view MoveDialog(dossier: Dossier, on.close) {
               dossier={dossier}
               ranking={ranking}
               card={card}
+              is_outdated={is_outdated}
               on.moved={await on.close()}
             />
           }
@@ -53,8 +57,8 @@ fn needs_chair(dossier: Dossier, card: Card) -> Bool {
   card.standing is :last_intact or dossier.refused_ids.has(card.id)
 }
 
-view MoveButton(dossier: Dossier, ranking: Ranking, card: Card, on.moved) {
-  live decision = calls.deciding_on(choice_of(dossier, card))
+view MoveButton(dossier: Dossier, ranking: Ranking, card: Card, is_outdated: Bool, on.moved) {
+  live decision = deciding.as_opened(choice_of(dossier, card), card)
   live amount = dossier.summary.amount
   var is_asking = false
 
@@ -62,7 +66,10 @@ view MoveButton(dossier: Dossier, ranking: Ranking, card: Card, on.moved) {
     class="small"
     aria-label="Choose {card.number}"
     disabled={needs_chair(dossier, card)}
-    on.click={@is_asking = true}
+    on.click={
+      @decision.open()
+      @is_asking = true
+    }
   >
     "Choose"
   </button>
@@ -71,14 +78,15 @@ view MoveButton(dossier: Dossier, ranking: Ranking, card: Card, on.moved) {
       title="Take {grams.text(@amount)} from {card.number} instead?"
       accept="Move it"
       needs_reason={true}
+      is_outdated={is_outdated or @decision.is_outdated}
       on.accept={
         await Server.moving.move(@decision.seen, reason(value.note))
         await on.moved()
       }
       on.close={@is_asking = false}
     >
-      <p>{outcome(card, @amount)}</p>
-      <PreferenceAdvice ranking={ranking} preferred={card}/>
+      <p>{outcome(@decision.shown, @amount)}</p>
+      <PreferenceAdvice ranking={ranking} preferred={@decision.shown}/>
       <p>
         "The request stays approved, but any signature is given up. {dossier.summary.researcher} will see your reason."
       </p>

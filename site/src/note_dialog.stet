@@ -1,6 +1,7 @@
 // A dialog that confirms a decision, and takes a note to go with it in the request's history.
 import widgets/dialog
 import ../../src/catalog { Note }
+import ./deciding { OutdatedWarning }
 
 pub data Confirmation { note: Note }
 
@@ -8,6 +9,7 @@ pub view NoteDialog(
   title: Str,
   accept: Str,
   needs_reason: Bool = false,
+  is_outdated: Bool,
   on.accept: Confirmation,
   on.close,
   children: view(),
@@ -21,6 +23,7 @@ pub view NoteDialog(
       }
     >
       children()
+      <OutdatedWarning is_outdated={is_outdated}/>
       <label>
         if needs_reason { "Reason" } else { "Note (optional)" }
         <textarea name="note" required={needs_reason} autofocus></textarea>

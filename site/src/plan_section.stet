@@ -18,7 +18,7 @@ var changes_by_study = Map<Text, List<Pick>>()
 pub view PlanSection(id: Text, edit refusal: Text) {
   var rows: List<PlanRow> = []
   var changing: PlanRow? = none
-  var is_asking = false
+  var confirming: List<PlanRow>? = none  // the plan that the open dialog is for
   live changes = @changes_by_study.get(id) else []
   live latest = Server.planning.plan(id, @changes)
   live choices = @rows.filter_map(row => choice_of(row))
@@ -33,9 +33,14 @@ pub view PlanSection(id: Text, edit refusal: Text) {
   }
 
   fn approve(note: Str) {
+    if @confirming != @rows {
+      @refusal = "Nothing was approved. The plan was redrawn while you were confirming it."
+      return
+    }
+
     await Server.planning.approve(id, @choices, note) catch e {
       if e.kind is not :invalid | :forbidden { fail e }
-      (@refusal, @is_asking) = (e.message, false)
+      (@refusal, @confirming) = (e.message, none)
       await draw_up(@changes)
       return
     }
@@ -59,7 +64,7 @@ pub view PlanSection(id: Text, edit refusal: Text) {
       </p>
     }
     <div class="row">
-      <button class="primary" disabled={@choices.is_empty()} on.click={@is_asking = true}>
+      <button class="primary" disabled={@choices.is_empty()} on.click={@confirming = @rows}>
         "Approve the plan"
       </button>
       if not @changes.is_empty() {
@@ -78,14 +83,15 @@ pub view PlanSection(id: Text, edit refusal: Text) {
       on.close={@changing = none}
     />
   }
-  if @is_asking {
+  if @confirming is some(seen) {
     <NoteDialog
       title="Approve this plan?"
       accept="Approve"
+      is_outdated={seen != @rows}
       on.accept={await approve(value.note)}
-      on.close={@is_asking = false}
+      on.close={@confirming = none}
     >
-      <p>{describe(@rows)}</p>
+      <p>{describe(seen)}</p>
     </NoteDialog>
   }
 }

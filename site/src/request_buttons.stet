@@ -1,24 +1,32 @@
 // The buttons at the top of a request's screen, for the steps that the server says are allowed.
-import calls { Seen }
+import calls
 import widgets/dialog
 import ../../share/grams { Amount, Grams }
 import ../../src/access { Step }
+import ../../src/cards { Card }
 import ../../src/catalog { Note }
 import ../../src/closing
-import ../../src/requests { Dossier, Version }
+import ../../src/requests { Dossier }
 import ../../src/sampling { Message }
 import ./amend_dialog { AmendDialog }
+import ./deciding
 import ./layout { Field }
 import ./move_dialog { MoveDialog }
 import ./note_dialog { NoteDialog }
 
 pub view RequestButtons(dossier: Dossier) {
-  live decision = calls.deciding_on(dossier.version)
+  live decision = deciding.as_opened(dossier.version, dossier)
   var open: Step? = none
 
   <div class="row">
     for step in dossier.steps if label_of(step) is not none {
-      <button class.primary={step is :record_cut} on.click={@open = step}>
+      <button
+        class.primary={step is :record_cut}
+        on.click={
+          @decision.open()
+          @open = step
+        }
+      >
         {label_of(step) else ""}
       </button>
     }
@@ -33,6 +41,7 @@ pub view RequestButtons(dossier: Dossier) {
     some(:withdraw) => <NoteDialog
       title="Withdraw your request?"
       accept="Withdraw it"
+      is_outdated={@decision.is_outdated}
       on.accept={await Server.closing.withdraw(@decision.seen, value.note)}
       on.close={@open = none}
     >
@@ -42,6 +51,7 @@ pub view RequestButtons(dossier: Dossier) {
       title="Decline this request?"
       accept="Decline it"
       needs_reason={true}
+      is_outdated={@decision.is_outdated}
       on.accept={await Server.closing.decline(@decision.seen, reason(value.note))}
       on.close={@open = none}
     >
@@ -51,15 +61,21 @@ pub view RequestButtons(dossier: Dossier) {
       title="Send this back for another choice?"
       accept="Send it back"
       needs_reason={true}
+      is_outdated={@decision.is_outdated}
       on.accept={await Server.closing.reopen(@decision.seen, reason(value.note))}
       on.close={@open = none}
     >
       <p>"The approval and any signature are taken back, and a curator chooses again."</p>
     </NoteDialog>
-    some(:move) => <MoveDialog dossier={dossier} on.close={@open = none}/>
+    some(:move) => <MoveDialog
+      dossier={@decision.shown}
+      is_outdated={@decision.is_outdated}
+      on.close={@open = none}
+    />
     some(:record_cut) => <CutDialog
-      number={dossier.chosen?.number else "the specimen"}
-      approved={dossier.summary.amount}
+      number={@decision.shown.chosen?.number else "the specimen"}
+      approved={@decision.shown.summary.amount}
+      now_on={if @decision.is_outdated { dossier.chosen } else { none }}
       on.accept={await Server.closing.record_cut(@decision.seen, value.taken, value.note)}
       on.close={@open = none}
     />
@@ -84,14 +100,25 @@ pub fn reason(note: Note) -> Message {
 
 data Cut { taken: Amount, note: Note }
 
-// This names the specimen, since the request can be moved while it's open.
-view CutDialog(number: Text, approved: Grams, on.accept: Cut, on.close) {
+// `number` is the specimen that this opened for. If the request has changed since, `now_on` is its
+// specimen now. The page, the server's check of the revision or rule 12 may be what refuses the
+// cut, so the refusal is worded here.
+view CutDialog(number: Text, approved: Grams, now_on: Card?, on.accept: Cut, on.close) {
+  var refusal: Text? = none
+
   <dialog.AlertDialog aria-label="Record a cut" on.close={on.close()}>
     <h2>"Record a cut"</h2>
     <form
       on.submit={
+        @refusal = none
+
         // allow(unchecked-edit): the approved amount is only a suggestion, and isn't replaced.
-        await on.accept(form)
+        await on.accept(form) catch e {
+          if e.kind is not :invalid | :forbidden or e.field is not none { fail e }
+          @refusal = e.message
+          return
+        }
+
         await on.close()
       }
     >
@@ -105,6 +132,15 @@ view CutDialog(number: Text, approved: Grams, on.accept: Cut, on.close) {
         autofocus
       />
       <label>"Note (optional)" <textarea name="note"></textarea></label>
+      if @refusal is some(message) {
+        <p class="form-error" role="alert">
+          if now_on is some(card) {
+            "That wasn't saved, because something has changed since you opened this. The request is now on {card.number}. Close this and look again."
+          } else {
+            {message}
+          }
+        </p>
+      }
       <footer>
         <button type="button" on.click={on.close()}>"Cancel"</button>
         <button class="primary">"Save the cut"</button>

@@ -1,5 +1,4 @@
 // One specimen: where its weight stands, and for staff, its shelf and its history.
-import calls
 import locale
 import router
 import widgets/dialog
@@ -8,6 +7,7 @@ import ../../src/account
 import ../../src/cards { Card }
 import ../../src/desk
 import ../../src/specimens { LogLine, Record }
+import ./deciding
 import ./layout { Shell }
 import ./parts { Gauge, SpeciesName, StandingBadge }
 import ./request_list { RequestList }
@@ -56,13 +56,14 @@ view SpecimenScreen(id: Text) at "/specimens/{id}" in Shell {
 }
 
 view CuratorButtons(record: Record) {
-  live decision = calls.deciding_on(record.card)
+  live decision = deciding.as_opened(record.card, record.card.number)
   var is_editing = false
 
   <button
     class="ghost"
     on.click={
-      question = "Remove {record.card.number} from the catalog?"
+      @decision.open()
+      question = "Remove {@decision.shown} from the catalog?"
       if await dialog.confirm(question, accept: "Remove it", is_destructive: true) {
         await Server.specimens.remove(@decision.seen)
         router.replace("/specimens")

@@ -1,46 +1,66 @@
 // The buttons at the top of a study's screen, for the steps that the server says are allowed.
-import calls
 import editing { Draft }
 import widgets/dialog
 import ../../src/access { StudyStep }
 import ../../src/studies { Batch, StudyDossier, Wording }
 import ../../src/study_asking
 import ../../src/study_closing
+import ./deciding
 import ./layout { Field }
 import ./note_dialog { NoteDialog }
 import ./request_buttons { reason }
 
 pub view StudyButtons(study: StudyDossier) {
-  live declining = calls.deciding_on(study.to_decline)
-  live withdrawing = calls.deciding_on(study.to_withdraw)
+  live declining = deciding.as_opened(study.to_decline, count(study.to_decline))
+  live withdrawing = deciding.as_opened(study.to_withdraw, count(study.to_withdraw))
   var open: StudyStep? = none
 
   <div class="row">
     if study.steps.has(:reword) { <button on.click={@open = :reword}>"Reword"</button> }
-    if study.steps.has(:withdraw) { <button on.click={@open = :withdraw}>"Withdraw"</button> }
-    if study.steps.has(:decide) { <button on.click={@open = :decide}>"Decline"</button> }
+    if study.steps.has(:withdraw) {
+      <button
+        on.click={
+          @withdrawing.open()
+          @open = :withdraw
+        }
+      >
+        "Withdraw"
+      </button>
+    }
+    if study.steps.has(:decide) {
+      <button
+        on.click={
+          @declining.open()
+          @open = :decide
+        }
+      >
+        "Decline"
+      </button>
+    }
   </div>
   match @open {
     some(:reword) => <RewordDialog id={study.id} wording={study.wording} on.close={@open = none}/>
     some(:withdraw) => <NoteDialog
       title="Withdraw your study?"
       accept="Withdraw it"
+      is_outdated={@withdrawing.is_outdated}
       on.accept={await Server.study_closing.withdraw(@withdrawing.seen, value.note)}
       on.close={@open = none}
     >
       <p>
-        "This withdraws {count(study.to_withdraw)} still open. Any approval is given up, and this can't be undone."
+        "This withdraws {@withdrawing.shown} still open. Any approval is given up, and this can't be undone."
       </p>
     </NoteDialog>
     some(:decide) => <NoteDialog
       title="Decline this study?"
       accept="Decline it"
       needs_reason={true}
+      is_outdated={@declining.is_outdated}
       on.accept={await Server.study_closing.decline(@declining.seen, reason(value.note))}
       on.close={@open = none}
     >
       <p>
-        "This declines {count(study.to_decline)} with the curator, and is final. {study.researcher} will see your reason."
+        "This declines {@declining.shown} with the curator, and is final. {study.researcher} will see your reason."
       </p>
     </NoteDialog>
     none => ""
