@@ -1,7 +1,7 @@
 import calls { Edit }
 import tasks
-import test_tabs { css }
-import server/scenarios { becomes_true }
+import test_tabs { BrowserTab, css }
+import server/scenarios { becomes_true, wait }
 import ./account { joined, signed_in }
 import ./helpers { Museum, mailed_by, open_museum, plan_for }
 import ./main { play }
@@ -251,5 +251,66 @@ test "a plan that's out of date stays as it was seen, and its refusal names the 
     tab.click("Approve")
     expect museum.stages(id) == [:approved, :submitted] and tab.count(css(".refusal")) == 0
     expect tab.is_disabled("Approve the plan")
+  })
+}
+
+// ## Other people's changes
+
+// Lists broken D, E and F, and intact A and B, and opens a study whose plan has D and E.
+fn open_plan(museum: Museum) -> (BrowserTab, Text, List<Text>, Text) {
+  d = museum.add("D", :broken)
+  _ = (museum.add("E", :broken, weight: 9), museum.add("F", :broken, weight: 8))
+  _ = (museum.add("A", :intact, weight: 20), museum.add("B", :intact, weight: 20))
+  (id, samples) = museum.ask_study(2, 1)
+  (museum.cora.open_tab("/studies/{id}"), id, samples, d)
+}
+
+// Gives each row as, for example, "1 g from D".
+fn rows_in(tab: BrowserTab) -> List<Text> {
+  (specimens, needs) = (tab.texts(css("#plan .specimen")), tab.texts(css("#plan .row + small")))
+  List.filled_by(specimens.size, i => "{needs[i].words().list()[2]} g from {specimens[i]}")
+}
+
+fn approve_in(tab: BrowserTab) {
+  tab.click("Approve the plan")
+  tab.click("Approve")
+}
+
+test "changing one choice doesn't take in an amendment to another sample" with test_tabs {
+  play(() => {
+    museum = open_museum()
+    (tab, id, samples, _) = open_plan(museum)
+    tab.click("Change SR-2")
+    _ = museum.ann.send(Server.asking.amend(samples[0], Edit.of(plan_for(1), plan_for(14))))
+    if each(true, false) { wait(15s) }
+    tab.click("Choose F")
+    expect rows_in(tab) == ["1 g from D", "1 g from F"] and tab.count(css(".outdated")) == 1
+    if each(true, false) {
+      approve_in(tab)
+      expect tab.texts(css(".refusal"))
+        == ["Nothing was approved. SR-1 has changed since you saw it."]
+      expect museum.stages(id) == [:submitted, :submitted]
+    } else {
+      tab.click("Update the plan")
+    }
+
+    expect rows_in(tab) == ["14 g from A", "1 g from F"] and tab.count(css(".outdated")) == 0
+    approve_in(tab)
+    expect museum.study(id).samples.map(it => it.specimen?.promised) == [14, 1]
+  })
+}
+
+test "leaving a sample out doesn't swap a bone that someone else has used up" with test_tabs {
+  play(() => {
+    museum = open_museum()
+    (tab, id, _, d) = open_plan(museum)
+    tab.click("Change SR-2")
+    signed_in("admin").send(museum.approving(museum.ask(4), d))
+    if each(true, false) { wait(15s) }
+    tab.click("Leave it out")
+    expect rows_in(tab) == ["1 g from D", "1 g from Left out"] and tab.count(css(".outdated")) == 1
+    approve_in(tab)
+    expect tab.has_text(css(".refusal"), "Nothing was approved. SR-1: That would take D below")
+    expect museum.stages(id) == [:submitted, :submitted]
   })
 }
