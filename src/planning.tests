@@ -2,6 +2,7 @@ import calls { Edit }
 import tasks
 import test_tabs { BrowserTab, css }
 import server/scenarios { becomes_true, wait }
+import ../share/grams { Grams }
 import ./account { joined, signed_in }
 import ./helpers { Museum, mailed_by, open_museum, plan_for }
 import ./main { play }
@@ -313,4 +314,147 @@ test "leaving a sample out doesn't swap a bone that someone else has used up" wi
     expect tab.has_text(css(".refusal"), "Nothing was approved. SR-1: That would take D below")
     expect museum.stages(id) == [:submitted, :submitted]
   })
+}
+
+type RowNumber = Int where 0 <= it < 3
+type BoneNumber = Int where 0 <= it < 5
+type OwnChange = choose(RowNumber, BoneNumber) | leave_out(RowNumber) | undo
+type Meddling = amend(RowNumber) | withdraw(RowNumber) | use_up(BoneNumber) | relabel(BoneNumber)
+type Rounds = List<(Meddling?, OwnChange)> where it.size <= 4
+
+const bone_numbers = ["A", "B", "C", "D", "E"]
+
+// What the page shows of a row. `label` is "" if it's left out.
+data SeenRow { specimen: Text, label: Text, grams: Text, goes_to_chair: Bool }
+
+fn read_plan(tab: BrowserTab) -> List<SeenRow> {
+  rows = rows_in(tab)
+  List.filled_by(rows.size, i => {
+    (grams, specimen) = rows[i].cut_text(" g from ")
+    SeenRow {
+      specimen: specimen else never,
+      label: tab.texts(css("#plan li:nth-child({i + 1}) .standing")).join(""),
+      grams,
+      goes_to_chair: tab.count(css("#plan li:nth-child({i + 1}) .to-chair")) == 1,
+    }
+  })
+}
+
+// The plan as the server would draw it up now.
+fn drawn_afresh(museum: Museum, id: Str, changes: List<Pick>) -> List<SeenRow> {
+  museum.cora.send(Server.planning.plan(id, changes)).map(row => SeenRow {
+    specimen: row.turn.card?.number else "Left out",
+    label: row.turn.card?.standing.label else "",
+    grams: "{row.request.amount.units / 1000}",
+    goes_to_chair: row.turn.needs_chair,
+  })
+}
+
+// This does nothing if the step isn't allowed by now.
+fn meddle(museum: Museum, meddling: Meddling, samples: [Text], bones: [Text]) {
+  {
+    match meddling {
+      :amend(i) => {
+        _ = museum.ann.send(Server.asking.amend(samples[i], Edit.of(plan_for(1), plan_for(3))))
+      }
+      :withdraw(i) => museum.take_step(museum.ann, :withdraw, samples[i], "")
+      :use_up(i) => { _ = museum.grant(3.5, bones[i]) }
+      :relabel(i) => museum.correct(bones[i], it => {
+        it.condition = if it.condition is :intact { :broken } else { :intact }
+      })
+    }
+  } catch calls.CallError(e) {
+    expect e.kind is :invalid | :forbidden
+  }
+}
+
+test "whatever others do, a curator's change alters only its own rows, and what's seen is saved" (
+  rounds: Rounds,
+) with test_tabs {
+  set_time_limit(2m)
+  play(() => {
+    museum = open_museum()
+    bones = bone_numbers.map(it => museum.add(it, if it < "D" { :intact } else { :broken }))
+    (id, samples) = museum.ask_study(3, 1)
+    tab = museum.cora.open_tab("/studies/{id}")
+    var changes = List<Pick>(), meddled = List<Meddling>()
+    for (meddling, own) in rounds {
+      before = read_plan(tab)
+      if meddling is some(it) {
+        meddle(museum, it, samples, bones)
+        meddled.push(it)
+      }
+
+      wait(2s)
+      if not museum.study(id).steps.has(:decide) { return }
+      touched = make_change(tab, own, edit changes, samples, bones)
+      after = read_plan(tab)
+      expect after.map(row => row.grams) == before.map(row => row.grams)
+
+      // Only taking or freeing an intact bone can make another the last, or stop it being.
+      moves_intact = touched.any(i => "{before[i].label}{after[i].label}".contains("ntact"))
+      for i in 0..3 {
+        if touched.has(i) { continue }
+        expect after[i].specimen == before[i].specimen
+        expect after[i].label == before[i].label
+          or (moves_intact and [before[i], after[i]].all(row => row.label.contains("ntact")))
+      }
+
+      is_warned = tab.count(css(".outdated")) == 1
+      expect is_warned or after == drawn_afresh(museum, id, changes)
+      expect not (is_warned and meddled.is_empty())
+      if meddled.all(it => it is :amend(_)) {
+        as_shown = List.filled_by(3, i => {
+          give(samples[i], bone_numbers.find(after[i].specimen).map(n => copy bones[n]))
+        })
+
+        expect after.map(row => row.goes_to_chair)
+          == drawn_afresh(museum, id, as_shown).map(row => row.goes_to_chair)
+      }
+    }
+
+    (seen, stages) = (read_plan(tab), museum.stages(id))
+    if tab.is_disabled("Approve the plan") { return }
+    is_sound = tab.count(css(".outdated, .problem")) == 0
+    approve_in(tab)
+    if tab.count(css(".refusal")) == 1 {
+      expect not is_sound and museum.stages(id) == stages
+      return
+    }
+
+    for i, sample in museum.study(id).samples {
+      expect (sample.specimen?.number else "Left out") == seen[i].specimen
+      if sample.specimen is none { continue }
+      expect sample.request.amount == Grams.read(seen[i].grams)
+      expect (sample.request.stage is :with_chair) == seen[i].goes_to_chair
+    }
+  })
+}
+
+// Makes the change if the page offers it, and returns the rows that it's for.
+fn make_change(
+  tab: BrowserTab,
+  own: OwnChange,
+  edit changes: List<Pick>,
+  samples: [Text],
+  bones: [Text],
+) -> List<Int> {
+  (row, button, bone): (Int, Text, Text?) = match own {
+    :choose(i, n) => (i, "Choose {bone_numbers[n]}", bones[n])
+    :leave_out(i) => (i, "Leave it out", none)
+    :undo => {
+      if not changes.is_empty() { tab.click("Undo my changes") }
+      return replace(edit changes, []).filter_map(pick => samples.find(pick.request_id))
+    }
+  }
+
+  tab.click("Change SR-{row + 1}")
+  if not tab.is_visible(button) {
+    tab.click("Cancel")
+    return []
+  }
+
+  tab.click(button)
+  changes.push(give(samples[row], bone))
+  [row]
 }
