@@ -93,7 +93,8 @@ An admin counts as a curator in these rules. A spare is an intact example that n
 - Rewording from one sample's page rewords them all. A study can't be reworded once any sample has been declined or withdrawn.
 - A sample's amount is its own, and can be amended while that sample is with the curator, but not to one that only a specimen held by another sample could spare.
 - "To decide", and the count beside "Desk", have a study once, for as long as any of its samples is with the curator.
-- In request order, the plan gives each sample that's with the curator the best-ranked specimen that can spare it, if one is left. It skips those that the study holds, that the plan already uses, or that the chair sent that sample back from. Changing a choice, or leaving a sample out, doesn't move the other choices.
+- In request order, the plan gives each sample that's with the curator the best-ranked specimen that can spare it, if one is left. It skips those that the study holds, that the plan already uses, or that the chair sent that sample back from.
+- Changing a choice, leaving a sample out or undoing the changes keeps the other rows' specimens, and every row's amount, as the curator saw them. Only which rows go to the chair follows from it. If someone else has changed a row, the page says so until the plan is updated.
 - Approving a plan is as if each choice were approved in request order. If any can't be made, or has changed since the curator saw it, nothing is approved and the page says which. The plan on the screen doesn't change by itself. Signing and cutting are one sample at a time.
 - A curator can decline all the samples that are with the curator, with one reason, and the researcher can withdraw all the open ones. Whether another request then goes back to the chair depends only on what's left once all are withdrawn.
 - A step on a whole study sends one mail to each person who'd be told of any of its samples, with only the study's number and a link. A step on one sample is mailed as any request's is.

@@ -37,20 +37,67 @@ export query plan(user: User, db: State, id: Text, changes: List<Pick>) -> List<
 
 pub fn draw_up(db: State, viewer: Viewer, id: Str, changes: [Pick]) -> List<PlanRow> {
   samples = access.samples_for(db, viewer, id, :decide)
-  picks = suggest(db, samples)
-    .map(pick => changes.last_where(change => change.request_id == pick.request_id) else pick)
+  picks = with_changes(suggest(db, samples), changes)
   var rows = List<PlanRow>()
   for i, turn in turns(db, picks) {
     (sample_id, request) = samples[i]
     rows.push(PlanRow {
       request: Summary(db, viewer, sample_id, request),
       version: Version { id: sample_id, revision: request.revision },
-      was_refused: turn.card is some(card) and request.refused_ids.has(card.id),
+      was_refused: was_refused(db, sample_id, turn),
       turn,
     })
   }
 
   rows
+}
+
+// Makes a curator's `picks` in the plan that they've seen, and lets in nobody else's changes. Each
+// row keeps the version that was seen, so `approve` still refuses one that's outdated.
+export query change(
+  user: User,
+  db: State,
+  id: Text,
+  seen: List<PlanRow>,
+  picks: List<Pick>,
+) -> List<PlanRow> {
+  viewer = access.viewer(user)
+  _ = access.samples_for(db, viewer, id, :decide)
+  check_one_each(access.samples(db, viewer, id), seen.map(row => row.request.id))
+  was = seen.map(row => Pick { request_id: row.request.id, specimen_id: row.turn.card?.id })
+  (before, after) = (turns(db, was), turns(db, with_changes(was, picks)))
+  List.filled_by(seen.size, i => {
+    row = seen[i]
+    if picks.any(pick => pick.request_id == row.request.id) {
+      PlanRow { ..row, was_refused: was_refused(db, row.request.id, after[i]), turn: after[i] }
+    } else {
+      PlanRow { ..row, turn: row.turn.following(before[i], after[i]) }
+    }
+  })
+}
+
+// A pick for one row can change how another turns out, from `before` to `after`. Where `before`
+// isn't what the curator saw, someone else has changed that, so it stays as it was seen.
+fn Turn.following(self, before: Turn, after: Turn) -> Turn {
+  card = @card else return self
+  standing = follow(some(card.standing), before.card?.standing, after.card?.standing)
+  Turn {
+    card: Card { ..card, standing: standing else card.standing },
+    needs_chair: follow(@needs_chair, before.needs_chair, after.needs_chair),
+    problem: follow(@problem, before.problem, after.problem),
+  }
+}
+
+fn follow<T: Copy + Equal>(seen: T, before: T, after: T) -> T {
+  if before == seen { after } else { seen }
+}
+
+fn with_changes(picks: [Pick], changes: [Pick]) -> List<Pick> {
+  picks.map(pick => changes.last_where(it => it.request_id == pick.request_id) else pick)
+}
+
+fn was_refused(db: State, id: Str, turn: Turn) -> Bool {
+  turn.card is some(card) and db.requests.get(id) is some(it) and it.refused_ids.has(card.id)
 }
 
 // What a plan would suggest for one line of a new study. There are fewer turns than samples if too
@@ -190,12 +237,15 @@ fn in_request_order(samples: [(Text, Request)], choices: [Choice]) -> List<Choic
     fail calls.invalid("Choose a specimen for at least one sample.")
   }
 
-  are_its_own = choices.all(choice => samples.any(((id, _)) => id == choice.request.id))
-  if not are_its_own or samples.any(((id, _)) => choices.count(it => it.request.id == id) > 1) {
+  check_one_each(samples, choices.map(choice => choice.request.id))
+  choices.sorted_by(choice => choice.request.id)  // An id sorts after earlier ones.
+}
+
+fn check_one_each(samples: [(Text, Request)], request_ids: [Text]) {
+  are_its_own = request_ids.all(wanted => samples.any(((id, _)) => id == wanted))
+  if not are_its_own or samples.any(((id, _)) => request_ids.count(it => it == id) > 1) {
     fail calls.invalid("A plan can only have one choice for each of its study's samples.")
   }
-
-  choices.sorted_by(choice => choice.request.id)  // An id sorts after earlier ones.
 }
 
 spec fn is_made(db: State, choice: Choice) -> Bool {

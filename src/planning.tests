@@ -73,6 +73,9 @@ test "a plan that gives one bone to two samples is refused, and so is one that i
     }
 
     expect museum.card(bone).promised == 0
+
+    foreign = museum.cora.send(Server.planning.plan(museum.ask_study(2, 1).0, []))
+    expect museum.cora.send(Server.planning.change(id, foreign, [])) fails e and e.kind is :invalid
   })
 }
 
@@ -140,6 +143,7 @@ test "only a curator who didn't ask for a study sees or approves its plan" {
     choices = Museum { ..museum, cora: signed_in("admin") }.planned(id)
     for person in [copy museum.cora, copy museum.chan] {
       expect person.send(Server.planning.plan(id, [])) fails e and e.kind is :forbidden
+      expect person.send(Server.planning.change(id, [], [])) fails e and e.kind is :forbidden
       expect person.send(Server.planning.approve(id, choices, "")) fails e and e.kind is :forbidden
     }
 
@@ -313,6 +317,31 @@ test "leaving a sample out doesn't swap a bone that someone else has used up" wi
     approve_in(tab)
     expect tab.has_text(css(".refusal"), "Nothing was approved. SR-1: That would take D below")
     expect museum.stages(id) == [:submitted, :submitted]
+  })
+}
+
+test "a curator's own choice marks a row for the chair, and someone else's doesn't" with test_tabs {
+  play(() => {
+    museum = open_museum()
+    _ = (museum.add("D", :broken), museum.add("A", :intact))
+    b = museum.add("B", :intact, weight: 9)
+    (id, samples) = museum.ask_study(2, 1)
+    (tab, is_own) = (museum.cora.open_tab("/studies/{id}"), each(true, false))
+    tab.click("Change SR-1")
+    if is_own {
+      _ = museum.ann.send(Server.asking.amend(samples[1], Edit.of(plan_for(1), plan_for(2))))
+    } else {
+      _ = museum.grant(1, b)
+    }
+
+    wait(15s)
+    tab.set_network(:late_reply(1s), only: "/_calls/planning/plan")
+    tab.click(if is_own { "Choose B" } else { "Leave it out" })
+    expect rows_in(tab)[1] == "1 g from A" and tab.count(css(".outdated")) == 1
+    expect tab.count(css(".to-chair")) == if is_own { 1 } else { 0 }
+    wait(5s)
+    approve_in(tab)
+    expect tab.has_text(css(".refusal"), "Nothing was approved. SR-2")
   })
 }
 

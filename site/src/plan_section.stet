@@ -21,15 +21,30 @@ pub view PlanSection(id: Text, edit refusal: Text) {
   var confirming: List<PlanRow>? = none  // the plan that the open dialog is for
   live changes = @changes_by_study.get(id) else []
   live latest = Server.planning.plan(id, @changes)
+  var was_outdated = false  // This stands in while `latest` is on its way.
+  live is_outdated =
+    not @rows.is_empty() and (@latest.map(newer => newer != @rows) else @was_outdated)
   live choices = @rows.filter_map(row => choice_of(row))
 
-  // There's no plan once the last sample has been decided.
   fn draw_up(wanted: List<Pick>) {
-    @rows = await Server.planning.plan(id, wanted) catch e {
-      if e.kind is :forbidden { [] } else { fail e }
-    }
-
+    @rows = await Server.planning.plan(id, wanted) catch e { no_plan(e) }
+    @was_outdated = false
     @changes_by_study[id] = wanted
+  }
+
+  // `wanted` is all of the curator's changes, once these picks are made.
+  fn make_picks(picks: List<Pick>, wanted: List<Pick>) {
+    changed = await Server.planning.change(id, @rows, picks) catch e { no_plan(e) }
+    (@rows, @was_outdated) = (changed, @is_outdated)
+    @changes_by_study[id] = wanted
+  }
+
+  fn undo_changes() {
+    suggested = await Server.planning.plan(id, []) catch e { no_plan(e) }
+    picks = suggested
+      .filter(row => @changes.any(it => it.request_id == row.request.id))
+      .map(row => Pick { request_id: row.request.id, specimen_id: row.turn.card?.id })
+    await make_picks(picks, [])
   }
 
   fn approve(note: Str) {
@@ -57,7 +72,7 @@ pub view PlanSection(id: Text, edit refusal: Text) {
       for row in @rows key row.request.id { <Row row={row} on.change={@changing = row}/> }
     </ol>
     <Legend/>
-    if not @rows.is_empty() and @latest is some(newer) and newer != @rows {
+    if @is_outdated {
       <p class="alert warning outdated">
         <span>"Something has changed since this plan was drawn up."</span>
         <button class="small" on.click={await draw_up(@changes)}>"Update the plan"</button>
@@ -68,7 +83,7 @@ pub view PlanSection(id: Text, edit refusal: Text) {
         "Approve the plan"
       </button>
       if not @changes.is_empty() {
-        <button class="ghost" on.click={await draw_up([])}>"Undo my changes"</button>
+        <button class="ghost" on.click={await undo_changes()}>"Undo my changes"</button>
       }
     </div>
   </section>
@@ -77,7 +92,10 @@ pub view PlanSection(id: Text, edit refusal: Text) {
       row={row}
       rows={@rows}
       on.pick={
-        await draw_up(@changes.filter(it => it.request_id != value.request_id) + [value])
+        await make_picks(
+          [value],
+          @changes.filter(it => it.request_id != value.request_id) + [value],
+        )
         if @changing?.request.id == value.request_id { @changing = none }
       }
       on.close={@changing = none}
@@ -94,6 +112,11 @@ pub view PlanSection(id: Text, edit refusal: Text) {
       <p>{describe(seen)}</p>
     </NoteDialog>
   }
+}
+
+// There's no plan once the last sample has been decided.
+fn no_plan(error: calls.CallError) -> List<PlanRow> {
+  if error.kind is :forbidden { [] } else { fail error }
 }
 
 fn choice_of(row: PlanRow) -> Choice? {
