@@ -1,9 +1,11 @@
-import test_tabs { css }
+import test_tabs { BrowserTab, css }
 import server/scenarios { anonymous, kill, start }
 import ./account { joined }
-import ./helpers { open_museum, plan_for }
+import ./desk
+import ./helpers { Museum, open_museum, plan_for }
 import ./main { play }
 import ./requests
+import ./sample_collection
 
 with scenarios
 
@@ -101,5 +103,49 @@ test "a proposal is still in its form after a look at a specimen, or a reload" w
     expect tab.value("Purpose and method") == "Stable isotopes."
     tab.click("Send to the curator")
     expect tab.texts(css(".wanted")) == ["1 g of bone from Dodo Raphus cucullatus"]
+  })
+}
+
+// ## What the form shows is what's sent
+
+const species_field = css("input[role=combobox]")
+
+fn write_proposal(tab: BrowserTab) {
+  tab.type("Project title", "What dodos ate")
+  tab.type("Purpose and method", "Stable isotopes.")
+}
+
+// Gives each of Ann's requests as, for example, "0.1 g of Dodo bone".
+fn asked(museum: Museum) -> List<Text> {
+  museum.ann.send(Server.desk.mine()).own
+    .map(it => "{grams.text(it.amount)} of {it.species.common} {it.part.name}")
+}
+
+test "a species that's typed over the picked one stops the form, until it's picked too"
+    with test_tabs {
+  play(() => {
+    museum = open_museum()
+    museum.cora.send(Server.sample_collection.load())
+    tab = museum.ann.open_tab("/ask")
+    tab.type(species_field, "dodo")
+    tab.click("Dodo (Raphus cucullatus)")
+    tab.type("Amount in grams", "0.1")
+    write_proposal(tab)
+    if each(true, false) {
+      tab.type(species_field, "Great auk")
+      tab.click("Send to the curator")
+    } else {
+      tab.type(species_field, "Giant moa")
+      tab.press("enter")
+    }
+
+    expect asked(museum).is_empty() and tab.is_visible("Choose one of the options.")
+    expect ["Amount in grams", "Project title", "Purpose and method"].map(it => tab.value(it))
+      == ["0.1", "What dodos ate", "Stable isotopes."]
+    tab.type(species_field, "Great auk")
+    tab.click("Great auk (Pinguinus impennis)")
+    tab.type("Part", "bone")
+    tab.click("Send to the curator")
+    expect asked(museum) == ["0.1 g of Great auk bone"]
   })
 }
