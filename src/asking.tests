@@ -6,6 +6,7 @@ import ./helpers { Museum, open_museum, plan_for }
 import ./main { play }
 import ./requests
 import ./sample_collection
+import ./species { Names }
 
 with scenarios
 
@@ -147,5 +148,68 @@ test "a species that's typed over the picked one stops the form, until it's pick
     tab.type("Part", "bone")
     tab.click("Send to the curator")
     expect asked(museum) == ["0.1 g of Great auk bone"]
+  })
+}
+
+table Bird | common: Str | scientific: Str {
+  dodo     | "Dodo"      | "Raphus cucullatus"
+  relative | "Solitaire" | "Raphus solitarius"
+}
+
+fn Bird.label(self) -> Text { "{@common} ({@scientific})" }
+
+type Gesture =
+  | pick(Bird)
+  | type_name(Bird)
+  | type_label(Bird)
+  | type_other
+  | clear
+  | leave_field
+  | escape
+  | switch
+  | start_over
+  | reload
+
+type Gestures = List<Gesture> where it.size <= 4
+
+fn Gesture.make(self, tab: BrowserTab) {
+  match self {
+    :pick(bird) => {
+      tab.type(species_field, bird.common)
+      tab.click(bird.label())
+    }
+    :type_name(bird) => tab.type(species_field, bird.common)
+    :type_label(bird) => tab.type(species_field, bird.label())
+    :type_other => tab.type(species_field, "Giant moa")
+    :clear => tab.type(species_field, "")
+    :leave_field => tab.focus("Project title")
+    :escape => tab.press_in(species_field, "escape")
+    :switch => if tab.is_visible("Switch to Solitaire 1") { tab.click("Switch to Solitaire 1") }
+    :start_over => tab.click(css("nav a", text: "Ask"))
+    :reload => tab.reload()
+  }
+}
+
+test "however its field was used, a request is for the species that it names and that's ranked" (
+  gestures: Gestures,
+) with test_tabs {
+  set_time_limit(5m)
+  play(() => {
+    museum = open_museum()
+    names = Names { scientific: Bird.relative.scientific, common: Bird.relative.common }
+    _ = museum.add("Solitaire 1", :broken, species_id: museum.cora.send(Server.species.add(names)))
+    _ = museum.add("Dodo 1", :intact)
+    tab = museum.ann.open_tab("/ask?species_id={museum.dodo}")
+    for gesture in gestures { gesture.make(tab) }
+    named = Bird.all.first_where(bird => bird.label() == tab.value(species_field))
+    tab.type("Amount in grams", "1")
+    write_proposal(tab)
+    ranked = tab.texts(css(".able a"))
+    tab.click("Send to the curator")
+    if named is some(bird) {
+      expect asked(museum) == ["1 g of {bird.common} bone"] and ranked == ["{bird.common} 1"]
+    } else {
+      expect asked(museum).is_empty() and tab.count(css(".field-error")) == 1
+    }
   })
 }
