@@ -38,6 +38,7 @@ Curators are trusted with the catalog, so their edits take effect at once. An ad
 18. An approved request's amount is set aside on exactly one specimen, even when two curators move it at once.
 19. A move that's refused changes nothing, and mails nobody.
 20. A decision is saved only for the request, amount and specimen that the person was shown.
+21. A new request is for the species and amount that its form showed and ranked.
 
 An admin counts as a curator in these rules. A spare is an intact example that no approved request will cut.
 
@@ -47,6 +48,7 @@ An admin counts as a curator in these rules. A spare is an intact example that n
 - The ranking goes fragments, broken, due to be cut, intact, last intact. Among equals, the most to spare comes first.
 - A ranking loads the best ten matches, says how many more there are, and loads those on request. A preferred specimen that can spare the amount is always shown too.
 - Until an amount is typed, specimens are ranked for a milligram, so one with nothing to spare is never offered.
+- Typing over the species on "Ask for a sample" takes back the pick. Nothing is ranked or sent until one is picked, or its whole label is typed.
 - Up to four substitutes are suggested, and only when no broken match can spare the amount. They're broken specimens of the species' other parts, or of the same part in its genus. A genus is a scientific name's first word, even if that's the whole name.
 - A request is refused if no matching specimen could spare its amount. One sample comes from one specimen.
 - A researcher may name a specimen that they'd prefer, but the curator chooses.

@@ -172,20 +172,23 @@ type Gesture =
 
 type Gestures = List<Gesture> where it.size <= 4
 
+// These use the keyboard, so that the simulated browser can run them.
 fn Gesture.make(self, tab: BrowserTab) {
   match self {
     :pick(bird) => {
       tab.type(species_field, bird.common)
-      tab.click(bird.label())
+      tab.press("enter")
     }
     :type_name(bird) => tab.type(species_field, bird.common)
     :type_label(bird) => tab.type(species_field, bird.label())
-    :type_other => tab.type(species_field, "Giant moa")
+    :type_other => tab.type(species_field, "Raphus")
     :clear => tab.type(species_field, "")
     :leave_field => tab.focus("Project title")
     :escape => tab.press_in(species_field, "escape")
-    :switch => if tab.is_visible("Switch to Solitaire 1") { tab.click("Switch to Solitaire 1") }
-    :start_over => tab.click(css("nav a", text: "Ask"))
+    :switch => if tab.is_visible("Switch to Solitaire 1") {
+      tab.press_in("Switch to Solitaire 1", "enter")
+    }
+    :start_over => tab.press_in(css("nav a", text: "Ask"), "enter")
     :reload => tab.reload()
   }
 }
@@ -193,7 +196,7 @@ fn Gesture.make(self, tab: BrowserTab) {
 test "however its field was used, a request is for the species that it names and that's ranked" (
   gestures: Gestures,
 ) with test_tabs {
-  set_time_limit(5m)
+  set_time_limit(2m)
   play(() => {
     museum = open_museum()
     names = Names { scientific: Bird.relative.scientific, common: Bird.relative.common }
@@ -202,14 +205,15 @@ test "however its field was used, a request is for the species that it names and
     tab = museum.ann.open_tab("/ask?species_id={museum.dodo}")
     for gesture in gestures { gesture.make(tab) }
     named = Bird.all.first_where(bird => bird.label() == tab.value(species_field))
-    tab.type("Amount in grams", "1")
     write_proposal(tab)
+    tab.type("Amount in grams", "1")
     ranked = tab.texts(css(".able a"))
-    tab.click("Send to the curator")
+    tab.press("enter")
     if named is some(bird) {
       expect asked(museum) == ["1 g of {bird.common} bone"] and ranked == ["{bird.common} 1"]
     } else {
-      expect asked(museum).is_empty() and tab.count(css(".field-error")) == 1
+      expect asked(museum).is_empty() and ranked.is_empty()
+      expect tab.attribute(species_field, "aria-invalid") == "true"
     }
   })
 }

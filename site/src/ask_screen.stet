@@ -1,7 +1,7 @@
 // A researcher says what they need, and sees the matching specimens ranked as they type.
 import router
 import ../../share/terms { Part }
-import ../../src/asking
+import ../../src/asking { Plan }
 import ../../src/cards { Card }
 import ../../src/ranking { Extent }
 import ../../src/species
@@ -24,6 +24,12 @@ view AskScreen(
   // A preference lapses if that specimen no longer matches, or can't spare the amount.
   live preferred = @ranked.able.first_where(card => card.id == @prefer)
 
+  // The species is read from its field, which stops the form until one is picked.
+  fn send(species_id: Text, plan: Plan) {
+    id = await Server.asking.ask(species_id, @part, @preferred?.id, plan)
+    router.push("/requests/{id}")
+  }
+
   <title>"Ask for a sample"</title>
   <header>
     <hgroup>
@@ -40,8 +46,7 @@ view AskScreen(
     key={1}
     on.submit={
       // allow(unchecked-edit): this adds a request, and the amount starts from the address.
-      id = await Server.asking.ask(@species_id, @part, @preferred?.id, form)
-      router.push("/requests/{id}")
+      await send(form)
     }
   >
     <div class="stack">

@@ -17,9 +17,9 @@ pub view NeedFields(
   live chosen = all_species.first_where(listed => listed.id == @species_id)
   live offered = @chosen.map(listed => held_parts(listed)) else Part.all.map(it => it)
 
-  fn choose_species(listed: ListedSpecies) {
-    held = held_parts(listed)
-    @species_id = listed.id
+  fn choose_species(picked: ListedSpecies?) {
+    @species_id = picked?.id else ""
+    held = held_parts(picked else return)
     if not held.has(@part) { @part = held.first() else :bone }
   }
 
@@ -56,27 +56,35 @@ pub fn held_parts(listed: ListedSpecies) -> List<Part> {
   listed.holdings.map(holding => holding.part)
 }
 
-view SpeciesPicker(all: List<ListedSpecies>, chosen: ListedSpecies?, on.pick: ListedSpecies) {
-  live label = chosen.map(listed => species_option(listed).label) else ""
-  var search: Text? = none
+// Typing takes back the pick, so the field never says one species while another is chosen.
+view SpeciesPicker(all: List<ListedSpecies>, chosen: ListedSpecies?, on.pick: ListedSpecies?) {
+  var search = ""
 
-  <label>
-    "Species"
-    <combobox.Combobox
-      text={@search else @label}
-      options={species_options(all, @search else "")}
-      mode={:auto_highlight}
-      placeholder="Search by common or scientific name"
-      no_options="The museum lists no such species."
-      required
-      on.input={@search = value}
-      on.blur={@search = none}
-      on.pick={
-        @search = none
-        if all.first_where(listed => listed.id == value.value) is some(listed) { on.pick(listed) }
-      }
-    >
-      view row(option) { {option.label} }
-    </combobox.Combobox>
-  </label>
+  <div>
+    <label>
+      "Species"
+      <combobox.Combobox
+        name="species_id"
+        text={chosen.map(listed => species_option(listed).label) else @search}
+        options={species_options(all, @search)}
+        mode={:auto_highlight}
+        placeholder="Search by common or scientific name"
+        no_options="The museum lists no such species."
+        form-value={chosen?.id else ""}
+        form-problem={if chosen is none { "Choose one of the options." }}
+        required
+        on.input={
+          @search = value
+          on.pick(all.first_where(listed => species_option(listed).label == value))
+        }
+        on.blur={if chosen is not none { @search = "" }}
+        on.pick={
+          @search = ""
+          on.pick(all.first_where(listed => listed.id == value.value))
+        }
+      >
+        view row(option) { {option.label} }
+      </combobox.Combobox>
+    </label>
+  </div>
 }
