@@ -1,4 +1,4 @@
-import test_tabs { BrowserTab, css }
+import test_tabs { BrowserTab, css, open_blank_tab }
 import server/scenarios { anonymous, kill, start }
 import ./account { joined }
 import ./desk
@@ -215,5 +215,45 @@ test "however its field was used, a request is for the species that it names and
       expect asked(museum).is_empty() and ranked.is_empty()
       expect tab.attribute(species_field, "aria-invalid") == "true"
     }
+  })
+}
+
+// Lists broken D and intact A, and opens the form for a dodo bone in a browser of this language.
+fn open_form_in(museum: Museum, language: Str) -> BrowserTab {
+  _ = (museum.add("D", :broken), museum.add("A", :intact, weight: 20))
+  open_blank_tab(browser: "laptop").set_language(language)
+  tab = museum.ann.open_tab("/ask?species_id={museum.dodo}", browser: "laptop")
+  write_proposal(tab)
+  tab
+}
+
+test "an amount with a decimal comma is ranked as it's saved" with test_tabs {
+  play(() => {
+    museum = open_museum()
+    tab = open_form_in(museum, each("de", "fr"))
+    tab.type("Amount in grams", "0,05")
+    expect tab.is_visible("That's 50 mg.")
+    expect tab.texts(css(".outcome"))[0] == "9.95 g would remain, against a reserve of 6 g."
+
+    tab.type("Amount in grams", "4,5")
+    expect tab.texts(css(".able a, .able .standing")) == ["A", "Last intact"]
+    expect tab.texts(css(".outcome")) == [
+      "15.5 g would remain, against a reserve of 6 g.",
+      "It has 4 g to spare, which is 0.5 g short.",
+    ]
+
+    tab.click("Send to the curator")
+    expect asked(museum) == ["4.5 g of Dodo bone"]
+  })
+}
+
+test "a full-width digit is ranked as it's saved" with test_tabs {
+  play(() => {
+    museum = open_museum()
+    tab = open_form_in(museum, "en-US")
+    tab.type("Amount in grams", "１")
+    expect tab.texts(css(".outcome"))[0] == "9 g would remain, against a reserve of 6 g."
+    tab.click("Send to the curator")
+    expect asked(museum) == ["1 g of Dodo bone"]
   })
 }
