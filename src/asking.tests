@@ -1,5 +1,5 @@
 import test_tabs { BrowserTab, css, open_blank_tab }
-import server/scenarios { anonymous, kill, start }
+import server/scenarios { anonymous, kill, start, wait }
 import ./account { joined }
 import ./desk
 import ./helpers { Museum, open_museum, plan_for }
@@ -255,5 +255,85 @@ test "a full-width digit is ranked as it's saved" with test_tabs {
     expect tab.texts(css(".outcome"))[0] == "9 g would remain, against a reserve of 6 g."
     tab.click("Send to the curator")
     expect asked(museum) == ["1 g of Dodo bone"]
+  })
+}
+
+table Language | tag: Str {
+  english      | "en-US"
+  german       | "de"
+  french       | "fr"
+  arabic       | "ar-EG"
+}
+
+table Digits | zero: Int {
+  plain      | 0x30
+  full_width | 0xFF10
+  arabic     | 0x660
+}
+
+table Mark | text: Str {
+  point    | "."
+  comma    | ","
+  arabic   | "٫"
+  space    | " "
+}
+
+type Whole = Int where 0 <= it <= 13
+type Fraction = Int where 0 <= it <= 999
+data Spelling { digits: Digits, whole: Whole, fraction: (Mark, Fraction)?, is_padded: Bool }
+
+fn Spelling.text(self) -> Text {
+  var written = ""
+  for c in "{@whole}{@fraction.map(((mark, n)) => "{mark.text}{n}") else ""}".chars {
+    written.push_char(c.to_digit(10).map(n => Char(@digits.zero + n)) else c)
+  }
+
+  if @is_padded { " {written} " } else { written }
+}
+
+test "however an amount is written, the form ranks for what it saves" (
+  language: Language,
+  spelling: Spelling,
+  is_reloaded: Bool,
+) with test_tabs {
+  set_time_limit(2m)
+  play(() => {
+    museum = open_museum()
+    tab = open_form_in(museum, language.tag)
+    tab.type("Amount in grams", "2")
+    tab.type("Amount in grams", spelling.text())
+    if is_reloaded { tab.reload() }
+    (able, outcomes) = (tab.texts(css(".able a")), tab.texts(css(".able .outcome")))
+    in_milligrams = tab.texts(css(".pair small.muted"))
+    tab.press_in("Amount in grams", "enter")
+    saved = museum.ann.send(Server.desk.mine()).own.first()?.amount else {
+      expect tab.attribute("Amount in grams", "aria-invalid") == "true"
+      return
+    }
+
+    expect able.has("D") == (saved <= 4)
+    expect outcomes.last() == "{grams.text(20 - saved)} would remain, against a reserve of 6 g."
+    expect in_milligrams.join("") == if saved < 1 { "That's {saved.units} mg." } else { "" }
+  })
+}
+
+test "a request isn't sent before its species and amount have been ranked" with test_tabs {
+  play(() => {
+    museum = open_museum()
+    _ = museum.add("S", :broken, weight: 20, part: :skin)
+    tab = open_form_in(museum, "en-US")
+    tab.type("Amount in grams", "1")
+    tab.set_network(:offline)
+    (field, entry, expected) =
+      each(("Amount in grams", "4.5", "4.5 g of Dodo bone"), ("Part", "skin", "1 g of Dodo skin"))
+
+    tab.type(field, entry)
+    expect tab.texts(css(".best a")) == ["D"]
+    tab.press_in("Amount in grams", "enter")
+    tab.set_network(:ok)
+    wait(10s)
+    expect asked(museum).is_empty() and tab.has_text(css(".form-error"), "still being ranked")
+    tab.press_in("Amount in grams", "enter")
+    expect asked(museum) == [expected]
   })
 }
