@@ -1,25 +1,25 @@
 // A researcher says what they need, and sees the matching specimens ranked as they type.
 import router
+import ../../share/grams { Amount, Weight }
 import ../../share/terms { Part }
 import ../../src/asking { Plan }
 import ../../src/cards { Card }
 import ../../src/ranking { Extent }
 import ../../src/species
 import ./layout { Field, Shell }
-import ./need_fields { NeedFields, typed_weight }
+import ./need_fields { NeedFields }
 import ./ranking_list { PreferenceAdvice, RankingList, Substitutes }
 
 // What's needed is kept in the address, so another screen can link to a form that's filled in.
 view AskScreen(
   edit species_id: Text = "",
   edit part: Part = :bone,
-  edit amount: Text = "",
+  edit amount: Amount? = none,
   edit prefer: Text = "",
   edit extent: Extent = :best,
 ) at "/ask" in Shell {
   live all_species = await Server.species.list()
-  live ranked =
-    await Server.ranking.rank(@species_id, @part, typed_weight(@amount), @extent, @prefer)
+  live ranked = await Server.ranking.rank(@species_id, @part, or_nothing(@amount), @extent, @prefer)
 
   // A preference lapses if that specimen no longer matches, or can't spare the amount.
   live preferred = @ranked.able.first_where(card => card.id == @prefer)
@@ -66,7 +66,7 @@ view AskScreen(
         </p>
       } else {
         <PreferenceAdvice ranking={@ranked} preferred={@preferred}/>
-        <RankingList ranking={@ranked} amount={typed_weight(@amount)} extent={edit @extent}>
+        <RankingList ranking={@ranked} amount={or_nothing(@amount)} extent={edit @extent}>
           view choice(card) { <PreferButton card={card} prefer={edit @prefer}/> }
         </RankingList>
         <Substitutes cards={@ranked.substitutes}>
@@ -86,6 +86,9 @@ view AskScreen(
     <ProposalFields/>
   </form>
 }
+
+// Until there's an amount, the specimens are ranked for none.
+fn or_nothing(amount: Amount?) -> Weight { amount else 0 }
 
 view ProposalFields() {
   <div class="stack">

@@ -1,18 +1,17 @@
 // The fields in which a researcher says what they need.
 import widgets/combobox
-import ../../share/grams { Grams, Weight }
+import ../../share/grams { Amount }
 import ../../share/terms { Part }
 import ../../src/species { ListedSpecies }
 import ./parts { species_option, species_options }
 
-// Until there's an amount, the specimens are ranked for none.
-pub fn typed_weight(typed: Str) -> Weight { Weight.of(Grams.read(typed.trim()) else 0) else 0 }
-
+// `amount` is tied to its field, so it's read just as the form reads it. It's none until it's
+// valid.
 pub view NeedFields(
   all_species: List<ListedSpecies>,
   edit species_id: Text,
   edit part: Part,
-  edit amount: Text,
+  edit amount: Amount?,
 ) {
   live chosen = all_species.first_where(listed => listed.id == @species_id)
   live offered = @chosen.map(listed => held_parts(listed)) else Part.all.map(it => it)
@@ -45,8 +44,8 @@ pub view NeedFields(
           required
         />
       </label>
-      if 0 < typed_weight(@amount) < 1 {
-        <small class="muted">"That's {typed_weight(@amount).units} mg."</small>
+      if @amount is some(amount) and amount < 1 {
+        <small class="muted">"That's {amount.units} mg."</small>
       }
     </div>
   </div>
