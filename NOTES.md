@@ -50,6 +50,7 @@ An admin counts as a curator in these rules. A spare is an intact example that n
 - Until an amount is typed, specimens are ranked for a milligram, so one with nothing to spare is never offered.
 - Typing over the species on "Ask for a sample" takes back the pick. Nothing is ranked or sent until one is picked, or its whole label is typed.
 - An amount may have the digits and the decimal mark of the browser's language. After a reload or Back, "Ask for a sample" shows it to three places, as the other forms do.
+- A request or a study isn't sent while the specimens on its form are for an earlier entry, as on a slow connection. The form says so, and can be sent once they've caught up.
 - Up to four substitutes are suggested, and only when no broken match can spare the amount. They're broken specimens of the species' other parts, or of the same part in its genus. A genus is a scientific name's first word, even if that's the whole name.
 - A request is refused if no matching specimen could spare its amount. One sample comes from one specimen.
 - A researcher may name a specimen that they'd prefer, but the curator chooses.

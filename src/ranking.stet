@@ -12,13 +12,17 @@ import ./state { State }
 // - `substitutes` don't match, and are only offered when no broken specimen that does is able.
 // - `more` counts the matching ones that haven't been sent, and `held` those that are left out
 //   because another sample of the study holds them.
+// - `need` is what `rank` was asked, since a form keeps one ranking until the next has come.
 pub data Ranking {
   able: List<Card> = [],
   too_small: List<Card> = [],
   substitutes: List<Card> = [],
   more: Int = 0,
   held: Int = 0,
+  need: Need? = none,
 }
+
+pub data Need { species_id: Text, part: Part, amount: Weight }
 
 // How many of the matching specimens a page is sent.
 pub type Extent = best | all
@@ -36,7 +40,8 @@ export query rank(
   extent: Extent = :best,
   preferred_id: Text? = none,
 ) -> Ranking {
-  for_kind(db, Kind { species_id, part }, Amount.of(amount) else 0.001).cut_to(extent, preferred_id)
+  ranked = for_kind(db, Kind { species_id, part }, Amount.of(amount) else 0.001)
+  Ranking { ..ranked, need: Need { species_id, part, amount } }.cut_to(extent, preferred_id)
 }
 
 // `kept_id` is a specimen that someone has picked, which stays however low it's ranked.

@@ -1,5 +1,5 @@
 import test_tabs { BrowserTab, css }
-import server/scenarios { checkpoint, last_as_reply }
+import server/scenarios { checkpoint, last_as_reply, wait }
 import ./helpers { mailed_by, open_museum, plan_for, study_of }
 import ./main { play }
 import ./desk
@@ -127,6 +127,28 @@ test "picking a species picks a part that the museum has of it" with test_tabs {
     tab.type(css("input[role=combobox]"), "dodo")
     tab.click("Dodo (Raphus cucullatus)")
     expect tab.value("Part") == "skin" and tab.texts(css(".suggested a")) == ["S"]
+  })
+}
+
+test "a study isn't sent before its lines have been ranked" with test_tabs {
+  play(() => {
+    museum = open_museum()
+    _ = (museum.add("D", :broken), museum.add("E", :broken))
+    tab = museum.ann.open_tab("/ask/study")
+    tab.type(css("input[role=combobox]"), "dodo")
+    tab.press("enter")
+    tab.type("Samples", "2")
+    tab.type("Grams each", "1")
+    tab.type("Project title", "What dodos ate")
+    tab.type("Purpose and method", "Stable isotopes.")
+    tab.set_network(:offline)
+    tab.type("Grams each", "2")
+    tab.click("Send to the curator")
+    tab.set_network(:ok)
+    wait(10s)
+    expect tab.is_visible("This form hasn't finished loading. Please try again.")
+    tab.click("Send to the curator")
+    expect tab.title() == "ST-1: What dodos ate"
   })
 }
 

@@ -1,10 +1,11 @@
 // A researcher says what they need, and sees the matching specimens ranked as they type.
+import calls
 import router
 import ../../share/grams { Amount, Weight }
 import ../../share/terms { Part }
 import ../../src/asking { Plan }
 import ../../src/cards { Card }
-import ../../src/ranking { Extent }
+import ../../src/ranking { Extent, Need }
 import ../../src/species
 import ./layout { Field, Shell }
 import ./need_fields { NeedFields }
@@ -24,8 +25,13 @@ view AskScreen(
   // A preference lapses if that specimen no longer matches, or can't spare the amount.
   live preferred = @ranked.able.first_where(card => card.id == @prefer)
 
-  // The species is read from its field, which stops the form until one is picked.
+  // The species is read from its field, which stops the form until one is picked. On a slow
+  // connection, the ranking on the screen may be for an earlier entry.
   fn send(species_id: Text, plan: Plan) {
+    if @ranked.need != Need { species_id, part: @part, amount: plan.amount } {
+      fail calls.invalid("The specimens were still being ranked. Look at them, and send it again.")
+    }
+
     id = await Server.asking.ask(species_id, @part, @preferred?.id, plan)
     router.push("/requests/{id}")
   }
