@@ -73,3 +73,25 @@ test "what a study holds isn't a match or a substitute, and can't justify a larg
       and e.message == "No matching specimen can spare 2 g, apart from any that this study holds."
   })
 }
+
+// ## What the chair is shown
+
+test "the chair's page lists what the study's other samples hold, and offers none of it"
+    with test_tabs {
+  play(() => {
+    museum = open_museum()
+    _ = (museum.add("A", :intact), museum.add("B", :intact, weight: 9))
+    _ = museum.add("C", :intact, weight: 8)
+    (id, samples) = museum.ask_study(3, 1)
+    museum.approve_plan(id)
+    chan = museum.chan.open_tab("/requests/{samples[2]}")
+    expect chan.texts(css(".held li p")) == ["A Due to be cut for SR-1", "B Due to be cut for SR-2"]
+    expect chan.texts(css(".candidates a")) == ["C"] and chan.count(css(".held button")) == 0
+
+    chan.click("Send back")
+    chan.type("Reason", "Two will do.")
+    chan.click("Send it back")
+    cora = museum.cora.open_tab("/requests/{samples[2]}")
+    expect cora.texts(css(".candidates a")) == ["C"] and cora.count(css(".held")) == 0
+  })
+}
