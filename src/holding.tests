@@ -2,8 +2,9 @@ import calls { Edit }
 import tasks
 import test_tabs { css }
 import server/scenarios
+import ../share/terms { Condition, Stage }
 import ./account { signed_in }
-import ./helpers { open_museum, plan_for, study_of }
+import ./helpers { Museum, open_museum, plan_for, study_of }
 import ./main { play }
 import ./study_asking
 import ./asking
@@ -94,4 +95,63 @@ test "the chair's page lists what the study's other samples hold, and offers non
     cora = museum.cora.open_tab("/requests/{samples[2]}")
     expect cora.texts(css(".candidates a")) == ["C"] and cora.count(css(".held")) == 0
   })
+}
+
+// Another sample of the study, which is taken toward `stage` on a specimen of its own.
+data Sibling { condition: Condition, stage: Stage, is_skin: Bool }
+type Siblings = List<Sibling> where 1 <= it.size <= 4
+
+test "whatever a study holds, the chair's page has every specimen of that kind once" (
+  siblings: Siblings,
+) with test_tabs {
+  set_time_limit(2m)
+  play(() => {
+    museum = open_museum()
+    last = museum.add("Last", :intact)
+    bones = siblings.filter(it => not it.is_skin)
+    skins = siblings.filter(it => it.is_skin)
+    (in_order, lines) = (bones + skins, [museum.line(bones.size + 1, 1)])
+    specimens = List.filled_by(in_order.size, i => {
+      museum.add("S{i}", :broken, part: if in_order[i].is_skin { :skin } else { :bone })
+    })
+
+    asked = study_of(
+      lines + if skins.is_empty() { [] } else { [museum.line(skins.size, 1, part: :skin)] }
+    )
+    study = museum.ann.send(Server.study_asking.ask(asked))
+    samples = museum.study(study).samples.map(it => it.request.id)
+    museum.cora.send(museum.approving(samples[0], last))
+    museum.correct(last, it => { it.condition = :broken })  // so that others go to the chair too
+    for i, sibling in in_order {
+      museum.correct(specimens[i], it => { it.condition = sibling.condition })
+      advance(museum, samples[i + 1], specimens[i], sibling.stage)
+    }
+
+    var held = List<Text>(), free: List<Text> = ["Last"]
+    for i in 0..bones.size {
+      if museum.stage(samples[i + 1]) is :with_chair | :approved | :cut {
+        held.push("S{i} {museum.card(specimens[i]).standing.label} for SR-{i + 2}")
+      } else {
+        free.push("S{i}")
+      }
+    }
+
+    tab = museum.chan.open_tab("/requests/{samples[0]}")
+    expect tab.texts(css(".held li p")) == held
+    expect tab.texts(css(".candidates a")).sorted() == free
+  })
+}
+
+fn advance(museum: Museum, id: Str, specimen_id: Str, stage: Stage) {
+  match stage {
+    :submitted => {}
+    :with_chair => museum.cora.send(museum.approving(id, specimen_id))
+    :declined => museum.take_step(museum.cora, :decline, id, specimen_id)
+    :approved | :cut | :withdrawn => {
+      museum.cora.send(museum.approving(id, specimen_id))
+      if museum.stage(id) is :with_chair { museum.chan.send(museum.signing(id)) }
+      if stage is :cut { museum.take_step(museum.cora, :record_cut, id, specimen_id) }
+      if stage is :withdrawn { museum.take_step(museum.ann, :withdraw, id, specimen_id) }
+    }
+  }
 }
