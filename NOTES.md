@@ -93,7 +93,7 @@ An admin counts as a curator in these rules. A spare is an intact example that n
 - A study has one title and purpose, and 2 to 50 samples. Each line gives a species, a part, a number of samples and the amount of each, and no two lines share a species and part. If a line has too few specimens that can spare its amount, the whole study is refused, naming that line.
 - On the form for a study, a suggested specimen opens in a new tab, so that the lines aren't lost.
 - Studies are numbered from ST-1, and their samples as requests, in line order. Asking or rewording counts once for each sample toward the day's limit.
-- A sample's ranking and its substitutes leave out the specimens that the study's other samples hold.
+- A sample's ranking and its substitutes leave out the specimens that the study's other samples hold. While it's with the chair, its page lists those of its species and part apart from the ranking, each with its label, its sample and that sample's stage.
 - Rewording from one sample's page rewords them all. A study can't be reworded once any sample has been declined or withdrawn.
 - A sample's amount is its own, and can be amended while that sample is with the curator, but not to one that only a specimen held by another sample could spare.
 - "To decide", and the count beside "Desk", have a study once, for as long as any of its samples is with the curator.

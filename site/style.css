@@ -127,6 +127,7 @@ textarea.sheet { height: 12rem; font-family: ui-monospace, monospace; font-size:
 
 /* Studies */
 .samples .reference { font-weight: 600 }
+.held p { flex: 1; margin: 0; overflow-wrap: anywhere }
 .outdated { display: flex; flex-wrap: wrap; align-items: center; justify-content: space-between; gap: 0.5rem }
 .problem { margin: 0; font-size: 0.9em }
 .study-form { max-width: 52rem }

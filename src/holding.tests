@@ -97,6 +97,19 @@ test "the chair's page lists what the study's other samples hold, and offers non
   })
 }
 
+test "a bone that was cut for the study isn't listed once it's relabeled as a tooth" {
+  play(() => {
+    museum = open_museum()
+    (d, _) = (museum.add("D", :broken), museum.add("A", :intact))
+    (id, samples) = museum.ask_study(2, 1)
+    museum.approve_plan(id)
+    museum.take_step(museum.cora, :record_cut, samples[0], d)
+    expect museum.dossier(samples[1]).held.map(it => (copy it.card.id, it.stage)) == [(d, :cut)]
+    museum.correct(d, it => { it.part = :tooth })
+    expect museum.dossier(samples[1]).held.is_empty()
+  })
+}
+
 // Another sample of the study, which is taken toward `stage` on a specimen of its own.
 data Sibling { condition: Condition, stage: Stage, is_skin: Bool }
 type Siblings = List<Sibling> where 1 <= it.size <= 4

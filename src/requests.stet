@@ -8,6 +8,7 @@ import ./account
 import ./allowance
 import ./asking { Plan }
 import ./cards { Card }
+import ./catalog { Kind }
 import ./holding
 import ./ledger
 import ./ranking { Extent, Ranking }
@@ -67,8 +68,12 @@ pub data Version { id: Text, revision: Int }
 
 pub data RequestLink { key id: Text, reference: Text }
 
+// A specimen that another sample of the study holds.
+pub data Held { card: Card, sample: RequestLink, stage: Stage }
+
 // `ranking` is empty once the request is decided, and `steps` are what the viewer may do now. If
-// its cut has to wait, staff are told in `ahead` which requests can go first.
+// its cut has to wait, staff are told in `ahead` which requests can go first. While it's with the
+// chair, `held` has the matching specimens that the ranking leaves out.
 pub data Dossier {
   version: Version,
   summary: Summary,
@@ -80,6 +85,7 @@ pub data Dossier {
   must_wait: Bool,
   ahead: List<RequestLink>,
   ranking: Ranking,
+  held: List<Held>,
   history: List<HistoryLine>,
   steps: List<Step>,
 }
@@ -108,6 +114,7 @@ export query one(user: User, db: State, id: Text, extent: Extent = :best) -> Dos
     } else {
       Ranking {}
     },
+    held: if request.stage is :with_chair { held_matches(db, viewer, id, request) } else { [] },
     history: access.events(db, viewer, id).map(event => HistoryLine {
       at: event.at,
       author: event.author_id.map(author_id => account.name_of(db, author_id)) else "The desk",
@@ -116,6 +123,20 @@ export query one(user: User, db: State, id: Text, extent: Extent = :best) -> Dos
     }),
     steps: Step.all.filter(step => access.step_refusal(viewer, request, must_wait, step) is none),
   }
+}
+
+// This goes by each specimen's own species and part, which a curator can correct once it's cut.
+fn held_matches(db: State, viewer: Viewer, id: Str, request: Request) -> List<Held> {
+  study_id = request.study_id else return []
+  access.samples(db, viewer, study_id).filter_map(((other_id, other)) => {
+    card = try card_for(db, other.approval?.specimen_id)
+    if other_id == id or Kind { species_id: card.species_id, part: card.part } != request.kind {
+      return none
+    }
+
+    sample = RequestLink { id: other_id, reference: reference(other.number) }
+    Held { card, sample, stage: other.stage }
+  })
 }
 
 // Whoever can see a request can write on it. That doesn't change its revision, so a message never

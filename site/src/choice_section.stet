@@ -3,7 +3,7 @@
 import ../../share/grams
 import ../../src/cards { Card }
 import ../../src/ranking { Extent }
-import ../../src/requests { Dossier }
+import ../../src/requests { Dossier, Held }
 import ./approval_buttons { ApproveButton, SignButton }
 import ./parts { StandingBadge }
 import ./ranking_list { Candidate, Legend, MoreMatches, PreferenceAdvice, RankingList, Substitutes }
@@ -54,6 +54,7 @@ view ForTheChair(dossier: Dossier, card: Card, edit extent: Extent) {
         if dossier.steps.has(:sign) { <SignButton dossier={dossier} card={card}/> }
       </Candidate>
     </ul>
+    if not dossier.held.is_empty() { <HeldByStudy held={dossier.held}/> }
     if not @others.is_empty() {
       <h3>"The others of this species and part"</h3>
       <ul class="candidates others">
@@ -72,6 +73,23 @@ view ForTheChair(dossier: Dossier, card: Card, edit extent: Extent) {
     <Legend/>
     <Substitutes cards={dossier.ranking.substitutes}/>
   </section>
+}
+
+// These can't give this sample, so they aren't drawn as candidates.
+view HeldByStudy(held: List<Held>) {
+  <h3>"Held by this study's other samples"</h3>
+  <ul class="list held">
+    for other in held key other.sample.id {
+      <li>
+        <p>
+          <a href="/specimens/{other.card.id}">{other.card.number}</a>
+          " " <StandingBadge standing={other.card.standing}/> " for "
+          <a class="reference" href="/requests/{other.sample.id}">{other.sample.reference}</a>
+        </p>
+        <small class="muted">{other.stage.label}</small>
+      </li>
+    }
+  </ul>
 }
 
 view Granted(dossier: Dossier, card: Card) {
