@@ -14,6 +14,7 @@ import ./sample_collection
 import ./requests
 import ./study_asking { NewStudy }
 import ./study_closing
+import ./planning
 
 with scenarios
 
@@ -53,6 +54,10 @@ fn set_up_users(name: Str) -> Customer {
   (cora, chan) = (invited("curator-{name}", :curator).0, invited("chair-{name}", :chair).0)
   (leaver, leaver_id) = invited("left-{name}", :curator)
 
+  // A step that only works once can only be tried by someone whom the set-up has finished with.
+  (idle_curator, idle_chair) =
+    (invited("idle-curator-{name}", :curator).0, invited("idle-chair-{name}", :chair).0)
+
   // The catalog is shared, so its texts don't have the researcher's name in them.
   genus = if name == access_test.names[0] { "Raphus" } else { "Pezophaps" }
   dodo = cora.send(Server.species.add(Names { scientific: "{genus} major", common: "" }))
@@ -74,7 +79,9 @@ fn set_up_users(name: Str) -> Customer {
     purpose: "Method {name}",
   }))
 
-  museum.approve_plan(museum.ask_study(2, 1).0)
+  planned = museum.ask_study(2, 1).0
+  _ = cora.send(Server.planning.change(planned, cora.send(Server.planning.plan(planned, [])), []))
+  museum.approve_plan(planned)
   museum.withdraw_study(museum.ask_study(2, 1).0)
   declined = copy museum.study(museum.ask_study(2, 1).0).to_decline
   cora.send(Server.study_closing.decline(Seen.of(declined), "No."))
@@ -91,10 +98,10 @@ fn set_up_users(name: Str) -> Customer {
     ],
     refused: [
       (signed_out, "/_calls/account/me"),
-      (copy cora, only_for_admins),
-      (cora, only_for_the_chair),
-      (copy chan, only_for_admins),
-      (chan, only_for_curators),
+      (cora, only_for_admins),
+      (idle_curator, only_for_the_chair),
+      (chan, only_for_admins),
+      (idle_chair, only_for_curators),
     ],
     leavers: [(leaver, admin.new_call(Server.people.set_disabled(leaver_id, true)))],
   }
@@ -115,7 +122,9 @@ test "only an admin can tell what a member's email address is" {
       () => admin.post_call(Server.people.invite("Eve", "eva@example.com", :researcher)),
     )
 
-    _ = (museum.add("B1", :broken), museum.ask(1, researcher: museum.cora))
+    (bone, other) = (museum.add("B1", :broken), museum.add("B2", :broken))
+    _ = museum.ask(1, researcher: museum.cora)
+    museum.take_step(museum.cora, :move, museum.grant(1, bone), other)
   })
 }
 
