@@ -122,6 +122,19 @@ test "no dialog saves once its request has changed, and a message stops none" wi
   })
 }
 
+test "an outdated dialog that's closed with no press saves when it's opened afresh" with test_tabs {
+  play(() => {
+    scene = Scene(each(Dialog.all))
+    tab = scene.open_tab()
+    _ = scene.open_and_disturb(tab, true)
+    wait(15s)
+    expect tab.count(css("dialog")) == 0 or tab.screen().contains("Close it and look again.")
+    while tab.count(css("dialog")) > 0 { tab.press("escape") }
+    tab.click(scene.dialog.opener)
+    expect scene.press(tab)
+  })
+}
+
 test "a dialog follows what would remain, but is outdated once its bone is more precious"
     with test_tabs {
   play(() => {

@@ -35,7 +35,10 @@ pub view ApproveButton(dossier: Dossier, card: Card) {
       accept={if @needs_chair { "Approve and send to the chair" } else { "Approve" }}
       is_outdated={@decision.is_outdated}
       on.accept={await Server.approving.approve(@decision.seen, value.note)}
-      on.close={@is_asking = false}
+      on.close={
+        @decision.close()
+        @is_asking = false
+      }
     >
       <p>{outcome(@shown, @amount)}</p>
       <PreferenceAdvice ranking={dossier.ranking} preferred={@shown}/>
@@ -74,7 +77,10 @@ pub view SignButton(dossier: Dossier, card: Card) {
       accept="Sign for the committee"
       is_outdated={@decision.is_outdated}
       on.accept={await Server.approving.sign(@decision.seen, value.note)}
-      on.close={@is_asking = false}
+      on.close={
+        @decision.close()
+        @is_asking = false
+      }
     >
       <p>{outcome(@shown, @amount)}</p>
       if @shown.standing is :last_intact {

@@ -83,7 +83,10 @@ view MoveButton(dossier: Dossier, ranking: Ranking, card: Card, is_outdated: Boo
         await Server.moving.move(@decision.seen, reason(value.note))
         await on.moved()
       }
-      on.close={@is_asking = false}
+      on.close={
+        @decision.close()
+        @is_asking = false
+      }
     >
       <p>{outcome(@decision.shown, @amount)}</p>
       <PreferenceAdvice ranking={ranking} preferred={@decision.shown}/>

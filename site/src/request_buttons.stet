@@ -9,7 +9,7 @@ import ../../src/closing
 import ../../src/requests { Dossier }
 import ../../src/sampling { Message }
 import ./amend_dialog { AmendDialog }
-import ./deciding
+import ./deciding { OutdatedWarning }
 import ./layout { Field }
 import ./move_dialog { MoveDialog }
 import ./note_dialog { NoteDialog }
@@ -17,6 +17,11 @@ import ./note_dialog { NoteDialog }
 pub view RequestButtons(dossier: Dossier) {
   live decision = deciding.as_opened(dossier.version, dossier)
   var open: Step? = none
+
+  fn close() {
+    @decision.close()
+    @open = none
+  }
 
   <div class="row">
     for step in dossier.steps if label_of(step) is not none {
@@ -36,14 +41,14 @@ pub view RequestButtons(dossier: Dossier) {
       id={dossier.version.id}
       plan={dossier.plan}
       is_in_study={dossier.summary.study is not none}
-      on.close={@open = none}
+      on.close={close()}
     />
     some(:withdraw) => <NoteDialog
       title="Withdraw your request?"
       accept="Withdraw it"
       is_outdated={@decision.is_outdated}
       on.accept={await Server.closing.withdraw(@decision.seen, value.note)}
-      on.close={@open = none}
+      on.close={close()}
     >
       <p>"Any approval is given up, and this can't be undone."</p>
     </NoteDialog>
@@ -53,7 +58,7 @@ pub view RequestButtons(dossier: Dossier) {
       needs_reason={true}
       is_outdated={@decision.is_outdated}
       on.accept={await Server.closing.decline(@decision.seen, reason(value.note))}
-      on.close={@open = none}
+      on.close={close()}
     >
       <p>"This is final. {dossier.summary.researcher} will see your reason."</p>
     </NoteDialog>
@@ -63,21 +68,21 @@ pub view RequestButtons(dossier: Dossier) {
       needs_reason={true}
       is_outdated={@decision.is_outdated}
       on.accept={await Server.closing.reopen(@decision.seen, reason(value.note))}
-      on.close={@open = none}
+      on.close={close()}
     >
       <p>"The approval and any signature are taken back, and a curator chooses again."</p>
     </NoteDialog>
     some(:move) => <MoveDialog
       dossier={@decision.shown}
       is_outdated={@decision.is_outdated}
-      on.close={@open = none}
+      on.close={close()}
     />
     some(:record_cut) => <CutDialog
       number={@decision.shown.chosen?.number else "the specimen"}
       approved={@decision.shown.summary.amount}
       now_on={if @decision.is_outdated { dossier.chosen } else { none }}
       on.accept={await Server.closing.record_cut(@decision.seen, value.taken, value.note)}
-      on.close={@open = none}
+      on.close={close()}
     />
     else => ""
   }
@@ -123,6 +128,7 @@ view CutDialog(number: Text, approved: Grams, now_on: Card?, on.accept: Cut, on.
       }
     >
       <p>"What was taken comes off the weight of {number}, and it no longer counts as intact."</p>
+      <OutdatedWarning is_outdated={now_on is not none and @refusal is none}/>
       <Field
         label="Grams taken"
         name="taken"

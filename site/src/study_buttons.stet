@@ -45,7 +45,10 @@ pub view StudyButtons(study: StudyDossier) {
       accept="Withdraw it"
       is_outdated={@withdrawing.is_outdated}
       on.accept={await Server.study_closing.withdraw(@withdrawing.seen, value.note)}
-      on.close={@open = none}
+      on.close={
+        @withdrawing.close()
+        @open = none
+      }
     >
       <p>
         "This withdraws {@withdrawing.shown} still open. Any approval is given up, and this can't be undone."
@@ -57,7 +60,10 @@ pub view StudyButtons(study: StudyDossier) {
       needs_reason={true}
       is_outdated={@declining.is_outdated}
       on.accept={await Server.study_closing.decline(@declining.seen, reason(value.note))}
-      on.close={@open = none}
+      on.close={
+        @declining.close()
+        @open = none
+      }
     >
       <p>
         "This declines {@declining.shown} with the curator, and is final. {study.researcher} will see your reason."
