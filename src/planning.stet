@@ -62,12 +62,11 @@ export query change(
   picks: List<Pick>,
 ) -> List<PlanRow> {
   claim if succeeds {
-    result.size == seen.size
-      and every i in 0..seen.size {
-        (result[i].request, result[i].version) == (seen[i].request, seen[i].version)
-          and (result[i].turn.card?.id == seen[i].turn.card?.id
-            or any pick in picks { pick.request_id == seen[i].request.id })
-      }
+    result.size == seen.size and every i in 0..seen.size {
+      (result[i].request, result[i].version) == (seen[i].request, seen[i].version)
+        and (result[i].turn.card?.id == seen[i].turn.card?.id
+          or any pick in picks { pick.request_id == seen[i].request.id })
+    }
   }
 
   viewer = access.viewer(user)

@@ -345,6 +345,27 @@ test "a curator's own choice marks a row for the chair, and someone else's doesn
   })
 }
 
+test "a plan of 50 with the longest notes can be changed, and the chair sees all 49 others"
+    with test_tabs {
+  set_time_limit(2m)
+  play(() => {
+    museum = open_museum()
+    for i in 0..50 {
+      museum.correct(museum.add("B{i}", :intact), it => { it.note = "🦤".repeat(2_000) })
+    }
+
+    (id, samples) = museum.ask_study(50, 1)
+    tab = museum.cora.open_tab("/studies/{id}")
+    tab.click("Change SR-1")
+    tab.click("Leave it out")
+    expect tab.count(css("#plan .to-chair, .outdated")) == 0
+    tab.click("Undo my changes")
+    expect tab.texts(css("#plan li:has(.to-chair) .specimen")) == ["B49"]
+    approve_in(tab)
+    expect museum.chan.open_tab("/requests/{samples[49]}").count(css(".held li")) == 49
+  })
+}
+
 type RowNumber = Int where 0 <= it < 3
 type BoneNumber = Int where 0 <= it < 5
 type OwnChange = choose(RowNumber, BoneNumber) | leave_out(RowNumber) | undo
