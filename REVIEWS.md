@@ -1,5 +1,7 @@
 # Reviews
 
+**Still open:** the first review's bugs 3, 4 and 5, and the second's 3 and 4. The other bugs are fixed. The owner has answered each review's first question, and NOTES.md has those rules. The other questions change no rule.
+
 ## 2027-01-09, at 1dd44f7
 Five bugs were seen. Nothing that was tried took a specimen below its reserve, or got past the chair on a true catalog.
 
