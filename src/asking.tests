@@ -124,6 +124,7 @@ fn asked(museum: Museum) -> List<Text> {
 
 test "a species that's typed over the picked one stops the form, until it's picked too"
     with test_tabs {
+  set_time_limit(2m)  // This runs in Chromium.
   play(() => {
     museum = open_museum()
     museum.cora.send(Server.sample_collection.load())
