@@ -1,4 +1,4 @@
-// Rule 20 of NOTES.md, tried in every dialog that decides on a request or a study.
+// Rule 18 of NOTES.md, tried in every dialog that decides on a request or a study.
 import calls { Edit }
 import test_tabs { BrowserTab, css }
 import server/scenarios { TestClient, wait }

@@ -1,4 +1,4 @@
-// Keeps a decision to what the person saw when its dialog opened (rule 20 of NOTES.md).
+// Keeps a decision to what the person saw when its dialog opened (rule 18 of NOTES.md).
 import calls { Seen }
 
 // `record` is what the server compares, and `latest` is what the dialog's words come from. Declare
