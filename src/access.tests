@@ -2,7 +2,6 @@ import calls { Edit, Seen }
 import server/access_test { Customer }
 import server/scenarios { TestClient, anonymous }
 import server/two_worlds
-import ../share/grams { Grams }
 import ./account { joined, signed_in }
 import ./asking { Plan }
 import ./helpers { Museum, open_museum, plan_for, study_of }
@@ -193,11 +192,8 @@ test "a researcher can't tell where the specimen for their own sample has been m
     museum = open_museum()
     bone = museum.add("B1", :broken)
     _ = museum.grant(1, bone)
-    saved = copy museum.cora.send(Server.specimens.one(bone)).details
-    [to_attic, to_cellar] = ["Attic", "Cellar"].map(shelf => {
-      Server.specimens.update(bone, Edit.of(saved, Details { ..saved, shelf }))
-    }) else never
-
+    to_attic = museum.correcting(bone, it => { it.shelf = "Attic" })
+    to_cellar = museum.correcting(bone, it => { it.shelf = "Cellar" })
     _ = worlds.secretly_either(
       owner: museum.cora,
       outsiders: [copy museum.ann, anonymous()],
@@ -231,14 +227,13 @@ test "a researcher can't tell what the notable changes say" {
   two_worlds.run(play, worlds => {
     museum = open_museum()
     bone = museum.add("B1", :broken)
-    saved = copy museum.cora.send(Server.specimens.one(bone)).details
-    [to_five, to_four] =
-      [5, 4].map(reserve => Details { ..saved, reserve: Grams(reserve) }) else never
+    to_five = museum.correcting(bone, it => { it.reserve = 5 })
+    to_four = museum.correcting(bone, it => { it.reserve = 4 })
     _ = worlds.secretly_either(
       owner: museum.cora,
       outsiders: [copy museum.ann, anonymous()],
-      () => museum.cora.post_call(Server.specimens.update(bone, Edit.of(saved, to_five))),
-      () => museum.cora.post_call(Server.specimens.update(bone, Edit.of(saved, to_four))),
+      () => museum.cora.post_call(to_five),
+      () => museum.cora.post_call(to_four),
     )
 
     // Everyone may see a reserve, so it's put back, and only the list and the history differ.

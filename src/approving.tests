@@ -6,7 +6,6 @@ import ./account { signed_in }
 import ./helpers { Museum, open_museum, plan_for, while_posting }
 import ./main { play }
 import ./people { invited }
-import ./asking
 import ./requests
 
 with scenarios
@@ -61,8 +60,7 @@ test "a specimen can't be edited or removed from under an approval" {
     expect museum.correct(bone, it => { it.reserve = 7.001 }) fails e and e.field == "reserve"
     expect museum.correct(bone, it => { it.part = :tooth }) fails e
       and e.message.contains("while it's chosen")
-    expect museum.cora.send(Server.specimens.remove(Seen.of(museum.card(bone)))) fails e
-      and e.message.contains("has to stay")
+    expect museum.remove(bone) fails e and e.message.contains("has to stay")
     museum.correct(bone, it => { it.reserve = 7 })
   })
 }
@@ -139,7 +137,7 @@ test "the chair's sending back outlasts an amendment and a relabeling, and a cur
     (bone, is_by_chair) = (museum.add("A", :intact), each(true, false))
     id = museum.grant(3, bone)
     museum.take_step(if is_by_chair { museum.chan } else { museum.cora }, :reopen, id, bone)
-    _ = museum.ann.send(Server.asking.amend(id, Edit.of(plan_for(3), plan_for(2))))
+    museum.amend(id, 2)
     museum.correct(bone, it => { it.condition = :broken })
     museum.cora.send(museum.approving(id, bone))
     if is_by_chair {
@@ -209,13 +207,13 @@ test "a request isn't approved if it has been amended since, or from another par
     (bone, tooth) = (museum.add("B1", :broken), museum.add("T1", :broken, part: :tooth))
     id = museum.ask(0.1)
     stale = museum.approving(id, bone)
-    _ = museum.ann.send(Server.asking.amend(id, Edit.of(plan_for(0.1), plan_for(4))))
+    museum.amend(id, 4)
     expect museum.cora.send(stale) fails e and e.message.starts_with("The request has changed")
     expect museum.cora.send(museum.approving(id, tooth)) fails e
       and e.message.contains("isn't of the species")
 
     museum.cora.send(museum.approving(id, bone))
-    expect museum.ann.send(Server.asking.amend(id, Edit.of(plan_for(4), plan_for(1)))) fails e
+    expect museum.amend(id, 1) fails e
       and e.message == "That can't be done, since the request is now approved."
   })
 }
@@ -322,7 +320,7 @@ test "on a slow connection, an amendment stops an approval and a message doesn't
     while_posting(tab, :late_request(3s), () => {
       tab.click("Choose D")
       if is_amended {
-        _ = museum.ann.send(Server.asking.amend(id, Edit.of(plan_for(1), plan_for(4))))
+        museum.amend(id, 4)
       } else {
         museum.ann.send(Server.requests.post_message(id, "Thank you."))
       }

@@ -2,11 +2,10 @@ import test_tabs { BrowserTab, css, open_blank_tab }
 import server/scenarios { anonymous, kill, start, wait }
 import ./account { joined }
 import ./desk
-import ./helpers { Museum, open_museum, plan_for }
+import ./helpers { Museum, open_museum, pick_dodo, plan_for, species_field, write_proposal }
 import ./main { play }
 import ./requests
 import ./sample_collection
-import ./species { Names }
 
 with scenarios
 
@@ -29,14 +28,13 @@ test "only its researcher can amend a request, and a stranger can't even find it
     museum = open_museum()
     _ = museum.add("B1", :broken)
     (id, bo) = (museum.ask(3), joined("bo"))
-    amending = Server.asking.amend(id, Edit.of(plan_for(3), plan_for(2)))
+    amending = museum.amending(id, 2)
     expect bo.send(amending) fails e and e.kind is :not_found
     expect bo.send(Server.requests.one(id)) fails e and e.kind is :not_found
     expect anonymous().send(Server.requests.one(id)) fails e and e.kind is :signed_out
     expect museum.cora.send(amending) fails e and e.kind is :forbidden
 
-    expect museum.ann.send(Server.asking.amend(id, Edit.of(plan_for(3), plan_for(5)))) fails e
-      and e.field == "amount"
+    expect museum.amend(id, 5) fails e and e.field == "amount"
     _ = museum.ann.send(amending)
     expect museum.dossier(id).history.map(line => line.summary)
       == ["Asked for 3 g", "Amended the request from 3 g to 2 g"]
@@ -66,8 +64,7 @@ test "a researcher prefers an intact bone, is told of a broken one, asks and ame
     tab.type("Amount in grams", "0.05")
     expect tab.is_visible("That's 50 mg.")
     expect tab.is_visible("Snapped can give this amount, and is less precious than Whole.")
-    tab.type("Project title", "What dodos ate")
-    tab.type("Purpose and method", "Stable isotopes.")
+    write_proposal(tab)
     tab.type("Amount in grams", "5")
     tab.click("Send to the curator")
     expect tab.is_visible("No matching specimen can spare 5 g.")
@@ -89,11 +86,9 @@ test "a proposal is still in its form after a look at a specimen, or a reload" w
     museum = open_museum()
     _ = museum.add("Snapped", :broken)
     tab = museum.ann.open_tab("/ask")
-    tab.type(css("input[role=combobox]"), "dodo")
-    tab.click("Dodo (Raphus cucullatus)")
+    pick_dodo(tab)
     tab.type("Amount in grams", "1")
-    tab.type("Project title", "What dodos ate")
-    tab.type("Purpose and method", "Stable isotopes.")
+    write_proposal(tab)
     if each(true, false) {
       tab.click("Snapped")
       tab.back()
@@ -109,13 +104,6 @@ test "a proposal is still in its form after a look at a specimen, or a reload" w
 
 // ## What the form shows is what's sent
 
-const species_field = css("input[role=combobox]")
-
-fn write_proposal(tab: BrowserTab) {
-  tab.type("Project title", "What dodos ate")
-  tab.type("Purpose and method", "Stable isotopes.")
-}
-
 // Gives each of Ann's requests as, for example, "0.1 g of Dodo bone".
 fn asked(museum: Museum) -> List<Text> {
   museum.ann.send(Server.desk.mine()).own
@@ -129,8 +117,7 @@ test "a species that's typed over the picked one stops the form, until it's pick
     museum = open_museum()
     museum.cora.send(Server.sample_collection.load())
     tab = museum.ann.open_tab("/ask")
-    tab.type(species_field, "dodo")
-    tab.click("Dodo (Raphus cucullatus)")
+    pick_dodo(tab)
     tab.type("Amount in grams", "0.1")
     write_proposal(tab)
     if each(true, false) {
@@ -200,8 +187,8 @@ test "however its field was used, a request is for the species that it names and
   set_time_limit(2m)
   play(() => {
     museum = open_museum()
-    names = Names { scientific: Bird.relative.scientific, common: Bird.relative.common }
-    _ = museum.add("Solitaire 1", :broken, species_id: museum.cora.send(Server.species.add(names)))
+    relative = museum.add_species(Bird.relative.scientific, common: Bird.relative.common)
+    _ = museum.add("Solitaire 1", :broken, species_id: relative)
     _ = museum.add("Dodo 1", :intact)
     tab = museum.ann.open_tab("/ask?species_id={museum.dodo}")
     for gesture in gestures { gesture.make(tab) }

@@ -1,6 +1,6 @@
 import test_tabs { css }
 import server/scenarios
-import ./helpers { open_museum }
+import ./helpers { give_reason, open_museum }
 import ./main { play }
 
 with scenarios
@@ -48,16 +48,13 @@ test "the chair sends a choice back, and the curator declines with a reason" wit
     address = "/requests/{museum.grant(1, museum.add("Whole", :intact))}"
     chan = museum.chan.open_tab(address)
     chan.click("Send back")
-    chan.type("Reason", "Is there really nothing else?")
-    chan.click("Send it back")
+    give_reason(chan, "Is there really nothing else?", "Send it back")
 
     cora = museum.cora.open_tab(address)
     cora.click("Decline")
-    cora.type("Reason", " ")
-    cora.click("Decline it")
+    give_reason(cora, " ", "Decline it")
     expect cora.is_visible("Give a reason.")
-    cora.type("Reason", "Try Copenhagen.")
-    cora.click("Decline it")
+    give_reason(cora, "Try Copenhagen.", "Decline it")
 
     ann = museum.ann.open_tab(address)
     expect ann.texts(css(".stage")) == ["Declined"]

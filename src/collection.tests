@@ -37,7 +37,7 @@ test "species are sorted by the name that's shown first, and bars are to the who
     museum = open_museum()
     _ = museum.grant(1, museum.add("Dodo", :broken))
     for (scientific, common) in [("Alca torda", "Razorbill"), ("Pinguinus impennis", "")] {
-      species_id = museum.cora.send(Server.species.add(Names { scientific, common }))
+      species_id = museum.add_species(scientific, common: common)
       _ = museum.add(scientific, :broken, species_id: species_id)
     }
 

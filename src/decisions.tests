@@ -3,7 +3,6 @@ import calls { Edit }
 import test_tabs { BrowserTab, css }
 import server/scenarios { TestClient, wait }
 import ./account { signed_in }
-import ./asking
 import ./helpers { connections, Museum, open_museum, plan_for, while_posting }
 import ./main { play }
 import ./requests
@@ -61,7 +60,7 @@ fn Scene.change(self) {
   stage = @museum.stage(@id)
   if stage is :approved { return @admin.send(@museum.moving(@id, @bones[1])) }
   if stage is :with_chair { @museum.take_step(@admin, :reopen, @id, "") }
-  _ = @museum.ann.send(Server.asking.amend(@id, Edit.of(plan_for(1), plan_for(4))))
+  @museum.amend(@id, 4)
   if stage is :with_chair { @admin.send(@museum.approving(@id, @bones[3])) }
 }
 

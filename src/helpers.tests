@@ -30,6 +30,11 @@ pub fn open_museum() -> Museum {
   Museum { cora, chan, ann: joined("ann"), dodo }
 }
 
+// Returns the new species' id.
+pub fn Museum.add_species(self, scientific: Str, common: Str = "") -> Text {
+  @cora.send(Server.species.add(Names { scientific, common }))
+}
+
 // Lists a specimen and returns its id. Unless told otherwise, it's a dodo bone with 4 g to spare.
 pub fn Museum.add(
   self,
@@ -53,12 +58,20 @@ pub fn Museum.add(
 
 pub fn Museum.card(self, id: Str) -> Card { copy @cora.send(Server.specimens.one(id)).card }
 
-pub fn Museum.correct(self, id: Str, change: fn(edit Details)) {
+pub fn Museum.correcting(self, id: Str, change: fn(edit Details)) -> ExportCall<Details> {
   saved = copy @cora.send(Server.specimens.one(id)).details
   var edited = copy saved
   change(edit edited)
-  _ = @cora.send(Server.specimens.update(id, Edit.of(saved, edited)))
+  Server.specimens.update(id, Edit.of(saved, edited))
 }
+
+pub fn Museum.correct(self, id: Str, change: fn(edit Details)) {
+  _ = @cora.send(@correcting(id, change))
+}
+
+pub fn Museum.remove(self, id: Str) { @cora.send(Server.specimens.remove(Seen.of(@card(id)))) }
+
+// ## Requests
 
 pub fn plan_for(amount: Amount) -> Plan {
   Plan { amount, title: "What dodos ate", purpose: "Stable isotopes in collagen." }
@@ -68,6 +81,14 @@ pub fn plan_for(amount: Amount) -> Plan {
 pub fn Museum.ask(self, amount: Amount, researcher: TestClient? = none) -> Text {
   (researcher else @ann).send(Server.asking.ask(@dodo, :bone, none, plan_for(amount)))
 }
+
+pub fn Museum.amending(self, id: Str, amount: Amount) -> ExportCall<Plan> {
+  saved = copy @dossier(id).plan
+  Server.asking.amend(id, Edit.of(saved, Plan { ..saved, amount }))
+}
+
+// Ann changes the amount, and keeps the words.
+pub fn Museum.amend(self, id: Str, amount: Amount) { _ = @ann.send(@amending(id, amount)) }
 
 pub fn Museum.dossier(self, id: Str) -> Dossier { @cora.send(Server.requests.one(id)) }
 
@@ -107,9 +128,7 @@ pub fn Museum.seen(self, id: Str) -> Seen<Version> { Seen.of(@dossier(id).versio
 pub fn Museum.take_step(self, person: TestClient, step: Step, id: Str, specimen_id: Str) {
   plan = copy @dossier(id).plan
   match step {
-    :amend => {
-      _ = person.send(Server.asking.amend(id, Edit.of(plan, plan_for(0.5))))
-    }
+    :amend => { _ = person.send(@amending(id, 0.5)) }
     :withdraw => person.send(Server.closing.withdraw(@seen(id), ""))
     :approve => person.send(@approving(id, specimen_id))
     :sign => person.send(Server.approving.sign(@choice(id, specimen_id), ""))
@@ -171,11 +190,32 @@ pub fn Museum.stages(self, id: Str) -> List<Stage> {
   @study(id).samples.map(it => it.request.stage)
 }
 
-// Lists the specimens of the ticket's first case, and returns the study that it accepts.
+// Lists bones that rank F, D, E, A, B, of which A and B are intact, and a broken skin S. Returns a
+// study of three bones and that skin, which hasn't been asked for yet.
 pub fn Museum.bones_and_skin(self) -> NewStudy {
   _ = (@add("B", :intact, weight: 9), @add("A", :intact), @add("E", :broken, weight: 9))
   _ = (@add("D", :broken), @add("F", :fragments, weight: 7), @add("S", :broken, part: :skin))
   study_of([@line(3, 1), @line(1, 0.5, part: :skin)])
+}
+
+// ## Filling in forms
+
+pub const species_field = css("input[role=combobox]")
+
+pub fn pick_dodo(tab: BrowserTab, field: Str = species_field) {
+  tab.type(field, "dodo")
+  tab.click("Dodo (Raphus cucullatus)")
+}
+
+pub fn write_proposal(tab: BrowserTab) {
+  tab.type("Project title", "What dodos ate")
+  tab.type("Purpose and method", "Stable isotopes.")
+}
+
+// Types a reason in the open dialog, and presses the button that accepts it.
+pub fn give_reason(tab: BrowserTab, reason: Str, accept: Str) {
+  tab.type("Reason", reason)
+  tab.click(accept)
 }
 
 // ## A bad connection

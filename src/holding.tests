@@ -4,10 +4,9 @@ import test_tabs { css }
 import server/scenarios
 import ../share/terms { Condition, Stage }
 import ./account { signed_in }
-import ./helpers { Museum, open_museum, plan_for, study_of }
+import ./helpers { give_reason, Museum, open_museum, plan_for, study_of }
 import ./main { play }
 import ./study_asking
-import ./asking
 
 with scenarios
 
@@ -70,7 +69,7 @@ test "what a study holds isn't a match or a substitute, and can't justify a larg
     expect tab.texts(css(".candidates a")) == ["A"]
     expect tab.is_visible("This leaves out 1 specimen that the study already holds.")
     expect tab.texts(css(".substitutes small")) == ["T · Broken · 4 g to spare"]
-    expect museum.ann.send(Server.asking.amend(last, Edit.of(plan_for(1), plan_for(2)))) fails e
+    expect museum.amend(last, 2) fails e
       and e.message == "No matching specimen can spare 2 g, apart from any that this study holds."
   })
 }
@@ -90,8 +89,7 @@ test "the chair's page lists what the study's other samples hold, and offers non
     expect chan.texts(css(".candidates a")) == ["C"] and chan.count(css(".held button")) == 0
 
     chan.click("Send back")
-    chan.type("Reason", "Two will do.")
-    chan.click("Send it back")
+    give_reason(chan, "Two will do.", "Send it back")
     cora = museum.cora.open_tab("/requests/{samples[2]}")
     expect cora.texts(css(".candidates a")) == ["C"] and cora.count(css(".held")) == 0
   })

@@ -4,7 +4,9 @@ import server/scenarios { becomes_true, wait }
 import ./account { signed_in }
 import ./asking
 import ./desk
-import ./helpers { connections, mailed_by, Museum, open_museum, plan_for, while_posting }
+import ./helpers {
+  connections, give_reason, mailed_by, Museum, open_museum, plan_for, while_posting,
+}
 import ./main { play }
 
 with scenarios
@@ -294,11 +296,9 @@ test "Move offers the other bones, and takes a reason" with test_tabs {
     expect tab.texts(css(".able a")) == ["E"] and tab.texts(css(".too-small a")) == ["Small"]
     expect not tab.is_visible("Choose Small") and not tab.has_text(css("dialog"), "leaves out")
     tab.click("Choose E")
-    tab.type("Reason", " ")
-    tab.click("Move it")
+    give_reason(tab, " ", "Move it")
     expect tab.is_visible("Give a reason.") and museum.card(d).promised == 3
-    tab.type("Reason", "Soaked in glue")
-    tab.click("Move it")
+    give_reason(tab, "Soaked in glue", "Move it")
     expect tab.count(css("dialog")) == 0 and tab.texts(css(".stage")) == ["Approved"]
     expect tab.texts(css(".granted a")) == ["E"] and tab.has_text(css(".granted"), "Attic")
     expect tab.texts(css(".timeline p"))
@@ -326,8 +326,7 @@ test "Move ranks the bones as if the request had been sent back" with test_tabs 
     tab.press("escape")
     tab.click("Choose B")
     expect tab.is_visible("D can give this amount, and is less precious than B.")
-    tab.type("Reason", "On loan")
-    tab.click("Move it")
+    give_reason(tab, "On loan", "Move it")
     expect museum.card(b).promised == 1
   })
 }
@@ -387,8 +386,7 @@ test "a study's page shows where its sample was moved to" with test_tabs {
     expect tab.texts(css(".able a")) == ["F"]
     expect tab.is_visible("This leaves out 1 specimen that the study already holds.")
     tab.click("Choose F")
-    tab.type("Reason", "On loan")
-    tab.click("Move it")
+    give_reason(tab, "On loan", "Move it")
     tab.click("study ST-1")
     expect tab.texts(css(".samples a")) == ["SR-1", "F", "SR-2", "E"]
     expect tab.texts(css(".samples .stage")) == ["Approved", "Approved"]

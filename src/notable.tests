@@ -14,16 +14,12 @@ fn lines(museum: Museum) -> List<ChangeLine> {
 
 fn texts(museum: Museum) -> List<Text> { lines(museum).map(line => "{line.number}: {line.text}") }
 
-fn remove(museum: Museum, id: Str) {
-  museum.cora.send(Server.specimens.remove(Seen.of(museum.card(id))))
-}
-
 // A and F were intact. A has been cut, and then F removed.
 fn with_false_spare() -> Museum {
   museum = open_museum()
   (bone, spare) = (museum.add("A", :intact), museum.add("F", :intact))
   museum.take_step(museum.cora, :record_cut, museum.grant(3, bone), bone)
-  remove(museum, spare)
+  museum.remove(spare)
   museum
 }
 
@@ -66,11 +62,7 @@ test "a researcher is refused both the list and the history that it leads to" wi
 test "an edit gets one line if it leaves no spare or lowers a reserve, and otherwise none" {
   play(() => {
     museum = open_museum()
-    auk = museum.cora.send(Server.species.add(Names {
-      scientific: "Pinguinus impennis",
-      common: "",
-    }))
-
+    auk = museum.add_species("Pinguinus impennis")
     (a, b) = (museum.add("A", :intact), museum.add("B", :intact))
     museum.correct(a, it => { it.condition = :broken })
     expect lines(museum).is_empty()
@@ -102,7 +94,7 @@ test "a signed cut of the last intact bone isn't listed, and nor is a broken one
   play(() => {
     museum = open_museum()
     _ = museum.request_at(:cut, museum.add("A", :intact))
-    remove(museum, museum.add("D", :broken))
+    museum.remove(museum.add("D", :broken))
     expect lines(museum).is_empty()
   })
 }
@@ -112,7 +104,7 @@ test "a spare's removal is listed, even if the other bone's request then goes ba
     museum = open_museum()
     (bone, spare) = (museum.add("A", :intact), museum.add("F", :intact))
     id = museum.grant(3, bone)
-    remove(museum, spare)
+    museum.remove(spare)
     expect museum.stage(id) is :with_chair
     expect texts(museum) == ["F: Removed from the catalog, where it was intact"]
   })
@@ -127,7 +119,7 @@ test "a line stays as it was through a renaming, a removal and a restart" {
     museum.correct(bone, it => { (it.number, it.part) = ("Z", :tooth) })
     renaming = calls.Edit.of(listed[0].species, Names { scientific: "Didus ineptus", common: "" })
     _ = museum.cora.send(Server.species.rename(museum.dodo, renaming))
-    remove(museum, bone)
+    museum.remove(bone)
     kill()
     start([])
     expect lines(museum) == listed
@@ -140,12 +132,7 @@ test "when two curators each break one of the last two at once, just the second 
     museum = open_museum()
     curators = [copy museum.cora, signed_in("admin")]
     edits = ["A", "B"].map(number => {
-      id = museum.add(number, :intact)
-      saved = copy museum.cora.send(Server.specimens.one(id)).details
-      Server.specimens.update(id, calls.Edit.of(saved, specimens.Details {
-        ..saved,
-        condition: :broken,
-      }))
+      museum.correcting(museum.add(number, :intact), it => { it.condition = :broken })
     })
 
     simulate(only: [], () => {

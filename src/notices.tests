@@ -7,8 +7,6 @@ import ./main { play }
 import ./people { invited }
 import ./notable
 import ./requests
-import ./species { Names }
-import ./specimens
 
 with scenarios
 
@@ -129,11 +127,7 @@ test "a curator who moves their own approval of a study's sample mails only its 
 test "every chair is mailed about an edit that leaves no spare, and not of a reserve or weight" {
   play(() => {
     (museum, _) = (open_museum(), invited("cal", :chair))
-    auk = museum.cora.send(Server.species.add(Names {
-      scientific: "Pinguinus impennis",
-      common: "",
-    }))
-
+    auk = museum.add_species("Pinguinus impennis")
     (a, b) = (museum.add("A", :intact), museum.add("B", :intact))
     expect mailed_by(() => museum.correct(a, it => { it.condition = :broken })).is_empty()
     expect mailed_by(() => museum.correct(a, it => { it.reserve = 5 })).is_empty()
@@ -149,8 +143,7 @@ test "the chair's mail about a false spare has only its catalog number and a lin
     (bone, spare) = (museum.add("A", :intact), museum.add("F", :intact))
     museum.take_step(museum.cora, :record_cut, museum.grant(3, bone), bone)
     since = checkpoint()
-    expect mailed_by(() => museum.cora.send(Server.specimens.remove(Seen.of(museum.card(spare)))))
-      == ["chan"]
+    expect mailed_by(() => museum.remove(spare)) == ["chan"]
     id = copy museum.chan.send(Server.notable.list(Query {})).rows[0].id
     expect last_as_reply(since.outgoing_calls("MAIL chan@example.com")).body.lines()
       == ["Specimen F has a notable catalog change.", "", "https://app.example/changes/{id}"]

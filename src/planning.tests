@@ -8,7 +8,6 @@ import ./helpers { Museum, mailed_by, open_museum, plan_for }
 import ./main { play }
 import ./study_asking
 import ./desk
-import ./asking
 
 with scenarios
 
@@ -106,7 +105,7 @@ test "a refusal names each choice that has changed since the curator saw it" {
     spare = museum.add("C", :intact, weight: 8)
     (id, samples) = museum.ask_study(3, 1)
     approving = Server.planning.approve(id, museum.planned(id), "")
-    _ = museum.ann.send(Server.asking.amend(samples[0], Edit.of(plan_for(1), plan_for(2))))
+    museum.amend(samples[0], 2)
     _ = museum.grant(1, spare)
     expect museum.cora.send(approving) fails e
       and e.message
@@ -286,7 +285,7 @@ test "changing one choice doesn't take in an amendment to another sample" with t
     museum = open_museum()
     (tab, id, samples, _) = open_plan(museum)
     tab.click("Change SR-2")
-    _ = museum.ann.send(Server.asking.amend(samples[0], Edit.of(plan_for(1), plan_for(14))))
+    museum.amend(samples[0], 14)
     if each(true, false) { wait(15s) }
     tab.click("Choose F")
     expect rows_in(tab) == ["1 g from D", "1 g from F"] and tab.count(css(".outdated")) == 1
@@ -328,11 +327,7 @@ test "a curator's own choice marks a row for the chair, and someone else's doesn
     (id, samples) = museum.ask_study(2, 1)
     (tab, is_own) = (museum.cora.open_tab("/studies/{id}"), each(true, false))
     tab.click("Change SR-1")
-    if is_own {
-      _ = museum.ann.send(Server.asking.amend(samples[1], Edit.of(plan_for(1), plan_for(2))))
-    } else {
-      _ = museum.grant(1, b)
-    }
+    if is_own { museum.amend(samples[1], 2) } else { _ = museum.grant(1, b) }
 
     wait(15s)
     tab.set_network(:late_reply(1s), only: "/_calls/planning/plan")
@@ -404,9 +399,7 @@ fn drawn_afresh(museum: Museum, id: Str, changes: List<Pick>) -> List<SeenRow> {
 fn meddle(museum: Museum, meddling: Meddling, samples: [Text], bones: [Text]) {
   {
     match meddling {
-      :amend(i) => {
-        _ = museum.ann.send(Server.asking.amend(samples[i], Edit.of(plan_for(1), plan_for(3))))
-      }
+      :amend(i) => museum.amend(samples[i], 3)
       :withdraw(i) => museum.take_step(museum.ann, :withdraw, samples[i], "")
       :use_up(i) => { _ = museum.grant(3.5, bones[i]) }
       :relabel(i) => museum.correct(bones[i], it => {

@@ -1,8 +1,7 @@
 import test_tabs { css }
 import server/scenarios
-import ./helpers { Museum, open_museum, widths }
+import ./helpers { Museum, open_museum, pick_dodo, widths, write_proposal }
 import ./main { play }
-import ./species { Names }
 import ./importing
 
 with scenarios
@@ -17,8 +16,7 @@ test "specimens are ranked as the researcher types, with broken ones before inta
     _ = museum.add("Crumbs", :fragments, weight: 2, reserve: 1)
     _ = museum.add("Plume", :broken, part: :feather)
     tab = museum.ann.open_tab("/ask")
-    tab.type(css("input[role=combobox]"), "dodo")
-    tab.click("Dodo (Raphus cucullatus)")
+    pick_dodo(tab)
     tab.type("Amount in grams", "1")
     expect tab.texts(css(".able a")) == ["Crumbs", "Snapped", "Chipped", "Whole"]
 
@@ -42,10 +40,8 @@ test "specimens are ranked as the researcher types, with broken ones before inta
 test "if only an intact specimen matches, broken parts and relatives are suggested" with test_tabs {
   play(() => {
     museum = open_museum()
-    [relative, stranger] = ["Raphus solitarius", "Raphusia alba"].map(scientific => {
-      museum.cora.send(Server.species.add(Names { scientific, common: "" }))
-    }) else never
-
+    [relative, stranger] =
+      ["Raphus solitarius", "Raphusia alba"].map(it => museum.add_species(it)) else never
     _ = museum.add("Whole", :intact)
     _ = (museum.add("Plume", :broken, part: :feather), museum.add("Hide", :intact, part: :skin))
     _ = museum.add("Tiny", :broken, reserve: 9.5, part: :tooth)
@@ -112,7 +108,7 @@ test "a bone that's due to be cut is ranked above an untouched one" {
 test "a specimen that's only identified to its genus is a substitute too" {
   play(() => {
     museum = open_museum()
-    genus = museum.cora.send(Server.species.add(Names { scientific: "RAPHUS", common: "" }))
+    genus = museum.add_species("RAPHUS")
     _ = (museum.add("Whole", :intact), museum.add("Chip", :broken, species_id: genus))
     ranking = museum.ann.send(Server.ranking.rank(museum.dodo, :bone, 1))
     expect ranking.substitutes.map(card => card.number) == ["Chip"]
@@ -178,8 +174,7 @@ test "those that are too small count toward the ten, and a preferred one stays" 
     whole = museum.add("Whole", :intact)
     tab.visit("/ask?species_id={museum.dodo}&amount=1&prefer={whole}")
     expect tab.texts(css(".able a"))[9..] == ["B4", "Whole"] and tab.is_visible("Show 3 more")
-    tab.type("Project title", "What dodos ate")
-    tab.type("Purpose and method", "Stable isotopes.")
+    write_proposal(tab)
     tab.click("Send to the curator")
     expect tab.is_visible("The researcher would prefer Whole.")
     expect tab.texts(css(".able a"))[9..] == ["B4", "Whole"]

@@ -3,7 +3,6 @@ import tasks
 import server/scenarios { kill, start }
 import ./helpers { Museum, open_museum }
 import ./main { play }
-import ./specimens
 import ./closing
 
 with scenarios
@@ -38,7 +37,7 @@ test "if the intact spare breaks, is relabeled or is removed, the latest choice 
     match each(0..3) {
       0 => museum.correct(spare, it => { it.condition = :broken })
       1 => museum.correct(spare, it => { it.part = :tooth })
-      else => museum.cora.send(Server.specimens.remove(Seen.of(museum.card(spare))))
+      else => museum.remove(spare)
     }
 
     expect requests.map(id => museum.stage(id)) == [:approved, :with_chair, :approved]

@@ -49,7 +49,7 @@ test "the species are sorted by the name that's shown first, and found by either
   play(() => {
     museum = open_museum()
     for (scientific, common) in [("Pinguinus impennis", "Great auk"), ("Emeus crassus", "")] {
-      _ = museum.cora.send(Server.species.add(Names { scientific, common }))
+      _ = museum.add_species(scientific, common: common)
     }
 
     tab = museum.ann.open_tab("/species")
@@ -71,7 +71,7 @@ test "the Species page and the collection agree on case and accents" with test_t
   play(() => {
     museum = open_museum()
     for (scientific, common) in [("Aa", "Zebra"), ("Bb", "Émeu"), ("Cc", "aye-aye")] {
-      species_id = museum.cora.send(Server.species.add(Names { scientific, common }))
+      species_id = museum.add_species(scientific, common: common)
       _ = museum.add(scientific, :broken, species_id: species_id)
     }
 

@@ -8,11 +8,7 @@ with scenarios
 test "the last intact example is counted within one species and part" {
   play(() => {
     museum = open_museum()
-    auk = museum.cora.send(Server.species.add(species.Names {
-      scientific: "Pinguinus impennis",
-      common: "",
-    }))
-
+    auk = museum.add_species("Pinguinus impennis")
     first = museum.add("B1", :intact)
     _ = (museum.add("B2", :broken), museum.add("F1", :intact, part: :feather))
     _ = museum.add("A1", :intact, species_id: auk)
@@ -40,8 +36,7 @@ test "a number or a name that's pasted with a no-break space is the same one" {
     expect museum.add("AV\u{a0}1866", :intact) fails e and e.field == "number"
     expect museum.card(bone).standing is :last_intact
 
-    pasted = species.Names { scientific: "Raphus\u{a0}cucullatus", common: "" }
-    expect museum.cora.send(Server.species.add(pasted)) fails e and e.field == "scientific"
+    expect museum.add_species("Raphus\u{a0}cucullatus") fails e and e.field == "scientific"
   })
 }
 
@@ -72,7 +67,7 @@ test "an edit or a removal from a screen that's out of date is refused" {
     change = Edit.of(stale.details, Details { ..stale.details, shelf: "Drawer 2" })
     expect museum.cora.send(Server.specimens.update(id, change)) fails _
     expect museum.cora.send(Server.specimens.remove(Seen.of(stale.card))) fails _
-    museum.cora.send(Server.specimens.remove(Seen.of(museum.card(id))))
+    museum.remove(id)
     expect museum.card(id) fails e and e.kind is :not_found
   })
 }

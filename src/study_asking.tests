@@ -1,6 +1,8 @@
 import test_tabs { BrowserTab, css }
 import server/scenarios { checkpoint, last_as_reply, wait }
-import ./helpers { mailed_by, open_museum, plan_for, study_of }
+import ./helpers {
+  mailed_by, open_museum, pick_dodo, plan_for, species_field, study_of, write_proposal,
+}
 import ./main { play }
 import ./desk
 
@@ -74,8 +76,7 @@ test "a study is made whole and once, even if the server crashes or its disk fai
 
 fn fill_in_line(tab: BrowserTab, number: Int, part: Str, samples: Str, amount: Str) {
   line = "[aria-label='Line {number}']"
-  tab.type(css("{line} [role=combobox]"), "dodo")
-  tab.click("Dodo (Raphus cucullatus)")
+  pick_dodo(tab, field: css("{line} [role=combobox]"))
   tab.type(css("{line} select"), part)
   tab.type(css("{line} [inputmode=numeric]"), samples)
   tab.type(css("{line} [inputmode=decimal]"), amount)
@@ -95,8 +96,7 @@ test "each line shows its suggested specimens as it's typed, and a refusal is sh
     expect tab.texts(css(".suggested li:has(small) a")) == ["B"]
     expect tab.is_visible("Only 4 specimens can spare 1.001 g.")
       and tab.is_visible("6 samples in all")
-    tab.type("Project title", "What dodos ate")
-    tab.type("Purpose and method", "Stable isotopes.")
+    write_proposal(tab)
     tab.click("Send to the curator")
     expect tab.has_text(
       css("[aria-label='Line 2'] .field-error"),
@@ -124,8 +124,7 @@ test "picking a species picks a part that the museum has of it" with test_tabs {
     museum = open_museum()
     _ = museum.add("S", :broken, part: :skin)
     tab = museum.ann.open_tab("/ask/study")
-    tab.type(css("input[role=combobox]"), "dodo")
-    tab.click("Dodo (Raphus cucullatus)")
+    pick_dodo(tab)
     expect tab.value("Part") == "skin" and tab.texts(css(".suggested a")) == ["S"]
   })
 }
@@ -135,12 +134,11 @@ test "a study isn't sent before its lines have been ranked" with test_tabs {
     museum = open_museum()
     _ = (museum.add("D", :broken), museum.add("E", :broken))
     tab = museum.ann.open_tab("/ask/study")
-    tab.type(css("input[role=combobox]"), "dodo")
+    tab.type(species_field, "dodo")
     tab.press("enter")
     tab.type("Samples", "2")
     tab.type("Grams each", "1")
-    tab.type("Project title", "What dodos ate")
-    tab.type("Purpose and method", "Stable isotopes.")
+    write_proposal(tab)
     tab.set_network(:offline)
     tab.type("Grams each", "2")
     tab.click("Send to the curator")
@@ -196,7 +194,7 @@ test "once a sample has left the curator, no page rewords the study, but an amou
       and e.message == reason
     expect museum.ann.send(Server.studies.one(id)).steps == [:withdraw]
 
-    _ = museum.ann.send(Server.asking.amend(samples[1], Edit.of(plan_for(1), plan_for(2))))
+    museum.amend(samples[1], 2)
     expect samples.map(sample => museum.dossier(sample).plan) == [plan_for(1), plan_for(2)]
   })
 }
