@@ -64,8 +64,8 @@ fn set_up_users(name: Str) -> Customer {
   (whole, broken) =
     (museum.add("{genus} 1", :intact), museum.add("{genus} 2", :broken, weight: 900))
   _ = (museum.grant(1, whole), museum.grant(1, broken), museum.request_at(:cut, whole))
-  museum.take_step(museum.cora, :reopen, museum.grant(1, broken), broken)
-  museum.take_step(museum.cora, :move, museum.grant(1, broken), whole)
+  museum.take_step(museum.cora, :reopen, museum.grant(1, broken))
+  museum.take_step(museum.cora, :move, museum.grant(1, broken), specimen_id: whole)
   _ = ann.send(Server.asking.ask(dodo, :bone, none, Plan {
     amount: 1,
     title: "Title {name}",
@@ -123,7 +123,7 @@ test "only an admin can tell what a member's email address is" {
 
     (bone, other) = (museum.add("B1", :broken), museum.add("B2", :broken))
     _ = museum.ask(1, researcher: museum.cora)
-    museum.take_step(museum.cora, :move, museum.grant(1, bone), other)
+    museum.take_step(museum.cora, :move, museum.grant(1, bone), specimen_id: other)
   })
 }
 
@@ -247,6 +247,6 @@ fn try_deciding(museum: Museum, outsider: TestClient, id: Str, bone: Str) {
   expect outsider.send(Server.sample_collection.load()) fails _
   _ = outsider.post_call(Server.study_asking.ask(study_of([museum.line(2, 1)])))
   for step in [Step.approve, Step.decline, Step.reopen, Step.move] {
-    expect museum.take_step(outsider, step, id, bone) fails _
+    expect museum.take_step(outsider, step, id, specimen_id: bone) fails _
   }
 }

@@ -116,12 +116,12 @@ test "another signature doesn't undo the chair's sending back, and nor does a ch
     museum = open_museum()
     (whole, broken) = (museum.add("A", :intact), museum.add("D", :broken))
     id = museum.grant(3, whole)
-    museum.take_step(museum.chan, :reopen, id, whole)
+    museum.take_step(museum.chan, :reopen, id)
     museum.chan.send(museum.signing(museum.grant(0.001, whole)))
     if each(true, false) {
       museum.cora.send(museum.approving(id, broken))
       expect museum.stage(id) is :approved
-      museum.take_step(museum.cora, :reopen, id, broken)
+      museum.take_step(museum.cora, :reopen, id)
     }
 
     museum.cora.send(museum.approving(id, whole))
@@ -136,7 +136,7 @@ test "the chair's sending back outlasts an amendment and a relabeling, and a cur
     museum = open_museum()
     (bone, is_by_chair) = (museum.add("A", :intact), each(true, false))
     id = museum.grant(3, bone)
-    museum.take_step(if is_by_chair { museum.chan } else { museum.cora }, :reopen, id, bone)
+    museum.take_step(if is_by_chair { museum.chan } else { museum.cora }, :reopen, id)
     museum.amend(id, 2)
     museum.correct(bone, it => { it.condition = :broken })
     museum.cora.send(museum.approving(id, bone))
@@ -154,12 +154,12 @@ test "the chair's sending back outlasts their own signature and a restart, for t
     museum = open_museum()
     bone = museum.add("A", :intact)
     id = museum.grant(1, bone)
-    museum.take_step(museum.chan, :reopen, id, bone)
+    museum.take_step(museum.chan, :reopen, id)
     museum.cora.send(museum.approving(id, bone))
     expect last_step(museum, id)
       == "Chose A, the last intact example, which the chair had sent this request back from, and asked the chair to sign"
     museum.chan.send(museum.signing(id))
-    museum.take_step(museum.cora, :reopen, id, bone)
+    museum.take_step(museum.cora, :reopen, id)
 
     kill()
     start([])
@@ -255,7 +255,7 @@ test "a choice that the chair sent back gives that as its reason, and isn't call
     museum = open_museum()
     bone = museum.add("A", :intact)
     id = museum.grant(3, bone)
-    museum.take_step(museum.chan, :reopen, id, bone)
+    museum.take_step(museum.chan, :reopen, id)
     museum.correct(bone, it => { it.condition = :broken })
     _ = museum.add("D", :broken, weight: 9)
     reason = "Needs the chair's signature, since they sent this request back from it"

@@ -96,7 +96,8 @@ test "at every stage, the server refuses each step that a person's screen doesn'
       offered = person.send(Server.requests.one(id)).steps
       expect offered.map(step => step.name).join(" ") == expected
       for step in Step.all.filter(it => not offered.has(it)) {
-        expect museum.take_step(person, step, id, bone) fails e and e.kind is :forbidden
+        expect museum.take_step(person, step, id, specimen_id: bone) fails e
+          and e.kind is :forbidden
       }
     }
   })

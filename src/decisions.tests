@@ -59,7 +59,7 @@ fn Scene.open_tab(self) -> BrowserTab {
 fn Scene.change(self) {
   stage = @museum.stage(@id)
   if stage is :approved { return @admin.send(@museum.moving(@id, @bones[1])) }
-  if stage is :with_chair { @museum.take_step(@admin, :reopen, @id, "") }
+  if stage is :with_chair { @museum.take_step(@admin, :reopen, @id) }
   @museum.amend(@id, 4)
   if stage is :with_chair { @admin.send(@museum.approving(@id, @bones[3])) }
 }

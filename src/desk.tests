@@ -10,7 +10,7 @@ with scenarios
 // asked for the fifth, and Bo for the sixth. Returns Bo, and the bone of the first two.
 fn keep_busy(museum: Museum) -> (scenarios.TestClient, Text) {
   (broken, whole, bo) = (museum.add("B1", :broken), museum.add("B2", :intact), joined("bo"))
-  museum.take_step(museum.cora, :record_cut, museum.grant(0.1, broken), broken)
+  museum.take_step(museum.cora, :record_cut, museum.grant(0.1, broken))
   _ = (museum.grant(0.2, broken), museum.grant(0.3, whole), museum.ask(0.4))
   _ = (museum.ask(0.5, researcher: museum.cora), museum.ask(0.6, researcher: bo))
   (bo, broken)

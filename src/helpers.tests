@@ -124,29 +124,40 @@ pub fn Museum.grant(self, amount: Amount, specimen_id: Str) -> Text {
 
 pub fn Museum.seen(self, id: Str) -> Seen<Version> { Seen.of(@dossier(id).version) }
 
-// Has someone take a step from a screen that's up to date. A cut takes all that was approved.
-pub fn Museum.take_step(self, person: TestClient, step: Step, id: Str, specimen_id: Str) {
-  plan = copy @dossier(id).plan
+// Has someone take a step from a screen that's up to date. A cut takes all that was approved. To
+// approve or to move, name the specimen. A signature is for the chosen one, unless another is
+// named.
+pub fn Museum.take_step(self, person: TestClient, step: Step, id: Str, specimen_id: Text? = none) {
+  dossier = @dossier(id)
+  (seen, specimen) = (Seen.of(dossier.version), specimen_id else dossier.chosen?.id)
   match step {
     :amend => { _ = person.send(@amending(id, 0.5)) }
-    :withdraw => person.send(Server.closing.withdraw(@seen(id), ""))
-    :approve => person.send(@approving(id, specimen_id))
-    :sign => person.send(Server.approving.sign(@choice(id, specimen_id), ""))
-    :decline => person.send(Server.closing.decline(@seen(id), "No."))
-    :reopen => person.send(Server.closing.reopen(@seen(id), "Think again."))
-    :move => person.send(@moving(id, specimen_id))
-    :record_cut => person.send(Server.closing.record_cut(@seen(id), plan.amount, ""))
+    :withdraw => person.send(Server.closing.withdraw(seen, ""))
+    :approve => person.send(@approving(id, specimen else never))
+    :sign => person.send(Server.approving.sign(@choice(id, specimen else never), ""))
+    :decline => person.send(Server.closing.decline(seen, "No."))
+    :reopen => person.send(Server.closing.reopen(seen, "Think again."))
+    :move => person.send(@moving(id, specimen else never))
+    :record_cut => person.send(Server.closing.record_cut(seen, dossier.plan.amount, ""))
   }
+}
+
+// Takes a request toward `stage`, on this specimen. The chair signs if it goes to them on the way,
+// and one that doesn't need them is approved at once.
+pub fn Museum.advance(self, id: Str, stage: Stage, specimen_id: Str) {
+  if stage is :withdrawn { @take_step(@ann, :withdraw, id) }
+  if stage is :declined { @take_step(@cora, :decline, id) }
+  if stage is :with_chair | :approved | :cut { @cora.send(@approving(id, specimen_id)) }
+  if stage is :approved | :cut and @stage(id) is :with_chair { @chan.send(@signing(id)) }
+  if stage is :cut { @take_step(@cora, :record_cut, id) }
 }
 
 // Makes a request for 1 g of the last intact bone, and takes it as far as `stage`.
 pub fn Museum.request_at(self, stage: Stage, bone: Str) -> Text {
   id = @ask(1)
-  if stage is :withdrawn { @take_step(@ann, :withdraw, id, bone) }
-  if stage is :declined { @take_step(@cora, :decline, id, bone) }
-  if stage is :with_chair | :approved | :cut { @take_step(@cora, :approve, id, bone) }
-  if stage is :approved | :cut { @take_step(@chan, :sign, id, bone) }
-  if stage is :cut { @take_step(@cora, :record_cut, id, bone) }
+  @advance(id, stage, bone)
+  is_signed = @dossier(id).history.any(line => line.summary.starts_with("Signed for"))
+  expect is_signed == (stage is :approved | :cut)
   id
 }
 

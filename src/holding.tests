@@ -31,7 +31,7 @@ test "a sample holds its bone before and after the cut, but only against its own
     (bone, _) = (museum.add("D", :broken), museum.add("E", :broken))
     (_, samples) = museum.ask_study(2, 1)
     museum.cora.send(museum.approving(samples[0], bone))
-    if each(true, false) { museum.take_step(museum.cora, :record_cut, samples[0], bone) }
+    if each(true, false) { museum.take_step(museum.cora, :record_cut, samples[0]) }
     expect museum.dossier(samples[1]).ranking.able.map(card => card.number) == ["E"]
     expect museum.cora.send(museum.approving(samples[1], bone)) fails e
       and e.message == "Another sample of this study holds D."
@@ -47,7 +47,7 @@ test "a sample holds its bone while it's with the chair, and not once it's sent 
     (bone, (_, samples)) = (each(whole, broken), museum.ask_study(2, 1))
     museum.cora.send(museum.approving(samples[0], bone))
     expect museum.cora.send(museum.approving(samples[1], bone)) fails e and e.kind is :invalid
-    museum.take_step(museum.cora, :reopen, samples[0], bone)
+    museum.take_step(museum.cora, :reopen, samples[0])
     museum.cora.send(museum.approving(samples[1], bone))
     expect museum.dossier(samples[1]).chosen?.id == bone
   })
@@ -101,7 +101,7 @@ test "a bone that was cut for the study isn't listed once it's relabeled as a to
     (d, _) = (museum.add("D", :broken), museum.add("A", :intact))
     (id, samples) = museum.ask_study(2, 1)
     museum.approve_plan(id)
-    museum.take_step(museum.cora, :record_cut, samples[0], d)
+    museum.take_step(museum.cora, :record_cut, samples[0])
     expect museum.dossier(samples[1]).held.map(it => (copy it.card.id, it.stage)) == [(d, :cut)]
     museum.correct(d, it => { it.part = :tooth })
     expect museum.dossier(samples[1]).held.is_empty()
@@ -135,7 +135,8 @@ test "whatever a study holds, the chair's page has every specimen of that kind o
     museum.correct(last, it => { it.condition = :broken })  // so that others go to the chair too
     for i, sibling in in_order {
       museum.correct(specimens[i], it => { it.condition = sibling.condition })
-      advance(museum, samples[i + 1], specimens[i], sibling.stage)
+      if sibling.stage is :withdrawn { museum.advance(samples[i + 1], :approved, specimens[i]) }
+      museum.advance(samples[i + 1], sibling.stage, specimens[i])
     }
 
     var held = List<Text>(), free: List<Text> = ["Last"]
@@ -151,18 +152,4 @@ test "whatever a study holds, the chair's page has every specimen of that kind o
     expect tab.texts(css(".held li p")) == held
     expect tab.texts(css(".candidates a")).sorted() == free
   })
-}
-
-fn advance(museum: Museum, id: Str, specimen_id: Str, stage: Stage) {
-  match stage {
-    :submitted => {}
-    :with_chair => museum.cora.send(museum.approving(id, specimen_id))
-    :declined => museum.take_step(museum.cora, :decline, id, specimen_id)
-    :approved | :cut | :withdrawn => {
-      museum.cora.send(museum.approving(id, specimen_id))
-      if museum.stage(id) is :with_chair { museum.chan.send(museum.signing(id)) }
-      if stage is :cut { museum.take_step(museum.cora, :record_cut, id, specimen_id) }
-      if stage is :withdrawn { museum.take_step(museum.ann, :withdraw, id, specimen_id) }
-    }
-  }
 }

@@ -32,7 +32,7 @@ test "a moved request stays approved, and is set aside on the new bone and cut f
     expect shown.to_decide.is_empty()
     expect shown.to_cut.map(it => "{it.catalog_number} {it.shelf}") == ["E Attic"]
 
-    museum.take_step(museum.cora, :record_cut, id, e)
+    museum.take_step(museum.cora, :record_cut, id)
     expect (museum.card(d).weight, museum.card(e).weight) == (10, 6)
   })
 }
@@ -131,7 +131,7 @@ test "a sample isn't moved to a bone that its study holds, and the one that it l
     [d, e, f] = ["D", "E", "F"].map(it => museum.add(it, :broken)) else never
     (study, samples) = museum.ask_study(2, 1)
     museum.approve_plan(study)
-    if each(true, false) { museum.take_step(museum.cora, :record_cut, samples[1], e) }
+    if each(true, false) { museum.take_step(museum.cora, :record_cut, samples[1]) }
     expect refusal(museum, samples[0], e) == "Another sample of this study holds E."
     museum.cora.send(museum.moving(samples[0], f))
     if museum.stage(samples[1]) is :approved { museum.cora.send(museum.moving(samples[1], d)) }
@@ -168,7 +168,7 @@ test "a request isn't moved to a bone that the chair sent it back from, even if 
     museum = open_museum()
     (a, d) = (museum.add("A", :intact), museum.add("D", :broken))
     id = museum.grant(1, a)
-    museum.take_step(museum.chan, :reopen, id, a)
+    museum.take_step(museum.chan, :reopen, id)
     museum.cora.send(museum.approving(id, d))
     museum.correct(a, it => { it.condition = :broken })
     expect refusal(museum, id, a)
@@ -197,8 +197,7 @@ test "a request that stood doesn't on another bone, so it waits there for the on
     signed = museum.request_at(:approved, b)
     museum.cora.send(museum.moving(id, b))
     expect museum.stage(id) is :approved and museum.dossier(id).ahead.map(it => it.id) == [signed]
-    expect museum.take_step(museum.cora, :record_cut, id, b) fails error
-      and error.kind is :forbidden
+    expect museum.take_step(museum.cora, :record_cut, id) fails error and error.kind is :forbidden
   })
 }
 
@@ -338,10 +337,10 @@ test "a bone that needs the chair is shown with the way to use it, and can't be 
     (a, d) = (museum.add("A", :intact), museum.add("D", :broken))
     id = museum.grant(1, a)
     if each(true, false) {
-      museum.take_step(museum.chan, :reopen, id, a)
+      museum.take_step(museum.chan, :reopen, id)
       museum.correct(a, it => { it.condition = :broken })
     } else {
-      museum.take_step(museum.cora, :reopen, id, a)
+      museum.take_step(museum.cora, :reopen, id)
     }
 
     museum.cora.send(museum.approving(id, d))
@@ -407,7 +406,7 @@ test "a move that was begun before another's, or before a withdrawal, isn't made
     tab.click("Move it")
     expect chosen(museum, id) == "F"
 
-    museum.take_step(museum.ann, :withdraw, id, f)
+    museum.take_step(museum.ann, :withdraw, id)
     wait(15s)
     tab.click("Move it")
     tab.click("Move it")

@@ -18,7 +18,7 @@ fn texts(museum: Museum) -> List<Text> { lines(museum).map(line => "{line.number
 fn with_false_spare() -> Museum {
   museum = open_museum()
   (bone, spare) = (museum.add("A", :intact), museum.add("F", :intact))
-  museum.take_step(museum.cora, :record_cut, museum.grant(3, bone), bone)
+  museum.take_step(museum.cora, :record_cut, museum.grant(3, bone))
   museum.remove(spare)
   museum
 }

@@ -52,7 +52,7 @@ test "a withdrawal is mailed to its curator, and so is the request that it sends
     cal.send(museum.approving(later, bone))
     wait(20s)
     since = checkpoint()
-    expect mailed_by(() => museum.take_step(museum.ann, :withdraw, signed, bone))
+    expect mailed_by(() => museum.take_step(museum.ann, :withdraw, signed))
       == ["ann", "cal", "chan", "cora"]
     [to_cora, to_cal] =
       ["cora", "cal"].map(name => since.outgoing_calls("MAIL {name}@example.com")) else never
@@ -63,7 +63,7 @@ test "a withdrawal is mailed to its curator, and so is the request that it sends
       == ["Request SR-2 is now with the chair.", "", "https://app.example/requests/{later}"]
 
     // It's no longer approved, so nobody is about to cut it.
-    expect mailed_by(() => museum.take_step(museum.ann, :withdraw, later, bone)).is_empty()
+    expect mailed_by(() => museum.take_step(museum.ann, :withdraw, later)).is_empty()
   })
 }
 
@@ -84,7 +84,7 @@ test "someone who is no longer a curator hears nothing of what they approved" {
     cal.send(museum.approving(id, bone))
     signed_in("admin").send(Server.people.set_role(cal_id, :researcher))
     if each(true, false) {
-      expect mailed_by(() => museum.take_step(museum.ann, :withdraw, id, bone)).is_empty()
+      expect mailed_by(() => museum.take_step(museum.ann, :withdraw, id)).is_empty()
     } else {
       expect mailed_by(() => museum.cora.send(museum.moving(id, museum.add("B", :broken))))
         == ["ann"]
@@ -105,7 +105,7 @@ test "a move is mailed to the researcher and the approver, and the mover is the 
         == ["Request SR-1 was moved.", "", "https://app.example/requests/{id}"]
     }
 
-    expect mailed_by(() => museum.take_step(museum.ann, :withdraw, id, e)) == ["cal"]
+    expect mailed_by(() => museum.take_step(museum.ann, :withdraw, id)) == ["cal"]
   })
 }
 
@@ -141,7 +141,7 @@ test "the chair's mail about a false spare has only its catalog number and a lin
   play(() => {
     museum = open_museum()
     (bone, spare) = (museum.add("A", :intact), museum.add("F", :intact))
-    museum.take_step(museum.cora, :record_cut, museum.grant(3, bone), bone)
+    museum.take_step(museum.cora, :record_cut, museum.grant(3, bone))
     since = checkpoint()
     expect mailed_by(() => museum.remove(spare)) == ["chan"]
     id = copy museum.chan.send(Server.notable.list(Query {})).rows[0].id

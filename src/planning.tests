@@ -51,7 +51,7 @@ test "only the last intact bone in request order goes to the chair, and then any
     museum.chan.send(museum.signing(samples[3]))
     first = each(0..4)
     for i in 0..4 {
-      museum.take_step(museum.cora, :record_cut, samples[(first + i) % 4], "")
+      museum.take_step(museum.cora, :record_cut, samples[(first + i) % 4])
     }
   })
 }
@@ -119,11 +119,11 @@ test "the plan skips what the chair sent a sample back from, and choosing that g
     (_, whole) = (museum.add("D", :broken), museum.add("A", :intact))
     (id, samples) = museum.ask_study(2, 1)
     museum.approve_plan(id)
-    museum.take_step(museum.cora, :reopen, samples[0], "")
+    museum.take_step(museum.cora, :reopen, samples[0])
     expect museum.approve_plan(id, changes: [give(samples[0], whole)]) fails e
       and e.message.ends_with("SR-1: Another sample of this study holds A.")
 
-    museum.take_step(museum.chan, :reopen, samples[1], "")
+    museum.take_step(museum.chan, :reopen, samples[1])
     if each(false, true) {
       museum.correct(whole, it => { (it.condition, it.weight) = (:broken, 9) })
     }
@@ -269,10 +269,22 @@ fn open_plan(museum: Museum) -> (BrowserTab, Text, List<Text>, Text) {
   (museum.cora.open_tab("/studies/{id}"), id, samples, d)
 }
 
+// What the page shows of a row. `label` is "" if it's left out.
+data SeenRow { specimen: Text, label: Text, grams: Text, goes_to_chair: Bool }
+
+fn read_plan(tab: BrowserTab) -> List<SeenRow> {
+  (specimens, needs) = (tab.texts(css("#plan .specimen")), tab.texts(css("#plan .row + small")))
+  List.filled_by(specimens.size, i => SeenRow {
+    specimen: specimens[i],
+    label: tab.texts(css("#plan li:nth-child({i + 1}) .standing")).join(""),
+    grams: needs[i].words().list()[2],
+    goes_to_chair: tab.count(css("#plan li:nth-child({i + 1}) .to-chair")) == 1,
+  })
+}
+
 // Gives each row as, for example, "1 g from D".
 fn rows_in(tab: BrowserTab) -> List<Text> {
-  (specimens, needs) = (tab.texts(css("#plan .specimen")), tab.texts(css("#plan .row + small")))
-  List.filled_by(specimens.size, i => "{needs[i].words().list()[2]} g from {specimens[i]}")
+  read_plan(tab).map(row => "{row.grams} g from {row.specimen}")
 }
 
 fn approve_in(tab: BrowserTab) {
@@ -369,22 +381,6 @@ type Rounds = List<(Meddling?, OwnChange)> where it.size <= 4
 
 const bone_numbers = ["A", "B", "C", "D", "E"]
 
-// What the page shows of a row. `label` is "" if it's left out.
-data SeenRow { specimen: Text, label: Text, grams: Text, goes_to_chair: Bool }
-
-fn read_plan(tab: BrowserTab) -> List<SeenRow> {
-  rows = rows_in(tab)
-  List.filled_by(rows.size, i => {
-    (grams, specimen) = rows[i].cut_text(" g from ")
-    SeenRow {
-      specimen: specimen else never,
-      label: tab.texts(css("#plan li:nth-child({i + 1}) .standing")).join(""),
-      grams,
-      goes_to_chair: tab.count(css("#plan li:nth-child({i + 1}) .to-chair")) == 1,
-    }
-  })
-}
-
 // The plan as the server would draw it up now.
 fn drawn_afresh(museum: Museum, id: Str, changes: List<Pick>) -> List<SeenRow> {
   museum.cora.send(Server.planning.plan(id, changes)).map(row => SeenRow {
@@ -400,7 +396,7 @@ fn meddle(museum: Museum, meddling: Meddling, samples: [Text], bones: [Text]) {
   {
     match meddling {
       :amend(i) => museum.amend(samples[i], 3)
-      :withdraw(i) => museum.take_step(museum.ann, :withdraw, samples[i], "")
+      :withdraw(i) => museum.take_step(museum.ann, :withdraw, samples[i])
       :use_up(i) => { _ = museum.grant(3.5, bones[i]) }
       :relabel(i) => museum.correct(bones[i], it => {
         it.condition = if it.condition is :intact { :broken } else { :intact }

@@ -16,9 +16,9 @@ test "a request that leaned on a signed one goes to the chair if that's withdraw
     expect museum.stage(leaning) is :approved
 
     if each(true, false) {
-      museum.take_step(museum.ann, :withdraw, signed, bone)
+      museum.take_step(museum.ann, :withdraw, signed)
     } else {
-      museum.take_step(museum.cora, :reopen, signed, bone)
+      museum.take_step(museum.cora, :reopen, signed)
     }
 
     expect museum.stage(leaning) is :with_chair and museum.card(bone).promised == 0
@@ -61,7 +61,7 @@ test "once the chair has signed, it doesn't matter which of the last two is cut 
     unsigned = museum.grant(1, left)
     _ = museum.request_at(:cut, right)
     museum.correct(left, it => { it.shelf = "Lab" })
-    museum.take_step(museum.cora, :record_cut, unsigned, left)
+    museum.take_step(museum.cora, :record_cut, unsigned)
     expect museum.card(left).standing is :broken
   })
 }
@@ -81,7 +81,7 @@ test "an old signature doesn't excuse a request that leaned on a withdrawn one" 
     museum = with_old_signature(each(true, false))
     gift = museum.add("Gift", :intact)
     (signed, leaning) = (museum.request_at(:approved, gift), museum.grant(3, gift))
-    museum.take_step(museum.ann, :withdraw, signed, gift)
+    museum.take_step(museum.ann, :withdraw, signed)
     expect museum.stage(leaning) is :with_chair and museum.card(gift).standing is :last_intact
   })
 }
@@ -127,11 +127,11 @@ test "an approval doesn't go on standing by a signature that was withdrawn" {
     old_bone = museum.add("Old", :intact)
     (first, leaning) = (museum.request_at(:approved, old_bone), museum.grant(1, old_bone))
     gift = museum.add("Gift", :intact)
-    museum.take_step(museum.ann, :withdraw, museum.request_at(:approved, gift), gift)
+    museum.take_step(museum.ann, :withdraw, museum.request_at(:approved, gift))
     museum.correct(gift, it => { it.condition = :broken })
     expect museum.stage(leaning) is :approved
 
-    museum.take_step(museum.ann, :withdraw, first, old_bone)
+    museum.take_step(museum.ann, :withdraw, first)
     expect museum.stage(leaning) is :with_chair
   })
 }
@@ -148,13 +148,13 @@ test "a request that came after the signed cut goes to the chair once it has non
     expect museum.stage(later) is :approved
 
     if each(true, false) {
-      museum.take_step(museum.ann, :withdraw, earlier, left)
+      museum.take_step(museum.ann, :withdraw, earlier)
     } else {
-      museum.take_step(museum.cora, :reopen, earlier, left)
+      museum.take_step(museum.cora, :reopen, earlier)
     }
 
     expect museum.stage(later) is :with_chair and museum.card(left).standing is :last_intact
-    expect museum.take_step(museum.cora, :record_cut, later, left) fails e and e.kind is :forbidden
+    expect museum.take_step(museum.cora, :record_cut, later) fails e and e.kind is :forbidden
   })
 }
 
@@ -165,7 +165,7 @@ test "an approval that stands on one bone doesn't excuse a later one on another"
     (on_first, on_second) = (museum.grant(1, first), museum.grant(1, second))
     _ = museum.request_at(:cut, third)
     later = museum.grant(1, first)
-    museum.take_step(museum.ann, :withdraw, on_first, first)
+    museum.take_step(museum.ann, :withdraw, on_first)
     expect museum.stage(later) is :with_chair and museum.stage(on_second) is :approved
   })
 }

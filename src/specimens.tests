@@ -105,7 +105,7 @@ test "a specimen that was cut can be corrected, but never to intact" with test_t
   play(() => {
     museum = open_museum()
     (bone, spare) = (museum.add("Cut", each(:intact, :broken)), museum.add("Spare", :intact))
-    museum.take_step(museum.cora, :record_cut, museum.grant(1, bone), bone)
+    museum.take_step(museum.cora, :record_cut, museum.grant(1, bone))
     tab = museum.cora.open_tab("/specimens/{bone}")
     tab.click("Edit")
     tab.type("Condition", "intact")

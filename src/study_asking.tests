@@ -186,7 +186,7 @@ test "once a sample has left the curator, no page rewords the study, but an amou
 
     (person, step) =
       each((copy museum.cora, access.Step.approve), (copy museum.ann, access.Step.withdraw))
-    museum.take_step(person, step, samples[0], bone)
+    museum.take_step(person, step, samples[0], specimen_id: bone)
     reason = "A study can only be reworded while every sample is with the curator."
     retitling = Edit.of(plan_for(1), Plan { ..plan_for(2), title: "New" })
     expect museum.ann.send(rewording) fails e and e.message == reason

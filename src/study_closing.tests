@@ -23,9 +23,9 @@ test "whether another's request goes back to the chair depends on what a withdra
     if each(true, false) {
       expect mailed_by(() => museum.withdraw_study(id)) == ["cora"]
       expect museum.stages(id) == [:withdrawn, :withdrawn] and museum.card(a).promised == 0
-      museum.take_step(museum.cora, :record_cut, other, b)
+      museum.take_step(museum.cora, :record_cut, other)
     } else {
-      museum.take_step(museum.cora, :record_cut, samples[1], a)
+      museum.take_step(museum.cora, :record_cut, samples[1])
 
       // Cora hears of the study, and of the other request.
       expect mailed_by(() => museum.withdraw_study(id)) == ["bo", "chan", "cora", "cora"]

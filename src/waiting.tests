@@ -23,7 +23,7 @@ fn to_cut(museum: Museum) -> List<Text> {
   museum.cora.send(Server.desk.mine()).to_cut.map(it => copy it.request.reference)
 }
 
-fn cut(museum: Museum, id: Str) { museum.take_step(museum.cora, :record_cut, id, "") }
+fn cut(museum: Museum, id: Str) { museum.take_step(museum.cora, :record_cut, id) }
 
 test "a request that the chair never saw is set aside, and is cut only after the signed one" {
   play(() => {
@@ -46,7 +46,7 @@ test "if the signed request is withdrawn, the one that waited can be cut once th
   play(() => {
     museum = open_museum()
     (bone, signed, later) = sign_for_a_milligram(museum)
-    museum.take_step(museum.ann, :withdraw, signed, bone)
+    museum.take_step(museum.ann, :withdraw, signed)
     expect museum.stage(later) is :with_chair and to_cut(museum).is_empty()
     museum.chan.send(museum.signing(later))
     cut(museum, later)
