@@ -6,7 +6,6 @@ import ./account { signed_in }
 import ./helpers { Museum, open_museum, plan_for, while_posting }
 import ./main { play }
 import ./people { invited }
-import ./requests
 
 with scenarios
 
@@ -201,14 +200,11 @@ test "a curator who becomes the chair can't sign for their own choice" {
   })
 }
 
-test "a request isn't approved if it has been amended since, or from another part" {
+test "a request isn't approved from another part, or amended once it's approved" {
   play(() => {
     museum = open_museum()
     (bone, tooth) = (museum.add("B1", :broken), museum.add("T1", :broken, part: :tooth))
-    id = museum.ask(0.1)
-    stale = museum.approving(id, bone)
-    museum.amend(id, 4)
-    expect museum.cora.send(stale) fails e and e.message.starts_with("The request has changed")
+    id = museum.ask(4)
     expect museum.cora.send(museum.approving(id, tooth)) fails e
       and e.message.contains("isn't of the species")
 
@@ -309,28 +305,5 @@ test "an approval is saved once, whatever the network does" with test_tabs {
     wait(45s)
     expect museum.card(bone).promised == 1
     expect tab.texts(css(".timeline p")) == ["Asked for 1 g", "Approved a sample from B1"]
-  })
-}
-
-test "on a slow connection, an amendment stops an approval and a message doesn't" with test_tabs {
-  play(() => {
-    museum = open_museum()
-    (bone, id, is_amended) = (museum.add("D", :broken), museum.ask(1), each(true, false))
-    tab = museum.cora.open_tab("/requests/{id}")
-    while_posting(tab, :late_request(3s), () => {
-      tab.click("Choose D")
-      if is_amended {
-        museum.amend(id, 4)
-      } else {
-        museum.ann.send(Server.requests.post_message(id, "Thank you."))
-      }
-    })
-
-    tab.click("Approve")
-    expect museum.card(bone).promised == if is_amended { 0 } else { 1 }
-    if is_amended {
-      expect tab.texts(css("dialog h2")) == ["Take 1 g from D?"]
-      expect tab.has_text(css("dialog"), "The request has changed since you saw it.")
-    }
   })
 }

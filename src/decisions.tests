@@ -1,4 +1,5 @@
-// Rule 18 of NOTES.md, tried in every dialog that decides on a request or a study.
+// Rule 18 of NOTES.md: a decision is saved only for what the person was shown. The tests of how a
+// plan's rows stay as they were seen are in planning.tests.
 import calls { Edit }
 import test_tabs { BrowserTab, css }
 import server/scenarios { TestClient, wait }
@@ -8,6 +9,8 @@ import ./main { play }
 import ./requests
 
 with scenarios
+
+// ## Every dialog that decides on a request or a study
 
 table Dialog     | opener: Str      | accept: Str {
   approve        | "Choose D"       | "Approve"
@@ -134,6 +137,42 @@ test "an outdated dialog that's closed with no press saves when it's opened afre
   })
 }
 
+// ## Approving
+
+test "a request isn't approved if it has been amended since" {
+  play(() => {
+    museum = open_museum()
+    (bone, id) = (museum.add("B1", :broken), museum.ask(0.1))
+    stale = museum.approving(id, bone)
+    museum.amend(id, 4)
+    expect museum.cora.send(stale) fails e and e.message.starts_with("The request has changed")
+    museum.cora.send(museum.approving(id, bone))
+  })
+}
+
+test "on a slow connection, an amendment stops an approval and a message doesn't" with test_tabs {
+  play(() => {
+    museum = open_museum()
+    (bone, id, is_amended) = (museum.add("D", :broken), museum.ask(1), each(true, false))
+    tab = museum.cora.open_tab("/requests/{id}")
+    while_posting(tab, :late_request(3s), () => {
+      tab.click("Choose D")
+      if is_amended {
+        museum.amend(id, 4)
+      } else {
+        museum.ann.send(Server.requests.post_message(id, "Thank you."))
+      }
+    })
+
+    tab.click("Approve")
+    expect museum.card(bone).promised == if is_amended { 0 } else { 1 }
+    if is_amended {
+      expect tab.texts(css("dialog h2")) == ["Take 1 g from D?"]
+      expect tab.has_text(css("dialog"), "The request has changed since you saw it.")
+    }
+  })
+}
+
 test "a dialog follows what would remain, but is outdated once its bone is more precious"
     with test_tabs {
   play(() => {
@@ -174,6 +213,122 @@ test "a plan that arrives behind the dialog isn't approved, and nor is the one b
     expect scene.press(tab)
   })
 }
+
+// ## Moving
+
+test "a move is refused if the request, or how precious the bone is, has changed since it was seen" {
+  play(() => {
+    museum = open_museum()
+    [d, e, f] = ["D", "E", "F"].map(it => museum.add(it, :broken)) else never
+    id = museum.grant(1, d)
+    stale = museum.moving(id, e)
+    museum.correct(e, it => { it.condition = :fragments })
+    expect museum.cora.send(stale) fails error
+      and error.message.starts_with("E now counts as “Fragments”.")
+
+    overtaken = museum.moving(id, e)
+    museum.cora.send(museum.moving(id, f))
+    museum.cora.send(museum.moving(id, d))
+    expect museum.cora.send(overtaken) fails error
+      and error.message.starts_with("The request has changed")
+    expect museum.dossier(id).chosen?.number == "D"
+  })
+}
+
+test "a move that was begun before another's, or before a withdrawal, isn't made" with test_tabs {
+  play(() => {
+    museum = open_museum()
+    [d, e, f] = ["D", "E", "F"].map(it => museum.add(it, :broken)) else never
+    id = museum.grant(1, d)
+    tab = museum.cora.open_tab("/requests/{id}")
+    tab.click("Move")
+    tab.click("Choose E")
+    tab.type("Reason", "On loan")
+    signed_in("admin").send(museum.moving(id, f))
+    wait(15s)
+    tab.click("Move it")
+    expect museum.dossier(id).chosen?.number == "F"
+
+    museum.take_step(museum.ann, :withdraw, id)
+    wait(15s)
+    tab.click("Move it")
+    tab.click("Move it")
+    expect tab.is_visible("That can't be done, since the request is now withdrawn.")
+    expect museum.card(e).promised == 0
+  })
+}
+
+// ## Cutting
+
+test "a cut that was opened before a move is never saved, and one that's opened afresh is"
+    with test_tabs {
+  play(() => {
+    museum = open_museum()
+    (d, e) = (museum.add("D", :broken), museum.add("E", :broken))
+    id = museum.grant(3, d)
+    (tab, moving) = (museum.cora.open_tab("/requests/{id}"), museum.moving(id, e))
+    admin = signed_in("admin")
+    if each(true, false) {
+      while_posting(tab, each(connections), () => {
+        tab.click("Record the cut")
+        admin.send(moving)
+      })
+    } else {
+      tab.click("Record the cut")
+      admin.send(moving)  // The page may not have heard of this by the first press.
+    }
+
+    for _ in 0..3 {
+      tab.click("Save the cut")
+      wait(1s)
+      expect (museum.card(d).weight, museum.card(e).weight) == (10, 10)
+      expect tab.has_text(css("dialog [role=alert]"), "The request is now on E.")
+      expect tab.has_text(css("dialog"), "the weight of D")
+    }
+
+    tab.click("Cancel")
+    tab.click("Record the cut")
+    expect tab.has_text(css("dialog"), "the weight of E")
+    tab.click("Save the cut")
+    expect (museum.card(d).weight, museum.card(e).weight) == (10, 7)
+  })
+}
+
+test "a cut's refusal names the new bone even if the request has to wait there" with test_tabs {
+  play(() => {
+    museum = open_museum()
+    (a, d) = (museum.add("A", :intact), museum.add("D", :broken))
+    (_, id) = (museum.request_at(:approved, a), museum.grant(3, d))
+    tab = museum.cora.open_tab("/requests/{id}")
+    tab.click("Record the cut")
+    signed_in("admin").send(museum.moving(id, a))
+    for _ in 0..2 {
+      tab.click("Save the cut")
+      wait(1s)
+      expect tab.has_text(css("dialog [role=alert]"), "The request is now on A.")
+    }
+  })
+}
+
+test "a move that came just before the dialog was opened stops the cut's first press"
+    with test_tabs {
+  play(() => {
+    museum = open_museum()
+    (d, e) = (museum.add("D", :broken), museum.add("E", :broken))
+    id = museum.grant(3, d)
+    tab = museum.cora.open_tab("/requests/{id}")
+    signed_in("admin").send(museum.moving(id, e))
+    wait(15s)
+    tab.click("Record the cut")
+    tab.click("Save the cut")
+    expect tab.has_text(css("dialog"), "has changed since") and museum.stage(id) is :approved
+    wait(1s)
+    tab.click("Save the cut")
+    expect (museum.card(d).weight, museum.card(e).weight) == (10, 7)
+  })
+}
+
+// ## Removing a specimen
 
 test "a specimen isn't removed once it has changed since the question was asked" with test_tabs {
   play(() => {

@@ -11,8 +11,6 @@ import ./main { play }
 
 with scenarios
 
-fn chosen(museum: Museum, id: Str) -> Text { museum.dossier(id).chosen?.number else "" }
-
 test "a moved request stays approved, and is set aside on the new bone and cut from it" {
   play(() => {
     museum = open_museum()
@@ -46,25 +44,6 @@ test "a request can be moved again, and the intact bone that it leaves counts as
     expect museum.card(a).standing is :intact and museum.card(d).spare == 3
     museum.cora.send(museum.moving(id, b))
     expect museum.card(b).standing is :to_be_cut and museum.card(d).spare == 4
-  })
-}
-
-test "a move is refused if the request, or how precious the bone is, has changed since it was seen" {
-  play(() => {
-    museum = open_museum()
-    [d, e, f] = ["D", "E", "F"].map(it => museum.add(it, :broken)) else never
-    id = museum.grant(1, d)
-    stale = museum.moving(id, e)
-    museum.correct(e, it => { it.condition = :fragments })
-    expect museum.cora.send(stale) fails error
-      and error.message.starts_with("E now counts as “Fragments”.")
-
-    overtaken = museum.moving(id, e)
-    museum.cora.send(museum.moving(id, f))
-    museum.cora.send(museum.moving(id, d))
-    expect museum.cora.send(overtaken) fails error
-      and error.message.starts_with("The request has changed")
-    expect chosen(museum, id) == "D"
   })
 }
 
@@ -389,96 +368,5 @@ test "a study's page shows where its sample was moved to" with test_tabs {
     tab.click("study ST-1")
     expect tab.texts(css(".samples a")) == ["SR-1", "F", "SR-2", "E"]
     expect tab.texts(css(".samples .stage")) == ["Approved", "Approved"]
-  })
-}
-
-test "a move that was begun before another's, or before a withdrawal, isn't made" with test_tabs {
-  play(() => {
-    museum = open_museum()
-    [d, e, f] = ["D", "E", "F"].map(it => museum.add(it, :broken)) else never
-    id = museum.grant(1, d)
-    tab = museum.cora.open_tab("/requests/{id}")
-    tab.click("Move")
-    tab.click("Choose E")
-    tab.type("Reason", "On loan")
-    signed_in("admin").send(museum.moving(id, f))
-    wait(15s)
-    tab.click("Move it")
-    expect chosen(museum, id) == "F"
-
-    museum.take_step(museum.ann, :withdraw, id)
-    wait(15s)
-    tab.click("Move it")
-    tab.click("Move it")
-    expect tab.is_visible("That can't be done, since the request is now withdrawn.")
-    expect museum.card(e).promised == 0
-  })
-}
-
-test "a cut that was opened before a move is never saved, and one that's opened afresh is"
-    with test_tabs {
-  play(() => {
-    museum = open_museum()
-    (d, e) = (museum.add("D", :broken), museum.add("E", :broken))
-    id = museum.grant(3, d)
-    (tab, moving) = (museum.cora.open_tab("/requests/{id}"), museum.moving(id, e))
-    admin = signed_in("admin")
-    if each(true, false) {
-      while_posting(tab, each(connections), () => {
-        tab.click("Record the cut")
-        admin.send(moving)
-      })
-    } else {
-      tab.click("Record the cut")
-      admin.send(moving)  // The page may not have heard of this by the first press.
-    }
-
-    for _ in 0..3 {
-      tab.click("Save the cut")
-      wait(1s)
-      expect (museum.card(d).weight, museum.card(e).weight) == (10, 10)
-      expect tab.has_text(css("dialog [role=alert]"), "The request is now on E.")
-      expect tab.has_text(css("dialog"), "the weight of D")
-    }
-
-    tab.click("Cancel")
-    tab.click("Record the cut")
-    expect tab.has_text(css("dialog"), "the weight of E")
-    tab.click("Save the cut")
-    expect (museum.card(d).weight, museum.card(e).weight) == (10, 7)
-  })
-}
-
-test "a cut's refusal names the new bone even if the request has to wait there" with test_tabs {
-  play(() => {
-    museum = open_museum()
-    (a, d) = (museum.add("A", :intact), museum.add("D", :broken))
-    (_, id) = (museum.request_at(:approved, a), museum.grant(3, d))
-    tab = museum.cora.open_tab("/requests/{id}")
-    tab.click("Record the cut")
-    signed_in("admin").send(museum.moving(id, a))
-    for _ in 0..2 {
-      tab.click("Save the cut")
-      wait(1s)
-      expect tab.has_text(css("dialog [role=alert]"), "The request is now on A.")
-    }
-  })
-}
-
-test "a move that came just before the dialog was opened stops the cut's first press"
-    with test_tabs {
-  play(() => {
-    museum = open_museum()
-    (d, e) = (museum.add("D", :broken), museum.add("E", :broken))
-    id = museum.grant(3, d)
-    tab = museum.cora.open_tab("/requests/{id}")
-    signed_in("admin").send(museum.moving(id, e))
-    wait(15s)
-    tab.click("Record the cut")
-    tab.click("Save the cut")
-    expect tab.has_text(css("dialog"), "has changed since") and museum.stage(id) is :approved
-    wait(1s)
-    tab.click("Save the cut")
-    expect (museum.card(d).weight, museum.card(e).weight) == (10, 7)
   })
 }
