@@ -108,8 +108,6 @@ test "the chair can't sign for more than is left by then" {
 
 // ## What the chair sent back
 
-fn last_step(museum: Museum, id: Str) -> Text { museum.dossier(id).history.last()?.summary else "" }
-
 test "another signature doesn't undo the chair's sending back, and nor does a choice in between" {
   play(() => {
     museum = open_museum()
@@ -125,7 +123,7 @@ test "another signature doesn't undo the chair's sending back, and nor does a ch
 
     museum.cora.send(museum.approving(id, whole))
     expect museum.stage(id) is :with_chair and museum.card(whole).promised == 0.001
-    expect last_step(museum, id)
+    expect museum.history(id).last()
       == "Chose A, which the chair had sent this request back from, and asked the chair to sign"
   })
 }
@@ -155,7 +153,7 @@ test "the chair's sending back outlasts their own signature and a restart, for t
     id = museum.grant(1, bone)
     museum.take_step(museum.chan, :reopen, id)
     museum.cora.send(museum.approving(id, bone))
-    expect last_step(museum, id)
+    expect museum.history(id).last()
       == "Chose A, the last intact example, which the chair had sent this request back from, and asked the chair to sign"
     museum.chan.send(museum.signing(id))
     museum.take_step(museum.cora, :reopen, id)
@@ -274,6 +272,20 @@ test "a choice that the chair sent back gives that as its reason, and isn't call
       and not chan.has_text(css(".candidates:not(.others)"), "intact")
     chan.click("Sign for the committee")
     expect chan.is_visible("3 g is set aside")
+  })
+}
+
+test "the chair can't press Sign for more than is left, but can decline or send back"
+    with test_tabs {
+  play(() => {
+    museum = open_museum()
+    bone = museum.add("A", :intact)
+    (first, second) = (museum.grant(3, bone), museum.grant(3, bone))
+    museum.chan.send(museum.signing(first))
+    tab = museum.chan.open_tab("/requests/{second}")
+    expect tab.is_disabled(role(:button, "Sign"))
+    expect tab.texts(css(".outcome")) == ["It has 1 g to spare, which is 2 g short."]
+    expect tab.texts(css("main header button:not([disabled])")) == ["Decline", "Send back"]
   })
 }
 

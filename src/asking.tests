@@ -2,7 +2,9 @@ import test_tabs { BrowserTab, css, open_blank_tab }
 import server/scenarios { anonymous, kill, start, wait }
 import ./account { joined }
 import ./desk
-import ./helpers { Museum, open_museum, pick_dodo, plan_for, species_field, write_proposal }
+import ./helpers {
+  mailed_by, Museum, open_museum, pick_dodo, plan_for, species_field, write_proposal,
+}
 import ./main { play }
 import ./requests
 import ./sample_collection
@@ -36,8 +38,7 @@ test "only its researcher can amend a request, and a stranger can't even find it
 
     expect museum.amend(id, 5) fails e and e.field == "amount"
     _ = museum.ann.send(amending)
-    expect museum.dossier(id).history.map(line => line.summary)
-      == ["Asked for 3 g", "Amended the request from 3 g to 2 g"]
+    expect museum.history(id) == ["Asked for 3 g", "Amended the request from 3 g to 2 g"]
   })
 }
 
@@ -78,6 +79,24 @@ test "a researcher prefers an intact bone, is told of a broken one, asks and ame
     tab.click("Save changes")
     expect tab.texts(css(".wanted")) == ["0.03 g of bone from Dodo Raphus cucullatus"]
     expect tab.texts(css(".outcome"))[0] == "9.97 g would remain, against a reserve of 6 g."
+  })
+}
+
+test "an amendment that changes nothing adds no line, and a new title is a rewording"
+    with test_tabs {
+  play(() => {
+    museum = open_museum()
+    _ = museum.add("D", :broken)
+    id = museum.ask(1)
+    tab = museum.ann.open_tab("/requests/{id}")
+    tab.click("Amend")
+    expect mailed_by(() => tab.click("Save changes")).is_empty()
+    expect tab.count(css("dialog")) == 0 and museum.history(id) == ["Asked for 1 g"]
+
+    tab.click("Amend")
+    tab.type("Project title", "Dodo genomes")
+    expect mailed_by(() => tab.click("Save changes")) == ["admin", "cora"]
+    expect museum.history(id) == ["Asked for 1 g", "Reworded the proposal"]
   })
 }
 

@@ -28,6 +28,10 @@ test "the collection shows each specimen's figures, and can be sorted, searched 
     expect tab.texts(css("tbody a")) == ["F1"]
     tab.visit("/specimens?filter=part:bone&sort=-weight")
     expect tab.texts(css("tbody a")) == ["B10", "B9"]
+    tab.visit("/specimens?sort=standing")
+    expect tab.texts(css("tbody a")) == ["F1", "B9", "B10"]
+    tab.visit("/specimens?sort=-spare")
+    expect tab.texts(css("tbody a")) == ["B9", "B10", "F1"]
   })
 }
 

@@ -137,6 +137,19 @@ test "an outdated dialog that's closed with no press saves when it's opened afre
   })
 }
 
+test "a change that one of a request's dialogs warned of doesn't stop another" with test_tabs {
+  play(() => {
+    scene = Scene(:cut)
+    tab = scene.open_tab()
+    tab.click("Send back")
+    scene.change()
+    wait(15s)
+    tab.click("Cancel")
+    tab.click("Record the cut")
+    expect scene.press(tab)
+  })
+}
+
 // ## Approving
 
 test "a request isn't approved if it has been amended since" {
@@ -342,6 +355,26 @@ test "a specimen isn't removed once it has changed since the question was asked"
     wait(1s)
     expect tab.has_text(css("body"), "has changed since")
       and museum.card(bone).standing is :last_intact
+    tab.click("Remove")
+    tab.click("Remove it")
+    expect tab.is_visible("No specimens are listed yet.")
+  })
+}
+
+test "the question gives no warning of a change, so that still stops a press once it's asked again"
+    with test_tabs {
+  play(() => {
+    museum = open_museum()
+    bone = museum.add("D", :broken)
+    tab = museum.cora.open_tab("/specimens/{bone}")
+    tab.click("Remove")
+    museum.correct(bone, it => { it.condition = :intact })
+    wait(15s)
+    tab.click("Cancel")
+    tab.click("Remove")
+    tab.click("Remove it")
+    wait(1s)
+    expect tab.has_text(css("body"), "has changed since") and museum.card(bone).number == "D"
     tab.click("Remove")
     tab.click("Remove it")
     expect tab.is_visible("No specimens are listed yet.")

@@ -92,6 +92,11 @@ pub fn Museum.amend(self, id: Str, amount: Amount) { _ = @ann.send(@amending(id,
 
 pub fn Museum.dossier(self, id: Str) -> Dossier { @cora.send(Server.requests.one(id)) }
 
+// What each line of a request's history says was done.
+pub fn Museum.history(self, id: Str) -> List<Text> {
+  @dossier(id).history.map(line => line.summary)
+}
+
 pub fn Museum.stage(self, id: Str) -> Stage { @dossier(id).summary.stage }
 
 // What a screen that's up to date would show.
@@ -156,7 +161,7 @@ pub fn Museum.advance(self, id: Str, stage: Stage, specimen_id: Str) {
 pub fn Museum.request_at(self, stage: Stage, bone: Str) -> Text {
   id = @ask(1)
   @advance(id, stage, bone)
-  is_signed = @dossier(id).history.any(line => line.summary.starts_with("Signed for"))
+  is_signed = @history(id).any(line => line.starts_with("Signed for"))
   expect is_signed == (stage is :approved | :cut)
   id
 }

@@ -349,6 +349,21 @@ test "Move says if there's no other bone, and otherwise shows the best ten and t
   })
 }
 
+test "Move counts what the study holds, and not the bone that the sample is on" with test_tabs {
+  play(() => {
+    museum = open_museum()
+    _ = (museum.add("D", :broken), museum.add("E", :broken, weight: 9))
+    _ = (museum.add("F", :broken, weight: 8), museum.add("G", :broken, weight: 6.5))
+    (study, samples) = museum.ask_study(3, 1)
+    museum.approve_plan(study)
+    tab = museum.cora.open_tab("/requests/{samples[0]}")
+    tab.click("Move")
+    expect tab.is_visible("This leaves out 2 specimens that the study already holds.")
+    expect tab.is_visible("No other specimen can spare 1 g. The most that one can give is 0.5 g.")
+    expect tab.texts(css("dialog h3, dialog .candidates a")) == ["Too little to spare", "G"]
+  })
+}
+
 test "a study's page shows where its sample was moved to" with test_tabs {
   play(() => {
     museum = open_museum()

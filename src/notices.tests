@@ -2,11 +2,12 @@ import calls { Seen }
 import extra/data_table { Query }
 import server/scenarios { Checkpoint, checkpoint, last_as_reply, wait }
 import ./account { signed_in }
-import ./helpers { mailed_by, open_museum }
+import ./helpers { mailed_by, open_museum, study_of }
 import ./main { play }
 import ./people { invited }
 import ./notable
 import ./requests
+import ./study_asking
 
 with scenarios
 
@@ -21,6 +22,23 @@ test "each step is mailed to the researcher and to whoever is next, but not to w
     expect mailed_by(() => museum.cora.send(museum.approving(id, bone))) == ["ann", "chan"]
     expect mailed_by(() => museum.ann.send(Server.requests.post_message(id, "Please."))) == ["chan"]
     expect mailed_by(() => museum.chan.send(museum.signing(id))) == ["ann"]
+  })
+}
+
+test "staff who ask are mailed once as the researcher, and never of their own step or message" {
+  play(() => {
+    (museum, _) = (open_museum(), invited("cal", :chair))
+    (a, d) = (museum.add("A", :intact), museum.add("D", :broken))
+    chans = museum.ask(1, researcher: museum.chan)
+    expect mailed_by(() => museum.cora.send(museum.approving(chans, a))) == ["cal", "chan"]
+    expect mailed_by(() => museum.chan.send(Server.requests.post_message(chans, "Well?")))
+      == ["cal"]
+
+    anns = museum.grant(1, d)
+    expect mailed_by(() => museum.ann.send(Server.requests.post_message(anns, "When?")))
+      == ["admin", "cora"]
+    asking = Server.study_asking.ask(study_of([museum.line(2, 1)]))
+    expect mailed_by(() => { _ = museum.cora.send(asking) }) == ["admin"]
   })
 }
 

@@ -232,6 +232,33 @@ test "a curator swaps two choices, leaves one out, sees which goes to the chair,
   })
 }
 
+test "a plan says that a broken bone goes to the chair, if they sent that sample back from it"
+    with test_tabs {
+  play(() => {
+    museum = open_museum()
+    (_, a) = (museum.add("D", :broken), museum.add("A", :intact))
+    (id, samples) = museum.ask_study(2, 1)
+    museum.approve_plan(id)
+    museum.take_step(museum.chan, :reopen, samples[1])
+    museum.correct(a, it => { it.condition = :broken })
+    tab = museum.cora.open_tab("/studies/{id}")
+    expect rows_in(tab) == ["1 g from Left out"]
+
+    tab.click("Change SR-2")
+    expect tab.texts(css(".able a, .able .row small"))
+      == ["A", "Needs the chair's signature, since they sent this request back from it"]
+    tab.click("Choose A")
+    expect tab.texts(css("#plan .to-chair")) == ["Goes to the chair"]
+    expect tab.has_text(css("#plan"), "The chair sent this request back from it.")
+    tab.click("Approve the plan")
+    expect tab.is_visible(
+      "This approves 0 samples, sends 1 to the chair, and leaves 0 with the curator."
+    )
+    tab.click("Approve")
+    expect museum.stage(samples[1]) is :with_chair and museum.card(a).promised == 0
+  })
+}
+
 test "a plan that's out of date stays as it was seen, and its refusal names the bone"
     with test_tabs {
   play(() => {

@@ -23,8 +23,7 @@ test "a study's samples become requests in line order, and each curator gets one
     expect study.samples.map(
       it => "{it.request.reference} {it.request.part.name} {it.request.amount}"
     ) == ["SR-1 bone 1.000", "SR-2 bone 1.000", "SR-3 bone 1.000", "SR-4 skin 0.500"]
-    expect museum.dossier(study.samples[3].request.id).history.map(line => line.summary)
-      == ["Asked for 0.5 g, as part of ST-1"]
+    expect museum.history(study.samples[3].request.id) == ["Asked for 0.5 g, as part of ST-1"]
     expect museum.dossier(museum.ask(1)).summary.reference == "SR-5"
     expect museum.study(museum.ask_study(2, 1).0).reference == "ST-2"
   })
@@ -119,6 +118,24 @@ test "each line shows its suggested specimens as it's typed, and a refusal is sh
   })
 }
 
+test "until there's an amount, a line suggests whatever can spare a milligram" with test_tabs {
+  play(() => {
+    museum = open_museum()
+    _ = (museum.add("D", :broken, reserve: 9.999), museum.add("E", :broken, reserve: 10))
+    _ = museum.add("A", :intact)
+    tab = museum.ann.open_tab("/ask/study")
+    pick_dodo(tab)
+    tab.type("Samples", "3")
+    expect tab.texts(css(".suggested a, .suggested small"))
+      == ["D", "A", "Needs the chair's signature"]
+    expect tab.is_visible("Only 2 specimens can spare anything.")
+
+    tab.type("Grams each", "0.002")
+    expect tab.texts(css(".suggested a")) == ["A"]
+    expect tab.is_visible("Only 1 specimen can spare 0.002 g.")
+  })
+}
+
 test "picking a species picks a part that the museum has of it" with test_tabs {
   play(() => {
     museum = open_museum()
@@ -171,7 +188,23 @@ test "a study is reworded for all its samples, from its own page or a sample's, 
     reworded = Plan { amount: 1, title: "Dodo genomes", purpose: "Ancient DNA." }
     expect samples.map(sample => museum.dossier(sample).plan)
       == [reworded, Plan { ..reworded, amount: if is_from_sample { 2 } else { 1 } }]
-    expect museum.dossier(samples[0]).history.last()?.summary == "Reworded the proposal"
+    expect museum.history(samples[0]).last() == "Reworded the proposal"
+  })
+}
+
+test "a new amount for one sample is in its history alone, and is mailed as a request's is" {
+  play(() => {
+    museum = open_museum()
+    _ = (museum.add("D", :broken), museum.add("E", :broken), museum.ask(1))
+    ((_, samples), asked) = (museum.ask_study(2, 1), "Asked for 1 g, as part of ST-1")
+    since = checkpoint()
+    expect mailed_by(() => museum.amend(samples[0], 2)) == ["admin", "cora"]
+    expect museum.history(samples[0]) == [asked, "Amended the request from 1 g to 2 g"]
+    expect museum.history(samples[1]) == [asked]
+    for name in ["admin", "cora"] {
+      expect last_as_reply(since.outgoing_calls("MAIL {name}@example.com")).body.lines()[0]
+        == "Request SR-2 is now with the curator."
+    }
   })
 }
 

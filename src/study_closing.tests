@@ -1,7 +1,7 @@
 import test_tabs { css }
 import server/scenarios
 import ./account { joined }
-import ./helpers { mailed_by, open_museum }
+import ./helpers { give_reason, mailed_by, open_museum }
 import ./main { play }
 import ./people { invited }
 import ./desk
@@ -71,6 +71,25 @@ test "declining a study declines just the samples that are with the curator" wit
       == ["Approved", "With the chair", "Declined", "Declined"]
     expect samples[2..].all(it => museum.dossier(it).history.last()?.message == "Two will do.")
     expect museum.cora.send(Server.desk.mine()).to_decide.is_empty()
+  })
+}
+
+test "a study isn't declined for a blank reason, and one press declines it once there's one"
+    with test_tabs {
+  play(() => {
+    museum = open_museum()
+    _ = (museum.add("D", :broken), museum.add("E", :broken))
+    (id, _) = museum.ask_study(2, 1)
+    tab = museum.cora.open_tab("/studies/{id}")
+    tab.click("Decline")
+    give_reason(tab, " ", "Decline it")
+    expect tab.has_text(css("dialog"), "Give a reason.")
+    expect museum.stages(id) == [:submitted, :submitted]
+
+    tab.click("Cancel")
+    tab.click("Decline")
+    give_reason(tab, "Try Copenhagen.", "Decline it")
+    expect museum.stages(id) == [:declined, :declined] and tab.count(css("dialog")) == 0
   })
 }
 
