@@ -16,29 +16,21 @@ pub view ApproveButton(dossier: Dossier, card: Card) {
   live (amount, shown) = @decision.shown
   live was_refused = dossier.refused_ids.has(card.id)
   live needs_chair = @was_refused or @shown.standing is :last_intact
-  var is_asking = false
 
   <button
     class="small"
     class.primary={dossier.ranking.able.first()?.id == card.id}
     aria-label="Choose {card.number}"
-    on.click={
-      @decision.open()
-      @is_asking = true
-    }
+    on.click={@decision.open()}
   >
     "Choose"
   </button>
-  if @is_asking {
+  if @decision.is_open {
     <NoteDialog
+      decision={@decision}
       title="Take {grams.text(@amount)} from {@shown.number}?"
       accept={if @needs_chair { "Approve and send to the chair" } else { "Approve" }}
-      is_outdated={@decision.is_outdated}
-      on.accept={await Server.approving.approve(@decision.seen, value.note)}
-      on.close={
-        @decision.close()
-        @is_asking = false
-      }
+      on.accept={await Server.approving.approve(@decision.seen, value)}
     >
       <p>{outcome(@shown, @amount)}</p>
       <PreferenceAdvice ranking={dossier.ranking} preferred={@shown}/>
@@ -59,28 +51,20 @@ pub view ApproveButton(dossier: Dossier, card: Card) {
 pub view SignButton(dossier: Dossier, card: Card) {
   live decision = deciding.as_opened(choice_of(dossier, card), (dossier.summary.amount, card))
   live (amount, shown) = @decision.shown
-  var is_asking = false
 
   <button
     class="primary small"
     disabled={card.spare < dossier.summary.amount}
-    on.click={
-      @decision.open()
-      @is_asking = true
-    }
+    on.click={@decision.open()}
   >
     "Sign"
   </button>
-  if @is_asking {
+  if @decision.is_open {
     <NoteDialog
+      decision={@decision}
       title="Sign for {grams.text(@amount)} from {@shown.number}?"
       accept="Sign for the committee"
-      is_outdated={@decision.is_outdated}
-      on.accept={await Server.approving.sign(@decision.seen, value.note)}
-      on.close={
-        @decision.close()
-        @is_asking = false
-      }
+      on.accept={await Server.approving.sign(@decision.seen, value)}
     >
       <p>{outcome(@shown, @amount)}</p>
       if @shown.standing is :last_intact {

@@ -8,9 +8,8 @@ import ../../src/ranking { Extent, Ranking }
 import ../../src/requests { Dossier }
 import ./approval_buttons { choice_of }
 import ./deciding { OutdatedWarning }
-import ./note_dialog { NoteDialog }
+import ./note_dialog { ReasonDialog }
 import ./ranking_list { PreferenceAdvice, RankingList, outcome }
-import ./request_buttons { reason }
 
 // `dossier` is the request as it was when this opened, so no choice here outlasts a change to it.
 pub view MoveDialog(dossier: Dossier, is_outdated: Bool, on.close) {
@@ -60,32 +59,24 @@ fn needs_chair(dossier: Dossier, card: Card) -> Bool {
 view MoveButton(dossier: Dossier, ranking: Ranking, card: Card, is_outdated: Bool, on.moved) {
   live decision = deciding.as_opened(choice_of(dossier, card), card)
   live amount = dossier.summary.amount
-  var is_asking = false
 
   <button
     class="small"
     aria-label="Choose {card.number}"
     disabled={needs_chair(dossier, card)}
-    on.click={
-      @decision.open()
-      @is_asking = true
-    }
+    on.click={@decision.open()}
   >
     "Choose"
   </button>
-  if @is_asking {
-    <NoteDialog
+  if @decision.is_open {
+    <ReasonDialog
+      decision={@decision}
       title="Take {grams.text(@amount)} from {card.number} instead?"
       accept="Move it"
-      needs_reason={true}
-      is_outdated={is_outdated or @decision.is_outdated}
+      is_outer_outdated={is_outdated}
       on.accept={
-        await Server.moving.move(@decision.seen, reason(value.note))
+        await Server.moving.move(@decision.seen, value)
         await on.moved()
-      }
-      on.close={
-        @decision.close()
-        @is_asking = false
       }
     >
       <p>{outcome(@decision.shown, @amount)}</p>
@@ -93,6 +84,6 @@ view MoveButton(dossier: Dossier, ranking: Ranking, card: Card, is_outdated: Boo
       <p>
         "The request stays approved, but any signature is given up. {dossier.summary.researcher} will see your reason."
       </p>
-    </NoteDialog>
+    </ReasonDialog>
   }
 }

@@ -1,18 +1,70 @@
-// A dialog that confirms a decision, and takes a note to go with it in the request's history.
+// The dialogs that confirm a decision, and take some words to go with it in the request's history.
+// Each closes its `decision`, whether it's accepted or canceled.
+import calls
 import widgets/dialog
 import ../../src/catalog { Note }
-import ./deciding { OutdatedWarning }
+import ../../src/sampling { Message }
+import ./deciding { as_opened, OutdatedWarning }
 
-pub data Confirmation { note: Note }
-
-pub view NoteDialog(
+// The note may be left blank.
+pub view NoteDialog<R: Owned + Copy + Equal, S: Owned + Copy + Equal>(
+  decision: as_opened<R, S>,
   title: Str,
   accept: Str,
-  needs_reason: Bool = false,
+  on.accept: Note,
+  children: view(),
+) {
+  <Frame
+    title={title}
+    accept={accept}
+    is_outdated={decision.is_outdated}
+    on.accept={await on.accept(value.note)}
+    on.close={decision.close()}
+  >
+    children()
+    view field() {
+      <label>"Note (optional)" <textarea name="note" autofocus></textarea></label>
+    }
+  </Frame>
+}
+
+// The reason may not. `is_outer_outdated` is for a dialog that opens from within another.
+pub view ReasonDialog<R: Owned + Copy + Equal, S: Owned + Copy + Equal>(
+  decision: as_opened<R, S>,
+  title: Str,
+  accept: Str,
+  is_outer_outdated: Bool = false,
+  on.accept: Message,
+  children: view(),
+) {
+  <Frame
+    title={title}
+    accept={accept}
+    is_outdated={is_outer_outdated or decision.is_outdated}
+    on.accept={await on.accept(reason(value.note))}
+    on.close={decision.close()}
+  >
+    children()
+    view field() {
+      <label>"Reason" <textarea name="note" required autofocus></textarea></label>
+    }
+  </Frame>
+}
+
+fn reason(note: Note) -> Message {
+  Message.of(note) else fail calls.invalid("Give a reason.", field: "note")
+}
+
+data Confirmation { note: Note }
+
+view Frame(
+  title: Str,
+  accept: Str,
   is_outdated: Bool,
   on.accept: Confirmation,
   on.close,
   children: view(),
+  field: view(),
 ) {
   <dialog.AlertDialog aria-label={title} on.close={on.close()}>
     <h2>{title}</h2>
@@ -24,10 +76,7 @@ pub view NoteDialog(
     >
       children()
       <OutdatedWarning is_outdated={is_outdated}/>
-      <label>
-        if needs_reason { "Reason" } else { "Note (optional)" }
-        <textarea name="note" required={needs_reason} autofocus></textarea>
-      </label>
+      field()
       <footer>
         <button type="button" on.click={on.close()}>"Cancel"</button>
         <button class="primary">{accept}</button>

@@ -5,6 +5,7 @@ import ../../src/approving { Choice }
 import ../../src/planning { Pick, PlanRow }
 import ../../src/ranking { Extent }
 import ../../src/requests
+import ./deciding
 import ./note_dialog { NoteDialog }
 import ./parts { Gauge, StandingBadge }
 import ./ranking_list { Legend, RankingList, outcome }
@@ -18,7 +19,7 @@ var changes_by_study = Map<Text, List<Pick>>()
 pub view PlanSection(id: Text, edit refusal: Text) {
   var rows: List<PlanRow> = []
   var changing: PlanRow? = none
-  var confirming: List<PlanRow>? = none  // the plan that the open dialog is for
+  live decision = deciding.as_opened(@rows, describe(@rows))
   live changes = @changes_by_study.get(id) else []
   live latest = Server.planning.plan(id, @changes)
   var was_outdated = false  // This stands in while `latest` is on its way.
@@ -47,15 +48,18 @@ pub view PlanSection(id: Text, edit refusal: Text) {
     await make_picks(picks, [])
   }
 
+  // This sends choices and not `decision.seen`, so that the server can name each one that has
+  // changed. The server never sees `rows`, so a redrawn plan is refused here.
   fn approve(note: Str) {
-    if @confirming != @rows {
+    if @decision.is_outdated {
       @refusal = "Nothing was approved. The plan was redrawn while you were confirming it."
       return
     }
 
     await Server.planning.approve(id, @choices, note) catch e {
       if e.kind is not :invalid | :forbidden { fail e }
-      (@refusal, @confirming) = (e.message, none)
+      @refusal = e.message
+      @decision.close()
       await draw_up(@changes)
       return
     }
@@ -79,7 +83,7 @@ pub view PlanSection(id: Text, edit refusal: Text) {
       </p>
     }
     <div class="row">
-      <button class="primary" disabled={@choices.is_empty()} on.click={@confirming = @rows}>
+      <button class="primary" disabled={@choices.is_empty()} on.click={@decision.open()}>
         "Approve the plan"
       </button>
       if not @changes.is_empty() {
@@ -101,15 +105,14 @@ pub view PlanSection(id: Text, edit refusal: Text) {
       on.close={@changing = none}
     />
   }
-  if @confirming is some(seen) {
+  if @decision.is_open {
     <NoteDialog
+      decision={@decision}
       title="Approve this plan?"
       accept="Approve"
-      is_outdated={seen != @rows}
-      on.accept={await approve(value.note)}
-      on.close={@confirming = none}
+      on.accept={await approve(value)}
     >
-      <p>{describe(seen)}</p>
+      <p>{@decision.shown}</p>
     </NoteDialog>
   }
 }

@@ -7,82 +7,65 @@ import ../../src/cards { Card }
 import ../../src/catalog { Note }
 import ../../src/closing
 import ../../src/requests { Dossier }
-import ../../src/sampling { Message }
 import ./amend_dialog { AmendDialog }
 import ./deciding { OutdatedWarning }
 import ./layout { Field }
 import ./move_dialog { MoveDialog }
-import ./note_dialog { NoteDialog }
+import ./note_dialog { NoteDialog, ReasonDialog }
 
+// The steps share one decision, so a change that one dialog warned of doesn't stop the next.
 pub view RequestButtons(dossier: Dossier) {
   live decision = deciding.as_opened(dossier.version, dossier)
-  var open: Step? = none
-
-  fn close() {
-    @decision.close()
-    @open = none
-  }
 
   <div class="row">
     for step in dossier.steps if label_of(step) is not none {
-      <button
-        class.primary={step is :record_cut}
-        on.click={
-          @decision.open()
-          @open = step
-        }
-      >
+      <button class.primary={step is :record_cut} on.click={@decision.open(step: step)}>
         {label_of(step) else ""}
       </button>
     }
   </div>
-  match @open {
+  match @decision.step {
     some(:amend) => <AmendDialog
       id={dossier.version.id}
       plan={dossier.plan}
       is_in_study={dossier.summary.study is not none}
-      on.close={close()}
+      on.close={@decision.close()}
     />
     some(:withdraw) => <NoteDialog
+      decision={@decision}
       title="Withdraw your request?"
       accept="Withdraw it"
-      is_outdated={@decision.is_outdated}
-      on.accept={await Server.closing.withdraw(@decision.seen, value.note)}
-      on.close={close()}
+      on.accept={await Server.closing.withdraw(@decision.seen, value)}
     >
       <p>"Any approval is given up, and this can't be undone."</p>
     </NoteDialog>
-    some(:decline) => <NoteDialog
+    some(:decline) => <ReasonDialog
+      decision={@decision}
       title="Decline this request?"
       accept="Decline it"
-      needs_reason={true}
-      is_outdated={@decision.is_outdated}
-      on.accept={await Server.closing.decline(@decision.seen, reason(value.note))}
-      on.close={close()}
+      on.accept={await Server.closing.decline(@decision.seen, value)}
     >
       <p>"This is final. {dossier.summary.researcher} will see your reason."</p>
-    </NoteDialog>
-    some(:reopen) => <NoteDialog
+    </ReasonDialog>
+    some(:reopen) => <ReasonDialog
+      decision={@decision}
       title="Send this back for another choice?"
       accept="Send it back"
-      needs_reason={true}
-      is_outdated={@decision.is_outdated}
-      on.accept={await Server.closing.reopen(@decision.seen, reason(value.note))}
-      on.close={close()}
+      on.accept={await Server.closing.reopen(@decision.seen, value)}
     >
       <p>"The approval and any signature are taken back, and a curator chooses again."</p>
-    </NoteDialog>
+    </ReasonDialog>
     some(:move) => <MoveDialog
       dossier={@decision.shown}
       is_outdated={@decision.is_outdated}
-      on.close={close()}
+      on.close={@decision.close()}
     />
     some(:record_cut) => <CutDialog
       number={@decision.shown.chosen?.number else "the specimen"}
       approved={@decision.shown.summary.amount}
       now_on={if @decision.is_outdated { dossier.chosen } else { none }}
       on.accept={await Server.closing.record_cut(@decision.seen, value.taken, value.note)}
-      on.close={close()}
+      on.close={@decision.close()}
     />
     else => ""
   }
@@ -97,10 +80,6 @@ table label_of(step: Step) -> Str? {
   :move       => "Move"
   :record_cut => "Record the cut"
   else        => none
-}
-
-pub fn reason(note: Note) -> Message {
-  Message.of(note) else fail calls.invalid("Give a reason.", field: "note")
 }
 
 data Cut { taken: Amount, note: Note }

@@ -1,7 +1,6 @@
 // One specimen: where its weight stands, and for staff, its shelf and its history.
 import locale
 import router
-import widgets/dialog
 import ../../share/grams
 import ../../src/account
 import ../../src/cards { Card }
@@ -56,15 +55,13 @@ view SpecimenScreen(id: Text) at "/specimens/{id}" in Shell {
 }
 
 view CuratorButtons(record: Record) {
-  live decision = deciding.as_opened(record.card, record.card.number)
+  live decision = deciding.as_opened(record.card, ())
   var is_editing = false
 
   <button
     class="ghost"
     on.click={
-      @decision.open()
-      question = "Remove {@decision.shown} from the catalog?"
-      if await dialog.confirm(question, accept: "Remove it", is_destructive: true) {
+      if await @decision.confirm("Remove {record.card.number} from the catalog?", "Remove it") {
         await Server.specimens.remove(@decision.seen)
         router.replace("/specimens")
       }

@@ -1,75 +1,51 @@
 // The buttons at the top of a study's screen, for the steps that the server says are allowed.
 import editing { Draft }
 import widgets/dialog
-import ../../src/access { StudyStep }
 import ../../src/studies { Batch, StudyDossier, Wording }
 import ../../src/study_asking
 import ../../src/study_closing
 import ./deciding
 import ./layout { Field }
-import ./note_dialog { NoteDialog }
-import ./request_buttons { reason }
+import ./note_dialog { NoteDialog, ReasonDialog }
 
+// Declining and withdrawing act on different samples, so each is a decision of its own. Rewording
+// isn't a decision, and its form notices a change by itself.
 pub view StudyButtons(study: StudyDossier) {
   live declining = deciding.as_opened(study.to_decline, count(study.to_decline))
   live withdrawing = deciding.as_opened(study.to_withdraw, count(study.to_withdraw))
-  var open: StudyStep? = none
+  var is_rewording = false
 
   <div class="row">
-    if study.steps.has(:reword) { <button on.click={@open = :reword}>"Reword"</button> }
-    if study.steps.has(:withdraw) {
-      <button
-        on.click={
-          @withdrawing.open()
-          @open = :withdraw
-        }
-      >
-        "Withdraw"
-      </button>
-    }
-    if study.steps.has(:decide) {
-      <button
-        on.click={
-          @declining.open()
-          @open = :decide
-        }
-      >
-        "Decline"
-      </button>
-    }
+    if study.steps.has(:reword) { <button on.click={@is_rewording = true}>"Reword"</button> }
+    if study.steps.has(:withdraw) { <button on.click={@withdrawing.open()}>"Withdraw"</button> }
+    if study.steps.has(:decide) { <button on.click={@declining.open()}>"Decline"</button> }
   </div>
-  match @open {
-    some(:reword) => <RewordDialog id={study.id} wording={study.wording} on.close={@open = none}/>
-    some(:withdraw) => <NoteDialog
+  if @is_rewording {
+    <RewordDialog id={study.id} wording={study.wording} on.close={@is_rewording = false}/>
+  }
+  if @withdrawing.is_open {
+    <NoteDialog
+      decision={@withdrawing}
       title="Withdraw your study?"
       accept="Withdraw it"
-      is_outdated={@withdrawing.is_outdated}
-      on.accept={await Server.study_closing.withdraw(@withdrawing.seen, value.note)}
-      on.close={
-        @withdrawing.close()
-        @open = none
-      }
+      on.accept={await Server.study_closing.withdraw(@withdrawing.seen, value)}
     >
       <p>
         "This withdraws {@withdrawing.shown} still open. Any approval is given up, and this can't be undone."
       </p>
     </NoteDialog>
-    some(:decide) => <NoteDialog
+  }
+  if @declining.is_open {
+    <ReasonDialog
+      decision={@declining}
       title="Decline this study?"
       accept="Decline it"
-      needs_reason={true}
-      is_outdated={@declining.is_outdated}
-      on.accept={await Server.study_closing.decline(@declining.seen, reason(value.note))}
-      on.close={
-        @declining.close()
-        @open = none
-      }
+      on.accept={await Server.study_closing.decline(@declining.seen, value)}
     >
       <p>
         "This declines {@declining.shown} with the curator, and is final. {study.researcher} will see your reason."
       </p>
-    </NoteDialog>
-    none => ""
+    </ReasonDialog>
   }
 }
 
