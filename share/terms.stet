@@ -20,12 +20,12 @@ pub table Condition | label: Str {
 
 // How precious a specimen is, from least to most. One that's `to_be_cut` is intact on its shelf,
 // but an approved request counts as having cut it already.
-pub table Standing | label: Str {
-  fragments        | "Fragments"
-  broken           | "Broken"
-  to_be_cut        | "Due to be cut"
-  intact           | "Intact"
-  last_intact      | "Last intact"
+pub table Preciousness | label: Str {
+  fragments            | "Fragments"
+  broken               | "Broken"
+  to_be_cut            | "Due to be cut"
+  intact               | "Intact"
+  last_intact          | "Last intact"
 }
 
 // Where a request has got to. It only goes to the chair if it's for the last intact example, or for

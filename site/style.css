@@ -39,7 +39,7 @@ fieldset[name=code] { display: contents }
 
 /* Specimens */
 :root {
-  --spare: light-dark(#7fae9c, #4f8a76);
+  --available: light-dark(#7fae9c, #4f8a76);
   --asked: light-dark(#d18b1f, #e6ab48);
   --promised: light-dark(#6c5b8f, #a493c9);
   --reserve: light-dark(#a39b8c, #7d766a);
@@ -47,7 +47,7 @@ fieldset[name=code] { display: contents }
 .species i { font-family: var(--font-heading); color: var(--muted-foreground) }
 .gauge { display: flex; height: 0.6rem; overflow: hidden; border-radius: 3px; background: var(--muted) }
 .reserve { background: repeating-linear-gradient(135deg, var(--reserve) 0 2px, transparent 2px 4px) }
-.spare { background: var(--spare) }
+.available { background: var(--available) }
 .asked { background: var(--asked) }
 .asked.too-much { background: color-mix(in srgb, var(--destructive) 35%, transparent) }
 .promised { background: var(--promised) }
@@ -85,12 +85,12 @@ textarea.sheet { height: 12rem; font-family: ui-monospace, monospace; font-size:
 .candidates .choice { display: flex; align-items: center; align-self: start; gap: 0.5rem }
 .too-small > li { background: none; border-style: dashed }
 .mark { font-size: 0.85em; font-weight: 600; color: var(--primary-text) }
-.alert.advice { background: color-mix(in srgb, var(--spare) 20%, transparent) }
+.alert.advice { background: color-mix(in srgb, var(--available) 20%, transparent) }
 .legend { display: flex; flex-wrap: wrap; gap: 0.25rem 1.25rem; font-size: 0.85em; color: var(--muted-foreground) }
-.substitutes { padding: 0.8rem 1rem 0.2rem; border-radius: var(--radius); background: color-mix(in srgb, var(--spare) 16%, transparent) }
+.substitutes { padding: 0.8rem 1rem 0.2rem; border-radius: var(--radius); background: color-mix(in srgb, var(--available) 16%, transparent) }
 .substitutes button { background: var(--card) }
-.holdings { display: flex; flex-wrap: wrap; gap: 0.35rem }
-.holdings a { text-decoration: none }
+.part-counts { display: flex; flex-wrap: wrap; gap: 0.35rem }
+.part-counts a { text-decoration: none }
 
 /* Asking */
 .asking { display: grid; grid-template-columns: minmax(0, 5fr) minmax(0, 6fr); grid-template-rows: auto 1fr; gap: 2rem 2.5rem; max-width: none }

@@ -3,7 +3,7 @@
 import calls { Seen }
 import server/backend { Tx }
 import ../share/grams
-import ../share/terms { Stage, Standing }
+import ../share/terms { Stage, Preciousness }
 import ./access
 import ./catalog { Note, Specimen }
 import ./books
@@ -11,17 +11,17 @@ import ./consent
 import ./consent_proofs
 import ./holding
 import ./ledger
+import ./preciousness
 import ./requests { Version }
 import ./safeguard
 import ./sampling { Approval, Request }
 import ./specimens
-import ./standing
 import ./state { State }
 import ./study_proofs
 
 // What someone saw when they decided. How much the specimen had to spare is left out, since it
 // only matters that there's still enough.
-pub data Choice { request: Version, specimen_id: Text, standing: Standing }
+pub data Choice { request: Version, specimen_id: Text, preciousness: Preciousness }
 
 export mutation approve(edit db: State, edit tx: Tx, seen: Seen<Choice>, note: Note = "") {
   claim if succeeds and books.are_right(old db) { consent.is_kept(old db, db) }
@@ -46,7 +46,7 @@ pub fn choose(edit db: State, tx: Tx, id: Str, specimen_id: Str) -> Text {
   specimen = specimens.find(db, specimen_id)
   check_can_have(db, id, request, specimen_id, specimen)
   approval = Approval { specimen_id, curator_id: tx.user_id, at: tx.now }
-  spec is_last_intact = standing.is_last_intact(db, specimen_id)
+  spec is_last_intact = preciousness.is_last_intact(db, specimen_id)
   why = why_chair_signs(db, request, specimen_id)
   stage: Stage = if why is none { :approved } else { :with_chair }
   ledger.save(edit db, id, Request { ..request, stage, approval })
@@ -73,7 +73,7 @@ pub fn check_can_have(db: State, id: Str, request: Request, specimen_id: Str, sp
 // This is none if a curator's approval is enough.
 pub fn why_chair_signs(db: State, request: Request, specimen_id: Str) -> Text? {
   copy try chairs_reason(
-    standing.is_last_intact(db, specimen_id),
+    preciousness.is_last_intact(db, specimen_id),
     request.refused_ids.has(specimen_id),
   )
 }
@@ -95,7 +95,7 @@ export mutation sign(edit db: State, edit tx: Tx, seen: Seen<Choice>, note: Note
   approval = request.approval else panic("a request only goes to the chair with an approval")
   specimen = check_choice(db, seen, request, approval.specimen_id)
   signed = Approval { ..approval, chair_id: tx.user_id }
-  is_last_intact = standing.is_last_intact(db, approval.specimen_id)
+  is_last_intact = preciousness.is_last_intact(db, approval.specimen_id)
   ledger.save(edit db, id, Request { ..request, stage: :approved, approval: signed })
   spec just_signed = db
   if is_last_intact { safeguard.let_approvals_stand(edit db, specimen.kind) }
@@ -121,7 +121,7 @@ pub fn check_choice(db: State, seen: Seen<Choice>, request: Request, specimen_id
   specimen = specimens.find(db, specimen_id)
   check_can_give(specimen, request)
 
-  now = standing.of(db, specimen_id, specimen)
+  now = preciousness.of(db, specimen_id, specimen)
   change = if seen.value.request.revision != request.revision {
     "The request has changed since you saw it."
   } else {
@@ -131,7 +131,7 @@ pub fn check_choice(db: State, seen: Seen<Choice>, request: Request, specimen_id
   current = Choice {
     request: Version { id: seen.value.request.id, revision: request.revision },
     specimen_id,
-    standing: now,
+    preciousness: now,
   }
 
   seen.check_unchanged(current, message: "{change} Please look again before you decide.")
@@ -148,9 +148,9 @@ fn check_can_give(specimen: Specimen, request: Request) {
     fail calls.invalid("{specimen.number} isn't of the species and part that were asked for.")
   }
 
-  if specimen.spare() < request.amount {
+  if specimen.available() < request.amount {
     fail calls.invalid(
-      "That would take {specimen.number} below its reserve. It has only {grams.text(specimen.spare())} to spare."
+      "That would take {specimen.number} below its reserve. It has only {grams.text(specimen.available())} to spare."
     )
   }
 }

@@ -20,7 +20,7 @@ test "samples are approved down to the reserve, and not a milligram further" {
     expect museum.cora.send(museum.approving(too_much, bone)) fails e
       and e.message == "That would take B1 below its reserve. It has only 1.5 g to spare."
     museum.cora.send(museum.approving(exact, bone))
-    expect museum.card(bone).promised == 4 and museum.card(bone).spare == 0
+    expect museum.card(bone).promised == 4 and museum.card(bone).available == 0
   })
 }
 
@@ -90,7 +90,7 @@ test "when two curators each approve one of the last two at once, one is told to
     simulate(only: [], () => {
       replies = tasks.map_index(2, i => curators[i].post_call(approvals[i]))
       expect replies.count(reply => reply.contains("now counts as “Last intact”")) == 1
-      expect bones.count(bone => museum.card(bone).standing is :last_intact) == 1
+      expect bones.count(bone => museum.card(bone).preciousness is :last_intact) == 1
     })
   })
 }
@@ -239,7 +239,7 @@ test "the curator sends the last intact bone to the chair, who signs as the rese
     expect chan.has_text(css(".granted"), "Drawer 9") and not ann.has_text(css("main"), "Drawer")
     ann.click("Whole")
     expect ann.texts(css(".balance dd")) == ["10 g", "6 g", "3 g", "1 g"]
-      and museum.card(bone).standing is :to_be_cut
+      and museum.card(bone).preciousness is :to_be_cut
   })
 }
 

@@ -243,7 +243,7 @@ test "an amount with a decimal comma is ranked as it's saved" with test_tabs {
     expect tab.texts(css(".outcome"))[0] == "9.95 g would remain, against a reserve of 6 g."
 
     tab.type("Amount in grams", "4,5")
-    expect tab.texts(css(".able a, .able .standing")) == ["A", "Last intact"]
+    expect tab.texts(css(".able a, .able .preciousness")) == ["A", "Last intact"]
     expect tab.texts(css(".outcome")) == [
       "15.5 g would remain, against a reserve of 6 g.",
       "It has 4 g to spare, which is 0.5 g short.",

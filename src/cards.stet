@@ -1,10 +1,10 @@
 // A specimen as everyone who is signed in may see it.
 import fields
 import ../share/grams { Grams }
-import ../share/terms { Part, Standing }
+import ../share/terms { Part, Preciousness }
 import ./catalog { Kind, Specimen }
+import ./preciousness
 import ./species { Names }
-import ./standing
 import ./state { State }
 
 pub data Card {
@@ -13,15 +13,19 @@ pub data Card {
   species_id: Text,
   species: Names,
   part: Part,
-  standing: Standing,
+  preciousness: Preciousness,
   weight: Grams,
   reserve: Grams,
   promised: Grams,
-  spare: Grams,
+  available: Grams,
   note: Text,
 }
 
-pub Card is fields.Fields
+// The collection's columns keep these names, since they're in addresses that people may have saved.
+pub Card is fields.Fields {
+  preciousness as "standing"
+  available as "spare"
+}
 
 pub fn Card.new(db: State, id: Str, specimen: Specimen) -> Card {
   claim result.id == id and if db.specimens.row(id) == specimen { result.is_true(db) }
@@ -32,11 +36,11 @@ pub fn Card.new(db: State, id: Str, specimen: Specimen) -> Card {
     species_id: specimen.kind.species_id,
     species: species.names_of(db, specimen.kind.species_id),
     part: specimen.kind.part,
-    standing: standing.of(db, id, specimen),
+    preciousness: preciousness.of(db, id, specimen),
     weight: specimen.weight,
     reserve: specimen.reserve,
     promised: specimen.promised,
-    spare: specimen.spare(),
+    available: specimen.available(),
     note: specimen.note,
   }
 }
@@ -48,12 +52,12 @@ pub spec fn Card.is_true(self, db: State) -> Bool {
   specimen = db.specimens.row(@id) else return false
   is_untouched = specimen.condition is :intact and specimen.promised == 0
   @kind() == specimen.kind
-    and @spare == specimen.weight - specimen.promised - specimen.reserve
-    and match @standing {
+    and @available == specimen.weight - specimen.promised - specimen.reserve
+    and match @preciousness {
       :fragments => specimen.condition is :fragments
       :broken => specimen.condition is :broken
       :to_be_cut => specimen.condition is :intact and specimen.promised > 0
-      :intact => is_untouched and not standing.is_last_intact(db, @id)
-      :last_intact => standing.is_last_intact(db, @id)
+      :intact => is_untouched and not preciousness.is_last_intact(db, @id)
+      :last_intact => preciousness.is_last_intact(db, @id)
     }
 }

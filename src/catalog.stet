@@ -66,8 +66,8 @@ pub data Specimen {
   note: Note = "",
 } where reserve + promised <= weight
 
-// How much more can be approved.
-pub fn Specimen.spare(self) -> Grams { @weight - @reserve - @promised }
+// How much more can be approved, which the page calls "to spare".
+pub fn Specimen.available(self) -> Grams { @weight - @reserve - @promised }
 
 // Whether it would still be intact if every approved sample were cut.
 pub fn Specimen.stays_intact(self) -> Bool { @condition is :intact and @promised == 0 }

@@ -21,7 +21,8 @@ test "a cut comes off the weight, frees what wasn't taken, and leaves the bone b
     expect tab.is_visible("2.75 g was cut") and tab.count(css("main header button")) == 0
 
     tab.click("Left")
-    expect tab.texts(css("h1")) == ["Left Broken"] and museum.card(right).standing is :last_intact
+    expect tab.texts(css("h1")) == ["Left Broken"]
+      and museum.card(right).preciousness is :last_intact
     expect tab.texts(css(".balance dd")) == ["7.25 g", "6 g", "0.75 g", "0.5 g"]
     expect tab.has_text(css(".requests"), "2.75 g of Dodo bone")
     expect tab.texts(css(".timeline p"))[0] == "Cut 2.75 g for SR-1"
@@ -38,7 +39,7 @@ test "withdrawing an approved request frees its sample, and the bone is intact a
     tab.click("Withdraw")
     tab.click("Withdraw it")
     expect tab.texts(css(".stage")) == ["Withdrawn"]
-    expect museum.card(left).spare == 4 and museum.card(left).standing is :intact
+    expect museum.card(left).available == 4 and museum.card(left).preciousness is :intact
   })
 }
 

@@ -8,10 +8,10 @@ import ./state { State }
 
 export query list(_: User, db: State, query: Query) -> ServerPage<Card> {
   words = query.search_words()
-  (parts, standings) = (query.filter_values("part"), query.filter_values("standing"))
+  (parts, conditions) = (query.filter_values("part"), query.filter_values("standing"))
   var found = db.specimens.all().map(row => Card(db, row.key(), row.value()))
   found.retain(card => parts.is_empty() or parts.has(card.part.name))
-  found.retain(card => standings.is_empty() or standings.has(card.standing.name))
+  found.retain(card => conditions.is_empty() or conditions.has(card.preciousness.name))
   if not words.is_empty() { found.retain(card => has_all(card, words)) }
 
   order = query.order("species")
@@ -33,10 +33,10 @@ fn sort(edit found: List<Card>, field: Str) {
   match field {
     "number" => {}
     "part" => found.sort_by(card => Int(card.part))
-    "standing" => found.sort_by(card => Int(card.standing))
+    "standing" => found.sort_by(card => Int(card.preciousness))
     "weight" => found.sort_by(card => card.weight)
     "reserve" => found.sort_by(card => card.reserve)
-    "spare" => found.sort_by(card => card.spare)
+    "spare" => found.sort_by(card => card.available)
     else => text_order.sort_by(edit found, card => "{card.species.as_shown()} {card.part.name}")
   }
 }

@@ -48,7 +48,7 @@ test "species are sorted by the name that's shown first, and bars are to the who
     tab = museum.ann.open_tab("/specimens")
     expect tab.texts(css("tbody a")) == ["Dodo", "Pinguinus impennis", "Alca torda"]
     tab.visit("/specimens?search=dodo")
-    expect widths(tab, ["reserve", "spare", "promised"]) == ["60%", "30%", "10%"]
+    expect widths(tab, ["reserve", "available", "promised"]) == ["60%", "30%", "10%"]
   })
 }
 

@@ -354,7 +354,7 @@ test "a specimen isn't removed once it has changed since the question was asked"
     tab.click("Remove it")
     wait(1s)
     expect tab.has_text(css("body"), "has changed since")
-      and museum.card(bone).standing is :last_intact
+      and museum.card(bone).preciousness is :last_intact
     tab.click("Remove")
     tab.click("Remove it")
     expect tab.is_visible("No specimens are listed yet.")

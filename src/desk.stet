@@ -2,10 +2,10 @@
 import server/backend { User }
 import ../share/terms { Stage }
 import ./access { Viewer }
+import ./preciousness
 import ./requests { Summary, summaries }
 import ./sampling { Request }
 import ./specimens
-import ./standing
 import ./state { State }
 
 // How the whole museum stands, for its staff.
@@ -79,7 +79,7 @@ fn figures(db: State) -> Figures {
     last_intact: db.specimens
       .all_by(it => it.staying_intact)
       .keys()
-      .count(id => standing.is_last_intact(db, id)),
+      .count(id => preciousness.is_last_intact(db, id)),
   }
 }
 

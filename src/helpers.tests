@@ -104,7 +104,7 @@ pub fn Museum.choice(self, id: Str, specimen_id: Str) -> Seen<Choice> {
   Seen.of(Choice {
     request: @dossier(id).version,
     specimen_id,
-    standing: @card(specimen_id).standing,
+    preciousness: @card(specimen_id).preciousness,
   })
 }
 
@@ -188,7 +188,7 @@ pub fn Museum.study(self, id: Str) -> StudyDossier { @cora.send(Server.studies.o
 pub fn Museum.planned(self, id: Str, changes: List<Pick> = []) -> List<Choice> {
   @cora.send(Server.planning.plan(id, changes)).filter_map(row => {
     card = try row.turn.card
-    Choice { request: row.version, specimen_id: card.id, standing: card.standing }
+    Choice { request: row.version, specimen_id: card.id, preciousness: card.preciousness }
   })
 }
 

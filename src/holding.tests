@@ -142,7 +142,7 @@ test "whatever a study holds, the chair's page has every specimen of that kind o
     var held = List<Text>(), free: List<Text> = ["Last"]
     for i in 0..bones.size {
       if museum.stage(samples[i + 1]) is :with_chair | :approved | :cut {
-        held.push("S{i} {museum.card(specimens[i]).standing.label} for SR-{i + 2}")
+        held.push("S{i} {museum.card(specimens[i]).preciousness.label} for SR-{i + 2}")
       } else {
         free.push("S{i}")
       }

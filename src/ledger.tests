@@ -94,7 +94,7 @@ fn Model.at_stage(self, piece: Int, stage: Stage) -> List<Sample> {
 
 fn Model.approved(self, piece: Int) -> List<Sample> { @at_stage(piece, :approved) }
 
-fn Model.spare(self, piece: Int, label: Label) -> Int {
+fn Model.available(self, piece: Int, label: Label) -> Int {
   label.weight - @approved(piece).sum(sample => sample.amount) - label.reserve
 }
 
@@ -103,7 +103,7 @@ fn Model.members(self, group: Group) -> List<Int> {
 }
 
 fn Model.able(self, group: Group, amount: Int) -> List<Int> {
-  @members(group).filter(piece => @spare(piece, @pieces[piece].label) >= amount)
+  @members(group).filter(piece => @available(piece, @pieces[piece].label) >= amount)
 }
 
 fn Model.samples_of(self, study: Int) -> List<Int> {
@@ -146,7 +146,7 @@ fn Model.rank(self, piece: Int) -> (Int, Int, Int) {
     :intact => if @approved(piece).is_empty() { 4 } else { 3 }
   }
 
-  (preciousness, -@spare(piece, label), piece)
+  (preciousness, -@available(piece, label), piece)
 }
 
 fn Model.intact(self, group: Group) -> List<Int> {
@@ -178,7 +178,7 @@ fn Model.allows(self, move: Move) -> Bool {
     :add(label) => label.reserve <= label.weight
     :correct(piece, label) => {
       is_chosen = not (@approved(piece) + @at_stage(piece, :with_chair)).is_empty()
-      @spare(piece, label) >= 0
+      @available(piece, label) >= 0
         and (label.group == @pieces[piece].label.group or not is_chosen)
         and (label.condition != :intact or @at_stage(piece, :cut).is_empty())
     }
@@ -363,7 +363,7 @@ fn Desk.card(self, piece: Int) -> Card {
 
 fn Desk.choice(self, i: Int, piece: Int) -> Seen<Choice> {
   card = @card(piece)
-  Seen.of(Choice { request: @seen(i).value, specimen_id: card.id, standing: card.standing })
+  Seen.of(Choice { request: @seen(i).value, specimen_id: card.id, preciousness: card.preciousness })
 }
 
 fn Desk.offered(self, i: Int) -> List<Card> {
@@ -374,7 +374,7 @@ fn Desk.offered(self, i: Int) -> List<Card> {
 fn Desk.move_choice(self, i: Int, piece: Int) -> Seen<Choice> {
   if @request(i).stage is :approved
       and @offered(i).first_where(it => it.id == @specimen_ids[piece]) is some(card) {
-    return Seen.of(Choice { ..@choice(i, piece).value, standing: card.standing })
+    return Seen.of(Choice { ..@choice(i, piece).value, preciousness: card.preciousness })
   }
 
   @choice(i, piece)
@@ -399,7 +399,7 @@ fn Desk.approve_plan(edit self, edit tx: Tx, model: Model, study: Int, choices: 
   rows = @plan(study, changes: changes)
   seen = rows.filter_map(row => {
     card = try row.turn.card
-    Choice { request: row.version, specimen_id: card.id, standing: card.standing }
+    Choice { request: row.version, specimen_id: card.id, preciousness: card.preciousness }
   })
 
   planning.approve(edit @db, edit tx, @study_ids[study], seen)
@@ -563,8 +563,8 @@ fn World.compare(self) {
     found = @desk.db.specimens.get(@desk.specimen_ids[i])
     expect (found is not none) == piece.is_listed
     saved = found else continue
-    spare = @model.spare(i, piece.label)
-    expect spare >= 0 and saved.spare() == Grams(spare)
+    available = @model.available(i, piece.label)
+    expect available >= 0 and saved.available() == Grams(available)
     expect saved.weight == Grams(piece.label.weight) and saved.condition == piece.label.condition
   }
 

@@ -22,7 +22,7 @@ test "a moved request stays approved, and is set aside on the new bone and cut f
 
     after = museum.dossier(id)
     expect after.summary == before.summary and after.summary.stage is :approved
-    expect (museum.card(d).spare, museum.card(e).spare) == (4, 0)
+    expect (museum.card(d).available, museum.card(e).available) == (4, 0)
     expect after.history[..before.history.size] == before.history
     expect after.history[before.history.size..].map(it => "{it.author}|{it.summary}|{it.message}")
       == ["cora|Moved the sample from D to E|Soaked in glue"]
@@ -41,9 +41,9 @@ test "a request can be moved again, and the intact bone that it leaves counts as
     [a, b, _] = ["A", "B", "C"].map(it => museum.add(it, :intact)) else never
     (d, id) = (museum.add("D", :broken), museum.grant(1, a))
     museum.cora.send(museum.moving(id, d))
-    expect museum.card(a).standing is :intact and museum.card(d).spare == 3
+    expect museum.card(a).preciousness is :intact and museum.card(d).available == 3
     museum.cora.send(museum.moving(id, b))
-    expect museum.card(b).standing is :to_be_cut and museum.card(d).spare == 4
+    expect museum.card(b).preciousness is :to_be_cut and museum.card(d).available == 4
   })
 }
 
@@ -88,7 +88,7 @@ test "a move to too small a bone, another part or the same bone is refused, as i
     expect refusal(museum, id, s) == "S isn't of the species and part that were asked for."
     expect refusal(museum, id, d) == "This request is already approved from D."
 
-    seen = `{"request":{"id":"ID","revision":2},"specimen_id":"BONE","standing":"broken"}`
+    seen = `{"request":{"id":"ID","revision":2},"specimen_id":"BONE","preciousness":"broken"}`
       .replace("ID", id)
       .replace("BONE", f)
     for note in ["", " "] {
@@ -135,10 +135,10 @@ test "a request moves between the last two intact bones, since it doesn't count 
     museum = open_museum()
     (a, b) = (museum.add("A", :intact), museum.add("B", :intact))
     id = museum.grant(1, a)
-    seen = Choice { ..museum.choice(id, b).value, standing: :intact }
+    seen = Choice { ..museum.choice(id, b).value, preciousness: :intact }
     museum.cora.send(Server.moving.move(Seen.of(seen), "On loan"))
     expect museum.stage(id) is :approved and museum.dossier(id).steps.has(:record_cut)
-    expect (museum.card(a).standing, museum.card(b).standing) == (:last_intact, :to_be_cut)
+    expect (museum.card(a).preciousness, museum.card(b).preciousness) == (:last_intact, :to_be_cut)
   })
 }
 
@@ -163,7 +163,7 @@ test "a move gives up the signature, so what leaned on that goes to the chair, a
     expect mailed_by(() => museum.cora.send(museum.moving(signed, d)))
       == ["ann", "ann", "chan", "cora"]
     expect (museum.stage(signed), museum.stage(leaning)) == (:approved, :with_chair)
-    expect museum.card(a).standing is :last_intact
+    expect museum.card(a).preciousness is :last_intact
     expect refusal(museum, signed, a).starts_with("The chair has to sign for A")
   })
 }
@@ -299,7 +299,7 @@ test "Move ranks the bones as if the request had been sent back" with test_tabs 
     expect tab.texts(css(".able a")) == ["D", "B", "C"]
 
     museum.correct(c, it => { it.part = :tooth })
-    expect becomes_true(15s, () => tab.texts(css(".able .standing")) == ["Broken", "Intact"])
+    expect becomes_true(15s, () => tab.texts(css(".able .preciousness")) == ["Broken", "Intact"])
     tab.click("Choose D")
     tab.press("escape")
     tab.click("Choose B")

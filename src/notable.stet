@@ -8,9 +8,9 @@ import ./access
 import ./account
 import ./catalog { NotableChange, Specimen }
 import ./notices
+import ./preciousness
 import ./species { Names }
 import ./specimens { LogLine }
-import ./standing
 import ./state { State }
 
 // Call this for each edit or removal, before the safeguard wins a spare back by sending approvals
@@ -24,7 +24,7 @@ pub fn list_if_notable(
   text: Str,
 ) {
   is_taken_out = was.condition is :intact and (now?.condition != :intact or now?.kind != was.kind)
-  leaves_no_spare = is_taken_out and not standing.has_other_spare(db, was.kind, specimen_id)
+  leaves_no_spare = is_taken_out and not preciousness.has_other_spare(db, was.kind, specimen_id)
   frees_material =
     now is some(edited) and (edited.reserve < was.reserve or edited.weight > was.weight)
   if not (leaves_no_spare or frees_material) { return }

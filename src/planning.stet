@@ -88,9 +88,10 @@ export query change(
 // isn't what the curator saw, someone else has changed that, so it stays as it was seen.
 fn Turn.following(self, before: Turn, after: Turn) -> Turn {
   card = @card else return self
-  standing = follow(some(card.standing), before.card?.standing, after.card?.standing)
+  preciousness =
+    follow(some(card.preciousness), before.card?.preciousness, after.card?.preciousness)
   Turn {
-    card: Card { ..card, standing: standing else card.standing },
+    card: Card { ..card, preciousness: preciousness else card.preciousness },
     needs_chair: follow(@needs_chair, before.needs_chair, after.needs_chair),
     problem: follow(@problem, before.problem, after.problem),
   }
@@ -122,7 +123,7 @@ export query preview(
   for best in ranking.able_of(db, Kind { species_id, part }, amount else 0.001) {
     if found.size == samples { break }
     card = in_turn(db, best, found)
-    found.push(Turn { card, needs_chair: card.standing is :last_intact })
+    found.push(Turn { card, needs_chair: card.preciousness is :last_intact })
   }
 
   found
@@ -139,7 +140,7 @@ fn suggest(db: State, samples: [(Text, Request)]) -> List<Pick> {
     }
 
     best = (rankings.get(request.kind) else never).first_where(card => {
-      card.spare >= request.amount
+      card.available >= request.amount
         and not request.refused_ids.has(card.id)
         and not picks.any(pick => pick.specimen_id == card.id)
     })
@@ -170,7 +171,7 @@ fn next_turn(db: State, pick: Pick, earlier: [Turn]) -> Turn {
     return Turn { card, problem: "The plan already gives {card.number} to an earlier sample." }
   }
 
-  needs_chair = card.standing is :last_intact or request.refused_ids.has(specimen_id)
+  needs_chair = card.preciousness is :last_intact or request.refused_ids.has(specimen_id)
   approving.check_can_have(
     db, pick.request_id, request, specimen_id, specimen,
   ) catch calls.CallError(e) {
@@ -186,7 +187,7 @@ fn in_turn(db: State, card: Card, earlier: [Turn]) -> Card {
   kind = Kind { species_id: card.species_id, part: card.part }
   taken = Set.of(earlier.filter_map(turn => {
     other = try turn.card
-    is_taken = other.standing is :intact and not turn.needs_chair and other.id != card.id
+    is_taken = other.preciousness is :intact and not turn.needs_chair and other.id != card.id
     if is_taken and (other.species_id, other.part) == (card.species_id, card.part) {
       other.id
     } else {
@@ -195,8 +196,8 @@ fn in_turn(db: State, card: Card, earlier: [Turn]) -> Card {
   }))
 
   spares = db.specimens.count_by(it => it.staying_intact, kind.key()) - taken.size
-  if card.standing is :intact and spares == 1 {
-    Card { ..card, standing: :last_intact }
+  if card.preciousness is :intact and spares == 1 {
+    Card { ..card, preciousness: :last_intact }
   } else {
     card
   }
@@ -274,8 +275,8 @@ fn check_as_seen(db: State, choices: [Choice]) {
       problems.push("{name} has changed since you saw it.")
     } else if turn.problem is some(problem) {
       problems.push("{name}: {problem}")
-    } else if turn.card is some(card) and card.standing != seen.standing {
-      problems.push("{name}: {card.number} now counts as “{card.standing.label}”.")
+    } else if turn.card is some(card) and card.preciousness != seen.preciousness {
+      problems.push("{name}: {card.number} now counts as “{card.preciousness.label}”.")
     }
   }
 

@@ -303,7 +303,7 @@ fn read_plan(tab: BrowserTab) -> List<SeenRow> {
   (specimens, needs) = (tab.texts(css("#plan .specimen")), tab.texts(css("#plan .row + small")))
   List.filled_by(specimens.size, i => SeenRow {
     specimen: specimens[i],
-    label: tab.texts(css("#plan li:nth-child({i + 1}) .standing")).join(""),
+    label: tab.texts(css("#plan li:nth-child({i + 1}) .preciousness")).join(""),
     grams: needs[i].words().list()[2],
     goes_to_chair: tab.count(css("#plan li:nth-child({i + 1}) .to-chair")) == 1,
   })
@@ -412,7 +412,7 @@ const bone_numbers = ["A", "B", "C", "D", "E"]
 fn drawn_afresh(museum: Museum, id: Str, changes: List<Pick>) -> List<SeenRow> {
   museum.cora.send(Server.planning.plan(id, changes)).map(row => SeenRow {
     specimen: row.turn.card?.number else "Left out",
-    label: row.turn.card?.standing.label else "",
+    label: row.turn.card?.preciousness.label else "",
     grams: "{row.request.amount.units / 1000}",
     goes_to_chair: row.turn.needs_chair,
   })

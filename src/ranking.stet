@@ -2,7 +2,7 @@
 // it can least.
 import server/backend { User }
 import ../share/grams { Amount, Grams, Weight }
-import ../share/terms { Part, Standing }
+import ../share/terms { Part, Preciousness }
 import ./cards { Card }
 import ./catalog { genus_key, Kind }
 import ./state { State }
@@ -66,24 +66,27 @@ fn first_of(cards: [Card], count: Int, kept_id: Text?) -> List<Card> {
 pub fn for_kind(db: State, kind: Kind, amount: Amount, held_ids: List<Text> = []) -> Ranking {
   claim is_in_order(result.able)
   claim every card in result.able {
-    card.is_true(db) and card.kind() == kind and card.spare >= amount and not held_ids.has(card.id)
+    card.is_true(db)
+      and card.kind() == kind
+      and card.available >= amount
+      and not held_ids.has(card.id)
   }
 
   claim every id: Text {
     if db.specimens.row(id) is some(specimen)
         and specimen.kind == kind
-        and specimen.spare() >= amount
+        and specimen.available() >= amount
         and not held_ids.has(id) {
       any card in result.able { card.id == id }
     }
   }
 
   // Whatever the amount, nobody is pointed to a specimen that may not be cut at all.
-  claim every card in result.able { card.spare > 0 }
-  claim every card in result.substitutes { card.spare > 0 }
+  claim every card in result.able { card.available > 0 }
+  claim every card in result.substitutes { card.available > 0 }
 
   // There are substitutes exactly when they're needed, and they're the best that there are.
-  claim if any card in result.able { card.standing is :fragments | :broken } {
+  claim if any card in result.able { card.preciousness is :fragments | :broken } {
     result.substitutes.is_empty()
   } else {
     are_best_substitutes(db, kind, amount, held_ids, result.substitutes)
@@ -93,7 +96,7 @@ pub fn for_kind(db: State, kind: Kind, amount: Amount, held_ids: List<Text> = []
   matching = every_match.filter(card => not held_ids.has(card.id))
   held = every_match.size - matching.size
   able = best_first(matching, amount)
-  too_small = matching.filter(card => card.spare < amount).sorted_by(card => -card.spare)
+  too_small = matching.filter(card => card.available < amount).sorted_by(card => -card.available)
   if able.any(card => is_damaged(card)) { return Ranking { able, too_small, held } }
   Ranking { able, too_small, held, substitutes: best_substitutes(db, kind, amount, held_ids) }
 }
@@ -125,25 +128,26 @@ fn best_substitutes(db: State, kind: Kind, amount: Grams, held_ids: [Text]) -> L
 
 // Among specimens that are equally precious, the one with the most to spare comes first.
 pub fn best_first(matching: [Card], amount: Grams) -> List<Card> {
-  claim is_permutation(result, matching.filter(card => card.spare >= amount))
+  claim is_permutation(result, matching.filter(card => card.available >= amount))
   claim is_in_order(result)
 
   // A specimen that's whole is never ranked above a broken one, and nothing is ranked below the
   // last intact one.
   claim every later in 0..result.size {
     every earlier in 0..later {
-      (result[earlier].standing is :fragments | :broken
-          or result[later].standing is not :fragments | :broken)
-        and (result[earlier].standing != :last_intact or result[later].standing == :last_intact)
+      (result[earlier].preciousness is :fragments | :broken
+          or result[later].preciousness is not :fragments | :broken)
+        and (result[earlier].preciousness != :last_intact
+          or result[later].preciousness == :last_intact)
     }
   }
 
   matching
-    .filter(card => card.spare >= amount)
-    .sorted_by(card => (Int(card.standing), -card.spare.units))
+    .filter(card => card.available >= amount)
+    .sorted_by(card => (Int(card.preciousness), -card.available.units))
 }
 
-fn is_damaged(card: Card) -> Bool { card.standing is :fragments | :broken }
+fn is_damaged(card: Card) -> Bool { card.preciousness is :fragments | :broken }
 
 fn cards_of(db: State, kind: Kind) -> List<Card> {
   claim every card in result { card.is_true(db) and card.kind() == kind }
@@ -197,9 +201,9 @@ fn similar_kinds(db: State, kind: Kind) -> List<Kind> {
 
 // ## What the claims mean
 
-// The code sorts by the order of Standing's cases. This is NOTES.md's order, so that moving a case
-// can't change the ranking unnoticed.
-table preciousness(standing: Standing) -> Int {
+// The code sorts by the order of Preciousness's cases. This is NOTES.md's order, so that moving a
+// case can't change the ranking unnoticed.
+table place_in_ranking(preciousness: Preciousness) -> Int {
   :fragments   => 1
   :broken      => 2
   :to_be_cut   => 3
@@ -208,8 +212,8 @@ table preciousness(standing: Standing) -> Int {
 }
 
 spec fn may_come_before(first: Card, second: Card) -> Bool {
-  preciousness(first.standing) < preciousness(second.standing)
-    or (first.standing == second.standing and first.spare >= second.spare)
+  place_in_ranking(first.preciousness) < place_in_ranking(second.preciousness)
+    or (first.preciousness == second.preciousness and first.available >= second.available)
 }
 
 spec fn is_in_order(cards: [Card]) -> Bool {

@@ -86,11 +86,11 @@ test "a gauge divides what's above the reserve, and a specimen's own is to scale
     bone = museum.add("B1", :broken, weight: 20, reserve: 10)
     _ = museum.grant(2, bone)
     tab = museum.ann.open_tab("/ask?species_id={museum.dodo}&amount=3")
-    expect widths(tab, ["spare", "asked", "promised"]) == ["50%", "30%", "20%"]
+    expect widths(tab, ["available", "asked", "promised"]) == ["50%", "30%", "20%"]
     expect tab.texts(css(".outcome")) == ["15 g would remain, against a reserve of 10 g."]
 
     tab.visit("/specimens/{bone}")
-    expect widths(tab, ["reserve", "spare", "promised"]) == ["50%", "40%", "10%"]
+    expect widths(tab, ["reserve", "available", "promised"]) == ["50%", "40%", "10%"]
   })
 }
 
@@ -100,7 +100,7 @@ test "a bone that's due to be cut is ranked above an untouched one" {
     (_, marked) = (museum.add("Untouched", :intact, weight: 50), museum.add("Marked", :intact))
     _ = museum.grant(1, marked)
     able = museum.ann.send(Server.ranking.rank(museum.dodo, :bone, 1)).able
-    expect able.map(card => "{card.number}: {card.standing.label}")
+    expect able.map(card => "{card.number}: {card.preciousness.label}")
       == ["Marked: Due to be cut", "Untouched: Last intact"]
   })
 }

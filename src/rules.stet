@@ -3,11 +3,11 @@
 import ./allowance { lines_written, max_daily_lines, max_history_lines }
 import ./books
 import ./holding
+import ./preciousness
 import ./roles { Role }
 import ./safeguard
 import ./sampling { Request }
 import ./specimens
-import ./standing
 import ./state { State }
 import ./waiting
 
@@ -151,7 +151,7 @@ pub fn last_intact_is_signed_for(before: State, after: State) -> Bool {
     now.stage != :approved
       or was_approved
       or now.is_signed()
-      or not standing.is_last_intact(before, now.specimen_id())
+      or not preciousness.is_last_intact(before, now.specimen_id())
       or (old_request is some(was) and gives_back_spare(after, was))
   })
 }
@@ -272,7 +272,7 @@ pub fn notable_changes_are_listed(before: State, after: State, user_id: Str, now
     is_relabeled = new_specimen?.condition != :intact and not is_being_cut(before, after, id)
     leaves_no_spare = was.condition is :intact
       and (is_relabeled or new_specimen?.kind != was.kind)
-      and not standing.has_other_spare(before, was.kind, id)
+      and not preciousness.has_other_spare(before, was.kind, id)
     keeps_reserve = (new_specimen?.reserve else was.reserve) >= was.reserve
     keeps_weight = (new_specimen?.weight else was.weight) <= was.weight
     if keeps_reserve and keeps_weight and not leaves_no_spare { return true }

@@ -50,7 +50,7 @@ test "an approved specimen that turns out to be the only intact one goes to the 
     bone = museum.add("B1", :broken)
     id = museum.grant(1, bone)
     museum.correct(bone, it => { it.condition = :intact })
-    expect museum.stage(id) is :with_chair and museum.card(bone).standing is :last_intact
+    expect museum.stage(id) is :with_chair and museum.card(bone).preciousness is :last_intact
   })
 }
 
@@ -62,7 +62,7 @@ test "once the chair has signed, it doesn't matter which of the last two is cut 
     _ = museum.request_at(:cut, right)
     museum.correct(left, it => { it.shelf = "Lab" })
     museum.take_step(museum.cora, :record_cut, unsigned)
-    expect museum.card(left).standing is :broken
+    expect museum.card(left).preciousness is :broken
   })
 }
 
@@ -82,7 +82,7 @@ test "an old signature doesn't excuse a request that leaned on a withdrawn one" 
     gift = museum.add("Gift", :intact)
     (signed, leaning) = (museum.request_at(:approved, gift), museum.grant(3, gift))
     museum.take_step(museum.ann, :withdraw, signed)
-    expect museum.stage(leaning) is :with_chair and museum.card(gift).standing is :last_intact
+    expect museum.stage(leaning) is :with_chair and museum.card(gift).preciousness is :last_intact
   })
 }
 
@@ -153,7 +153,7 @@ test "a request that came after the signed cut goes to the chair once it has non
       museum.take_step(museum.cora, :reopen, earlier)
     }
 
-    expect museum.stage(later) is :with_chair and museum.card(left).standing is :last_intact
+    expect museum.stage(later) is :with_chair and museum.card(left).preciousness is :last_intact
     expect museum.take_step(museum.cora, :record_cut, later) fails e and e.kind is :forbidden
   })
 }
@@ -208,7 +208,7 @@ test "after a signed cut, an approval that races with the earlier one's withdraw
 
     simulate(only: [], () => {
       replies = tasks.map_index(2, i => racing[i].0.post_call(racing[i].1))
-      expect museum.stage(earlier) is :withdrawn and museum.card(left).standing is :last_intact
+      expect museum.stage(earlier) is :withdrawn and museum.card(left).preciousness is :last_intact
       expect museum.stage(later) == if replies[0].status() < 300 { :with_chair } else { :submitted }
     })
   })

@@ -41,7 +41,7 @@ test "2 g of dodo bone goes from the sample collection to a recorded cut" with t
     expect admin.is_visible("2 g was cut")
       and admin.has_text(css(".granted"), "It weighs 39.2 g now")
     admin.visit("/specimens?search=AV-1866")
-    expect admin.texts(css("tbody a, tbody .standing"))
+    expect admin.texts(css("tbody a, tbody .preciousness"))
       == ["AV-1866.4", "Broken", "AV-1866.7", "Last intact", "AV-1866.12", "Broken"]
   })
 }

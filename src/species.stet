@@ -17,10 +17,15 @@ pub fn Names.new(saved: Species) -> Names {
 pub fn Names.as_shown(self) -> Text { "{@common} {@scientific}".trim() }
 
 // How many specimens there are of one part, and how many of those no approved sample will cut.
-pub data Holding { key part: Part, count: Int, staying_intact: Int }
+pub data PartCount { key part: Part, count: Int, staying_intact: Int }
 
 // The Species page sorts by `shown_name`.
-pub data ListedSpecies { key id: Text, names: Names, shown_name: Text, holdings: List<Holding> }
+pub data ListedSpecies {
+  key id: Text,
+  names: Names,
+  shown_name: Text,
+  part_counts: List<PartCount>,
+}
 
 pub ListedSpecies is fields.Fields
 
@@ -30,21 +35,21 @@ export query list(_: User, db: State) -> List<ListedSpecies> {
     id: row.key(),
     names: Names(row.value()),
     shown_name: Names(row.value()).as_shown(),
-    holdings: holdings_of(db, row.key()),
+    part_counts: part_counts_of(db, row.key()),
   })
 }
 
-fn holdings_of(db: State, species_id: Str) -> List<Holding> {
+fn part_counts_of(db: State, species_id: Str) -> List<PartCount> {
   every_part = Part.all.map(part => {
     kind = Kind { species_id, part }
-    Holding {
+    PartCount {
       part,
       count: db.specimens.count_by(it => it.kind, kind.key()),
       staying_intact: db.specimens.count_by(it => it.staying_intact, kind.key()),
     }
   })
 
-  every_part.filter(holding => holding.count > 0)
+  every_part.filter(it => it.count > 0)
 }
 
 export mutation add(edit db: State, edit tx: Tx, names: Names) -> Text {

@@ -40,7 +40,7 @@ test "each species shows how many of each part there are, and how many are intac
     museum = open_museum()
     _ = (museum.add("B1", :intact), museum.add("B2", :broken), museum.add("B3", :intact))
     _ = museum.add("F1", :fragments, part: :feather)
-    expect museum.ann.open_tab("/species").texts(css(".holdings a"))
+    expect museum.ann.open_tab("/species").texts(css(".part-counts a"))
       == ["Bone · 2 of 3 intact", "Feather · 0 of 1 intact"]
   })
 }

@@ -12,9 +12,9 @@ test "the last intact example is counted within one species and part" {
     first = museum.add("B1", :intact)
     _ = (museum.add("B2", :broken), museum.add("F1", :intact, part: :feather))
     _ = museum.add("A1", :intact, species_id: auk)
-    expect museum.card(first).standing is :last_intact
+    expect museum.card(first).preciousness is :last_intact
     _ = museum.add("B3", :intact)
-    expect museum.card(first).standing is :intact
+    expect museum.card(first).preciousness is :intact
   })
 }
 
@@ -34,7 +34,7 @@ test "a number or a name that's pasted with a no-break space is the same one" {
     museum = open_museum()
     bone = museum.add("AV 1866", :intact)
     expect museum.add("AV\u{a0}1866", :intact) fails e and e.field == "number"
-    expect museum.card(bone).standing is :last_intact
+    expect museum.card(bone).preciousness is :last_intact
 
     expect museum.add_species("Raphus\u{a0}cucullatus") fails e and e.field == "scientific"
   })
@@ -47,7 +47,7 @@ test "a correction is logged, and only staff see the log and the shelf" {
     museum.correct(id, details => { (details.condition, details.weight) = (:broken, 9.5) })
     museum.correct(id, _ => {})
     record = museum.chan.send(Server.specimens.one(id))
-    expect record.details.shelf == "Drawer 9" and record.card.spare == 3.5
+    expect record.details.shelf == "Drawer 9" and record.card.available == 3.5
     expect record.log.map(line => "{line.author}: {line.text}") == [
       "cora: Changed condition from intact to broken, weight from 10 g to 9.5 g",
       "cora: Listed as intact, at 10 g",
@@ -111,10 +111,10 @@ test "a specimen that was cut can be corrected, but never to intact" with test_t
     tab.type("Condition", "intact")
     tab.click("Save specimen")
     expect tab.is_visible("A sample has been cut from it, so it can't be intact.")
-    expect museum.card(spare).standing is :last_intact
+    expect museum.card(spare).preciousness is :last_intact
 
     tab.type("Condition", "fragments")
     tab.click("Save specimen")
-    expect museum.card(bone).standing is :fragments
+    expect museum.card(bone).preciousness is :fragments
   })
 }

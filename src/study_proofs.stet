@@ -4,7 +4,7 @@ import ./access { Viewer }
 import ./books { has_approval, is_approved_from }
 import ./consent
 import ./consent_proofs { has_same_asks, has_same_labels }
-import ./standing
+import ./preciousness
 import ./state { State }
 
 // Each request is as it was, or is the researcher's own and with the curator, and is either new or
@@ -49,14 +49,15 @@ pub spec fn only_chooses(before: State, after: State) -> Bool {
   has_same_labels(before, after)
     and has_same_asks(before, after)
     and (every id: Text {
-      if standing.is_only_spare(before, id) { standing.is_only_spare(after, id) }
+      if preciousness.is_only_spare(before, id) { preciousness.is_only_spare(after, id) }
     })
     and every id: Text {
       identical(after.requests.row(id), before.requests.row(id))
         or (before.requests.row(id)?.stage == :submitted
           and after.requests.row(id) is some(now)
           and (now.stage is :with_chair
-            or (now.stage is :approved and not standing.is_only_spare(before, now.specimen_id()))))
+            or (now.stage is :approved
+              and not preciousness.is_only_spare(before, now.specimen_id()))))
     }
 }
 

@@ -32,10 +32,10 @@ test "a request that the chair never saw is set aside, and is cut only after the
     expect museum.stage(later) is :approved and museum.card(bone).promised == 4
     expect to_cut(museum) == ["SR-1"] and museum.dossier(later).steps == [Step.reopen, Step.move]
     expect cut(museum, later) fails e and e.message.starts_with("This has to wait")
-    expect (museum.card(bone).standing, museum.card(bone).weight) == (:to_be_cut, 10)
+    expect (museum.card(bone).preciousness, museum.card(bone).weight) == (:to_be_cut, 10)
 
     cut(museum, signed)
-    expect (museum.card(bone).standing, museum.card(bone).weight) == (:broken, 9.999)
+    expect (museum.card(bone).preciousness, museum.card(bone).weight) == (:broken, 9.999)
     expect to_cut(museum) == ["SR-2"]
     cut(museum, later)
     expect museum.card(bone).weight == 6
@@ -95,7 +95,7 @@ test "of two requests that were approved before the chair signed, either can be 
     standing = [museum.grant(0.001, a), museum.grant(3, a)]
     _ = museum.request_at(each(:approved, :cut), b)
     cut(museum, standing[each(0, 1)])
-    expect museum.card(a).standing is :broken
+    expect museum.card(a).preciousness is :broken
   })
 }
 
@@ -110,7 +110,7 @@ test "a waiting cut that races with the signed request's withdrawal never gets t
 
     simulate(only: [], () => {
       _ = tasks.map_index(2, i => racing[i].0.post_call(racing[i].1))
-      expect museum.stage(later) is :with_chair and museum.card(bone).standing is :last_intact
+      expect museum.stage(later) is :with_chair and museum.card(bone).preciousness is :last_intact
     })
   })
 }

@@ -8,14 +8,14 @@ import ./note_dialog { NoteDialog }
 import ./ranking_list { PreferenceAdvice, outcome }
 
 pub fn choice_of(dossier: Dossier, card: Card) -> Choice {
-  Choice { request: dossier.version, specimen_id: card.id, standing: card.standing }
+  Choice { request: dossier.version, specimen_id: card.id, preciousness: card.preciousness }
 }
 
 pub view ApproveButton(dossier: Dossier, card: Card) {
   live decision = deciding.as_opened(choice_of(dossier, card), (dossier.summary.amount, card))
   live (amount, shown) = @decision.shown
   live was_refused = dossier.refused_ids.has(card.id)
-  live needs_chair = @was_refused or @shown.standing is :last_intact
+  live needs_chair = @was_refused or @shown.preciousness is :last_intact
 
   <button
     class="small"
@@ -39,7 +39,7 @@ pub view ApproveButton(dossier: Dossier, card: Card) {
           "The committee chair sent this request back from {@shown.number}, so they must also sign."
         </p>
       }
-      if @shown.standing is :last_intact {
+      if @shown.preciousness is :last_intact {
         <p class="alert warning">
           "This is the last intact example, so the committee chair must also sign."
         </p>
@@ -54,7 +54,7 @@ pub view SignButton(dossier: Dossier, card: Card) {
 
   <button
     class="primary small"
-    disabled={card.spare < dossier.summary.amount}
+    disabled={card.available < dossier.summary.amount}
     on.click={@decision.open()}
   >
     "Sign"
@@ -67,7 +67,7 @@ pub view SignButton(dossier: Dossier, card: Card) {
       on.accept={await Server.approving.sign(@decision.seen, value)}
     >
       <p>{outcome(@shown, @amount)}</p>
-      if @shown.standing is :last_intact {
+      if @shown.preciousness is :last_intact {
         <p class="alert warning">
           "Once it's cut, the museum will have no intact example of this species and part."
         </p>

@@ -9,8 +9,8 @@ import ../../src/planning
 import ../../src/species { ListedSpecies }
 import ../../src/study_asking { Line, NewStudy }
 import ./layout { Field, Shell }
-import ./need_fields { held_parts }
-import ./parts { StandingBadge, species_option, species_options }
+import ./need_fields { listed_parts }
+import ./parts { PreciousnessBadge, species_option, species_options }
 
 view AskStudyScreen() at "/ask/study" in Shell {
   live all_species = await Server.species.list()
@@ -75,7 +75,7 @@ view AskStudyScreen() at "/ask/study" in Shell {
 
 view LineFields(edit line: Draft<Line>, all_species: List<ListedSpecies>) {
   live chosen = all_species.first_where(listed => @line.species_id.value() == listed.id)
-  live offered = @chosen.map(listed => held_parts(listed)) else Part.all.map(it => it)
+  live offered = @chosen.map(listed => listed_parts(listed)) else Part.all.map(it => it)
   var search = ""
 
   <div class="line-fields">
@@ -140,8 +140,8 @@ view Suggestions(species_id: Text, line: Draft<Line>) {
           <li>
             // The page can't put added lines back after a link, so this one leaves the form open.
             <a href="/specimens/{card.id}" target="_blank">{card.number}</a>
-            <StandingBadge standing={card.standing}/>
-            if card.standing is :last_intact { <small>"Needs the chair's signature"</small> }
+            <PreciousnessBadge preciousness={card.preciousness}/>
+            if card.preciousness is :last_intact { <small>"Needs the chair's signature"</small> }
           </li>
         }
       </ul>

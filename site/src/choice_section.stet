@@ -5,7 +5,7 @@ import ../../src/cards { Card }
 import ../../src/ranking { Extent }
 import ../../src/requests { Dossier, Held }
 import ./approval_buttons { ApproveButton, SignButton }
-import ./parts { StandingBadge }
+import ./parts { PreciousnessBadge }
 import ./ranking_list { Candidate, Legend, MoreMatches, PreferenceAdvice, RankingList, Substitutes }
 
 pub view ChoiceSection(dossier: Dossier, edit extent: Extent) {
@@ -83,7 +83,7 @@ view HeldByStudy(held: List<Held>) {
       <li>
         <p>
           <a href="/specimens/{other.card.id}">{other.card.number}</a>
-          " " <StandingBadge standing={other.card.standing}/> " for "
+          " " <PreciousnessBadge preciousness={other.card.preciousness}/> " for "
           <a class="reference" href="/requests/{other.sample.id}">{other.sample.reference}</a>
         </p>
         <small class="muted">{other.stage.label}</small>
@@ -103,7 +103,7 @@ view Granted(dossier: Dossier, card: Card) {
     </h2>
     <p class="row">
       <a href="/specimens/{card.id}">{card.number}</a>
-      <StandingBadge standing={card.standing}/>
+      <PreciousnessBadge preciousness={card.preciousness}/>
       <span class="muted">{card.note}</span>
     </p>
     <p class="muted">

@@ -2,24 +2,24 @@
 import icons { Icon }
 import extra/data_table { DataTable, FilterOption, Query }
 import ../../share/grams
-import ../../share/terms { Part, Standing }
+import ../../share/terms { Part, Preciousness }
 import ../../src/account
 import ../../src/cards { Card }
 import ../../src/collection
 import ../../src/sample_collection
 import ./import_dialog { ImportDialog }
 import ./layout { Shell }
-import ./parts { Gauge, SpeciesName, StandingBadge }
+import ./parts { Gauge, PreciousnessBadge, SpeciesName }
 import ./specimen_form { NewSpecimenDialog }
 
 fn columns() -> List<data_table.Column> {
   part_options = Part.all.map(part => FilterOption { value: part.name, label: part.label })
-  standing_options = Standing.all.map(it => FilterOption { value: it.name, label: it.label })
+  conditions = Preciousness.all.map(it => FilterOption { value: it.name, label: it.label })
   [
     data_table.column("number", "Number"),
     data_table.column("species", "Species"),
     data_table.column("part", "Part", options: part_options),
-    data_table.column("standing", "Condition", options: standing_options, cell_class: "card-top"),
+    data_table.column("standing", "Condition", options: conditions, cell_class: "card-top"),
     data_table.column("weight", "Weight"),
     data_table.column("reserve", "Reserve"),
     data_table.column("spare", "To spare"),
@@ -84,7 +84,7 @@ view CollectionScreen(
     </DataTable>
     <p class="legend">
       <span><span class="key reserve"></span>"Reserve"</span>
-      <span><span class="key spare"></span>"Left above the reserve"</span>
+      <span><span class="key available"></span>"Left above the reserve"</span>
       <span><span class="key promised"></span>"Already approved"</span>
     </p>
   }
@@ -106,11 +106,11 @@ view Cell(card: Card, field: Str) {
   match field {
     "number" => <a class="row-link" href="/specimens/{card.id}">{card.number}</a>
     "part" => "{card.part.label}"
-    "standing" => <StandingBadge standing={card.standing}/>
+    "standing" => <PreciousnessBadge preciousness={card.preciousness}/>
     "weight" => "{grams.text(card.weight)}"
     "reserve" => "{grams.text(card.reserve)}"
     "spare" => <span class="with-gauge">
-      {grams.text(card.spare)} <Gauge card={card} with_reserve={true}/>
+      {grams.text(card.available)} <Gauge card={card} with_reserve={true}/>
     </span>
     else => <SpeciesName names={card.species}/>
   }

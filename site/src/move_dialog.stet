@@ -53,7 +53,7 @@ pub view MoveDialog(dossier: Dossier, is_outdated: Bool, on.close) {
 }
 
 fn needs_chair(dossier: Dossier, card: Card) -> Bool {
-  card.standing is :last_intact or dossier.refused_ids.has(card.id)
+  card.preciousness is :last_intact or dossier.refused_ids.has(card.id)
 }
 
 view MoveButton(dossier: Dossier, ranking: Ranking, card: Card, is_outdated: Bool, on.moved) {

@@ -14,12 +14,12 @@ pub view NeedFields(
   edit amount: Amount?,
 ) {
   live chosen = all_species.first_where(listed => listed.id == @species_id)
-  live offered = @chosen.map(listed => held_parts(listed)) else Part.all.map(it => it)
+  live offered = @chosen.map(listed => listed_parts(listed)) else Part.all.map(it => it)
 
   fn choose_species(picked: ListedSpecies?) {
     @species_id = picked?.id else ""
-    held = held_parts(picked else return)
-    if not held.has(@part) { @part = held.first() else :bone }
+    parts = listed_parts(picked else return)
+    if not parts.has(@part) { @part = parts.first() else :bone }
   }
 
   <SpeciesPicker all={all_species} chosen={@chosen} on.pick={choose_species(value)}/>
@@ -51,9 +51,7 @@ pub view NeedFields(
   </div>
 }
 
-pub fn held_parts(listed: ListedSpecies) -> List<Part> {
-  listed.holdings.map(holding => holding.part)
-}
+pub fn listed_parts(listed: ListedSpecies) -> List<Part> { listed.part_counts.map(it => it.part) }
 
 // Typing takes back the pick, so the field never says one species while another is chosen.
 view SpeciesPicker(all: List<ListedSpecies>, chosen: ListedSpecies?, on.pick: ListedSpecies?) {

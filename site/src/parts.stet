@@ -2,7 +2,7 @@
 import text_search
 import widgets/combobox
 import ../../share/grams { Grams }
-import ../../share/terms { Stage, Standing }
+import ../../share/terms { Stage, Preciousness }
 import ../../src/cards { Card }
 import ../../src/species { ListedSpecies, Names }
 
@@ -29,14 +29,14 @@ pub fn species_options(all: [ListedSpecies], search: Str) -> List<combobox.Optio
     .filter(option => text_search.contains(option.label, search))
 }
 
-pub view StandingBadge(standing: Standing) {
+pub view PreciousnessBadge(preciousness: Preciousness) {
   <span
-    class="badge standing"
-    class.success={standing is :fragments | :broken}
-    class.warning={standing is :intact}
-    class.danger={standing is :last_intact}
+    class="badge preciousness"
+    class.success={preciousness is :fragments | :broken}
+    class.warning={preciousness is :intact}
+    class.danger={preciousness is :last_intact}
   >
-    {standing.label}
+    {preciousness.label}
   </span>
 }
 
@@ -57,16 +57,16 @@ pub view StageBadge(stage: Stage) {
 // the whole weight instead.
 pub view Gauge(card: Card, asked: Grams = 0, with_reserve: Bool = false) {
   live whole = if with_reserve { card.weight } else { card.weight - card.reserve }
-  live fitting = min(asked, card.spare)
+  live fitting = min(asked, card.available)
 
   <span class="gauge" aria-hidden="true">
     if with_reserve {
       <span class="reserve" style.width="{percent(card.reserve, @whole)}%"></span>
     }
-    <span class="spare" style.width="{percent(card.spare - @fitting, @whole)}%"></span>
+    <span class="available" style.width="{percent(card.available - @fitting, @whole)}%"></span>
     <span
       class="asked"
-      class.too-much={asked > card.spare}
+      class.too-much={asked > card.available}
       style.width="{percent(@fitting, @whole)}%"
     ></span>
     <span class="promised" style.width="{percent(card.promised, @whole)}%"></span>

@@ -7,7 +7,7 @@ import ../../src/ranking { Extent }
 import ../../src/requests
 import ./deciding
 import ./note_dialog { NoteDialog }
-import ./parts { Gauge, StandingBadge }
+import ./parts { Gauge, PreciousnessBadge }
 import ./ranking_list { Legend, RankingList, outcome }
 import ./request_list { material }
 
@@ -124,7 +124,7 @@ fn no_plan(error: calls.CallError) -> List<PlanRow> {
 
 fn choice_of(row: PlanRow) -> Choice? {
   card = try row.turn.card
-  Choice { request: row.version, specimen_id: card.id, standing: card.standing }
+  Choice { request: row.version, specimen_id: card.id, preciousness: card.preciousness }
 }
 
 fn describe(rows: [PlanRow]) -> Text {
@@ -140,7 +140,7 @@ view Row(row: PlanRow, on.change) {
       <p class="row">
         if row.turn.card is some(card) {
           <a class="specimen" href="/specimens/{card.id}">{card.number}</a>
-          <StandingBadge standing={card.standing}/>
+          <PreciousnessBadge preciousness={card.preciousness}/>
           if row.turn.needs_chair {
             <span class="badge warning to-chair">"Goes to the chair"</span>
           }

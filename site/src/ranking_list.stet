@@ -3,7 +3,7 @@
 import ../../share/grams { Grams }
 import ../../src/cards { Card }
 import ../../src/ranking { Extent, Ranking }
-import ./parts { Gauge, StandingBadge, short_name }
+import ./parts { Gauge, PreciousnessBadge, short_name }
 
 // `refused_ids` are the specimens that the chair has sent this request back from, and `choice`
 // draws the control by which one is chosen. `is_moving` says that its present one is left out.
@@ -24,8 +24,8 @@ pub view RankingList(
   }
   if ranking.able.is_empty() {
     <p class="alert warning">
-      if ranking.too_small.first() is some(nearest) and nearest.spare > 0 {
-        "{@no} specimen can spare {grams.text(amount)}. The most that one can give is {grams.text(nearest.spare)}."
+      if ranking.too_small.first() is some(nearest) and nearest.available > 0 {
+        "{@no} specimen can spare {grams.text(amount)}. The most that one can give is {grams.text(nearest.available)}."
       } else {
         "{@no} specimen of this species and part has anything to spare."
       }
@@ -64,7 +64,7 @@ pub view MoreMatches(more: Int, edit extent: Extent) {
 
 pub view Legend() {
   <p class="legend">
-    <span><span class="key spare"></span>"Left above the reserve"</span>
+    <span><span class="key available"></span>"Left above the reserve"</span>
     <span><span class="key asked"></span>"This sample"</span>
     <span><span class="key asked too-much"></span>"Too little for this sample"</span>
     <span><span class="key promised"></span>"Already approved"</span>
@@ -75,7 +75,7 @@ pub view Legend() {
 pub view PreferenceAdvice(ranking: Ranking, preferred: Card?) {
   if preferred is some(wish)
       and ranking.able.first() is some(best)
-      and Int(best.standing) < Int(wish.standing) {
+      and Int(best.preciousness) < Int(wish.preciousness) {
     <p class="alert advice">
       "{best.number} can give this amount, and is less precious than {wish.number}."
     </p>
@@ -93,10 +93,10 @@ pub view Candidate(
     <div class="what">
       <p class="row">
         <a href="/specimens/{card.id}">{card.number}</a>
-        <StandingBadge standing={card.standing}/>
+        <PreciousnessBadge preciousness={card.preciousness}/>
         if was_refused {
           <small>"Needs the chair's signature, since they sent this request back from it"</small>
-        } else if card.standing is :last_intact {
+        } else if card.preciousness is :last_intact {
           <small>"Needs the chair's signature"</small>
         } else if is_best {
           <span class="mark">"Best choice"</span>
@@ -111,8 +111,8 @@ pub view Candidate(
 }
 
 pub fn outcome(card: Card, amount: Grams) -> Text {
-  if amount > card.spare {
-    return "It has {grams.text(card.spare)} to spare, which is {grams.text(amount - card.spare)} short."
+  if amount > card.available {
+    return "It has {grams.text(card.available)} to spare, which is {grams.text(amount - card.available)} short."
   }
 
   remaining = card.weight - card.promised - amount
@@ -130,7 +130,7 @@ pub view Substitutes(cards: List<Card>, choice: view(Card)) {
             <div>
               "{short_name(card.species)} {card.part.name}"
               <small>
-                "{card.number} · {card.standing.label} · {grams.text(card.spare)} to spare"
+                "{card.number} · {card.preciousness.label} · {grams.text(card.available)} to spare"
               </small>
             </div>
             choice(card)

@@ -44,7 +44,7 @@ view SpeciesScreen() at "/species" in Shell {
             <Icon name={icons.pencil}/>
           </button>
         }
-        "parts" => <Holdings listed={listed}/>
+        "parts" => <PartCounts listed={listed}/>
         else => <SpeciesName names={listed.names}/>
       }
     }
@@ -55,15 +55,15 @@ view SpeciesScreen() at "/species" in Shell {
   }
 }
 
-view Holdings(listed: ListedSpecies) {
-  <span class="holdings">
-    for holding in listed.holdings {
+view PartCounts(listed: ListedSpecies) {
+  <span class="part-counts">
+    for counted in listed.part_counts {
       <a
         class="badge"
-        class.danger={holding.staying_intact == 1}
-        href="/ask?species_id={listed.id}&part={holding.part.name}"
+        class.danger={counted.staying_intact == 1}
+        href="/ask?species_id={listed.id}&part={counted.part.name}"
       >
-        "{holding.part.label} · {holding.staying_intact} of {holding.count} intact"
+        "{counted.part.label} · {counted.staying_intact} of {counted.count} intact"
       </a>
     }
   </span>

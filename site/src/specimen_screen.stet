@@ -8,7 +8,7 @@ import ../../src/desk
 import ../../src/specimens { LogLine, Record }
 import ./deciding
 import ./layout { Shell }
-import ./parts { Gauge, SpeciesName, StandingBadge }
+import ./parts { Gauge, PreciousnessBadge, SpeciesName }
 import ./request_list { RequestList }
 import ./specimen_form { EditSpecimenDialog }
 
@@ -21,12 +21,12 @@ view SpecimenScreen(id: Text) at "/specimens/{id}" in Shell {
   <title>{@card.number}</title>
   <header>
     <hgroup>
-      <h1>{@card.number} " " <StandingBadge standing={@card.standing}/></h1>
+      <h1>{@card.number} " " <PreciousnessBadge preciousness={@card.preciousness}/></h1>
       <p>"{@card.part.label} · " <SpeciesName names={@card.species}/></p>
     </hgroup>
     <div class="row">
       if @me.duties.has(:curate) { <CuratorButtons record={@record}/> }
-      if @card.spare > 0 {
+      if @card.available > 0 {
         <a
           class="button primary"
           href="/ask?species_id={@card.species_id}&part={@card.part.name}&prefer={id}"
@@ -86,7 +86,9 @@ view Balance(card: Card) {
       <div>
         <dt><span class="key reserve"></span>"Reserve"</dt><dd>{grams.text(card.reserve)}</dd>
       </div>
-      <div><dt><span class="key spare"></span>"To spare"</dt><dd>{grams.text(card.spare)}</dd></div>
+      <div>
+        <dt><span class="key available"></span>"To spare"</dt><dd>{grams.text(card.available)}</dd>
+      </div>
       <div>
         <dt><span class="key promised"></span>"Approved, not yet cut"</dt>
         <dd>{grams.text(card.promised)}</dd>

@@ -1,5 +1,5 @@
 // How precious a specimen is, given the others of its kind and what's been approved from them.
-import ../share/terms { Standing }
+import ../share/terms { Preciousness }
 import ./catalog { Kind, Specimen }
 import ./state { State }
 
@@ -40,7 +40,7 @@ pub fn has_other_spare(db: State, kind: Kind, id: Str) -> Bool {
   false
 }
 
-pub fn of(db: State, id: Str, specimen: Specimen) -> Standing {
+pub fn of(db: State, id: Str, specimen: Specimen) -> Preciousness {
   match specimen.condition {
     :fragments => :fragments
     :broken => :broken
