@@ -3,8 +3,8 @@ import server/access_test { Customer }
 import server/scenarios { TestClient, anonymous }
 import server/two_worlds
 import ./account { joined, signed_in }
-import ./asking { Plan }
-import ./helpers { Museum, open_museum, plan_for, study_of }
+import ./asking { Particulars }
+import ./helpers { Museum, open_museum, particulars_for, study_of }
 import ./main { play }
 import ./people { invited }
 import ./species { Names }
@@ -66,7 +66,7 @@ fn set_up_users(name: Str) -> Customer {
   _ = (museum.grant(1, whole), museum.grant(1, broken), museum.request_at(:cut, whole))
   museum.take_step(museum.cora, :reopen, museum.grant(1, broken))
   museum.take_step(museum.cora, :move, museum.grant(1, broken), specimen_id: whole)
-  _ = ann.send(Server.asking.ask(dodo, :bone, none, Plan {
+  _ = ann.send(Server.asking.ask(dodo, :bone, none, Particulars {
     amount: 1,
     title: "Title {name}",
     purpose: "Purpose {name}",
@@ -135,9 +135,9 @@ test "a researcher can't tell what another has proposed" {
     _ = worlds.secretly_either(
       owner: museum.ann,
       outsiders: [copy bo, anonymous()],
-      () => museum.ann.post_call(Server.asking.ask(museum.dodo, :bone, none, plan_for(1))),
+      () => museum.ann.post_call(Server.asking.ask(museum.dodo, :bone, none, particulars_for(1))),
       () => {
-        other = Plan { amount: 2, title: "Dodo genomes", purpose: "Ancient DNA." }
+        other = Particulars { amount: 2, title: "Dodo genomes", purpose: "Ancient DNA." }
         museum.ann.post_call(Server.asking.ask(museum.dodo, :bone, none, other))
       },
     )

@@ -3,18 +3,18 @@ import calls { Edit, Seen }
 import random
 import server/backend { Tx }
 import server/saved_state
-import ./asking { Plan }
+import ./asking { Particulars }
 import ./catalog { Kind, Species, Specimen }
 import ./closing
-import ./helpers { plan_for, study_of }
+import ./helpers { particulars_for, study_of }
 import ./requests { Version }
 import ./roles { Role }
 import ./state { State }
 import ./study_asking { Line }
 
-type Move = ask | amend | post | withdraw | ask_study
+type Action = ask | amend | post | withdraw | ask_study
 
-// Every move but an ask is on the newest request.
+// Every action but an ask is on the newest request.
 data Desk { db: State = State {}, id: Text = "", now: Moment = Moment.epoch() }
 
 fn open_desk() -> Desk {
@@ -34,33 +34,36 @@ fn open_desk() -> Desk {
 }
 
 // Returns the refusal, if there is one. Cora is a curator, and anyone else is a researcher.
-fn Desk.make(edit self, user_id: Str, move: Move) -> Text? {
+fn Desk.make(edit self, user_id: Str, action: Action) -> Text? {
   @now += 1s
   role: Role = if user_id == "cora" { :curator } else { :researcher }
   var db = copy @db, tx = saved_state.fake_tx(user_id, @now, role.rank())
-  @id = apply(edit db, edit tx, @id, move) catch calls.CallError(refusal) { return refusal.message }
+  @id = apply(edit db, edit tx, @id, action) catch calls.CallError(refusal) {
+    return refusal.message
+  }
+
   saved_state.run_rules(@db, db, edit tx)
   expect tx.broken_rule is none
   @db = db
   none
 }
 
-fn apply(edit db: State, edit tx: Tx, id: Str, move: Move) -> Text {
-  if move is :ask {
-    return asking.ask(edit db, edit tx, "dodo", :bone, none, plan_for(1))
+fn apply(edit db: State, edit tx: Tx, id: Str, action: Action) -> Text {
+  if action is :ask {
+    return asking.ask(edit db, edit tx, "dodo", :bone, none, particulars_for(1))
   }
 
-  if move is :ask_study {
+  if action is :ask_study {
     line = Line { id: 1, species_id: "dodo", samples: 2, amount: 1 }
     _ = study_asking.ask(edit db, edit tx, study_of([line]))
     return id
   }
 
   request = db.requests.get(id) else never
-  if move is :amend {
-    change = Edit.of(plan_for(request.amount), plan_for(3 - request.amount))
+  if action is :amend {
+    change = Edit.of(particulars_for(request.amount), particulars_for(3 - request.amount))
     _ = asking.amend(edit db, edit tx, id, change)
-  } else if move is :post {
+  } else if action is :post {
     requests.post_message(edit db, edit tx, id, "Any news?")
   } else {
     closing.withdraw(edit db, edit tx, Seen.of(Version { id, revision: request.revision }))
@@ -86,10 +89,10 @@ test "whatever a researcher sends, they can write 500 lines a day, and can alway
   var desk = open_desk(), dice = random.new(each(1, 2, 3)), written = 0
   for _ in 0..800 {
     is_open = desk.db.requests.get(desk.id)?.stage == :submitted
-    move = if is_open { Move.all[dice.below(4)] } else { Move.ask }
-    refusal = desk.make("ann", move)
-    expect (refusal is none) == (move is :withdraw or written < 500)
-    if refusal is none and move != :withdraw { written += 1 }
+    action = if is_open { Action.all[dice.below(4)] } else { Action.ask }
+    refusal = desk.make("ann", action)
+    expect (refusal is none) == (action is :withdraw or written < 500)
+    if refusal is none and action != :withdraw { written += 1 }
   }
 
   expect written == 500 and desk.make("bo", :ask) is none

@@ -3,7 +3,7 @@ import tasks
 import test_tabs { css, role }
 import server/scenarios { becomes_true, kill, start, wait }
 import ./account { signed_in }
-import ./helpers { Museum, open_museum, plan_for, while_posting }
+import ./helpers { Museum, open_museum, particulars_for, while_posting }
 import ./main { play }
 import ./people { invited }
 

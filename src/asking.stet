@@ -16,13 +16,13 @@ import ./studies { Wording }
 import ./study_asking
 
 // The part of a request that can be amended.
-pub data Plan { amount: Amount, title: Title, purpose: Message }
+pub data Particulars { amount: Amount, title: Title, purpose: Message }
 
-pub fn Plan.new(request: Request, proposal: Proposal) -> Plan {
-  Plan { amount: request.amount, title: proposal.title, purpose: proposal.purpose }
+pub fn Particulars.new(request: Request, proposal: Proposal) -> Particulars {
+  Particulars { amount: request.amount, title: proposal.title, purpose: proposal.purpose }
 }
 
-fn Plan.wording(self) -> Wording { Wording { title: @title, purpose: @purpose } }
+fn Particulars.wording(self) -> Wording { Wording { title: @title, purpose: @purpose } }
 
 // Returns the new request's id. A preferred specimen is only a wish, since the curator chooses.
 export mutation ask(
@@ -31,16 +31,16 @@ export mutation ask(
   species_id: Text,
   part: Part,
   preferred_id: Text?,
-  plan: Plan,
+  particulars: Particulars,
 ) -> Text {
   kind = Kind { species_id, part }
-  check_can_spare(db, kind, plan.amount)
+  check_can_spare(db, kind, particulars.amount)
   if preferred_id is some(wanted) and db.specimens.get(wanted)?.kind != kind {
     fail calls.invalid("The specimen that you preferred isn't of that species and part.")
   }
 
-  id = add_request(edit db, edit tx, kind, plan, preferred_id: preferred_id)
-  ledger.record(edit db, edit tx, id, "Asked for {grams.text(plan.amount)}")
+  id = add_request(edit db, edit tx, kind, particulars, preferred_id: preferred_id)
+  ledger.record(edit db, edit tx, id, "Asked for {grams.text(particulars.amount)}")
   id
 }
 
@@ -49,7 +49,7 @@ pub fn add_request(
   edit db: State,
   edit tx: Tx,
   kind: Kind,
-  plan: Plan,
+  particulars: Particulars,
   preferred_id: Text? = none,
   study_id: Text? = none,
 ) -> Text {
@@ -60,51 +60,56 @@ pub fn add_request(
     researcher_id: tx.user_id,
     asked_at: tx.now,
     kind,
-    amount: plan.amount,
+    amount: particulars.amount,
     preferred_id,
     study_id,
   })
 
-  save_proposal(edit db, tx, id, plan)
+  save_proposal(edit db, tx, id, particulars)
   id
 }
 
-export mutation amend(edit db: State, edit tx: Tx, id: Text, change: Edit<Plan>) -> Plan {
+export mutation amend(
+  edit db: State,
+  edit tx: Tx,
+  id: Text,
+  change: Edit<Particulars>,
+) -> Particulars {
   viewer = access.writer(tx)
   request = access.request_for(db, viewer, id, :amend)
-  saved = Plan(request, access.proposal(db, viewer, id))
-  plan = change.over(saved)
-  if plan == saved { return plan }
-  if plan.amount > saved.amount {
+  saved = Particulars(request, access.proposal(db, viewer, id))
+  particulars = change.over(saved)
+  if particulars == saved { return particulars }
+  if particulars.amount > saved.amount {
     check_can_spare(
       db,
       request.kind,
-      plan.amount,
+      particulars.amount,
       held_ids: holding.held_by_others(db, id, request),
     )
   }
 
-  if request.study_id is some(study_id) and plan.wording() != saved.wording() {
+  if request.study_id is some(study_id) and particulars.wording() != saved.wording() {
     study_asking.reword_samples(
       edit db,
       edit tx,
       study_id,
-      plan.wording(),
-      amended: (id, plan.amount),
+      particulars.wording(),
+      amended: (id, particulars.amount),
     )
   } else {
-    revise(edit db, tx, id, request, plan)
-    ledger.record(edit db, edit tx, id, describe_amendment(saved.amount, plan.amount))
+    revise(edit db, tx, id, request, particulars)
+    ledger.record(edit db, edit tx, id, describe_amendment(saved.amount, particulars.amount))
   }
 
-  plan
+  particulars
 }
 
 // The caller adds the line of history.
-pub fn revise(edit db: State, tx: Tx, id: Str, request: Request, plan: Plan) {
+pub fn revise(edit db: State, tx: Tx, id: Str, request: Request, particulars: Particulars) {
   allowance.spend(edit db, tx, id)
-  ledger.save(edit db, id, Request { ..request, amount: plan.amount })
-  save_proposal(edit db, tx, id, plan)
+  ledger.save(edit db, id, Request { ..request, amount: particulars.amount })
+  save_proposal(edit db, tx, id, particulars)
 }
 
 fn check_can_spare(db: State, kind: Kind, amount: Amount, held_ids: List<Text> = []) {
@@ -118,8 +123,11 @@ fn check_can_spare(db: State, kind: Kind, amount: Amount, held_ids: List<Text> =
   }
 }
 
-fn save_proposal(edit db: State, tx: Tx, id: Str, plan: Plan) {
-  db.proposals.put(id, Private(tx.user_id, Proposal { title: plan.title, purpose: plan.purpose }))
+fn save_proposal(edit db: State, tx: Tx, id: Str, particulars: Particulars) {
+  db.proposals.put(id, Private(tx.user_id, Proposal {
+    title: particulars.title,
+    purpose: particulars.purpose,
+  }))
 }
 
 pub fn describe_amendment(was: Amount, now: Amount) -> Text {

@@ -3,7 +3,7 @@ import server/scenarios { anonymous, kill, start, wait }
 import ./account { joined }
 import ./desk
 import ./helpers {
-  mailed_by, Museum, open_museum, pick_dodo, plan_for, species_field, write_proposal,
+  mailed_by, Museum, open_museum, particulars_for, pick_dodo, species_field, write_proposal,
 }
 import ./main { play }
 import ./requests
@@ -18,10 +18,11 @@ test "a request needs a matching specimen that can spare its amount" {
       (museum.add("B1", :broken), museum.add("F1", :broken, weight: 50, part: :feather))
     expect museum.dossier(museum.ask(4)).summary.reference == "SR-1"
     expect museum.ask(4.001) fails e and e.message == "No matching specimen can spare 4.001 g."
-    expect museum.ann.send(Server.asking.ask("moa", :bone, none, plan_for(1))) fails e
+    expect museum.ann.send(Server.asking.ask("moa", :bone, none, particulars_for(1))) fails e
       and e.kind is :invalid
-    expect museum.ann.send(Server.asking.ask(museum.dodo, :bone, feather, plan_for(1))) fails e
-      and e.message.contains("isn't of that species and part")
+    expect museum.ann.send(
+      Server.asking.ask(museum.dodo, :bone, feather, particulars_for(1))
+    ) fails e and e.message.contains("isn't of that species and part")
   })
 }
 

@@ -4,7 +4,7 @@ import calls { Edit }
 import test_tabs { BrowserTab, css }
 import server/scenarios { TestClient, wait }
 import ./account { signed_in }
-import ./helpers { connections, Museum, open_museum, plan_for, while_posting }
+import ./helpers { connections, Museum, open_museum, particulars_for, while_posting }
 import ./main { play }
 import ./requests
 

@@ -8,7 +8,7 @@ import ../share/terms { Condition, Part, Stage }
 import ./access { Step }
 import ./account { joined }
 import ./approving { Choice }
-import ./asking { Plan }
+import ./asking { Particulars }
 import ./cards { Card }
 import ./closing
 import ./moving
@@ -73,18 +73,18 @@ pub fn Museum.remove(self, id: Str) { @cora.send(Server.specimens.remove(Seen.of
 
 // ## Requests
 
-pub fn plan_for(amount: Amount) -> Plan {
-  Plan { amount, title: "What dodos ate", purpose: "Stable isotopes in collagen." }
+pub fn particulars_for(amount: Amount) -> Particulars {
+  Particulars { amount, title: "What dodos ate", purpose: "Stable isotopes in collagen." }
 }
 
 // Asks for some dodo bone, and returns the request's id. Unless told otherwise, Ann asks.
 pub fn Museum.ask(self, amount: Amount, researcher: TestClient? = none) -> Text {
-  (researcher else @ann).send(Server.asking.ask(@dodo, :bone, none, plan_for(amount)))
+  (researcher else @ann).send(Server.asking.ask(@dodo, :bone, none, particulars_for(amount)))
 }
 
-pub fn Museum.amending(self, id: Str, amount: Amount) -> ExportCall<Plan> {
-  saved = copy @dossier(id).plan
-  Server.asking.amend(id, Edit.of(saved, Plan { ..saved, amount }))
+pub fn Museum.amending(self, id: Str, amount: Amount) -> ExportCall<Particulars> {
+  saved = copy @dossier(id).particulars
+  Server.asking.amend(id, Edit.of(saved, Particulars { ..saved, amount }))
 }
 
 // Ann changes the amount, and keeps the words.
@@ -143,7 +143,7 @@ pub fn Museum.take_step(self, person: TestClient, step: Step, id: Str, specimen_
     :decline => person.send(Server.closing.decline(seen, "No."))
     :reopen => person.send(Server.closing.reopen(seen, "Think again."))
     :move => person.send(@moving(id, specimen else never))
-    :record_cut => person.send(Server.closing.record_cut(seen, dossier.plan.amount, ""))
+    :record_cut => person.send(Server.closing.record_cut(seen, dossier.particulars.amount, ""))
   }
 }
 

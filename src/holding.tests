@@ -4,7 +4,7 @@ import test_tabs { css }
 import server/scenarios
 import ../share/terms { Condition, Stage }
 import ./account { signed_in }
-import ./helpers { give_reason, Museum, open_museum, plan_for, study_of }
+import ./helpers { give_reason, Museum, open_museum, particulars_for, study_of }
 import ./main { play }
 import ./study_asking
 

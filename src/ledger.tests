@@ -1,11 +1,11 @@
-// Runs series of moves through the real mutations, and compares them with a plain model of
+// Runs series of actions through the real mutations, and compares them with a plain model of
 // NOTES.md. The model shares no code with the desk, and works out every answer by itself.
 import calls { Edit, Seen }
 import random
 import server/saved_state
 import ../share/terms { Condition, Part, Stage }
 import ./approving { Choice }
-import ./asking { Plan }
+import ./asking { Particulars }
 import ./cards { Card }
 import ./catalog { Species }
 import ./closing
@@ -39,7 +39,7 @@ data Need { group: Group, samples: Int, amount: Int }
 
 // A specimen, a sample or a study is named by its position in the model's list. To refuse is to
 // send back as the chair. Each of a plan's choices is a sample and its piece, in request order.
-type Move =
+type Action =
   | add(Label)
   | correct(piece: Int, label: Label)
   | remove(piece: Int)
@@ -173,8 +173,8 @@ fn Model.waits(self, sample: Sample) -> Bool {
     and not (sample.is_signed or sample.stands)
 }
 
-fn Model.allows(self, move: Move) -> Bool {
-  match move {
+fn Model.allows(self, action: Action) -> Bool {
+  match action {
     :add(label) => label.reserve <= label.weight
     :correct(piece, label) => {
       is_chosen = not (@approved(piece) + @at_stage(piece, :with_chair)).is_empty()
@@ -195,7 +195,7 @@ fn Model.allows(self, move: Move) -> Bool {
 
       // It has to stay approved, so no rule may call for the chair.
       var trial = copy self
-      trial.apply(move)
+      trial.apply(action)
       trial.samples[i].stage is :approved and not @refusals.has((i, piece))
     }
     :cut(i, taken) =>
@@ -221,10 +221,10 @@ fn Model.allows(self, move: Move) -> Bool {
   }
 }
 
-fn Model.apply(edit self, move: Move) {
+fn Model.apply(edit self, action: Action) {
   before = copy self
   @clock += 1
-  match move {
+  match action {
     :add(label) => @pieces.push(Piece { label })
     :correct(piece, label) => @pieces[piece].label = label
     :remove(piece) => @pieces[piece].is_listed = false
@@ -265,11 +265,13 @@ fn Model.apply(edit self, move: Move) {
     :decline_study(study) => for i in before.undecided(study) { @release(i, :declined) }
   }
 
-  if move is :correct(piece, _) | :remove(piece) { @list_if_notable(before, piece) }
+  if action is :correct(piece, _) | :remove(piece) { @list_if_notable(before, piece) }
   for group in Group.all {
     // Approvals stand until there's a spare, or anything but a cut leaves no signed piece.
     has_lapsed = not @untouched(group).is_empty()
-      or (@is_all_unsigned(group) and not before.is_all_unsigned(group) and move is not :cut(_, _))
+      or (@is_all_unsigned(group)
+        and not before.is_all_unsigned(group)
+        and action is not :cut(_, _))
     for edit sample in @samples {
       if has_lapsed and sample.group == group { sample.stands = false }
     }
@@ -347,8 +349,8 @@ fn details_of(piece: Int, label: Label) -> Details {
   }
 }
 
-fn plan_of(amount: Int) -> Plan {
-  Plan { amount: Grams(amount), title: "Diet", purpose: "Isotopes" }
+fn particulars_for(amount: Int) -> Particulars {
+  Particulars { amount: Grams(amount), title: "Diet", purpose: "Isotopes" }
 }
 
 fn Desk.request(self, i: Int) -> Request { @db.requests.get(@request_ids[i]) else never }
@@ -408,11 +410,14 @@ fn Desk.approve_plan(edit self, edit tx: Tx, model: Model, study: Int, choices: 
   }
 }
 
-fn Desk.apply(edit self, edit tx: Tx, model: Model, move: Move) {
-  if move is :approve_plan(study, choices) { return @approve_plan(edit tx, model, study, choices) }
+fn Desk.apply(edit self, edit tx: Tx, model: Model, action: Action) {
+  if action is :approve_plan(study, choices) {
+    return @approve_plan(edit tx, model, study, choices)
+  }
+
   shown = copy self
   edit db = @db
-  match move {
+  match action {
     :add(label) =>
       @specimen_ids.push(specimens.add(edit db, edit tx, details_of(model.pieces.size, label)))
     :correct(piece, label) => {
@@ -421,10 +426,10 @@ fn Desk.apply(edit self, edit tx: Tx, model: Model, move: Move) {
     }
     :remove(piece) => specimens.remove(edit db, edit tx, Seen.of(shown.card(piece)))
     :ask(group, amount) => @request_ids.push(
-      asking.ask(edit db, edit tx, group.species_id, group.part, none, plan_of(amount))
+      asking.ask(edit db, edit tx, group.species_id, group.part, none, particulars_for(amount))
     )
     :amend(i, amount) => {
-      change = Edit.of(plan_of(model.samples[i].amount), plan_of(amount))
+      change = Edit.of(particulars_for(model.samples[i].amount), particulars_for(amount))
       _ = asking.amend(edit db, edit tx, @request_ids[i], change)
     }
     :approve(i, piece) => approving.approve(edit db, edit tx, shown.choice(i, piece))
@@ -468,18 +473,18 @@ data World {
   known: List<Int> = [],
 }
 
-fn world_after(moves: [Move]) -> World {
+fn world_after(actions: [Action]) -> World {
   var world = World {}
   for id in ["dodo", "auk"] {
     world.desk.db.species.put(id, Species { scientific_name: id, common_name: "" })
   }
 
-  for move in moves { world.make(move) }
+  for action in actions { world.make(action) }
   world
 }
 
-fn Model.mover(self, move: Move) -> Role {
-  match move {
+fn Model.actor(self, action: Action) -> Role {
+  match action {
     :ask(_, _) | :amend(_, _) | :withdraw(_) | :ask_study(_) | :withdraw_study(_) => :researcher
     :sign(_) | :refuse(_) => :chair
     :decline(i) if @samples[i].stage is :with_chair => :chair
@@ -488,24 +493,24 @@ fn Model.mover(self, move: Move) -> Role {
 }
 
 // Makes one change as the store would, so a refusal saves nothing.
-fn World.make(edit self, move: Move) {
-  role = @model.mover(move)
+fn World.make(edit self, action: Action) {
+  role = @model.actor(action)
   var desk = copy @desk
   var tx = saved_state.fake_tx(role.name, Moment.epoch() + 1s * @model.clock, role.rank())
-  desk.apply(edit tx, @model, move) catch _ {
-    expect not @model.allows(move)
+  desk.apply(edit tx, @model, action) catch _ {
+    expect not @model.allows(action)
     return
   }
 
   saved_state.run_rules(@desk.db, desk.db, edit tx)
-  expect @model.allows(move) and tx.broken_rule is none
-  if move is :sign(i) and @model.untouched(@model.samples[i].group).size == 1 {
+  expect @model.allows(action) and tx.broken_rule is none
+  if action is :sign(i) and @model.untouched(@model.samples[i].group).size == 1 {
     group = @model.samples[i].group
     if @model.samples[i].piece == @model.untouched(group)[0] { @give_up(group) }
   }
 
-  if move is :cut(i, _) { @check_cut_is_harmless(i) }
-  if move is :move_to(i, _) {
+  if action is :cut(i, _) { @check_cut_is_harmless(i) }
+  if action is :move_to(i, _) {
     @known.retain(other => other != i)
     expect @desk.offered(i).map(card => copy card.id)
       == @model.others_for(i)
@@ -514,7 +519,7 @@ fn World.make(edit self, move: Move) {
   }
 
   @desk = desk
-  @model.apply(move)
+  @model.apply(action)
   @compare()
   for group in Group.all { @check_no_harm(group) }
 }
@@ -586,8 +591,8 @@ fn World.compare(self) {
 
 // ## Random series
 
-// Most moves go to one group and to the newest samples, so that they run into one another.
-fn random_move(model: Model, edit dice: random.Rng) -> Move {
+// Most actions go to one group and to the newest samples, so that they run into one another.
+fn random_action(model: Model, edit dice: random.Rng) -> Action {
   listed = Group.all.flat_map(group => model.members(group))
   open = positions(model.samples.size).filter(i => model.allows(:withdraw(i)))
   group: Group = if dice.below(3) > 0 { :dodo_bones } else { Group.all[dice.below(3)] }
@@ -607,7 +612,7 @@ fn random_move(model: Model, edit dice: random.Rng) -> Move {
   }
 }
 
-fn any_step(i: Int, piece: Int, amount: Int) -> List<Move> {
+fn any_step(i: Int, piece: Int, amount: Int) -> List<Action> {
   [
     :amend(i, amount),
     :approve(i, piece),
@@ -621,7 +626,7 @@ fn any_step(i: Int, piece: Int, amount: Int) -> List<Move> {
   ]
 }
 
-fn likely_step(model: Model, edit dice: random.Rng, i: Int, piece: Int, amount: Int) -> Move {
+fn likely_step(model: Model, edit dice: random.Rng, i: Int, piece: Int, amount: Int) -> Action {
   sample = model.samples[i]
   intact = model.intact(sample.group)
   if model.refusals.last_where(it => it.0 == i) is some((_, refused))
@@ -648,12 +653,12 @@ test "the desk agrees with a plain model, and never loses the last intact bone u
   seed: u32,
 ) {
   groups: [Group] = [:dodo_bones, :dodo_bones, :dodo_bones, :dodo_teeth, :auk_bones]
-  var world = world_after(groups.map(group => Move.add(Label { group }))), dice = random.new(seed)
-  for _ in 0..120 { world.make(random_move(world.model, edit dice)) }
+  var world = world_after(groups.map(group => Action.add(Label { group }))), dice = random.new(seed)
+  for _ in 0..120 { world.make(random_action(world.model, edit dice)) }
 }
 
 // A plan is mostly the suggested one, with some samples left out or given any piece of their group.
-fn random_study_move(model: Model, edit dice: random.Rng) -> Move {
+fn random_study_action(model: Model, edit dice: random.Rng) -> Action {
   open = positions(model.studies).filter(study => model.allows(:withdraw_study(study)))
   if open.is_empty() or dice.below(5) == 0 {
     return :ask_study(List.filled_by(1 + dice.below(2), i => Need {
@@ -687,14 +692,14 @@ fn random_study_move(model: Model, edit dice: random.Rng) -> Move {
 test "the desk agrees with the model when studies are mixed with single requests" (seed: u32) {
   set_time_limit(2m)
   groups: [Group] = [:dodo_bones, :dodo_bones, :dodo_bones, :dodo_bones, :dodo_teeth, :auk_bones]
-  var world = world_after(groups.map(group => Move.add(Label { group }))), dice = random.new(seed)
+  var world = world_after(groups.map(group => Action.add(Label { group }))), dice = random.new(seed)
   for _ in 0..80 {
     is_on_study = dice.below(3) == 0
     world.make(
       if is_on_study {
-        random_study_move(world.model, edit dice)
+        random_study_action(world.model, edit dice)
       } else {
-        random_move(world.model, edit dice)
+        random_action(world.model, edit dice)
       }
     )
   }
@@ -704,8 +709,8 @@ test "the desk agrees with the model when studies are mixed with single requests
 // Random series seldom stay near a signed cut, which is where rule 3 is hardest to keep.
 
 // Each item is one turn. A new request is approved in the turn that asks for it.
-fn next_turns(model: Model) -> List<List<Move>> {
-  var turns: List<List<Move>> = [[:add(Label {})]]
+fn next_turns(model: Model) -> List<List<Action>> {
+  var turns: List<List<Action>> = [[:add(Label {})]]
   for piece in model.members(:dodo_bones) {
     label = model.pieces[piece].label
     condition: Condition = if label.condition is :intact { :broken } else { :intact }
@@ -715,7 +720,7 @@ fn next_turns(model: Model) -> List<List<Move>> {
   }
 
   for i in 0..model.samples.size {
-    for move in [Move.sign(i), :cut(i, 1), :withdraw(i)] { turns.push([move]) }
+    for action in [Action.sign(i), :cut(i, 1), :withdraw(i)] { turns.push([action]) }
     for piece in model.members(:dodo_bones) { turns.push([:move_to(i, piece)]) }
   }
 
@@ -726,7 +731,7 @@ fn explore(world: World, turns_left: Int) {
   if turns_left == 0 { return }
   for turn in next_turns(world.model) {
     var next = copy world
-    for move in turn { next.make(move) }
+    for action in turn { next.make(action) }
     explore(next, turns_left - 1)
   }
 }
@@ -749,13 +754,13 @@ test "the desk agrees with the model on any four turns after the chair signs for
 // ## Rows that the model doesn't make
 
 // Two of three intact bones are due to be cut.
-const two_promised: List<Move> = [
+const two_promised: List<Action> = [
   :add(Label {}), :add(Label {}), :add(Label {}),
   :ask(:dodo_bones, 1), :approve(0, 0), :ask(:dodo_bones, 1), :approve(1, 1),
 ]
 
-// Alters the first two approvals, makes a curator's move, and returns their stages.
-fn World.stages_after(self, move: Move, alter: fn(edit Approval)) -> List<Stage> {
+// Alters the first two approvals, takes a curator's action, and returns their stages.
+fn World.stages_after(self, action: Action, alter: fn(edit Approval)) -> List<Stage> {
   var desk = copy @desk
   for id in @desk.request_ids[..2] {
     _ = desk.db.requests.update(id, request => {
@@ -765,7 +770,7 @@ fn World.stages_after(self, move: Move, alter: fn(edit Approval)) -> List<Stage>
 
   before = copy desk.db
   var tx = saved_state.fake_tx("curator", Moment.epoch() + 1h, Role.curator.rank())
-  desk.apply(edit tx, @model, move)
+  desk.apply(edit tx, @model, action)
   saved_state.run_rules(before, desk.db, edit tx)
   expect tx.broken_rule is none
   [desk.request(0).stage, desk.request(1).stage]
@@ -778,7 +783,7 @@ test "of two bones that were chosen at the same moment, just one goes to the cha
 
 test "if an earlier release didn't note which approvals stand, the next edit asks the chair again" {
   world = world_after(two_promised + [:ask(:dodo_bones, 1), :approve(2, 2), :sign(2), :cut(2, 1)])
-  reweigh = Move.correct(0, Label { weight: 11 })
+  reweigh = Action.correct(0, Label { weight: 11 })
   expect world.stages_after(reweigh, _ => {}) == [:approved, :approved]
   expect world.stages_after(reweigh, it => { it.stands = false }) == [:approved, :with_chair]
 }
@@ -791,8 +796,8 @@ test "an approval that an earlier release left unagreed waits for none, until it
   expect waiting.must_wait(world.desk.db, world.desk.request(0))
   expect waiting.can_go_first(world.desk.db, world.desk.specimen_ids[0]).is_empty()
 
-  for move in [Move.cut(0, 1), :send_back(0), :approve(0, 0), :sign(0), :cut(0, 1)] {
-    world.make(move)
+  for action in [Action.cut(0, 1), :send_back(0), :approve(0, 0), :sign(0), :cut(0, 1)] {
+    world.make(action)
   }
 
   expect world.desk.request(0).stage is :cut and world.desk.request(0).is_signed()

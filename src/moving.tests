@@ -5,7 +5,7 @@ import ./account { signed_in }
 import ./asking
 import ./desk
 import ./helpers {
-  connections, give_reason, mailed_by, Museum, open_museum, plan_for, while_posting,
+  connections, give_reason, mailed_by, Museum, open_museum, particulars_for, while_posting,
 }
 import ./main { play }
 
@@ -339,7 +339,7 @@ test "Move says if there's no other bone, and otherwise shows the best ten and t
     expect tab.is_visible("No other specimen of this species and part has anything to spare.")
 
     bones = List.filled_by(13, i => museum.add("B{i}", :broken))
-    id = museum.ann.send(Server.asking.ask(museum.dodo, :bone, bones[12], plan_for(1)))
+    id = museum.ann.send(Server.asking.ask(museum.dodo, :bone, bones[12], particulars_for(1)))
     museum.cora.send(museum.approving(id, bones[0]))
     tab.visit("/requests/{id}")
     tab.click("Move")

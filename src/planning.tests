@@ -4,7 +4,7 @@ import test_tabs { BrowserTab, css }
 import server/scenarios { becomes_true, wait }
 import ../share/grams { Grams }
 import ./account { joined, signed_in }
-import ./helpers { Museum, mailed_by, open_museum, plan_for }
+import ./helpers { mailed_by, Museum, open_museum, particulars_for }
 import ./main { play }
 import ./study_asking
 import ./desk

@@ -1,7 +1,7 @@
 import test_tabs { css }
 import server/scenarios { wait }
 import ./account { joined }
-import ./asking { Plan }
+import ./asking { Particulars }
 import ./helpers { Museum, open_museum }
 import ./main { play }
 
@@ -33,7 +33,7 @@ test "the server sorts, filters and searches the requests by each column" {
   play(() => {
     (museum, bo) = (open_museum(), joined("bo"))
     (bone, _) = (museum.add("B1", :broken), museum.add("T1", :broken, part: :tooth))
-    _ = bo.send(Server.asking.ask(museum.dodo, :tooth, none, Plan {
+    _ = bo.send(Server.asking.ask(museum.dodo, :tooth, none, Particulars {
       amount: 0.25,
       title: "Énamel",
       purpose: "Wear.",

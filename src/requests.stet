@@ -6,7 +6,7 @@ import ../share/terms { Part, reference, Stage, study_reference }
 import ./access { Step, Viewer }
 import ./account
 import ./allowance
-import ./asking { Plan }
+import ./asking { Particulars }
 import ./cards { Card }
 import ./catalog { Kind }
 import ./holding
@@ -77,7 +77,7 @@ pub data Held { card: Card, sample: RequestLink, stage: Stage }
 pub data Dossier {
   version: Version,
   summary: Summary,
-  plan: Plan,
+  particulars: Particulars,
   preferred: Card?,
   chosen: Card?,
   refused_ids: List<Text>,
@@ -97,7 +97,7 @@ export query one(user: User, db: State, id: Text, extent: Extent = :best) -> Dos
   Dossier {
     version: Version { id, revision: request.revision },
     summary: Summary(db, viewer, id, request),
-    plan: Plan(request, access.proposal(db, viewer, id)),
+    particulars: Particulars(request, access.proposal(db, viewer, id)),
     preferred: card_for(db, request.preferred_id),
     chosen: card_for(db, request.approval?.specimen_id),
     refused_ids: request.refused_ids,

@@ -5,7 +5,7 @@ import ../share/grams { Amount }
 import ../share/terms { Part, StudySize, study_reference }
 import ./access
 import ./allowance
-import ./asking { Plan }
+import ./asking { Particulars }
 import ./books
 import ./catalog { Kind }
 import ./consent
@@ -57,7 +57,7 @@ export mutation ask(edit db: State, edit tx: Tx, asked: NewStudy) -> Text {
     invariant study_proofs.only_asks(old db, db, tx.user_id)
     invariant if books.promises_add_up(old db) { books.promises_add_up(db) }
 
-    plan = Plan { amount: line.amount, title, purpose }
+    particulars = Particulars { amount: line.amount, title, purpose }
     summary = "Asked for {grams.text(line.amount)}, as part of {study_reference(study.number)}"
     spec earlier = db.requests.size()
     for added in 0..line.samples {
@@ -65,7 +65,7 @@ export mutation ask(edit db: State, edit tx: Tx, asked: NewStudy) -> Text {
       invariant study_proofs.only_asks(old db, db, tx.user_id)
       invariant if books.promises_add_up(old db) { books.promises_add_up(db) }
 
-      id = asking.add_request(edit db, edit tx, line.kind(), plan, study_id: study_id)
+      id = asking.add_request(edit db, edit tx, line.kind(), particulars, study_id: study_id)
       ledger.record_without_mail(edit db, edit tx, id, summary)
     }
   }
@@ -129,8 +129,8 @@ pub fn reword_samples(
       request.amount
     }
 
-    plan = Plan { amount, title: wording.title, purpose: wording.purpose }
-    asking.revise(edit db, tx, id, request, plan)
+    particulars = Particulars { amount, title: wording.title, purpose: wording.purpose }
+    asking.revise(edit db, tx, id, request, particulars)
     ledger.record_without_mail(
       edit db,
       edit tx,

@@ -1,7 +1,7 @@
 import test_tabs { BrowserTab, css }
 import server/scenarios { checkpoint, last_as_reply, wait }
 import ./helpers {
-  mailed_by, open_museum, pick_dodo, plan_for, species_field, study_of, write_proposal,
+  mailed_by, open_museum, particulars_for, pick_dodo, species_field, study_of, write_proposal,
 }
 import ./main { play }
 import ./desk
@@ -185,9 +185,9 @@ test "a study is reworded for all its samples, from its own page or a sample's, 
     expect mailed_by(() => tab.click("Save changes")) == ["admin", "cora"]
     expect tab.has_text(css("h1"), "Dodo genomes")
 
-    reworded = Plan { amount: 1, title: "Dodo genomes", purpose: "Ancient DNA." }
-    expect samples.map(sample => museum.dossier(sample).plan)
-      == [reworded, Plan { ..reworded, amount: if is_from_sample { 2 } else { 1 } }]
+    reworded = Particulars { amount: 1, title: "Dodo genomes", purpose: "Ancient DNA." }
+    expect samples.map(sample => museum.dossier(sample).particulars)
+      == [reworded, Particulars { ..reworded, amount: if is_from_sample { 2 } else { 1 } }]
     expect museum.history(samples[0]).last() == "Reworded the proposal"
   })
 }
@@ -221,13 +221,14 @@ test "once a sample has left the curator, no page rewords the study, but an amou
       each((copy museum.cora, access.Step.approve), (copy museum.ann, access.Step.withdraw))
     museum.take_step(person, step, samples[0], specimen_id: bone)
     reason = "A study can only be reworded while every sample is with the curator."
-    retitling = Edit.of(plan_for(1), Plan { ..plan_for(2), title: "New" })
+    retitling = Edit.of(particulars_for(1), Particulars { ..particulars_for(2), title: "New" })
     expect museum.ann.send(rewording) fails e and e.message == reason
     expect museum.ann.send(Server.asking.amend(samples[1], retitling)) fails e
       and e.message == reason
     expect museum.ann.send(Server.studies.one(id)).steps == [:withdraw]
 
     museum.amend(samples[1], 2)
-    expect samples.map(sample => museum.dossier(sample).plan) == [plan_for(1), plan_for(2)]
+    expect samples.map(sample => museum.dossier(sample).particulars)
+      == [particulars_for(1), particulars_for(2)]
   })
 }

@@ -1,11 +1,11 @@
 // The dialog in which a researcher changes a request that's still with the curator.
 import editing { Draft }
 import widgets/dialog
-import ../../src/asking { Plan }
+import ../../src/asking { Particulars }
 import ./layout { Field }
 
-pub view AmendDialog(id: Text, plan: Plan, is_in_study: Bool, on.close) {
-  var draft = Draft.of(plan)
+pub view AmendDialog(id: Text, particulars: Particulars, is_in_study: Bool, on.close) {
+  var draft = Draft.of(particulars)
 
   <dialog.AlertDialog class="roomy" aria-label="Amend your request" on.close={on.close()}>
     <h2>"Amend your request"</h2>

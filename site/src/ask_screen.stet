@@ -3,7 +3,7 @@ import calls
 import router
 import ../../share/grams { Amount, Weight }
 import ../../share/terms { Part }
-import ../../src/asking { Plan }
+import ../../src/asking { Particulars }
 import ../../src/cards { Card }
 import ../../src/ranking { Extent, Need }
 import ../../src/species
@@ -27,12 +27,12 @@ view AskScreen(
 
   // The species is read from its field, which stops the form until one is picked. On a slow
   // connection, the ranking on the screen may be for an earlier entry.
-  fn send(species_id: Text, plan: Plan) {
-    if @ranked.need != Need { species_id, part: @part, amount: plan.amount } {
+  fn send(species_id: Text, particulars: Particulars) {
+    if @ranked.need != Need { species_id, part: @part, amount: particulars.amount } {
       fail calls.invalid("The specimens were still being ranked. Look at them, and send it again.")
     }
 
-    id = await Server.asking.ask(species_id, @part, @preferred?.id, plan)
+    id = await Server.asking.ask(species_id, @part, @preferred?.id, particulars)
     router.push("/requests/{id}")
   }
 

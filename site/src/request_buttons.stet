@@ -27,7 +27,7 @@ pub view RequestButtons(dossier: Dossier) {
   match @decision.step {
     some(:amend) => <AmendDialog
       id={dossier.version.id}
-      plan={dossier.plan}
+      particulars={dossier.particulars}
       is_in_study={dossier.summary.study is not none}
       on.close={@decision.close()}
     />

@@ -42,7 +42,7 @@ view Proposal(dossier: Dossier) {
       "{grams.text(@summary.amount)} of {@summary.part.name} from "
       <SpeciesName names={@summary.species}/>
     </h2>
-    <p class="prose">{dossier.plan.purpose}</p>
+    <p class="prose">{dossier.particulars.purpose}</p>
     if dossier.preferred is some(card) {
       <p class="muted">
         "The researcher would prefer " <a href="/specimens/{card.id}">{card.number}</a> "."
