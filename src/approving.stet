@@ -2,6 +2,7 @@
 // that they've sent this request back from.
 import calls { Seen }
 import server/backend { Tx }
+import ../share/chair { Ground }
 import ../share/grams
 import ../share/terms { Stage, Preciousness }
 import ./access
@@ -47,7 +48,7 @@ pub fn choose(edit db: State, tx: Tx, id: Str, specimen_id: Str) -> Text {
   check_can_have(db, id, request, specimen_id, specimen)
   approval = Approval { specimen_id, curator_id: tx.user_id, at: tx.now }
   spec is_last_intact = preciousness.is_last_intact(db, specimen_id)
-  why = why_chair_signs(db, request, specimen_id)
+  why = why_chair_signs(db, request, specimen_id, specimen)
   stage: Stage = if why is none { :approved } else { :with_chair }
   ledger.save(edit db, id, Request { ..request, stage, approval })
   prove every other: Text {
@@ -59,8 +60,8 @@ pub fn choose(edit db: State, tx: Tx, id: Str, specimen_id: Str) -> Text {
     consent_proofs.choice_keeps_consent(old db, db, id, specimen_id)
   }
 
-  reason = why else return "Approved a sample from {specimen.number}"
-  "Chose {specimen.number}, {reason}, and asked the chair to sign"
+  ground = why else return "Approved a sample from {specimen.number}"
+  "Chose {specimen.number}, {ground.words()}, and asked the chair to sign"
 }
 
 pub fn check_can_have(db: State, id: Str, request: Request, specimen_id: Str, specimen: Specimen) {
@@ -70,19 +71,13 @@ pub fn check_can_have(db: State, id: Str, request: Request, specimen_id: Str, sp
   }
 }
 
-// This is none if a curator's approval is enough.
-pub fn why_chair_signs(db: State, request: Request, specimen_id: Str) -> Text? {
-  copy try chairs_reason(
-    preciousness.is_last_intact(db, specimen_id),
-    request.refused_ids.has(specimen_id),
-  )
-}
-
-table chairs_reason(is_last_intact: Bool, was_refused: Bool) -> Str? {
-  true  | false => "the last intact example"
-  false | true  => "which the chair had sent this request back from"
-  true  | true  => "the last intact example, which the chair had sent this request back from"
-  false | false => none
+pub fn why_chair_signs(
+  db: State,
+  request: Request,
+  specimen_id: Str,
+  specimen: Specimen,
+) -> Ground? {
+  chair.why_signs(preciousness.of(db, specimen_id, specimen), specimen_id, request.refused_ids)
 }
 
 // Nothing was set aside while the request waited for the chair, so the choice is checked again.

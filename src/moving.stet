@@ -75,10 +75,10 @@ export mutation move(edit db: State, edit tx: Tx, seen: Seen<Choice>, note: Mess
 
 // A moved request stays approved, so it can't wait for a signature.
 fn check_needs_no_chair(db: State, request: Request, specimen_id: Str) {
-  why = approving.why_chair_signs(db, request, specimen_id) else return
-  number = specimens.find(db, specimen_id).number
+  specimen = specimens.find(db, specimen_id)
+  ground = approving.why_chair_signs(db, request, specimen_id, specimen) else return
   fail calls.invalid(
-    "The chair has to sign for {number}, {why}. To use it, send the request back and choose it."
+    "The chair has to sign for {specimen.number}, {ground.words()}. To use it, send the request back and choose it."
   )
 }
 

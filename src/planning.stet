@@ -1,6 +1,7 @@
 // A curator decides a whole study by a plan, which has a specimen for each sample.
 import calls
 import server/backend { Tx, User }
+import ../share/chair
 import ../share/grams { Amount }
 import ../share/terms { Part, reference }
 import ./access { Viewer }
@@ -123,7 +124,10 @@ export query preview(
   for best in ranking.able_of(db, Kind { species_id, part }, amount else 0.001) {
     if found.size == samples { break }
     card = in_turn(db, best, found)
-    found.push(Turn { card, needs_chair: card.preciousness is :last_intact })
+    found.push(Turn {
+      card,
+      needs_chair: chair.why_signs(card.preciousness, card.id, []) is not none,
+    })
   }
 
   found
@@ -171,7 +175,7 @@ fn next_turn(db: State, pick: Pick, earlier: [Turn]) -> Turn {
     return Turn { card, problem: "The plan already gives {card.number} to an earlier sample." }
   }
 
-  needs_chair = card.preciousness is :last_intact or request.refused_ids.has(specimen_id)
+  needs_chair = chair.why_signs(card.preciousness, card.id, request.refused_ids) is not none
   approving.check_can_have(
     db, pick.request_id, request, specimen_id, specimen,
   ) catch calls.CallError(e) {

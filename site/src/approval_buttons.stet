@@ -1,4 +1,5 @@
 // The curator's button on each able specimen, and the chair's on the chosen one.
+import ../../share/chair
 import ../../share/grams
 import ../../src/approving { Choice }
 import ../../src/cards { Card }
@@ -14,8 +15,7 @@ pub fn choice_of(dossier: Dossier, card: Card) -> Choice {
 pub view ApproveButton(dossier: Dossier, card: Card) {
   live decision = deciding.as_opened(choice_of(dossier, card), (dossier.summary.amount, card))
   live (amount, shown) = @decision.shown
-  live was_refused = dossier.refused_ids.has(card.id)
-  live needs_chair = @was_refused or @shown.preciousness is :last_intact
+  live ground = chair.why_signs(@shown.preciousness, card.id, dossier.refused_ids)
 
   <button
     class="small"
@@ -29,17 +29,17 @@ pub view ApproveButton(dossier: Dossier, card: Card) {
     <NoteDialog
       decision={@decision}
       title="Take {grams.text(@amount)} from {@shown.number}?"
-      accept={if @needs_chair { "Approve and send to the chair" } else { "Approve" }}
+      accept={if @ground is none { "Approve" } else { "Approve and send to the chair" }}
       on.accept={await Server.approving.approve(@decision.seen, value)}
     >
       <p>{outcome(@shown, @amount)}</p>
       <PreferenceAdvice ranking={dossier.ranking} preferred={@shown}/>
-      if @was_refused {
+      if @ground?.was_refused == true {
         <p class="alert warning">
           "The committee chair sent this request back from {@shown.number}, so they must also sign."
         </p>
       }
-      if @shown.preciousness is :last_intact {
+      if @ground?.is_last_intact == true {
         <p class="alert warning">
           "This is the last intact example, so the committee chair must also sign."
         </p>

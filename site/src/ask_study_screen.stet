@@ -136,12 +136,13 @@ view Suggestions(species_id: Text, line: Draft<Line>) {
   if @shown.value is some(turns) {
     if not turns.is_empty() {
       <ul class="suggested" aria-label="Suggested specimens">
-        for card in turns.filter_map(turn => copy turn.card) {
+        for turn in turns key turn.card?.id {
+          card = turn.card else continue
           <li>
             // The page can't put added lines back after a link, so this one leaves the form open.
             <a href="/specimens/{card.id}" target="_blank">{card.number}</a>
             <PreciousnessBadge preciousness={card.preciousness}/>
-            if card.preciousness is :last_intact { <small>"Needs the chair's signature"</small> }
+            if turn.needs_chair { <small>"Needs the chair's signature"</small> }
           </li>
         }
       </ul>

@@ -46,11 +46,7 @@ view ForTheChair(dossier: Dossier, card: Card, edit extent: Extent) {
     <h2>"Waiting for the chair's signature"</h2>
     <PreferenceAdvice ranking={dossier.ranking} preferred={card}/>
     <ul class="candidates">
-      <Candidate
-        card={card}
-        amount={dossier.summary.amount}
-        was_refused={dossier.refused_ids.has(card.id)}
-      >
+      <Candidate card={card} amount={dossier.summary.amount} refused_ids={dossier.refused_ids}>
         if dossier.steps.has(:sign) { <SignButton dossier={dossier} card={card}/> }
       </Candidate>
     </ul>
@@ -59,11 +55,7 @@ view ForTheChair(dossier: Dossier, card: Card, edit extent: Extent) {
       <h3>"The others of this species and part"</h3>
       <ul class="candidates others">
         for other in @others {
-          <Candidate
-            card={other}
-            amount={dossier.summary.amount}
-            was_refused={dossier.refused_ids.has(other.id)}
-          >
+          <Candidate card={other} amount={dossier.summary.amount} refused_ids={dossier.refused_ids}>
             ""
           </Candidate>
         }

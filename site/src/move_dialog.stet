@@ -1,6 +1,7 @@
 // The dialog in which a curator picks another specimen for an approved request.
 import calls
 import widgets/dialog
+import ../../share/chair
 import ../../share/grams
 import ../../src/cards { Card }
 import ../../src/moving
@@ -53,7 +54,7 @@ pub view MoveDialog(dossier: Dossier, is_outdated: Bool, on.close) {
 }
 
 fn needs_chair(dossier: Dossier, card: Card) -> Bool {
-  card.preciousness is :last_intact or dossier.refused_ids.has(card.id)
+  chair.why_signs(card.preciousness, card.id, dossier.refused_ids) is not none
 }
 
 view MoveButton(dossier: Dossier, ranking: Ranking, card: Card, is_outdated: Bool, on.moved) {

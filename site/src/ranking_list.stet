@@ -1,5 +1,6 @@
 // The ranked specimens for an amount. The researcher sees them as they ask, and the curator as they
 // decide.
+import ../../share/chair
 import ../../share/grams { Grams }
 import ../../src/cards { Card }
 import ../../src/ranking { Extent, Ranking }
@@ -33,12 +34,7 @@ pub view RankingList(
   } else {
     <ol class="candidates able">
       for i, card in ranking.able {
-        <Candidate
-          card={card}
-          amount={amount}
-          is_best={i == 0}
-          was_refused={refused_ids.has(card.id)}
-        >
+        <Candidate card={card} amount={amount} is_best={i == 0} refused_ids={refused_ids}>
           choice(card)
         </Candidate>
       }
@@ -86,7 +82,7 @@ pub view Candidate(
   card: Card,
   amount: Grams,
   is_best: Bool = false,
-  was_refused: Bool = false,
+  refused_ids: List<Text> = [],
   children: view(),
 ) {
   <li class.best={is_best}>
@@ -94,12 +90,12 @@ pub view Candidate(
       <p class="row">
         <a href="/specimens/{card.id}">{card.number}</a>
         <PreciousnessBadge preciousness={card.preciousness}/>
-        if was_refused {
-          <small>"Needs the chair's signature, since they sent this request back from it"</small>
-        } else if card.preciousness is :last_intact {
-          <small>"Needs the chair's signature"</small>
-        } else if is_best {
-          <span class="mark">"Best choice"</span>
+        match chair.why_signs(card.preciousness, card.id, refused_ids) {
+          some(:refused | :both) => <small>
+            "Needs the chair's signature, since they sent this request back from it"
+          </small>
+          some(:last_intact) => <small>"Needs the chair's signature"</small>
+          none => if is_best { <span class="mark">"Best choice"</span> }
         }
       </p>
       if not card.note.is_blank() { <small>{card.note}</small> }
