@@ -8,6 +8,11 @@ pub type Weight = Grams where 0 <= it <= 10_000_000, "Enter a weight from 0 to 1
 pub type Amount = Grams
   where 0 < it <= 10_000_000, "Enter an amount from 0.001 to 10,000,000 grams."
 
+pub const least_amount: Amount = 0.001
+
+// Until someone has typed an amount, specimens are ranked for the least that they could ask for.
+pub fn or_least(amount: Amount?) -> Amount { amount else least_amount }
+
 // Writes a weight with its unit, and with no zeros at the end.
 pub fn text(weight: Grams) -> Text {
   milligrams = weight.units.abs()

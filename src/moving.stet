@@ -28,9 +28,10 @@ pub fn rank_others(db: State, id: Str, request: Request) -> Ranking {
 
   // allow(lost-edit): this is a dry run.
   ledger.save(edit freed, id, Request { ..request, stage: :submitted, approval: none })
-  left_out = holding.held_by_others(db, id, request) + [request.specimen_id()]
-  ranked = ranking.for_kind(freed, request.kind, request.amount, held_ids: left_out)
-  Ranking { able: ranked.able, too_small: ranked.too_small, held: ranked.held - 1 }
+  held_ids = holding.held_by_others(db, id, request)
+  var ranked = ranking.for_kind(freed, request.kind, request.amount, held_ids: held_ids)
+  ranked.leave_out(request.specimen_id())
+  ranked
 }
 
 // If this fails after the old specimen is freed, the store saves none of it.

@@ -111,7 +111,7 @@ fn was_refused(db: State, id: Str, turn: Turn) -> Bool {
 }
 
 // What a plan would suggest for one line of a new study. There are fewer turns than samples if too
-// few specimens can spare the amount. Until there's an amount, it's taken for a milligram.
+// few specimens can spare the amount.
 export query preview(
   _: User,
   db: State,
@@ -121,7 +121,7 @@ export query preview(
   amount: Amount?,
 ) -> List<Turn> {
   var found = List<Turn>()
-  for best in ranking.able_of(db, Kind { species_id, part }, amount else 0.001) {
+  for best in ranking.able_of(db, Kind { species_id, part }, grams.or_least(amount)) {
     if found.size == samples { break }
     card = in_turn(db, best, found)
     found.push(Turn {
@@ -139,8 +139,8 @@ fn suggest(db: State, samples: [(Text, Request)]) -> List<Pick> {
   for (id, request) in samples {
     if not rankings.has(request.kind) {
       held_ids = holding.held_by_others(db, id, request)
-      rankings[request.kind] =
-        ranking.able_of(db, request.kind, 0.001).filter(card => not held_ids.has(card.id))
+      rankings[request.kind] = ranking.able_of(db, request.kind, grams.least_amount)
+        .filter(card => not held_ids.has(card.id))
     }
 
     best = (rankings.get(request.kind) else never).first_where(card => {

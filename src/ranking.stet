@@ -1,7 +1,7 @@
 // Which specimens could give a sample, from the one that the museum can best spare to the one that
 // it can least.
 import server/backend { User }
-import ../share/grams { Amount, Grams, Weight }
+import ../share/grams { Amount, Grams }
 import ../share/terms { Part, Preciousness }
 import ./cards { Card }
 import ./catalog { genus_key, Kind }
@@ -12,6 +12,7 @@ import ./state { State }
 // - `substitutes` don't match, and are only offered when no broken specimen that does is able.
 // - `more` counts the matching ones that haven't been sent, and `held` those that are left out
 //   because another sample of the study holds them.
+// - `is_partial` says that some matching specimen is left out, for that reason or another.
 // - `need` is what `rank` was asked, since a form keeps one ranking until the next has come.
 pub data Ranking {
   able: List<Card> = [],
@@ -19,10 +20,11 @@ pub data Ranking {
   substitutes: List<Card> = [],
   more: Int = 0,
   held: Int = 0,
+  is_partial: Bool = false,
   need: Need? = none,
 }
 
-pub data Need { species_id: Text, part: Part, amount: Weight }
+pub data Need { species_id: Text, part: Part, amount: Amount? }
 
 // How many of the matching specimens a page is sent.
 pub type Extent = best | all
@@ -30,17 +32,16 @@ pub type Extent = best | all
 const best_count = 10
 const max_substitutes = 4
 
-// Until there's an amount, a specimen has to be able to spare the least that can be asked for.
 export query rank(
   _: User,
   db: State,
   species_id: Text,
   part: Part,
-  amount: Weight,
+  amount: Amount?,
   extent: Extent = :best,
   preferred_id: Text? = none,
 ) -> Ranking {
-  ranked = for_kind(db, Kind { species_id, part }, Amount.of(amount) else 0.001)
+  ranked = for_kind(db, Kind { species_id, part }, grams.or_least(amount))
   Ranking { ..ranked, need: Need { species_id, part, amount } }.cut_to(extent, preferred_id)
 }
 
@@ -51,6 +52,17 @@ pub fn Ranking.cut_to(take self, extent: Extent, kept_id: Text?) -> Ranking {
   too_small = first_of(@too_small, best_count - @able.size, kept_id)
   more = @able.size - able.size + @too_small.size - too_small.size
   Ranking { ..self, able, too_small, more }
+}
+
+// Keeps just the matches that could take this specimen's place, which no substitute can.
+pub fn Ranking.leave_out(edit self, id: Str) {
+  claim if is_in_order(old @able) { is_in_order(@able) }
+  claim every card: Card { @able.has(card) == ((old @able).has(card) and card.id != id) }
+
+  @able.retain(card => card.id != id)
+  @too_small.retain(card => card.id != id)
+  @substitutes.clear()
+  @is_partial = true
 }
 
 fn first_of(cards: [Card], count: Int, kept_id: Text?) -> List<Card> {
@@ -97,8 +109,9 @@ pub fn for_kind(db: State, kind: Kind, amount: Amount, held_ids: List<Text> = []
   held = every_match.size - matching.size
   able = best_first(matching, amount)
   too_small = matching.filter(card => card.available < amount).sorted_by(card => -card.available)
-  if able.any(card => is_damaged(card)) { return Ranking { able, too_small, held } }
-  Ranking { able, too_small, held, substitutes: best_substitutes(db, kind, amount, held_ids) }
+  ranked = Ranking { able, too_small, held, is_partial: held > 0 }
+  if ranked.able.any(card => is_damaged(card)) { return ranked }
+  Ranking { ..ranked, substitutes: best_substitutes(db, kind, amount, held_ids) }
 }
 
 // Just the ranking's `able`. A study ranks up to 50 kinds at once, and looking for substitutes

@@ -1,7 +1,7 @@
 // A researcher says what they need, and sees the matching specimens ranked as they type.
 import calls
 import router
-import ../../share/grams { Amount, Weight }
+import ../../share/grams { Amount }
 import ../../share/terms { Part }
 import ../../src/asking { Particulars }
 import ../../src/cards { Card }
@@ -20,7 +20,7 @@ view AskScreen(
   edit extent: Extent = :best,
 ) at "/ask" in Shell {
   live all_species = await Server.species.list()
-  live ranked = await Server.ranking.rank(@species_id, @part, or_nothing(@amount), @extent, @prefer)
+  live ranked = await Server.ranking.rank(@species_id, @part, @amount, @extent, @prefer)
 
   // A preference lapses if that specimen no longer matches, or can't spare the amount.
   live preferred = @ranked.able.first_where(card => card.id == @prefer)
@@ -72,7 +72,7 @@ view AskScreen(
         </p>
       } else {
         <PreferenceAdvice ranking={@ranked} preferred={@preferred}/>
-        <RankingList ranking={@ranked} amount={or_nothing(@amount)} extent={edit @extent}>
+        <RankingList ranking={@ranked} amount={@amount} extent={edit @extent}>
           view choice(card) { <PreferButton card={card} prefer={edit @prefer}/> }
         </RankingList>
         <Substitutes cards={@ranked.substitutes}>
@@ -92,9 +92,6 @@ view AskScreen(
     <ProposalFields/>
   </form>
 }
-
-// Until there's an amount, the specimens are ranked for none.
-fn or_nothing(amount: Amount?) -> Weight { amount else 0 }
 
 view ProposalFields() {
   <div class="stack">

@@ -35,7 +35,6 @@ pub view MoveDialog(dossier: Dossier, is_outdated: Bool, on.close) {
           amount={dossier.summary.amount}
           extent={edit @extent}
           refused_ids={dossier.refused_ids}
-          is_moving={true}
         >
           view choice(card) {
             if dossier.preferred?.id == card.id { <small>"Preferred"</small> }

@@ -1,22 +1,22 @@
 // The ranked specimens for an amount. The researcher sees them as they ask, and the curator as they
 // decide.
 import ../../share/chair
-import ../../share/grams { Grams }
+import ../../share/grams { Amount, Grams }
 import ../../src/cards { Card }
 import ../../src/ranking { Extent, Ranking }
 import ./parts { Gauge, PreciousnessBadge, short_name }
 
 // `refused_ids` are the specimens that the chair has sent this request back from, and `choice`
-// draws the control by which one is chosen. `is_moving` says that its present one is left out.
+// draws the control by which one is chosen. Until there's an `amount`, nothing is shown as taken.
 pub view RankingList(
   ranking: Ranking,
-  amount: Grams,
+  amount: Amount?,
   edit extent: Extent,
   refused_ids: List<Text> = [],
-  is_moving: Bool = false,
   choice: view(Card),
 ) {
-  live no = if is_moving or ranking.held > 0 { "No other" } else { "No" }
+  live taken: Grams = amount else 0
+  live no = if ranking.is_partial { "No other" } else { "No" }
 
   if ranking.held > 0 {
     <p class="muted">
@@ -26,7 +26,7 @@ pub view RankingList(
   if ranking.able.is_empty() {
     <p class="alert warning">
       if ranking.too_small.first() is some(nearest) and nearest.available > 0 {
-        "{@no} specimen can spare {grams.text(amount)}. The most that one can give is {grams.text(nearest.available)}."
+        "{@no} specimen can spare {grams.text(@taken)}. The most that one can give is {grams.text(nearest.available)}."
       } else {
         "{@no} specimen of this species and part has anything to spare."
       }
@@ -34,7 +34,7 @@ pub view RankingList(
   } else {
     <ol class="candidates able">
       for i, card in ranking.able {
-        <Candidate card={card} amount={amount} is_best={i == 0} refused_ids={refused_ids}>
+        <Candidate card={card} amount={@taken} is_best={i == 0} refused_ids={refused_ids}>
           choice(card)
         </Candidate>
       }
@@ -43,7 +43,7 @@ pub view RankingList(
   if not ranking.too_small.is_empty() {
     <h3>"Too little to spare"</h3>
     <ul class="candidates too-small">
-      for card in ranking.too_small { <Candidate card={card} amount={amount}>""</Candidate> }
+      for card in ranking.too_small { <Candidate card={card} amount={@taken}>""</Candidate> }
     </ul>
   }
   <MoreMatches more={ranking.more} extent={edit @extent}/>
