@@ -12,6 +12,7 @@ import ./consent
 import ./consent_proofs
 import ./holding
 import ./ledger
+import ./notices
 import ./preciousness
 import ./requests { Version }
 import ./safeguard
@@ -30,7 +31,8 @@ export mutation approve(edit db: State, edit tx: Tx, seen: Seen<Choice>, note: N
   (id, specimen_id) = (seen.value.request.id, seen.value.specimen_id)
   _ = check_choice(db, seen, access.request_for(db, access.writer(tx), id, :approve), specimen_id)
   summary = choose(edit db, tx, id, specimen_id)
-  ledger.record(edit db, edit tx, id, summary, message: note)
+  ledger.record(edit db, edit tx, id, :step(summary, note))
+  notices.tell_of_step(db, edit tx, id)
 }
 
 // Approves one request, whether by itself or in a study's plan. Returns the line for its history.
@@ -94,7 +96,8 @@ export mutation sign(edit db: State, edit tx: Tx, seen: Seen<Choice>, note: Note
   ledger.save(edit db, id, Request { ..request, stage: :approved, approval: signed })
   spec just_signed = db
   if is_last_intact { safeguard.let_approvals_stand(edit db, specimen.kind) }
-  ledger.record(edit db, edit tx, id, "Signed for a sample from {specimen.number}", message: note)
+  ledger.record(edit db, edit tx, id, :step("Signed for a sample from {specimen.number}", note))
+  notices.tell_of_step(db, edit tx, id)
   proof if books.are_right(old db) {
     if is_last_intact {
       consent_proofs.last_signature_keeps_consent(

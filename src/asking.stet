@@ -9,6 +9,7 @@ import ./allowance
 import ./catalog { Kind }
 import ./holding
 import ./ledger
+import ./notices
 import ./ranking
 import ./sampling { Message, Proposal, Request, Title }
 import ./state { State }
@@ -40,7 +41,8 @@ export mutation ask(
   }
 
   id = add_request(edit db, edit tx, kind, particulars, preferred_id: preferred_id)
-  ledger.record(edit db, edit tx, id, "Asked for {grams.text(particulars.amount)}")
+  ledger.record(edit db, edit tx, id, :step("Asked for {grams.text(particulars.amount)}", ""))
+  notices.tell_of_step(db, edit tx, id)
   id
 }
 
@@ -99,7 +101,13 @@ export mutation amend(
     )
   } else {
     revise(edit db, tx, id, request, particulars)
-    ledger.record(edit db, edit tx, id, describe_amendment(saved.amount, particulars.amount))
+    ledger.record(
+      edit db,
+      edit tx,
+      id,
+      :step(describe_amendment(saved.amount, particulars.amount), ""),
+    )
+    notices.tell_of_step(db, edit tx, id)
   }
 
   particulars

@@ -35,13 +35,9 @@ export mutation record_cut(
 
   cut(edit db, id, request, taken)
   specimen = specimens.find(db, request.specimen_id())
-  ledger.record(
-    edit db,
-    edit tx,
-    id,
-    "Cut {grams.text(taken)} from {specimen.number}",
-    message: note,
-  )
+  summary = "Cut {grams.text(taken)} from {specimen.number}"
+  ledger.record(edit db, edit tx, id, :step(summary, note))
+  notices.tell_of_step(db, edit tx, id)
   specimens.log(
     edit db,
     edit tx,
@@ -74,7 +70,8 @@ export mutation decline(edit db: State, edit tx: Tx, seen: Seen<Version>, note: 
   }
 
   release(edit db, edit tx, seen.value.id, as_seen(db, tx, seen, :decline), :declined)
-  ledger.record(edit db, edit tx, seen.value.id, "Declined the request", message: note)
+  ledger.record(edit db, edit tx, seen.value.id, :step("Declined the request", note))
+  notices.tell_of_step(db, edit tx, seen.value.id)
 }
 
 // Takes back a choice of specimen, with any signature for it, so that a curator can choose again.
@@ -86,7 +83,8 @@ export mutation reopen(edit db: State, edit tx: Tx, seen: Seen<Version>, note: M
 
   (request, is_refusal) = (as_seen(db, tx, seen, :reopen), access.writer(tx).has(:sign))
   release(edit db, edit tx, seen.value.id, request, :submitted, is_refusal: is_refusal)
-  ledger.record(edit db, edit tx, seen.value.id, "Sent it back for another choice", message: note)
+  ledger.record(edit db, edit tx, seen.value.id, :step("Sent it back for another choice", note))
+  notices.tell_of_step(db, edit tx, seen.value.id)
 }
 
 export mutation withdraw(edit db: State, edit tx: Tx, seen: Seen<Version>, note: Note = "") {
@@ -96,8 +94,8 @@ export mutation withdraw(edit db: State, edit tx: Tx, seen: Seen<Version>, note:
 
   (id, request) = (seen.value.id, as_seen(db, tx, seen, :withdraw))
   release(edit db, edit tx, id, request, :withdrawn)
-  ledger.record(edit db, edit tx, id, "Withdrew the request", message: note)
-  if request.stage is :approved { notices.tell_approver(edit tx, id, request, :withdrawn) }
+  ledger.record(edit db, edit tx, id, :step("Withdrew the request", note))
+  notices.tell_of_withdrawal(edit tx, id, request)
 }
 
 // Returns the request, if the caller may take this step and has seen it as it is now.

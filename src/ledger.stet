@@ -4,7 +4,6 @@ import server/private_rows { Private }
 import ../share/grams { Grams }
 import ./books
 import ./catalog { Specimen }
-import ./notices
 import ./sampling { Event, Request }
 import ./state { State }
 
@@ -30,39 +29,23 @@ fn add_to_promised(edit db: State, specimen_id: Str, change: Grams) {
   db.specimens.put(specimen_id, Specimen { ..specimen, promised: specimen.promised + change })
 }
 
-// Adds a line to a request's history in the caller's name, and mails those whom it concerns. A
-// plain message has no summary.
-pub fn record(edit db: State, edit tx: Tx, id: Str, summary: Str, message: Str = "") {
-  claim identical(db.requests, old db.requests) and identical(db.specimens, old db.specimens)
+// What a line of a request's history says.
+// - A `step` is the caller's. Its summary is in the desk's words, and its note in theirs.
+// - A `message` is only the caller's words.
+// - An `announcement` is in nobody's name, for what the desk does by itself. The caller may be
+//   another researcher, whose request is none of this one's business.
+pub type Entry = step(summary: Text, note: Text) | message(Text) | announcement(summary: Text)
 
-  add_event(edit db, edit tx, id, Event { at: tx.now, author_id: tx.user_id, summary, message })
-}
-
-// The same for a step on a whole study, whose caller sends one mail for all the samples.
-pub fn record_without_mail(edit db: State, edit tx: Tx, id: Str, summary: Str, message: Str = "") {
+// Adds a line to a request's history. This mails nobody, so follow it with one of notices.stet's.
+pub fn record(edit db: State, edit tx: Tx, id: Str, entry: Entry) {
   claim identical(db, State { ..old db, events: db.events })
 
-  _ = add_line(edit db, edit tx, id, Event { at: tx.now, author_id: tx.user_id, summary, message })
-}
-
-// Adds a line in nobody's name, for what the desk does by itself. The caller may be another
-// researcher, whose request is none of this one's business.
-pub fn announce(edit db: State, edit tx: Tx, id: Str, summary: Str) {
-  add_event(edit db, edit tx, id, Event { at: tx.now, author_id: none, summary, message: "" })
-}
-
-fn add_event(edit db: State, edit tx: Tx, id: Str, event: Event) {
-  request = add_line(edit db, edit tx, id, event)
-  if event.summary.is_empty() {
-    notices.tell_of_message(edit tx, id, request)
-  } else {
-    notices.tell_of_step(edit tx, id, request, event.author_id)
+  event = match entry {
+    :step(summary, note) => Event { at: tx.now, author_id: tx.user_id, summary, message: note }
+    :message(message) => Event { at: tx.now, author_id: tx.user_id, summary: "", message }
+    :announcement(summary) => Event { at: tx.now, author_id: none, summary, message: "" }
   }
-}
 
-// Returns the request.
-fn add_line(edit db: State, edit tx: Tx, id: Str, event: Event) -> Request {
   request = db.requests.get(id) else panic("a request is never removed")
   db.events.insert((id, tx.new_id()), Private(request.researcher_id, event))
-  request
 }

@@ -70,7 +70,7 @@ export mutation move(edit db: State, edit tx: Tx, seen: Seen<Choice>, note: Mess
   }
 
   summary = "Moved the sample from {left.number} to {specimen.number}"
-  ledger.record_without_mail(edit db, edit tx, id, summary, message: note)
+  ledger.record(edit db, edit tx, id, :step(summary, note))
   notices.tell_of_move(edit tx, id, request)
 }
 

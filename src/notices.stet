@@ -10,7 +10,7 @@ import ../share/terms { reference, Stage, study_reference }
 import ./mail_settings
 import ./roles { Duty }
 import ./sampling { Request, Study }
-import ./state { database }
+import ./state { database, State }
 
 type Topic = request | notable_change | study
 
@@ -29,77 +29,73 @@ Notices is jobs.Queue {
   Value = Notice
 }
 
-// Tells the researcher, and whoever the request is now waiting for, but not the person who acted.
-pub fn tell_of_step(edit tx: Tx, id: Str, request: Request, author_id: Text?) {
-  subject = is_now(request, request.stage)
-  tell(edit tx, [request.researcher_id] + staff_for(tx, request), author_id, id, subject)
+// ## Who is told of what
+
+// Tells the researcher, and whoever the request is now waiting for.
+pub fn tell_of_step(db: State, edit tx: Tx, id: Str) {
+  request = db.requests.get(id) else panic("a request is never removed")
+  readers = but_caller(tx, [request.researcher_id] + next_to_decide(tx, request.stage))
+  tell(edit tx, readers, :request, id, is_now(request, request.stage))
 }
 
-// Warns the curator who approved a request that it has moved on to `stage`, since they may be about
-// to cut. One who has lost that role can't cut, and may no longer see the request.
-pub fn tell_approver(edit tx: Tx, id: Str, approved: Request, stage: Stage) {
-  tell(edit tx, [approver(tx, approved) else return], none, id, is_now(approved, stage))
+// Here and below, `was` is the request just before the step. Its researcher knows of a withdrawal,
+// and nobody decides next.
+pub fn tell_of_withdrawal(edit tx: Tx, id: Str, was: Request) {
+  tell(edit tx, approver(tx, was), :request, id, is_now(was, :withdrawn))
 }
 
-// `approved` is the request as it was before the move, since that curator may be about to cut.
-pub fn tell_of_move(edit tx: Tx, id: Str, approved: Request) {
-  var readers: List<Text> = [approved.researcher_id]
-  if approver(tx, approved) is some(curator_id) { readers.push(curator_id) }
-  tell(edit tx, readers, tx.user_id, id, "Request {reference(approved.number)} was moved")
+// The desk does this by itself, so even the person whose change caused it is told.
+pub fn tell_of_return_to_chair(edit tx: Tx, id: Str, was: Request) {
+  readers = [was.researcher_id] + next_to_decide(tx, :with_chair) + approver(tx, was)
+  tell(edit tx, readers, :request, id, is_now(was, :with_chair))
 }
 
-fn approver(tx: Tx, approved: Request) -> Text? {
-  curator = try tx.members.get(try approved.approval?.curator_id)
-  if roles.with_rank(curator.role).has(:curate) { curator.id } else { none }
+pub fn tell_of_move(edit tx: Tx, id: Str, was: Request) {
+  readers = but_caller(tx, [was.researcher_id] + approver(tx, was))
+  tell(edit tx, readers, :request, id, "Request {reference(was.number)} was moved")
+}
+
+// A researcher's message goes to the staff whose turn it is, and anyone else's to the researcher.
+pub fn tell_of_message(edit tx: Tx, id: Str, request: Request) {
+  readers = if tx.user_id == request.researcher_id {
+    but_caller(tx, staff_with(tx, turn(request.stage) else :curate))
+  } else {
+    [request.researcher_id]
+  }
+
+  tell(edit tx, readers, :request, id, "Request {reference(request.number)} has a new message")
+}
+
+// Tells each person who'd be told of any sample, if they had come to these stages one at a time.
+// `closed` has the samples that have just been ended, as they were before.
+pub fn tell_of_study(
+  edit tx: Tx,
+  id: Str,
+  study: Study,
+  stages: [Stage],
+  closed: List<Request> = [],
+) {
+  var readers = [study.researcher_id] + closed.flat_map(was => approver(tx, was))
+  for stage in Set.of(stages) { readers += next_to_decide(tx, stage) }
+  subject = "Study {study_reference(study.number)} has news"
+  tell(edit tx, but_caller(tx, readers), :study, id, subject)
+}
+
+pub fn tell_chairs_of_change(edit tx: Tx, change_id: Str, catalog_number: Str) {
+  subject = "Specimen {catalog_number} has a notable catalog change"
+  tell(edit tx, staff_with(tx, :sign), :notable_change, change_id, subject)
 }
 
 fn is_now(request: Request, stage: Stage) -> Text {
   "Request {reference(request.number)} is now {stage.label.lower_ascii()}"
 }
 
-// A researcher's message goes to the staff whose turn it is, and anyone else's to the researcher.
-pub fn tell_of_message(edit tx: Tx, id: Str, request: Request) {
-  readers = if tx.user_id == request.researcher_id {
-    staff_with(tx, turn(request.stage) else :curate)
-  } else {
-    [request.researcher_id]
-  }
-
-  tell(edit tx, readers, tx.user_id, id, "Request {reference(request.number)} has a new message")
-}
-
-// Sends one mail to each person who'd be told of any sample, if they had come to these stages one
-// at a time. `were_approved` has those whose approvals have just been given up.
-pub fn tell_of_study(
-  edit tx: Tx,
-  id: Str,
-  study: Study,
-  stages: [Stage],
-  were_approved: List<Request> = [],
-) {
-  var readers = Set.of([study.researcher_id] + were_approved.filter_map(it => approver(tx, it)))
-  for stage in Set.of(stages) {
-    if turn(stage) is some(duty) { readers.extend(staff_with(tx, duty)) }
-  }
-
-  subject = "Study {study_reference(study.number)} has news"
-  for member_id in readers {
-    if member_id != tx.user_id {
-      Notices {}.add(edit tx, member_id, Notice { member_id, topic: :study, topic_id: id, subject })
-    }
-  }
-}
-
-pub fn tell_chairs_of_change(edit tx: Tx, change_id: Str, catalog_number: Str) {
-  subject = "Specimen {catalog_number} has a notable catalog change"
-  for member_id in staff_with(tx, :sign) {
-    Notices {}.add(edit tx, member_id, Notice {
-      member_id,
-      topic: :notable_change,
-      topic_id: change_id,
-      subject,
-    })
-  }
+// The curator who may be about to cut this request, if there is one. One who has lost that role
+// can't cut, and may no longer see the request.
+fn approver(tx: Tx, request: Request) -> List<Text> {
+  if request.stage != :approved { return [] }
+  curator = tx.members.get(request.approval?.curator_id else return []) else return []
+  if roles.with_rank(curator.role).has(:curate) { [curator.id] } else { [] }
 }
 
 table turn(stage: Stage) -> Duty? {
@@ -108,10 +104,7 @@ table turn(stage: Stage) -> Duty? {
   else        => none
 }
 
-fn staff_for(tx: Tx, request: Request) -> List<Text> {
-  duty = turn(request.stage) else return []
-  staff_with(tx, duty).filter(id => id != request.researcher_id)
-}
+fn next_to_decide(tx: Tx, stage: Stage) -> List<Text> { staff_with(tx, turn(stage) else return []) }
 
 fn staff_with(tx: Tx, duty: Duty) -> List<Text> {
   tx.members.list().items
@@ -119,11 +112,16 @@ fn staff_with(tx: Tx, duty: Duty) -> List<Text> {
     .map(member => member.id)
 }
 
-fn tell(edit tx: Tx, member_ids: [Text], author_id: Text?, request_id: Str, subject: Str) {
-  for member_id in member_ids {
-    if author_id != member_id {
-      Notices {}.add(edit tx, member_id, Notice { member_id, topic_id: request_id, subject })
-    }
+fn but_caller(tx: Tx, member_ids: [Text]) -> List<Text> {
+  member_ids.filter(id => id != tx.user_id)
+}
+
+// ## Sending
+
+// Queues one notice for each reader, however often they're listed.
+fn tell(edit tx: Tx, readers: [Text], topic: Topic, topic_id: Str, subject: Str) {
+  for member_id in Set.of(readers) {
+    Notices {}.add(edit tx, member_id, Notice { member_id, topic, topic_id, subject })
   }
 }
 

@@ -1,6 +1,7 @@
 import calls { Seen }
 import extra/data_table { Query }
 import server/scenarios { Checkpoint, checkpoint, last_as_reply, wait }
+import ./access { Step }
 import ./account { signed_in }
 import ./helpers { mailed_by, open_museum, study_of }
 import ./main { play }
@@ -39,6 +40,31 @@ test "staff who ask are mailed once as the researcher, and never of their own st
       == ["admin", "cora"]
     asking = Server.study_asking.ask(study_of([museum.line(2, 1)]))
     expect mailed_by(() => { _ = museum.cora.send(asking) }) == ["admin"]
+  })
+}
+
+test "an amendment, and each way of ending or going back, is mailed with the new stage" {
+  play(() => {
+    museum = open_museum()
+    (step, stage, readers): (Step, Stage, Str) = each(
+      (:amend, :submitted, "admin cora"),
+      (:decline, :declined, "ann"),
+      (:reopen, :submitted, "admin ann"),
+      (:record_cut, :cut, "ann"),
+      (:withdraw, :withdrawn, "cora"),
+    )
+
+    (bone, id) = (museum.add("D", :broken), museum.ask(1))
+    if step is not :amend | :decline { museum.advance(id, :approved, bone) }
+    person = if step is :amend | :withdraw { museum.ann } else { museum.cora }
+    wait(20s)
+    since = checkpoint()
+    mailed = mailed_by(() => museum.take_step(person, step, id))
+    expect mailed.join(" ") == readers
+    for name in mailed {
+      expect last_as_reply(since.outgoing_calls("MAIL {name}@example.com")).body.lines()[0]
+        == "Request SR-1 is now {stage.label.lower_ascii()}."
+    }
   })
 }
 

@@ -237,7 +237,7 @@ export mutation approve(
     spec so_far = db
     summary = approving.choose(edit db, tx, choice.request.id, choice.specimen_id)
     proof if books.are_right(old db) { consent_proofs.parts_add_up(old db, so_far, db) }
-    ledger.record_without_mail(edit db, edit tx, choice.request.id, summary, message: note)
+    ledger.record(edit db, edit tx, choice.request.id, :step(summary, note))
   }
 
   proof if books.are_right(old db) { consent_proofs.whole_keeps_consent(old db, db) }

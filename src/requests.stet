@@ -11,6 +11,7 @@ import ./cards { Card }
 import ./catalog { Kind }
 import ./holding
 import ./ledger
+import ./notices
 import ./ranking { Extent, Ranking }
 import ./sampling { Message, Request }
 import ./species { Names }
@@ -142,9 +143,10 @@ fn held_matches(db: State, viewer: Viewer, id: Str, request: Request) -> List<He
 // Whoever can see a request can write on it. That doesn't change its revision, so a message never
 // stops a decision.
 export mutation post_message(edit db: State, edit tx: Tx, id: Text, message: Message) {
-  _ = access.request(db, access.writer(tx), id)
+  request = access.request(db, access.writer(tx), id)
   allowance.spend(edit db, tx, id)
-  ledger.record(edit db, edit tx, id, "", message: message)
+  ledger.record(edit db, edit tx, id, :message(message))
+  notices.tell_of_message(edit tx, id, request)
 }
 
 pub fn card_for(db: State, specimen_id: Text?) -> Card? {

@@ -191,13 +191,9 @@ fn send_to_chair(edit db: State, edit tx: Tx, specimen_id: Str) {
     invariant every i in 0..done { db.requests.row(approved[i].0)?.stage == :with_chair }
 
     ledger.save(edit db, id, Request { ..copy request, stage: :with_chair })
-    ledger.announce(
-      edit db,
-      edit tx,
-      id,
-      "Its specimen is now the last intact example, so the chair has to sign",
-    )
-    notices.tell_approver(edit tx, id, request, :with_chair)
+    summary = "Its specimen is now the last intact example, so the chair has to sign"
+    ledger.record(edit db, edit tx, id, :announcement(summary))
+    notices.tell_of_return_to_chair(edit tx, id, request)
   }
 }
 

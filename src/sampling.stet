@@ -83,5 +83,6 @@ pub data Study { number: Int, researcher_id: Text, size: StudySize }
 // This is unpublished research, so it's kept apart from the request, in a private table.
 pub data Proposal { title: Title, purpose: Message }
 
-// A line in a request's history. `summary` is in the desk's words, and `message` in the author's.
+// A line in a request's history, as `ledger.record` saves an Entry. `summary` is in the desk's
+// words, and `message` in the author's. Either is "" if the line has none.
 pub data Event { at: Moment, author_id: Text?, summary: Text, message: Text }

@@ -66,7 +66,7 @@ export mutation ask(edit db: State, edit tx: Tx, asked: NewStudy) -> Text {
       invariant if books.promises_add_up(old db) { books.promises_add_up(db) }
 
       id = asking.add_request(edit db, edit tx, line.kind(), particulars, study_id: study_id)
-      ledger.record_without_mail(edit db, edit tx, id, summary)
+      ledger.record(edit db, edit tx, id, :step(summary, ""))
     }
   }
 
@@ -131,11 +131,11 @@ pub fn reword_samples(
 
     particulars = Particulars { amount, title: wording.title, purpose: wording.purpose }
     asking.revise(edit db, tx, id, request, particulars)
-    ledger.record_without_mail(
+    ledger.record(
       edit db,
       edit tx,
       id,
-      asking.describe_amendment(request.amount, amount),
+      :step(asking.describe_amendment(request.amount, amount), ""),
     )
   }
 

@@ -48,12 +48,11 @@ fn close(edit db: State, edit tx: Tx, seen: Seen<Batch>, step: StudyStep, summar
 
   proof if books.are_right(old db) { consent_proofs.whole_keeps_consent(old db, db) }
   for sample_id in sample_ids {
-    ledger.record_without_mail(edit db, edit tx, sample_id, summary, message: note)
+    ledger.record(edit db, edit tx, sample_id, :step(summary, note))
   }
 
-  were_approved = samples.map(((_, request)) => request).filter(it => it.stage is :approved)
-  study = access.study(db, viewer, id)
-  notices.tell_of_study(edit tx, id, study, [last_stage(step)], were_approved: were_approved)
+  (study, closed) = (access.study(db, viewer, id), samples.map(((_, request)) => request))
+  notices.tell_of_study(edit tx, id, study, [last_stage(step)], closed: closed)
 }
 
 fn last_stage(step: StudyStep) -> Stage {
