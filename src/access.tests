@@ -3,7 +3,7 @@ import server/access_test { Customer }
 import server/scenarios { TestClient, anonymous }
 import server/two_worlds
 import ./account { joined, signed_in }
-import ./asking { Particulars }
+import ./asking
 import ./helpers { Museum, open_museum, particulars_for, study_of }
 import ./main { play }
 import ./people { invited }
@@ -14,6 +14,7 @@ import ./requests
 import ./study_asking { NewStudy }
 import ./study_closing
 import ./planning
+import ./proposing { Particulars }
 
 with scenarios
 

@@ -3,7 +3,7 @@ import calls { Edit, Seen }
 import random
 import server/backend { Tx }
 import server/saved_state
-import ./asking { Particulars }
+import ./asking
 import ./catalog { Kind, Species, Specimen }
 import ./closing
 import ./helpers { particulars_for, study_of }

@@ -1,29 +1,16 @@
 // What a researcher does: asks for a sample, and amends the request while it waits.
 import calls { Edit }
 import server/backend { Tx }
-import server/private_rows { Private }
 import ../share/grams { Amount }
 import ../share/terms { Part }
 import ./access
-import ./allowance
 import ./catalog { Kind }
 import ./holding
 import ./ledger
 import ./notices
+import ./proposing { Particulars }
 import ./ranking
-import ./sampling { Message, Proposal, Request, Title }
 import ./state { State }
-import ./studies { Wording }
-import ./study_asking
-
-// The part of a request that can be amended.
-pub data Particulars { amount: Amount, title: Title, purpose: Message }
-
-pub fn Particulars.new(request: Request, proposal: Proposal) -> Particulars {
-  Particulars { amount: request.amount, title: proposal.title, purpose: proposal.purpose }
-}
-
-fn Particulars.wording(self) -> Wording { Wording { title: @title, purpose: @purpose } }
 
 // Returns the new request's id. A preferred specimen is only a wish, since the curator chooses.
 export mutation ask(
@@ -40,34 +27,9 @@ export mutation ask(
     fail calls.invalid("The specimen that you preferred isn't of that species and part.")
   }
 
-  id = add_request(edit db, edit tx, kind, particulars, preferred_id: preferred_id)
+  id = proposing.add_request(edit db, edit tx, kind, particulars, preferred_id: preferred_id)
   ledger.record(edit db, edit tx, id, :step("Asked for {grams.text(particulars.amount)}", ""))
   notices.tell_of_step(db, edit tx, id)
-  id
-}
-
-// Returns the new request's id. The caller adds its first line of history.
-pub fn add_request(
-  edit db: State,
-  edit tx: Tx,
-  kind: Kind,
-  particulars: Particulars,
-  preferred_id: Text? = none,
-  study_id: Text? = none,
-) -> Text {
-  id = tx.new_id()
-  allowance.spend(edit db, tx, id)
-  db.requests.insert(id, Request {
-    number: db.requests.size() + 1,
-    researcher_id: tx.user_id,
-    asked_at: tx.now,
-    kind,
-    amount: particulars.amount,
-    preferred_id,
-    study_id,
-  })
-
-  save_proposal(edit db, tx, id, particulars)
   id
 }
 
@@ -92,32 +54,15 @@ export mutation amend(
   }
 
   if request.study_id is some(study_id) and particulars.wording() != saved.wording() {
-    study_asking.reword_samples(
-      edit db,
-      edit tx,
-      study_id,
-      particulars.wording(),
-      amended: (id, particulars.amount),
-    )
+    var samples = proposing.reworded(db, tx, study_id, particulars.wording())
+    samples[id] = particulars  // Its amount may be new too.
+    proposing.revise_study(edit db, edit tx, study_id, samples)
   } else {
-    revise(edit db, tx, id, request, particulars)
-    ledger.record(
-      edit db,
-      edit tx,
-      id,
-      :step(describe_amendment(saved.amount, particulars.amount), ""),
-    )
+    proposing.revise(edit db, edit tx, id, particulars)
     notices.tell_of_step(db, edit tx, id)
   }
 
   particulars
-}
-
-// The caller adds the line of history.
-pub fn revise(edit db: State, tx: Tx, id: Str, request: Request, particulars: Particulars) {
-  allowance.spend(edit db, tx, id)
-  ledger.save(edit db, id, Request { ..request, amount: particulars.amount })
-  save_proposal(edit db, tx, id, particulars)
 }
 
 fn check_can_spare(db: State, kind: Kind, amount: Amount, held_ids: List<Text> = []) {
@@ -129,16 +74,4 @@ fn check_can_spare(db: State, kind: Kind, amount: Amount, held_ids: List<Text> =
       field: "amount",
     )
   }
-}
-
-fn save_proposal(edit db: State, tx: Tx, id: Str, particulars: Particulars) {
-  db.proposals.put(id, Private(tx.user_id, Proposal {
-    title: particulars.title,
-    purpose: particulars.purpose,
-  }))
-}
-
-pub fn describe_amendment(was: Amount, now: Amount) -> Text {
-  if was == now { return "Reworded the proposal" }
-  "Amended the request from {grams.text(was)} to {grams.text(now)}"
 }

@@ -8,12 +8,13 @@ import ../share/terms { Condition, Part, Stage }
 import ./access { Step }
 import ./account { joined }
 import ./approving { Choice }
-import ./asking { Particulars }
+import ./asking
 import ./cards { Card }
 import ./closing
 import ./moving
 import ./people { invited }
 import ./planning { Pick }
+import ./proposing { Particulars }
 import ./requests { Dossier, Version }
 import ./species { Names }
 import ./specimens { Details }

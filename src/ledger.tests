@@ -5,7 +5,6 @@ import random
 import server/saved_state
 import ../share/terms { Condition, Part, Stage }
 import ./approving { Choice }
-import ./asking { Particulars }
 import ./cards { Card }
 import ./catalog { Species }
 import ./closing
@@ -20,6 +19,8 @@ import ./study_asking { NewStudy }
 import ./study_closing
 import ./waiting
 import ./access
+import ./asking
+import ./proposing { Particulars }
 
 table Group  | species_id: Str | part: Part {
   dodo_bones | "dodo"          | :bone

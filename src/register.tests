@@ -1,9 +1,10 @@
 import test_tabs { css }
 import server/scenarios { wait }
 import ./account { joined }
-import ./asking { Particulars }
+import ./asking
 import ./helpers { Museum, open_museum }
 import ./main { play }
+import ./proposing { Particulars }
 
 with scenarios
 

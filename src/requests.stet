@@ -6,12 +6,12 @@ import ../share/terms { Part, reference, Stage, study_reference }
 import ./access { Step, Viewer }
 import ./account
 import ./allowance
-import ./asking { Particulars }
 import ./cards { Card }
 import ./catalog { Kind }
 import ./holding
 import ./ledger
 import ./notices
+import ./proposing { Particulars }
 import ./ranking { Extent, Ranking }
 import ./sampling { Message, Request }
 import ./species { Names }

@@ -4,11 +4,10 @@ import ../share/terms { study_reference }
 import ./access { StudyStep, Viewer }
 import ./account
 import ./cards { Card }
+import ./proposing { Wording }
 import ./requests { Summary, Version }
-import ./sampling { Message, Request, Title }
+import ./sampling { Request }
 import ./state { State }
-
-pub data Wording { title: Title, purpose: Message }
 
 // `specimen` is the one that the sample holds.
 pub data Sample { request: Summary, specimen: Card? }

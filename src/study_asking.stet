@@ -5,16 +5,16 @@ import ../share/grams { Amount }
 import ../share/terms { Part, StudySize, study_reference }
 import ./access
 import ./allowance
-import ./asking { Particulars }
 import ./books
 import ./catalog { Kind }
 import ./consent
 import ./ledger
 import ./notices
+import ./proposing { Particulars, Wording }
 import ./ranking
 import ./sampling { Message, Study, Title }
 import ./state { State }
-import ./studies { Wording }
+import ./studies
 import ./study_proofs
 
 pub type SampleCount = Int where 1 <= it <= 50, "Enter a number of samples from 1 to 50."
@@ -65,7 +65,7 @@ export mutation ask(edit db: State, edit tx: Tx, asked: NewStudy) -> Text {
       invariant study_proofs.only_asks(old db, db, tx.user_id)
       invariant if books.promises_add_up(old db) { books.promises_add_up(db) }
 
-      id = asking.add_request(edit db, edit tx, line.kind(), particulars, study_id: study_id)
+      id = proposing.add_request(edit db, edit tx, line.kind(), particulars, study_id: study_id)
       ledger.record(edit db, edit tx, id, :step(summary, ""))
     }
   }
@@ -101,44 +101,8 @@ export mutation reword(edit db: State, edit tx: Tx, id: Text, change: Edit<Wordi
   viewer = access.writer(tx)
   saved = studies.wording_of(db, viewer, access.samples_for(db, viewer, id, :reword))
   wording = change.over(saved)
-  if wording != saved { reword_samples(edit db, edit tx, id, wording) }
+  if wording == saved { return wording }
+  samples = proposing.reworded(db, tx, id, wording)
+  proposing.revise_study(edit db, edit tx, id, samples)
   wording
-}
-
-// `amended` is a sample and its new amount, since a sample's own page can change both at once.
-pub fn reword_samples(
-  edit db: State,
-  edit tx: Tx,
-  study_id: Str,
-  wording: Wording,
-  amended: (Text, Amount)? = none,
-) {
-  claim if succeeds { consent.is_kept(old db, db) }
-
-  viewer = access.writer(tx)
-  samples = access.samples_for(db, viewer, study_id, :reword)
-  allowance.check_room(db, tx, samples.size)
-  for (id, _) in samples {
-    invariant study_proofs.only_asks(old db, db, tx.user_id)
-    invariant if books.promises_add_up(old db) { books.promises_add_up(db) }
-
-    request = access.request_for(db, viewer, id, :amend)
-    amount = if amended is some((amended_id, new)) and amended_id == id {
-      new
-    } else {
-      request.amount
-    }
-
-    particulars = Particulars { amount, title: wording.title, purpose: wording.purpose }
-    asking.revise(edit db, tx, id, request, particulars)
-    ledger.record(
-      edit db,
-      edit tx,
-      id,
-      :step(asking.describe_amendment(request.amount, amount), ""),
-    )
-  }
-
-  proof study_proofs.asking_keeps_consent(old db, db, tx.user_id)
-  notices.tell_of_study(edit tx, study_id, access.study(db, viewer, study_id), [:submitted])
 }

@@ -5,6 +5,7 @@ import ./helpers {
 }
 import ./main { play }
 import ./desk
+import ./asking
 
 with scenarios
 

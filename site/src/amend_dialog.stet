@@ -1,7 +1,8 @@
 // The dialog in which a researcher changes a request that's still with the curator.
 import editing { Draft }
 import widgets/dialog
-import ../../src/asking { Particulars }
+import ../../src/asking
+import ../../src/proposing { Particulars }
 import ./layout { Field }
 
 pub view AmendDialog(id: Text, particulars: Particulars, is_in_study: Bool, on.close) {

@@ -3,8 +3,9 @@ import calls
 import router
 import ../../share/grams { Amount }
 import ../../share/terms { Part }
-import ../../src/asking { Particulars }
+import ../../src/asking
 import ../../src/cards { Card }
+import ../../src/proposing { Particulars }
 import ../../src/ranking { Extent, Need }
 import ../../src/species
 import ./layout { Field, Shell }

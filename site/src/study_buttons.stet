@@ -1,7 +1,8 @@
 // The buttons at the top of a study's screen, for the steps that the server says are allowed.
 import editing { Draft }
 import widgets/dialog
-import ../../src/studies { Batch, StudyDossier, Wording }
+import ../../src/proposing { Wording }
+import ../../src/studies { Batch, StudyDossier }
 import ../../src/study_asking
 import ../../src/study_closing
 import ./deciding
