@@ -285,7 +285,8 @@ pub spec fn none_stands(db: State, kind: Kind) -> Bool {
   }
 }
 
-// What safeguard.stet sees to, after a withdrawal or an edit.
+// What safeguard.stet sees to, after a withdrawal, a sending back or a move frees an approval, or a
+// specimen is edited or removed.
 pub spec fn is_safeguarded(
   before: State,
   after: State,

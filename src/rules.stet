@@ -1,5 +1,10 @@
 // The rules that every change has to follow, whichever mutation makes it. Each compares the State
-// before a change with the State after it, and state.stet applies them.
+// before a change with the State after it, and state.stet applies them in this order.
+//
+// The numbers are those of the rules in NOTES.md. Those that aren't about what's saved are kept
+// elsewhere: 10 in ranking.stet, 11 in access.stet, 18 in each mutation that takes what was seen
+// and in the page's deciding.stet, and 19 in the page's forms. Rule 17 holds because every check
+// here covers a study's samples, and the store sees to it that a refusal saves nothing (16).
 import ./allowance { lines_written, max_daily_lines, max_history_lines }
 import ./books
 import ./holding
@@ -11,10 +16,14 @@ import ./specimens
 import ./state { State }
 import ./waiting
 
+// ## Who may write what
+
+// Who may do what, in README.md.
 pub fn names_are_own(before: State, after: State, user_id: Str, role: Role) -> Bool {
   role.has(:manage_people) or after.names.all_changes(before.names, (id, _, _) => id == user_id)
 }
 
+// A researcher's limits, under "Asking" in NOTES.md.
 pub fn writing_is_counted(
   before: State,
   after: State,
@@ -36,7 +45,7 @@ pub fn writing_is_counted(
     )
 }
 
-// Others can only change how much of a specimen is promised, by what they do to a request.
+// Rule 9. Others can only change how much of a specimen is promised, by what they do to a request.
 pub fn curators_keep_catalog(before: State, after: State, role: Role) -> Bool {
   if role.has(:curate) { return true }
   after.species.all_changes(before.species, (_, _, _) => false)
@@ -47,6 +56,7 @@ pub fn curators_keep_catalog(before: State, after: State, role: Role) -> Bool {
     })
 }
 
+// Rules 8 and 14.
 pub fn history_only_grows(before: State, after: State) -> Bool {
   after.specimen_log.all_changes(before.specimen_log, (_, old_entry, _) => old_entry is none)
     and after.events.all_changes(before.events, (_, old_event, _) => old_event is none)
@@ -56,8 +66,9 @@ pub fn history_only_grows(before: State, after: State) -> Bool {
     )
 }
 
-// A request begins in its researcher's own name, and is never removed. Only they can change its
-// amount, the specimen that they'd prefer or its proposal, and only while it waits for a curator.
+// Rule 7. A request begins in its researcher's own name, and is never removed. Only they can change
+// its amount, the specimen that they'd prefer or its proposal, and only while it waits for a
+// curator.
 pub fn researchers_word_requests(before: State, after: State, user_id: Str) -> Bool {
   after.requests.all_changes(before.requests, (_, old_request, new_request) => {
     now = new_request else return false
@@ -76,7 +87,10 @@ pub fn researchers_word_requests(before: State, after: State, user_id: Str) -> B
     })
 }
 
-// A study comes with all of its samples, in its researcher's own name, and gains none later.
+// ## Studies
+
+// Rule 16. A study comes with all of its samples, in its researcher's own name, and gains none
+// later.
 pub fn studies_are_whole(before: State, after: State, user_id: Str) -> Bool {
   after.studies.all_changes(before.studies, (id, old_study, new_study) => {
     (none, some(study)) = (old_study, new_study) else return false
@@ -88,6 +102,7 @@ pub fn studies_are_whole(before: State, after: State, user_id: Str) -> Bool {
     })
 }
 
+// Rule 7.
 pub fn studies_are_worded_whole(before: State, after: State) -> Bool {
   after.proposals.all_changes(before.proposals, (id, _, proposal) => {
     study_id = after.requests.get(id)?.study_id else return true
@@ -97,6 +112,7 @@ pub fn studies_are_worded_whole(before: State, after: State) -> Bool {
   })
 }
 
+// Rule 15.
 pub fn samples_hold_different_specimens(before: State, after: State) -> Bool {
   after.requests.all_changes(before.requests, (id, _, new_request) => {
     now = new_request else return true
@@ -104,18 +120,9 @@ pub fn samples_hold_different_specimens(before: State, after: State) -> Bool {
   })
 }
 
-// A Specimen's `where` keeps `promised` above the reserve, so with this, the reserve is safe.
-pub fn promises_add_up(before: State, after: State) -> Bool {
-  after.requests.totals_match(
-    before.requests,
-    key: request => request.specimen_id(),
-    amount: request => request.promised().units,
-    totals: after.specimens,
-    totals_before: before.specimens,
-    total: specimen => specimen.promised.units,
-  )
-}
+// ## The curator and the chair
 
+// Rule 4.
 pub fn curators_approve(before: State, after: State, user_id: Str, role: Role) -> Bool {
   after.requests.all_changes(before.requests, (_, old_request, new_request) => {
     request = new_request else return true
@@ -129,7 +136,7 @@ pub fn curators_approve(before: State, after: State, user_id: Str, role: Role) -
   })
 }
 
-// A signature is for one choice, so it can't be carried over to another specimen.
+// Rule 4. A signature is for one choice, so it can't be carried over to another specimen.
 pub fn chairs_sign(before: State, after: State, user_id: Str, role: Role) -> Bool {
   after.requests.all_changes(before.requests, (_, old_request, new_request) => {
     request = new_request else return true
@@ -143,6 +150,7 @@ pub fn chairs_sign(before: State, after: State, user_id: Str, role: Role) -> Boo
   })
 }
 
+// Rule 2.
 pub fn last_intact_is_signed_for(before: State, after: State) -> Bool {
   after.requests.all_changes(before.requests, (_, old_request, new_request) => {
     now = new_request else return true
@@ -162,7 +170,7 @@ fn gives_back_spare(after: State, was: Request) -> Bool {
   was.stage is :approved and left.kind == was.kind and left.stays_intact()
 }
 
-// A request gains a refusal just when the chair sends it back, and never loses one.
+// Rule 13. A request gains a refusal just when the chair sends it back, and never loses one.
 pub fn refusals_are_kept(before: State, after: State, role: Role) -> Bool {
   after.requests.all_changes(before.requests, (_, old_request, new_request) => {
     now = new_request else return true
@@ -175,8 +183,8 @@ pub fn refusals_are_kept(before: State, after: State, role: Role) -> Bool {
   })
 }
 
-// No row begins with a refusal, so none ever overrules the chair. A proof starts from any rows at
-// all, which is why this looks at the old one.
+// Rule 13. No row begins with a refusal, so none ever overrules the chair. A proof starts from any
+// rows at all, which is why this looks at the old one.
 pub fn refusals_need_a_signature(before: State, after: State) -> Bool {
   after.requests.all_changes(before.requests, (_, old_request, new_request) => {
     (some(was), some(now)) = (old_request, new_request) else return true
@@ -190,8 +198,8 @@ fn overrules_chair(request: Request) -> Bool {
     and not request.is_signed()
 }
 
-// With no spare left, each intact example needs a signature or an approval that stands, unless an
-// earlier release left it with neither. Only a cut may leave none of them signed for.
+// Rule 3. With no spare left, each intact example needs a signature or an approval that stands,
+// unless an earlier release left it with neither. Only a cut may leave none of them signed for.
 pub fn last_intact_stays_signed_for(before: State, after: State) -> Bool {
   after.specimens.all_changes(before.specimens, (id, old_specimen, _) => {
     kind = old_specimen?.kind else return true
@@ -210,6 +218,7 @@ fn is_being_cut(before: State, after: State, specimen_id: Str) -> Bool {
   })
 }
 
+// Rule 12.
 pub fn first_cuts_are_agreed(before: State, after: State) -> Bool {
   after.requests.all_changes(before.requests, (_, old_request, new_request) => {
     (some(was), some(now)) = (old_request, new_request) else return true
@@ -217,6 +226,9 @@ pub fn first_cuts_are_agreed(before: State, after: State) -> Bool {
   })
 }
 
+// ## A request's course, and its cut
+
+// Rule 5.
 pub fn samples_match_requests(before: State, after: State) -> Bool {
   after.requests.all_changes(before.requests, (_, _, new_request) => {
     now = new_request else return true
@@ -228,6 +240,7 @@ pub fn samples_match_requests(before: State, after: State) -> Bool {
     })
 }
 
+// Rules 4, 6 and 8.
 pub fn stages_come_in_order(before: State, after: State, user_id: Str, role: Role) -> Bool {
   after.requests.all_changes(before.requests, (_, old_request, new_request) => {
     (some(was), some(now)) = (old_request, new_request) else return true
@@ -247,6 +260,7 @@ pub fn stages_come_in_order(before: State, after: State, user_id: Str, role: Rol
   })
 }
 
+// Rule 6.
 pub fn cuts_come_off_the_weight(before: State, after: State) -> Bool {
   after.requests.all_changes(before.requests, (_, _, new_request) => {
     request = new_request else return true
@@ -257,6 +271,7 @@ pub fn cuts_come_off_the_weight(before: State, after: State) -> Bool {
   })
 }
 
+// Rule 6.
 pub fn cut_specimens_stay_cut(before: State, after: State) -> Bool {
   after.specimens.all_changes(before.specimens, (id, old_specimen, new_specimen) => {
     was = old_specimen else return true
@@ -265,7 +280,10 @@ pub fn cut_specimens_stay_cut(before: State, after: State) -> Bool {
   })
 }
 
-// The other spares are those from before the change, since the safeguard may have won one back.
+// ## The catalog's books
+
+// Rule 14. The other spares are those from before the change, since the safeguard may have won one
+// back.
 pub fn notable_changes_are_listed(before: State, after: State, user_id: Str, now: Moment) -> Bool {
   after.specimens.all_changes(before.specimens, (id, old_specimen, new_specimen) => {
     was = old_specimen else return true
@@ -287,6 +305,22 @@ pub fn notable_changes_are_listed(before: State, after: State, user_id: Str, now
   })
 }
 
+// Rule 1. A Specimen's `where` keeps `promised` above the reserve, so with this, the reserve is
+// safe.
+pub fn promises_add_up(before: State, after: State) -> Bool {
+  after.requests.totals_match(
+    before.requests,
+    key: request => request.specimen_id(),
+    amount: request => request.promised().units,
+    totals: after.specimens,
+    totals_before: before.specimens,
+    total: specimen => specimen.promised.units,
+  )
+}
+
+// ## What a new release checks of all its rows
+
+// Rules 1 and 5.
 pub fn books_stay_right(before: State, after: State) -> Bool {
   claim if result and is_one_change(before, after) and books.are_right(before) {
     books.promises_add_up(after)

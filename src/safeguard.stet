@@ -1,6 +1,6 @@
 // An approval that didn't need the chair can come to need them. The other intact specimen may
-// break, or the signed request that let it count its specimen as already cut may be withdrawn. The
-// museum would then lose its last intact example with nobody having signed.
+// break, or the signed request that let it count its specimen as already cut may be withdrawn, sent
+// back or moved. The museum would then lose its last intact example with nobody having signed.
 import server/backend { Tx }
 import ../share/terms { Stage }
 import ./books
@@ -103,7 +103,9 @@ fn unsigned_approvals(db: State, kind: Kind) -> List<(Text, Request)> {
   approved.filter(((_, request)) => request.kind == kind and not request.is_signed())
 }
 
-// Call this after a withdrawal or an edit, with the kind's outlook from before it.
+// Keeps rule 3 of NOTES.md. Call this after any change that frees an approval, as a withdrawal, a
+// sending back or a move does, and after a specimen is edited or removed. `was` is the kind's
+// outlook from before that change.
 pub fn keep_last_intact(edit db: State, edit tx: Tx, kind: Kind, was: Outlook) {
   claim if books.are_right(old db) { books.are_right(db) }
   claim if books.are_right(old db) {

@@ -50,8 +50,15 @@ pub State is saved_state.Stored {
   keeps_jobs = true
   staff_role = Role.admin.rank()  // Only admins manage accounts, by the exports that take `Staff`.
 
-  // This runs after every change, and nothing is saved if a rule is broken. `stet prove` also shows
-  // that no mutation can break one that's followed by `proved require`.
+  // This runs after every change, and nothing is saved if a check fails. The numbers are those of
+  // the rules in NOTES.md. A check is written in one of three ways, by how much is proved of it.
+  // - `guard_rule` alone only checks it.
+  // - `keeps_rule` checks it too, and the `proved require` after it has `stet prove` show that no
+  //   mutation can break it. That suits a check that holds whatever rows a change starts from.
+  // - `guard_rule` and then `if not tx.skips_proof` is for one whose proof needs the rows to have
+  //   been right before. The guard reads just the rows that changed, so that it stays quick, and
+  //   the proof may be of a spec function about them all. Only a test that breaks a rule on purpose
+  //   skips the proof, which `keeps_rule` allows for by itself.
   fn rules(before: State, after: State, edit tx: saved_state.Tx) {
     // A new table won't compile until it's listed here, as a reminder to give it a rule.
     State {
@@ -69,42 +76,54 @@ pub State is saved_state.Stored {
 
     (user_id, role) = (tx.user_id, roles.with_rank(tx.role))
 
+    // ## Who may write what
+
+    // Who may do what, in README.md.
     tx.guard_rule(
       "only an admin sets someone else's name",
       rules.names_are_own(before, after, user_id, role),
     )
 
+    // A researcher's limits, under "Asking" in NOTES.md.
     tx.guard_rule(
       "what a researcher writes comes out of their allowance",
       rules.writing_is_counted(before, after, user_id, role, tx.now),
     )
 
+    // Rule 9.
     kept_catalog = tx.keeps_rule(
       "only a curator changes the catalog",
       rules.curators_keep_catalog(before, after, role),
     )
     proved require kept_catalog
 
+    // Rules 8 and 14.
     kept_history =
       tx.keeps_rule("history is never rewritten", rules.history_only_grows(before, after))
     proved require kept_history
 
+    // Rule 7.
     kept_asking = tx.keeps_rule(
       "only its researcher words a request",
       rules.researchers_word_requests(before, after, user_id),
     )
     proved require kept_asking
 
+    // ## Studies
+
+    // Rule 16.
     tx.guard_rule(
       "a study is asked for whole, and never changes",
       rules.studies_are_whole(before, after, user_id),
     )
 
+    // Rule 7.
     tx.guard_rule(
       "a study is only reworded whole, while every sample is with the curator",
       rules.studies_are_worded_whole(before, after),
     )
 
+    // Rule 15.
     tx.guard_rule(
       "no two samples of a study hold the same specimen",
       rules.samples_hold_different_specimens(before, after),
@@ -113,38 +132,44 @@ pub State is saved_state.Stored {
       proved require if holding.are_apart(before) { holding.are_apart(after) }
     }
 
+    // ## The curator and the chair
+
+    // Rule 4.
     kept_approvals = tx.keeps_rule(
       "only a curator approves, and never their own request",
       rules.curators_approve(before, after, user_id, role),
     )
     proved require kept_approvals
 
+    // Rule 4.
     kept_signatures = tx.keeps_rule(
       "only the chair signs, and never for their own request or choice",
       rules.chairs_sign(before, after, user_id, role),
     )
     proved require kept_signatures
 
+    // Rule 2.
     kept_last_intact = tx.keeps_rule(
       "the last intact example needs the chair's signature",
       rules.last_intact_is_signed_for(before, after),
     )
     proved require kept_last_intact
 
+    // Rule 13.
     kept_refusals = tx.keeps_rule(
       "the chair's sending back is remembered, and nobody else's",
       rules.refusals_are_kept(before, after, role),
     )
     proved require kept_refusals
 
+    // Rule 13.
     kept_refused = tx.keeps_rule(
       "a specimen that the chair sent a request back from needs their signature",
       rules.refusals_need_a_signature(before, after),
     )
     proved require kept_refused
 
-    // The guard looks at just the rows that changed. consent.stet says the same of all the rows,
-    // and more, for the proof.
+    // Rule 3. consent.stet says more of it than the guard does.
     tx.guard_rule(
       "no withdrawal or edit gets round the chair",
       rules.last_intact_stays_signed_for(before, after),
@@ -153,6 +178,7 @@ pub State is saved_state.Stored {
       proved require if books.are_right(before) { consent.is_kept(before, after) }
     }
 
+    // Rule 12.
     tx.guard_rule(
       "with no spare left, a specimen's first cut is one that the chair agreed to",
       rules.first_cuts_are_agreed(before, after),
@@ -161,36 +187,46 @@ pub State is saved_state.Stored {
       proved require if books.are_right(before) { consent.first_cuts_are_agreed(before, after) }
     }
 
+    // ## A request's course, and its cut
+
+    // Rule 5.
     matches = rules.samples_match_requests(before, after)
     tx.guard_rule("a sample is of the species and part that were asked for", matches)
     if not tx.skips_proof {
       proved require if books.are_right(before) { matches }
     }
 
+    // Rules 4, 6 and 8.
     kept_order = tx.keeps_rule(
       "a request's stages come in order, and its last is final",
       rules.stages_come_in_order(before, after, user_id, role),
     )
     proved require kept_order
 
+    // Rule 6.
     kept_cuts = tx.keeps_rule(
       "a cut comes off the specimen's weight",
       rules.cuts_come_off_the_weight(before, after),
     )
     proved require kept_cuts
 
+    // Rule 6.
     kept_damage = tx.keeps_rule(
       "a specimen that was cut is never intact again, or removed",
       rules.cut_specimens_stay_cut(before, after),
     )
     proved require kept_damage
 
+    // ## The catalog's books
+
+    // Rule 14.
     kept_list = tx.keeps_rule(
       "no notable change is missing from the list",
       rules.notable_changes_are_listed(before, after, user_id, tx.now),
     )
     proved require kept_list
 
+    // Rule 1.
     tx.guard_rule(
       "what's promised is the sum of the approved samples",
       rules.promises_add_up(before, after),
@@ -200,7 +236,8 @@ pub State is saved_state.Stored {
     }
   }
 
-  // A new release also tests this on all the rows that it starts with, so proofs can rest on it.
+  // Rules 1 and 5. A new release also tests this on all the rows that it starts with, so proofs can
+  // rest on it.
   fn invariants(before: State, after: State, edit checks: saved_state.Checks) {
     stay_right = rules.books_stay_right(before, after)
     checks.guard_rule("the specimens agree with their approved samples", stay_right)
