@@ -79,6 +79,11 @@ pub fn why_chair_signs(
   specimen_id: Str,
   specimen: Specimen,
 ) -> Ground? {
+  claim if db.specimens.row(specimen_id) == specimen {
+    (result is none)
+      == not (preciousness.is_only_spare(db, specimen_id) or request.refused_ids.has(specimen_id))
+  }
+
   chair.why_signs(preciousness.of(db, specimen_id, specimen), specimen_id, request.refused_ids)
 }
 

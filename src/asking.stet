@@ -5,12 +5,14 @@ import ../share/grams { Amount }
 import ../share/terms { Part }
 import ./access
 import ./catalog { Kind }
+import ./consent
 import ./holding
 import ./ledger
 import ./notices
 import ./proposing { Particulars }
 import ./ranking
 import ./state { State }
+import ./study_proofs
 
 // Returns the new request's id. A preferred specimen is only a wish, since the curator chooses.
 export mutation ask(
@@ -39,6 +41,9 @@ export mutation amend(
   id: Text,
   change: Edit<Particulars>,
 ) -> Particulars {
+  claim if succeeds { study_proofs.only_asks(old db, db, old tx.user_id) }
+  claim if succeeds { consent.is_kept(old db, db) }
+
   viewer = access.writer(tx)
   request = access.request_for(db, viewer, id, :amend)
   saved = Particulars(request, access.proposal(db, viewer, id))
@@ -62,6 +67,7 @@ export mutation amend(
     notices.tell_of_step(db, edit tx, id)
   }
 
+  proof study_proofs.asking_keeps_consent(old db, db, tx.user_id)
   particulars
 }
 

@@ -57,6 +57,8 @@ pub fn add_request(
 
 // Saves new particulars, with a line of history. The caller sends the mail.
 pub fn revise(edit db: State, edit tx: Tx, id: Str, particulars: Particulars) {
+  claim if succeeds { study_proofs.only_asks(old db, db, old tx.user_id) }
+
   request = access.request_for(db, access.writer(tx), id, :amend)
   allowance.spend(edit db, tx, id)
   ledger.save(edit db, id, Request { ..request, amount: particulars.amount })
@@ -74,6 +76,7 @@ pub fn reworded(db: State, tx: Tx, study_id: Str, wording: Wording) -> Map<Text,
 // Revises all of a study's samples as one step.
 pub fn revise_study(edit db: State, edit tx: Tx, study_id: Str, samples: Map<Text, Particulars>) {
   claim if succeeds { consent.is_kept(old db, db) }
+  claim if succeeds { study_proofs.only_asks(old db, db, old tx.user_id) }
 
   allowance.check_room(db, tx, samples.size)
   for id, particulars in samples {
