@@ -4,7 +4,7 @@ import calls { Seen }
 import server/backend { Tx }
 import ../share/chair { Ground }
 import ../share/grams
-import ../share/terms { Stage, Preciousness }
+import ../share/terms { Preciousness, Stage }
 import ./access
 import ./catalog { Note, Specimen }
 import ./books

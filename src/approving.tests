@@ -1,9 +1,8 @@
-import calls { Edit }
 import tasks
 import test_tabs { css, role }
 import server/scenarios { becomes_true, kill, start, wait }
 import ./account { signed_in }
-import ./helpers { Museum, open_museum, particulars_for, while_posting }
+import ./helpers { open_museum }
 import ./main { play }
 import ./people { invited }
 

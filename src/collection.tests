@@ -4,7 +4,7 @@ import ./helpers { open_museum, widths }
 import ./main { play }
 import ./importing
 import ./sample_collection
-import ./species { Names }
+import ./species
 
 with scenarios
 

@@ -1,10 +1,9 @@
 // Rule 18 of NOTES.md: a decision is saved only for what the person was shown. The tests of how a
 // plan's rows stay as they were seen are in planning.tests.
-import calls { Edit }
 import test_tabs { BrowserTab, css }
 import server/scenarios { TestClient, wait }
 import ./account { signed_in }
-import ./helpers { connections, Museum, open_museum, particulars_for, while_posting }
+import ./helpers { connections, Museum, open_museum, while_posting }
 import ./main { play }
 import ./requests
 

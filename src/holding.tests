@@ -1,10 +1,9 @@
-import calls { Edit }
 import tasks
 import test_tabs { css }
 import server/scenarios
 import ../share/terms { Condition, Stage }
 import ./account { signed_in }
-import ./helpers { give_reason, Museum, open_museum, particulars_for, study_of }
+import ./helpers { give_reason, open_museum, study_of }
 import ./main { play }
 import ./study_asking
 

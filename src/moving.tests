@@ -1,12 +1,10 @@
 import tasks
 import test_tabs { css }
-import server/scenarios { becomes_true, wait }
+import server/scenarios { becomes_true }
 import ./account { signed_in }
 import ./asking
 import ./desk
-import ./helpers {
-  connections, give_reason, mailed_by, Museum, open_museum, particulars_for, while_posting,
-}
+import ./helpers { give_reason, mailed_by, Museum, open_museum, particulars_for }
 import ./main { play }
 
 with scenarios

@@ -1,6 +1,5 @@
-import calls { Seen }
 import extra/data_table { Query }
-import server/scenarios { Checkpoint, checkpoint, last_as_reply, wait }
+import server/scenarios { checkpoint, last_as_reply, wait }
 import ./access { Step }
 import ./account { signed_in }
 import ./helpers { mailed_by, open_museum, study_of }

@@ -1,10 +1,10 @@
-import calls { Edit }
+import calls
 import tasks
 import test_tabs { BrowserTab, css }
 import server/scenarios { becomes_true, wait }
 import ../share/grams { Grams }
 import ./account { joined, signed_in }
-import ./helpers { mailed_by, Museum, open_museum, particulars_for }
+import ./helpers { mailed_by, Museum, open_museum }
 import ./main { play }
 import ./study_asking
 import ./desk

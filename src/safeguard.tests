@@ -1,4 +1,3 @@
-import calls { Seen }
 import tasks
 import server/scenarios { kill, start }
 import ./helpers { Museum, open_museum }

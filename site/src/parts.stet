@@ -2,7 +2,7 @@
 import text_search
 import widgets/combobox
 import ../../share/grams { Grams }
-import ../../share/terms { Stage, Preciousness }
+import ../../share/terms { Preciousness, Stage }
 import ../../src/cards { Card }
 import ../../src/species { ListedSpecies, Names }
 
